@@ -1,0 +1,39 @@
+import ./plain
+
+fn fixed(text: Str) -> Text {
+  (fix(text) else return text).into_text() else panic("not UTF-8")
+}
+
+// Endings and trailing blanks
+expect fix("") is none and fix("a\r\nb\r\n") is none and fix("a\nb") is none
+expect fixed("a\r\nb\nc\r\n") == "a\r\nb\r\nc\r\n"
+expect fixed("a\rb\rc\n") == "a\rb\rc\r"
+expect fixed("a\r\nb\n") == "a\nb\n"
+expect fixed("a\rb\r\n") == "a\r\nb\r\n"
+expect fixed("a \t\n  \nb  ") == "a\n\nb"
+expect fixed("a\r \nb\n") == "a\n\nb\n"  // Trimming mustn't join a CR and an LF.
+
+test "consecutive lines that depart in the same way are one finding" {
+  expect check("a \r\nb \r\nc\nd \ne\n") == [
+    Finding { line: 1, count: 2, departure: :trailing_blanks },
+    Finding { line: 1, count: 2, departure: :ending(:crlf, :lf) },
+    Finding { line: 4, departure: :trailing_blanks },
+  ]
+}
+
+fn expect_the_rules(text: Str) {
+  once = fixed(text)
+  expect once == plain.fix(text)
+  expect fix(once) is none
+  expect check(text).is_empty() == (once == text)
+}
+
+test "any text keeps the rules" (text: Text) { expect_the_rules(text) }
+
+test "every text of up to six symbols keeps the rules" {
+  set_time_limit(120s)
+  symbols = ["", "x", " ", "\t", "\r", "\n"]
+  for number in 0..6.pow(6) {
+    expect_the_rules(List.filled_by(6, place => symbols[number / 6.pow(place) % 6]).join(""))
+  }
+}
