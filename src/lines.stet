@@ -136,3 +136,14 @@ pub inline fn each_line(text: [u8], visit: fn(Line)) {
     for line in lines { visit(line) }
   }
 }
+
+// No text has the control codes below Tab. UTF-16 counts as binary, since it has NULs.
+pub simd fn is_binary(bytes: [u8]) -> Bool {
+  for batch in bytes.chunks(batch_size) {
+    var lowest = u8(255)
+    for byte in batch { lowest = min(lowest, byte) }
+    if lowest < '\t' { return true }
+  }
+
+  false
+}

@@ -73,3 +73,10 @@ test "every four symbols, on each side of the end of a block or a batch" {
     }
   }
 }
+
+test "one low control code anywhere makes a file binary" {
+  var bytes = List.filled(batch_size + 100, u8('\t'))
+  expect not is_binary(bytes) and not is_binary("")
+  bytes[each(0, 70, batch_size - 1, batch_size, batch_size + 99)] = each(0, 8)
+  expect is_binary(bytes)
+}
