@@ -3,6 +3,7 @@ import ./convention { Convention }
 import ./lines { Ending }
 import ./patch { Patch, ink_of }
 import ./survey { Survey }
+import ./verbatim
 
 pub type Departure = trailing_blanks | ending(found: Ending, expected: Ending)
 
@@ -14,13 +15,15 @@ type Edit { from: Size, to: Size, replacement: [u8] }
 
 // Calls `visit` with each departure's line number and edit, in the order of the text.
 inline fn each_departure(text: [u8], visit: fn(Int, Departure, Edit)) {
-  survey = Survey.of(text)
+  boundaries = verbatim.find_boundaries(text)
+  survey = Survey.of(text, boundaries)
   convention = Convention.of(survey)
   if convention.is_surely_kept(survey) { return }
 
   var number = 0
-  lines.each_line(text, line => {
+  verbatim.each_line(text, boundaries, (line, editable) => {
     number += 1
+    if not editable.end { return }
     if line.ink_end < line.end {
       visit(number, :trailing_blanks, Edit { from: line.ink_end, to: line.end, replacement: "" })
     }
