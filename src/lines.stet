@@ -21,6 +21,8 @@ pub data Line {
   ending: Ending?,   // Only the last line can lack one.
 }
 
+pub inline fn Line.has_ink(self) -> Bool { @ink_start < @ink_end }
+
 const block_size = 64
 
 // Small enough that a batch's bytes and lines are still in the cache when the caller reads them.

@@ -1,21 +1,85 @@
 // Gathers the evidence of a text's habits, in one pass. Verbatim regions give none.
-import ./lines { Ending }
+import ./lines { Ending, Line }
+import ./outline { Outline, Width, column_of, indent_of }
 import ./verbatim
+
+// The steps and tab widths that can be inferred. A single space is far more often alignment.
+pub const min_width = 2
+pub const max_width = 8
+
+// A count for each width that can be inferred, with the width as its index.
+pub type Tally = [Int; max_width + 1]
 
 pub data Survey {
   endings: [Int; 3] = [0; 3],  // how many lines have each Ending
   has_trailing_blanks: Bool = false,
+  tab_lines: Int = 0,  // lines with a tab in the indent
+  space_lines: Int = 0,  // level lines that are indented by `min_width` spaces or more, and no tab
+  narrowest: Size = 0,  // the fewest spaces in one of those, or 0
+  steps: Tally = [0; max_width + 1],  // how often such a line went deeper by each width
+  misfits: Tally = [0; max_width + 1],  // how often each tab width would misplace a line
 }
 
 pub fn Survey.of(text: [u8], boundaries: [Int]) -> Survey {
-  var survey = Survey {}
+  var survey = Survey {}, outline = Outline()
+  var above = Line {
+    start: 0,
+    ink_start: 0,
+    ink_end: 0,
+    end: 0,
+    tabs: 0,
+    is_jumbled: false,
+    ending: none,
+  }
+
   verbatim.each_line(text, boundaries, (line, editable) => {
-    if not editable.end { return }
-    if line.ending is some(ending) { survey.endings[Int(ending)] += 1 }
-    survey.has_trailing_blanks |= line.ink_end < line.end
+    if editable.end {
+      if line.ending is some(ending) { survey.endings[Int(ending)] += 1 }
+      survey.has_trailing_blanks |= line.ink_end < line.end
+    }
+
+    if editable.indent and line.has_ink() {
+      before = outline
+      outline.advance(text, line)
+      survey.count_indent(line, before, outline)
+      if (line.tabs > 0) != (above.tabs > 0) and not before.is_continuation {
+        survey.try_tab_widths(text, above, before.tail, line)
+      }
+
+      above = line
+    }
   })
 
   survey
+}
+
+inline fn Survey.count_indent(edit self, line: Line, before: Outline, after: Outline) {
+  spaces = indent_of(line).spaces
+  if line.tabs > 0 {
+    @tab_lines += 1
+  } else if not after.is_continuation and spaces >= min_width {
+    @narrowest = if @space_lines == 0 { spaces } else { min(@narrowest, spaces) }
+    @space_lines += 1
+    step = spaces - before.level.spaces
+    if before.level.tabs == 0 and min_width <= step <= max_width { @steps[step] += 1 }
+  }
+}
+
+// Where a line of spaces meets a line with tabs, their punctuation shows how wide a tab was.
+fn Survey.try_tab_widths(edit self, text: [u8], above: Line, tail: outline.Tail, line: Line) {
+  if indent_of(if line.tabs == 0 { line } else { above }).spaces < min_width { return }
+
+  closes = text[line.ink_start] is '}' | ']' | ')'
+  for width in min_width..=max_width {
+    shift = column_of(text, line, width) - column_of(text, above, width)
+    fits = match tail {
+      :opens_block | :opens_list => if closes { shift == 0 } else { shift > 0 }
+      :ends_statement => if closes { shift < 0 } else { shift <= 0 }
+      :runs_on | :silent => true
+    }
+
+    @misfits[width] += Int(not fits)
+  }
 }
 
 pub fn Survey.lines_ending_in(self, ending: Ending) -> Int { @endings[Int(ending)] }

@@ -1,0 +1,89 @@
+// Decides from the evidence how a file should be indented, or that it can't be decided.
+import ./outline { Width }
+import ./survey { Survey, Tally, max_width, min_width }
+
+pub type Kind = tabs | spaces
+
+pub data Style { kind: Kind, tab_width: Width, step: Width? }
+
+// Why a file's indentation is reported and left alone.
+pub type Doubt =
+  | tied_kinds(lines_each: Int)
+  | tied_steps(Width, Width)
+  | narrower_than_tab(spaces: Size, tab_width: Width)
+
+pub type Verdict = no_evidence | undecided(Doubt) | decided(Style)
+
+pub fn decide(survey: Survey) -> Verdict {
+  claim if survey.tab_lines == survey.space_lines > 0 { result is :undecided(:tied_kinds(_)) }
+  claim if has_tie(survey.steps) { result is not :decided(_) }
+  claim if result is :decided(style) {
+    (style.kind == :tabs) == (survey.tab_lines > survey.space_lines)
+  }
+
+  if survey.tab_lines == survey.space_lines {
+    return if survey.tab_lines == 0 {
+      :no_evidence
+    } else {
+      :undecided(:tied_kinds(survey.tab_lines))
+    }
+  }
+
+  kind: Kind = if survey.tab_lines > survey.space_lines { :tabs } else { :spaces }
+  step = commonest_step(survey.steps)
+  if step is some(best) and rival_of(survey.steps, best) is some(rival) {
+    return :undecided(:tied_steps(best, rival))
+  }
+
+  tab_width = likeliest_tab_width(survey, kind, step)
+  if kind == :spaces { return :decided(Style { kind, tab_width, step }) }
+
+  // Tabs can't stand for these lines, and to convert only the others would deepen the muddle.
+  if 0 < survey.narrowest < tab_width {
+    return :undecided(:narrower_than_tab(survey.narrowest, tab_width))
+  }
+
+  :decided(Style { kind, tab_width, step: tab_width })
+}
+
+spec fn is_commonest(steps: Tally, width: Int) -> Bool {
+  min_width <= width <= max_width
+    and steps[width] > 0
+    and every other in min_width..=max_width { steps[other] <= steps[width] }
+}
+
+spec fn has_tie(steps: Tally) -> Bool {
+  any a in min_width..=max_width {
+    any b in min_width..=max_width { a != b and is_commonest(steps, a) and is_commonest(steps, b) }
+  }
+}
+
+fn commonest_step(steps: Tally) -> Width? {
+  claim if result is some(best) { is_commonest(steps, best) }
+  claim (result is none) == every width in min_width..=max_width { steps[width] <= 0 }
+
+  var best: Width = min_width
+  for width in min_width..max_width + 1 {
+    if steps[width] > steps[best] { best = width }
+  }
+
+  if steps[best] > 0 { best } else { none }
+}
+
+// Returns another step that's as common as `best`.
+fn rival_of(steps: Tally, best: Width) -> Width? {
+  for width in min_width..max_width + 1 {
+    if width != best and steps[width] == steps[best] { return width }
+  }
+
+  none
+}
+
+// Among the widths that misplace the fewest lines, prefers one that lets every line become tabs,
+// then the file's own step, and then the commonest in the world.
+fn likeliest_tab_width(survey: Survey, kind: Kind, step: Width?) -> Width {
+  candidates: [Width; 5] = [step else 4, 4, 8, 2, 3]
+  candidates.min_by(
+    width => (survey.misfits[width], kind == :tabs and 0 < survey.narrowest < width)
+  ) else panic("there are five candidates")
+}

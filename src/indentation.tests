@@ -1,0 +1,31 @@
+fn verdict(text: Str) -> Verdict { decide(Survey.of(text, [])) }
+
+fn spaces(step: Width?, tab_width: Width) -> Verdict {
+  :decided(Style { kind: :spaces, tab_width, step })
+}
+
+fn tabs(tab_width: Width) -> Verdict { :decided(Style { kind: :tabs, tab_width, step: tab_width }) }
+
+// The kind and the step
+expect verdict("a\n b\n") == :no_evidence
+expect verdict("a\n\tb\n\tc\n    d\n") == tabs(4)
+expect verdict("a\n  b\n    c\n\td\n") == spaces(2, 2)
+expect verdict("a\n   b\nc\n   d\ne\n  f\n") == spaces(3, 3)
+expect verdict("a\n            b\n") == spaces(none, 4)
+
+// Continuations and blank lines give no evidence.
+expect verdict("/* a\n   b\n   c */\nf(a,\n  b) \{\n\tx\n    \n}\n") == tabs(4)
+
+// Ties
+expect verdict("a\n\tb\n    c\n") == :undecided(:tied_kinds(1))
+expect verdict("a\n  b\nc\n    d\n") == :undecided(:tied_steps(2, 4))
+expect verdict("a\n\tb\n\tc\n\td\ne\n  f\ng\n    h\n") == :undecided(:tied_steps(2, 4))
+
+// The width of a tab
+expect verdict("\ta;\n        b;\n\tc;\n") == tabs(8)
+expect verdict("\tif a \{\n        b;\n\t}\n") == tabs(4)
+expect verdict("\ta\n  b\n\tc\n") == tabs(2)
+expect verdict("f \{\n    if a \{\n\tb;\n    }\n}\n") == spaces(4, 8)
+
+expect verdict("f \{\n    if a \{\n\tb;\n\tc;\n\td;\n    }\n}\n")
+  == :undecided(:narrower_than_tab(4, 8))

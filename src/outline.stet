@@ -1,0 +1,70 @@
+// Tells the indents that set a level from those that only line a line up with the one above.
+import ./lines { Line }
+
+// The width of an indent step or of a tab, in columns.
+pub type Width = Int where 1 <= it <= 255
+
+pub data Indent { tabs: Size = 0, spaces: Size = 0 }
+
+pub inline fn indent_of(line: Line) -> Indent {
+  Indent { tabs: line.tabs, spaces: line.ink_start - line.start - line.tabs }
+}
+
+// Returns the column at which the line's ink begins, counting from 0.
+pub fn column_of(text: [u8], line: Line, tab_width: Width) -> Size {
+  if not line.is_jumbled { return line.tabs * tab_width + indent_of(line).spaces }
+
+  var column = 0
+  for byte in text[line.start..line.ink_start] {
+    column += if byte == '\t' { tab_width - column % tab_width } else { 1 }
+  }
+
+  column
+}
+
+// What a line's last byte says about the next line, in most languages.
+pub type Tail = opens_block | opens_list | runs_on | ends_statement | silent
+
+table tail_of(last_byte: u8) -> Tail {
+  '{' or ':'                => :opens_block
+  '(' or '['                => :opens_list
+  ',' or '\\' or '&' or '+' => :runs_on
+  ';' or '}'                => :ends_statement
+  else                      => :silent
+}
+
+const tails: List<Tail> = List.filled_by(256, byte => tail_of(u8(byte)))
+
+// Follows a text's lines that have ink. Each is a level line, or continues the latest of those.
+pub type Outline {
+  pub readonly level: Indent = Indent {},      // the indent of the latest level line
+  pub readonly is_continuation: Bool = false,  // whether the latest line continued it
+  pub readonly tail: Tail = :silent,           // how the latest line ended
+  is_in_comment: Bool = false,                 // whether the level line's /* is still open
+}
+
+pub fn Outline.new() -> Outline { Outline {} }
+
+pub inline fn Outline.advance(edit self, text: [u8], line: Line) {
+  indent = indent_of(line)
+  ink = text[line.ink_start..line.ink_end]
+  @is_continuation = not line.is_jumbled and @is_continued_by(indent)
+  if @is_continuation {
+    @is_in_comment = @is_in_comment and not ink.ends_with("*/")
+  } else {
+    @level = if line.is_jumbled { Indent { tabs: indent.tabs } } else { indent }
+    @is_in_comment = ink.starts_with("/*") and not ink.contains("*/")
+  }
+
+  @tail = tails[Int(ink[ink.size - 1])]
+}
+
+inline fn Outline.is_continued_by(self, indent: Indent) -> Bool {
+  is_hanging = (indent.tabs == @level.tabs) & (indent.spaces > @level.spaces)
+  if is_hanging & ((@tail == :runs_on) | @is_in_comment) { return true }
+
+  // Spaces after tabs are for alignment, unless they're what a block is indented with.
+  indent.is_mixed() & (@tail != :opens_block) & (not @level.is_mixed())
+}
+
+inline fn Indent.is_mixed(self) -> Bool { (@tabs > 0) & (@spaces > 0) }
