@@ -1,11 +1,13 @@
-// Decides what a file's lines should look like.
-import ./lines { Ending }
+// What a file's lines should look like.
+import ./indentation { Style, Verdict }
+import ./lines { Ending, Line }
+import ./outline { Indent, Outline, column_of }
 import ./survey { Survey }
 
-pub data Convention { ending: Ending }
+pub data Convention { ending: Ending, indentation: Verdict }
 
 pub fn Convention.of(survey: Survey) -> Convention {
-  Convention { ending: prevailing_ending(survey) }
+  Convention { ending: prevailing_ending(survey), indentation: indentation.decide(survey) }
 }
 
 // A tie goes to LF, and then to CRLF.
@@ -22,6 +24,33 @@ fn prevailing_ending(survey: Survey) -> Ending {
 
 // Returns true only if no line departs from this convention, which saves a second pass.
 pub fn Convention.is_surely_kept(self, survey: Survey) -> Bool {
-  not survey.has_trailing_blanks
-    and Ending.all.all(ending => ending == @ending or survey.lines_ending_in(ending) == 0)
+  if survey.has_trailing_blanks { return false }
+  if Ending.all.any(other => other != @ending and survey.lines_ending_in(other) > 0) {
+    return false
+  }
+
+  :decided(style) = @indentation else return true
+  match style.kind {
+    :tabs => survey.level_divisor == 0 and not survey.has_mixed_levels
+    :spaces => survey.tab_lines == 0 and survey.level_divisor % (style.step else 1) == 0
+  }
+}
+
+// Returns the indent that the outline's latest line should have, or none if it can keep its own.
+pub inline fn wanted_indent(style: Style, text: [u8], line: Line, outline: Outline) -> Indent? {
+  match style.kind {
+    :spaces => {
+      if line.tabs == 0 { return none }
+      Indent { spaces: column_of(text, line, style.tab_width) }
+    }
+    :tabs => {
+      // A continuation gets tabs only along with the line that it's lined up with.
+      level = outline.level
+      has_spaces_for_tabs =
+        level.spaces >= style.tab_width and (level.tabs == 0 or level.spaces % style.tab_width == 0)
+      if not has_spaces_for_tabs and not line.is_jumbled { return none }
+      column = column_of(text, line, style.tab_width)
+      Indent { tabs: column / style.tab_width, spaces: column % style.tab_width }
+    }
+  }
 }

@@ -1,28 +1,52 @@
 // Finds the lines that depart from a text's convention, and reports or rewrites them.
-import ./convention { Convention }
+import ./convention { Convention, wanted_indent }
+import ./indentation { Doubt, Kind }
 import ./lines { Ending }
+import ./outline { Outline, Width }
 import ./patch { Patch, ink_of }
 import ./survey { Survey }
 import ./verbatim
 
-pub type Departure = trailing_blanks | ending(found: Ending, expected: Ending)
+pub type Departure =
+  | indent(expected: Kind)
+  | off_step(spaces: Size, step: Width)
+  | trailing_blanks
+  | ending(found: Ending, expected: Ending)
 
 // Consecutive lines that depart in the same way. Lines are numbered from 1.
 pub data Finding { line: Int, count: Int = 1, departure: Departure }
 
+// `lines` is in the order of each finding's first line.
+pub data Findings { doubt: Doubt? = none, lines: List<Finding> = [] }
+
 // Putting `replacement` in place of the bytes `from..to` mends a departure.
 type Edit { from: Size, to: Size, replacement: [u8] }
 
-// Calls `visit` with each departure's line number and edit, in the order of the text.
-inline fn each_departure(text: [u8], visit: fn(Int, Departure, Edit)) {
+// Calls `visit` with each departure's line number and its edit, if it has one, in the order of the
+// text. Returns the reason that the indentation is left alone, if there is one.
+inline fn each_departure(text: [u8], visit: fn(Int, Departure, Edit?)) -> Doubt? {
   boundaries = verbatim.find_boundaries(text)
   survey = Survey.of(text, boundaries)
   convention = Convention.of(survey)
-  if convention.is_surely_kept(survey) { return }
+  doubt: Doubt? = if convention.indentation is :undecided(why) { why } else { none }
+  if convention.is_surely_kept(survey) { return doubt }
 
-  var number = 0
+  var number = 0, outline = Outline(), blanks = List<u8>()
   verbatim.each_line(text, boundaries, (line, editable) => {
     number += 1
+    if convention.indentation is :decided(style) and editable.indent and line.has_ink() {
+      outline.advance(text, line)
+      if wanted_indent(style, text, line, outline) is some(indent) {
+        blanks.clear()
+        blanks.grow_by(indent.tabs, '\t')
+        blanks.grow_by(indent.spaces, ' ')
+        mend = Edit { from: line.start, to: line.ink_start, replacement: blanks }
+        visit(number, :indent(style.kind), mend)
+      } else if style.step is some(step) and outline.is_off_step(step) {
+        visit(number, :off_step(outline.level.spaces, step), none)
+      }
+    }
+
     if not editable.end { return }
     if line.ink_end < line.end {
       visit(number, :trailing_blanks, Edit { from: line.ink_end, to: line.end, replacement: "" })
@@ -34,21 +58,20 @@ inline fn each_departure(text: [u8], visit: fn(Int, Departure, Edit)) {
       visit(number, :ending(found, convention.ending), mend)
     }
   })
+
+  doubt
 }
 
-// A line can depart in this many ways at once.
-const max_departures_per_line = 2
-
-// Returns the findings in the order of their first lines.
-pub fn check(text: [u8]) -> List<Finding> {
+pub fn check(text: [u8]) -> Findings {
   var findings = List<Finding>()
 
-  // A line's departures each have their own slot, for the position of their latest finding.
-  var latest: [Int?; max_departures_per_line] = [none; max_departures_per_line]
-  each_departure(text, (line, departure, _) => {
+  // The position of the latest finding about an indent, about trailing blanks and about an ending.
+  var latest: [Int?; 3] = [none; 3]
+  doubt = each_departure(text, (line, departure, _) => {
     slot = match departure {
-      :trailing_blanks => 0
-      :ending(_, _) => 1
+      :indent(_) | :off_step(_, _) => 0
+      :trailing_blanks => 1
+      :ending(_, _) => 2
     }
 
     if latest[slot] is some(at) and findings[at].is_continued_by(line, departure) {
@@ -59,22 +82,43 @@ pub fn check(text: [u8]) -> List<Finding> {
     }
   })
 
-  findings
+  Findings { doubt, lines: findings }
 }
 
 fn Finding.is_continued_by(self, line: Int, departure: Departure) -> Bool {
   @line + @count == line and @departure == departure
 }
 
-// Returns the text with its departures mended, or none if there's nothing to change.
-pub fn fix(text: [u8]) -> List<u8>? {
+pub fn Findings.is_empty(self) -> Bool { @doubt is none and @lines.is_empty() }
+
+fn fix_once(text: [u8]) -> List<u8>? {
   claim if result is some(fixed) { ink_of(fixed) == ink_of(text) }
 
   var patch = Patch(text), is_changed = false
-  each_departure(text, (_, _, mend) => {
+  _ = each_departure(text, (_, _, possible_mend) => {
+    mend = possible_mend else return
     patch.replace(mend.from, mend.to, mend.replacement)
     is_changed = true
   })
 
   if is_changed { patch.finish() } else { none }
+}
+
+// Returns the text with its departures mended, or none if there's nothing to change.
+pub fn fix(text: [u8]) -> List<u8>? {
+  claim if result is some(fixed) { ink_of(fixed) == ink_of(text) }
+  claim if result is some(fixed) { fix_once(fixed) is none }
+  claim (result is none) == (fix_once(text) is none)
+
+  // Mending an indent changes the evidence, which on rare occasions shows up another departure.
+  var fixed = try fix_once(text)
+  loop {
+    invariant ink_of(fixed) == ink_of(text)
+
+    fixed = fix_once(fixed) else return fixed
+  }
+}
+
+pub proof fn a_second_run_changes_nothing(text: [u8]) {
+  claim if fix(text) is some(fixed) { fix(fixed) is none }
 }

@@ -1,3 +1,4 @@
+import sim
 import ./plain
 
 fn fixed(text: Str) -> Text {
@@ -13,7 +14,29 @@ expect fixed("a\rb\r\n") == "a\r\nb\r\n"
 expect fixed("a \t\n  \nb  ") == "a\n\nb"
 expect fixed("a\r \nb\n") == "a\n\nb\n"  // Trimming mustn't join a CR and an LF.
 
+// Indentation
+expect fixed("a\n    b\n\t\tc\n    d\n") == "a\n    b\n        c\n    d\n"
+expect fixed("a\n  b\n  \t c\n  d\n") == "a\n  b\n     c\n  d\n"
+expect fixed("a\n\tb\n    c\n  \td\n") == "a\n\tb\n\tc\n\td\n"
+expect fixed("\tif a:\n\t    b\n\t        c\n") == "\tif a:\n\t\tb\n\t\t\tc\n"
+expect fixed("\ta\n    f(b,\n      c)\n\td\n") == "\ta\n\tf(b,\n\t  c)\n\td\n"
+expect fix("int f(a,\n      b) \{\n\tif (a\n\t    && b)\n\t\tc;\n}\n") is none
+
+test "a tie is reported, and only the indentation is left alone" {
+  expect check("a\n\tb\n    c\n") == Findings { doubt: :tied_kinds(1) }
+  expect fixed("a \n\tb\r\n    c\n") == "a\n\tb\n    c\n"
+}
+
+test "a line that's off the step is reported and left alone" {
+  text = "a\n    b\n        c\n     d\n"
+  expect check(text).lines == [Finding { line: 4, departure: :off_step(5, 4) }]
+  expect fix(text) is none
+}
+
 // Verbatim regions
+expect fixed("\ta\n\tb\n    wsfix:off\n    c\n    d\n    wsfix:on\n")
+  == "\ta\n\tb\n\twsfix:off\n    c\n    d\n    wsfix:on\n"
+
 expect fixed("a \n# wsfix:off \r\nb \r\n \r\n# wsfix:on \r\nc\n")
   == "a\n# wsfix:off \r\nb \r\n \r\n# wsfix:on\nc\n"
 
@@ -21,7 +44,7 @@ expect fixed("a \nwsfix:off\nb \r\nc ") == "a\nwsfix:off\nb \r\nc "
 expect fixed("wsfix:off wsfix:on \n") == "wsfix:off wsfix:on\n"
 
 test "consecutive lines that depart in the same way are one finding" {
-  expect check("a \r\nb \r\nc\nd \ne\n") == [
+  expect check("a \r\nb \r\nc\nd \ne\n").lines == [
     Finding { line: 1, count: 2, departure: :trailing_blanks },
     Finding { line: 1, count: 2, departure: :ending(:crlf, :lf) },
     Finding { line: 4, departure: :trailing_blanks },
@@ -32,7 +55,8 @@ fn expect_the_rules(text: Str) {
   once = fixed(text)
   expect once == plain.fix(text)
   expect fix(once) is none
-  expect check(text).is_empty() == (once == text)
+  if check(text).doubt is not none { expect plain.indents_of(once) == plain.indents_of(text) }
+  expect check(text).lines.all(finding => finding.departure is :off_step(_, _)) == (once == text)
 }
 
 test "any text keeps the rules" (text: Text) { expect_the_rules(text) }
@@ -67,4 +91,50 @@ test "a verbatim region comes through whole" (
 ) {
   region = "wsfix:off<{text_of(inside.filter(piece => piece != :on))}>wsfix:on;"
   expect fixed(text_of(before) + region + text_of(after)).contains(region)
+}
+
+// Random bytes seldom give enough evidence for a style, so these lines look more like a program's.
+fn random_program(line_count: Int) -> Text {
+  step = " ".repeat(sim.one_of([2, 2, 3, 4, 4, 8]))
+  units: List<Text> = [step, step, "\t", "\t", " ", "    "]
+  habit = sim.one_of(units)
+  stray_odds = sim.one_of([2, 6, 50])
+  inks: List<Text> = [
+    "",
+    "x",
+    "x",
+    "x;",
+    "x;",
+    "if \{",
+    "if:",
+    "}",
+    "f(",
+    ")",
+    "a,",
+    "/* c",
+    "*/",
+    "/**/",
+  ]
+  markers: List<Text> = ["wsfix:off", "wsfix:on"]
+  ends: List<Text> = ["\n", "\r\n", "\r", " \n", "\t\r\n", ""]
+  var text = "", depth = 0
+  for _ in 0..line_count {
+    depth = max(depth + Sim.below(3) - 1, 0)
+    for _ in 0..depth {
+      text.add(if Sim.below(stray_odds) == 0 { sim.one_of(units) } else { habit })
+    }
+
+    text.add(if Sim.below(40) == 0 { sim.one_of(markers) } else { sim.one_of(inks) })
+    text.add(if Sim.below(stray_odds) == 0 { sim.one_of(ends) } else { "\n" })
+  }
+
+  text
+}
+
+test "programs keep the rules" (size: u8) {
+  for _ in 0..10 {
+    text = random_program(size % 40)
+    trace(text)
+    expect_the_rules(text)
+  }
 }

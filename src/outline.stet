@@ -67,4 +67,9 @@ inline fn Outline.is_continued_by(self, indent: Indent) -> Bool {
   indent.is_mixed() & (@tail != :opens_block) & (not @level.is_mixed())
 }
 
-inline fn Indent.is_mixed(self) -> Bool { (@tabs > 0) & (@spaces > 0) }
+// Returns whether the latest line sets a level of spaces that isn't a whole number of steps.
+pub inline fn Outline.is_off_step(self, step: Width) -> Bool {
+  not @is_continuation and @level.tabs == 0 and @level.spaces % step != 0
+}
+
+pub inline fn Indent.is_mixed(self) -> Bool { (@tabs > 0) & (@spaces > 0) }

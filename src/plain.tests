@@ -36,14 +36,151 @@ fn commonest_ending(rows: [Row]) -> Text {
   best
 }
 
-pub fn fix(text: Str) -> Text {
+const blank = ascii_set(" \t")
+
+// A line with ink, whose indent isn't verbatim.
+data Entry {
+  row: Int,
+  indent: Text,
+  ink: Text,
+  tabs: Int,
+  spaces: Int,
+  level_tabs: Int = 0,  // These two are of the line itself, or of the one that it continues.
+  level_spaces: Int = 0,
+  continues: Bool = false,
+}
+
+fn Entry.ends_in(self, bytes: Str) -> Bool { bytes.bytes.any(byte => @ink.bytes.last() == byte) }
+
+fn Entry.column(self, tab_width: Int) -> Int {
+  var column = 0
+  for byte in @indent.bytes {
+    column += 1
+    while byte == '\t' and column % tab_width != 0 { column += 1 }
+  }
+
+  column
+}
+
+// The first entry stands for the top of the file.
+fn entries_of(rows: [Row]) -> List<Entry> {
+  var entries: List<Entry> = [Entry { row: -1, indent: "", ink: "", tabs: 0, spaces: 0 }]
+  var is_in_comment = false
+  for number, row in rows {
+    ink = row.content.trim_chars(blank)
+    if row.starts_verbatim or ink == "" { continue }
+
+    indent = row.content[..row.content.bytes.skip(0, blank)]
+    var entry = Entry {
+      row: number,
+      indent,
+      ink,
+      tabs: indent.count("\t"),
+      spaces: indent.count(" "),
+    }
+
+    above = entries[entries.size - 1]
+    hangs = entry.tabs == above.level_tabs
+      and entry.spaces > above.level_spaces
+      and (above.ends_in(",\\&+") or is_in_comment)
+    aligns = entry.tabs > 0
+      and entry.spaces > 0
+      and not above.ends_in("\{:")
+      and (above.level_tabs == 0 or above.level_spaces == 0)
+    entry.continues = (hangs or aligns) and not indent.contains(" \t")
+    if entry.continues {
+      (entry.level_tabs, entry.level_spaces) = (above.level_tabs, above.level_spaces)
+      if ink.ends_with("*/") { is_in_comment = false }
+    } else {
+      entry.level_tabs = entry.tabs
+      entry.level_spaces = if indent.contains(" \t") { 0 } else { entry.spaces }
+      is_in_comment = ink.starts_with("/*") and not ink.contains("*/")
+    }
+
+    entries.push(entry)
+  }
+
+  entries
+}
+
+pub fn indents_of(text: Str) -> List<Text> { entries_of(rows_of(text)).map(entry => entry.indent) }
+
+fn commonest_steps(entries: [Entry]) -> List<Int> {
+  var steps = List<Int>()
+  for at in 1..entries.size {
+    step = entries[at].spaces - entries[at - 1].level_spaces
+    has_tabs = entries[at].tabs > 0 or entries[at - 1].level_tabs > 0
+    if not has_tabs and not entries[at].continues and 2 <= step <= 8 { steps.push(step) }
+  }
+
+  most = steps.map(step => steps.count(other => other == step)).max()
+  Set.of(steps.filter(step => steps.count(other => other == step) == most)).keys()
+}
+
+fn misfits(entries: [Entry], tab_width: Int) -> Int {
+  var count = 0
+  for at in 1..entries.size {
+    (above, entry) = (entries[at - 1], entries[at])
+    meet = (above.tabs > 0 and entry.tabs == 0 and entry.spaces >= 2)
+      or (entry.tabs > 0 and above.tabs == 0 and above.spaces >= 2)
+    if not meet or above.continues { continue }
+
+    (from, to) = (above.column(tab_width), entry.column(tab_width))
+    closes = "}])".has(entry.ink[0])
+    if above.ends_in("\{:([") and (if closes { to != from } else { to <= from }) { count += 1 }
+    if above.ends_in(";}") and (if closes { to >= from } else { to > from }) { count += 1 }
+  }
+
+  count
+}
+
+fn fix_indents(edit rows: List<Row>) {
+  entries = entries_of(rows)
+  levels =
+    entries.filter(entry => entry.tabs == 0 and not entry.continues).map(entry => entry.spaces)
+  tab_votes = entries.count(entry => entry.tabs > 0)
+  space_votes = levels.count(spaces => spaces >= 2)
+  steps = commonest_steps(entries)
+  if tab_votes == space_votes or steps.size > 1 { return }
+
+  uses_tabs = tab_votes > space_votes
+  widths = steps + [4, 8, 2, 3]
+  fitting =
+    widths.filter(width => widths.all(other => misfits(entries, width) <= misfits(entries, other)))
+  usable = fitting.filter(width => not uses_tabs or not levels.any(spaces => 2 <= spaces < width))
+  width = usable.first() else return
+
+  for entry in entries[1..] {
+    column = entry.column(width)
+    gets_tabs = entry.indent.contains(" \t")
+      or (entry.level_spaces >= width
+        and (entry.level_tabs == 0 or entry.level_spaces % width == 0))
+    indent = if not uses_tabs {
+      " ".repeat(column)
+    } else if gets_tabs {
+      "\t".repeat(column / width) + " ".repeat(column % width)
+    } else {
+      entry.indent
+    }
+
+    rows[entry.row].content = indent + rows[entry.row].content[entry.indent.size..]
+  }
+}
+
+fn fix_once(text: Str) -> Text {
   var rows = rows_of(text)
+  fix_indents(edit rows)
   ending = commonest_ending(rows.filter(row => not row.ends_verbatim))
   for edit row in rows {
     if row.ends_verbatim { continue }
-    row.content = row.content.trim_end_chars(ascii_set(" \t"))
+    row.content = row.content.trim_end_chars(blank)
     if row.ending != "" { row.ending = ending }
   }
 
   rows.map(row => row.content + row.ending).join("")
+}
+
+pub fn fix(text: Str) -> Text {
+  fixed = fix_once(text)
+  if fixed == text { fixed } else { fix(fixed) }
 }

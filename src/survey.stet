@@ -16,6 +16,9 @@ pub data Survey {
   tab_lines: Int = 0,  // lines with a tab in the indent
   space_lines: Int = 0,  // level lines that are indented by `min_width` spaces or more, and no tab
   narrowest: Size = 0,  // the fewest spaces in one of those, or 0
+  level_divisor: Size = 0,  // the greatest common divisor of all levels with no tab
+  seen_levels: u64 = 0,  // a bit for each of those under 64, so that each is divided only once
+  has_mixed_levels: Bool = false,  // whether a level line has both tabs and spaces
   steps: Tally = [0; max_width + 1],  // how often such a line went deeper by each width
   misfits: Tally = [0; max_width + 1],  // how often each tab width would misplace a line
 }
@@ -54,15 +57,25 @@ pub fn Survey.of(text: [u8], boundaries: [Int]) -> Survey {
 }
 
 inline fn Survey.count_indent(edit self, line: Line, before: Outline, after: Outline) {
-  spaces = indent_of(line).spaces
   if line.tabs > 0 {
     @tab_lines += 1
-  } else if not after.is_continuation and spaces >= min_width {
-    @narrowest = if @space_lines == 0 { spaces } else { min(@narrowest, spaces) }
-    @space_lines += 1
-    step = spaces - before.level.spaces
-    if before.level.tabs == 0 and min_width <= step <= max_width { @steps[step] += 1 }
+    @has_mixed_levels |= line.is_jumbled | after.level.is_mixed()
+    return
   }
+
+  if after.is_continuation { return }
+
+  spaces = after.level.spaces
+  if spaces >= 64 or (@seen_levels >> spaces) & 1 == 0 { @add_level(spaces) }
+  @space_lines += Int(spaces >= min_width)
+  step = spaces - before.level.spaces
+  if before.level.tabs == 0 and min_width <= step <= max_width { @steps[step] += 1 }
+}
+
+fn Survey.add_level(edit self, spaces: Size) {
+  if spaces < 64 { @seen_levels |= u64(1) << spaces }
+  @level_divisor = @level_divisor.gcd(spaces)
+  if spaces >= min_width and (@narrowest == 0 or spaces < @narrowest) { @narrowest = spaces }
 }
 
 // Where a line of spaces meets a line with tabs, their punctuation shows how wide a tab was.
