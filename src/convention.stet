@@ -1,7 +1,7 @@
 // What a file's lines should look like.
 import ./indentation { Style, Verdict }
 import ./lines { Ending, Line }
-import ./outline { Indent, Outline, column_of }
+import ./outline { Indent, Outline, column_of, indent_of }
 import ./survey { Survey }
 
 pub data Convention { ending: Ending, indentation: Verdict }
@@ -32,7 +32,7 @@ pub fn Convention.is_surely_kept(self, survey: Survey) -> Bool {
   :decided(style) = @indentation else return true
   match style.kind {
     :tabs => survey.level_divisor == 0 and not survey.has_mixed_levels
-    :spaces => survey.tab_lines == 0 and survey.level_divisor % (style.step else 1) == 0
+    :spaces => not survey.has_tabs and survey.level_divisor % (style.step else 1) == 0
   }
 }
 
@@ -46,8 +46,8 @@ pub inline fn wanted_indent(style: Style, text: [u8], line: Line, outline: Outli
     :tabs => {
       // A continuation gets tabs only along with the line that it's lined up with.
       level = outline.level
-      has_spaces_for_tabs =
-        level.spaces >= style.tab_width and (level.tabs == 0 or level.spaces % style.tab_width == 0)
+      has_spaces_for_tabs = min(level.spaces, indent_of(line).spaces) >= style.tab_width
+        and (level.tabs == 0 or level.spaces % style.tab_width == 0)
       if not has_spaces_for_tabs and not line.is_jumbled { return none }
       column = column_of(text, line, style.tab_width)
       Indent { tabs: column / style.tab_width, spaces: column % style.tab_width }

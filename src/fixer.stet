@@ -35,6 +35,7 @@ inline fn each_departure(text: [u8], visit: fn(Int, Departure, Edit?)) -> Doubt?
   verbatim.each_line(text, boundaries, (line, editable) => {
     number += 1
     if convention.indentation is :decided(style) and editable.indent and line.has_ink() {
+      before = outline
       outline.advance(text, line)
       if wanted_indent(style, text, line, outline) is some(indent) {
         blanks.clear()
@@ -42,7 +43,7 @@ inline fn each_departure(text: [u8], visit: fn(Int, Departure, Edit?)) -> Doubt?
         blanks.grow_by(indent.spaces, ' ')
         mend = Edit { from: line.start, to: line.ink_start, replacement: blanks }
         visit(number, :indent(style.kind), mend)
-      } else if style.step is some(step) and outline.is_off_step(step) {
+      } else if style.step is some(step) and outline.is_off_step(before, step) {
         visit(number, :off_step(outline.level.spaces, step), none)
       }
     }
@@ -89,7 +90,10 @@ fn Finding.is_continued_by(self, line: Int, departure: Departure) -> Bool {
   @line + @count == line and @departure == departure
 }
 
-pub fn Findings.is_empty(self) -> Bool { @doubt is none and @lines.is_empty() }
+// A line that's off the step may be so on purpose, and no fix would clear it, so it's only a note.
+pub fn Findings.has_only_notes(self) -> Bool {
+  @doubt is none and @lines.all(finding => finding.departure is :off_step(_, _))
+}
 
 fn fix_once(text: [u8]) -> List<u8>? {
   claim if result is some(fixed) { ink_of(fixed) == ink_of(text) }

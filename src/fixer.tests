@@ -33,6 +33,12 @@ test "a line that's off the step is reported and left alone" {
   expect fix(text) is none
 }
 
+test "a wrapped expression isn't off the step, but a block is" {
+  expect check("a:\n    b\nc:\n    g(a\n       or b)\n    h()\n") == Findings {}
+  expect check("a:\n    b\nc:\n    d\ne:\n  f\n  g\n").lines
+    == [Finding { line: 6, departure: :off_step(2, 4) }]
+}
+
 // Verbatim regions
 expect fixed("\ta\n\tb\n    wsfix:off\n    c\n    d\n    wsfix:on\n")
   == "\ta\n\tb\n\twsfix:off\n    c\n    d\n    wsfix:on\n"
@@ -111,6 +117,8 @@ fn random_program(line_count: Int) -> Text {
     "f(",
     ")",
     "a,",
+    "f(a,",
+    "fun(a,",
     "/* c",
     "*/",
     "/**/",

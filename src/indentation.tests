@@ -29,3 +29,6 @@ expect verdict("f \{\n    if a \{\n\tb;\n    }\n}\n") == spaces(4, 8)
 
 expect verdict("f \{\n    if a \{\n\tb;\n\tc;\n\td;\n    }\n}\n")
   == :undecided(:narrower_than_tab(4, 8))
+
+// Tabs that only line up wrapped arguments don't make it a file of tabs, but do show their width.
+expect verdict("void function(a,\n\t      b,\n\t      c) \{\n  d;\n}\n") == spaces(2, 8)

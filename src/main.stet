@@ -37,7 +37,7 @@ fn examine(path: Path, should_fix: Bool) -> Outcome {
   if fixed is some(new_text) { snapshot.replace_if_unchanged(path, new_text) }
 
   findings = if fixed is some(new_text) { fixer.check(new_text) } else { fixer.check(text) }
-  status: Status = if findings.is_empty() { :clean } else { :departs }
+  status: Status = if findings.has_only_notes() { :clean } else { :departs }
   :examined(report.describe(path.display(), fixed is not none, findings), status)
 }
 

@@ -60,16 +60,22 @@ pub inline fn Outline.advance(edit self, text: [u8], line: Line) {
 }
 
 inline fn Outline.is_continued_by(self, indent: Indent) -> Bool {
-  is_hanging = (indent.tabs == @level.tabs) & (indent.spaces > @level.spaces)
-  if is_hanging & ((@tail == :runs_on) | @is_in_comment) { return true }
+  is_deeper =
+    (indent.tabs > @level.tabs) | ((indent.tabs == @level.tabs) & (indent.spaces > @level.spaces))
+  if is_deeper & ((@tail == :runs_on) | @is_in_comment) { return true }
 
   // Spaces after tabs are for alignment, unless they're what a block is indented with.
   indent.is_mixed() & (@tail != :opens_block) & (not @level.is_mixed())
 }
 
 // Returns whether the latest line sets a level of spaces that isn't a whole number of steps.
-pub inline fn Outline.is_off_step(self, step: Width) -> Bool {
-  not @is_continuation and @level.tabs == 0 and @level.spaces % step != 0
+// Prose and wrapped expressions are indented freely, so a line that goes well deeper than the last
+// level counts only if it begins a statement. Of several in a row, only the first counts.
+pub inline fn Outline.is_off_step(self, before: Outline, step: Width) -> Bool {
+  if @is_continuation or @level.tabs > 0 or @level.spaces % step == 0 { return false }
+
+  before.level.spaces % step == 0
+    and (before.tail is :opens_block | :ends_statement or @level.spaces <= before.level.spaces + 1)
 }
 
 pub inline fn Indent.is_mixed(self) -> Bool { (@tabs > 0) & (@spaces > 0) }

@@ -80,8 +80,7 @@ fn entries_of(rows: [Row]) -> List<Entry> {
     }
 
     above = entries[entries.size - 1]
-    hangs = entry.tabs == above.level_tabs
-      and entry.spaces > above.level_spaces
+    hangs = (entry.tabs, entry.spaces) > (above.level_tabs, above.level_spaces)
       and (above.ends_in(",\\&+") or is_in_comment)
     aligns = entry.tabs > 0
       and entry.spaces > 0
@@ -123,9 +122,12 @@ fn misfits(entries: [Entry], tab_width: Int) -> Int {
     (above, entry) = (entries[at - 1], entries[at])
     meet = (above.tabs > 0 and entry.tabs == 0 and entry.spaces >= 2)
       or (entry.tabs > 0 and above.tabs == 0 and above.spaces >= 2)
-    if not meet or above.continues { continue }
-
     (from, to) = (above.column(tab_width), entry.column(tab_width))
+    if above.continues { continue }
+    is_wrapped = above.ends_in(",\\&+") and above.tabs == 0 and entry.tabs > 0
+    if is_wrapped and to != from and above.ink.get(to - from - 1) != '(' { count += 1 }
+    if not meet { continue }
+
     closes = "}])".has(entry.ink[0])
     if above.ends_in("\{:([") and (if closes { to != from } else { to <= from }) { count += 1 }
     if above.ends_in(";}") and (if closes { to >= from } else { to > from }) { count += 1 }
@@ -138,7 +140,7 @@ fn fix_indents(edit rows: List<Row>) {
   entries = entries_of(rows)
   levels =
     entries.filter(entry => entry.tabs == 0 and not entry.continues).map(entry => entry.spaces)
-  tab_votes = entries.count(entry => entry.tabs > 0)
+  tab_votes = entries.count(entry => entry.tabs > 0 and not entry.continues)
   space_votes = levels.count(spaces => spaces >= 2)
   steps = commonest_steps(entries)
   if tab_votes == space_votes or steps.size > 1 { return }
@@ -153,7 +155,8 @@ fn fix_indents(edit rows: List<Row>) {
   for entry in entries[1..] {
     column = entry.column(width)
     gets_tabs = entry.indent.contains(" \t")
-      or (entry.level_spaces >= width
+      or (entry.spaces >= width
+        and entry.level_spaces >= width
         and (entry.level_tabs == 0 or entry.level_spaces % width == 0))
     indent = if not uses_tabs {
       " ".repeat(column)

@@ -33,8 +33,7 @@ fn add_departure(edit report: Text, departure: Departure) {
   match departure {
     :indent(:tabs) => report.add("spaces in the indent, expected tabs")
     :indent(:spaces) => report.add("tabs in the indent, expected spaces")
-    :off_step(spaces, step) =>
-      report.add("indent of {spaces} is off the step of {step}, left alone")
+    :off_step(spaces, step) => report.add("note: an indent of {spaces} is off the step of {step}")
     :trailing_blanks => report.add("trailing blanks")
     :ending(found, expected) => report.add("ends in {found.label}, expected {expected.label}")
   }

@@ -13,7 +13,8 @@ pub type Tally = [Int; max_width + 1]
 pub data Survey {
   endings: [Int; 3] = [0; 3],  // how many lines have each Ending
   has_trailing_blanks: Bool = false,
-  tab_lines: Int = 0,  // lines with a tab in the indent
+  has_tabs: Bool = false,  // whether any indent has a tab
+  tab_lines: Int = 0,  // level lines with a tab in the indent
   space_lines: Int = 0,  // level lines that are indented by `min_width` spaces or more, and no tab
   narrowest: Size = 0,  // the fewest spaces in one of those, or 0
   level_divisor: Size = 0,  // the greatest common divisor of all levels with no tab
@@ -58,7 +59,8 @@ pub fn Survey.of(text: [u8], boundaries: [Int]) -> Survey {
 
 inline fn Survey.count_indent(edit self, line: Line, before: Outline, after: Outline) {
   if line.tabs > 0 {
-    @tab_lines += 1
+    @has_tabs = true
+    @tab_lines += Int(not after.is_continuation)
     @has_mixed_levels |= line.is_jumbled | after.level.is_mixed()
     return
   }
@@ -79,8 +81,12 @@ fn Survey.add_level(edit self, spaces: Size) {
 }
 
 // Where a line of spaces meets a line with tabs, their punctuation shows how wide a tab was.
+// A block goes deeper, the next statement doesn't, and a wrapped line lines up with the one
+// above or after its `(`.
 fn Survey.try_tab_widths(edit self, text: [u8], above: Line, tail: outline.Tail, line: Line) {
-  if indent_of(if line.tabs == 0 { line } else { above }).spaces < min_width { return }
+  is_wrapped = tail == :runs_on and line.tabs > 0
+  spaces = indent_of(if line.tabs == 0 { line } else { above }).spaces
+  if spaces < min_width and not is_wrapped { return }
 
   closes = text[line.ink_start] is '}' | ']' | ')'
   for width in min_width..=max_width {
@@ -88,7 +94,9 @@ fn Survey.try_tab_widths(edit self, text: [u8], above: Line, tail: outline.Tail,
     fits = match tail {
       :opens_block | :opens_list => if closes { shift == 0 } else { shift > 0 }
       :ends_statement => if closes { shift < 0 } else { shift <= 0 }
-      :runs_on | :silent => true
+      :runs_on =>
+        not is_wrapped or shift == 0 or text[above.ink_start..above.ink_end].get(shift - 1) == '('
+      :silent => true
     }
 
     @misfits[width] += Int(not fits)
