@@ -1,13 +1,18 @@
 // What a file's lines should look like.
+import ./dictated { Settings }
 import ./indentation { Style, Verdict }
 import ./lines { Ending, Line }
 import ./outline { Indent, Outline, column_of, indent_of }
 import ./survey { Survey }
 
-pub data Convention { ending: Ending, indentation: Verdict }
+pub data Convention { ending: Ending, trims: Bool, indentation: Verdict }
 
-pub fn Convention.of(survey: Survey) -> Convention {
-  Convention { ending: prevailing_ending(survey), indentation: indentation.decide(survey) }
+pub fn Convention.of(survey: Survey, settings: Settings) -> Convention {
+  Convention {
+    ending: settings.ending else prevailing_ending(survey),
+    trims: settings.trims,
+    indentation: indentation.decide(survey, settings),
+  }
 }
 
 // A tie goes to LF, and then to CRLF.
@@ -24,7 +29,7 @@ fn prevailing_ending(survey: Survey) -> Ending {
 
 // Returns true only if no line departs from this convention, which saves a second pass.
 pub fn Convention.is_surely_kept(self, survey: Survey) -> Bool {
-  if survey.has_trailing_blanks { return false }
+  if @trims and survey.has_trailing_blanks { return false }
   if Ending.all.any(other => other != @ending and survey.lines_ending_in(other) > 0) {
     return false
   }

@@ -1,6 +1,7 @@
 // Finds the lines that depart from a text's convention, and reports or rewrites them.
 import ./convention { Convention, wanted_indent }
-import ./indentation { Doubt, Kind }
+import ./dictated { Kind, Settings }
+import ./indentation { Doubt }
 import ./lines { Ending }
 import ./outline { Outline, Width }
 import ./patch { Patch, ink_of }
@@ -24,10 +25,14 @@ type Edit { from: Size, to: Size, replacement: [u8] }
 
 // Calls `visit` with each departure's line number and its edit, if it has one, in the order of the
 // text. Returns the reason that the indentation is left alone, if there is one.
-inline fn each_departure(text: [u8], visit: fn(Int, Departure, Edit?)) -> Doubt? {
+inline fn each_departure(
+  text: [u8],
+  settings: Settings,
+  visit: fn(Int, Departure, Edit?),
+) -> Doubt? {
   boundaries = verbatim.find_boundaries(text)
   survey = Survey.of(text, boundaries)
-  convention = Convention.of(survey)
+  convention = Convention.of(survey, settings)
   doubt: Doubt? = if convention.indentation is :undecided(why) { why } else { none }
   if convention.is_surely_kept(survey) { return doubt }
 
@@ -49,7 +54,7 @@ inline fn each_departure(text: [u8], visit: fn(Int, Departure, Edit?)) -> Doubt?
     }
 
     if not editable.end { return }
-    if line.ink_end < line.end {
+    if convention.trims and line.ink_end < line.end {
       visit(number, :trailing_blanks, Edit { from: line.ink_end, to: line.end, replacement: "" })
     }
 
@@ -63,12 +68,12 @@ inline fn each_departure(text: [u8], visit: fn(Int, Departure, Edit?)) -> Doubt?
   doubt
 }
 
-pub fn check(text: [u8]) -> Findings {
+pub fn check(text: [u8], settings: Settings = Settings {}) -> Findings {
   var findings = List<Finding>()
 
   // The position of the latest finding about an indent, about trailing blanks and about an ending.
   var latest: [Int?; 3] = [none; 3]
-  doubt = each_departure(text, (line, departure, _) => {
+  doubt = each_departure(text, settings, (line, departure, _) => {
     slot = match departure {
       :indent(_) | :off_step(_, _) => 0
       :trailing_blanks => 1
@@ -95,11 +100,11 @@ pub fn Findings.has_only_notes(self) -> Bool {
   @doubt is none and @lines.all(finding => finding.departure is :off_step(_, _))
 }
 
-fn fix_once(text: [u8]) -> List<u8>? {
+fn fix_once(text: [u8], settings: Settings) -> List<u8>? {
   claim if result is some(fixed) { ink_of(fixed) == ink_of(text) }
 
   var patch = Patch(text), is_changed = false
-  _ = each_departure(text, (_, _, possible_mend) => {
+  _ = each_departure(text, settings, (_, _, possible_mend) => {
     mend = possible_mend else return
     patch.replace(mend.from, mend.to, mend.replacement)
     is_changed = true
@@ -109,20 +114,20 @@ fn fix_once(text: [u8]) -> List<u8>? {
 }
 
 // Returns the text with its departures mended, or none if there's nothing to change.
-pub fn fix(text: [u8]) -> List<u8>? {
+pub fn fix(text: [u8], settings: Settings = Settings {}) -> List<u8>? {
   claim if result is some(fixed) { ink_of(fixed) == ink_of(text) }
-  claim if result is some(fixed) { fix_once(fixed) is none }
-  claim (result is none) == (fix_once(text) is none)
+  claim if result is some(fixed) { fix_once(fixed, settings) is none }
+  claim (result is none) == (fix_once(text, settings) is none)
 
   // Mending an indent changes the evidence, which on rare occasions shows up another departure.
-  var fixed = try fix_once(text)
+  var fixed = try fix_once(text, settings)
   loop {
     invariant ink_of(fixed) == ink_of(text)
 
-    fixed = fix_once(fixed) else return fixed
+    fixed = fix_once(fixed, settings) else return fixed
   }
 }
 
-pub proof fn a_second_run_changes_nothing(text: [u8]) {
-  claim if fix(text) is some(fixed) { fix(fixed) is none }
+pub proof fn a_second_run_changes_nothing(text: [u8], settings: Settings) {
+  claim if fix(text, settings) is some(fixed) { fix(fixed, settings) is none }
 }

@@ -1,8 +1,8 @@
 import sim
 import ./plain
 
-fn fixed(text: Str) -> Text {
-  (fix(text) else return text).into_text() else panic("not UTF-8")
+fn fixed(text: Str, settings: Settings = Settings {}) -> Text {
+  (fix(text, settings) else return text).into_text() else panic("not UTF-8")
 }
 
 // Endings and trailing blanks
@@ -57,12 +57,23 @@ test "consecutive lines that depart in the same way are one finding" {
   ]
 }
 
-fn expect_the_rules(text: Str) {
-  once = fixed(text)
-  expect once == plain.fix(text)
-  expect fix(once) is none
-  if check(text).doubt is not none { expect plain.indents_of(once) == plain.indents_of(text) }
-  expect check(text).lines.all(finding => finding.departure is :off_step(_, _)) == (once == text)
+// Settings
+expect fixed("a\nb\n", Settings { ending: :crlf }) == "a\r\nb\r\n"
+expect fixed("a \r\n  \nb\n", Settings { trims: false }) == "a \n  \nb\n"
+expect fixed("a\n\tb\n", Settings { kind: :spaces, step: 2, tab_width: 2 }) == "a\n  b\n"
+expect fixed("a\n  b\n    c\n", Settings { kind: :tabs }) == "a\n\tb\n\t\tc\n"
+
+expect fixed("a\n    b\n        c\n", Settings { kind: :tabs, step: 4, tab_width: 8 })
+  == "a\n    b\n\tc\n"
+
+fn expect_the_rules(text: Str, settings: Settings = Settings {}) {
+  once = fixed(text, settings)
+  expect once == plain.fix(text, settings)
+  expect fix(once, settings) is none
+
+  findings = check(text, settings)
+  if findings.doubt is not none { expect plain.indents_of(once) == plain.indents_of(text) }
+  expect findings.lines.all(finding => finding.departure is :off_step(_, _)) == (once == text)
 }
 
 test "any text keeps the rules" (text: Text) { expect_the_rules(text) }
@@ -88,15 +99,18 @@ table Piece | text: Str {
 
 fn text_of(pieces: [Piece]) -> Text { pieces.map(piece => piece.text).join("") }
 
-test "texts with markers keep the rules" (pieces: List<Piece>) { expect_the_rules(text_of(pieces)) }
+test "texts with markers keep the rules" (pieces: List<Piece>, settings: Settings) {
+  expect_the_rules(text_of(pieces), settings)
+}
 
 test "a verbatim region comes through whole" (
   before: List<Piece>,
   inside: List<Piece>,
   after: List<Piece>,
+  settings: Settings,
 ) {
   region = "wsfix:off<{text_of(inside.filter(piece => piece != :on))}>wsfix:on;"
-  expect fixed(text_of(before) + region + text_of(after)).contains(region)
+  expect fixed(text_of(before) + region + text_of(after), settings).contains(region)
 }
 
 // Random bytes seldom give enough evidence for a style, so these lines look more like a program's.
@@ -105,24 +119,7 @@ fn random_program(line_count: Int) -> Text {
   units: List<Text> = [step, step, "\t", "\t", " ", "    "]
   habit = sim.one_of(units)
   stray_odds = sim.one_of([2, 6, 50])
-  inks: List<Text> = [
-    "",
-    "x",
-    "x",
-    "x;",
-    "x;",
-    "if \{",
-    "if:",
-    "}",
-    "f(",
-    ")",
-    "a,",
-    "f(a,",
-    "fun(a,",
-    "/* c",
-    "*/",
-    "/**/",
-  ]
+  inks = `|x|x|x;|x;|if {|if:|}|f(|)|a,|f(a,|fun(a,|/* c|*/|/**/`.split('|').list()
   markers: List<Text> = ["wsfix:off", "wsfix:on"]
   ends: List<Text> = ["\n", "\r\n", "\r", " \n", "\t\r\n", ""]
   var text = "", depth = 0
@@ -139,10 +136,26 @@ fn random_program(line_count: Int) -> Text {
   text
 }
 
+fn random_settings() -> Settings {
+  widths: List<Width?> = [none, none, 1, 2, 3, 4, 4, 8, 12]
+  kinds: List<Kind?> = [none, :tabs, :spaces]
+  endings: List<Ending?> = [none, :lf, :crlf, :cr]
+  step = sim.one_of(widths)
+  Settings {
+    ending: sim.one_of(endings),
+    trims: Sim.below(4) > 0,
+    kind: sim.one_of(kinds),
+    step,
+    tab_width: if Sim.below(2) == 0 { step } else { sim.one_of(widths) else step },
+  }
+}
+
 test "programs keep the rules" (size: u8) {
   for _ in 0..10 {
     text = random_program(size % 40)
-    trace(text)
+    settings = random_settings()
+    trace((text, settings))
     expect_the_rules(text)
+    expect_the_rules(text, settings)
   }
 }

@@ -1,8 +1,7 @@
 // Decides from the evidence how a file should be indented, or that it can't be decided.
+import ./dictated { Kind, Settings }
 import ./outline { Width }
 import ./survey { Survey, Tally, max_width, min_width }
-
-pub type Kind = tabs | spaces
 
 pub data Style { kind: Kind, tab_width: Width, step: Width? }
 
@@ -12,38 +11,52 @@ pub type Doubt =
   | tied_steps(Width, Width)
   | narrower_than_tab(spaces: Size, tab_width: Width)
 
-pub type Verdict = no_evidence | undecided(Doubt) | decided(Style)
+pub type Verdict = unjudged | undecided(Doubt) | decided(Style)
 
-pub fn decide(survey: Survey) -> Verdict {
-  claim if survey.tab_lines == survey.space_lines > 0 { result is :undecided(:tied_kinds(_)) }
-  claim if has_tie(survey.steps) { result is not :decided(_) }
-  claim if result is :decided(style) {
+pub fn decide(survey: Survey, settings: Settings) -> Verdict {
+  claim if settings.extent == :on
+      and settings.kind is none
+      and survey.tab_lines == survey.space_lines > 0 {
+    result is :undecided(:tied_kinds(_))
+  }
+
+  claim if settings.step is none and has_tie(survey.steps) { result is not :decided(_) }
+  claim if result is :decided(style) and settings.kind is none {
     (style.kind == :tabs) == (survey.tab_lines > survey.space_lines)
   }
 
-  if survey.tab_lines == survey.space_lines {
-    return if survey.tab_lines == 0 {
-      :no_evidence
-    } else {
-      :undecided(:tied_kinds(survey.tab_lines))
-    }
+  claim if result is :decided(style) {
+    (settings.kind is none or style.kind == settings.kind)
+      and (settings.step is none or style.step == settings.step)
+      and (settings.tab_width is none or style.tab_width == settings.tab_width)
   }
 
-  kind: Kind = if survey.tab_lines > survey.space_lines { :tabs } else { :spaces }
-  step = commonest_step(survey.steps)
-  if step is some(best) and rival_of(survey.steps, best) is some(rival) {
+  if settings.extent != :on { return :unjudged }
+  if settings.kind is none and survey.tab_lines == survey.space_lines {
+    return if survey.tab_lines == 0 { :unjudged } else { :undecided(:tied_kinds(survey.tab_lines)) }
+  }
+
+  kind: Kind = settings.kind
+    else if survey.tab_lines > survey.space_lines { :tabs } else { :spaces }
+  own_step = commonest_step(survey.steps)
+  if settings.step is none
+      and own_step is some(best)
+      and rival_of(survey.steps, best) is some(rival) {
     return :undecided(:tied_steps(best, rival))
   }
 
-  tab_width = likeliest_tab_width(survey, kind, step)
-  if kind == :spaces { return :decided(Style { kind, tab_width, step }) }
+  tab_width = settings.tab_width else likeliest_tab_width(survey, kind, own_step)
+  if kind == :spaces {
+    return :decided(Style { kind, tab_width, step: settings.step else own_step })
+  }
 
   // Tabs can't stand for these lines, and to convert only the others would deepen the muddle.
-  if 0 < survey.narrowest < tab_width {
+  step = settings.step else tab_width
+  if 0 < survey.narrowest < min(step, tab_width) {
     return :undecided(:narrower_than_tab(survey.narrowest, tab_width))
   }
 
-  :decided(Style { kind, tab_width, step: tab_width })
+  :decided(Style { kind, tab_width, step })
 }
 
 spec fn is_commonest(steps: Tally, width: Int) -> Bool {

@@ -1,4 +1,6 @@
-fn verdict(text: Str) -> Verdict { decide(Survey.of(text, [])) }
+fn verdict(text: Str, settings: Settings = Settings {}) -> Verdict {
+  decide(Survey.of(text, []), settings)
+}
 
 fn spaces(step: Width?, tab_width: Width) -> Verdict {
   :decided(Style { kind: :spaces, tab_width, step })
@@ -7,7 +9,7 @@ fn spaces(step: Width?, tab_width: Width) -> Verdict {
 fn tabs(tab_width: Width) -> Verdict { :decided(Style { kind: :tabs, tab_width, step: tab_width }) }
 
 // The kind and the step
-expect verdict("a\n b\n") == :no_evidence
+expect verdict("a\n b\n") == :unjudged
 expect verdict("a\n\tb\n\tc\n    d\n") == tabs(4)
 expect verdict("a\n  b\n    c\n\td\n") == spaces(2, 2)
 expect verdict("a\n   b\nc\n   d\ne\n  f\n") == spaces(3, 3)
@@ -32,3 +34,9 @@ expect verdict("f \{\n    if a \{\n\tb;\n\tc;\n\td;\n    }\n}\n")
 
 // Tabs that only line up wrapped arguments don't make it a file of tabs, but do show their width.
 expect verdict("void function(a,\n\t      b,\n\t      c) \{\n  d;\n}\n") == spaces(2, 8)
+
+// Settings settle a tie, and outvote the lines.
+expect verdict("a\n\tb\n    c\n", Settings { kind: :spaces }) == spaces(none, 4)
+expect verdict("a\n  b\nc\n    d\n", Settings { step: 2, tab_width: 8 }) == spaces(2, 8)
+expect verdict("a\n  b\n    c\n", Settings { kind: :tabs }) == tabs(2)
+expect verdict("a\n\tb\n    c\n", Settings { extent: :keep_indent }) == :unjudged

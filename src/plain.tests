@@ -1,6 +1,8 @@
 // The plain line-by-line version, which the tests compare with the real one. It shares no code with
 // it, and has to stay that way.
 
+import ./dictated { Settings }
+
 data Row { content: Text, ending: Text, starts_verbatim: Bool, ends_verbatim: Bool }
 
 fn has_word_at(content: [u8], at: Int, word: Str) -> Bool {
@@ -136,20 +138,24 @@ fn misfits(entries: [Entry], tab_width: Int) -> Int {
   count
 }
 
-fn fix_indents(edit rows: List<Row>) {
+fn fix_indents(edit rows: List<Row>, settings: Settings) {
   entries = entries_of(rows)
   levels =
     entries.filter(entry => entry.tabs == 0 and not entry.continues).map(entry => entry.spaces)
   tab_votes = entries.count(entry => entry.tabs > 0 and not entry.continues)
   space_votes = levels.count(spaces => spaces >= 2)
   steps = commonest_steps(entries)
-  if tab_votes == space_votes or steps.size > 1 { return }
+  if settings.kind is none and tab_votes == space_votes { return }
+  if settings.step is none and steps.size > 1 { return }
 
-  uses_tabs = tab_votes > space_votes
-  widths = steps + [4, 8, 2, 3]
+  uses_tabs = settings.kind == :tabs or (settings.kind is none and tab_votes > space_votes)
+  widths: List<Int> = if settings.tab_width is some(given) { [given] } else { steps + [4, 8, 2, 3] }
   fitting =
     widths.filter(width => widths.all(other => misfits(entries, width) <= misfits(entries, other)))
-  usable = fitting.filter(width => not uses_tabs or not levels.any(spaces => 2 <= spaces < width))
+  usable = fitting.filter(
+    width => not uses_tabs
+      or not levels.any(spaces => 2 <= spaces < min(width, settings.step else width))
+  )
   width = usable.first() else return
 
   for entry in entries[1..] {
@@ -170,20 +176,26 @@ fn fix_indents(edit rows: List<Row>) {
   }
 }
 
-fn fix_once(text: Str) -> Text {
+fn fix_once(text: Str, settings: Settings) -> Text {
   var rows = rows_of(text)
-  fix_indents(edit rows)
-  ending = commonest_ending(rows.filter(row => not row.ends_verbatim))
+  if settings.extent == :on { fix_indents(edit rows, settings) }
+  ending: Text = match settings.ending {
+    some(:lf) => "\n"
+    some(:crlf) => "\r\n"
+    some(:cr) => "\r"
+    none => commonest_ending(rows.filter(row => not row.ends_verbatim))
+  }
+
   for edit row in rows {
     if row.ends_verbatim { continue }
-    row.content = row.content.trim_end_chars(blank)
+    if settings.trims { row.content = row.content.trim_end_chars(blank) }
     if row.ending != "" { row.ending = ending }
   }
 
   rows.map(row => row.content + row.ending).join("")
 }
 
-pub fn fix(text: Str) -> Text {
-  fixed = fix_once(text)
-  if fixed == text { fixed } else { fix(fixed) }
+pub fn fix(text: Str, settings: Settings) -> Text {
+  fixed = fix_once(text, settings)
+  if fixed == text { fixed } else { fix(fixed, settings) }
 }

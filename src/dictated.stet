@@ -1,0 +1,17 @@
+// What a project dictates for one file. Whatever is none is inferred.
+import ./lines { Ending }
+import ./outline { Width }
+
+pub type Kind = tabs | spaces
+
+// How much of a file is examined.
+pub type Extent = on | keep_indent | off
+
+pub data Settings {
+  extent: Extent = :on,
+  ending: Ending? = none,
+  trims: Bool = true,
+  kind: Kind? = none,
+  step: Width? = none,
+  tab_width: Width? = none,
+} where step is none or tab_width is not none
