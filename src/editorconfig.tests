@@ -1,0 +1,55 @@
+fn under(text: Str, name: Str = "a.c") -> Settings {
+  config = parse(text)
+  settings_for(name, [(config, name)])
+}
+
+expect under("") == Settings {}
+
+expect under("\u{feff}# a\r\n; b\r\n[*]\r\n  End_Of_Line = CRLF \r\ncharset=utf-8")
+  == Settings { ending: :crlf }
+
+expect under("[*]\nindent_style = tab\n[*.c]\nindent_style = space\n[*.h]\nindent_style = tab")
+  == Settings { kind: :spaces }
+
+expect under("[*]\nend_of_line = lf\n[a.c]\nend_of_line = unset") == Settings {}
+expect under("end_of_line = lf") == Settings {}
+expect parse("root = TRUE\n[*]").is_root and not parse("[*]\nroot = true").is_root
+
+// Each width falls back on the other.
+expect under("[*]\nindent_size = 2") == Settings { step: 2, tab_width: 2 }
+expect under("[*]\nindent_size = 2\ntab_width = 8") == Settings { step: 2, tab_width: 8 }
+expect under("[*]\nindent_size = tab\ntab_width = 8") == Settings { step: 8, tab_width: 8 }
+
+expect under("[*]\nindent_style = tab\ntab_width = 8")
+  == Settings { kind: :tabs, step: 8, tab_width: 8 }
+
+expect under("[*]\ntab_width = 8") == Settings { tab_width: 8 }
+
+// The built-in settings
+expect under("[*]\nindent_style = space", "Makefile").extent == :keep_indent
+expect under("", "a.md") == Settings { extent: :keep_indent, trims: false }
+expect under("", "a.patch").extent == :off
+expect under("[*.patch]\nwsfix = on", "a.patch").extent == :on
+
+test "a nearer file overrides a farther one" {
+  (far, near) =
+    (parse("[src/*]\nindent_style = tab\nend_of_line = cr"), parse("[*]\nend_of_line = lf"))
+  expect settings_for("a.c", [(far, "src/a.c"), (near, "a.c")])
+    == Settings { kind: :tabs, ending: :lf }
+}
+
+expect parse("[*\n") fails Malformed { line: 1, expected: "a [section] or key = value" }
+
+expect parse("[*]\n\nindent_style = tabs") fails Malformed {
+  line: 3,
+  expected: "tab, space or unset",
+}
+
+test "a width out of range is refused" {
+  width = each("0", "256", "-1", "four", "", "99999999999999999999")
+  expect parse("[*]\ntab_width = {width}") fails Malformed { line: 2, .. }
+}
+
+test "no text panics" (text: Text) {
+  _ = under("[*]\n" + text) catch _ { return }
+}
