@@ -2,8 +2,10 @@ import cli
 import cores
 import file_changes
 import io
+import system
 import ./fixer
 import ./lines
+import ./project { Problem, Project, Target }
 import ./report
 
 // Reports the lines that depart from each file's whitespace conventions.
@@ -28,33 +30,46 @@ type Outcome = examined(report: Text, Status) | failed(io.Error)
 // Files are shared among the cores this many at a time, and then their reports are printed.
 const files_per_batch = 256
 
-fn examine(path: Path, should_fix: Bool) -> Outcome {
+fn examine(target: Target, should_fix: Bool) -> Outcome {
+  Target { path, settings } = target
   snapshot = file_changes.snapshot(path)
   text = snapshot.bytes else fail io.error(path, :missing)
   if lines.is_binary(text) { return :examined("", :clean) }
 
-  fixed = if should_fix { fixer.fix(text) } else { none }
+  fixed = if should_fix { fixer.fix(text, settings) } else { none }
   if fixed is some(new_text) { snapshot.replace_if_unchanged(path, new_text) }
 
-  findings = if fixed is some(new_text) { fixer.check(new_text) } else { fixer.check(text) }
+  findings = fixer.check(if fixed is some(new_text) { new_text[..] } else { text[..] }, settings)
   status: Status = if findings.has_only_notes() { :clean } else { :departs }
   :examined(report.describe(path.display(), fixed is not none, findings), status)
+}
+
+// Prints the problem on standard error, and returns the exit code.
+fn complain(problem: Problem) -> u8 {
+  io.report(Status.failed.exit_code, match problem {
+    :io(e) => "wsfix: {e}"
+    :malformed(file, flaw) =>
+      "wsfix: {file}, line {flaw.line}: expected {system.unquoted_line(flaw.expected)}"
+  })
 }
 
 fn run(options: Options) -> u8 {
   claim if not options.fix { file_changes.Snapshot.replace_if_unchanged never called }
   claim never uses files except [files.read, file_changes.Snapshot.replace_if_unchanged]
 
-  var exit_code = Status.clean.exit_code
-  for batch in options.paths.chunks(files_per_batch) {
-    outcomes = cores.map(batch, file => examine(file.path(), options.fix) catch e { :failed(e) })
+  var project = Project(), exit_code = Status.clean.exit_code
+  for named in options.paths { project.add(named.path()) }
+  for problem in project.problems { exit_code = complain(problem) }
+
+  for batch in project.targets.chunks(files_per_batch) {
+    outcomes = cores.map(batch, target => examine(target, options.fix) catch e { :failed(e) })
     for outcome in outcomes {
       match outcome {
         :examined(text, status) => {
           if not text.is_empty() { io.write_stdout(text) }
           exit_code = max(exit_code, status.exit_code)
         }
-        :failed(e) => exit_code = io.report(Status.failed.exit_code, "wsfix: {e}")
+        :failed(e) => exit_code = complain(:io(e))
       }
     }
   }

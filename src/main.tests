@@ -58,3 +58,51 @@ test "after a kill, a power cut or a disk fault, a file is old or fixed" with sc
 test "two runs at once act as if one ran after the other" with scenarios {
   with_tool(() => check_concurrent("--fix messy", each("--fix messy", "messy"), busy: ["changed"]))
 }
+
+test "a tie is reported, and still fails the run after a fix" with scenarios {
+  with_tool(() => {
+    write_file("tied", "a \n\tb\n    c\n")
+    tie = "tied: indentation left alone: tabs and spaces are tied, at 1 line each\n"
+    expect run_command("--fix tied")
+      == CommandResult { exit_code: 1, stdout: "tied: fixed\n" + tie }
+    expect read_file("tied") == "a\n\tb\n    c\n"
+  })
+}
+
+test "a note doesn't fail the run" with scenarios {
+  with_tool(() => {
+    write_file("odd", "a\n    b\n     c\n")
+    expect run_command("odd")
+      == CommandResult { stdout: "odd:3: note: an indent of 5 is off the step of 4\n" }
+  })
+}
+
+test "a file that's named twice is fixed once" with scenarios {
+  with_tool(() => {
+    expect run_command("--fix messy ./messy") == CommandResult { stdout: "messy: fixed\n" }
+  })
+}
+
+test "settings come from the folders above a file, as far as a root" with scenarios {
+  with_tool(() => {
+    write_file(".editorconfig", "[*]\nend_of_line = crlf\n[a/b/skipped]\nwsfix = off\n")
+    write_file("a/.editorconfig", "[b/*]\nindent_style = tab\n")
+    write_file("own/.editorconfig", "root = true\n")
+    for path in ["a/b/file", "a/b/skipped", "own/file"] { write_file(path, "x\n  y\n") }
+    expect run_command("--fix a/b/file a/b/skipped own/file")
+      == CommandResult { stdout: "a/b/file: fixed\n" }
+    expect read_file("a/b/file") == "x\r\n\ty\r\n"
+  })
+}
+
+test "nothing under a broken .editorconfig is touched" with scenarios {
+  with_tool(() => {
+    write_file("a/.editorconfig", "[*]\ntrim_trailing_whitespace = flase\n")
+    for path in ["a/one", "a/two"] { write_file(path, messy) }
+    result = run_command("--fix a/one a/two messy")
+    expect result.exit_code == 2 and result.stdout == "messy: fixed\n"
+    expect result.stderr.lines().size == 1
+    expect result.stderr.ends_with(".editorconfig, line 2: expected true, false or unset\n")
+    expect read_file("a/one") == messy
+  })
+}
