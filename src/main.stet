@@ -8,7 +8,8 @@ import ./lines
 import ./project { Problem, Project, Target }
 import ./report
 
-// Reports the lines that depart from each file's whitespace conventions.
+// Reports the lines that depart from each file's whitespace conventions. A PATH is a file or a
+// folder.
 data Options {
   paths: Paths,
   fix: Bool,  // rewrite those lines

@@ -106,3 +106,22 @@ test "nothing under a broken .editorconfig is touched" with scenarios {
     expect read_file("a/one") == messy
   })
 }
+
+test "a folder is walked in order, without what git ignores" with scenarios {
+  with_tool(() => {
+    write_file(".gitignore", "*\n")  // This is outside the repository.
+    write_file("r/.gitignore", "*.log\n/src/built/\n")
+    write_file("r/src/.gitignore", "!kept.log\n")
+    for path in ".git/x .hg/x src/b src/a/x src/x.log src/kept.log src/built/x".words() {
+      write_file("r/{path}", "a \n")
+    }
+
+    names = ["a/x", "b", "kept.log"]
+    expected = names.map(name => "r/src/{name}:1: trailing blanks\n").join("")
+    expect run_command(each("r", "r/src", "r/src/", "r r/src"))
+      == CommandResult { exit_code: 1, stdout: expected }
+
+    // A file that's named is examined anyway.
+    expect run_command("r/src/x.log").exit_code == 1
+  })
+}

@@ -32,6 +32,26 @@ inode=$(stat -c %i in)
 expect_exit 0 "$PROGRAM" --fix in
 [ "$(stat -c %i in)" = "$inode" ]
 
+# A walk follows no link, opens no pipe, and copes with any name. A link that's named is followed.
+mkdir tree outside
+printf 'a \n' > outside/file
+ln -s ../outside/file tree/link
+ln -s ../outside tree/folder_link
+mkfifo tree/pipe
+odd_name=$(printf 'tree/\377\n\033')
+mkdir "$odd_name"
+printf 'a \n' > "$odd_name/file"
+printf '[*]\nend_of_line = crlf\n' > outside/shared_settings
+ln -s "$PWD/outside/shared_settings" "$odd_name/.editorconfig"
+expect_exit 0 "$PROGRAM" --fix tree
+[ "$(wc -l < out)" = 1 ]
+printf 'a\r\n' | cmp - "$odd_name/file"
+printf 'a \n' | cmp - outside/file
+expect_exit 0 "$PROGRAM" --fix tree/link
+[ -L tree/link ]
+printf 'a\n' | cmp - outside/file
+expect_exit 2 "$PROGRAM" tree/pipe
+
 expect_exit 2 "$PROGRAM" missing
 expect_text err 'no such file or folder'
 
