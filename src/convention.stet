@@ -2,7 +2,7 @@
 import ./dictated { Settings }
 import ./indentation { Style, Verdict }
 import ./lines { Ending, Line }
-import ./outline { Indent, Outline, column_of, indent_of }
+import ./outline { Indent, Outline, Width, column_of, indent_of }
 import ./survey { Survey }
 
 pub data Convention { ending: Ending, trims: Bool, indentation: Verdict }
@@ -34,10 +34,13 @@ pub fn Convention.is_surely_kept(self, survey: Survey) -> Bool {
     return false
   }
 
-  :decided(style) = @indentation else return true
-  match style.kind {
-    :tabs => survey.level_divisor == 0 and not survey.has_mixed_levels
-    :spaces => not survey.has_tabs and survey.level_divisor % (style.step else 1) == 0
+  match @indentation {
+    :unjudged | :undecided(_) => true
+    :restepped(_, _) => false
+    :decided(style) => match style.kind {
+      :tabs => survey.level_divisor == 0 and not survey.has_mixed_levels
+      :spaces => not survey.has_tabs and survey.level_divisor % (style.step else 1) == 0
+    }
   }
 }
 
@@ -58,4 +61,11 @@ pub inline fn wanted_indent(style: Style, text: [u8], line: Line, outline: Outli
       Indent { tabs: column / style.tab_width, spaces: column % style.tab_width }
     }
   }
+}
+
+// The same for a change of step. A continuation moves as far as the line that it's lined up with.
+pub fn restepped_indent(from: Width, to: Width, line: Line, outline: Outline) -> Indent? {
+  level = outline.level.spaces
+  if level == 0 { return none }
+  Indent { spaces: level / from * to + (indent_of(line).spaces - level) }
 }

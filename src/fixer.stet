@@ -1,15 +1,16 @@
 // Finds the lines that depart from a text's convention, and reports or rewrites them.
-import ./convention { Convention, wanted_indent }
+import ./convention { Convention, restepped_indent, wanted_indent }
 import ./dictated { Kind, Settings }
-import ./indentation { Doubt }
-import ./lines { Ending }
-import ./outline { Outline, Width }
+import ./indentation { Doubt, Verdict }
+import ./lines { Ending, Line }
+import ./outline { Indent, Outline, Width }
 import ./patch { Patch, ink_of }
 import ./survey { Survey }
 import ./verbatim
 
 pub type Departure =
   | indent(expected: Kind)
+  | step(found: Width, expected: Width)
   | off_step(spaces: Size, step: Width)
   | trailing_blanks
   | ending(found: Ending, expected: Ending)
@@ -22,6 +23,35 @@ pub data Findings { doubt: Doubt? = none, lines: List<Finding> = [] }
 
 // Putting `replacement` in place of the bytes `from..to` mends a departure.
 type Edit { from: Size, to: Size, replacement: [u8] }
+
+// Returns how the line's indent departs, if it does, and the indent that would mend it, if any.
+// `before` and `after` are the outline on either side of the line.
+inline fn judge_indent(
+  verdict: Verdict,
+  text: [u8],
+  line: Line,
+  before: Outline,
+  after: Outline,
+) -> (Departure, Indent?)? {
+  claim if not verdict.allows_edits() { result is none }
+
+  match verdict {
+    :unjudged | :undecided(_) => none
+    :restepped(from, to) => (:step(from, to), some(try restepped_indent(from, to, line, after)))
+    :decided(style) => {
+      if wanted_indent(style, text, line, after) is some(indent) {
+        return (:indent(style.kind), indent)
+      }
+
+      step = try style.step
+      if after.is_off_step(before, step) {
+        (:off_step(after.level.spaces, step), none)
+      } else {
+        none
+      }
+    }
+  }
+}
 
 // Calls `visit` with each departure's line number and its edit, if it has one, in the order of the
 // text. Returns the reason that the indentation is left alone, if there is one.
@@ -39,17 +69,23 @@ inline fn each_departure(
   var number = 0, outline = Outline(), blanks = List<u8>()
   verbatim.each_line(text, boundaries, (line, editable) => {
     number += 1
-    if convention.indentation is :decided(style) and editable.indent and line.has_ink() {
+    if editable.indent and line.has_ink() {
       before = outline
       outline.advance(text, line)
-      if wanted_indent(style, text, line, outline) is some(indent) {
-        blanks.clear()
-        blanks.grow_by(indent.tabs, '\t')
-        blanks.grow_by(indent.spaces, ' ')
-        mend = Edit { from: line.start, to: line.ink_start, replacement: blanks }
-        visit(number, :indent(style.kind), mend)
-      } else if style.step is some(step) and outline.is_off_step(before, step) {
-        visit(number, :off_step(outline.level.spaces, step), none)
+      if judge_indent(convention.indentation, text, line, before, outline)
+          is some((departure, wanted)) {
+        if wanted is some(indent) {
+          blanks.clear()
+          blanks.grow_by(indent.tabs, '\t')
+          blanks.grow_by(indent.spaces, ' ')
+          visit(number, departure, Edit {
+            from: line.start,
+            to: line.ink_start,
+            replacement: blanks,
+          })
+        } else {
+          visit(number, departure, none)
+        }
       }
     }
 
@@ -75,7 +111,7 @@ pub fn check(text: [u8], settings: Settings = Settings {}) -> Findings {
   var latest: [Int?; 3] = [none; 3]
   doubt = each_departure(text, settings, (line, departure, _) => {
     slot = match departure {
-      :indent(_) | :off_step(_, _) => 0
+      :indent(_) | :step(_, _) | :off_step(_, _) => 0
       :trailing_blanks => 1
       :ending(_, _) => 2
     }
@@ -119,7 +155,7 @@ pub fn fix(text: [u8], settings: Settings = Settings {}) -> List<u8>? {
   claim if result is some(fixed) { fix_once(fixed, settings) is none }
   claim (result is none) == (fix_once(text, settings) is none)
 
-  // Mending an indent changes the evidence, which on rare occasions shows up another departure.
+  // One mend can lead to another, as when a file needs both a new step and tabs.
   var fixed = try fix_once(text, settings)
   loop {
     invariant ink_of(fixed) == ink_of(text)

@@ -66,6 +66,32 @@ expect fixed("a\n  b\n    c\n", Settings { kind: :tabs }) == "a\n\tb\n\t\tc\n"
 expect fixed("a\n    b\n        c\n", Settings { kind: :tabs, step: 4, tab_width: 8 })
   == "a\n    b\n\tc\n"
 
+test "a file that keeps another step throughout gets the dictated one" {
+  four = Settings { step: 4, tab_width: 4 }
+  expect check("a\n  b\n", four).lines == [Finding { line: 2, departure: :step(2, 4) }]
+  expect fixed("a\n  b\n    f(c,\n      d)\n", four) == "a\n    b\n        f(c,\n          d)\n"
+  expect fixed("a\n        b\n", four) == "a\n    b\n"
+  expect fixed("a\n  b\n    c\n", Settings { ..four, kind: :tabs }) == "a\n\tb\n\t\tc\n"
+
+  // These can't all move in proportion.
+  expect fix("a\n  b\n    c\n     d\n", four) is none
+  expect fix("a\n  b wsfix:off\n  c wsfix:on\n", four) is none
+}
+
+type Depths = List<u8> where it.size <= 24
+
+// The harm here would be a line that moves into or out of a block.
+test "a new step keeps every two lines' nesting" (depths: Depths) {
+  from = each(2, 3, 4, 8)
+  to = each(1, 2, 4, 5)
+  text = depths.map(depth => " ".repeat(Int(depth % 4) * from) + "x\n").join("")
+  before = plain.indents_of(text)
+  after = plain.indents_of(fixed(text, Settings { step: to, tab_width: to }))
+  for a in 0..before.size {
+    for b in 0..before.size { expect (before[a] < before[b]) == (after[a] < after[b]) }
+  }
+}
+
 fn expect_the_rules(text: Str, settings: Settings = Settings {}) {
   once = fixed(text, settings)
   expect once == plain.fix(text, settings)

@@ -11,7 +11,11 @@ pub type Doubt =
   | tied_steps(Width, Width)
   | narrower_than_tab(spaces: Size, tab_width: Width)
 
-pub type Verdict = unjudged | undecided(Doubt) | decided(Style)
+pub type Verdict =
+  | unjudged
+  | undecided(Doubt)
+  | decided(Style)
+  | restepped(from: Width, to: Width)  // The whole file keeps a step that isn't the dictated one.
 
 pub fn decide(survey: Survey, settings: Settings) -> Verdict {
   claim if settings.extent == :on
@@ -20,7 +24,7 @@ pub fn decide(survey: Survey, settings: Settings) -> Verdict {
     result is :undecided(:tied_kinds(_))
   }
 
-  claim if settings.step is none and has_tie(survey.steps) { result is not :decided(_) }
+  claim if settings.step is none and has_tie(survey.steps) { not result.allows_edits() }
   claim if result is :decided(style) and settings.kind is none {
     (style.kind == :tabs) == (survey.tab_lines > survey.space_lines)
   }
@@ -45,6 +49,13 @@ pub fn decide(survey: Survey, settings: Settings) -> Verdict {
     return :undecided(:tied_steps(best, rival))
   }
 
+  if settings.step is some(to)
+      and own_step is some(from)
+      and from != to
+      and keeps_step(survey, from) {
+    return :restepped(from, to)
+  }
+
   tab_width = settings.tab_width else likeliest_tab_width(survey, kind, own_step)
   if kind == :spaces {
     return :decided(Style { kind, tab_width, step: settings.step else own_step })
@@ -57,6 +68,14 @@ pub fn decide(survey: Survey, settings: Settings) -> Verdict {
   }
 
   :decided(Style { kind, tab_width, step })
+}
+
+pub spec fn Verdict.allows_edits(self) -> Bool { self is :decided(_) | :restepped(_, _) }
+
+// Lines keep their nesting under a new step only if every one of them moves in proportion, which a
+// verbatim line can't.
+fn keeps_step(survey: Survey, step: Width) -> Bool {
+  survey.level_divisor == step and not survey.has_tabs and not survey.has_verbatim
 }
 
 spec fn is_commonest(steps: Tally, width: Int) -> Bool {

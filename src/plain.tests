@@ -3,7 +3,13 @@
 
 import ./dictated { Settings }
 
-data Row { content: Text, ending: Text, starts_verbatim: Bool, ends_verbatim: Bool }
+data Row {
+  content: Text,
+  ending: Text,
+  starts_verbatim: Bool,
+  ends_verbatim: Bool,
+  has_marker: Bool,
+}
 
 fn has_word_at(content: [u8], at: Int, word: Str) -> Bool {
   content[at..].starts_with(word) and not (content.get(at + word.size)?.is_letter() else false)
@@ -15,12 +21,20 @@ fn rows_of(text: Str) -> List<Row> {
     size = rest.bytes.find_where(byte => byte is '\r' | '\n') else rest.size
     ending = ["\r\n", "\n", "\r"].first_where(ending => rest[size..].starts_with(ending)) else ""
     starts_verbatim = is_verbatim
+    var has_marker = false
     for at in 0..size {
-      if has_word_at(rest[..size], at, "wsfix:off") { is_verbatim = true }
+      if has_word_at(rest[..size], at, "wsfix:off") { (is_verbatim, has_marker) = (true, true) }
       if has_word_at(rest[..size], at, "wsfix:on") { is_verbatim = false }
     }
 
-    rows.push(Row { content: rest[..size], ending, starts_verbatim, ends_verbatim: is_verbatim })
+    rows.push(Row {
+      content: rest[..size],
+      ending,
+      starts_verbatim,
+      ends_verbatim: is_verbatim,
+      has_marker,
+    })
+
     rest = rest[size + ending.size..]
   }
 
@@ -147,6 +161,20 @@ fn fix_indents(edit rows: List<Row>, settings: Settings) {
   steps = commonest_steps(entries)
   if settings.kind is none and tab_votes == space_votes { return }
   if settings.step is none and steps.size > 1 { return }
+
+  if settings.step is some(to)
+      and steps.min() is some(from)
+      and from != to
+      and levels.all(spaces => spaces % from == 0)
+      and entries.all(entry => entry.tabs == 0)
+      and not rows.any(row => row.has_marker) {
+    for entry in entries[1..] {
+      indent = " ".repeat(entry.spaces + entry.level_spaces / from * (to - from))
+      rows[entry.row].content = indent + rows[entry.row].content[entry.indent.size..]
+    }
+
+    return
+  }
 
   uses_tabs = settings.kind == :tabs or (settings.kind is none and tab_votes > space_votes)
   widths: List<Int> = if settings.tab_width is some(given) { [given] } else { steps + [4, 8, 2, 3] }

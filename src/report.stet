@@ -33,6 +33,7 @@ fn add_departure(edit report: Text, departure: Departure) {
   match departure {
     :indent(:tabs) => report.add("spaces in the indent, expected tabs")
     :indent(:spaces) => report.add("tabs in the indent, expected spaces")
+    :step(found, expected) => report.add("indented in steps of {found}, expected {expected}")
     :off_step(spaces, step) => report.add("note: an indent of {spaces} is off the step of {step}")
     :trailing_blanks => report.add("trailing blanks")
     :ending(found, expected) => report.add("ends in {found.label}, expected {expected.label}")

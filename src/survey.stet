@@ -12,6 +12,7 @@ pub type Tally = [Int; max_width + 1]
 
 pub data Survey {
   endings: [Int; 3] = [0; 3],  // how many lines have each Ending
+  has_verbatim: Bool = false,
   has_trailing_blanks: Bool = false,
   has_tabs: Bool = false,  // whether any indent has a tab
   tab_lines: Int = 0,  // level lines with a tab in the indent
@@ -25,7 +26,7 @@ pub data Survey {
 }
 
 pub fn Survey.of(text: [u8], boundaries: [Int]) -> Survey {
-  var survey = Survey {}, outline = Outline()
+  var survey = Survey { has_verbatim: not boundaries.is_empty() }, outline = Outline()
   var above = Line {
     start: 0,
     ink_start: 0,
