@@ -1,6 +1,8 @@
-// Finds a text's line ends, and the blank runs on either side of them, 64 bytes at a time.
+// Finds a text's line ends, and the blank runs on either side of them, with a mask for many bytes
+// at once.
 //
 // A "blank" is a space or a tab, and "ink" is any byte that's neither a blank nor a line end.
+import hint
 import masks
 
 pub table Ending | bytes: Str | label: Str {
@@ -28,113 +30,151 @@ const block_size = 64
 // Small enough that a batch's bytes and lines are still in the cache when the caller reads them.
 const batch_size = 64 * block_size
 
-// Bit k of each mask is about byte k of a block.
-type Block { lf: u64, cr: u64, spaces: u64, tabs: u64 }
+// The blank runs are measured this many bytes at a time, which is enough for nearly any in one go.
+const window_size = 32
 
-inline fn classify(bytes: [u8], at: Size) -> Block {
-  require at + block_size <= bytes.size
+// Bit k of each mask is about byte k of a block or a window.
+type Breaks { lf: u64, cr: u64 }
+type Blanks { spaces: u32, tabs: u32 }
 
-  Block {
-    lf: masks.bitmask_x64(k => bytes[at + k] == '\n'),
-    cr: masks.bitmask_x64(k => bytes[at + k] == '\r'),
-    spaces: masks.bitmask_x64(k => bytes[at + k] == ' '),
-    tabs: masks.bitmask_x64(k => bytes[at + k] == '\t'),
+// Returns the bytes of `text` from `at` on, with zeros for those that are outside it.
+fn padded(text: [u8], at: Int) -> [u8; block_size] {
+  var bytes = [u8(0); block_size]
+  (from, to) = (max(at, 0), min(at + block_size, text.size))
+  bytes[from - at..to - at].copy_from(text[from..to])
+  bytes
+}
+
+inline fn breaks_of(block: [u8]) -> Breaks {
+  require block.size == block_size
+
+  Breaks {
+    lf: masks.bitmask_x64(k => block[k] == '\n'),
+    cr: masks.bitmask_x64(k => block[k] == '\r'),
   }
 }
 
-// What's known so far of the line that the scan has reached, which may span many blocks.
-type OpenLine {
-  start: Size,
-  ink_start: Size = 0,
-  ink_end: Size = 0,  // This is 0 until the line has ink.
-  tabs: Size = 0,
-  is_jumbled: Bool = false,
-}
+inline fn blanks_of(window: [u8]) -> Blanks {
+  require window.size == window_size
 
-// Adds the part of the line that's in the block at `base`. `late_tabs` are those after a space.
-inline fn OpenLine.extend(edit self, base: Size, ink: u64, tabs: u64, late_tabs: u64) {
-  is_in_indent = @ink_end == 0
-  indent: u64 = if is_in_indent { (ink -% 1) & ~ink } else { 0 }
-  @tabs += (tabs & indent).count_ones()
-  @is_jumbled |= (late_tabs & indent) != 0
-  @ink_start = if is_in_indent { base + ink.trailing_zeros() } else { @ink_start }
-  @ink_end = if ink != 0 { base + ink.bit_width() } else { @ink_end }
-}
-
-inline fn OpenLine.close(self, end: Size, ending: Ending?) -> Line {
-  has_ink = @ink_end != 0
-  Line {
-    start: @start,
-    ink_start: if has_ink { @ink_start } else { @start },
-    ink_end: if has_ink { @ink_end } else { @start },
-    end,
-    tabs: if has_ink { @tabs } else { 0 },
-    is_jumbled: has_ink & @is_jumbled,
-    ending,
+  Blanks {
+    spaces: masks.bitmask_x32(k => window[k] == ' '),
+    tabs: masks.bitmask_x32(k => window[k] == '\t'),
   }
 }
 
-// Adds the lines that end in the block at `base`.
-inline fn scan_block(
+inline fn breaks_at(text: [u8], at: Size) -> Breaks {
+  if at <= text.size - block_size { return breaks_of(text[at..at + block_size]) }
+  hint.cold_path()
+  breaks_of(padded(text, at))
+}
+
+inline fn blanks_at(text: [u8], at: Int) -> Blanks {
+  if 0 <= at <= text.size - window_size { return blanks_of(text[at..at + window_size]) }
+  hint.cold_path()
+  blanks_of(padded(text, at)[..window_size])
+}
+
+// Where a batch's line endings begin, as offsets into it. The extra room is for `find_ends`.
+type Ends = [u16; batch_size + 4]
+
+// Returns how many line endings begin in the batch at `from`.
+simd fn find_ends(text: [u8], from: Size, edit ends: Ends) -> Size {
+  var count = 0, follows_cr = u64(from > 0 and text[from - 1] == '\r')
+  for offset in 0..min(batch_size, text.size - from) by block_size {
+    breaks = breaks_at(text, from + offset)
+    text.prefetch(from + offset + batch_size)  // The next batch arrives while this one is visited.
+
+    // An LF after a CR belongs to the CR's ending.
+    var mask = breaks.cr | (breaks.lf & ~((breaks.cr <<% 1) | follows_cr))
+    follows_cr = breaks.cr >> 63
+
+    // Four are stored whether or not there are that many, so this loop is easy to predict.
+    var at = count
+    count += mask.count_ones()
+    loop {
+      edit slots = ends[at..at + 4]
+      for k in 0..4 {
+        slots[k] = u16(offset + masks.first_set_bit(mask))
+        mask = masks.clear_first_set_bit(mask)
+      }
+
+      if mask == 0 { break }
+      at += 4
+    }
+  }
+
+  count
+}
+
+// Returns where the run of blanks before `end` begins. The previous line's ending stops it.
+inline fn blanks_before(text: [u8], end: Size) -> Size {
+  var at = end
+  loop {
+    blanks = blanks_at(text, at - window_size)
+    run = (~(blanks.spaces | blanks.tabs)).leading_zeros()
+    at -= run
+    if run < window_size { return at }
+  }
+}
+
+inline fn measure(text: [u8], start: Size, end: Size, ending: Ending?) -> Line {
+  ink_end = blanks_before(text, end)
+  var at: Int = start, tabs = 0, late_tabs = u32(0), follows_space = u32(0)
+  loop {
+    blanks = blanks_at(text, at)
+    run = min((~(blanks.spaces | blanks.tabs)).trailing_zeros(), ink_end - at)
+    own_tabs = blanks.tabs & u32.wrap((u64(1) << run) - 1)
+    tabs += own_tabs.count_ones()
+    late_tabs |= own_tabs & ((blanks.spaces <<% 1) | follows_space)
+    at += run
+    if run < window_size { break }
+    follows_space = blanks.spaces >> 31
+  }
+
+  Line { start, ink_start: at, ink_end, end, tabs, is_jumbled: late_tabs != 0, ending }
+}
+
+// Adds the lines that have these ends, the first of which begins at `start`. Returns where the next
+// line begins.
+simd fn measure_all(
   text: [u8],
-  base: Size,
-  block: Block,
-  edit open: OpenLine,
+  start: Size,
+  from: Size,
+  ends: [u16],
   edit lines: List<Line>,
-) {
-  // A CRLF, or a space and a tab, may straddle two blocks.
-  before: u8 = if base > 0 { text[base - 1] } else { 0 }
-  is_lf_next = text.get(base + block_size) == '\n'
-  crlf_ends = block.lf & ((block.cr <<% 1) | u64(before == '\r'))
-  lone_crs = block.cr & ~((block.lf >> 1) | (u64(is_lf_next) << 63))
-  late_tabs = block.tabs & ((block.spaces <<% 1) | u64(before == ' '))
+) -> Size {
+  var next = start
+  for offset in ends {
+    end = from + offset
+    ending: Ending = if text[end] == '\n' {
+      :lf
+    } else if text.get(end + 1) == '\n' {
+      :crlf
+    } else {
+      :cr
+    }
 
-  var ends = block.lf | lone_crs
-  var ink = ~(block.lf | block.cr | block.spaces | block.tabs), tabs = block.tabs
-  while ends != 0 {
-    own = ends ^ (ends -% 1)  // the bits up to the first line end
-    open.extend(base, ink & own, tabs & own, late_tabs & tabs & own)
-
-    at = base + masks.first_set_bit(ends)
-    is_crlf = (crlf_ends & ends & own) != 0
-    ending: Ending = if is_crlf { :crlf } else if (lone_crs & ends & own) != 0 { :cr } else { :lf }
-    lines.push(open.close(at - Int(is_crlf), ending))
-
-    open = OpenLine { start: at + 1 }
-    ink &= ~own
-    tabs &= ~own
-    ends = masks.clear_first_set_bit(ends)
+    lines.push(measure(text, next, end, ending))
+    next = end + 1 + Int(ending == :crlf)
   }
 
-  open.extend(base, ink, tabs, late_tabs & tabs)
+  next
 }
 
-// Adds the lines that end in the batch at `from`.
-simd fn scan_batch(text: [u8], from: Size, edit carried: OpenLine, edit lines: List<Line>) {
-  var open = carried, base = from
-  end = min(from + batch_size, text.size)
-  while base + block_size <= end {
-    scan_block(text, base, classify(text, base), edit open, edit lines)
-    base += block_size
-  }
-
-  if base < end {
-    // Spaces add no ink, tab or line end, so they can fill out the last block.
-    var padded = [u8(' '); block_size]
-    padded[..end - base].copy_from(text[base..end])
-    scan_block(text, base, classify(padded, 0), edit open, edit lines)
-  }
-
-  if end == text.size and open.start < end { lines.push(open.close(end, none)) }
-  carried = open
-}
+simd fn measure_unended(text: [u8], start: Size) -> Line { measure(text, start, text.size, none) }
 
 // Passes each line to `visit`, in order. It holds only one batch of them at a time.
 pub inline fn each_line(text: [u8], visit: fn(Line)) {
-  var open = OpenLine { start: 0 }, lines = List<Line>()
+  var ends: Ends = [0; batch_size + 4], lines = List<Line>(), start: Size = 0
   for from in 0..text.size by batch_size {
+    count = find_ends(text, from, edit ends)
     lines.clear()
-    scan_batch(text, from, edit open, edit lines)
+    start = measure_all(text, start, from, ends[..count], edit lines)
+    if text.size - from <= batch_size and start < text.size {
+      lines.push(measure_unended(text, start))
+    }
+
     for line in lines { visit(line) }
   }
 }
