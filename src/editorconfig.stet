@@ -92,7 +92,7 @@ const defaults_text: Str = """
   [*.\{md,markdown}]
   trim_trailing_whitespace = false
 
-  [*.\{diff,patch,pdf,tsv}]
+  [\{*.diff,*.patch,*.pdf,*.tsv,.gitignore}]
   wsfix = off
   """
 

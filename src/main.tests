@@ -125,3 +125,12 @@ test "a folder is walked in order, without what git ignores" with scenarios {
     expect run_command("r/src/x.log").exit_code == 1
   })
 }
+
+// To trim this rule would change what it matches, and so which files a second run rewrites.
+test "a .gitignore isn't rewritten" with scenarios {
+  with_tool(() => {
+    write_file("r/.gitignore", "odd\\ \n")
+    write_file("r/odd ", messy)
+    expect run_command("--fix r") == CommandResult {}
+  })
+}
