@@ -2,7 +2,6 @@
 // at once.
 //
 // A "blank" is a space or a tab, and "ink" is any byte that's neither a blank nor a line end.
-import hint
 import masks
 
 pub table Ending | bytes: Str | label: Str {
@@ -65,13 +64,11 @@ inline fn blanks_of(window: [u8]) -> Blanks {
 
 inline fn breaks_at(text: [u8], at: Size) -> Breaks {
   if at <= text.size - block_size { return breaks_of(text[at..at + block_size]) }
-  hint.cold_path()
   breaks_of(padded(text, at))
 }
 
 inline fn blanks_at(text: [u8], at: Int) -> Blanks {
   if 0 <= at <= text.size - window_size { return blanks_of(text[at..at + window_size]) }
-  hint.cold_path()
   blanks_of(padded(text, at)[..window_size])
 }
 

@@ -5,6 +5,7 @@ import io
 import system
 import ./fixer
 import ./lines
+import ./patch { ink_of }
 import ./project { Problem, Project, Target }
 import ./report
 
@@ -32,6 +33,11 @@ type Outcome = examined(report: Text, Status) | failed(io.Error)
 const files_per_batch = 256
 
 fn examine(target: Target, should_fix: Bool) -> Outcome {
+  // What's saved differs from what was read only in whitespace.
+  claim before file_changes.Snapshot.replace_if_unchanged(was, _, saved, _) {
+    was.bytes is some(original) and ink_of(saved) == ink_of(original)
+  }
+
   Target { path, settings } = target
   snapshot = file_changes.snapshot(path)
   text = snapshot.bytes else fail io.error(path, :missing)

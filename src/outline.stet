@@ -46,6 +46,8 @@ pub type Outline {
 pub fn Outline.new() -> Outline { Outline {} }
 
 pub inline fn Outline.advance(edit self, text: [u8], line: Line) {
+  require line.has_ink()
+
   indent = indent_of(line)
   ink = text[line.ink_start..line.ink_end]
   @is_continuation = not line.is_jumbled and @is_continued_by(indent)
