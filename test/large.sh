@@ -1,0 +1,47 @@
+#!/bin/sh
+# Runs the built program on large files of awkward shapes, and on a tree of many files.
+set -eu
+
+# Prints the line $1 until there are $2 of them.
+repeat() { yes "$1" | head -n "$2"; }
+
+# Fixes the file `in`, which has to become the same as `expected`, and then to be clean.
+expect_fix() {
+  code=0
+  "$PROGRAM" in > report || code=$?
+  [ "$code" = 1 ]
+  [ "$("$PROGRAM" --fix in)" = 'in: fixed' ]
+  cmp in expected
+  report=$("$PROGRAM" --fix in)
+  [ -z "$report" ]
+}
+
+# 20 MB of code, with a departure of each kind in every block.
+repeat "$(printf 'if (a) {\n    b(); \n\tc();\r\n    d();\n}')" 3000000 > in
+repeat "$(printf 'if (a) {\n    b();\n    c();\n    d();\n}')" 3000000 > expected
+expect_fix
+
+# Nothing but line ends.
+{ repeat '' 3000000; repeat "$(printf '\r')" 1000000; } > in
+repeat '' 4000000 > expected
+expect_fix
+[ "$(cat report)" = 'in:3000001: ends in CRLF, expected LF (1000000 lines)' ]
+
+# One line, with 5 MB each of indent, ink and trailing blanks.
+run_of() { head -c 5000000 /dev/zero | tr '\0' "$1"; }
+{ run_of '\t'; run_of x; run_of ' '; } > in
+{ run_of '\t'; run_of x; } > expected
+expect_fix
+
+# 200,000 verbatim regions.
+repeat "$(printf 'wsfix:off \nwsfix:on ')" 400000 > in
+repeat "$(printf 'wsfix:off \nwsfix:on')" 400000 > expected
+expect_fix
+
+# More files than fit in one batch, which are reported in order.
+mkdir tree
+for name in $(seq 1000 1999); do printf 'a \n' > "tree/$name"; done
+seq -f 'tree/%g: fixed' 1000 1999 > expected
+"$PROGRAM" --fix tree > report
+cmp report expected
+[ "$(cat tree/* | wc -c)" = 2000 ]
