@@ -2,7 +2,12 @@
 
 ## Open questions about the spec
 - **Should a line that's off the indent step be moved?** Without knowing the language, a move could
-  put it in another block. So it's reported and left where it is.
+  put it in another block. So it only gets a note. A step is rewritten only where the settings dictate
+  one and the whole file can move in proportion.
+- **Is a lone CR a line ending?** Taken to be, as in EditorConfig. So a raw CR inside a string is
+  rewritten unless it's marked as verbatim, and CR CR LF is two endings.
+- **What about a tie between endings?** The spec only leaves tied indentation alone. LF wins, and
+  then CRLF.
 - **What are "the project's settings"?** Taken to be its .editorconfig files.
 - **How is a verbatim region marked?** From `wsfix:off` to `wsfix:on`.
 
@@ -13,3 +18,28 @@
 4. When the evidence for two indent styles is tied, I'm told, and my indentation is left alone.
 5. The edits equal those of a plain line-by-line version.
 6. No file is written unless I ask for that, and a crash leaves each one either old or fixed.
+
+## Other rules
+- A missing final newline isn't added, and `insert_final_newline` is ignored.
+- A file is binary if it has a byte below 9, so UTF-16 is too. Nothing is printed for it.
+- A region begins and ends at the markers themselves. So the indent before `wsfix:off` and the line
+  end after `wsfix:on` are fixed. A marker that's followed by a letter isn't one.
+- Verbatim lines give no evidence, and a file with a region isn't given a new step.
+- An indent of one space is no evidence for spaces.
+- A line is "only lined up" if it's deeper than the line that it continues, and follows a `,`, `\`, `&`
+  or `+` or is inside a `/*` comment. So are spaces after tabs, unless they indent a block after a `{`
+  or `:`. Such a line is given tabs only if the line that it continues is.
+- With no evidence of a tab's width, it's the file's step, or else 4.
+- If a file should have tabs, but has a level of spaces that's narrower than a tab (and than any
+  dictated step), its indentation is reported and left alone, as in a tie.
+- Only the first of several lines in a row that are off the step gets a note.
+- Consecutive lines with the same departure are reported once, with a count.
+- A report lists the first round of fixes. `--fix` may go on to another, as when a file needs a new
+  step and then tabs. It then reports what's left.
+- A malformed line in an .editorconfig, or a bad value for a key that's read, is an error, and no file
+  below it is examined. A width is from 1 to 255.
+- If a .gitignore can't be read, that's an error, and the walk passes over what's below it.
+- A file or a link that's named on the command line is examined even if git ignores it. Its settings
+  are those of where it really is.
+- A fix replaces the file and keeps its permissions, but other hard links keep the old contents. A
+  file that changes while it's being fixed is an error, and keeps that change.
