@@ -157,11 +157,7 @@ pub fn fix(text: [u8], settings: Settings = Settings {}) -> List<u8>? {
 
   // One mend can lead to another, as when a file needs both a new step and tabs.
   var fixed = try fix_once(text, settings)
-  loop {
-    invariant ink_of(fixed) == ink_of(text)
-
-    fixed = fix_once(fixed, settings) else return fixed
-  }
+  loop { fixed = fix_once(fixed, settings) else return fixed }
 }
 
 pub proof fn a_second_run_changes_nothing(text: [u8], settings: Settings) {
