@@ -1,16 +1,5 @@
 # Notes
 
-## Open questions about the spec
-- **Should a line that's off the indent step be moved?** Without knowing the language, a move could
-  put it in another block. So it only gets a note. A step is rewritten only where the settings dictate
-  one and the whole file can move in proportion.
-- **Is a lone CR a line ending?** Taken to be, as in EditorConfig. So a raw CR inside a string is
-  rewritten unless it's marked as verbatim, and CR CR LF is two endings.
-- **What about a tie between endings?** The spec only leaves tied indentation alone. LF wins, and
-  then CRLF.
-- **What are "the project's settings"?** Taken to be its .editorconfig files.
-- **How is a verbatim region marked?** From `wsfix:off` to `wsfix:on`.
-
 ## Rules that must always hold
 1. Only whitespace ever changes.
 2. A second run changes nothing.
@@ -20,6 +9,13 @@
 6. No file is written unless I ask for that, and a crash leaves each one either old or fixed.
 
 ## Other rules
+- A line that's off the indent step only gets a note, since a move could put it in another block. A
+  step is rewritten only where the settings dictate one and the whole file can move in proportion.
+- A lone CR is a line ending, as in EditorConfig. So a raw CR inside a string is rewritten unless it's
+  marked as verbatim, and CR CR LF is two endings.
+- In a tie between endings, LF wins, and then CRLF.
+- The project's settings are its .editorconfig files.
+- A verbatim region runs from `wsfix:off` to `wsfix:on`.
 - A missing final newline isn't added, and `insert_final_newline` is ignored.
 - A file is binary if it has a byte below 9, so UTF-16 is too. Nothing is printed for it.
 - A region begins and ends at the markers themselves. So the indent before `wsfix:off` and the line
