@@ -134,3 +134,80 @@ test "a .gitignore isn't rewritten" with scenarios {
     expect run_command("--fix r") == CommandResult {}
   })
 }
+
+const tabs_of_4: Str = "indent_style = tab\nindent_size = 4\n"
+
+// Expects the file to get this report, to be fixed to `right`, and then to be clean.
+fn expect_reindented(settings: Str, text: Str, report: Str, right: Str) {
+  write_file(".editorconfig", "root = true\n[*]\n{settings}")
+  write_file("a", text)
+  expect run_command("a") == CommandResult { exit_code: 1, stdout: report }
+  expect run_command("--fix a") == CommandResult { stdout: "a: fixed\n" }
+  expect read_file("a") == right
+  expect run_command(each("a", "--fix a")) == CommandResult {}
+}
+
+test "a block is given tabs after a comment that ends in a plus" with scenarios {
+  with_tool(
+    () => expect_reindented(
+      tabs_of_4,
+      "if new:  # 3.11+\n    a()\n    b()\n",
+      "a:2: spaces in the indent, expected tabs (2 lines)\n",
+      "if new:  # 3.11+\n\ta()\n\tb()\n",
+    )
+  )
+}
+
+test "a block is given tabs around a comment that ends in a comma" with scenarios {
+  with_tool(
+    () => expect_reindented(
+      tabs_of_4,
+      "def f():\n    a()\n## print b,\n    c()\n",
+      "a:2: spaces in the indent, expected tabs\na:4: spaces in the indent, expected tabs\n",
+      "def f():\n\ta()\n## print b,\n\tc()\n",
+    )
+  )
+}
+
+test "a block is given a new step after a comment that ends in a backslash" with scenarios {
+  with_tool(
+    () => expect_reindented(
+      "indent_style = space\nindent_size = 2\n",
+      "def f(x):\n    if x:  # not \\\n        a()\n        b()\n",
+      "a:2: indented in steps of 4, expected 2 (3 lines)\n",
+      "def f(x):\n  if x:  # not \\\n    a()\n    b()\n",
+    )
+  )
+}
+
+test "with no settings, a block is judged after a comment that ends in an ampersand"
+    with scenarios {
+  with_tool(
+    () => expect_reindented(
+      "",
+      "if x:  # R &\n    a()\nelse:\n\tb()\n\tc()\n",
+      "a:2: spaces in the indent, expected tabs\n",
+      "if x:  # R &\n\ta()\nelse:\n\tb()\n\tc()\n",
+    )
+  )
+}
+
+test "wrapped arguments stay lined up" with scenarios {
+  with_tool(
+    () => expect_reindented(
+      tabs_of_4,
+      "x = f(a,\n      b)\nif x:\n    c()\n",
+      "a:4: spaces in the indent, expected tabs\n",
+      "x = f(a,\n      b)\nif x:\n\tc()\n",
+    )
+  )
+}
+
+test "the lines that continue a macro stay lined up" with scenarios {
+  with_tool(() => {
+    write_file(".editorconfig", "root = true\n")
+    macros = "#define L(a) \\\n    g(a)\n# define M(a) \\\n    h(a)\n"
+    write_file("m.h", macros + "int f() \{\n\treturn 1;\n}\n")
+    expect run_command("m.h") == CommandResult {}
+  })
+}
