@@ -185,3 +185,84 @@ test "programs keep the rules" (size: u8) {
     expect_the_rules(text, settings)
   }
 }
+
+// Comments. In these texts, an @ stands for a comment's last character.
+const comments: List<Text> = [
+  "# a@", "# @", "#a@", "## b,@", "# if a @", "# it's \"a\" (b@", "# a:@",
+]
+
+fn random_last_character() -> Text {
+  any_ascii = "{Char(u8(33 + Sim.below(94)))}"
+  sim.one_of([",", "\\", "&", "+", ":", any_ascii, any_ascii, "é"][..])
+}
+
+// A line of a script whose indentation sets its blocks. Only a statement has to keep its depth.
+data ScriptLine { depth: Int, ink: Text, is_statement: Bool }
+
+fn random_script(statement_count: Int) -> List<ScriptLine> {
+  headers: List<Text> = ["if a:", "else:", `if a == "#":`, `if a == '\' #' + """ " """:`, "f(a,"]
+  simple: List<Text> = ["a()", "a = 1,", "a = \{}", `a = "b # c"`]
+  gaps: List<Text> = [" ", "  ", "\t"]
+  var script = List<ScriptLine>(), depth = 0
+  for _ in 0..statement_count {
+    while Sim.below(3) == 0 {
+      ink = sim.one_of(comments)
+      script.push(ScriptLine { depth: Sim.below(depth + 2), ink, is_statement: false })
+    }
+
+    opens_block = Sim.below(2) == 0
+    code = sim.one_of(if opens_block { headers } else { simple })
+    gap: Text = if code.ends_with(":") and Sim.below(4) == 0 { "" } else { sim.one_of(gaps) }
+    comment: Text = if Sim.below(2) == 0 { gap + sim.one_of(comments) } else { "" }
+    script.push(ScriptLine { depth, ink: code + comment, is_statement: true })
+    if code == "f(a," {
+      script.push(ScriptLine { depth: depth + 1, ink: "b):" + comment, is_statement: false })
+    }
+
+    depth = if opens_block { depth + 1 } else { Sim.below(depth + 1) }
+  }
+
+  script
+}
+
+// The first level is indented with `first`, and each of the others with `unit`.
+fn source_of(script: [ScriptLine], first: Str, unit: Str) -> Text {
+  script
+    .map(line => {
+      indent: Text = if line.depth == 0 { "" } else { first + unit.repeat(line.depth - 1) }
+      "{indent}{line.ink.replace("@", random_last_character())}\n"
+    })
+    .join("")
+}
+
+// The harm here would be a script that no longer loads, or whose statements change blocks.
+test "whatever its comments end in, a script keeps its blocks" (size: u8) {
+  (first, unit) = each(("    ", "    "), ("\t", "\t"), ("\t", "    "))
+  (kind, step) = each((Kind.tabs, 4), (Kind.spaces, 4), (Kind.spaces, 2))
+  script = random_script(size % 12)
+  text = source_of(script, first, unit)
+  trace(text)
+  indents = plain.indents_of(fixed(text, Settings { kind, step, tab_width: 4 }))[1..]
+  for a, one in script {
+    for b, other in script {
+      if one.is_statement and other.is_statement {
+        expect (one.depth <= other.depth) == indents[b].starts_with(indents[a])
+      }
+    }
+  }
+}
+
+test "a comment's last character changes neither the report nor the fix" (size: u8) {
+  units: List<Text> = ["    ", "    ", "    ", "\t", "\t", "  ", " "]
+  for _ in 0..10 {
+    text = random_script(size % 12)
+      .map(line => List.filled_by(line.depth, _ => sim.one_of(units)).join("") + line.ink + "\n")
+      .join("")
+    last = random_last_character()
+    trace((text, last))
+    for settings in [Settings {}, random_settings()] {
+      expect check(text.replace("@", last), settings) == check(text, settings)
+      expect fixed(text.replace("@", last), settings) == fixed(text, settings).replace("@", last)
+    }
+  }
+}
