@@ -146,6 +146,11 @@ fn random_program(line_count: Int) -> Text {
   habit = sim.one_of(units)
   stray_odds = sim.one_of([2, 6, 50])
   inks = `|x|x|x;|x;|if {|if:|}|f(|)|a,|f(a,|fun(a,|/* c|*/|/**/`.split('|').list()
+  hashes =
+    `# c,| # c:| #c|#c,|#define \|# if \|# if && \| /* # */| /*| "#",| $# \| ' # ',| # """`.split(
+      '|'
+    ).list()
+  hash_odds = sim.one_of([2, 6, 1000])
   markers: List<Text> = ["wsfix:off", "wsfix:on"]
   ends: List<Text> = ["\n", "\r\n", "\r", " \n", "\t\r\n", ""]
   var text = "", depth = 0
@@ -156,6 +161,7 @@ fn random_program(line_count: Int) -> Text {
     }
 
     text.add(if Sim.below(40) == 0 { sim.one_of(markers) } else { sim.one_of(inks) })
+    while Sim.below(hash_odds) == 1 { text.add(sim.one_of(hashes)) }
     text.add(if Sim.below(stray_odds) == 0 { sim.one_of(ends) } else { "\n" })
   }
 

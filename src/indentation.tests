@@ -40,3 +40,7 @@ expect verdict("a\n\tb\n    c\n", Settings { kind: :spaces }) == spaces(none, 4)
 expect verdict("a\n  b\nc\n    d\n", Settings { step: 2, tab_width: 8 }) == spaces(2, 8)
 expect verdict("a\n  b\n    c\n", Settings { kind: :tabs }) == tabs(2)
 expect verdict("a\n\tb\n    c\n", Settings { extent: :keep_indent }) == :unjudged
+
+// A tab's width goes by the code before a comment, unless the comment could be code too.
+expect verdict("f:\n    if a:  # b;\n\tc\n    d\n") == spaces(4, 8)
+expect verdict("a \{\n    color: #fff;\n\tb: c;\n\td: e;\n}\n") == tabs(4)

@@ -1,4 +1,5 @@
 // Tells the indents that set a level from those that only line a line up with the one above.
+import ./comments
 import ./lines { Line }
 
 // The width of an indent step or of a tab, in columns.
@@ -22,7 +23,7 @@ pub fn column_of(text: [u8], line: Line, tab_width: Width) -> Size {
   column
 }
 
-// What a line's last byte says about the next line, in most languages.
+// What the last byte of a line's code says about the next line, in most languages.
 pub type Tail = opens_block | opens_list | runs_on | ends_statement | silent
 
 table tail_of(last_byte: u8) -> Tail {
@@ -35,12 +36,16 @@ table tail_of(last_byte: u8) -> Tail {
 
 const tails: List<Tail> = List.filled_by(256, byte => tail_of(u8(byte)))
 
-// Follows a text's lines that have ink. Each is a level line, or continues the latest of those.
+// Follows a text's lines that have ink. Each is a level line, or continues the latest code.
 pub type Outline {
-  pub readonly level: Indent = Indent {},      // the indent of the latest level line
-  pub readonly is_continuation: Bool = false,  // whether the latest line continued it
-  pub readonly tail: Tail = :silent,           // how the latest line ended
-  is_in_comment: Bool = false,                 // whether the level line's /* is still open
+  pub readonly level: Indent = Indent {},  // the latest line's indent, or that of what it continues
+  pub readonly is_continuation: Bool = false,  // whether the latest line continued another
+  pub readonly tail: Tail = :silent,  // how the latest line's code ended, if that's sure
+  code_level: Indent = Indent {},  // These two pass over a line that's only a # comment.
+  code_tail: Tail = :silent,
+  is_in_comment: Bool = false,    // whether the level line's /* is still open
+  is_in_directive: Bool = false,  // whether a C directive goes on in the next line
+  next_hash: Int = -1,            // where the next # is, so that most lines need no search
 }
 
 pub fn Outline.new() -> Outline { Outline {} }
@@ -51,23 +56,63 @@ pub inline fn Outline.advance(edit self, text: [u8], line: Line) {
   indent = indent_of(line)
   ink = text[line.ink_start..line.ink_end]
   @is_continuation = not line.is_jumbled and @is_continued_by(indent)
+  begins_in_c = @is_in_directive | (@is_continuation & @is_in_comment)
   if @is_continuation {
+    @level = @code_level
     @is_in_comment = @is_in_comment and not ink.ends_with("*/")
   } else {
     @level = if line.is_jumbled { Indent { tabs: indent.tabs } } else { indent }
     @is_in_comment = ink.starts_with("/*") and not ink.contains("*/")
   }
 
-  @tail = tails[Int(ink[ink.size - 1])]
+  if @has_hash(text, line) and not begins_in_c {
+    if comments.is_directive(ink) {
+      @is_in_directive = true
+    } else if comments.find(ink) is some(comment) {
+      @end_with_comment(ink[..comment.start].trim_end(), comment.is_doubtful)
+      return
+    }
+  }
+
+  if @is_in_directive { @is_in_directive = ink.ends_with("\\") }
+  @end_with_code(ink)
+}
+
+inline fn Outline.has_hash(edit self, text: [u8], line: Line) -> Bool {
+  if @next_hash >= line.ink_end { return false }
+  if @next_hash >= line.ink_start { return true }
+  @next_hash = line.ink_start + text[line.ink_start..].find_or_end('#')
+  @next_hash < line.ink_end
+}
+
+inline fn Outline.end_with_code(edit self, code: [u8]) {
+  @tail = tails[Int(code[code.size - 1])]
+  @code_tail = @tail
+  @code_level = @level
+}
+
+// The comment's words aren't passed in, so nothing below it can depend on how they end.
+inline fn Outline.end_with_comment(edit self, code: [u8], is_doubtful: Bool) {
+  if not code.is_empty() { @end_with_code(code) }
+  if code.is_empty() or is_doubtful { @tail = :silent }
+
+  // If it's really code, it may have finished the statement, as in `for i = 1, #list do`.
+  if is_doubtful
+      and @code_tail == :runs_on
+      and not @is_continuation
+      and not comments.leaves_bracket_open(code) {
+    @code_tail = :silent
+  }
 }
 
 inline fn Outline.is_continued_by(self, indent: Indent) -> Bool {
+  level = @code_level
   is_deeper =
-    (indent.tabs > @level.tabs) | ((indent.tabs == @level.tabs) & (indent.spaces > @level.spaces))
-  if is_deeper & ((@tail == :runs_on) | @is_in_comment) { return true }
+    (indent.tabs > level.tabs) | ((indent.tabs == level.tabs) & (indent.spaces > level.spaces))
+  if is_deeper & ((@code_tail == :runs_on) | @is_in_comment) { return true }
 
   // Spaces after tabs are for alignment, unless they're what a block is indented with.
-  indent.is_mixed() & (@tail != :opens_block) & (not @level.is_mixed())
+  indent.is_mixed() & (@code_tail != :opens_block) & (not level.is_mixed())
 }
 
 // Returns whether the latest line sets a level of spaces that isn't a whole number of steps.

@@ -64,9 +64,15 @@ data Entry {
   level_tabs: Int = 0,  // These two are of the line itself, or of the one that it continues.
   level_spaces: Int = 0,
   continues: Bool = false,
+  code: Text = "",            // the ink before any # comment
+  is_doubtful: Bool = false,  // whether that comment could be code
 }
 
-fn Entry.ends_in(self, bytes: Str) -> Bool { bytes.bytes.any(byte => @ink.bytes.last() == byte) }
+fn Entry.code_ends_in(self, bytes: Str) -> Bool {
+  bytes.bytes.any(byte => @code.bytes.last() == byte)
+}
+
+fn Entry.ends_in(self, bytes: Str) -> Bool { not @is_doubtful and @code_ends_in(bytes) }
 
 fn Entry.column(self, tab_width: Int) -> Int {
   var column = 0
@@ -78,10 +84,68 @@ fn Entry.column(self, tab_width: Int) -> Int {
   column
 }
 
+// Returns the ink with an x for each byte of its escapes, and then of its strings and C comments.
+fn masked(ink: Str) -> List<u8> {
+  var bytes = copy ink.bytes
+  for at in 1..bytes.size {
+    if bytes[at - 1] == '\\' { (bytes[at - 1], bytes[at]) = ('x', 'x') }
+  }
+
+  for at in 0..bytes.size {
+    if bytes[at..].starts_with("/*") and (at == 0 or blank.has(ink[at - 1])) {
+      end = ink[at..].find_bytes("*/").map(length => at + length + 2) else ink.size
+      for edit byte in bytes[at..end] { byte = 'x' }
+    }
+
+    quote = [`"""`, "'''", `"`, "'", "`"].first_where(quote => bytes[at..].starts_with(quote))
+      else continue
+    inside = bytes[at + quote.size..].find_bytes(quote)
+    size = inside.map(length => length + 2 * quote.size) else quote.size
+    for edit byte in bytes[at..at + size] { byte = 'x' }
+  }
+
+  bytes
+}
+
+fn comment_start(ink: Str) -> Int {
+  (padded, hidden) = (" {ink}x", masked(ink))
+  for at in 0..ink.size {
+    (before, after) = (padded[at], padded[at + 2])
+    is_apart = blank.has(before) or blank.has(after) or before == ':'
+    if hidden[at] == '#' and is_apart and before != '$' { return at }
+  }
+
+  ink.size
+}
+
+fn first_name(text: Str) -> Str {
+  end = text.bytes.find_where(byte => not (byte.is_letter() or byte.is_digit() or byte == '_'))
+  text[..(end else text.size)]
+}
+
+fn is_directive(ink: Str) -> Bool {
+  rest = ink.strip_prefix("#") else return false
+  names = "if elif pragma error warning".words().list()
+  name = first_name(rest.trim_chars(blank))
+  looks_like_c = rest.contains("defined") or rest.contains("&&") or rest.contains("||")
+  (rest.ends_with("\\") or rest.contains("/*"))
+    and (name == "define" or names.has(first_name(rest)) or (names.has(name) and looks_like_c))
+}
+
+fn has_open_bracket(code: Str) -> Bool {
+  var open = List<u8>()
+  for byte in masked(code) {
+    if byte is '(' | '[' | '{' { open.push(byte) }
+    if byte is ')' | ']' | '}' { _ = open.pop() }
+  }
+
+  not open.is_empty()
+}
+
 // The first entry stands for the top of the file.
 fn entries_of(rows: [Row]) -> List<Entry> {
   var entries: List<Entry> = [Entry { row: -1, indent: "", ink: "", tabs: 0, spaces: 0 }]
-  var is_in_comment = false
+  var is_in_comment = false, is_in_directive = false
   for number, row in rows {
     ink = row.content.trim_chars(blank)
     if row.starts_verbatim or ink == "" { continue }
@@ -95,14 +159,27 @@ fn entries_of(rows: [Row]) -> List<Entry> {
       spaces: indent.count(" "),
     }
 
-    above = entries[entries.size - 1]
+    code_at = entries.find_last_where(earlier => earlier.code != "") else 0
+    above = entries[code_at]
+    may_have_ended = entries[code_at..].any(
+      since => since.is_doubtful and not since.continues and not has_open_bracket(since.code)
+    )
     hangs = (entry.tabs, entry.spaces) > (above.level_tabs, above.level_spaces)
-      and (above.ends_in(",\\&+") or is_in_comment)
+      and ((above.code_ends_in(",\\&+") and not may_have_ended) or is_in_comment)
     aligns = entry.tabs > 0
       and entry.spaces > 0
-      and not above.ends_in("\{:")
+      and not above.code_ends_in("\{:")
       and (above.level_tabs == 0 or above.level_spaces == 0)
     entry.continues = (hangs or aligns) and not indent.contains(" \t")
+
+    is_c = is_in_directive or (entry.continues and is_in_comment)
+    begins_directive = not is_c and is_directive(ink)
+    is_in_directive = (begins_directive or is_in_directive) and ink.ends_with("\\")
+    start = if is_c or begins_directive { ink.size } else { comment_start(ink) }
+    words = ink[start..].trim_prefix("#")
+    entry.code = ink[..start].trim()
+    entry.is_doubtful = first_name(words) != "" or words.contains(`"""`) or words.contains("'''")
+
     if entry.continues {
       (entry.level_tabs, entry.level_spaces) = (above.level_tabs, above.level_spaces)
       if ink.ends_with("*/") { is_in_comment = false }
