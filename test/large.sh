@@ -33,6 +33,16 @@ run_of() { head -c 5000000 /dev/zero | tr '\0' "$1"; }
 { run_of '\t'; run_of x; } > expected
 expect_fix
 
+# 500,000 blocks with comments, after a line of 5 MB whose quotes and brackets never close.
+scripts_indented_by() {
+  printf "'"; repeat "(\\'a/*" 800000 | tr -d '\n'; echo ', #a'
+  repeat "$(printf 'if a:  # b,\n%ba()\n# c \\\n%bb()' "$1" "$2")" 2000000
+  printf 'if a:\n\tb()\n'
+}
+scripts_indented_by '\t' '    ' > in
+scripts_indented_by '\t' '\t' > expected
+expect_fix
+
 # 200,000 verbatim regions.
 repeat "$(printf 'wsfix:off \nwsfix:on ')" 400000 > in
 repeat "$(printf 'wsfix:off \nwsfix:on')" 400000 > expected
