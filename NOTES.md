@@ -7,6 +7,8 @@
 4. When the evidence for two indent styles is tied, I'm told, and my indentation is left alone.
 5. The edits equal those of a plain line-by-line version.
 6. No file is written unless I ask for that, and a crash leaves each one either old or fixed.
+7. Within the limit that README.md gives, a comment's last character never causes one block's
+   statements to end up with different indents.
 
 ## Other rules
 - A line that's off the indent step only gets a note, since a move could put it in another block. A
@@ -22,9 +24,14 @@
   end after `wsfix:on` are fixed. A marker that's followed by a letter isn't one.
 - Verbatim lines give no evidence, and a file with a region isn't given a new step.
 - An indent of one space is no evidence for spaces.
-- A line is "only lined up" if it's deeper than the line that it continues, and follows a `,`, `\`, `&`
-  or `+` or is inside a `/*` comment. So are spaces after tabs, unless they indent a block after a `{`
-  or `:`. Such a line is given tabs only if the line that it continues is.
+- A line is "only lined up" if it's deeper than the line that it continues, and follows code that ends
+  in `,`, `\`, `&` or `+` or is inside a `/*` comment. So are spaces after tabs, unless they indent a
+  block after a `{` or `:`. Such a line is given tabs only if the line that it continues is.
+- A line that's only a `#` comment is passed over in deciding what's lined up. Its own indent is
+  counted and fixed like any other.
+- A comment could be code if a name touches its `#`, as in `#ifdef` or `color: #fff`, or if it has a
+  triple quote. Its line's end is then no evidence of a tab's width or of a block that's off the step.
+  Wrapping goes on past it only if that line is lined up itself, or leaves a bracket open before the `#`.
 - With no evidence of a tab's width, it's the file's step, or else 4.
 - If a file should have tabs, but has a level of spaces that's narrower than a tab (and than any
   dictated step), its indentation is reported and left alone, as in a tie.

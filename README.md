@@ -29,6 +29,21 @@ files are never touched.
 If tabs and spaces are tied, or two steps are, it says so, exits with 1 and leaves that file's
 indentation alone. Endings and trailing blanks are still fixed.
 
+## Comments
+Whether a line is wrapped or opens a block goes by its code, and not by its `#` comment. It can't know
+every language, so it follows one rule: **a `#` begins a comment if it starts the line, follows a `:`
+or has a blank beside it.** These aren't comments:
+- `$#`, or a `#` inside a `/* */` or inside quotes that open and close on its line.
+- A C directive that ends in `\` or has a `/*`, and the lines that continue it. The directives are
+  `#define`, `# define`, `#if`, `#elif`, `#pragma`, `#error` and `#warning`. With a blank after the
+  `#`, those last five count only if the line has `defined`, `&&` or `||`.
+
+That rule is the limit. A comment that it misses, such as `# define x \` or one that begins with `//`
+or `--`, is read as code. If that ends in `,`, `\`, `&` or `+`, a deeper line below it is taken to be
+wrapped, and may not move with its block. Code that looks like a comment, such as the end of
+`if f(a, #list) then` or `#[derive(A,`, is read as one. Where that matters, set `wsfix = keep_indent`.
+A comment that could be code, as `#name` could, is trusted less, as NOTES.md says.
+
 ## Settings and verbatim regions
 [EditorConfig](https://editorconfig.org) files overrule what's inferred. It reads `root`,
 `end_of_line`, `indent_style`, `indent_size`, `tab_width` and `trim_trailing_whitespace`, and a key of
@@ -63,10 +78,12 @@ Proved:
 Only tested:
 - The SIMD scan finds the same lines as a loop over bytes, and the edits equal those of the plain
   line-by-line version in src/plain.tests, on generated texts and settings.
+- Within the limit under Comments, a comment's last character changes neither the report nor the fix,
+  and a reindented script keeps its blocks. Both are tested on generated scripts.
 - Verbatim regions come through whole.
 - A kill, a power cut or a failing disk leaves a file old or fixed, and two runs at once are safe.
 - Settings, walking folders and the wording of reports.
 
 ## Speed
-It checks about 8,000 C headers (over 100 MB) in 0.15 s on four cores. Each file is held in memory and
-handled by one core: a file of 1 GB takes 1.7 s to check, and 6 s and 3 GB to fix.
+It checks about 8,000 C headers (over 100 MB) in 0.25 s on four cores. Each file is held in memory and
+handled by one core: 1 GB of Python takes 3.7 s to check, and 13 s and 3 GB to fix.
