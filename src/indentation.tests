@@ -44,3 +44,6 @@ expect verdict("a\n\tb\n    c\n", Settings { extent: :keep_indent }) == :unjudge
 // A tab's width goes by the code before a comment, unless the comment could be code too.
 expect verdict("f:\n    if a:  # b;\n\tc\n    d\n") == spaces(4, 8)
 expect verdict("a \{\n    color: #fff;\n\tb: c;\n\td: e;\n}\n") == tabs(4)
+
+// A wrapped line doesn't line up after a bracket that's in a comment.
+expect verdict("f(a, # (\n\tb)\nif c:\n    d\n") == verdict("f(a, # e\n\tb)\nif c:\n    d\n")
