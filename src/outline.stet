@@ -41,7 +41,8 @@ pub type Outline {
   pub readonly level: Indent = Indent {},  // the latest line's indent, or that of what it continues
   pub readonly is_continuation: Bool = false,  // whether the latest line continued another
   pub readonly tail: Tail = :silent,  // how the latest line's code ended, if that's sure
-  code_level: Indent = Indent {},  // These two pass over a line that's only a # comment.
+  pub readonly code_size: Size = 0,  // These three pass over a line that's only a # comment.
+  code_level: Indent = Indent {},
   code_tail: Tail = :silent,
   is_in_comment: Bool = false,    // whether the level line's /* is still open
   is_in_directive: Bool = false,  // whether a C directive goes on in the next line
@@ -87,6 +88,7 @@ inline fn Outline.has_hash(edit self, text: [u8], line: Line) -> Bool {
 
 inline fn Outline.end_with_code(edit self, code: [u8]) {
   @tail = tails[Int(code[code.size - 1])]
+  @code_size = code.size
   @code_tail = @tail
   @code_level = @level
 }

@@ -218,7 +218,7 @@ fn misfits(entries: [Entry], tab_width: Int) -> Int {
     (from, to) = (above.column(tab_width), entry.column(tab_width))
     if above.continues { continue }
     is_wrapped = above.ends_in(",\\&+") and above.tabs == 0 and entry.tabs > 0
-    if is_wrapped and to != from and above.ink.get(to - from - 1) != '(' { count += 1 }
+    if is_wrapped and to != from and above.code.get(to - from - 1) != '(' { count += 1 }
     if not meet { continue }
 
     closes = "}])".has(entry.ink[0])

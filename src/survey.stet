@@ -48,7 +48,7 @@ pub fn Survey.of(text: [u8], boundaries: [Int]) -> Survey {
       outline.advance(text, line)
       survey.count_indent(line, before, outline)
       if (line.tabs > 0) != (above.tabs > 0) and not before.is_continuation {
-        survey.try_tab_widths(text, above, before.tail, line)
+        survey.try_tab_widths(text, above, before, line)
       }
 
       above = line
@@ -84,19 +84,20 @@ fn Survey.add_level(edit self, spaces: Size) {
 // Where a line of spaces meets a line with tabs, their punctuation shows how wide a tab was.
 // A block goes deeper, the next statement doesn't, and a wrapped line lines up with the one
 // above or after its `(`.
-fn Survey.try_tab_widths(edit self, text: [u8], above: Line, tail: outline.Tail, line: Line) {
-  is_wrapped = tail == :runs_on and line.tabs > 0
+fn Survey.try_tab_widths(edit self, text: [u8], above: Line, before: Outline, line: Line) {
+  is_wrapped = before.tail == :runs_on and line.tabs > 0
   spaces = indent_of(if line.tabs == 0 { line } else { above }).spaces
   if spaces < min_width and not is_wrapped { return }
 
   closes = text[line.ink_start] is '}' | ']' | ')'
   for width in min_width..=max_width {
     shift = column_of(text, line, width) - column_of(text, above, width)
-    fits = match tail {
+    fits = match before.tail {
       :opens_block | :opens_list => if closes { shift == 0 } else { shift > 0 }
       :ends_statement => if closes { shift < 0 } else { shift <= 0 }
-      :runs_on =>
-        not is_wrapped or shift == 0 or text[above.ink_start..above.ink_end].get(shift - 1) == '('
+      :runs_on => not is_wrapped
+        or shift == 0
+        or text[above.ink_start..][..before.code_size].get(shift - 1) == '('
       :silent => true
     }
 
