@@ -101,36 +101,36 @@ const defaults: Config = parse(defaults_text) catch _ { panic("it's well formed"
 // Returns the settings for the file `name`. `configs` begins with the farthest from the file, and
 // pairs each with the file's path from that config's folder.
 pub fn settings_for(name: Str, configs: [(read Config, Str)]) -> Settings {
-  var properties = defaults.properties_for(name)
-  for (config, path) in configs { properties.append(config.properties_for(path)) }
-
-  var settings = Settings {}, size: IndentSize? = none, tab_width: Width? = none
-  for property in properties {
-    match property {
-      :indent_style(kind) => settings.kind = kind
-      :indent_size(given) => size = given
-      :tab_width(width) => tab_width = width
-      :end_of_line(ending) => settings.ending = ending
-      :trim_trailing_whitespace(trims) => settings.trims = trims else true
-      :wsfix(extent) => settings.extent = extent else :on
-    }
-  }
+  var given = Given {}
+  given.apply(defaults, name)
+  for (config, path) in configs { given.apply(config, path) }
 
   // EditorConfig has each of the two widths fall back on the other.
-  step: Width? = match size {
+  step: Width? = match given.size {
     some(:columns(width)) => width
-    some(:one_tab) => tab_width
-    none => if settings.kind == :tabs { tab_width } else { none }
+    some(:one_tab) => given.tab_width
+    none => if given.settings.kind == :tabs { given.tab_width } else { none }
   }
 
-  Settings { ..settings, step, tab_width: tab_width else step }
+  Settings { ..given.settings, step, tab_width: given.tab_width else step }
 }
 
-fn Config.properties_for(self, path: Str) -> List<Property> {
-  var properties = List<Property>()
-  for section in @sections {
-    if section.pattern.matches(path) { properties.extend(section.properties) }
-  }
+// The latest value of each property.
+type Given { settings: Settings = Settings {}, size: IndentSize? = none, tab_width: Width? = none }
 
-  properties
+fn Given.apply(edit self, config: Config, path: Str) {
+  for section in config.sections {
+    if not section.pattern.matches(path) { continue }
+
+    for property in section.properties {
+      match property {
+        :indent_style(kind) => @settings.kind = kind
+        :indent_size(size) => @size = size
+        :tab_width(width) => @tab_width = width
+        :end_of_line(ending) => @settings.ending = ending
+        :trim_trailing_whitespace(trims) => @settings.trims = trims else true
+        :wsfix(extent) => @settings.extent = extent else :on
+      }
+    }
+  }
 }

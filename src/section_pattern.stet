@@ -13,7 +13,18 @@ type Token =
   | next_choice
   | close_choice
 
-pub type Pattern { tokens: List<Token> }
+// A path matches the tokens only if it fits one of the forms, which is far quicker to test.
+pub type Pattern { tokens: List<Token>, forms: List<Form> }
+
+// One of a pattern's alternatives, as fixed text on either side of a gap.
+data Form { is_about_name: Bool = false, head: Text = "", gap: Gap, tail: Text = "" }
+
+// What may fill a gap. If it's intricate, only the tokens can tell.
+type Gap = nothing | name_part | folders | anything | intricate
+
+// A pattern with more alternatives or tokens than this has a single intricate form.
+const max_forms = 256
+const max_expanded_tokens = 1024
 
 // Every heading is valid, since a bracket or a brace that begins nothing stands for itself.
 pub fn Pattern.new(heading: Str) -> Pattern {
@@ -39,7 +50,8 @@ pub fn Pattern.new(heading: Str) -> Pattern {
     at += size
   }
 
-  Pattern { tokens }
+  forms = alternatives_of(tokens)?.map(form_of) else [Form { gap: :intricate }]
+  Pattern { tokens, forms }
 }
 
 // Returns the token that `chars` begins with, and its size.
@@ -96,12 +108,82 @@ fn closing_brace(chars: [Char]) -> Int? {
 
 fn text_of(chars: [Char]) -> Text { chars.map(char => "{char}").join("") }
 
+// Multiplies out the choices and the classes of ASCII. Returns none if that gives too many.
+fn alternatives_of(tokens: [Token]) -> List<List<Token>>? {
+  if tokens.size > max_expanded_tokens { return none }
+
+  var current: List<List<Token>> = [[]]
+
+  // For each open choice, the alternatives before it, and its finished ones.
+  var choices = List<(List<List<Token>>, List<List<Token>>)>()
+  for token in tokens {
+    match token {
+      :open_choice => choices.push((current, []))
+      :next_choice | :close_choice => {
+        (before, earlier) = choices.pop() else panic("braces are balanced")
+        finished = earlier + current
+        if finished.size > max_forms { return none }
+        if token is :next_choice { choices.push((before, finished)) }
+        current = if token is :next_choice { before } else { finished }
+      }
+      :class(false, ranges) if ranges.all(((_, high)) => Int(high) < 128) => {
+        members = List.filled_by(128, code => Char(u8(code))).filter(char => token.accepts([char]))
+        if current.size * members.size > max_forms { return none }
+        current = current.flat_map(start => members.map(char => start + [Token.literal(char)]))
+      }
+      else => for edit alternative in current { alternative.push(token) }
+    }
+  }
+
+  current
+}
+
+fn form_of(alternative: [Token]) -> Form {
+  is_about_name = alternative is [:any_folders, ..]
+    and not alternative[1..].any(token => token is :literal('/') | :anything | :any_folders)
+  tokens = alternative[Int(is_about_name)..]
+  from = tokens.find_where(token => token is not :literal(_)) else tokens.size
+  to = tokens.find_last_where(token => token is not :literal(_)).map(at => at + 1) else from
+  gap: Gap = match tokens[from..to] {
+    [] => :nothing
+    [:any_name_part] => if is_about_name { :anything } else { :name_part }
+    [:any_folders] => :folders
+    [:anything] | [:any_folders, :any_name_part | :anything] => :anything
+    else => :intricate
+  }
+
+  Form { is_about_name, head: literal_text(tokens[..from]), gap, tail: literal_text(tokens[to..]) }
+}
+
+fn literal_text(tokens: [Token]) -> Text {
+  text_of(tokens.filter_map(token => if token is :literal(char) { char } else { none }))
+}
+
+// `path` is relative to the folder of the .editorconfig file.
+pub fn Pattern.matches(self, path: Str) -> Bool {
+  name = path.bytes[(path.bytes.find_last('/') else -1) + 1..]
+  for form in @forms {
+    subject = if form.is_about_name { name } else { path.bytes }
+    filling = subject.strip_suffix(form.tail)?.strip_prefix(form.head) else continue
+    fits = match form.gap {
+      :nothing => filling.is_empty()
+      :name_part => not filling.has('/')
+      :folders => filling.is_empty() or filling.last() == '/'
+      :anything => true
+      :intricate => return @matches_tokens(path)
+    }
+
+    if fits { return true }
+  }
+
+  false
+}
+
 // Item n is whether the tokens so far can match the first n characters of the path. Following all
 // of those at once means that no heading can take exponential time.
 type Reach = List<Bool>
 
-// `path` is relative to the folder of the .editorconfig file.
-pub fn Pattern.matches(self, path: Str) -> Bool {
+fn Pattern.matches_tokens(self, path: Str) -> Bool {
   chars = path.char_list()
   var reach: Reach = List.filled_by(chars.size + 1, size => size == 0)
 

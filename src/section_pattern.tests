@@ -1,3 +1,5 @@
+import sim
+
 // Returns those of the paths that match.
 fn among(heading: Str, paths: Str) -> Text {
   paths.words().filter(path => Pattern(heading).matches(path)).join(" ")
@@ -43,4 +45,25 @@ table Symbol | text: Str {
 test "no heading panics" (heading: List<Symbol>, path: List<Symbol>) {
   _ = Pattern(heading.map(symbol => symbol.text).join(""))
     .matches(path.map(symbol => symbol.text).join(""))
+}
+
+test "the forms give the same answers as the tokens" (size: u8) {
+  parts =
+    "a b é . / * ** **/ ? [ab] [!a] [.-b] [a-é] \{a,b} \{,*.a} \{a/,**} \{1..3} \{ , }".words()
+      .list()
+  letters = "a a b é . / / 2".words().list()
+  for _ in 0..20 {
+    heading = List.filled_by(size % 6, _ => sim.one_of(parts)).join("")
+    pattern = Pattern(heading)
+    for _ in 0..30 {
+      path = List.filled_by(Sim.below(6), _ => sim.one_of(letters)).join("")
+      trace((heading, path))
+      expect pattern.matches(path) == pattern.matches_tokens(path)
+    }
+  }
+}
+
+test "a heading with too many alternatives to list still matches" {
+  pattern = Pattern(each("[ab]", "\{a,b}").repeat(40))
+  expect pattern.matches("ab".repeat(20)) and not pattern.matches("ac".repeat(20))
 }
