@@ -3,11 +3,13 @@ import cores
 import file_changes
 import io
 import system
+import ./dictated { Settings }
 import ./fixer
 import ./lines
 import ./patch { ink_of }
-import ./project { Problem, Project, Target }
+import ./project { Project }
 import ./report
+import ./rules { Problem }
 
 // Reports the lines that depart from each file's whitespace conventions. A PATH is a file or a
 // folder.
@@ -29,16 +31,15 @@ table Status | exit_code: u8 {
 
 type Outcome = examined(report: Text, Status) | failed(io.Error)
 
-// Files are shared among the cores this many at a time, and then their reports are printed.
-const files_per_batch = 256
+// Groups are shared among the cores this many at a time, and then their reports are printed.
+const groups_per_batch = 256
 
-fn examine(target: Target, should_fix: Bool) -> Outcome {
+fn examine(path: Path, settings: Settings, should_fix: Bool) -> Outcome {
   // What's saved differs from what was read only in whitespace.
   claim before file_changes.Snapshot.replace_if_unchanged(was, _, saved, _) {
     was.bytes is some(original) and ink_of(saved) == ink_of(original)
   }
 
-  Target { path, settings } = target
   snapshot = file_changes.snapshot(path)
   text = snapshot.bytes else fail io.error(path, :missing)
   if lines.is_binary(text) { return :examined("", :clean) }
@@ -64,13 +65,17 @@ fn run(options: Options) -> u8 {
   claim if not options.fix { file_changes.Snapshot.replace_if_unchanged never called }
   claim never uses files except [files.read, file_changes.Snapshot.replace_if_unchanged]
 
-  var project = Project(), exit_code = Status.clean.exit_code
-  for named in options.paths { project.add(named.path()) }
+  project = Project.of(options.paths.map(named => named.path()))
+  var exit_code = Status.clean.exit_code
   for problem in project.problems { exit_code = complain(problem) }
 
-  for batch in project.targets.chunks(files_per_batch) {
-    outcomes = cores.map(batch, target => examine(target, options.fix) catch e { :failed(e) })
-    for outcome in outcomes {
+  for batch in project.groups.chunks(groups_per_batch) {
+    outcomes = cores.map(batch, group => group.targets().map(target => {
+      path = project.path_of(group.top, group.folder, target.name)
+      examine(path, target.settings, options.fix) catch e { Outcome.failed(e) }
+    }))
+
+    for outcome in outcomes.flatten() {
       match outcome {
         :examined(text, status) => {
           if not text.is_empty() { io.write_stdout(text) }

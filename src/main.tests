@@ -126,6 +126,27 @@ test "a folder is walked in order, without what git ignores" with scenarios {
   })
 }
 
+test "files are reported in the order of their whole paths, and once each" with scenarios {
+  with_tool(() => {
+    paths = ["r/a-c", "r/a.b/y", "r/a/b/c/d", "r/a/x", "r/a0/z", "r/b"]
+    for path in paths { write_file(path, "a \n") }
+    expected = paths.map(path => "{path}:1: trailing blanks\n").join("")
+    expect run_command(each("r", "r r", "r/a-c r/a.b r/a/b r", "r/a-c r/a.b r/a r/a0 r/b"))
+      == CommandResult { exit_code: 1, stdout: expected }
+  })
+}
+
+test "a broken .editorconfig is reported once, and only if it governs a file" with scenarios {
+  with_tool(() => {
+    write_file("r/.editorconfig", "broken\n")
+    write_file("r/own/.editorconfig", "root = true\n")
+    for path in ["r/own/file", "r/a/file", "r/b/file"] { write_file(path, "a\n") }
+    expect run_command("r/own") == CommandResult {}
+    result = run_command("r")
+    expect result.exit_code == 2 and result.stderr.lines().size == 1
+  })
+}
+
 // To trim this rule would change what it matches, and so which files a second run rewrites.
 test "a .gitignore isn't rewritten" with scenarios {
   with_tool(() => {

@@ -1,184 +1,198 @@
-// Turns the paths on the command line into the files to examine, each with its settings.
-import file_details
-import file_trees
-import glob
+// Turns the paths on the command line into the files to examine, each with its settings. Folders
+// are listed on all cores, one level of the trees at a time.
+import cores
 import io
-import ./dictated { Settings }
-import ./editorconfig { Config }
+import ./rules { Layer, Problem, Scope, folders_above, join }
+import ./targets { Group, Stamp, Target }
 
-pub data Target { path: Path, settings: Settings }
+// A path on the command line. If it's a file, its one target has no name.
+type Top { path: Path, real_path: Text }
 
-pub type Problem = io(io.Error) | malformed(file: Text, editorconfig.Malformed)
-
-// A broken file has been reported, and nothing that it governs is examined.
-type ConfigFile = absent | broken | parsed(Config)
-
-// What one folder adds to the rules about which files a walk passes over.
-data IgnoreRules { gitignore: glob.Gitignore?, is_repository: Bool }
-
-const version_control_names: List<Text> = [".git", ".hg", ".svn"]
-
-// Files and folders are known here by their real paths, with no slash at either end. So a file is
-// the same, and has the same settings, however it was named.
 pub type Project {
-  pub readonly targets: List<Target> = [],
+  pub readonly groups: List<Group> = [],  // in the order of the report
   pub readonly problems: List<Problem> = [],
-  seen: Set<Text> = Set(),
-  configs: Map<Text, ConfigFile> = Map(),        // by folder
-  ignore_rules: Map<Text, IgnoreRules> = Map(),  // by folder
+  tops: List<Top> = [],
+  layers: Map<Text, Layer> = Map(),  // by folder. Those of a walk are here only if they have rules.
 }
 
-pub fn Project.new() -> Project { Project {} }
+// A folder that has yet to be listed.
+data Folder { top: Size, below: Text }
 
-pub fn Project.add(edit self, path: Path) {
-  @add_named(path) catch e { @problems.push(:io(e)) }
-}
+type Item = files(Group) | folder(Folder) | problem(Problem) | bad_rules(Problem)
 
-fn Project.add_named(edit self, path: Path) {
-  real_path = io.real_path(path)
-  stat = io.stat(path) else fail io.error(path, :missing)
-  match stat.kind {
-    :file => @add_file(path, real_path.trim_prefix("/"))
-    :folder => @add_folder(path, real_path.trim_prefix("/"))
-    else => fail io.error(path, :not_file)
-  }
-}
+// What takes a folder's place among the items, and its rules if it has any.
+data Listing { items: List<Item>, layer: (Text, Layer)? = none }
 
-// The walk follows no link, so each entry's real path is the folder's with the entry's name added.
-fn Project.add_folder(edit self, path: Path, real_path: Str) {
-  var unreadable = List<Problem>()
-  entries = io.walk(
-    path,
-    enter: name => not @is_ignored(join(real_path, name), is_folder: true),
-    on_failure: (_, e) => unreadable.push(:io(e)),
-  )
+// A group ends at this weight, so that the files of one folder can be shared among the cores.
+pub const group_weight = 2 << 20
 
-  @problems.append(unreadable)
-  for entry in entries {
-    entry_path = join(real_path, entry.name)
-    if entry.stat.kind == :file and not @is_ignored(entry_path, is_folder: false) {
-      @add_file(entry.path, entry_path)
-    }
-  }
-}
-
-// As in git, the nearest .gitignore that has a matching rule decides.
-fn Project.is_ignored(edit self, real_path: Str, is_folder: Bool) -> Bool {
-  ancestors = ancestors_of(real_path)
-  name = ancestors[0].rest
-  if version_control_names.any(known => known == name) or file_trees.is_unfinished(name) {
-    return true
+pub fn Project.of(paths: [Path]) -> Project {
+  var project = Project {}, items = List<Item>()
+  for path in paths {
+    items.append(project.add_top(path) catch e { [:problem(:io(e))] })
   }
 
-  for ancestor in ancestors {
-    if not @ignore_rules.has(ancestor.folder) { @load_ignore_rules(ancestor.folder) }
-    rules = @ignore_rules[ancestor.folder]
-    match rules.gitignore?.last_match(ancestor.rest, is_folder) else :unmatched {
-      :ignored => return true
-      :included => return false
-      :unmatched => if rules.is_repository { return false }
-    }
-  }
+  while items.any(item => item is :folder(_)) { items = project.list_folders(items) }
 
-  false
-}
-
-fn Project.load_ignore_rules(edit self, folder: Str) {
-  @ignore_rules[folder] = read_ignore_rules(folder) catch e {
-    // There's no telling which files the rules would have spared, so they all are.
-    @problems.push(:io(e))
-    IgnoreRules { gitignore: glob.parse_gitignore("*"), is_repository: true }
-  }
-}
-
-fn read_ignore_rules(folder: Str) -> IgnoreRules {
-  IgnoreRules {
-    gitignore: read_if_present(path_in(folder, ".gitignore"))
-      .map(text => glob.parse_gitignore(text)),
-    is_repository: io.exists(path_in(folder, ".git")),
-  }
-}
-
-fn Project.add_file(edit self, path: Path, real_path: Str) {
-  if @seen.has(real_path) { return }
-
-  @seen.add(real_path)
-  if @settings_for(real_path) is some(settings) and settings.extent != :off {
-    @targets.push(Target { path, settings })
-  }
-}
-
-// A folder above some file, and the way from there to the file.
-data Ancestor { folder: Str, rest: Str }
-
-// Returns the nearest first.
-fn ancestors_of(real_path: Str) -> List<Ancestor> {
-  var ancestors: List<Ancestor> = [Ancestor { folder: "", rest: real_path }]
-  for at, byte in real_path.bytes {
-    if byte == '/' {
-      ancestors.push(Ancestor { folder: real_path[..at], rest: real_path[at + 1..] })
-    }
-  }
-
-  ancestors.reverse()
-  ancestors
-}
-
-// Returns none if the file is under a broken .editorconfig.
-fn Project.settings_for(edit self, real_path: Str) -> Settings? {
-  ancestors = ancestors_of(real_path)
-  var governing = List<Ancestor>()
-  for ancestor in ancestors {
-    if not @configs.has(ancestor.folder) { @load_config(ancestor.folder) }
-    match @configs[ancestor.folder] {
-      :absent => {}
-      :broken => return none
-      :parsed(config) => {
-        governing.push(ancestor)
-        if config.is_root { break }
+  var reported = Set<Text>()
+  for item in take items {
+    match take item {
+      :files(group) => project.groups.push(group)
+      :folder(_) => panic("all have been listed")
+      :problem(problem) => project.problems.push(problem)
+      :bad_rules(problem) => if not reported.has(problem.file()) {
+        reported.add(problem.file())
+        project.problems.push(problem)
       }
     }
   }
 
-  var configs = List<(read Config, Str)>()
-  for ancestor in reverse governing {
-    :parsed(config) = @configs[ancestor.folder] else panic("only parsed files govern")
-    configs.push((config, ancestor.rest))
+  if project.has_overlapping_tops() { project.drop_repeats() }
+  project.layers = Map()
+  project
+}
+
+// Returns the path of the entry `name` in a group's folder, or with no name that of the folder.
+pub fn Project.path_of(self, top: Size, folder: Str, name: Str = "") -> Path {
+  below: Text = if name.is_empty() { folder } else { join(folder, name) }
+  path = @tops[top].path
+  if below.is_empty() { path } else { path.inside(below) else panic("a listing has plain names") }
+}
+
+// A walk follows no link, so an entry's real path is the top's with the way to the entry added.
+fn Project.real_path_of(self, top: Size, folder: Str) -> Text {
+  real_path = @tops[top].real_path
+  if folder.is_empty() { real_path } else { join(real_path, folder) }
+}
+
+fn Project.add_top(edit self, path: Path) -> List<Item> {
+  real_path: Text = io.real_path(path).trim_prefix("/")
+  stat = io.stat(path) else fail io.error(path, :missing)
+  if stat.kind is not :file | :folder { fail io.error(path, :not_file) }
+
+  for folder in folders_above(real_path) {
+    if not @layers.has(folder) { @layers[folder] = Layer.read(folder) }
   }
 
-  editorconfig.settings_for(ancestors[0].rest, configs)
+  top = @tops.size
+  @tops.push(Top { path, real_path })
+  if stat.kind == :folder { return [:folder(Folder { top, below: "" })] }
+
+  var problems = List<Problem>(), group = Group(top, "")
+  name = real_path[(real_path.find_last('/') else -1) + 1..]
+  settings = Scope { layers: @layers_above(real_path) }.settings_for(real_path, name, edit problems)
+    else return problems.map(problem => Item.bad_rules(problem))
+  group.push(Target { name: "", stamp: Stamp.of(stat), settings })
+  [:files(group)]
 }
 
-fn Project.load_config(edit self, folder: Str) {
-  path = path_in(folder, ".editorconfig")
-  @configs[folder] = read_config(path) catch e {
-    @problems.push(match e {
-      io.Error(failure) => :io(failure)
-      editorconfig.Malformed(flaw) => :malformed(path.display(), flaw)
-    })
-
-    :broken
-  }
-}
-
-fn read_config(path: Path) -> ConfigFile {
-  :parsed(editorconfig.parse(read_if_present(path) else return :absent))
-}
-
-fn join(folder: Str, name: Str) -> Text {
-  if folder.is_empty() { name } else { "{folder}/{name}" }
-}
-
-fn path_in(folder: Str, name: Str) -> Path {
-  root: Path = "/"
-  root.inside(join(folder, name)) else panic("a real path has only plain names")
-}
-
-// Comments in another encoding do no harm, so bytes that aren't UTF-8 are let through.
-fn read_if_present(path: Path) -> Text? {
-  file = file_details.open_regular_file(path) catch io.Error { reason: :missing, .. } {
-    return none
+fn Project.layers_above(self, real_path: Str) -> List<read Layer> {
+  var layers = List<read Layer>()
+  for folder in folders_above(real_path) {
+    if @layers.get(folder) is some(layer) and not layer.is_empty() { layers.push(layer) }
   }
 
-  file.read_all().utf8_lossy()
+  layers
+}
+
+// Returns the items with each folder replaced by what's in it.
+fn Project.list_folders(edit self, take items: List<Item>) -> List<Item> {
+  folders = items.filter_map(item => if item is :folder(folder) { folder } else { none })
+  var listings = cores.map(folders, folder => @list(folder))
+  var expanded = List<Item>()
+  expanded.reserve(items.size - folders.size + listings.sum(listing => listing.items.size))
+  listings.reverse()
+  for item in take items {
+    if item is not :folder(_) {
+      expanded.push(item)
+      continue
+    }
+
+    Listing { items: inside, layer } = listings.pop() else panic("each folder has one")
+    expanded.append(inside)
+    if take layer is some((folder, rules)) { @layers[folder] = rules }
+  }
+
+  expanded
+}
+
+fn Project.list(self, folder: Folder) -> Listing {
+  var entries = io.list(@path_of(folder.top, folder.below)) catch e {
+    has_gone = e.reason == :missing and not folder.below.is_empty()
+    return Listing { items: if has_gone { [] } else { [:problem(:io(e))] } }
+  }
+
+  entries.sort_with(is_reported_before)
+  real_path = @real_path_of(folder.top, folder.below)
+  var layers = @layers_above(real_path)
+  if not entries.any(entry => rules.bears_rules(entry.name)) {
+    return Listing { items: items_of(folder, real_path, entries, Scope { layers }) }
+  }
+
+  layer = Layer.read(real_path)
+  layers.insert(0, layer)
+  items = items_of(folder, real_path, entries, Scope { layers })
+  Listing { items, layer: (real_path, layer) }
+}
+
+// Files are reported in the order of their paths, in which a folder's name is followed by a slash.
+fn is_reported_before(a: io.Entry, b: io.Entry) -> Bool {
+  shared = a.name.bytes.common_prefix(b.name).size
+  byte_of_path(a, shared) < byte_of_path(b, shared)
+}
+
+fn byte_of_path(entry: io.Entry, at: Size) -> u8 {
+  entry.name.get(at) else if entry.stat.kind == :folder { '/' } else { 0 }
+}
+
+fn items_of(folder: Folder, real_path: Str, entries: [io.Entry], scope: Scope) -> List<Item> {
+  var items = List<Item>(), problems = List<Problem>(), group = Group(folder.top, folder.below)
+  var path = join(real_path, "")
+  prefix_size = path.size
+  for entry in entries {
+    if entry.stat.kind is not :file | :folder { continue }
+
+    path.truncate(prefix_size)
+    path.add(entry.name)
+    is_folder = entry.stat.kind == :folder
+    if scope.is_ignored(path, entry.name, is_folder, edit problems) { continue }
+
+    if group.weight > 0 and (is_folder or group.weight + entry.stat.size > group_weight) {
+      items.push(:files(group.drain()))
+    }
+
+    if is_folder {
+      items.push(:folder(Folder { top: folder.top, below: join(folder.below, entry.name) }))
+    } else if scope.settings_for(path, entry.name, edit problems) is some(settings) {
+      group.push(Target { name: entry.name, stamp: Stamp.of(entry.stat), settings })
+    }
+  }
+
+  if group.weight > 0 { items.push(:files(group.drain())) }
+  for at, problem in problems { items.insert(at, :bad_rules(problem)) }
+  items
+}
+
+fn Project.has_overlapping_tops(self) -> Bool {
+  paths = Set.of(@tops.map(top => copy top.real_path))
+  paths.size < @tops.size
+    or @tops.any(top => folders_above(top.real_path).any(folder => paths.has(folder)))
+}
+
+// Keeps only the first target for each file.
+fn Project.drop_repeats(edit self) {
+  var seen = Set<Text>(), kept_groups = List<Group>()
+  for group in @groups {
+    var kept = Group(group.top, group.folder)
+    folder = @real_path_of(group.top, group.folder)
+    for target in group.targets() {
+      path = if target.name.is_empty() { folder } else { join(folder, target.name) }
+      if not seen.has(path) { kept.push(target) }
+      seen.add(path)
+    }
+
+    if kept.weight > 0 { kept_groups.push(kept) }
+  }
+
+  @groups = kept_groups
 }

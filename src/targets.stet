@@ -1,0 +1,99 @@
+// The files to examine. There may be very many, so each is packed into a few bytes and its name.
+import leb128
+import system { Stat }
+import ./dictated { Extent, Kind, Settings }
+import ./lines { Ending }
+import ./outline { Width }
+
+// Tells one version of a file from another, without reading it.
+pub data Stamp { size: Size, time: u32 }
+
+pub fn Stamp.of(stat: Stat) -> Stamp {
+  time = u64.wrap(stat.modified.seconds) *% 1_000_000_000 +% u64.wrap(stat.modified.subsecond_nanos)
+  Stamp { size: stat.size, time: u32.wrap(time ^ (time >> 32)) }
+}
+
+pub data Target { name: Str, stamp: Stamp, settings: Settings }
+
+// Files of one folder, which are reported one after another.
+pub type Group {
+  pub readonly top: Size,     // which path on the command line led here
+  pub readonly folder: Text,  // the way from there
+  pub readonly weight: Int = 0,
+  packed: List<u8> = [],
+}
+
+// A weight is the time that something takes to examine, as that of so many bytes.
+const weight_of_opening = 8192
+
+pub fn Group.new(top: Size, folder: Str) -> Group { Group { top, folder } }
+
+pub fn Group.push(edit self, target: Target) {
+  Target { name, stamp, settings } = target
+  @weight += weight_of_opening + stamp.size
+  leb128.put(edit @packed, u64(name.size))
+  @packed.extend(name)
+  leb128.put(edit @packed, u64(stamp.size))
+  @packed.put_le32(stamp.time)
+  leb128.put(edit @packed, pack(settings))
+}
+
+// Returns a copy that has no spare room, and leaves this group empty.
+pub fn Group.drain(edit self) -> Group {
+  group = Group { top: @top, folder: @folder, weight: @weight, packed: copy @packed[..] }
+  @weight = 0
+  @packed.clear()
+  group
+}
+
+pub fn Group.targets(self) -> List<Target> {
+  var targets = List<Target>(), at = 0
+  while at < @packed.size {
+    targets.push(unpack_target(@packed, edit at) else panic("`push` wrote these bytes"))
+  }
+
+  targets
+}
+
+fn unpack_target(packed: [u8], edit at: Int) -> Target? {
+  name_size = Int(try leb128.read(packed, edit at))
+  name = try packed[at..at + name_size].utf8()
+  at += name_size
+  size = Size(try leb128.read(packed, edit at))
+  time = try packed.le32(at)
+  at += 4
+  Target { name, stamp: Stamp { size, time }, settings: unpack(try leb128.read(packed, edit at)) }
+}
+
+// A none is packed as 0, so settings that give no width take one byte.
+fn pack(settings: Settings) -> u64 {
+  ending = settings.ending.map(ending => Int(ending) + 1) else 0
+  kind = settings.kind.map(kind => Int(kind) + 1) else 0
+  choices = Int(settings.extent) | (ending << 2) | (kind << 4) | (Int(settings.trims) << 6)
+  u64(choices | ((settings.step else 0) << 8) | ((settings.tab_width else 0) << 16))
+}
+
+fn unpack(packed: u64) -> Settings {
+  bits = Int(packed)
+  Settings {
+    extent: Extent.all[bits & 3],
+    ending: Ending.all.get(((bits >> 2) & 3) - 1),
+    kind: Kind.all.get(((bits >> 4) & 3) - 1),
+    trims: (bits >> 6) & 1 == 1,
+    step: Width.of((bits >> 8) & 255),
+    tab_width: Width.of(bits >> 16),
+  }
+}
+
+test "a group gives back its targets" (files: List<(Text, u32, u32, Settings)>) {
+  targets = files.map(((name, size, time, settings)) => Target {
+    name,
+    stamp: Stamp { size, time },
+    settings,
+  })
+
+  var group = Group(0, "")
+  for target in targets { group.push(target) }
+  expect group.drain().targets() == targets
+  expect group.targets() == []
+}
