@@ -1,20 +1,31 @@
 // Tells a line's code from its `#` comment, without knowing the language. README.md gives the rule.
 
-// A comment is doubtful if it could as well be code, as in `#ifdef`, `color: #fff` or `1, #list`,
-// or the end of a string that began on an earlier line.
-pub data Comment { start: Size, is_doubtful: Bool }
-
 const blank = ascii_set(" \t")
 const name_bytes = ascii_set_where(byte => byte.is_letter() or byte.is_digit() or byte == '_')
 
-pub fn find(ink: [u8]) -> Comment? {
-  var start = 0
-  while start < ink.size and not begins_comment(ink, start) { start = skip_token(ink, start) }
-  words = try ink[start..].strip_prefix("#")
-  is_doubtful = (words.first() is some(byte) and name_bytes.has(byte))
+// Returns where the line's comment begins.
+pub inline fn find(ink: [u8]) -> Size? {
+  if ink.starts_with("#") { 0 } else { find_after_code(ink) }
+}
+
+fn find_after_code(ink: [u8]) -> Size? {
+  var at = 0
+  loop {
+    at += try ink[at..].find_in(token_starts)
+    if begins_comment(ink, at) { return at }
+    at = skip_token(ink, at)
+  }
+}
+
+// Any other byte is a token by itself.
+const token_starts = ascii_set("#\\\"'`/")
+
+// A comment is doubtful if it could as well be code, as in `#ifdef`, `color: #fff` or `1, #list`,
+// or the end of a string that began on an earlier line. `words` are what follows the `#`.
+pub fn is_doubtful(words: [u8]) -> Bool {
+  (words.first() is some(byte) and name_bytes.has(byte))
     or words.contains(`"""`)
     or words.contains("'''")
-  Comment { start, is_doubtful }
 }
 
 inline fn begins_comment(ink: [u8], at: Size) -> Bool {
@@ -63,17 +74,17 @@ pub fn leaves_bracket_open(code: [u8]) -> Bool {
 }
 
 // Returns whether the line is a C directive that the next line could continue.
-pub fn is_directive(ink: [u8]) -> Bool {
-  if not ink.starts_with("#") { return false }
+pub inline fn is_directive(ink: [u8]) -> Bool {
+  ink.starts_with("#") and (ink.ends_with("\\") or ink.contains("/*")) and names_directive(ink)
+}
 
+fn names_directive(ink: [u8]) -> Bool {
   name_start = ink.skip(1, blank)
-  is_named = match ink[name_start..ink.skip(name_start, name_bytes)] {
+  match ink[name_start..ink.skip(name_start, name_bytes)] {
     "define" => true
     // After a blank, these are as likely to begin a sentence or a script's disabled code.
     "if" | "elif" | "pragma" | "error" | "warning" =>
       name_start == 1 or ["defined", "&&", "||"].any(sign => ink.contains(sign))
     else => false
   }
-
-  is_named and (ink.ends_with("\\") or ink.contains("/*"))
 }

@@ -1,8 +1,9 @@
 // What a file's lines should look like.
 import ./dictated { Settings }
-import ./indentation { Style, Verdict }
-import ./lines { Ending, Line }
-import ./outline { Indent, Outline, Width, column_of, indent_of }
+import ./endings { Ending }
+import ./indentation { Doubt, Style, Verdict }
+import ./lines { Indent }
+import ./outline { Row, Width }
 import ./survey { Survey }
 
 pub data Convention { ending: Ending, trims: Bool, indentation: Verdict }
@@ -27,13 +28,13 @@ fn prevailing_ending(survey: Survey) -> Ending {
   best
 }
 
-// Returns true only if no line departs from this convention, which saves a second pass.
-pub fn Convention.is_surely_kept(self, survey: Survey) -> Bool {
-  if @trims and survey.has_trailing_blanks { return false }
-  if Ending.all.any(other => other != @ending and survey.lines_ending_in(other) > 0) {
-    return false
-  }
+// Returns the reason that the indentation is left alone, if there is one.
+pub fn Convention.doubt(self) -> Doubt? {
+  if @indentation is :undecided(why) { why } else { none }
+}
 
+// Returns true only if no indent departs from this convention, which saves a look at each row.
+pub fn Convention.keeps_indents(self, survey: Survey) -> Bool {
   match @indentation {
     :unjudged | :undecided(_) => true
     :restepped(_, _) => false
@@ -44,28 +45,27 @@ pub fn Convention.is_surely_kept(self, survey: Survey) -> Bool {
   }
 }
 
-// Returns the indent that the outline's latest line should have, or none if it can keep its own.
-pub inline fn wanted_indent(style: Style, text: [u8], line: Line, outline: Outline) -> Indent? {
+// Returns the indent that the row should have, or none if it can keep its own.
+pub inline fn wanted_indent(style: Style, text: [u8], row: Row) -> Indent? {
   match style.kind {
     :spaces => {
-      if line.tabs == 0 { return none }
-      Indent { spaces: column_of(text, line, style.tab_width) }
+      if row.indent.tabs == 0 { return none }
+      Indent { spaces: row.column(text, style.tab_width) }
     }
     :tabs => {
       // A continuation gets tabs only along with the line that it's lined up with.
-      level = outline.level
-      has_spaces_for_tabs = min(level.spaces, indent_of(line).spaces) >= style.tab_width
-        and (level.tabs == 0 or level.spaces % style.tab_width == 0)
-      if not has_spaces_for_tabs and not line.is_jumbled { return none }
-      column = column_of(text, line, style.tab_width)
+      has_spaces_for_tabs = min(row.level_spaces, row.indent.spaces) >= style.tab_width
+        and (not row.level_has_tabs or row.level_spaces % style.tab_width == 0)
+      if not has_spaces_for_tabs and not row.is_jumbled { return none }
+      column = row.column(text, style.tab_width)
       Indent { tabs: column / style.tab_width, spaces: column % style.tab_width }
     }
   }
 }
 
 // The same for a change of step. A continuation moves as far as the line that it's lined up with.
-pub fn restepped_indent(from: Width, to: Width, line: Line, outline: Outline) -> Indent? {
-  level = outline.level.spaces
+pub fn restepped_indent(from: Width, to: Width, row: Row) -> Indent? {
+  level = row.level_spaces
   if level == 0 { return none }
-  Indent { spaces: level / from * to + (indent_of(line).spaces - level) }
+  Indent { spaces: level / from * to + (row.indent.spaces - level) }
 }

@@ -1,5 +1,5 @@
 // What a project dictates for one file. Whatever is none is inferred.
-import ./lines { Ending }
+import ./endings { Ending }
 import ./outline { Width }
 
 pub type Kind = tabs | spaces

@@ -1,6 +1,6 @@
 // Reads .editorconfig files, and works out what they dictate for a path.
 import ./dictated { Extent, Kind, Settings }
-import ./lines { Ending }
+import ./endings { Ending }
 import ./outline { Width }
 import ./section_pattern { Pattern }
 

@@ -1,19 +1,12 @@
-// Finds the lines that depart from a text's convention, and reports or rewrites them.
-import ./convention { Convention, restepped_indent, wanted_indent }
-import ./dictated { Kind, Settings }
-import ./indentation { Doubt, Verdict }
-import ./lines { Ending, Line }
-import ./outline { Indent, Outline, Width }
+// Reports or rewrites the lines that depart from a text's convention.
+import ./convention { Convention }
+import ./departures { Departure, each_departure }
+import ./dictated { Settings }
+import ./endings { count_endings }
+import ./indentation { Doubt }
 import ./patch { Patch, ink_of }
+import ./scan { Scan }
 import ./survey { Survey }
-import ./verbatim
-
-pub type Departure =
-  | indent(expected: Kind)
-  | step(found: Width, expected: Width)
-  | off_step(spaces: Size, step: Width)
-  | trailing_blanks
-  | ending(found: Ending, expected: Ending)
 
 // Consecutive lines that depart in the same way. Lines are numbered from 1.
 pub data Finding { line: Int, count: Int = 1, departure: Departure }
@@ -21,145 +14,121 @@ pub data Finding { line: Int, count: Int = 1, departure: Departure }
 // `lines` is in the order of each finding's first line.
 pub data Findings { doubt: Doubt? = none, lines: List<Finding> = [] }
 
-// Putting `replacement` in place of the bytes `from..to` mends a departure.
-type Edit { from: Size, to: Size, replacement: [u8] }
-
-// Returns how the line's indent departs, if it does, and the indent that would mend it, if any.
-// `before` and `after` are the outline on either side of the line.
-inline fn judge_indent(
-  verdict: Verdict,
-  text: [u8],
-  line: Line,
-  before: Outline,
-  after: Outline,
-) -> (Departure, Indent?)? {
-  claim if not verdict.allows_edits() { result is none }
-
-  match verdict {
-    :unjudged | :undecided(_) => none
-    :restepped(from, to) => (:step(from, to), some(try restepped_indent(from, to, line, after)))
-    :decided(style) => {
-      if wanted_indent(style, text, line, after) is some(indent) {
-        return (:indent(style.kind), indent)
-      }
-
-      step = try style.step
-      if after.is_off_step(before, step) {
-        (:off_step(after.level.spaces, step), none)
-      } else {
-        none
-      }
-    }
-  }
-}
-
-// Calls `visit` with each departure's line number and its edit, if it has one, in the order of the
-// text. Returns the reason that the indentation is left alone, if there is one.
-inline fn each_departure(
-  text: [u8],
-  settings: Settings,
-  visit: fn(Int, Departure, Edit?),
-) -> Doubt? {
-  boundaries = verbatim.find_boundaries(text)
-  survey = Survey.of(text, boundaries)
-  convention = Convention.of(survey, settings)
-  doubt: Doubt? = if convention.indentation is :undecided(why) { why } else { none }
-  if convention.is_surely_kept(survey) { return doubt }
-
-  var number = 0, outline = Outline(), blanks = List<u8>()
-  verbatim.each_line(text, boundaries, (line, editable) => {
-    number += 1
-    if editable.indent and line.has_ink() {
-      before = outline
-      outline.advance(text, line)
-      if judge_indent(convention.indentation, text, line, before, outline)
-          is some((departure, wanted)) {
-        if wanted is some(indent) {
-          blanks.clear()
-          blanks.grow_by(indent.tabs, '\t')
-          blanks.grow_by(indent.spaces, ' ')
-          visit(number, departure, Edit {
-            from: line.start,
-            to: line.ink_start,
-            replacement: blanks,
-          })
-        } else {
-          visit(number, departure, none)
-        }
-      }
-    }
-
-    if not editable.end { return }
-    if convention.trims and line.ink_end < line.end {
-      visit(number, :trailing_blanks, Edit { from: line.ink_end, to: line.end, replacement: "" })
-    }
-
-    if line.ending is some(found) and found != convention.ending {
-      to = line.end + found.bytes.size
-      mend = Edit { from: line.end, to, replacement: convention.ending.bytes }
-      visit(number, :ending(found, convention.ending), mend)
-    }
-  })
-
-  doubt
-}
-
-pub fn check(text: [u8], settings: Settings = Settings {}) -> Findings {
-  var findings = List<Finding>()
-
-  // The position of the latest finding about an indent, about trailing blanks and about an ending.
-  var latest: [Int?; 3] = [none; 3]
-  doubt = each_departure(text, settings, (line, departure, _) => {
-    slot = match departure {
-      :indent(_) | :step(_, _) | :off_step(_, _) => 0
-      :trailing_blanks => 1
-      :ending(_, _) => 2
-    }
-
-    if latest[slot] is some(at) and findings[at].is_continued_by(line, departure) {
-      findings[at].count += 1
-    } else {
-      latest[slot] = findings.size
-      findings.push(Finding { line, departure })
-    }
-  })
-
-  Findings { doubt, lines: findings }
-}
-
-fn Finding.is_continued_by(self, line: Int, departure: Departure) -> Bool {
-  @line + @count == line and @departure == departure
-}
-
 // A line that's off the step may be so on purpose, and no fix would clear it, so it's only a note.
 pub fn Findings.has_only_notes(self) -> Bool {
   @doubt is none and @lines.all(finding => finding.departure is :off_step(_, _))
 }
 
-fn fix_once(text: [u8], settings: Settings) -> List<u8>? {
-  claim if result is some(fixed) { ink_of(fixed) == ink_of(text) }
+// Joins each finding to the one that it continues.
+type Ledger {
+  findings: List<Finding> = [],
+  // where the latest is about an indent, trailing blanks and an ending
+  latest: [Int?; 3] = [none; 3],
+}
+
+fn Ledger.add(edit self, finding: Finding) {
+  slot = match finding.departure {
+    :indent(_) | :step(_, _) | :off_step(_, _) => 0
+    :trailing_blanks => 1
+    :ending(_, _) => 2
+  }
+
+  if @latest[slot] is some(at) and @findings[at].is_continued_by(finding) {
+    @findings[at].count += finding.count
+  } else {
+    @latest[slot] = @findings.size
+    @findings.push(finding)
+  }
+}
+
+fn Finding.is_continued_by(self, next: Finding) -> Bool {
+  @line + @count == next.line and @departure == next.departure
+}
+
+// A scanned text's convention, and whether any of its indents could depart from that.
+data Judgment { convention: Convention, may_depart: Bool }
+
+fn Judgment.of(survey: Survey, settings: Settings) -> Judgment {
+  convention = Convention.of(survey, settings)
+  Judgment { convention, may_depart: not convention.keeps_indents(survey) }
+}
+
+fn judge(text: [u8], scan: Scan, settings: Settings) -> Judgment {
+  var survey = Survey {}
+  scan.add_to(edit survey, text)
+  Judgment.of(survey, settings)
+}
+
+// Adds a scanned text's findings. Its first line has the number `first_line`.
+fn Ledger.add_all(edit self, text: [u8], scan: Scan, judgment: Judgment, first_line: Int) {
+  var line = first_line, counted: Size = 0
+  each_departure(text, scan, judgment.convention, judgment.may_depart, (at, departure, _) => {
+    line += count_endings(text, counted, at)
+    counted = at
+    @add(Finding { line, departure })
+  })
+}
+
+fn findings_of(text: [u8], scan: Scan, judgment: Judgment) -> Findings {
+  var ledger = Ledger {}
+  ledger.add_all(text, scan, judgment, 1)
+  Findings { doubt: judgment.convention.doubt(), lines: take ledger.findings }
+}
+
+// Returns a scanned text with its departures mended, or none if there's nothing to change.
+fn mend(text: [u8], scan: Scan, judgment: Judgment) -> List<u8>? {
+  tested claim if result is some(fixed) { ink_of(fixed) == ink_of(text) }
 
   var patch = Patch(text), is_changed = false
-  _ = each_departure(text, settings, (_, _, possible_mend) => {
-    mend = possible_mend else return
-    patch.replace(mend.from, mend.to, mend.replacement)
+  each_departure(text, scan, judgment.convention, judgment.may_depart, (_, _, possible_edit) => {
+    change = possible_edit else return
+    patch.replace(change.from, change.to, change.replacement)
     is_changed = true
   })
 
   if is_changed { patch.finish() } else { none }
 }
 
-// Returns the text with its departures mended, or none if there's nothing to change.
-pub fn fix(text: [u8], settings: Settings = Settings {}) -> List<u8>? {
-  claim if result is some(fixed) { ink_of(fixed) == ink_of(text) }
-  claim if result is some(fixed) { fix_once(fixed, settings) is none }
-  claim (result is none) == (fix_once(text, settings) is none)
+pub fn check(text: [u8], settings: Settings = Settings {}) -> Findings {
+  scan = Scan.of(text, settings)
+  findings_of(text, scan, judge(text, scan, settings))
+}
+
+// A text is either mended, or has nothing to change and at most some things to report.
+type Round = mended(List<u8>) | settled(Findings)
+
+fn fix_once(text: [u8], settings: Settings) -> Round {
+  tested claim if result is :mended(fixed) { ink_of(fixed) == ink_of(text) }
+
+  scan = Scan.of(text, settings)
+  judgment = judge(text, scan, settings)
+  findings = findings_of(text, scan, judgment)
+  if findings.has_only_notes() { return :settled(findings) }
+  if mend(text, scan, judgment) is some(fixed) { :mended(fixed) } else { :settled(findings) }
+}
+
+// `text` is none if there was nothing to change. `findings` are those that are left.
+pub data Fixed { text: List<u8>?, findings: Findings }
+
+pub fn fix(text: [u8], settings: Settings = Settings {}) -> Fixed {
+  tested claim if result.text is some(fixed) { ink_of(fixed) == ink_of(text) }
+  tested claim if result.text is some(fixed) { fix_once(fixed, settings) is :settled(_) }
+  tested claim (result.text is none) == (fix_once(text, settings) is :settled(_))
+
+  var fixed = match take fix_once(text, settings) {
+    :mended(mended) => mended
+    :settled(findings) => return Fixed { text: none, findings }
+  }
 
   // One mend can lead to another, as when a file needs both a new step and tabs.
-  var fixed = try fix_once(text, settings)
-  loop { fixed = fix_once(fixed, settings) else return fixed }
+  loop {
+    fixed = match take fix_once(fixed, settings) {
+      :mended(mended) => mended
+      :settled(findings) => return Fixed { text: fixed, findings }
+    }
+  }
 }
 
 pub proof fn a_second_run_changes_nothing(text: [u8], settings: Settings) {
-  claim if fix(text, settings) is some(fixed) { fix(fixed, settings) is none }
+  claim if fix(text, settings).text is some(fixed) { fix(fixed, settings).text is none }
 }

@@ -1,12 +1,15 @@
 import sim
+import ./dictated { Kind }
+import ./endings { Ending }
+import ./outline { Width }
 import ./plain
 
 fn fixed(text: Str, settings: Settings = Settings {}) -> Text {
-  (fix(text, settings) else return text).into_text() else panic("not UTF-8")
+  (fix(text, settings).text else return text).into_text() else panic("not UTF-8")
 }
 
 // Endings and trailing blanks
-expect fix("") is none and fix("a\r\nb\r\n") is none and fix("a\nb") is none
+expect fix("").text is none and fix("a\r\nb\r\n").text is none and fix("a\nb").text is none
 expect fixed("a\r\nb\nc\r\n") == "a\r\nb\r\nc\r\n"
 expect fixed("a\rb\rc\n") == "a\rb\rc\r"
 expect fixed("a\r\nb\n") == "a\nb\n"
@@ -20,7 +23,7 @@ expect fixed("a\n  b\n  \t c\n  d\n") == "a\n  b\n     c\n  d\n"
 expect fixed("a\n\tb\n    c\n  \td\n") == "a\n\tb\n\tc\n\td\n"
 expect fixed("\tif a:\n\t    b\n\t        c\n") == "\tif a:\n\t\tb\n\t\t\tc\n"
 expect fixed("\ta\n    f(b,\n      c)\n\td\n") == "\ta\n\tf(b,\n\t  c)\n\td\n"
-expect fix("int f(a,\n      b) \{\n\tif (a\n\t    && b)\n\t\tc;\n}\n") is none
+expect fix("int f(a,\n      b) \{\n\tif (a\n\t    && b)\n\t\tc;\n}\n").text is none
 
 test "a tie is reported, and only the indentation is left alone" {
   expect check("a\n\tb\n    c\n") == Findings { doubt: :tied_kinds(1) }
@@ -30,7 +33,7 @@ test "a tie is reported, and only the indentation is left alone" {
 test "a line that's off the step is reported and left alone" {
   text = "a\n    b\n        c\n     d\n"
   expect check(text).lines == [Finding { line: 4, departure: :off_step(5, 4) }]
-  expect fix(text) is none
+  expect fix(text).text is none
 }
 
 test "a wrapped expression isn't off the step, but a block is" {
@@ -74,8 +77,8 @@ test "a file that keeps another step throughout gets the dictated one" {
   expect fixed("a\n  b\n    c\n", Settings { ..four, kind: :tabs }) == "a\n\tb\n\t\tc\n"
 
   // These can't all move in proportion.
-  expect fix("a\n  b\n    c\n     d\n", four) is none
-  expect fix("a\n  b wsfix:off\n  c wsfix:on\n", four) is none
+  expect fix("a\n  b\n    c\n     d\n", four).text is none
+  expect fix("a\n  b wsfix:off\n  c wsfix:on\n", four).text is none
 }
 
 type Depths = List<u8> where it.size <= 24
@@ -95,7 +98,8 @@ test "a new step keeps every two lines' nesting" (depths: Depths) {
 fn expect_the_rules(text: Str, settings: Settings = Settings {}) {
   once = fixed(text, settings)
   expect once == plain.fix(text, settings)
-  expect fix(once, settings) is none
+  expect fix(once, settings).text is none
+  expect fix(text, settings).findings == check(once, settings)
 
   findings = check(text, settings)
   if findings.doubt is not none { expect plain.indents_of(once) == plain.indents_of(text) }

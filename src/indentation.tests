@@ -1,5 +1,9 @@
+import ./scan { Scan }
+
 fn verdict(text: Str, settings: Settings = Settings {}) -> Verdict {
-  decide(Survey.of(text, []), settings)
+  var survey = Survey {}
+  Scan.of(text, settings).add_to(edit survey, text)
+  decide(survey, settings)
 }
 
 fn spaces(step: Width?, tab_width: Width) -> Verdict {

@@ -1,188 +1,124 @@
-// Finds a text's line ends, and the blank runs on either side of them, with a mask for many bytes
-// at once.
-//
-// A "blank" is a space or a tab, and "ink" is any byte that's neither a blank nor a line end.
+// Finds the lines that have ink, and measures their indents with a mask for many bytes at once.
+import hint
 import masks
+import ./blocks { block_at, block_size, delayed, mask_of }
+import ./endings { blanks_before, end_of_line }
 
-pub table Ending | bytes: Str | label: Str {
-  lf             | "\n"       | "LF"
-  crlf           | "\r\n"     | "CRLF"
-  cr             | "\r"       | "CR"
-}
+pub data Indent { tabs: Size = 0, spaces: Size = 0 }
 
-// The indent is `start..ink_start`, and the trailing blanks are `ink_end..end`. In a line with no
-// ink, all the blanks are trailing ones.
+pub inline fn Indent.is_mixed(self) -> Bool { (@tabs > 0) & (@spaces > 0) }
+
+// The indent is `start..ink_start`.
 pub data Line {
   start: Size,
   ink_start: Size,
   ink_end: Size,
-  end: Size,
-  tabs: Size,        // how many tabs the indent has
+  indent: Indent,
   is_jumbled: Bool,  // whether the indent has a space before a tab
-  ending: Ending?,   // Only the last line can lack one.
 }
 
-pub inline fn Line.has_ink(self) -> Bool { @ink_start < @ink_end }
+// Small enough that a batch's bytes are still in the cache when its lines are visited.
+const batch_size = 32 * block_size
 
-const block_size = 64
-
-// Small enough that a batch's bytes and lines are still in the cache when the caller reads them.
-const batch_size = 64 * block_size
-
-// The blank runs are measured this many bytes at a time, which is enough for nearly any in one go.
+// An indent is measured this many bytes at a time, which is enough for nearly any in one go.
 const window_size = 32
 
-// Bit k of each mask is about byte k of a block or a window.
-type Breaks { lf: u64, cr: u64 }
-type Blanks { spaces: u32, tabs: u32 }
+// Where each line that isn't empty starts and ends, in turn, as offsets into a batch. The extra
+// room is for `find_edges`.
+type Edges = [u16; batch_size + 8]
 
-// Returns the bytes of `text` from `at` on, with zeros for those that are outside it.
-fn padded(text: [u8], at: Int) -> [u8; block_size] {
-  var bytes = [u8(0); block_size]
-  (from, to) = (max(at, 0), min(at + block_size, text.size))
-  bytes[from - at..to - at].copy_from(text[from..to])
-  bytes
-}
+// Returns how many edges there are in the batch at `from`, which isn't inside a line.
+inline fn find_edges(text: [u8], from: Size, edit edges: Edges) -> Size {
+  var count = 0, last_breaks = u64(1) << 63
+  for offset in 0..min(batch_size, text.size - from + 1) by block_size {
+    block = block_at(text, from + offset, '\n')
+    breaks = mask_of(block, '\n') | mask_of(block, '\r')
+    var mask = breaks ^ delayed(breaks, last_breaks)
+    last_breaks = breaks
 
-inline fn breaks_of(block: [u8]) -> Breaks {
-  require block.size == block_size
-
-  Breaks {
-    lf: masks.bitmask_x64(k => block[k] == '\n'),
-    cr: masks.bitmask_x64(k => block[k] == '\r'),
-  }
-}
-
-inline fn blanks_of(window: [u8]) -> Blanks {
-  require window.size == window_size
-
-  Blanks {
-    spaces: masks.bitmask_x32(k => window[k] == ' '),
-    tabs: masks.bitmask_x32(k => window[k] == '\t'),
-  }
-}
-
-inline fn breaks_at(text: [u8], at: Size) -> Breaks {
-  if at <= text.size - block_size { return breaks_of(text[at..at + block_size]) }
-  breaks_of(padded(text, at))
-}
-
-inline fn blanks_at(text: [u8], at: Int) -> Blanks {
-  if 0 <= at <= text.size - window_size { return blanks_of(text[at..at + window_size]) }
-  blanks_of(padded(text, at)[..window_size])
-}
-
-// Where a batch's line endings begin, as offsets into it. The extra room is for `find_ends`.
-type Ends = [u16; batch_size + 4]
-
-// Returns how many line endings begin in the batch at `from`.
-simd fn find_ends(text: [u8], from: Size, edit ends: Ends) -> Size {
-  var count = 0, follows_cr = u64(from > 0 and text[from - 1] == '\r')
-  for offset in 0..min(batch_size, text.size - from) by block_size {
-    breaks = breaks_at(text, from + offset)
-    text.prefetch(from + offset + batch_size)  // The next batch arrives while this one is visited.
-
-    // An LF after a CR belongs to the CR's ending.
-    var mask = breaks.cr | (breaks.lf & ~((breaks.cr <<% 1) | follows_cr))
-    follows_cr = breaks.cr >> 63
-
-    // Four are stored whether or not there are that many, so this loop is easy to predict.
+    // Eight are stored whether or not there are that many, so this loop is easy to predict.
     var at = count
     count += mask.count_ones()
     loop {
-      edit slots = ends[at..at + 4]
-      for k in 0..4 {
+      edit slots = edges[at..at + 8]
+      for k in 0..8 {
         slots[k] = u16(offset + masks.first_set_bit(mask))
         mask = masks.clear_first_set_bit(mask)
       }
 
       if mask == 0 { break }
-      at += 4
+      at += 8
     }
   }
 
   count
 }
 
-// Returns where the run of blanks before `end` begins. The previous line's ending stops it.
-inline fn blanks_before(text: [u8], end: Size) -> Size {
-  var at = end
-  loop {
-    blanks = blanks_at(text, at - window_size)
-    run = (~(blanks.spaces | blanks.tabs)).leading_zeros()
-    at -= run
-    if run < window_size { return at }
-  }
+// Returns the indent that `line` begins with, and whether it's jumbled.
+fn measure_slowly(line: [u8]) -> (Indent, Bool) {
+  hint.no_inline()
+  blanks = line[..line.skip(0, blank)]
+  tabs = blanks.count(byte => byte == '\t')
+  (Indent { tabs, spaces: blanks.size - tabs }, blanks[..tabs].has(' '))
 }
 
-inline fn measure(text: [u8], start: Size, end: Size, ending: Ending?) -> Line {
-  ink_end = blanks_before(text, end)
-  var at: Int = start, tabs = 0, late_tabs = u32(0), follows_space = u32(0)
-  loop {
-    blanks = blanks_at(text, at)
-    run = min((~(blanks.spaces | blanks.tabs)).trailing_zeros(), ink_end - at)
-    own_tabs = blanks.tabs & u32.wrap((u64(1) << run) - 1)
-    tabs += own_tabs.count_ones()
-    late_tabs |= own_tabs & ((blanks.spaces <<% 1) | follows_space)
-    at += run
-    if run < window_size { break }
-    follows_space = blanks.spaces >> 31
-  }
+const blank = ascii_set(" \t")
 
-  Line { start, ink_start: at, ink_end, end, tabs, is_jumbled: late_tabs != 0, ending }
-}
-
-// Adds the lines that have these ends, the first of which begins at `start`. Returns where the next
-// line begins.
-simd fn measure_all(
-  text: [u8],
-  start: Size,
-  from: Size,
-  ends: [u16],
-  edit lines: List<Line>,
-) -> Size {
-  var next = start
-  for offset in ends {
-    end = from + offset
-    ending: Ending = if text[end] == '\n' {
-      :lf
-    } else if text.get(end + 1) == '\n' {
-      :crlf
+inline fn measure(text: [u8], start: Size, has_tabs: Bool) -> (Indent, Bool) {
+  if start <= text.size - window_size {
+    window = text[start..start + window_size]
+    spaces = masks.bitmask_x32(k => window[k] == ' ')
+    tabs = if has_tabs { masks.bitmask_x32(k => window[k] == '\t') } else { 0 }
+    size = (~(spaces | tabs)).trailing_zeros()
+    if not has_tabs {
+      if size < window_size { return (Indent { spaces: size }, false) }
     } else {
-      :cr
+      leading_tabs = (~tabs).trailing_zeros()
+      if size < window_size and (tabs & (tabs +% 1)).trailing_zeros() > size {
+        return (Indent { tabs: leading_tabs, spaces: size - leading_tabs }, false)
+      }
     }
-
-    lines.push(measure(text, next, end, ending))
-    next = end + 1 + Int(ending == :crlf)
   }
 
-  next
+  hint.cold_path()
+  measure_slowly(text[start..])
 }
 
-simd fn measure_unended(text: [u8], start: Size) -> Line { measure(text, start, text.size, none) }
+// Passes each line with ink to `visit`, in order, from the line boundary `first` on. `has_tabs` is
+// false only if the text has none.
+pub inline fn each_line(text: [u8], first: Size, has_tabs: Bool, visit: fn(Line)) {
+  var edges: Edges = [0; batch_size + 8], from = first
+  while from < text.size {
+    var count = find_edges(text, from, edit edges)
 
-// Passes each line to `visit`, in order. It holds only one batch of them at a time.
-pub inline fn each_line(text: [u8], visit: fn(Line)) {
-  var ends: Ends = [0; batch_size + 4], lines = List<Line>(), start: Size = 0
-  for from in 0..text.size by batch_size {
-    count = find_ends(text, from, edit ends)
-    lines.clear()
-    start = measure_all(text, start, from, ends[..count], edit lines)
-    if text.size - from <= batch_size and start < text.size {
-      lines.push(measure_unended(text, start))
+    // A line that's cut off is left for the next batch, unless it's the only one.
+    var next = from + batch_size, ends_from = from
+    if count == 1 {
+      next = end_of_line(text, from + edges[0])
+      (count, edges[1], ends_from) = (2, 0, next)
+    } else if count % 2 == 1 {
+      next = from + edges[count - 1]
     }
 
-    for line in lines { visit(line) }
-  }
-}
+    for k in 0..count / 2 {
+      start = from + edges[2 * k]
+      var ink_end = ends_from + edges[2 * k + 1]
+      if text[ink_end - 1] <= ' ' {
+        hint.cold_path()
+        ink_end = blanks_before(text, ink_end)
+        if ink_end == start { continue }
+      }
 
-// No text has the control codes below Tab. UTF-16 counts as binary, since it has NULs.
-pub simd fn is_binary(bytes: [u8]) -> Bool {
-  for batch in bytes.chunks(batch_size) {
-    var lowest = u8(255)
-    for byte in batch { lowest = min(lowest, byte) }
-    if lowest < '\t' { return true }
-  }
+      (indent, is_jumbled) = measure(text, start, has_tabs)
+      visit(Line {
+        start,
+        ink_start: start + indent.tabs + indent.spaces,
+        ink_end,
+        indent,
+        is_jumbled,
+      })
+    }
 
-  false
+    from = next
+  }
 }

@@ -3,9 +3,9 @@ import cores
 import file_changes
 import io
 import system
+import ./blocks
 import ./dictated { Settings }
-import ./fixer
-import ./lines
+import ./fixer { Fixed }
 import ./patch { ink_of }
 import ./project { Project }
 import ./report
@@ -42,12 +42,16 @@ fn examine(path: Path, settings: Settings, should_fix: Bool) -> Outcome {
 
   snapshot = file_changes.snapshot(path)
   text = snapshot.bytes else fail io.error(path, :missing)
-  if lines.is_binary(text) { return :examined("", :clean) }
+  if blocks.is_binary(text) { return :examined("", :clean) }
 
-  fixed = if should_fix { fixer.fix(text, settings) } else { none }
+  Fixed { text: fixed, findings } = if should_fix {
+    fixer.fix(text, settings)
+  } else {
+    Fixed { text: none, findings: fixer.check(text, settings) }
+  }
+
   if fixed is some(new_text) { snapshot.replace_if_unchanged(path, new_text) }
 
-  findings = fixer.check(if fixed is some(new_text) { new_text[..] } else { text[..] }, settings)
   status: Status = if findings.has_only_notes() { :clean } else { :departs }
   :examined(report.describe(path.display(), fixed is not none, findings), status)
 }

@@ -1,27 +1,9 @@
 // Tells the indents that set a level from those that only line a line up with the one above.
 import ./comments
-import ./lines { Line }
+import ./lines { Indent, Line }
 
 // The width of an indent step or of a tab, in columns.
 pub type Width = Int where 1 <= it <= 255
-
-pub data Indent { tabs: Size = 0, spaces: Size = 0 }
-
-pub inline fn indent_of(line: Line) -> Indent {
-  Indent { tabs: line.tabs, spaces: line.ink_start - line.start - line.tabs }
-}
-
-// Returns the column at which the line's ink begins, counting from 0.
-pub fn column_of(text: [u8], line: Line, tab_width: Width) -> Size {
-  if not line.is_jumbled { return line.tabs * tab_width + indent_of(line).spaces }
-
-  var column = 0
-  for byte in text[line.start..line.ink_start] {
-    column += if byte == '\t' { tab_width - column % tab_width } else { 1 }
-  }
-
-  column
-}
 
 // What the last byte of a line's code says about the next line, in most languages.
 pub type Tail = opens_block | opens_list | runs_on | ends_statement | silent
@@ -36,95 +18,189 @@ table tail_of(last_byte: u8) -> Tail {
 
 const tails: List<Tail> = List.filled_by(256, byte => tail_of(u8(byte)))
 
+// A line with ink, and its place in the outline. The defaults stand for the top of the text.
+pub data Row {
+  start: Size = 0,
+  code_end: Size = 0,  // where its ink ends, or its code if a # comment follows
+  indent: Indent = Indent {},
+  level_spaces: Size = 0,  // These two are of its own indent, or that of what it continues.
+  level_has_tabs: Bool = false,
+  is_jumbled: Bool = false,
+  is_continuation: Bool = false,
+  tail: Tail = :silent,  // how its code ended, if that's sure
+}
+
+pub inline fn Row.ink_start(self) -> Size { @start + @indent.tabs + @indent.spaces }
+
+// Returns the column at which the row's ink begins, counting from 0.
+pub fn Row.column(self, text: [u8], tab_width: Width) -> Size {
+  if not @is_jumbled { return @indent.tabs * tab_width + @indent.spaces }
+
+  var column = 0
+  for byte in text[@start..@ink_start()] {
+    column += if byte == '\t' { tab_width - column % tab_width } else { 1 }
+  }
+
+  column
+}
+
 // Follows a text's lines that have ink. Each is a level line, or continues the latest code.
 pub type Outline {
-  pub readonly level: Indent = Indent {},  // the latest line's indent, or that of what it continues
-  pub readonly is_continuation: Bool = false,  // whether the latest line continued another
-  pub readonly tail: Tail = :silent,  // how the latest line's code ended, if that's sure
-  pub readonly code_size: Size = 0,  // These three pass over a line that's only a # comment.
-  code_level: Indent = Indent {},
+  code_level: Indent = Indent {},  // These two pass over a line that's only a # comment.
   code_tail: Tail = :silent,
   is_in_comment: Bool = false,    // whether the level line's /* is still open
   is_in_directive: Bool = false,  // whether a C directive goes on in the next line
-  next_hash: Int = -1,            // where the next # is, so that most lines need no search
 }
 
 pub fn Outline.new() -> Outline { Outline {} }
 
-pub inline fn Outline.advance(edit self, text: [u8], line: Line) {
-  require line.has_ink()
-
-  indent = indent_of(line)
-  ink = text[line.ink_start..line.ink_end]
-  @is_continuation = not line.is_jumbled and @is_continued_by(indent)
-  begins_in_c = @is_in_directive | (@is_continuation & @is_in_comment)
-  if @is_continuation {
-    @level = @code_level
-    @is_in_comment = @is_in_comment and not ink.ends_with("*/")
+// Adds a row for each line of the text that has ink, from the line boundary `first` on. `has_tabs`
+// is false only if the text has none.
+pub simd fn Outline.follow(
+  edit self,
+  text: [u8],
+  first: Size,
+  has_tabs: Bool,
+  edit rows: List<Row>,
+) {
+  // With a constant for `has_tabs`, most of the tests of an indent fall away.
+  self = if has_tabs or @code_level.tabs > 0 {
+    followed(self, text, first, true, edit rows)
   } else {
-    @level = if line.is_jumbled { Indent { tabs: indent.tabs } } else { indent }
-    @is_in_comment = ink.starts_with("/*") and not ink.contains("*/")
+    followed(self, text, first, false, edit rows)
+  }
+}
+
+const comment_opener = u16('/') | (u16('*') << 8)
+
+inline fn followed(
+  before: Outline,
+  text: [u8],
+  first: Size,
+  has_tabs: Bool,
+  edit rows: List<Row>,
+) -> Outline {
+  var outline = before, next_hash = first + text[first..].find_or_end('#')
+  lines.each_line(text, first, has_tabs, line => {
+    if not has_tabs { outline.code_level.tabs = 0 }
+    is_continuation = outline.is_continued_by(line)
+    level = Indent {
+      tabs: if is_continuation { outline.code_level.tabs } else { line.indent.tabs },
+      spaces: if is_continuation { outline.code_level.spaces } else { line.indent.spaces },
+    }
+
+    var code_end = line.ink_end, tail = tails[Int(text[line.ink_end - 1])]
+    var level_spaces = level.spaces
+    is_plain = not (outline.is_in_comment | outline.is_in_directive | line.is_jumbled)
+      and next_hash >= line.ink_end
+      and text.le16(line.ink_start) != comment_opener
+    if is_plain {
+      (outline.code_level, outline.code_tail) = (level, tail)
+    } else {
+      if line.is_jumbled { level_spaces = 0 }
+      ink = text[line.ink_start..line.ink_end]
+      has_hash = next_hash < line.ink_end
+      if has_hash {
+        next_hash = line.ink_end + text[line.ink_end..].find_or_end('#')
+      }
+
+      (code_size, sure_tail) =
+        outline.pass(ink, Indent { ..level, spaces: level_spaces }, is_continuation, has_hash)
+      (code_end, tail) = (line.ink_start + code_size, sure_tail)
+    }
+
+    rows.push(Row {
+      start: line.start,
+      code_end,
+      indent: line.indent,
+      level_spaces,
+      level_has_tabs: level.tabs > 0,
+      is_jumbled: line.is_jumbled,
+      is_continuation,
+      tail,
+    })
+  })
+
+  outline
+}
+
+inline fn Outline.is_continued_by(self, line: Line) -> Bool {
+  (indent, level) = (line.indent, @code_level)
+  is_deeper =
+    (indent.tabs > level.tabs) | ((indent.tabs == level.tabs) & (indent.spaces > level.spaces))
+  hangs = is_deeper & ((@code_tail == :runs_on) | @is_in_comment)
+
+  // Spaces after tabs are for alignment, unless they're what a block is indented with.
+  aligns = indent.is_mixed() & (@code_tail != :opens_block) & (not level.is_mixed())
+  (hangs | aligns) & (not line.is_jumbled)
+}
+
+// Goes past any line, even one with a comment or a directive. Returns the size of its code, and how
+// that ended.
+inline fn Outline.pass(
+  edit self,
+  ink: [u8],
+  level: Indent,
+  is_continuation: Bool,
+  has_hash: Bool,
+) -> (Size, Tail) {
+  begins_in_c = @is_in_directive | (is_continuation & @is_in_comment)
+  @is_in_comment = if is_continuation {
+    @is_in_comment and not ink.ends_with("*/")
+  } else {
+    ink.starts_with("/*") and not ink.ends_with("*/") and not ink.contains("*/")
   }
 
-  if @has_hash(text, line) and not begins_in_c {
+  if has_hash and not begins_in_c {
     if comments.is_directive(ink) {
       @is_in_directive = true
-    } else if comments.find(ink) is some(comment) {
-      @end_with_comment(ink[..comment.start].trim_end(), comment.is_doubtful)
-      return
+    } else if comments.find(ink) is some(start) {
+      return @end_with_comment(ink[..start].trim_end(), ink[start + 1..], level, is_continuation)
     }
   }
 
   if @is_in_directive { @is_in_directive = ink.ends_with("\\") }
-  @end_with_code(ink)
+  @end_with_code(ink, level)
+  (ink.size, @code_tail)
 }
 
-inline fn Outline.has_hash(edit self, text: [u8], line: Line) -> Bool {
-  if @next_hash >= line.ink_end { return false }
-  if @next_hash >= line.ink_start { return true }
-  @next_hash = line.ink_start + text[line.ink_start..].find_or_end('#')
-  @next_hash < line.ink_end
+inline fn Outline.end_with_code(edit self, code: [u8], level: Indent) {
+  @code_tail = tails[Int(code[code.size - 1])]
+  @code_level = level
 }
 
-inline fn Outline.end_with_code(edit self, code: [u8]) {
-  @tail = tails[Int(code[code.size - 1])]
-  @code_size = code.size
-  @code_tail = @tail
-  @code_level = @level
-}
-
-// The comment's words aren't passed in, so nothing below it can depend on how they end.
-inline fn Outline.end_with_comment(edit self, code: [u8], is_doubtful: Bool) {
-  if not code.is_empty() { @end_with_code(code) }
-  if code.is_empty() or is_doubtful { @tail = :silent }
+// The comment's words only say whether it's doubtful, so nothing depends on how they end.
+inline fn Outline.end_with_comment(
+  edit self,
+  code: [u8],
+  words: [u8],
+  level: Indent,
+  is_continuation: Bool,
+) -> (Size, Tail) {
+  if not code.is_empty() { @end_with_code(code, level) }
+  tail: Tail = if code.is_empty() or @code_tail == :silent or comments.is_doubtful(words) {
+    :silent
+  } else {
+    @code_tail
+  }
 
   // If it's really code, it may have finished the statement, as in `for i = 1, #list do`.
-  if is_doubtful
-      and @code_tail == :runs_on
-      and not @is_continuation
+  if @code_tail == :runs_on
+      and not is_continuation
+      and comments.is_doubtful(words)
       and not comments.leaves_bracket_open(code) {
     @code_tail = :silent
   }
+
+  (code.size, tail)
 }
 
-inline fn Outline.is_continued_by(self, indent: Indent) -> Bool {
-  level = @code_level
-  is_deeper =
-    (indent.tabs > level.tabs) | ((indent.tabs == level.tabs) & (indent.spaces > level.spaces))
-  if is_deeper & ((@code_tail == :runs_on) | @is_in_comment) { return true }
-
-  // Spaces after tabs are for alignment, unless they're what a block is indented with.
-  indent.is_mixed() & (@code_tail != :opens_block) & (not level.is_mixed())
-}
-
-// Returns whether the latest line sets a level of spaces that isn't a whole number of steps.
+// Returns whether the row sets a level of spaces that isn't a whole number of steps.
 // Prose and wrapped expressions are indented freely, so a line that goes well deeper than the last
 // level counts only if it begins a statement. Of several in a row, only the first counts.
-pub inline fn Outline.is_off_step(self, before: Outline, step: Width) -> Bool {
-  if @is_continuation or @level.tabs > 0 or @level.spaces % step == 0 { return false }
+pub inline fn Row.is_off_step(self, above: Row, step: Width) -> Bool {
+  if @is_continuation or @level_has_tabs or @level_spaces % step == 0 { return false }
 
-  before.level.spaces % step == 0
-    and (before.tail is :opens_block | :ends_statement or @level.spaces <= before.level.spaces + 1)
+  above.level_spaces % step == 0
+    and (above.tail is :opens_block | :ends_statement or @level_spaces <= above.level_spaces + 1)
 }
-
-pub inline fn Indent.is_mixed(self) -> Bool { (@tabs > 0) & (@spaces > 0) }

@@ -1,12 +1,12 @@
+fn rows_of(text: Str) -> List<Row> {
+  var outline = Outline(), rows = List<Row>()
+  outline.follow(text, 0, text.has('\t'), edit rows)
+  rows
+}
+
 // Returns an L for each level line, and a c for each continuation.
 fn roles(text: Str) -> Text {
-  var outline = Outline(), letters = ""
-  lines.each_line(text, line => {
-    outline.advance(text, line)
-    letters.add(if outline.is_continuation { "c" } else { "L" })
-  })
-
-  letters
+  rows_of(text).map(row => if row.is_continuation { "c" } else { "L" }).join("")
 }
 
 expect roles("f(a,\n    b,\n  c) \{\n    body\n}") == "LccLL"
@@ -18,11 +18,7 @@ expect roles("\tif a:\n\t    b\n\t    c\n\td") == "LLLL"
 expect roles("  f(a,\n\t\tb)") == "Lc"
 expect roles("a,\n \tb") == "LL"
 
-fn column(text: Str, tab_width: Width) -> Int {
-  var found = 0
-  lines.each_line(text, line => { found = column_of(text, line, tab_width) })
-  found
-}
+fn column(text: Str, tab_width: Width) -> Int { rows_of(text)[0].column(text, tab_width) }
 
 expect column("\t\t  x", 4) == 10
 expect column("  \tx", 4) == 4 and column("    \t x", 4) == 9 and column("    \t x", 8) == 9

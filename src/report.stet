@@ -1,6 +1,7 @@
 // Words the findings, as `FILE:LINE: what's wrong`, which editors can jump to.
 import printf
-import ./fixer { Departure, Findings }
+import ./departures { Departure }
+import ./fixer { Findings }
 import ./indentation { Doubt }
 
 pub fn describe(name: Str, was_fixed: Bool, findings: Findings) -> Text {

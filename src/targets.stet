@@ -2,7 +2,7 @@
 import leb128
 import system { Stat }
 import ./dictated { Extent, Kind, Settings }
-import ./lines { Ending }
+import ./endings { Ending }
 import ./outline { Width }
 
 // Tells one version of a file from another, without reading it.

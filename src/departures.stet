@@ -1,0 +1,124 @@
+// Finds the places where a text departs from its convention, and the edits that mend them.
+import ./convention { Convention, restepped_indent, wanted_indent }
+import ./dictated { Kind }
+import ./endings { Ending, blanks_before, ending_at }
+import ./indentation { Style, Verdict }
+import ./lines { Indent }
+import ./outline { Row, Width }
+import ./scan { Scan }
+
+pub type Departure =
+  | indent(expected: Kind)
+  | step(found: Width, expected: Width)
+  | off_step(spaces: Size, step: Width)
+  | trailing_blanks
+  | ending(found: Ending, expected: Ending)
+
+// Putting `replacement` in place of the bytes `from..to` mends a departure.
+pub data Edit { from: Size, to: Size, replacement: [u8] }
+
+// Returns how the row's indent departs, if it does, and the indent that would mend it, if any.
+inline fn judge_indent(
+  verdict: Verdict,
+  text: [u8],
+  above: Row,
+  row: Row,
+) -> (Departure, Indent?)? {
+  claim if not verdict.allows_edits() { result is none }
+
+  match verdict {
+    :unjudged | :undecided(_) => none
+    :restepped(from, to) => (:step(from, to), some(try restepped_indent(from, to, row)))
+    :decided(style) => {
+      if wanted_indent(style, text, row) is some(indent) { return (:indent(style.kind), indent) }
+
+      step = try style.step
+      if row.is_off_step(above, step) { (:off_step(row.level_spaces, step), none) } else { none }
+    }
+  }
+}
+
+// Returns the positions of the rows whose indents could depart. Most rows are cleared by a test
+// that has no division and only one branch.
+simd fn suspects(verdict: Verdict, rows: [Row]) -> List<Size> {
+  :decided(style) = verdict else return List.filled_by(rows.size - 1, at => Size(at + 1))
+
+  // A bit for each level that's off the step. The last stands for all the deeper ones.
+  var off_levels = u64.max_value()
+  for level in 0..63 by (style.step else 1) { off_levels ^= u64(1) << level }
+
+  (fewest_tabs, fewest_spaces) = if style.kind == :spaces {
+    (1, Int.max_value())
+  } else {
+    (Int.max_value(), Int(style.tab_width))
+  }
+
+  var positions = List<Size>()
+  for at in 1..rows.size {
+    row = rows[at]
+    is_off = (off_levels >> min(row.level_spaces, 63)) & 1 != 0
+    if (is_off & (row.level_spaces != rows[at - 1].level_spaces))
+        | (row.indent.tabs >= fewest_tabs)
+        | (row.level_spaces >= fewest_spaces)
+        | row.is_jumbled {
+      positions.push(at)
+    }
+  }
+
+  positions
+}
+
+// Calls `visit` with each departure's offset and its edit, if it has one, in the order of the text.
+// The indents are passed over unless `may_depart`.
+pub inline fn each_departure(
+  text: [u8],
+  scan: Scan,
+  convention: Convention,
+  may_depart: Bool,
+  visit: fn(Size, Departure, Edit?),
+) {
+  var ends = List<Size>()
+  if not scan.ends.are_all(convention.ending, convention.trims) {
+    for span in scan.spans {
+      part = text[span.from..span.to]
+      endings.find_odd_ends(part, span.from, convention.ending, convention.trims, edit ends)
+    }
+  }
+
+  positions: List<Size> = if may_depart { suspects(convention.indentation, scan.rows) } else { [] }
+  var blanks = List<u8>(), next_end = 0, next_row = 0
+  while next_end < ends.size or next_row < positions.size {
+    end = ends.get(next_end) else text.size
+    if positions.get(next_row) is some(at) and scan.rows[at].start < end {
+      next_row += 1
+      row = scan.rows[at]
+      (departure, wanted) =
+        judge_indent(convention.indentation, text, scan.rows[at - 1], row) else continue
+      if wanted is some(indent) {
+        blanks.clear()
+        blanks.grow_by(indent.tabs, '\t')
+        blanks.grow_by(indent.spaces, ' ')
+        visit(row.start, departure, Edit {
+          from: row.start,
+          to: row.ink_start(),
+          replacement: blanks,
+        })
+      } else {
+        visit(row.start, departure, none)
+      }
+
+      continue
+    }
+
+    next_end += 1
+    ink_end = if convention.trims { blanks_before(text, end) } else { end }
+    if ink_end < end {
+      visit(end, :trailing_blanks, Edit { from: ink_end, to: end, replacement: "" })
+    }
+
+    if ending_at(text, end) is some(found) and found != convention.ending {
+      mend = Edit { from: end, to: end + found.bytes.size, replacement: convention.ending.bytes }
+      visit(end, :ending(found, convention.ending), mend)
+    }
+  }
+}
