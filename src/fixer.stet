@@ -5,7 +5,7 @@ import ./dictated { Settings }
 import ./endings { count_endings }
 import ./indentation { Doubt }
 import ./patch { Patch, ink_of }
-import ./scan { Scan }
+import ./scan { Scan, Scanner }
 import ./survey { Survey }
 
 // Consecutive lines that depart in the same way. Lines are numbered from 1.
@@ -92,6 +92,45 @@ fn mend(text: [u8], scan: Scan, judgment: Judgment) -> List<u8>? {
 pub fn check(text: [u8], settings: Settings = Settings {}) -> Findings {
   scan = Scan.of(text, settings)
   findings_of(text, scan, judge(text, scan, settings))
+}
+
+// Checks a text that's too long to hold. `each_piece` has to pass on its first so many bytes, in
+// pieces that are whole lines.
+//
+// Each piece is judged by the evidence so far, which soon stops changing the convention. So only
+// the pieces before its last change have to be read again.
+pub fn check_pieces<E>(
+  size: Size,
+  settings: Settings,
+  each_piece: fn(Size, fn([u8])) fails E,
+) -> Findings {
+  var scanner = Scanner(), survey = Survey {}, judgment = Judgment.of(survey, settings)
+  var later = Ledger {}, line = 1, offset: Size = 0, misjudged: Size = 0
+  each_piece(size, piece => {
+    scan = scanner.scan(piece, settings)
+    scan.add_to(edit survey, piece)
+    guess = judgment.convention
+    judgment = Judgment.of(survey, settings)
+    if judgment.convention != guess { (later, misjudged) = (Ledger {}, offset) }
+
+    later.add_all(piece, scan, judgment, line)
+    line += scan.line_ends
+    offset += piece.size
+  })
+
+  doubt = judgment.convention.doubt()
+  if misjudged == 0 { return Findings { doubt, lines: take later.findings } }
+
+  var ledger = Ledger {}
+  (scanner, line) = (Scanner(), 1)
+  each_piece(misjudged, piece => {
+    scan = scanner.scan(piece, settings)
+    ledger.add_all(piece, scan, judgment, line)
+    line += scan.line_ends
+  })
+
+  for finding in later.findings { ledger.add(finding) }
+  Findings { doubt, lines: take ledger.findings }
 }
 
 // A text is either mended, or has nothing to change and at most some things to report.

@@ -95,6 +95,20 @@ test "a new step keeps every two lines' nesting" (depths: Depths) {
   }
 }
 
+// Cuts a text after every `lines`th line.
+fn each_piece(text: [u8], lines: Int, visit: fn([u8])) {
+  var from = 0, count = 0
+  for at, byte in text {
+    if byte == '\n' or (byte == '\r' and text.get(at + 1) != '\n') { count += 1 }
+    if count == lines {
+      visit(text[from..at + 1])
+      (from, count) = (at + 1, 0)
+    }
+  }
+
+  visit(text[from..])
+}
+
 fn expect_the_rules(text: Str, settings: Settings = Settings {}) {
   once = fixed(text, settings)
   expect once == plain.fix(text, settings)
@@ -102,6 +116,14 @@ fn expect_the_rules(text: Str, settings: Settings = Settings {}) {
   expect fix(text, settings).findings == check(once, settings)
 
   findings = check(text, settings)
+  for lines in [1, 3] {
+    expect findings == check_pieces(
+      text.size,
+      settings,
+      (size, visit) => each_piece(text.bytes[..size], lines, visit),
+    )
+  }
+
   if findings.doubt is not none { expect plain.indents_of(once) == plain.indents_of(text) }
   expect findings.lines.all(finding => finding.departure is :off_step(_, _)) == (once == text)
 }

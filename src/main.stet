@@ -5,11 +5,14 @@ import io
 import system
 import ./blocks
 import ./dictated { Settings }
-import ./fixer { Fixed }
+import ./examine
+import ./fixer { Findings, Fixed }
 import ./patch { ink_of }
+import ./pieces { Reader }
 import ./project { Project }
 import ./report
 import ./rules { Problem }
+import ./targets { Target }
 
 // Reports the lines that depart from each file's whitespace conventions. A PATH is a file or a
 // folder.
@@ -34,7 +37,12 @@ type Outcome = examined(report: Text, Status) | failed(io.Error)
 // Groups are shared among the cores this many at a time, and then their reports are printed.
 const groups_per_batch = 256
 
-fn examine(path: Path, settings: Settings, should_fix: Bool) -> Outcome {
+fn outcome_of(path: Path, was_fixed: Bool, findings: Findings) -> Outcome {
+  status: Status = if findings.has_only_notes() { :clean } else { :departs }
+  :examined(report.describe(path.display(), was_fixed, findings), status)
+}
+
+fn fix(path: Path, settings: Settings) -> Outcome {
   // What's saved differs from what was read only in whitespace.
   claim before file_changes.Snapshot.replace_if_unchanged(was, _, saved, _) {
     was.bytes is some(original) and ink_of(saved) == ink_of(original)
@@ -44,16 +52,18 @@ fn examine(path: Path, settings: Settings, should_fix: Bool) -> Outcome {
   text = snapshot.bytes else fail io.error(path, :missing)
   if blocks.is_binary(text) { return :examined("", :clean) }
 
-  Fixed { text: fixed, findings } = if should_fix {
-    fixer.fix(text, settings)
-  } else {
-    Fixed { text: none, findings: fixer.check(text, settings) }
+  Fixed { text: fixed, findings } = fixer.fix(text, settings)
+  if fixed is some(new_text) { snapshot.replace_if_unchanged(path, new_text) }
+  outcome_of(path, fixed is not none, findings)
+}
+
+fn check(path: Path, target: Target, edit reader: Reader) -> Outcome {
+  file = io.open(path)
+  findings = examine.check(file.handle.id(), target, edit reader) catch reason {
+    fail io.error(path, reason)
   }
 
-  if fixed is some(new_text) { snapshot.replace_if_unchanged(path, new_text) }
-
-  status: Status = if findings.has_only_notes() { :clean } else { :departs }
-  :examined(report.describe(path.display(), fixed is not none, findings), status)
+  outcome_of(path, false, findings)
 }
 
 // Prints the problem on standard error, and returns the exit code.
@@ -74,10 +84,19 @@ fn run(options: Options) -> u8 {
   for problem in project.problems { exit_code = complain(problem) }
 
   for batch in project.groups.chunks(groups_per_batch) {
-    outcomes = cores.map(batch, group => group.targets().map(target => {
-      path = project.path_of(group.top, group.folder, target.name)
-      examine(path, target.settings, options.fix) catch e { Outcome.failed(e) }
-    }))
+    outcomes = cores.map(batch, group => {
+      var reader = Reader()
+      group.targets().map(target => {
+        path = project.path_of(group.top, group.folder, target.name)
+        (if options.fix {
+          fix(path, target.settings)
+        } else {
+          check(path, target, edit reader)
+        }) catch e {
+          Outcome.failed(e)
+        }
+      })
+    })
 
     for outcome in outcomes.flatten() {
       match outcome {

@@ -1,49 +1,84 @@
-// Reads a text once, and keeps what's needed to survey it and then to judge it.
+// Reads a text once, and keeps what's needed to survey it and then to judge it. A long text is read
+// in pieces, each of which is some whole lines.
 import ./dictated { Settings }
-import ./endings { Ends }
+import ./endings { Census, Ends }
 import ./outline { Outline, Row }
 import ./survey { Survey }
 import ./verbatim { Span }
 
 pub type Scan {
+  pub readonly line_ends: Int,     // how many there are, verbatim or not
   pub readonly spans: List<Span>,  // what's outside the verbatim regions
   pub readonly ends: Ends,         // of the lines that end there
   pub readonly rows: List<Row>,    // the row above the text, and then those that start there
+  text_above: List<u8>,            // what the first row's offsets are in
   has_verbatim: Bool,
   has_tabs: Bool,
 }
 
 pub fn Scan.of(text: [u8], settings: Settings) -> Scan {
-  census = endings.take_census(text)
-  whole: List<Span> = [Span { from: 0, to: text.size }]
-  var is_verbatim = false
-  spans = if census.may_have_marker {
-    verbatim.editable_spans(text, edit is_verbatim)
-  } else {
-    whole
-  }
-
-  has_verbatim = spans != whole
-  var ends = if has_verbatim { Ends {} } else { census.ends }
-  if has_verbatim {
-    for span in spans { ends.add(endings.take_census(text[span.from..span.to]).ends) }
-  }
-
   // If tabs are all that a text is indented with, only a setting can make an indent depart.
-  var rows = List<Row>(), outline = Outline()
-  rows.reserve(text.size / 24 + 8)
-  rows.push(Row {})
-  if settings.extent == :on and (census.may_indent_with_spaces or settings.kind == :spaces) {
-    for span in verbatim.editable_lines(text, spans) {
-      outline.follow(text[..span.to], span.from, census.has_tabs, edit rows)
-    }
-  }
-
-  Scan { spans, ends, rows, has_verbatim, has_tabs: census.has_tabs }
+  census = endings.take_census(text)
+  may_depart = census.may_indent_with_spaces or settings.kind == :spaces
+  var scanner = Scanner {}
+  scanner.read(text, census, wants_rows: settings.extent == :on and may_depart)
 }
 
 pub fn Scan.add_to(self, edit survey: Survey, text: [u8]) {
   survey.ends.add(@ends)
   survey.has_verbatim |= @has_verbatim
-  survey.add_rows(text, @rows, @has_tabs)
+  survey.add_rows(text, @text_above, @rows, @has_tabs)
+}
+
+// What a piece needs to know of those before it.
+pub type Scanner {
+  is_verbatim: Bool = false,
+  outline: Outline = Outline(),
+  above: Row = Row {},
+  text_above: List<u8> = [],
+}
+
+pub fn Scanner.new() -> Scanner { Scanner {} }
+
+pub fn Scanner.scan(edit self, piece: [u8], settings: Settings) -> Scan {
+  scan = @read(piece, endings.take_census(piece), wants_rows: settings.extent == :on)
+  if scan.rows is [_, .., last] {
+    @above = Row { ..last, start: 0, code_end: last.code_end - last.start }
+    @text_above = piece[last.start..last.code_end].list()
+  }
+
+  scan
+}
+
+fn Scanner.read(edit self, text: [u8], census: Census, wants_rows: Bool) -> Scan {
+  whole = Span { from: 0, to: text.size }
+  spans: List<Span> = if census.may_have_marker or @is_verbatim {
+    verbatim.editable_spans(text, edit @is_verbatim)
+  } else {
+    [whole]
+  }
+
+  has_verbatim = spans.first() != whole
+  var ends = if has_verbatim { Ends {} } else { census.ends }
+  if has_verbatim {
+    for span in spans { ends.add(endings.take_census(text[span.from..span.to]).ends) }
+  }
+
+  var rows: List<Row> = [@above]
+  if wants_rows {
+    rows.reserve(min(census.ends.counts.sum(), text.size / 2) + 1)
+    for span in verbatim.editable_lines(text, spans) {
+      @outline.follow(text[..span.to], span.from, census.has_tabs, edit rows)
+    }
+  }
+
+  Scan {
+    line_ends: census.ends.counts.sum(),
+    spans,
+    ends,
+    rows,
+    text_above: @text_above,
+    has_verbatim,
+    has_tabs: census.has_tabs,
+  }
 }

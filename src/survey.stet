@@ -24,17 +24,17 @@ pub data Survey {
   misfits: Tally = [0; max_width + 1],  // how often each tab width would misplace a line
 }
 
-// Counts each row but the first, which is the one above them. `has_tabs` is false only if the text
-// has none.
-pub simd fn Survey.add_rows(edit self, text: [u8], rows: [Row], has_tabs: Bool) {
+// Counts each row but the first, which is the one above them and is in `text_above`. `has_tabs` is
+// false only if the text has none.
+pub simd fn Survey.add_rows(edit self, text: [u8], text_above: [u8], rows: [Row], has_tabs: Bool) {
   if has_tabs or rows[0].level_has_tabs or rows[0].indent.tabs > 0 {
-    @count_rows(text, rows, true)
+    @count_rows(text, text_above, rows, true)
   } else {
-    @count_rows(text, rows, false)
+    @count_rows(text, text_above, rows, false)
   }
 }
 
-inline fn Survey.count_rows(edit self, text: [u8], rows: [Row], has_tabs: Bool) {
+inline fn Survey.count_rows(edit self, text: [u8], text_above: [u8], rows: [Row], has_tabs: Bool) {
   // There's a bit in `levels` for each level under 64, so that each is divided only once. The
   // counts in `steps` below `min_width` are for the rows that take no step.
   var levels = u64(0), steps = [u64(0); 16], tab_lines = 0, space_lines = 0
@@ -58,7 +58,9 @@ inline fn Survey.count_rows(edit self, text: [u8], rows: [Row], has_tabs: Bool) 
     has_tabbed |= is_tabbed
     tab_lines += Int(is_tabbed & (not row.is_continuation))
     has_mixed |= row.is_jumbled | (row.level_has_tabs & (row.level_spaces > 0))
-    if shows_tab_width(above, row) { @try_tab_widths(text, above, row) }
+    if shows_tab_width(above, row) {
+      @try_tab_widths(if at == 1 { text_above } else { text }, above, text, row)
+    }
   }
 
   while levels != 0 {
@@ -88,19 +90,19 @@ inline fn shows_tab_width(above: Row, row: Row) -> Bool {
 
 // A block goes deeper, the next statement doesn't, and a wrapped line lines up with the one
 // above or after its `(`.
-fn Survey.try_tab_widths(edit self, text: [u8], above: Row, row: Row) {
+fn Survey.try_tab_widths(edit self, text_above: [u8], above: Row, text: [u8], row: Row) {
   hint.no_inline()
   if above.tail == :silent { return }
 
   closes = text[row.ink_start()] is '}' | ']' | ')'
   for width in min_width..=max_width {
-    shift = row.column(text, width) - above.column(text, width)
+    shift = row.column(text, width) - above.column(text_above, width)
     fits = match above.tail {
       :opens_block | :opens_list => if closes { shift == 0 } else { shift > 0 }
       :ends_statement => if closes { shift < 0 } else { shift <= 0 }
       :runs_on => row.indent.tabs == 0
         or shift == 0
-        or text[above.ink_start()..above.code_end].get(shift - 1) == '('
+        or text_above[above.ink_start()..above.code_end].get(shift - 1) == '('
       :silent => true
     }
 

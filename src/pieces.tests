@@ -1,0 +1,43 @@
+import io
+import system { Disk, FakeDisk, Fs }
+import unix { FileControl, FileInfo }
+
+with Fs, Disk, FileInfo, FileControl = FakeDisk.new()
+
+fn pieces_of(text: [u8], piece_size: Size) -> List<List<u8>> {
+  Fs.files["a"] = text.list()
+  file = io.open("a")
+  var reader = Reader(piece_size), pieces = List<List<u8>>()
+  reader.each_piece(file.handle.id(), text.size, piece => pieces.push(piece.list()))
+  pieces
+}
+
+table Symbol | text: Str {
+  ink        | "x"
+  lf         | "\n"
+  cr         | "\r"
+}
+
+test "pieces are whole lines, and make up the file" (symbols: List<Symbol>, size: u8) {
+  text = symbols.map(symbol => symbol.text).join("")
+  pieces = pieces_of(text, size % 8 + 1)
+  expect pieces.flatten() == text.bytes
+  for at in 1..pieces.size {
+    last = pieces[at - 1].last()
+    expect last == '\n' or (last == '\r' and pieces[at].first() != '\n')
+  }
+}
+
+test "a file is binary wherever its low byte is" {
+  var text = "ab\n".bytes.repeat(5)
+  text[each(0..15)] = 0
+  expect pieces_of(text, 4) fails Binary {}
+}
+
+test "a file whose size isn't known is read to its end" {
+  text = "a".repeat(each(0..10))
+  Fs.files["a"] = text.bytes.list()
+  var reader = Reader(4)
+  file = io.open("a")
+  expect reader.with_text(file.handle.id(), 0, read => read.list()) == text.bytes
+}
