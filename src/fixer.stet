@@ -15,9 +15,11 @@ pub data Finding { line: Int, count: Int = 1, departure: Departure }
 pub data Findings { doubt: Doubt? = none, lines: List<Finding> = [] }
 
 // A line that's off the step may be so on purpose, and no fix would clear it, so it's only a note.
-pub fn Findings.has_only_notes(self) -> Bool {
-  @doubt is none and @lines.all(finding => finding.departure is :off_step(_, _))
+pub fn Findings.can_be_mended(self) -> Bool {
+  @lines.any(finding => finding.departure is not :off_step(_, _))
 }
+
+pub fn Findings.has_only_notes(self) -> Bool { @doubt is none and not @can_be_mended() }
 
 // Joins each finding to the one that it continues.
 type Ledger {
@@ -46,7 +48,7 @@ fn Finding.is_continued_by(self, next: Finding) -> Bool {
 }
 
 // A scanned text's convention, and whether any of its indents could depart from that.
-data Judgment { convention: Convention, may_depart: Bool }
+pub type Judgment { convention: Convention, may_depart: Bool }
 
 fn Judgment.of(survey: Survey, settings: Settings) -> Judgment {
   convention = Convention.of(survey, settings)
@@ -103,7 +105,7 @@ pub fn check_pieces<E>(
   size: Size,
   settings: Settings,
   each_piece: fn(Size, fn([u8])) fails E,
-) -> Findings {
+) -> (Findings, Judgment) {
   var scanner = Scanner(), survey = Survey {}, judgment = Judgment.of(survey, settings)
   var later = Ledger {}, line = 1, offset: Size = 0, misjudged: Size = 0
   each_piece(size, piece => {
@@ -119,7 +121,9 @@ pub fn check_pieces<E>(
   })
 
   doubt = judgment.convention.doubt()
-  if misjudged == 0 { return Findings { doubt, lines: take later.findings } }
+  if misjudged == 0 {
+    return (Findings { doubt, lines: take later.findings }, judgment)
+  }
 
   var ledger = Ledger {}
   (scanner, line) = (Scanner(), 1)
@@ -130,7 +134,19 @@ pub fn check_pieces<E>(
   })
 
   for finding in later.findings { ledger.add(finding) }
-  Findings { doubt, lines: take ledger.findings }
+  (Findings { doubt, lines: take ledger.findings }, judgment)
+}
+
+// Returns the next piece of a text with its departures mended, or none if it has none.
+pub fn mend_piece(
+  piece: [u8],
+  edit scanner: Scanner,
+  settings: Settings,
+  judgment: Judgment,
+) -> List<u8>? {
+  tested claim if result is some(fixed) { ink_of(fixed) == ink_of(piece) }
+
+  mend(piece, scanner.scan(piece, settings), judgment)
 }
 
 // A text is either mended, or has nothing to change and at most some things to report.
@@ -142,7 +158,7 @@ fn fix_once(text: [u8], settings: Settings) -> Round {
   scan = Scan.of(text, settings)
   judgment = judge(text, scan, settings)
   findings = findings_of(text, scan, judgment)
-  if findings.has_only_notes() { return :settled(findings) }
+  if not findings.can_be_mended() { return :settled(findings) }
   if mend(text, scan, judgment) is some(fixed) { :mended(fixed) } else { :settled(findings) }
 }
 

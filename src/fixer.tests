@@ -117,11 +117,12 @@ fn expect_the_rules(text: Str, settings: Settings = Settings {}) {
 
   findings = check(text, settings)
   for lines in [1, 3] {
-    expect findings == check_pieces(
-      text.size,
-      settings,
-      (size, visit) => each_piece(text.bytes[..size], lines, visit),
-    )
+    expect findings
+      == check_pieces(
+        text.size,
+        settings,
+        (size, visit) => each_piece(text.bytes[..size], lines, visit),
+      ).0
   }
 
   if findings.doubt is not none { expect plain.indents_of(once) == plain.indents_of(text) }

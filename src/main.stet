@@ -1,13 +1,11 @@
 import cli
 import cores
-import file_changes
 import io
-import system
-import ./blocks
-import ./dictated { Settings }
+import system { FsError }
+import tasks
+import ./drafts { TurnTaken }
 import ./examine
-import ./fixer { Findings, Fixed }
-import ./patch { ink_of }
+import ./fixer { Findings }
 import ./pieces { Reader }
 import ./project { Project }
 import ./report
@@ -42,19 +40,22 @@ fn outcome_of(path: Path, was_fixed: Bool, findings: Findings) -> Outcome {
   :examined(report.describe(path.display(), was_fixed, findings), status)
 }
 
-fn fix(path: Path, settings: Settings) -> Outcome {
-  // What's saved differs from what was read only in whitespace.
-  claim before file_changes.Snapshot.replace_if_unchanged(was, _, saved, _) {
-    was.bytes is some(original) and ink_of(saved) == ink_of(original)
+fn fix(path: Path, target: Target, edit reader: Reader) -> Outcome {
+  loop {
+    file = io.open(path)
+    {
+      (findings, possible_draft) = examine.fix(file.handle.id(), target, edit reader, () => path)
+
+      was_fixed = possible_draft is not none
+      if take possible_draft is some(draft) { draft.save(edit reader) }
+      return outcome_of(path, was_fixed, findings)
+    } catch e {
+      match e {
+        TurnTaken(_) => _ = tasks.sleep(10ms)
+        FsError(reason) => fail io.error(path, reason)
+      }
+    }
   }
-
-  snapshot = file_changes.snapshot(path)
-  text = snapshot.bytes else fail io.error(path, :missing)
-  if blocks.is_binary(text) { return :examined("", :clean) }
-
-  Fixed { text: fixed, findings } = fixer.fix(text, settings)
-  if fixed is some(new_text) { snapshot.replace_if_unchanged(path, new_text) }
-  outcome_of(path, fixed is not none, findings)
 }
 
 fn check(path: Path, target: Target, edit reader: Reader) -> Outcome {
@@ -76,8 +77,8 @@ fn complain(problem: Problem) -> u8 {
 }
 
 fn run(options: Options) -> u8 {
-  claim if not options.fix { file_changes.Snapshot.replace_if_unchanged never called }
-  claim never uses files except [files.read, file_changes.Snapshot.replace_if_unchanged]
+  claim if not options.fix { fix never called }
+  claim never uses files except [files.read, fix]
 
   project = Project.of(options.paths.map(named => named.path()))
   var exit_code = Status.clean.exit_code
@@ -89,7 +90,7 @@ fn run(options: Options) -> u8 {
       group.targets().map(target => {
         path = project.path_of(group.top, group.folder, target.name)
         (if options.fix {
-          fix(path, target.settings)
+          fix(path, target, edit reader)
         } else {
           check(path, target, edit reader)
         }) catch e {

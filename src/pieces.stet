@@ -74,3 +74,11 @@ pub fn Reader.each_piece<E>(edit self, file: FileId, size: Size, visit: fn([u8])
   // Only a very long line makes the buffer this large.
   if @buffer.size > 4 * @piece_size { @buffer = [] }
 }
+
+// Passes on a file's first `size` bytes in chunks, whatever they are.
+pub fn Reader.each_chunk(edit self, file: FileId, size: Size, visit: fn([u8])) {
+  for at in 0..size by @piece_size {
+    count = @fill(file, at, 0, min(@piece_size, size - at))
+    visit(@buffer[..count])
+  }
+}

@@ -1,0 +1,76 @@
+import io
+import system { FakeDisk, Fs }
+import unix { FileControl, FileInfo }
+import ./dictated { Kind }
+
+with Fs, Disk, FileInfo, FileControl = FakeDisk.new()
+
+// Writes the file "a", and drafts its fix.
+fn drafted(text: Str, settings: Settings, edit reader: Reader) -> (Findings, Draft?) {
+  Fs.files["a"] = text.bytes.list()
+  file = io.open("a")
+  target = Target { name: "a", stamp: Stamp.of(file.stat()), settings }
+  expect check(file.handle.id(), target, edit reader) == fixer.check(text, settings)
+  fix(file.handle.id(), target, edit reader, () => "a")
+}
+
+fn expect_same_as_in_memory(text: Str, settings: Settings, piece_size: Size) {
+  var reader = Reader(piece_size)
+  (findings, possible_draft) = drafted(text, settings, edit reader)
+  is_drafted = possible_draft is not none
+  if take possible_draft is some(draft) { draft.save(edit reader) }
+
+  expected = fixer.fix(text, settings)
+  expect findings == expected.findings
+  expect is_drafted == (expected.text is not none)
+  expect io.read("a") == (expected.text else text.bytes.list())
+  expect Fs.files.keys() == ["a"]
+}
+
+table Piece | text: Str {
+  statement | "x;\n"
+  opener    | "if \{\n"
+  wrapped   | "f(a,\n"
+  spaces    | "  "
+  tab       | "\t"
+  crlf      | "\r\n"
+  cr        | "\r"
+  off       | "wsfix:off"
+  on        | "wsfix:on"
+}
+
+test "a file is fixed in pieces as it would be in memory" (
+  pieces: List<Piece>,
+  settings: Settings,
+  size: u8,
+) {
+  expect_same_as_in_memory(pieces.map(piece => piece.text).join(""), settings, size % 16 + 1)
+}
+
+test "a file that needs two rounds is fixed in pieces" {
+  settings = Settings { kind: Kind.tabs, step: 4, tab_width: 4 }
+  expect_same_as_in_memory("a\n  b\n    c\n", settings, each(1, 5, 100))
+  expect io.read_text("a") == "a\n\tb\n\t\tc\n"
+}
+
+test "a file that changes before its draft is saved keeps that change" {
+  var reader = Reader(each(2, 100))
+  (_, some(draft)) = drafted("a \nb\n", Settings {}, edit reader) else panic("it departs")
+  change: Text = each("a \nc\n", "a \nb\nc", "a \n")
+  Fs.files["a"] = change.bytes.list()
+  expect draft.save(edit reader) fails FsError.changed
+  expect io.read_text("a") == change and Fs.files.keys() == ["a"]
+}
+
+test "a file that has changed since it was listed is read again" {
+  Fs.files["a"] = "a\nb \n".bytes.list()
+  file = io.open("a")
+  target = Target {
+    name: "a",
+    stamp: Stamp { size: each(0, 2, 50), time: 1 },
+    settings: Settings {},
+  }
+
+  var reader = Reader(each(3, 100))
+  expect check(file.handle.id(), target, edit reader) == fixer.check("a\nb \n")
+}
