@@ -147,6 +147,18 @@ test "a broken .editorconfig is reported once, and only if it governs a file" wi
   })
 }
 
+test "the files of many jobs are reported in order" with scenarios {
+  with_tool(() => {
+    paths = List.filled_by(300, number => "r/{number / 100}/{number.zero_pad(3)}")
+    for path in paths { write_file(path, "a \n") }
+    expected = paths.map(path => "{path}:1: trailing blanks\n").join("")
+    expect run_command("r") == CommandResult { exit_code: 1, stdout: expected }
+    expect run_command("--fix r")
+      == CommandResult { stdout: paths.map(path => "{path}: fixed\n").join("") }
+    expect paths.all(path => read_file(path) == "a\n")
+  })
+}
+
 // To trim this rule would change what it matches, and so which files a second run rewrites.
 test "a .gitignore isn't rewritten" with scenarios {
   with_tool(() => {

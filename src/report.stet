@@ -1,25 +1,78 @@
 // Words the findings, as `FILE:LINE: what's wrong`, which editors can jump to.
+import bytes { Bytes }
+import io
 import printf
+import system { FsError }
 import ./departures { Departure }
 import ./fixer { Findings }
 import ./indentation { Doubt }
 
-pub fn describe(name: Str, was_fixed: Bool, findings: Findings) -> Text {
-  shown_name = printf.replace_control_chars(name)
-  var report = ""
-  if was_fixed { report.add("{shown_name}: fixed\n") }
+// A run exits with the highest code of any of its files.
+pub table Status | exit_code: u8 {
+  clean          | 0
+  departs        | 1
+  failed         | 2
+}
+
+pub fn Status.worst(self, other: Status) -> Status {
+  if other.exit_code > @exit_code { other } else { self }
+}
+
+pub data Report { name: Text, was_fixed: Bool = false, findings: Findings = Findings {} }
+
+pub Report is Bytes
+
+// The reports of one job. They may have to wait behind a large file, so they're kept packed.
+pub type Bundle {
+  packed: List<u8>,
+  pub failures: List<(Size, FsError)>,  // Each takes the place of the report at its position.
+}
+
+pub fn Bundle.of(reports: List<Report>, take failures: List<(Size, FsError)>) -> Bundle {
+  Bundle { packed: bytes.encode(reports)[..].list(), failures }
+}
+
+// Output is written once there's this much.
+const buffer_size = 32 * 1024
+
+pub type Printer { pub readonly status: Status = :clean, unwritten: Text = "" }
+
+pub fn Printer.new() -> Printer { Printer {} }
+
+pub fn Printer.print(edit self, bundle: Bundle) {
+  reports =
+    bytes.try_decode<List<Report>>(bundle.packed) else panic("`Bundle.of` wrote these bytes")
+  for position, report in reports {
+    if bundle.failures.first_where(failure => failure.0 == position) is some((_, reason)) {
+      @flush()
+      @status = :failed
+      _ = io.report(@status.exit_code, "wsfix: {io.Error { path: report.name, reason }}")
+    } else {
+      if not report.findings.has_only_notes() { @status = @status.worst(:departs) }
+      @describe(printf.replace_control_chars(report.name), report.was_fixed, report.findings)
+    }
+  }
+}
+
+pub fn Printer.flush(edit self) {
+  if not @unwritten.is_empty() { io.write_stdout(@unwritten) }
+  @unwritten.clear()
+}
+
+fn Printer.describe(edit self, name: Str, was_fixed: Bool, findings: Findings) {
+  if @unwritten.size >= buffer_size { @flush() }
+  if was_fixed { @unwritten.add("{name}: fixed\n") }
   if findings.doubt is some(doubt) {
-    report.add("{shown_name}: indentation left alone: {describe_doubt(doubt)}\n")
+    @unwritten.add("{name}: indentation left alone: {describe_doubt(doubt)}\n")
   }
 
   for finding in findings.lines {
-    report.add("{shown_name}:{finding.line}: ")
-    add_departure(edit report, finding.departure)
-    if finding.count > 1 { report.add(" ({finding.count} lines)") }
-    report.add("\n")
+    if @unwritten.size >= buffer_size { @flush() }
+    @unwritten.add("{name}:{finding.line}: ")
+    add_departure(edit @unwritten, finding.departure)
+    if finding.count > 1 { @unwritten.add(" ({finding.count} lines)") }
+    @unwritten.add("\n")
   }
-
-  report
 }
 
 fn describe_doubt(doubt: Doubt) -> Text {
