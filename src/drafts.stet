@@ -19,37 +19,65 @@ pub fn Fingerprint.add(edit self, bytes: [u8]) {
 // The failure of beginning a draft while another run has one for the same file.
 pub data TurnTaken {}
 
+// A sync takes a draft from written to synced, and another from published to saved.
+pub type Stage = written | synced | published | saved | failed(FsError)
+
 pub unique type Draft {
-  pub readonly path: Path,
+  pub readonly place: Place,
   folder: OpenFile,
   file: OpenFile,
+  pub readonly stage: Stage = :written,
+  device: Int,
+  begun: MonotonicTime,
   pub readonly size: Size = 0,
   pub original: Fingerprint = Fingerprint {},  // of the file that it's to replace
 }
 
-// Returns the path of the file that a link leads to, or else `path` itself.
-pub fn past_link(path: Path) -> Path {
-  {
-    if io.stat_no_follow(path)?.kind == :link { file_details.resolve_link(path) } else { path }
-  } catch e {
+// A file that a walk found in `folder`, or else one that was named on the command line.
+pub data Place { path: Path, folder: Path? }
+
+pub fn Draft.begin(given: Place) -> Draft {
+  (place, folder) = {
+    if given.folder is some(parent) {
+      (given, io.Folder.open_to_edit(parent).into_handle())
+    } else {
+      is_link = io.stat_no_follow(given.path)?.kind == :link
+      path = if is_link { file_details.resolve_link(given.path) } else { given.path }
+      (Place { path, folder: none }, open_parent(path))
+    }
+  } catch io.Error(e) {
     fail e.reason
   }
-}
 
-// `path` is that of the file itself, and not of a link to it.
-pub fn Draft.begin(path: Path) -> Draft {
-  folder = match take FileInfo.open_parent(path, :manage) {
-    :ok(folder) => folder
-    :failed(reason) => fail reason
-  }
-
-  encoded = path.encoded()
-  name = system.raw_name_bytes(encoded[(encoded.find_last('/') else -1) + 1..])
-  match take Disk.draft_in_turn(folder, name, :writable, none) {
-    :ok(file) => Draft { path, folder, file }
+  name = system.raw_name_bytes(split(place.path).1)
+  file = match take Disk.draft_in_turn(folder, name, :writable, none) {
+    :ok(file) => file
     :failed(:busy) => fail TurnTaken {}
     :failed(reason) => fail reason
   }
+
+  match Disk.stat_file(file) {
+    :ok(stat) => Draft { place, folder, file, device: stat.device, begun: Clock.monotonic() }
+    :failed(reason) => {
+      _ = Disk.unlink(file)
+      fail reason
+    }
+  }
+}
+
+// This handle is only for the one name, since the program may not edit the rest of its folder.
+fn open_parent(path: Path) -> OpenFile {
+  match take FileInfo.open_parent(path, :manage) {
+    :ok(folder) => folder
+    :failed(reason) => fail reason
+  }
+}
+
+// Returns the spelling of a path's folder, and its last name.
+fn split(path: Path) -> (Str, Str) {
+  encoded = path.encoded()
+  at = (encoded.find_last('/') else -1) + 1
+  (encoded[..at], encoded[at..])
 }
 
 pub fn Draft.add(edit self, bytes: [u8]) {
@@ -63,10 +91,10 @@ pub fn Draft.id(self) -> FileId { @file.id() }
 pub fn Draft.withdraw(self) { _ = Disk.unlink(@file) }
 
 // Gives the draft the file's name, unless the file has changed.
-fn Draft.publish(self, stays_open: Bool, edit reader: Reader) {
+fn Draft.publish(edit self, edit reader: Reader) {
   // A disk can take long to free the old file. While that's open, it doesn't do so in the rename,
   // which would hold up the other threads' renames.
-  old_file = match take Disk.open(:in_parent(@folder.id(), @path), :read, :default) {
+  old_file = match take Disk.open(:in_parent(@folder.id(), @place.path), :read, :default) {
     :ok(file) => file
     :failed(:missing) => fail FsError.changed
     :failed(reason) => fail reason
@@ -76,22 +104,82 @@ fn Draft.publish(self, stays_open: Bool, edit reader: Reader) {
   reader.each_chunk(old_file.id(), @original.size + 1, chunk => current.add(chunk))
   if current != @original { fail FsError.changed }
 
-  match Disk.publish(@file, even_if_canceled: false, stays_open) {
-    :done => {}
+  match Disk.publish(@file, even_if_canceled: false, stays_open: true) {
+    :done => @stage = :published
     :failed(reason) => fail reason
     else => fail FsError.other
   }
+
+  // It has been synced, so this has nothing more to report.
+  _ = Disk.close(@file)
 }
 
-// Puts the draft in place, durably.
-pub fn Draft.save(take self, edit reader: Reader) {
-  {
-    @file.sync()
-    @publish(stays_open: false, edit reader)
-  } catch reason {
-    @withdraw()
-    fail reason
+// For more drafts than this, it's quicker to sync their whole disk.
+pub const most_single_syncs = 16
+
+// Takes the written and the published drafts a stage on, wherever one sync of a disk can do that
+// for many of them. Only one thread at a time may call this.
+pub fn sync_together(edit drafts: [Draft]) {
+  for _, positions in List.filled_by(drafts.size, at => at).group_by(at => drafts[at].device) {
+    if positions.size <= most_single_syncs { continue }
+
+    // The sync of a disk reports only the write errors that came after its handle was opened.
+    oldest = positions.min_by(at => drafts[at].begun) else continue
+    failure: FsError? = match FileControl.sync_filesystem(drafts[oldest].folder) {
+      :done => none
+      :failed(:invalid | :unsupported | :denied | :busy) => continue
+      :failed(reason) => reason
+      else => :other
+    }
+
+    for at in positions { drafts[at].note_sync(failure) }
+  }
+}
+
+fn Draft.note_sync(edit self, failure: FsError?) {
+  if failure is some(reason) {
+    @give_up(reason)
+  } else if @stage == :written {
+    @stage = :synced
+  } else if @stage == :published {
+    @stage = :saved
+  }
+}
+
+fn Draft.give_up(edit self, reason: FsError) {
+  if @stage is :written | :synced { @withdraw() }
+  @stage = :failed(reason)
+}
+
+// Publishes the drafts that `sync_together` has synced, which then need it once more. Takes all the
+// others to their end, by syncs of their own.
+pub fn advance(edit drafts: [Draft], edit reader: Reader) {
+  var unsynced_names = List<Int>()
+  for at in 0..drafts.size {
+    edit draft = drafts[at]
+    is_together = draft.stage == :synced
+    {
+      if draft.stage == :written {
+        draft.file.sync()
+        draft.stage = :synced
+      }
+
+      if draft.stage == :synced { draft.publish(edit reader) }
+    } catch reason {
+      draft.give_up(reason)
+    }
+
+    if draft.stage == :published and not is_together { unsynced_names.push(at) }
   }
 
-  io.sync_parent(@path) catch e { fail e.reason }
+  for _, siblings in unsynced_names.group_by(at => copy split(drafts[at].place.path).0) {
+    failure: FsError? = {
+      io.sync_parent(drafts[siblings[0]].place.path)
+      none
+    } catch e {
+      e.reason
+    }
+
+    for at in siblings { drafts[at].note_sync(failure) }
+  }
 }

@@ -1,7 +1,7 @@
 // Examines one file.
 import system { Disk, FileId, FsError }
 import ./dictated { Settings }
-import ./drafts { Draft, Fingerprint }
+import ./drafts { Draft, Fingerprint, Place }
 import ./fixer { Findings, Fixed, Judgment }
 import ./pieces { Binary, Reader }
 import ./scan { Scanner }
@@ -80,13 +80,13 @@ fn plan(file: FileId, size: Size, settings: Settings, edit reader: Reader) -> Pl
   })
 }
 
-// Writes a fixed version of the file to a draft beside `path`, if there's anything to change.
+// Writes a fixed version of the file to a draft at `place`, if there's anything to change.
 // Returns the findings that are left.
 pub fn fix(
   file: FileId,
   target: Target,
   edit reader: Reader,
-  path: fn() -> Path,
+  place: fn() -> Place,
 ) -> (Findings, Draft?) {
   (chosen, stamp) = steadily(file, target.stamp, size => {
     plan(file, size, target.settings, edit reader) catch Binary(_) { Plan.leave(Findings {}) }
@@ -95,7 +95,7 @@ pub fn fix(
   match take chosen {
     :leave(findings) => (findings, none)
     :replace(original, text, left) => {
-      var draft = begin(path(), target)
+      var draft = Draft.begin(place())
       draft.original = original
       draft.add(text) catch reason {
         draft.withdraw()
@@ -105,7 +105,7 @@ pub fn fix(
       (left, draft)
     }
     :rewrite(size, judgment) => {
-      var draft = begin(path(), target)
+      var draft = Draft.begin(place())
       left = {
         draft.original = rewrite(file, size, target.settings, judgment, edit draft, edit reader)
         if stamp_of(file) != stamp { fail FsError.changed }
@@ -118,11 +118,6 @@ pub fn fix(
       (left, draft)
     }
   }
-}
-
-// Only a file that's named on the command line can be a link.
-fn begin(path: Path, target: Target) -> Draft {
-  Draft.begin(if target.name.is_empty() { drafts.past_link(path) } else { path })
 }
 
 // Adds the mended text of a large file to the draft, and returns the fingerprint of what it read.
@@ -162,7 +157,7 @@ fn settle(edit draft: Draft, settings: Settings, edit reader: Reader) -> Finding
 
     // A file has only one draft at a time.
     draft.withdraw()
-    earlier = replace(edit draft, Draft.begin(draft.path))
+    earlier = replace(edit draft, Draft.begin(draft.place))
     draft.original = earlier.original
     _ = rewrite(earlier.id(), earlier.size, settings, judgment, edit draft, edit reader)
   }

@@ -11,14 +11,20 @@ fn drafted(text: Str, settings: Settings, edit reader: Reader) -> (Findings, Dra
   file = io.open("a")
   target = Target { name: "a", stamp: Stamp.of(file.stat()), settings }
   expect check(file.handle.id(), target, edit reader) == fixer.check(text, settings)
-  fix(file.handle.id(), target, edit reader, () => "a")
+  fix(file.handle.id(), target, edit reader, () => Place { path: "a", folder: none })
+}
+
+fn saved(take draft: Draft) -> drafts.Stage {
+  var all: List<Draft> = [draft], reader = Reader(3)
+  drafts.advance(edit all, edit reader)
+  all[0].stage
 }
 
 fn expect_same_as_in_memory(text: Str, settings: Settings, piece_size: Size) {
   var reader = Reader(piece_size)
   (findings, possible_draft) = drafted(text, settings, edit reader)
   is_drafted = possible_draft is not none
-  if take possible_draft is some(draft) { draft.save(edit reader) }
+  if take possible_draft is some(draft) { expect saved(draft) == :saved }
 
   expected = fixer.fix(text, settings)
   expect findings == expected.findings
@@ -58,7 +64,7 @@ test "a file that changes before its draft is saved keeps that change" {
   (_, some(draft)) = drafted("a \nb\n", Settings {}, edit reader) else panic("it departs")
   change: Text = each("a \nc\n", "a \nb\nc", "a \n")
   Fs.files["a"] = change.bytes.list()
-  expect draft.save(edit reader) fails FsError.changed
+  expect saved(draft) == :failed(:changed)
   expect io.read_text("a") == change and Fs.files.keys() == ["a"]
 }
 

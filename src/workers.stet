@@ -3,27 +3,60 @@ import cores
 import io
 import system { Disk, FsError, OpenFile }
 import tasks
+import unix { Process }
 import ./board { Board, Tracker }
-import ./drafts { TurnTaken }
+import ./drafts { Place, TurnTaken }
 import ./examine
 import ./fixer { Findings }
 import ./jobs { Job }
 import ./pieces { Reader }
 import ./project { Project }
 import ./report { Bundle, Printer, Report, Status }
+import ./saves { Batch, Line, Saves, Ticket }
 import ./targets { Group, Target }
+
+type Role = examiner | saver
+
+locked port Threads = cores.Crew<Role>
+
+// A saver mostly waits for the disk, which is quickest with many requests at once.
+const most_savers = 16
+
+// With this many drafts at once, the disk always has enough to do.
+const most_drafts = 1500
+
+data Budget { examiners: Int, threads: Int, drafts: Size }
+
+// Each draft keeps two files open, and each thread up to eight.
+fn Budget.of(core_count: Int, job_count: Size, most_open_files: Int) -> Budget {
+  spare = max(most_open_files - 16, 0)
+  threads = (spare / 16).clamp(1, min(core_count + most_savers, cores.most_threads))
+  drafts = (spare / 2 - 4 * (threads + 1)).clamp(1, most_drafts)
+  Budget { examiners: min(min(core_count, job_count), threads), threads, drafts }
+}
 
 // Fails if the report can't be printed.
 pub fn run(project: Project, should_fix: Bool) -> Status {
   claim if not should_fix { fix never called }
-  claim never uses files except [files.read, open_to_read, fix]
+  claim never uses files except [files.read, open_to_read, fix, do_chores]
 
   plan = jobs.plan(project.groups)
-  with Board = Tracker(plan.size) {
-    cores.each(max(min(cores.count(), plan.size), 1), _ => {
-      var reader = Reader()
-      while Board.next_job() is some(at) { do_job(project, plan[at], should_fix, edit reader) }
-    })
+  most_open_files = if Process.resource_limit(:files) is :ok(limit, _) { limit } else { 256 }
+  budget = Budget.of(cores.count(), plan.size, most_open_files)
+  with Board = Tracker(plan.size),
+      Saves = Line(budget.drafts),
+      Threads = cores.Crew<Role>.new(budget.threads) {
+    cores.with_threads(
+      Threads,
+      () => {
+        for _ in 1..budget.examiners { _ = Threads.start(:examiner) }
+        do_jobs(project, plan, should_fix)
+      },
+      role => match role {
+        :examiner => do_jobs(project, plan, should_fix)
+        :saver => do_chores()
+      },
+    )
 
     (status, lost_output) = Board.outcome()
     if lost_output is some(failure) { fail failure }
@@ -31,20 +64,30 @@ pub fn run(project: Project, should_fix: Bool) -> Status {
   }
 }
 
+fn do_jobs(project: Project, plan: [Job], should_fix: Bool) {
+  var reader = Reader()
+  while Board.next_job() is some(at) { do_job(project, plan[at], should_fix, edit reader) }
+
+  // The few jobs that are still under way don't have to wait for others' drafts.
+  Saves.close()
+  do_chores()
+}
+
 fn do_job(project: Project, job: Job, should_fix: Bool, edit reader: Reader) {
   var reports = List<Report>(), failures = List<(Size, FsError)>()
   for group in project.groups[job.from..job.to] {
     var folder: OpenFile? = none
     for target in group.targets() {
+      ticket = Ticket { job: job.number, position: reports.size }
       (findings, was_fixed) = {
         if should_fix {
-          fix(project, group, target, edit folder, edit reader)
+          fix(project, group, target, ticket, edit folder, edit reader)
         } else {
           file = open(project, group, target, edit folder)
           (examine.check(file.id(), target, edit reader), false)
         }
       } catch reason {
-        failures.push((reports.size, reason))
+        failures.push((ticket.position, reason))
         reports.push(Report {
           name: project.path_of(group.top, group.folder, target.name).display(),
         })
@@ -59,7 +102,8 @@ fn do_job(project: Project, job: Job, should_fix: Bool, edit reader: Reader) {
     }
   }
 
-  Board.finish_job(job.number, Bundle.of(reports, failures))
+  draft_count = reports.count(report => report.was_fixed)
+  Board.finish_job(job.number, Bundle.of(reports, failures), draft_count)
   print_what_is_ready()
 }
 
@@ -87,25 +131,65 @@ fn fix(
   project: Project,
   group: Group,
   target: Target,
+  ticket: Ticket,
   edit folder: OpenFile?,
   edit reader: Reader,
 ) -> (Findings, Bool) {
   loop {
     file = open(project, group, target, edit folder)
-    (findings, possible_draft) = examine.fix(
-      file.id(),
-      target,
-      edit reader,
-      () => project.path_of(group.top, group.folder, target.name),
-    ) catch TurnTaken(_) {
-      _ = tasks.sleep(10ms)
+    (findings, possible_draft) = examine.fix(file.id(), target, edit reader, () => Place {
+      path: project.path_of(group.top, group.folder, target.name),
+      folder: if target.name.is_empty() { none } else { project.path_of(group.top, group.folder) },
+    }) catch TurnTaken(_) {
+      if tasks.sleep(10ms) is not :woke { fail FsError.canceled }
       continue
     }
 
     draft = take possible_draft else return (findings, false)
-    draft.save(edit reader)
+    _ = take file
+
+    if Saves.add(ticket, draft) and not Threads.start(:saver) { do_chores() }
+    while Saves.is_full() and tasks.sleep(1ms) is :woke {}
     return (findings, true)
   }
+}
+
+// The buffer through which a saver reads each old file once more.
+const saver_piece_size = 32 * 1024
+
+fn do_chores() {
+  var reader = Reader(saver_piece_size)
+  while Saves.next_chore() is some(chore) {
+    match take chore {
+      :sync(taken) => {
+        var batch = taken
+        drafts.sync_together(edit batch.drafts)
+        for _ in 1..Saves.end_sync(batch) {
+          if not Threads.start(:saver) { break }
+        }
+      }
+      :advance(batch) => advance(batch, edit reader)
+    }
+  }
+}
+
+fn advance(take batch: Batch, edit reader: Reader) {
+  var (tickets, advanced) = (take batch.tickets, take batch.drafts)
+  drafts.advance(edit advanced, edit reader)
+
+  var published = Batch {}, ends = List<(Ticket, FsError?)>()
+  for at, draft in take advanced {
+    match draft.stage {
+      :published => published.push(tickets[at], draft)
+      :saved => ends.push((tickets[at], none))
+      :failed(reason) => ends.push((tickets[at], reason))
+      :written | :synced => panic("it was advanced")
+    }
+  }
+
+  Saves.end_advance(published, ends.size)
+  Board.finish_drafts(ends)
+  print_what_is_ready()
 }
 
 fn print_what_is_ready() {

@@ -55,3 +55,30 @@ seq -f 'tree/%g: fixed' 1000 1999 > expected
 "$PROGRAM" --fix tree > report
 cmp report expected
 [ "$(cat tree/* | wc -c)" = 2000 ]
+
+# Enough files to share their syncs, in a tree that two runs fix at once. A run may find that the
+# other has changed a file under it, which is an error.
+make_trees() {
+  rm -rf tree
+  for folder in $(seq 10 39); do
+    mkdir -p "tree/$folder"
+    for name in $(seq 100 199); do printf 'a \n' > "tree/$folder/$name"; done
+  done
+}
+expect_fixed_trees() {
+  [ "$(ls -A tree/* | grep -c '^[1.]')" = 3000 ]
+  [ "$(cat tree/*/* | wc -c)" = 6000 ]
+}
+make_trees
+"$PROGRAM" --fix tree > one 2> errors_one &
+"$PROGRAM" --fix tree > two 2> errors_two || true
+wait
+expect_fixed_trees
+[ "$(cat one two | sort | uniq -u | grep -c ': fixed$')" = 3000 ]
+[ "$(cat errors_one errors_two | grep -vc changed)" = 0 ]
+
+# The same, with few files allowed open.
+make_trees
+(ulimit -n 40; "$PROGRAM" --fix tree > report)
+expect_fixed_trees
+sort -c report

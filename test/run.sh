@@ -50,6 +50,9 @@ printf 'a \n' | cmp - outside/file
 expect_exit 0 "$PROGRAM" --fix tree/link
 [ -L tree/link ]
 printf 'a\n' | cmp - outside/file
+printf 'a \n' > outside/file
+expect_exit 0 "$PROGRAM" --fix ./tree/./link
+printf 'a\n' | cmp - outside/file
 expect_exit 2 "$PROGRAM" tree/pipe
 
 expect_exit 2 "$PROGRAM" missing
