@@ -1,34 +1,45 @@
-// Examines one file.
-import system { Disk, FileId, FsError }
+// Examines one file. A small one is read whole, and a large one in pieces.
+import io
+import system { FileId, FsError, Stat }
+import ./blocks
 import ./dictated { Settings }
 import ./drafts { Draft, Fingerprint, Place }
 import ./fixer { Findings, Fixed, Judgment }
 import ./pieces { Binary, Reader }
 import ./scan { Scanner }
-import ./targets { Stamp, Target }
+import ./targets { Target }
 
-// How often a file is read before its changing is an error.
-const most_readings = 4
-
-fn stamp_of(file: FileId) -> Stamp {
-  match Disk.stat_file(file) {
-    :ok(stat) => Stamp.of(stat)
-    :failed(reason) => fail reason
+// Returns none if the file is large.
+fn read_if_small(path: Path, target: Target, reader: Reader) -> List<u8>? {
+  if target.size > reader.piece_size { return none }
+  io.read(path, reader.piece_size) catch e {
+    if e.reason == :too_large { return none }
+    fail e.reason
   }
 }
 
-// Returns what `read` gives for the file's size, once the file has held still or only grown while
-// it ran. `listed` is what the file was like when it was found.
-inline fn steadily<T: Owned, E>(
-  file: FileId,
-  listed: Stamp,
-  read: fn(Size) -> T fails E,
-) -> (T, Stamp) {
-  var before = listed
-  for reading in 0..most_readings {
-    result = read(before.size)
-    after = stamp_of(file)
-    if after == before or (reading > 0 and after.size > before.size) { return (result, before) }
+fn open(path: Path) -> io.File {
+  io.open(path) catch e { fail e.reason }
+}
+
+fn stat_of(file: io.File) -> Stat {
+  file.stat() catch e { fail e.reason }
+}
+
+// How often a large file is read before its changing is an error.
+const most_readings = 3
+
+// Checks a large file, once it holds still or only grows. The Stat is from before it was read.
+fn check_large(
+  file: io.File,
+  settings: Settings,
+  edit reader: Reader,
+) -> (Findings, Judgment, Stat) {
+  var before = stat_of(file)
+  for _ in 0..most_readings {
+    (findings, judgment) = check_in_pieces(file.handle.id(), before.size, settings, edit reader)
+    after = stat_of(file)
+    if after == before or after.size > before.size { return (findings, judgment, before) }
     before = after
   }
 
@@ -45,79 +56,62 @@ fn check_in_pieces(
 }
 
 // A binary file has no findings.
-pub fn check(file: FileId, target: Target, edit reader: Reader) -> Findings {
-  steadily(file, target.stamp, size => {
-    {
-      if size <= reader.piece_size {
-        reader.with_text(file, size, text => fixer.check(text, target.settings))
-      } else {
-        check_in_pieces(file, size, target.settings, edit reader).0
-      }
-    } catch Binary(_) {
-      Findings {}
-    }
-  }).0
-}
-
-// What's to be done about a file. A small one has been fixed in memory.
-type Plan =
-  | leave(Findings)
-  | replace(original: Fingerprint, text: List<u8>, left: Findings)
-  | rewrite(size: Size, Judgment)
-
-fn plan(file: FileId, size: Size, settings: Settings, edit reader: Reader) -> Plan {
-  if size > reader.piece_size {
-    (findings, judgment) = check_in_pieces(file, size, settings, edit reader)
-    return if findings.can_be_mended() { :rewrite(size, judgment) } else { :leave(findings) }
+pub fn check(path: Path, target: Target, edit reader: Reader) -> Findings {
+  if read_if_small(path, target, reader) is some(text) {
+    return if blocks.is_binary(text) { Findings {} } else { fixer.check(text, target.settings) }
   }
 
-  reader.with_text(file, size, text => {
-    Fixed { text: possible_text, findings } = fixer.fix(text, settings)
-    fixed = take possible_text else return Plan.leave(findings)
-    var original = Fingerprint {}
-    original.add(text)
-    :replace(original, fixed, findings)
-  })
+  check_large(open(path), target.settings, edit reader).0 catch Binary(_) { Findings {} }
 }
 
-// Writes a fixed version of the file to a draft at `place`, if there's anything to change.
-// Returns the findings that are left.
+// Writes a fixed version of the file to a draft at `place`, if there's anything to change. Returns
+// the findings that are left.
 pub fn fix(
-  file: FileId,
+  path: Path,
   target: Target,
   edit reader: Reader,
   place: fn() -> Place,
 ) -> (Findings, Draft?) {
-  (chosen, stamp) = steadily(file, target.stamp, size => {
-    plan(file, size, target.settings, edit reader) catch Binary(_) { Plan.leave(Findings {}) }
-  })
+  text = read_if_small(path, target, reader)
+    else return fix_large(open(path), target.settings, edit reader, place)
+  if blocks.is_binary(text) { return (Findings {}, none) }
 
-  match take chosen {
-    :leave(findings) => (findings, none)
-    :replace(original, text, left) => {
-      var draft = Draft.begin(place())
-      draft.original = original
-      draft.add(text) catch reason {
-        draft.withdraw()
-        fail reason
-      }
-
-      (left, draft)
-    }
-    :rewrite(size, judgment) => {
-      var draft = Draft.begin(place())
-      left = {
-        draft.original = rewrite(file, size, target.settings, judgment, edit draft, edit reader)
-        if stamp_of(file) != stamp { fail FsError.changed }
-        settle(edit draft, target.settings, edit reader)
-      } catch e {
-        draft.withdraw()
-        fail e
-      }
-
-      (left, draft)
-    }
+  Fixed { text: possible_text, findings } = fixer.fix(text, target.settings)
+  fixed = possible_text else return (findings, none)
+  var draft = Draft.begin(place())
+  draft.original.add(text)
+  draft.add(fixed) catch reason {
+    draft.withdraw()
+    fail reason
   }
+
+  (findings, draft)
+}
+
+fn fix_large(
+  file: io.File,
+  settings: Settings,
+  edit reader: Reader,
+  place: fn() -> Place,
+) -> (Findings, Draft?) {
+  (findings, judgment, stat) = check_large(file, settings, edit reader) catch Binary(_) {
+    return (Findings {}, none)
+  }
+
+  if not findings.can_be_mended() { return (findings, none) }
+
+  var draft = Draft.begin(place())
+  left = {
+    draft.original =
+      rewrite(file.handle.id(), stat.size, settings, judgment, edit draft, edit reader)
+    if stat_of(file) != stat { fail FsError.changed }
+    settle(edit draft, settings, edit reader)
+  } catch e {
+    draft.withdraw()
+    fail e
+  }
+
+  (left, draft)
 }
 
 // Adds the mended text of a large file to the draft, and returns the fingerprint of what it read.

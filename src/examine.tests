@@ -1,5 +1,5 @@
 import io
-import system { FakeDisk, Fs }
+import system { Disk, FakeDisk, Fs }
 import unix { FileControl, FileInfo }
 import ./dictated { Kind }
 
@@ -8,10 +8,9 @@ with Fs, Disk, FileInfo, FileControl = FakeDisk.new()
 // Writes the file "a", and drafts its fix.
 fn drafted(text: Str, settings: Settings, edit reader: Reader) -> (Findings, Draft?) {
   Fs.files["a"] = text.bytes.list()
-  file = io.open("a")
-  target = Target { name: "a", stamp: Stamp.of(file.stat()), settings }
-  expect check(file.handle.id(), target, edit reader) == fixer.check(text, settings)
-  fix(file.handle.id(), target, edit reader, () => Place { path: "a", folder: none })
+  target = Target { name: "a", size: text.size, settings }
+  expect check("a", target, edit reader) == fixer.check(text, settings)
+  fix("a", target, edit reader, () => Place { path: "a", folder: none })
 }
 
 fn saved(take draft: Draft) -> drafts.Stage {
@@ -68,15 +67,9 @@ test "a file that changes before its draft is saved keeps that change" {
   expect io.read_text("a") == change and Fs.files.keys() == ["a"]
 }
 
-test "a file that has changed since it was listed is read again" {
+test "a file may have another size than it was listed with" {
   Fs.files["a"] = "a\nb \n".bytes.list()
-  file = io.open("a")
-  target = Target {
-    name: "a",
-    stamp: Stamp { size: each(0, 2, 50), time: 1 },
-    settings: Settings {},
-  }
-
+  target = Target { name: "a", size: each(0, 2, 50), settings: Settings {} }
   var reader = Reader(each(3, 100))
-  expect check(file.handle.id(), target, edit reader) == fixer.check("a\nb \n")
+  expect check("a", target, edit reader) == fixer.check("a\nb \n")
 }

@@ -1,9 +1,9 @@
 import ./dictated { Settings }
-import ./targets { Stamp, Target }
+import ./targets { Target }
 
 fn group_of(size: Size) -> Group {
   var group = Group(0, "")
-  group.push(Target { name: "a", stamp: Stamp { size, time: 0 }, settings: Settings {} })
+  group.push(Target { name: "a", size, settings: Settings {} })
   group
 }
 

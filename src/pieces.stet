@@ -26,25 +26,6 @@ fn Reader.fill(edit self, file: FileId, at: Size, kept: Size, size: Size) -> Siz
   }
 }
 
-// Returns what `f` makes of a small file's text.
-pub inline fn Reader.with_text<T: Owned, E>(
-  edit self,
-  file: FileId,
-  size: Size,
-  f: fn([u8]) -> T fails E,
-) -> T {
-  // A size of 0 may only mean that the system doesn't know it, as in /proc.
-  var count = @fill(file, 0, 0, if size == 0 { @piece_size } else { size })
-  while size == 0 and count > 0 and count % @piece_size == 0 {
-    more = @fill(file, count, count, @piece_size)
-    count += more
-    if more == 0 { break }
-  }
-
-  if blocks.is_binary(@buffer[..count]) { fail Binary {} }
-  f(@buffer[..count])
-}
-
 // Passes on a file's first `size` bytes in pieces, each of which is some whole lines.
 pub fn Reader.each_piece<E>(edit self, file: FileId, size: Size, visit: fn([u8]) fails E) {
   var at: Size = 0, kept: Size = 0

@@ -33,11 +33,3 @@ test "a file is binary wherever its low byte is" {
   text[each(0..15)] = 0
   expect pieces_of(text, 4) fails Binary {}
 }
-
-test "a file whose size isn't known is read to its end" {
-  text = "a".repeat(each(0..10))
-  Fs.files["a"] = text.bytes.list()
-  var reader = Reader(4)
-  file = io.open("a")
-  expect reader.with_text(file.handle.id(), 0, read => read.list()) == text.bytes
-}

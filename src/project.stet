@@ -3,7 +3,7 @@
 import cores
 import io
 import ./rules { Layer, Problem, Scope, folders_above, join }
-import ./targets { Group, Stamp, Target }
+import ./targets { Group, Target }
 
 // A path on the command line. If it's a file, its one target has no name.
 type Top { path: Path, real_path: Text }
@@ -82,7 +82,7 @@ fn Project.add_top(edit self, path: Path) -> List<Item> {
   name = real_path[(real_path.find_last('/') else -1) + 1..]
   settings = Scope { layers: @layers_above(real_path) }.settings_for(real_path, name, edit problems)
     else return problems.map(problem => Item.bad_rules(problem))
-  group.push(Target { name: "", stamp: Stamp.of(stat), settings })
+  group.push(Target { name: "", size: stat.size, settings })
   [:files(group)]
 }
 
@@ -164,7 +164,7 @@ fn items_of(folder: Folder, real_path: Str, entries: [io.Entry], scope: Scope) -
     if is_folder {
       items.push(:folder(Folder { top: folder.top, below: join(folder.below, entry.name) }))
     } else if scope.settings_for(path, entry.name, edit problems) is some(settings) {
-      group.push(Target { name: entry.name, stamp: Stamp.of(entry.stat), settings })
+      group.push(Target { name: entry.name, size: entry.stat.size, settings })
     }
   }
 

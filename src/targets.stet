@@ -1,19 +1,10 @@
 // The files to examine. There may be very many, so each is packed into a few bytes and its name.
 import leb128
-import system { Stat }
 import ./dictated { Extent, Kind, Settings }
 import ./endings { Ending }
 import ./outline { Width }
 
-// Tells one version of a file from another, without reading it.
-pub data Stamp { size: Size, time: u32 }
-
-pub fn Stamp.of(stat: Stat) -> Stamp {
-  time = u64.wrap(stat.modified.seconds) *% 1_000_000_000 +% u64.wrap(stat.modified.subsecond_nanos)
-  Stamp { size: stat.size, time: u32.wrap(time ^ (time >> 32)) }
-}
-
-pub data Target { name: Str, stamp: Stamp, settings: Settings }
+pub data Target { name: Str, size: Size, settings: Settings }
 
 // Files of one folder, which are reported one after another.
 pub type Group {
@@ -29,12 +20,11 @@ const weight_of_opening = 8192
 pub fn Group.new(top: Size, folder: Str) -> Group { Group { top, folder } }
 
 pub fn Group.push(edit self, target: Target) {
-  Target { name, stamp, settings } = target
-  @weight += weight_of_opening + stamp.size
+  Target { name, size, settings } = target
+  @weight += weight_of_opening + size
   leb128.put(edit @packed, u64(name.size))
   @packed.extend(name)
-  leb128.put(edit @packed, u64(stamp.size))
-  @packed.put_le32(stamp.time)
+  leb128.put(edit @packed, u64(size))
   leb128.put(edit @packed, pack(settings))
 }
 
@@ -60,9 +50,7 @@ fn unpack_target(packed: [u8], edit at: Int) -> Target? {
   name = try packed[at..at + name_size].utf8()
   at += name_size
   size = Size(try leb128.read(packed, edit at))
-  time = try packed.le32(at)
-  at += 4
-  Target { name, stamp: Stamp { size, time }, settings: unpack(try leb128.read(packed, edit at)) }
+  Target { name, size, settings: unpack(try leb128.read(packed, edit at)) }
 }
 
 // A none is packed as 0, so settings that give no width take one byte.
@@ -85,12 +73,8 @@ fn unpack(packed: u64) -> Settings {
   }
 }
 
-test "a group gives back its targets" (files: List<(Text, u32, u32, Settings)>) {
-  targets = files.map(((name, size, time, settings)) => Target {
-    name,
-    stamp: Stamp { size, time },
-    settings,
-  })
+test "a group gives back its targets" (files: List<(Text, u32, Settings)>) {
+  targets = files.map(((name, size, settings)) => Target { name, size, settings })
 
   var group = Group(0, "")
   for target in targets { group.push(target) }

@@ -1,7 +1,7 @@
 // Examines a project's files on all cores, and prints their reports in order.
 import cores
 import io
-import system { Disk, FsError, OpenFile }
+import system { FsError }
 import tasks
 import unix { Process }
 import ./board { Board, Tracker }
@@ -13,7 +13,7 @@ import ./pieces { Reader }
 import ./project { Project }
 import ./report { Bundle, Printer, Report, Status }
 import ./saves { Batch, Line, Saves, Ticket }
-import ./targets { Group, Target }
+import ./targets { Target }
 
 type Role = examiner | saver
 
@@ -38,7 +38,7 @@ fn Budget.of(core_count: Int, job_count: Size, most_open_files: Int) -> Budget {
 // Fails if the report can't be printed.
 pub fn run(project: Project, should_fix: Bool) -> Status {
   claim if not should_fix { fix never called }
-  claim never uses files except [files.read, open_to_read, fix, do_chores]
+  claim never uses files except [files.read, fix, do_chores]
 
   plan = jobs.plan(project.groups)
   most_open_files = if Process.resource_limit(:files) is :ok(limit, _) { limit } else { 256 }
@@ -76,28 +76,30 @@ fn do_jobs(project: Project, plan: [Job], should_fix: Bool) {
 fn do_job(project: Project, job: Job, should_fix: Bool, edit reader: Reader) {
   var reports = List<Report>(), failures = List<(Size, FsError)>()
   for group in project.groups[job.from..job.to] {
-    var folder: OpenFile? = none
     for target in group.targets() {
+      path = project.path_of(group.top, group.folder, target.name)
       ticket = Ticket { job: job.number, position: reports.size }
       (findings, was_fixed) = {
         if should_fix {
-          fix(project, group, target, ticket, edit folder, edit reader)
+          fix(path, target, ticket, edit reader, () => Place {
+            path,
+            folder: if target.name.is_empty() {
+              none
+            } else {
+              project.path_of(group.top, group.folder)
+            },
+          })
         } else {
-          file = open(project, group, target, edit folder)
-          (examine.check(file.id(), target, edit reader), false)
+          (examine.check(path, target, edit reader), false)
         }
       } catch reason {
         failures.push((ticket.position, reason))
-        reports.push(Report {
-          name: project.path_of(group.top, group.folder, target.name).display(),
-        })
-
+        reports.push(Report { name: path.display() })
         continue
       }
 
       if was_fixed or findings != Findings {} {
-        name = project.path_of(group.top, group.folder, target.name).display()
-        reports.push(Report { name, was_fixed, findings })
+        reports.push(Report { name: path.display(), was_fixed, findings })
       }
     }
   }
@@ -107,47 +109,21 @@ fn do_job(project: Project, job: Job, should_fix: Bool, edit reader: Reader) {
   print_what_is_ready()
 }
 
-// Opens a file to read it. Its group's folder is opened only once, and kept in `folder`.
-fn open(project: Project, group: Group, target: Target, edit folder: OpenFile?) -> OpenFile {
-  if folder is some(parent) {
-    return open_to_read(parent.below(system.raw_name_bytes(target.name)))
-  }
-
-  opened = open_to_read(:path(project.path_of(group.top, group.folder)))
-  if target.name.is_empty() { return opened }
-
-  folder = opened
-  open(project, group, target, edit folder)
-}
-
-fn open_to_read(at: system.At) -> OpenFile {
-  match take Disk.open(at, :read, :default) {
-    :ok(file) => file
-    :failed(reason) => fail reason
-  }
-}
-
+// Returns the findings that are left, and whether there's a draft on its way to being saved.
 fn fix(
-  project: Project,
-  group: Group,
+  path: Path,
   target: Target,
   ticket: Ticket,
-  edit folder: OpenFile?,
   edit reader: Reader,
+  place: fn() -> Place,
 ) -> (Findings, Bool) {
   loop {
-    file = open(project, group, target, edit folder)
-    (findings, possible_draft) = examine.fix(file.id(), target, edit reader, () => Place {
-      path: project.path_of(group.top, group.folder, target.name),
-      folder: if target.name.is_empty() { none } else { project.path_of(group.top, group.folder) },
-    }) catch TurnTaken(_) {
+    (findings, possible_draft) = examine.fix(path, target, edit reader, place) catch TurnTaken(_) {
       if tasks.sleep(10ms) is not :woke { fail FsError.canceled }
       continue
     }
 
     draft = take possible_draft else return (findings, false)
-    _ = take file
-
     if Saves.add(ticket, draft) and not Threads.start(:saver) { do_chores() }
     while Saves.is_full() and tasks.sleep(1ms) is :woke {}
     return (findings, true)
