@@ -26,13 +26,73 @@ fn padded(rest: [u8], filler: u8) -> Block {
   block
 }
 
+// Passes `visit` the offset of each block of the text, and the bytes from there on. They're `reach`
+// more than a block, and those past the end of the text are `filler`.
+pub inline fn each_block(text: [u8], filler: u8, visit: fn(Size, [u8])) {
+  var at: Size = 0
+  while at <= text.size - block_size - reach {
+    visit(at, text[at..at + block_size + reach])
+    at += block_size
+  }
+
+  var rest = [filler; 3 * block_size]
+  rest[..text.size - at].copy_from(text[at..])
+  if at < text.size { visit(at, rest[..block_size + reach]) }
+  if at + block_size < text.size {
+    visit(at + block_size, rest[block_size..][..block_size + reach])
+  }
+}
+
+pub const reach = 8
+
 pub inline fn mask_of(block: Block, byte: u8) -> u64 { masks.bitmask_x64(k => block[k] == byte) }
 
-// Moves each bit `count` bytes on. `earlier` is the same mask for the block before.
-pub inline fn delayed(mask: u64, earlier: u64, count: Int = 1) -> u64 {
-  require 0 < count < 64
+// Moves each bit one byte on. `earlier` is the same mask for the block before.
+pub inline fn delayed(mask: u64, earlier: u64) -> u64 { (mask <<% 1) | (earlier >> 63) }
 
-  (mask <<% count) | (earlier >> (64 - count))
+// Returns whether `test` gives a bit for any of the bytes `from..to`. It's passed the offset of
+// each block, and may look past `to`. For a line, this is far quicker than a search that stops
+// there.
+pub inline fn has_any(from: Int, to: Int, test: fn(Size) -> u64) -> Bool {
+  var at = from
+  while to - at > block_size {
+    if test(at) != 0 { return true }
+    at += block_size
+  }
+
+  at < to and masks.first_set_bit(test(at)) < to - at
+}
+
+pub inline fn has_byte(text: [u8], from: Size, to: Size, byte: u8) -> Bool {
+  has_any(from, to, at => mask_of(block_at(text, at, 0), byte))
+}
+
+pub inline fn has_pair(text: [u8], from: Size, to: Size, one: u8, other: u8) -> Bool {
+  has_any(
+    from,
+    to - 1,
+    at => mask_of(block_at(text, at, 0), one) & mask_of(block_at(text, at + 1, 0), other),
+  )
+}
+
+// Returns the positions in `from..to` that pass a test, which is made for many at once.
+pub inline fn positions_where(from: Size, to: Size, test: fn(Size) -> Bool) -> List<Int> {
+  var positions = List<Int>(), at = from
+  while at + 16 <= to {
+    var mask = u64(masks.bitmask_x16(k => test(at + k)))
+    while mask != 0 {
+      positions.push(at + masks.first_set_bit(mask))
+      mask = masks.clear_first_set_bit(mask)
+    }
+
+    at += 16
+  }
+
+  for rest in at..to {
+    if test(rest) { positions.push(rest) }
+  }
+
+  positions
 }
 
 // No text has the control codes below Tab. UTF-16 counts as binary, since it has NULs.

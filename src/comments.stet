@@ -1,14 +1,12 @@
 // Tells a line's code from its `#` comment, without knowing the language. README.md gives the rule.
+import masks
+import ./blocks { block_at, has_any, has_pair }
 
 const blank = ascii_set(" \t")
 const name_bytes = ascii_set_where(byte => byte.is_letter() or byte.is_digit() or byte == '_')
 
 // Returns where the line's comment begins.
-pub inline fn find(ink: [u8]) -> Size? {
-  if ink.starts_with("#") { 0 } else { find_after_code(ink) }
-}
-
-fn find_after_code(ink: [u8]) -> Size? {
+pub fn find(ink: [u8]) -> Size? {
   var at = 0
   loop {
     at += try ink[at..].find_in(token_starts)
@@ -21,11 +19,17 @@ fn find_after_code(ink: [u8]) -> Size? {
 const token_starts = ascii_set("#\\\"'`/")
 
 // A comment is doubtful if it could as well be code, as in `#ifdef`, `color: #fff` or `1, #list`,
-// or the end of a string that began on an earlier line. `words` are what follows the `#`.
-pub fn is_doubtful(words: [u8]) -> Bool {
-  (words.first() is some(byte) and name_bytes.has(byte))
-    or words.contains(`"""`)
-    or words.contains("'''")
+// or the end of a string that began on an earlier line. Its words are `text[from..to]`.
+pub inline fn is_doubtful(text: [u8], from: Size, to: Size) -> Bool {
+  (from < to and name_bytes.has(text[from])) or has_any(from, to - 2, at => {
+    (first, second, third) =
+      (block_at(text, at, 0), block_at(text, at + 1, 0), block_at(text, at + 2, 0))
+    masks.bitmask_x64(
+      k => ((first[k] == '"') | (first[k] == '\''))
+        & (second[k] == first[k])
+        & (third[k] == first[k])
+    )
+  })
 }
 
 inline fn begins_comment(ink: [u8], at: Size) -> Bool {
@@ -73,9 +77,12 @@ pub fn leaves_bracket_open(code: [u8]) -> Bool {
   depth > 0
 }
 
-// Returns whether the line is a C directive that the next line could continue.
-pub inline fn is_directive(ink: [u8]) -> Bool {
-  ink.starts_with("#") and (ink.ends_with("\\") or ink.contains("/*")) and names_directive(ink)
+// Returns whether the ink `text[from..to]`, which begins with a `#`, is a C directive that the next
+// line could continue.
+pub inline fn is_directive(text: [u8], from: Size, to: Size) -> Bool {
+  ink = text[from..to]
+  (ink.ends_with("\\") or has_pair(text, from, to, '/', '*'))
+    and (ink.starts_with("#define ") or names_directive(ink))
 }
 
 fn names_directive(ink: [u8]) -> Bool {

@@ -2,8 +2,7 @@
 import ./dictated { Settings }
 import ./endings { Ending }
 import ./indentation { Doubt, Style, Verdict }
-import ./lines { Indent }
-import ./outline { Row, Width }
+import ./outline { Indent, Row, Width, is_jumbled, level_has_tabs }
 import ./survey { Survey }
 
 pub data Convention { ending: Ending, trims: Bool, indentation: Verdict }
@@ -55,8 +54,8 @@ pub inline fn wanted_indent(style: Style, text: [u8], row: Row) -> Indent? {
     :tabs => {
       // A continuation gets tabs only along with the line that it's lined up with.
       has_spaces_for_tabs = min(row.level_spaces, row.indent.spaces) >= style.tab_width
-        and (not row.level_has_tabs or row.level_spaces % style.tab_width == 0)
-      if not has_spaces_for_tabs and not row.is_jumbled { return none }
+        and (not row.has(level_has_tabs) or row.level_spaces % style.tab_width == 0)
+      if not has_spaces_for_tabs and not row.has(is_jumbled) { return none }
       column = row.column(text, style.tab_width)
       Indent { tabs: column / style.tab_width, spaces: column % style.tab_width }
     }

@@ -1,10 +1,10 @@
 // Finds the places where a text departs from its convention, and the edits that mend them.
+import ./blocks
 import ./convention { Convention, restepped_indent, wanted_indent }
 import ./dictated { Kind }
 import ./endings { Ending, blanks_before, ending_at }
 import ./indentation { Style, Verdict }
-import ./lines { Indent }
-import ./outline { Row, Width }
+import ./outline { Indent, Row, Rows, Width, is_jumbled, is_tabbed }
 import ./scan { Scan }
 
 pub type Departure =
@@ -20,8 +20,9 @@ pub data Edit { from: Size, to: Size, replacement: [u8] }
 // Returns how the row's indent departs, if it does, and the indent that would mend it, if any.
 inline fn judge_indent(
   verdict: Verdict,
-  text: [u8],
+  text_above: [u8],
   above: Row,
+  text: [u8],
   row: Row,
 ) -> (Departure, Indent?)? {
   claim if not verdict.allows_edits() { result is none }
@@ -33,39 +34,36 @@ inline fn judge_indent(
       if wanted_indent(style, text, row) is some(indent) { return (:indent(style.kind), indent) }
 
       step = try style.step
-      if row.is_off_step(above, step) { (:off_step(row.level_spaces, step), none) } else { none }
+      if row.is_off_step(above, text_above, step) {
+        (:off_step(row.level_spaces, step), none)
+      } else {
+        none
+      }
     }
   }
 }
 
-// Returns the positions of the rows whose indents could depart. Most rows are cleared by a test
-// that has no division and only one branch.
-simd fn suspects(verdict: Verdict, rows: [Row]) -> List<Size> {
-  :decided(style) = verdict else return List.filled_by(rows.size - 1, at => Size(at + 1))
+// Returns the positions of the rows whose indents could depart.
+simd fn suspects(verdict: Verdict, roles: [u16], levels: [Int]) -> List<Int> {
+  require roles.size == levels.size
+
+  :decided(style) = verdict else return List.filled_by(roles.size - 1, at => at + 1)
 
   // A bit for each level that's off the step. The last stands for all the deeper ones.
   var off_levels = u64.max_value()
   for level in 0..63 by (style.step else 1) { off_levels ^= u64(1) << level }
 
-  (fewest_tabs, fewest_spaces) = if style.kind == :spaces {
-    (1, Int.max_value())
+  (bad_roles, fewest_spaces) = if style.kind == :spaces {
+    (is_tabbed, Int.max_value())
   } else {
-    (Int.max_value(), Int(style.tab_width))
+    (is_jumbled, Int(style.tab_width))
   }
 
-  var positions = List<Size>()
-  for at in 1..rows.size {
-    row = rows[at]
-    is_off = (off_levels >> min(row.level_spaces, 63)) & 1 != 0
-    if (is_off & (row.level_spaces != rows[at - 1].level_spaces))
-        | (row.indent.tabs >= fewest_tabs)
-        | (row.level_spaces >= fewest_spaces)
-        | row.is_jumbled {
-      positions.push(at)
-    }
-  }
-
-  positions
+  blocks.positions_where(1, roles.size, at => {
+    level = levels[at]
+    is_off = (off_levels >> Int(min(u64.wrap(level), 63))) & 1 != 0
+    (is_off & (level != levels[at - 1])) | (roles[at] & bad_roles != 0) | (level >= fewest_spaces)
+  })
 }
 
 // Calls `visit` with each departure's offset and its edit, if it has one, in the order of the text.
@@ -85,22 +83,33 @@ pub inline fn each_departure(
     }
   }
 
-  positions: List<Size> = if may_depart { suspects(convention.indentation, scan.rows) } else { [] }
+  positions: List<Int> = if may_depart {
+    suspects(convention.indentation, scan.rows.roles, scan.rows.levels)
+  } else {
+    []
+  }
+
   var blanks = List<u8>(), next_end = 0, next_row = 0
   while next_end < ends.size or next_row < positions.size {
     end = ends.get(next_end) else text.size
-    if positions.get(next_row) is some(at) and scan.rows[at].start < end {
+    if positions.get(next_row) is some(at) and scan.rows.lines.starts[at] < end {
       next_row += 1
-      row = scan.rows[at]
-      (departure, wanted) =
-        judge_indent(convention.indentation, text, scan.rows[at - 1], row) else continue
+      row = scan.rows.at(at)
+      text_above = if at == 1 { scan.text_above[..] } else { text }
+      (departure, wanted) = judge_indent(
+        convention.indentation,
+        text_above,
+        scan.rows.at(at - 1),
+        text,
+        row,
+      ) else continue
       if wanted is some(indent) {
         blanks.clear()
         blanks.grow_by(indent.tabs, '\t')
         blanks.grow_by(indent.spaces, ' ')
         visit(row.start, departure, Edit {
           from: row.start,
-          to: row.ink_start(),
+          to: row.ink_start(text),
           replacement: blanks,
         })
       } else {

@@ -1,8 +1,9 @@
 // Counts a text's line endings and finds the odd ones, by masks alone.
 //
 // A "blank" is a space or a tab, and "ink" is any byte that's neither a blank nor a line end.
+import arrays
 import masks
-import ./blocks { block_at, block_size, delayed, mask_of }
+import ./blocks { Block, block_at, each_block, block_size, delayed, mask_of }
 
 pub table Ending | bytes: Str | label: Str {
   lf             | "\n"       | "LF"
@@ -32,37 +33,69 @@ pub data Census {
   has_tabs: Bool,
 }
 
-pub simd fn take_census(text: [u8]) -> Census {
-  var lfs = u64(0), crs = u64(0), crlfs = u64(0)
-  var trailing = u64(0), markers = u64(0), indenting = u64(0), all_tabs = u64(0)
-  var last_cr = u64(0), last_blank = u64(0), last_w = u64(0), last_opener = u64(1) << 63
-  for at in 0..text.size by block_size {
-    block = block_at(text, at, 'x')
-    (lf, cr, w) = (mask_of(block, '\n'), mask_of(block, '\r'), mask_of(block, 'w'))
-    (space, tab) = (mask_of(block, ' '), mask_of(block, '\t'))
-    lfs +%= u64(lf.count_ones())
-    if cr | last_cr != 0 {
-      crs +%= u64(cr.count_ones())
-      crlfs +%= u64((lf & delayed(cr, last_cr)).count_ones())
-    }
+// The census looks each byte up in a table, and the byte after it in another. A bit that's in both
+// answers says that it has found one of these.
+const found_cr = u8(1)
+const found_tab = u8(2)
+const found_trailing_blank = u8(4)
+const found_indenting_space = u8(8)
 
-    (blank, opener) = (space | tab, lf | cr | tab)
-    trailing |= (lf | cr) & delayed(blank, last_blank)
-    indenting |= space & delayed(opener, last_opener)
-    markers |= mask_of(block, ':') & delayed(w, last_w, 5)
-    all_tabs |= tab
-    (last_cr, last_blank, last_w, last_opener) = (cr, blank, w, opener)
+// Each table has a place for the bytes up to CR, one for a space and one for all the others.
+const space_place = u8(14)
+
+inline fn place_of(byte: u8) -> Int {
+  Int((if byte == ' ' { space_place } else if byte > '\r' { 15 } else { byte }) & 15)
+}
+
+const as_first: [u8; 16] = arrays.filled_by(place => match place {
+  9 => found_tab | found_trailing_blank | found_indenting_space
+  10 => found_indenting_space
+  13 => found_cr | found_indenting_space
+  14 => found_trailing_blank
+  else => 0
+})
+
+const as_second: [u8; 16] = arrays.filled_by(
+  place => found_cr | found_tab | match place {
+    10 | 13 => found_trailing_blank
+    14 => found_indenting_space
+    else => 0
+  }
+)
+
+pub simd fn take_census(text: [u8]) -> Census {
+  var lfs = u64(0), found: Block = [0; block_size], marker_misses: Block = [255; block_size]
+  each_block(text, 'x', (_, bytes) => {
+    lfs +%= u64(masks.bitmask_x64(k => bytes[k] == '\n').count_ones())
+    for k in 0..block_size {
+      found[k] |= as_first[place_of(bytes[k])] & as_second[place_of(bytes[k + 1])]
+      marker_misses[k] = min(marker_misses[k], (bytes[k] ^ 'w') | (bytes[k + 5] ^ ':'))
+    }
+  })
+
+  var crs = 0, crlfs = 0
+  if has_found(found, found_cr) {
+    each_block(text, 'x', (_, bytes) => {
+      cr = masks.bitmask_x64(k => bytes[k] == '\r')
+      crs += cr.count_ones()
+      crlfs += (cr & masks.bitmask_x64(k => bytes[k + 1] == '\n')).count_ones()
+    })
   }
 
   Census {
     ends: Ends {
-      counts: [Int(lfs - crlfs), Int(crlfs), Int(crs - crlfs)],
-      has_trailing_blanks: trailing != 0 or text.last() is some(' ' | '\t'),
+      counts: [Int(lfs) - crlfs, crlfs, crs - crlfs],
+      has_trailing_blanks: has_found(found, found_trailing_blank)
+        or text.last() is some(' ' | '\t'),
     },
-    may_have_marker: markers != 0,
-    may_indent_with_spaces: indenting != 0,
-    has_tabs: all_tabs != 0,
+    may_have_marker: mask_of(marker_misses, 0) != 0,
+    may_indent_with_spaces: has_found(found, found_indenting_space) or text.first() == ' ',
+    has_tabs: has_found(found, found_tab),
   }
+}
+
+inline fn has_found(found: Block, bit: u8) -> Bool {
+  masks.bitmask_x64(k => found[k] & bit != 0) != 0
 }
 
 // Returns how many endings begin in the text.

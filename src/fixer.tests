@@ -219,6 +219,12 @@ test "programs keep the rules" (size: u8) {
   }
 }
 
+test "long programs keep the rules" (_seed: u8) {
+  text = random_program(300)
+  trace(text)
+  expect_the_rules(text, random_settings())
+}
+
 // Comments. In these texts, an @ stands for a comment's last character.
 const comments: List<Text> = [
   "# a@", "# @", "#a@", "## b,@", "# if a @", "# it's \"a\" (b@", "# a:@",

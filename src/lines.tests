@@ -1,14 +1,31 @@
 import ./blocks { is_binary }
 import ./endings { Ending, Ends }
 
-fn scanned(text: [u8]) -> List<Line> {
-  var lines = List<Line>()
-  each_line(text, 0, text.has('\t'), line => lines.push(line))
-  lines
+// A jumbled indent counts as having no spaces.
+data Line { start: Int, ink_end: Int, tabs: Int, spaces: Int }
+
+// Returns the lines with ink, and the starts of the unusual ones.
+fn scanned(text: [u8]) -> (List<Line>, List<Int>) {
+  var lines = Lines {}
+  lines.add(text, 0, text.count(byte => byte is '\r' | '\n'), text.has('\t'))
+  var unusual_starts = List<Int>()
+  for at, byte in lines.last_bytes {
+    if byte >= unusual { unusual_starts.push(lines.starts[at]) }
+    expect byte >= unusual or byte == text[lines.ink_ends[at] - 1]
+  }
+
+  all = List.filled_by(lines.count(), at => Line {
+    start: lines.starts[at],
+    ink_end: lines.ink_ends[at],
+    tabs: lines.tabs[at],
+    spaces: lines.spaces[at],
+  })
+
+  (all, unusual_starts)
 }
 
 // In a line with no ink, all the blanks are trailing ones. Only the last line can lack an ending.
-data PlainLine { line: Line, end: Size, ending: Ending? }
+data PlainLine { line: Line, is_jumbled: Bool, end: Size, ending: Ending? }
 
 // Finds the same lines a byte at a time.
 fn plain_lines(text: [u8]) -> List<PlainLine> {
@@ -29,13 +46,10 @@ fn plain_lines(text: [u8]) -> List<PlainLine> {
     }
 
     blanks = text[start..ink_start]
-    indent = Indent {
-      tabs: blanks.count(byte => byte == '\t'),
-      spaces: blanks.count(byte => byte == ' '),
-    }
-
-    line = Line { start, ink_start, ink_end, indent, is_jumbled: blanks.contains(" \t") }
-    lines.push(PlainLine { line, end, ending })
+    is_jumbled = blanks.contains(" \t")
+    tabs = blanks.count(byte => byte == '\t')
+    line = Line { start, ink_end, tabs, spaces: if is_jumbled { 0 } else { blanks.size - tabs } }
+    lines.push(PlainLine { line, is_jumbled, end, ending })
     start = end + (ending?.bytes else "").size
   }
 
@@ -47,12 +61,20 @@ fn PlainLine.has_trailing_blanks(self) -> Bool { @line.ink_end < @end }
 // Compares all that the masks find with the plain lines.
 fn expect_plain_lines(text: [u8]) {
   plain = plain_lines(text)
-  expect scanned(text) == plain.map(one => one.line).filter(line => line.ink_start < line.ink_end)
+  (lines, unusual_starts) = scanned(text)
+  expect lines == plain.map(one => one.line).filter(line => line.start < line.ink_end)
+  for one in plain {
+    ink = text[one.line.start..one.line.ink_end]
+    if one.is_jumbled or ["#", "/*", "*/"].any(sign => ink.contains(sign)) {
+      expect unusual_starts.has(one.line.start)
+    }
+  }
 
   census = endings.take_census(text)
   expect census.ends.has_trailing_blanks == plain.any(one => one.has_trailing_blanks())
   expect census.has_tabs == text.has('\t')
-  expect census.may_indent_with_spaces or plain.all(one => one.line.indent.spaces == 0)
+  expect census.may_indent_with_spaces
+    or plain.all(one => one.line.spaces == 0 and not one.is_jumbled)
   for wanted in Ending.all {
     expect census.ends.counts[Int(wanted)] == plain.count(one => one.ending == wanted)
     for trims in [false, true] {
@@ -75,10 +97,8 @@ fn expect_plain_lines(text: [u8]) {
 }
 
 test "a line's parts" {
-  expect scanned("") == []
-  indent = Indent { tabs: 1, spaces: 1 }
-  expect scanned("\t a b \r\n \t")
-    == [Line { start: 0, ink_start: 2, ink_end: 5, indent, is_jumbled: false }]
+  expect scanned("").0 == []
+  expect scanned("\t a b \r\n \t").0 == [Line { start: 0, ink_end: 5, tabs: 1, spaces: 1 }]
   expect endings.take_census("\t a b \r\n \t").ends
     == Ends { counts: [0, 1, 0], has_trailing_blanks: true }
 }
@@ -93,6 +113,9 @@ table Symbol | text: Str {
   tab        | "\t"
   lf         | "\n"
   cr         | "\r"
+  hash       | "#"
+  slash      | "/"
+  star       | "*"
 }
 
 test "any bytes give the plain lines" (text: List<u8>) { expect_plain_lines(text) }
@@ -106,9 +129,9 @@ test "runs that span blocks give the plain lines" (runs: List<(Symbol, u8, Bool)
   expect_plain_lines(text)
 }
 
-test "every four symbols, on each side of the end of a block or a batch" {
+test "every four symbols, on each side of the end of a block" {
   set_time_limit(120s)
-  for edge in [block_size, batch_size] {
+  for edge in [block_size, 2 * block_size] {
     for lead in edge - 4..=edge {
       for number in 0..625 {
         var text = "x".repeat(lead - 2) + "\n "
@@ -116,14 +139,18 @@ test "every four symbols, on each side of the end of a block or a batch" {
         expect_plain_lines(text)
         text.add("x")
         expect_plain_lines(text)
+
+        // Only a line that's far from the end takes the quick way.
+        text.add("\n" + "x".repeat(2 * block_size))
+        expect_plain_lines(text)
       }
     }
   }
 }
 
 test "one low control code anywhere makes a file binary" {
-  var bytes = List.filled(batch_size + 100, u8('\t'))
+  var bytes = List.filled(2148, u8('\t'))
   expect not is_binary(bytes) and not is_binary("")
-  bytes[each(0, 70, batch_size - 1, batch_size, batch_size + 99)] = each(0, 8)
+  bytes[each(0, 70, 2047, 2048, 2147)] = each(0, 8)
   expect is_binary(bytes)
 }

@@ -1,206 +1,309 @@
 // Tells the indents that set a level from those that only line a line up with the one above.
-import ./comments
-import ./lines { Indent, Line }
+//
+// Each line with ink is a level line, or continues the latest code. `State.pass` has the rule, and
+// the loop over the lines looks up its answers in a table.
+import masks
+import ./blocks { block_size }
+import ./lines { Lines, unusual }
+import ./shapes { Blanks, Shape, Tail, close_count, close_number, shape_count, tail_of }
 
 // The width of an indent step or of a tab, in columns.
 pub type Width = Int where 1 <= it <= 255
 
-// What the last byte of a line's code says about the next line, in most languages.
-pub type Tail = opens_block | opens_list | runs_on | ends_statement | silent
+pub data Indent { tabs: Size = 0, spaces: Size = 0 }
 
-table tail_of(last_byte: u8) -> Tail {
-  '{' or ':'                => :opens_block
-  '(' or '['                => :opens_list
-  ',' or '\\' or '&' or '+' => :runs_on
-  ';' or '}'                => :ends_statement
-  else                      => :silent
+// How the latest code ended, as far as that matters here.
+type Lead = other | opens_block | runs_on
+
+// The first two pass over a line that's only a # comment.
+data State {
+  lead: Lead = :other,
+  level: Blanks = :no_tabs,       // what the latest code's level is made of
+  is_in_comment: Bool = false,    // whether the level line's /* is still open
+  is_in_directive: Bool = false,  // whether a C directive goes on in the next line
 }
 
-const tails: List<Tail> = List.filled_by(256, byte => tail_of(u8(byte)))
+const state_count = 3 * 3 * 2 * 2
 
-// A line with ink, and its place in the outline. The defaults stand for the top of the text.
+fn State.number(self) -> Int {
+  ((Int(@lead) * 3 + Int(@level)) * 2 + Int(@is_in_comment)) * 2 + Int(@is_in_directive)
+}
+
+fn State.numbered(number: Size) -> State {
+  State {
+    lead: Lead.all[number / 12],
+    level: Blanks.all[number / 4 % 3],
+    is_in_comment: number / 2 % 2 == 1,
+    is_in_directive: number % 2 == 1,
+  }
+}
+
+// A line's role is twice the number of the state after it, and these flags.
+const state_bits = u16(127)
+const keeps_level = u16(1) << 7  // The latest code's level stays as it was.
+const has_comment = u16(1) << 8  // a # comment
+pub const continues = u16(1) << 9
+pub const is_tabbed = u16(1) << 10
+pub const is_jumbled = u16(1) << 11
+
+// Its level is its own indent, or that of what it continues.
+pub const level_has_tabs = u16(1) << 12
+pub const level_is_mixed = u16(1) << 13
+pub const may_run_on = u16(1) << 14
+
+// Returns the role of the next line. `is_deeper` compares its indent with the latest code's level.
+fn State.pass(self, shape: Shape, is_deeper: Bool) -> u16 {
+  // Spaces after tabs are for alignment, unless they're what a block is indented with.
+  hangs = is_deeper and (@lead == :runs_on or @is_in_comment)
+  aligns = shape.blanks == :mixed and @lead != :opens_block and @level != :mixed
+  is_continuation = shape.blanks != :jumbled and (hangs or aligns)
+  level: Blanks = if is_continuation {
+    @level
+  } else if shape.blanks == :jumbled {
+    :only_tabs
+  } else {
+    shape.blanks
+  }
+
+  begins_in_c = @is_in_directive or (is_continuation and @is_in_comment)
+  hash: shapes.Hash = if begins_in_c { :nothing } else { shape.hash }
+  is_lone_comment = hash is :lone_comment | :doubtful_lone_comment
+
+  // If a comment is really code, it may have finished the statement, as in `for i = 1, #list do`.
+  doubted: Lead = if is_continuation { :runs_on } else { :other }
+  after = State {
+    lead: match hash {
+      :nothing | :begins_directive => match shape.close {
+        :other | :ends_comment => :other
+        :opens_block => :opens_block
+        :runs_on | :backslash => :runs_on
+      }
+      :lone_comment => @lead
+      :doubtful_lone_comment => if @lead == :runs_on { doubted } else { @lead }
+      :after_other => :other
+      :after_opens_block => :opens_block
+      :after_runs_on => :runs_on
+      :after_runs_on_or_ended => doubted
+    },
+    level: if is_lone_comment { @level } else { level },
+    is_in_comment: if is_continuation {
+      @is_in_comment and shape.close != :ends_comment
+    } else {
+      shape.opens_comment
+    },
+    is_in_directive: (@is_in_directive or hash == :begins_directive) and shape.close == :backslash,
+  }
+
+  u16(2 * after.number())
+    | flag(keeps_level, is_continuation or is_lone_comment)
+    | flag(has_comment, hash is not :nothing | :begins_directive)
+    | flag(continues, is_continuation)
+    | flag(is_tabbed, shape.blanks != :no_tabs)
+    | flag(is_jumbled, shape.blanks == :jumbled)
+    | flag(level_has_tabs, level != :no_tabs)
+    | flag(level_is_mixed, level == :mixed)
+    | flag(may_run_on, after.lead == :runs_on)
+}
+
+fn flag(bit: u16, is_set: Bool) -> u16 {
+  if is_set { bit } else { 0 }
+}
+
+// For each shape, there's an entry for each state with a line that's deeper, and one that isn't.
+const entries_per_shape = 2 * state_count
+
+const role_table: List<u16> = List.filled_by(
+  shape_count * entries_per_shape,
+  at => State.numbered(at % entries_per_shape / 2)
+    .pass(Shape.numbered(at / entries_per_shape), at % 2 == 1),
+)
+
+// What one part of a text passes on to the next.
+pub type Outline { state: u16 = 0, code_level: Indent = Indent {} }
+
+pub fn Outline.new() -> Outline { Outline {} }
+
+// Lines with ink, each with its place in the outline.
+// A level here is only its spaces.
+pub data Rows { lines: Lines, roles: List<u16>, levels: List<Int> }
+
+// The defaults stand for the top of the text.
 pub data Row {
   start: Size = 0,
-  code_end: Size = 0,  // where its ink ends, or its code if a # comment follows
+  ink_end: Size = 0,
   indent: Indent = Indent {},
-  level_spaces: Size = 0,  // These two are of its own indent, or that of what it continues.
-  level_has_tabs: Bool = false,
-  is_jumbled: Bool = false,
-  is_continuation: Bool = false,
-  tail: Tail = :silent,  // how its code ended, if that's sure
+  level_spaces: Size = 0,
+  role: u16 = 0,
 }
 
-pub inline fn Row.ink_start(self) -> Size { @start + @indent.tabs + @indent.spaces }
+pub fn Rows.of(first: Row) -> Rows {
+  Rows {
+    lines: Lines {
+      starts: [first.start],
+      ink_ends: [first.ink_end],
+      tabs: [first.indent.tabs],
+      spaces: [first.indent.spaces],
+      last_bytes: [0],
+    },
+    roles: [first.role],
+    levels: [first.level_spaces],
+  }
+}
+
+pub inline fn Rows.at(self, position: Size) -> Row {
+  Row {
+    start: @lines.starts[position],
+    ink_end: @lines.ink_ends[position],
+    indent: Indent { tabs: @lines.tabs[position], spaces: @lines.spaces[position] },
+    level_spaces: @levels[position],
+    role: @roles[position],
+  }
+}
+
+// Adds a row for each line of the text that has ink, from the line boundary `first` on. The text
+// has at most `most_breaks` CRs and LFs there, and `has_tabs` is false only if it has no tabs.
+pub fn Outline.follow(
+  edit self,
+  text: [u8],
+  first: Size,
+  most_breaks: Size,
+  has_tabs: Bool,
+  edit rows: Rows,
+) {
+  from = rows.lines.count()
+  rows.lines.add(text, first, most_breaks, has_tabs)
+  rows.roles.grow_to(rows.lines.count(), 0)
+  rows.levels.grow_to(rows.lines.count(), 0)
+  (tabs, spaces) = (rows.lines.tabs[from..], rows.lines.spaces[from..])
+  find_usual_shapes(rows.lines.last_bytes[from..], tabs, spaces, has_tabs, edit rows.roles[from..])
+  find_unusual_shapes(text, rows.lines, from, edit rows.roles)
+  @assign_roles(tabs, spaces, has_tabs, edit rows.roles[from..], edit rows.levels[from..])
+}
+
+// These two set each entry to where its line's shape begins in the table.
+simd fn find_usual_shapes(
+  last_bytes: [u8],
+  tabs: [Int],
+  spaces: [Int],
+  has_tabs: Bool,
+  edit entries: [u16],
+) {
+  require last_bytes.size == entries.size, tabs.size == entries.size, spaces.size == entries.size
+
+  for at in 0..entries.size {
+    entries[at] = u16(close_number(last_bytes[at])) * entries_per_shape
+  }
+
+  if not has_tabs { return }
+
+  for at in 0..entries.size {
+    blanks = if tabs[at] == 0 { 0 } else if spaces[at] == 0 { 1 } else { 2 }
+    entries[at] +%= u16(blanks) * (close_count * entries_per_shape)
+  }
+}
+
+simd fn find_unusual_shapes(text: [u8], lines: Lines, from: Size, edit entries: [u16]) {
+  for base in from..entries.size by block_size {
+    last_bytes = blocks.block_at(lines.last_bytes, base, 0)
+    var mask = masks.bitmask_x64(k => last_bytes[k] >= unusual)
+    while mask != 0 {
+      at = base + masks.first_set_bit(mask)
+      mask = masks.clear_first_set_bit(mask)
+      (tabs, spaces) = (lines.tabs[at], lines.spaces[at])
+      var ink_start = lines.starts[at] + tabs + spaces
+      var blanks = Blanks.all[Int(tabs > 0) + Int((tabs > 0) & (spaces > 0))]
+      while text[ink_start] is ' ' | '\t' { (ink_start, blanks) = (ink_start + 1, :jumbled) }
+      entries[at] =
+        u16(Shape.of(text, ink_start, lines.ink_ends[at], blanks).number() * entries_per_shape)
+    }
+  }
+}
+
+// Replaces each of those entries with its line's role.
+simd fn Outline.assign_roles(
+  edit self,
+  tabs: [Int],
+  spaces: [Int],
+  has_tabs: Bool,
+  edit roles: [u16],
+  edit levels: [Int],
+) {
+  // With a constant for `has_tabs`, half of the loop falls away.
+  if has_tabs or @code_level.tabs > 0 {
+    @assign_roles_with(tabs, spaces, true, edit roles, edit levels)
+  } else {
+    @assign_roles_with(tabs, spaces, false, edit roles, edit levels)
+  }
+}
+
+inline fn Outline.assign_roles_with(
+  edit self,
+  tabs: [Int],
+  spaces: [Int],
+  has_tabs: Bool,
+  edit roles: [u16],
+  edit levels: [Int],
+) {
+  require tabs.size == roles.size, spaces.size == roles.size, levels.size == roles.size
+
+  var state = Int(@state), code_tabs: Int = @code_level.tabs, code_spaces: Int = @code_level.spaces
+  for at in 0..roles.size {
+    has_more_spaces = spaces[at] > code_spaces
+    is_deeper = if has_tabs {
+      tabs[at] +% Int(has_more_spaces) > code_tabs
+    } else {
+      has_more_spaces
+    }
+
+    role = role_table[Int(roles[at]) + state + Int(is_deeper)]
+    roles[at] = role
+    state = Int(role & state_bits)
+    (own_tabs, own_spaces) = (tabs[at], spaces[at])
+    levels[at] = if role & continues != 0 { code_spaces } else { own_spaces }
+    code_spaces = if role & keeps_level != 0 { code_spaces } else { own_spaces }
+    if has_tabs {
+      code_tabs = if role & keeps_level != 0 { code_tabs } else { own_tabs }
+    }
+  }
+
+  @state = u16(state)
+  @code_level = Indent { tabs: code_tabs, spaces: code_spaces }
+}
+
+pub inline fn Row.has(self, role_flag: u16) -> Bool { @role & role_flag != 0 }
+
+pub inline fn Row.ink_start(self, text: [u8]) -> Size {
+  if @has(is_jumbled) { text.skip(@start, blank) } else { @start + @indent.tabs + @indent.spaces }
+}
+
+const blank = ascii_set(" \t")
+
+// Returns the row's ink up to any # comment, and how that ended if that's sure.
+pub fn Row.code(self, text: [u8]) -> ([u8], Tail) {
+  ink = text[@ink_start(text)..@ink_end]
+  if @has(has_comment) { return shapes.code_before_comment(ink) }
+  (ink, if ink.last() is some(byte) { tail_of(byte) } else { :silent })
+}
 
 // Returns the column at which the row's ink begins, counting from 0.
-pub fn Row.column(self, text: [u8], tab_width: Width) -> Size {
-  if not @is_jumbled { return @indent.tabs * tab_width + @indent.spaces }
+pub inline fn Row.column(self, text: [u8], tab_width: Width) -> Size {
+  if not @has(is_jumbled) { return @indent.tabs * tab_width + @indent.spaces }
 
   var column = 0
-  for byte in text[@start..@ink_start()] {
+  for byte in text[@start..@ink_start(text)] {
     column += if byte == '\t' { tab_width - column % tab_width } else { 1 }
   }
 
   column
 }
 
-// Follows a text's lines that have ink. Each is a level line, or continues the latest code.
-pub type Outline {
-  code_level: Indent = Indent {},  // These two pass over a line that's only a # comment.
-  code_tail: Tail = :silent,
-  is_in_comment: Bool = false,    // whether the level line's /* is still open
-  is_in_directive: Bool = false,  // whether a C directive goes on in the next line
-}
-
-pub fn Outline.new() -> Outline { Outline {} }
-
-// Adds a row for each line of the text that has ink, from the line boundary `first` on. `has_tabs`
-// is false only if the text has none.
-pub simd fn Outline.follow(
-  edit self,
-  text: [u8],
-  first: Size,
-  has_tabs: Bool,
-  edit rows: List<Row>,
-) {
-  // With a constant for `has_tabs`, most of the tests of an indent fall away.
-  self = if has_tabs or @code_level.tabs > 0 {
-    followed(self, text, first, true, edit rows)
-  } else {
-    followed(self, text, first, false, edit rows)
-  }
-}
-
-const comment_opener = u16('/') | (u16('*') << 8)
-
-inline fn followed(
-  before: Outline,
-  text: [u8],
-  first: Size,
-  has_tabs: Bool,
-  edit rows: List<Row>,
-) -> Outline {
-  var outline = before, next_hash = first + text[first..].find_or_end('#')
-  lines.each_line(text, first, has_tabs, line => {
-    if not has_tabs { outline.code_level.tabs = 0 }
-    is_continuation = outline.is_continued_by(line)
-    level = Indent {
-      tabs: if is_continuation { outline.code_level.tabs } else { line.indent.tabs },
-      spaces: if is_continuation { outline.code_level.spaces } else { line.indent.spaces },
-    }
-
-    var code_end = line.ink_end, tail = tails[Int(text[line.ink_end - 1])]
-    var level_spaces = level.spaces
-    is_plain = not (outline.is_in_comment | outline.is_in_directive | line.is_jumbled)
-      and next_hash >= line.ink_end
-      and text.le16(line.ink_start) != comment_opener
-    if is_plain {
-      (outline.code_level, outline.code_tail) = (level, tail)
-    } else {
-      if line.is_jumbled { level_spaces = 0 }
-      ink = text[line.ink_start..line.ink_end]
-      has_hash = next_hash < line.ink_end
-      if has_hash {
-        next_hash = line.ink_end + text[line.ink_end..].find_or_end('#')
-      }
-
-      (code_size, sure_tail) =
-        outline.pass(ink, Indent { ..level, spaces: level_spaces }, is_continuation, has_hash)
-      (code_end, tail) = (line.ink_start + code_size, sure_tail)
-    }
-
-    rows.push(Row {
-      start: line.start,
-      code_end,
-      indent: line.indent,
-      level_spaces,
-      level_has_tabs: level.tabs > 0,
-      is_jumbled: line.is_jumbled,
-      is_continuation,
-      tail,
-    })
-  })
-
-  outline
-}
-
-inline fn Outline.is_continued_by(self, line: Line) -> Bool {
-  (indent, level) = (line.indent, @code_level)
-  is_deeper =
-    (indent.tabs > level.tabs) | ((indent.tabs == level.tabs) & (indent.spaces > level.spaces))
-  hangs = is_deeper & ((@code_tail == :runs_on) | @is_in_comment)
-
-  // Spaces after tabs are for alignment, unless they're what a block is indented with.
-  aligns = indent.is_mixed() & (@code_tail != :opens_block) & (not level.is_mixed())
-  (hangs | aligns) & (not line.is_jumbled)
-}
-
-// Goes past any line, even one with a comment or a directive. Returns the size of its code, and how
-// that ended.
-inline fn Outline.pass(
-  edit self,
-  ink: [u8],
-  level: Indent,
-  is_continuation: Bool,
-  has_hash: Bool,
-) -> (Size, Tail) {
-  begins_in_c = @is_in_directive | (is_continuation & @is_in_comment)
-  @is_in_comment = if is_continuation {
-    @is_in_comment and not ink.ends_with("*/")
-  } else {
-    ink.starts_with("/*") and not ink.ends_with("*/") and not ink.contains("*/")
-  }
-
-  if has_hash and not begins_in_c {
-    if comments.is_directive(ink) {
-      @is_in_directive = true
-    } else if comments.find(ink) is some(start) {
-      return @end_with_comment(ink[..start].trim_end(), ink[start + 1..], level, is_continuation)
-    }
-  }
-
-  if @is_in_directive { @is_in_directive = ink.ends_with("\\") }
-  @end_with_code(ink, level)
-  (ink.size, @code_tail)
-}
-
-inline fn Outline.end_with_code(edit self, code: [u8], level: Indent) {
-  @code_tail = tails[Int(code[code.size - 1])]
-  @code_level = level
-}
-
-// The comment's words only say whether it's doubtful, so nothing depends on how they end.
-inline fn Outline.end_with_comment(
-  edit self,
-  code: [u8],
-  words: [u8],
-  level: Indent,
-  is_continuation: Bool,
-) -> (Size, Tail) {
-  if not code.is_empty() { @end_with_code(code, level) }
-  tail: Tail = if code.is_empty() or @code_tail == :silent or comments.is_doubtful(words) {
-    :silent
-  } else {
-    @code_tail
-  }
-
-  // If it's really code, it may have finished the statement, as in `for i = 1, #list do`.
-  if @code_tail == :runs_on
-      and not is_continuation
-      and comments.is_doubtful(words)
-      and not comments.leaves_bracket_open(code) {
-    @code_tail = :silent
-  }
-
-  (code.size, tail)
-}
-
 // Returns whether the row sets a level of spaces that isn't a whole number of steps.
 // Prose and wrapped expressions are indented freely, so a line that goes well deeper than the last
 // level counts only if it begins a statement. Of several in a row, only the first counts.
-pub inline fn Row.is_off_step(self, above: Row, step: Width) -> Bool {
-  if @is_continuation or @level_has_tabs or @level_spaces % step == 0 { return false }
+pub inline fn Row.is_off_step(self, above: Row, text_above: [u8], step: Width) -> Bool {
+  if @has(continues | level_has_tabs) or @level_spaces % step == 0 { return false }
 
   above.level_spaces % step == 0
-    and (above.tail is :opens_block | :ends_statement or @level_spaces <= above.level_spaces + 1)
+    and (@level_spaces <= above.level_spaces + 1
+      or above.code(text_above).1 is :opens_block | :ends_statement)
 }

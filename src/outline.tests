@@ -1,12 +1,12 @@
-fn rows_of(text: Str) -> List<Row> {
-  var outline = Outline(), rows = List<Row>()
-  outline.follow(text, 0, text.has('\t'), edit rows)
+fn rows_of(text: Str) -> Rows {
+  var outline = Outline(), rows = Rows.of(Row {})
+  outline.follow(text, 0, text.size, text.has('\t'), edit rows)
   rows
 }
 
 // Returns an L for each level line, and a c for each continuation.
 fn roles(text: Str) -> Text {
-  rows_of(text).map(row => if row.is_continuation { "c" } else { "L" }).join("")
+  rows_of(text).roles[1..].map(role => if role & continues != 0 { "c" } else { "L" }).join("")
 }
 
 expect roles("f(a,\n    b,\n  c) \{\n    body\n}") == "LccLL"
@@ -18,7 +18,7 @@ expect roles("\tif a:\n\t    b\n\t    c\n\td") == "LLLL"
 expect roles("  f(a,\n\t\tb)") == "Lc"
 expect roles("a,\n \tb") == "LL"
 
-fn column(text: Str, tab_width: Width) -> Int { rows_of(text)[0].column(text, tab_width) }
+fn column(text: Str, tab_width: Width) -> Int { rows_of(text).at(1).column(text, tab_width) }
 
 expect column("\t\t  x", 4) == 10
 expect column("  \tx", 4) == 4 and column("    \t x", 4) == 9 and column("    \t x", 8) == 9

@@ -1,19 +1,18 @@
 // Reads a text once, and keeps what's needed to survey it and then to judge it. A long text is read
 // in pieces, each of which is some whole lines.
 import ./dictated { Settings }
-import ./endings { Census, Ends }
-import ./outline { Outline, Row }
+import ./endings { Census, Ending, Ends }
+import ./outline { Outline, Row, Rows }
 import ./survey { Survey }
 import ./verbatim { Span }
 
 pub type Scan {
-  pub readonly line_ends: Int,     // how many there are, verbatim or not
-  pub readonly spans: List<Span>,  // what's outside the verbatim regions
-  pub readonly ends: Ends,         // of the lines that end there
-  pub readonly rows: List<Row>,    // the row above the text, and then those that start there
-  text_above: List<u8>,            // what the first row's offsets are in
+  pub readonly line_ends: Int,        // how many there are, verbatim or not
+  pub readonly spans: List<Span>,     // what's outside the verbatim regions
+  pub readonly ends: Ends,            // of the lines that end there
+  pub readonly rows: Rows,            // the row above the text, and then those that start there
+  pub readonly text_above: List<u8>,  // what the first row's offsets are in
   has_verbatim: Bool,
-  has_tabs: Bool,
 }
 
 pub fn Scan.of(text: [u8], settings: Settings) -> Scan {
@@ -27,7 +26,7 @@ pub fn Scan.of(text: [u8], settings: Settings) -> Scan {
 pub fn Scan.add_to(self, edit survey: Survey, text: [u8]) {
   survey.ends.add(@ends)
   survey.has_verbatim |= @has_verbatim
-  survey.add_rows(text, @text_above, @rows, @has_tabs)
+  survey.add_rows(text, @text_above, @rows)
 }
 
 // What a piece needs to know of those before it.
@@ -42,9 +41,10 @@ pub fn Scanner.new() -> Scanner { Scanner {} }
 
 pub fn Scanner.scan(edit self, piece: [u8], settings: Settings) -> Scan {
   scan = @read(piece, endings.take_census(piece), wants_rows: settings.extent == :on)
-  if scan.rows is [_, .., last] {
-    @above = Row { ..last, start: 0, code_end: last.code_end - last.start }
-    @text_above = piece[last.start..last.code_end].list()
+  if scan.rows.roles.size > 1 {
+    last = scan.rows.at(scan.rows.roles.size - 1)
+    @above = Row { ..last, start: 0, ink_end: last.ink_end - last.start }
+    @text_above = piece[last.start..last.ink_end].list()
   }
 
   scan
@@ -64,11 +64,12 @@ fn Scanner.read(edit self, text: [u8], census: Census, wants_rows: Bool) -> Scan
     for span in spans { ends.add(endings.take_census(text[span.from..span.to]).ends) }
   }
 
-  var rows: List<Row> = [@above]
+  var rows = Rows.of(@above)
   if wants_rows {
-    rows.reserve(min(census.ends.counts.sum(), text.size / 2) + 1)
+    breaks = census.ends.counts.sum() + census.ends.counts[Int(Ending.crlf)]
     for span in verbatim.editable_lines(text, spans) {
-      @outline.follow(text[..span.to], span.from, census.has_tabs, edit rows)
+      most_breaks = min(breaks, span.to - span.from)
+      @outline.follow(text[..span.to], span.from, most_breaks, census.has_tabs, edit rows)
     }
   }
 
@@ -79,6 +80,5 @@ fn Scanner.read(edit self, text: [u8], census: Census, wants_rows: Bool) -> Scan
     rows,
     text_above: @text_above,
     has_verbatim,
-    has_tabs: census.has_tabs,
   }
 }

@@ -1,8 +1,10 @@
 // Gathers the evidence of a text's habits. Verbatim regions give none.
-import hint
 import masks
+import ./blocks
 import ./endings { Ending, Ends }
-import ./outline { Row, Width }
+import ./outline {
+  Row, Rows, continues, is_jumbled, is_tabbed, level_has_tabs, level_is_mixed, may_run_on,
+}
 
 // The steps and tab widths that can be inferred. A single space is far more often alignment.
 pub const min_width = 2
@@ -24,55 +26,123 @@ pub data Survey {
   misfits: Tally = [0; max_width + 1],  // how often each tab width would misplace a line
 }
 
-// Counts each row but the first, which is the one above them and is in `text_above`. `has_tabs` is
-// false only if the text has none.
-pub simd fn Survey.add_rows(edit self, text: [u8], text_above: [u8], rows: [Row], has_tabs: Bool) {
-  if has_tabs or rows[0].level_has_tabs or rows[0].indent.tabs > 0 {
-    @count_rows(text, text_above, rows, true)
-  } else {
-    @count_rows(text, text_above, rows, false)
-  }
-}
-
-inline fn Survey.count_rows(edit self, text: [u8], text_above: [u8], rows: [Row], has_tabs: Bool) {
-  // There's a bit in `levels` for each level under 64, so that each is divided only once. The
-  // counts in `steps` below `min_width` are for the rows that take no step.
-  var levels = u64(0), steps = [u64(0); 16], tab_lines = 0, space_lines = 0
-  var has_tabbed = false, has_mixed = false
-  for at in 1..rows.size {
-    (above, row) = (rows[at - 1], rows[at])
-    (is_tabbed, spaces) = (has_tabs & (row.indent.tabs > 0), row.indent.spaces)
-    sets_spaces = not (is_tabbed | row.is_continuation)
-    if spaces < 64 {
-      levels |= u64(sets_spaces) << spaces
-    } else if sets_spaces {
-      @add_level(spaces)
+// Counts each row but the first, which is the one above them and is in `text_above`.
+pub fn Survey.add_rows(edit self, text: [u8], text_above: [u8], rows: Rows) {
+  var levels = u64(0)
+  for from in 1..rows.roles.size by most_counted {
+    to = min(from + most_counted, rows.roles.size)
+    counts = count(rows.roles[from - 1..to], rows.levels[from - 1..to])
+    for width in min_width..=max_width {
+      @steps[width] += Int((counts.steps >> (8 * (width - min_width))) & 255)
     }
 
-    space_lines += Int(sets_spaces & (spaces >= min_width))
-
-    step = min(u64.wrap(spaces - above.level_spaces), max_width + 1)
-    steps[Int(step & 15)] +%= u64(sets_spaces & (not (has_tabs & above.level_has_tabs)))
-    if not has_tabs { continue }
-
-    has_tabbed |= is_tabbed
-    tab_lines += Int(is_tabbed & (not row.is_continuation))
-    has_mixed |= row.is_jumbled | (row.level_has_tabs & (row.level_spaces > 0))
-    if shows_tab_width(above, row) {
-      @try_tab_widths(if at == 1 { text_above } else { text }, above, text, row)
+    @space_lines += Int(counts.lines % one_tab_line)
+    @tab_lines += Int(counts.lines / one_tab_line)
+    @has_tabs |= counts.flags & u64(is_tabbed) != 0
+    @has_mixed_levels |= counts.flags & u64(is_jumbled | level_is_mixed) != 0
+    levels |= counts.levels
+    if counts.levels >> deep_level != 0 {
+      for at in from..to {
+        if rows.levels[at] >= deep_level and sets_spaces(rows.roles[at]) {
+          @add_level(rows.levels[at])
+        }
+      }
     }
   }
 
+  levels &= ~(u64(1) << deep_level)
   while levels != 0 {
     @add_level(masks.first_set_bit(levels))
     levels = masks.clear_first_set_bit(levels)
   }
 
-  for width in min_width..=max_width { @steps[width] += Int(steps[width]) }
-  @tab_lines += tab_lines
-  @space_lines += space_lines
-  @has_tabs |= has_tabbed
-  @has_mixed_levels |= has_mixed
+  // A tab's width doesn't matter until there's a tab.
+  if not @has_tabs { return }
+  for at in meetings(rows.roles, rows.lines.spaces) {
+    @try_tab_widths(if at == 1 { text_above } else { text }, rows.at(at - 1), text, rows.at(at))
+  }
+}
+
+inline fn sets_spaces(role: u16) -> Bool { role & (is_tabbed | continues) == 0 }
+
+// `steps` has a byte for each width, from `min_width` up. `levels` has a bit for each level with no
+// tab, so that each is divided only once, but the bit `deep_level` stands for all from there on.
+data Counts { steps: u64 = 0, levels: u64 = 0, lines: u64 = 0, flags: u64 = 0 }
+
+// `lines` has the lines of spaces in its low half, and those with tabs in its high half.
+const one_tab_line = u64(1) << 32
+const deep_level = 63
+
+// No count of steps can pass a byte.
+const most_counted = 248
+
+inline fn counts_of(above_role: u64, above_level: u64, role: u64, level: u64) -> Counts {
+  kind = role & u64(is_tabbed | continues)
+
+  // All the other steps are counted in the top byte.
+  step = min(level -% above_level -% min_width, 7)
+  Counts {
+    steps: if kind | (above_role & u64(level_has_tabs)) == 0 { u64(1) << Int(8 * step) } else { 0 },
+    levels: if kind == 0 { u64(1) << Int(min(level, deep_level)) } else { 0 },
+    lines: if kind == u64(is_tabbed) {
+      one_tab_line
+    } else if (kind == 0) & (level >= min_width) {
+      1
+    } else {
+      0
+    },
+    flags: role,
+  }
+}
+
+inline fn Counts.add(edit self, other: Counts) {
+  @steps +%= other.steps
+  @levels |= other.levels
+  @lines +%= other.lines
+  @flags |= other.flags
+}
+
+const lanes = 8
+
+// Counts each row but the first.
+simd fn count(roles: [u16], levels: [Int]) -> Counts {
+  require roles.size == levels.size
+
+  var steps = [u64(0); lanes]
+  var seen = [u64(0); lanes]
+  var lines = [u64(0); lanes]
+  var flags = [u64(0); lanes]
+  var at = 0
+  while at + lanes < roles.size {
+    (some_roles, some_levels) = (roles[at..at + lanes + 1], levels[at..at + lanes + 1])
+    for k in 0..lanes {
+      one = counts_of(
+        some_roles[k],
+        u64.wrap(some_levels[k]),
+        some_roles[k + 1],
+        u64.wrap(some_levels[k + 1]),
+      )
+      steps[k] +%= one.steps
+      seen[k] |= one.levels
+      lines[k] +%= one.lines
+      flags[k] |= one.flags
+    }
+
+    at += lanes
+  }
+
+  var total = Counts {}
+  for k in 0..lanes {
+    total.add(Counts { steps: steps[k], levels: seen[k], lines: lines[k], flags: flags[k] })
+  }
+
+  for rest in at + 1..roles.size {
+    total.add(
+      counts_of(roles[rest - 1], u64.wrap(levels[rest - 1]), roles[rest], u64.wrap(levels[rest]))
+    )
+  }
+
+  total
 }
 
 fn Survey.add_level(edit self, spaces: Size) {
@@ -81,28 +151,33 @@ fn Survey.add_level(edit self, spaces: Size) {
 }
 
 // Where a line of spaces meets a line with tabs, their punctuation shows how wide a tab was.
-inline fn shows_tab_width(above: Row, row: Row) -> Bool {
-  (was_tabbed, is_tabbed) = (above.indent.tabs > 0, row.indent.tabs > 0)
-  from_spaces = is_tabbed & ((above.indent.spaces >= min_width) | (above.tail == :runs_on))
-  to_spaces = was_tabbed & (row.indent.spaces >= min_width)
-  (was_tabbed != is_tabbed) & (from_spaces | to_spaces) & (not above.is_continuation)
+// Returns the positions of the rows that may do that with the one above.
+simd fn meetings(roles: [u16], spaces: [Int]) -> List<Int> {
+  require roles.size == spaces.size
+
+  blocks.positions_where(1, roles.size, at => {
+    (above, role) = (roles[at - 1], roles[at])
+    (above & continues == 0)
+      & ((above ^ role) & is_tabbed != 0)
+      & ((above & may_run_on != 0) | (spaces[at - 1] | spaces[at] >= min_width))
+  })
 }
 
 // A block goes deeper, the next statement doesn't, and a wrapped line lines up with the one
 // above or after its `(`.
 fn Survey.try_tab_widths(edit self, text_above: [u8], above: Row, text: [u8], row: Row) {
-  hint.no_inline()
-  if above.tail == :silent { return }
+  (code, tail) = above.code(text_above)
+  is_wrapped = tail == :runs_on and row.has(is_tabbed)
+  spaces = (if row.has(is_tabbed) { above } else { row }).indent.spaces
+  if tail == :silent or (spaces < min_width and not is_wrapped) { return }
 
-  closes = text[row.ink_start()] is '}' | ']' | ')'
+  closes = text[row.ink_start(text)] is '}' | ']' | ')'
   for width in min_width..=max_width {
     shift = row.column(text, width) - above.column(text_above, width)
-    fits = match above.tail {
+    fits = match tail {
       :opens_block | :opens_list => if closes { shift == 0 } else { shift > 0 }
       :ends_statement => if closes { shift < 0 } else { shift <= 0 }
-      :runs_on => row.indent.tabs == 0
-        or shift == 0
-        or text_above[above.ink_start()..above.code_end].get(shift - 1) == '('
+      :runs_on => not is_wrapped or shift == 0 or code.get(shift - 1) == '('
       :silent => true
     }
 

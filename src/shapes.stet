@@ -1,0 +1,140 @@
+// Boils a line down to what the outline needs to know of it.
+import ./blocks
+import ./comments
+
+// What the last byte of a line's code says about the next line, in most languages.
+pub type Tail = opens_block | opens_list | runs_on | ends_statement | silent
+
+pub table tail_of(last_byte: u8) -> Tail {
+  '{' or ':'                => :opens_block
+  '(' or '['                => :opens_list
+  ',' or '\\' or '&' or '+' => :runs_on
+  ';' or '}'                => :ends_statement
+  else                      => :silent
+}
+
+// What an indent is made of. A mixed one has spaces after tabs, and a jumbled one a space before a
+// tab.
+pub type Blanks = no_tabs | only_tabs | mixed | jumbled
+
+// How the ink ends, if it's all code.
+pub type Close = other | opens_block | runs_on | backslash | ends_comment
+
+// What a `#` does to a line that doesn't begin inside a C comment or directive. A comment is
+// doubtful if it could as well be code.
+pub type Hash =
+  | nothing
+  | begins_directive
+  | lone_comment
+  | doubtful_lone_comment
+  | after_other
+  | after_opens_block
+  | after_runs_on
+  | after_runs_on_or_ended  // It's doubtful, and the code before it leaves no bracket open.
+
+pub data Shape {
+  close: Close,
+  blanks: Blanks = :no_tabs,
+  opens_comment: Bool = false,  // whether it begins with a /* that it doesn't close
+  hash: Hash = :nothing,
+}
+
+// Shapes are numbered, with `close` as the lowest digit and `blanks` as the next.
+pub const close_count = 5
+pub const shape_count = close_count * 4 * 2 * 8
+
+pub inline fn Shape.number(self) -> Int {
+  ((Int(@hash) * 2 + Int(@opens_comment)) * 4 + Int(@blanks)) * close_count + Int(@close)
+}
+
+pub fn Shape.numbered(number: Size) -> Shape {
+  rest = number / close_count
+  Shape {
+    close: Close.all[number % close_count],
+    blanks: Blanks.all[rest % 4],
+    opens_comment: rest / 4 % 2 == 1,
+    hash: Hash.all[rest / 8],
+  }
+}
+
+// The number of the `Close` of a line that doesn't end a comment. It has no branches or tables, so
+// that it can be worked out for many lines at once.
+pub inline fn close_number(last_byte: u8) -> u8 {
+  opens_block = (last_byte == '{') | (last_byte == ':')
+  runs_on = (last_byte == ',') | (last_byte == '&') | (last_byte == '+')
+  u8(opens_block) | (u8(runs_on) * 2) | (u8(last_byte == '\\') * 3)
+}
+
+// Returns the shape of the line whose ink is `text[from..to]`.
+pub inline fn Shape.of(text: [u8], from: Size, to: Size, blanks: Blanks) -> Shape {
+  ink = text[from..to]
+  ends_comment = ink.ends_with("*/")
+  Shape {
+    close: if ends_comment {
+      :ends_comment
+    } else {
+      Close.all[Int(close_number(ink[ink.size - 1]))]
+    },
+    blanks,
+    opens_comment: ink.starts_with("/*")
+      and not ends_comment
+      and not blocks.has_pair(text, from, to, '*', '/'),
+    hash: if ink[0] == '#' {
+      if comments.is_directive(text, from, to) {
+        :begins_directive
+      } else if comments.is_doubtful(text, from + 1, to) {
+        :doubtful_lone_comment
+      } else {
+        :lone_comment
+      }
+    } else if blocks.has_byte(text, from, to, '#') {
+      hash_after_code(ink)
+    } else {
+      :nothing
+    },
+  }
+}
+
+// The comment's words only say whether it's doubtful, so nothing depends on how they end.
+fn hash_after_code(ink: [u8]) -> Hash {
+  start = comments.find(ink) else return :nothing
+  code = ink[..start].trim_end()
+  last_byte = code.last()
+    else return if comments.is_doubtful(ink, start + 1, ink.size) {
+      :doubtful_lone_comment
+    } else {
+      :lone_comment
+    }
+
+  match tail_of(last_byte) {
+    :opens_block => :after_opens_block
+    :opens_list | :ends_statement | :silent => :after_other
+    :runs_on => {
+      may_have_ended =
+        comments.is_doubtful(ink, start + 1, ink.size) and not comments.leaves_bracket_open(code)
+      if may_have_ended { :after_runs_on_or_ended } else { :after_runs_on }
+    }
+  }
+}
+
+// Returns the code of a line that has a comment, and how that ended if that's sure.
+pub fn code_before_comment(ink: [u8]) -> ([u8], Tail) {
+  start = comments.find(ink) else panic("it has one")
+  code = ink[..start].trim_end()
+  is_sure = not code.is_empty() and not comments.is_doubtful(ink, start + 1, ink.size)
+  (code, if is_sure { tail_of(code[code.size - 1]) } else { :silent })
+}
+
+test "a shape has its own number" {
+  number = each(0..shape_count)
+  expect Shape.numbered(number).number() == number
+}
+
+test "a line's close agrees with its tail" {
+  byte = u8(each(0..256))
+  expect Close.all[Int(close_number(byte))] == match tail_of(byte) {
+    :opens_block => Close.opens_block
+    :runs_on => if byte == '\\' { :backslash } else { :runs_on }
+    :opens_list | :ends_statement | :silent => :other
+  }
+}
