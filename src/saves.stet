@@ -15,7 +15,7 @@ pub fn Batch.push(edit self, ticket: Ticket, take draft: Draft) {
 pub type Chore = sync(Batch) | advance(Batch)
 
 // While other drafts are being worked on, a sync waits until it has this many.
-const fewest_per_sync = 128
+const fewest_per_sync = 384
 
 // One thread advances this many drafts at a time.
 const drafts_per_chore = most_single_syncs

@@ -20,7 +20,7 @@ type Role = examiner | saver
 locked port Threads = cores.Crew<Role>
 
 // A saver mostly waits for the disk, which is quickest with many requests at once.
-const most_savers = 16
+const most_savers = 6
 
 // With this many drafts at once, the disk always has enough to do.
 const most_drafts = 1500
