@@ -79,7 +79,7 @@ fn findings_of(text: [u8], scan: Scan, judgment: Judgment) -> Findings {
 
 // Returns a scanned text with its departures mended, or none if there's nothing to change.
 fn mend(text: [u8], scan: Scan, judgment: Judgment) -> List<u8>? {
-  tested claim if result is some(fixed) { ink_of(fixed) == ink_of(text) }
+  claim if result is some(fixed) { ink_of(fixed) == ink_of(text) }
 
   var patch = Patch(text), is_changed = false
   each_departure(text, scan, judgment.convention, judgment.may_depart, (_, _, possible_edit) => {
@@ -144,7 +144,7 @@ pub fn mend_piece(
   settings: Settings,
   judgment: Judgment,
 ) -> List<u8>? {
-  tested claim if result is some(fixed) { ink_of(fixed) == ink_of(piece) }
+  claim if result is some(fixed) { ink_of(fixed) == ink_of(piece) }
 
   mend(piece, scanner.scan(piece, settings), judgment)
 }
@@ -153,7 +153,7 @@ pub fn mend_piece(
 type Round = mended(List<u8>) | settled(Findings)
 
 fn fix_once(text: [u8], settings: Settings) -> Round {
-  tested claim if result is :mended(fixed) { ink_of(fixed) == ink_of(text) }
+  claim if result is :mended(fixed) { ink_of(fixed) == ink_of(text) }
 
   scan = Scan.of(text, settings)
   judgment = judge(text, scan, settings)
@@ -166,9 +166,9 @@ fn fix_once(text: [u8], settings: Settings) -> Round {
 pub data Fixed { text: List<u8>?, findings: Findings }
 
 pub fn fix(text: [u8], settings: Settings = Settings {}) -> Fixed {
-  tested claim if result.text is some(fixed) { ink_of(fixed) == ink_of(text) }
-  tested claim if result.text is some(fixed) { fix_once(fixed, settings) is :settled(_) }
-  tested claim (result.text is none) == (fix_once(text, settings) is :settled(_))
+  claim if result.text is some(fixed) { ink_of(fixed) == ink_of(text) }
+  claim if result.text is some(fixed) { fix_once(fixed, settings) is :settled(_) }
+  claim (result.text is none) == (fix_once(text, settings) is :settled(_))
 
   var fixed = match take fix_once(text, settings) {
     :mended(mended) => mended
@@ -185,5 +185,12 @@ pub fn fix(text: [u8], settings: Settings = Settings {}) -> Fixed {
 }
 
 pub proof fn a_second_run_changes_nothing(text: [u8], settings: Settings) {
-  claim if fix(text, settings).text is some(fixed) { fix(fixed, settings).text is none }
+  tested claim if fix(text, settings).text is some(fixed) { fix(fixed, settings).text is none }
+
+  // That also says that neither call panics, which isn't proved yet. This is the rest of it.
+  claim if fix(text, settings) returns first {
+    if first.text is some(fixed) {
+      if fix(fixed, settings) returns second { second.text is none }
+    }
+  }
 }

@@ -27,6 +27,9 @@ fn complain(problem: Problem) -> u8 {
 }
 
 fn run(options: Options) -> u8 {
+  claim never uses files except [files.read, workers.run]
+  claim before workers.run(_, should_fix) { should_fix == options.fix }
+
   project = Project.of(options.paths.map(named => named.path()))
   var exit_code = Status.clean.exit_code
   for problem in project.problems { exit_code = complain(problem) }

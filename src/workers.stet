@@ -38,6 +38,7 @@ fn Budget.of(core_count: Int, job_count: Size, most_open_files: Int) -> Budget {
 // Fails if the report can't be printed.
 pub fn run(project: Project, should_fix: Bool) -> Status {
   claim if not should_fix { fix never called }
+  claim if not should_fix { do_chores never called }
   claim never uses files except [files.read, fix, do_chores]
 
   plan = jobs.plan(project.groups)
@@ -54,7 +55,7 @@ pub fn run(project: Project, should_fix: Bool) -> Status {
       },
       role => match role {
         :examiner => do_jobs(project, plan, should_fix)
-        :saver => do_chores()
+        :saver => if should_fix { do_chores() }
       },
     )
 
@@ -67,6 +68,7 @@ pub fn run(project: Project, should_fix: Bool) -> Status {
 fn do_jobs(project: Project, plan: [Job], should_fix: Bool) {
   var reader = Reader()
   while Board.next_job() is some(at) { do_job(project, plan[at], should_fix, edit reader) }
+  if not should_fix { return }
 
   // The few jobs that are still under way don't have to wait for others' drafts.
   Saves.close()
