@@ -9,7 +9,7 @@ import ./scan { Scan, Scanner }
 import ./survey { Survey }
 
 // Consecutive lines that depart in the same way. Lines are numbered from 1.
-pub data Finding { line: Int, count: Int = 1, departure: Departure }
+pub data Finding { line: Size, count: Size = 1, departure: Departure }
 
 // `lines` is in the order of each finding's first line.
 pub data Findings { doubt: Doubt? = none, lines: List<Finding> = [] }

@@ -7,7 +7,7 @@ pub data Style { kind: Kind, tab_width: Width, step: Width? }
 
 // Why a file's indentation is reported and left alone.
 pub type Doubt =
-  | tied_kinds(lines_each: Int)
+  | tied_kinds(lines_each: Size)
   | tied_steps(Width, Width)
   | narrower_than_tab(spaces: Size, tab_width: Width)
 

@@ -1,11 +1,11 @@
 // Words the findings, as `FILE:LINE: what's wrong`, which editors can jump to.
-import bytes { Bytes }
 import io
 import printf
 import system { FsError }
 import ./departures { Departure }
 import ./fixer { Findings }
 import ./indentation { Doubt }
+import ./packing
 
 // A run exits with the highest code of any of its files.
 pub table Status | exit_code: u8 {
@@ -20,8 +20,6 @@ pub fn Status.worst(self, other: Status) -> Status {
 
 pub data Report { name: Text, was_fixed: Bool = false, findings: Findings = Findings {} }
 
-pub Report is Bytes
-
 // The reports of one job. They may have to wait behind a large file, so they're kept packed.
 pub type Bundle {
   packed: List<u8>,
@@ -29,7 +27,25 @@ pub type Bundle {
 }
 
 pub fn Bundle.of(reports: List<Report>, take failures: List<(Size, FsError)>) -> Bundle {
-  Bundle { packed: bytes.encode(reports)[..].list(), failures }
+  var packed = List<u8>()
+  for report in reports {
+    packing.put_text(edit packed, report.name)
+    packing.put_number(edit packed, Int(report.was_fixed))
+    packing.put_findings(edit packed, report.findings)
+  }
+
+  Bundle { packed: copy packed[..], failures }
+}
+
+fn Bundle.reports(self) -> List<Report> {
+  var reports = List<Report>(), at = 0
+  while at < @packed.size {
+    name: Text = packing.read_text(@packed, edit at)
+    was_fixed = packing.read_number(@packed, edit at) == 1
+    reports.push(Report { name, was_fixed, findings: packing.read_findings(@packed, edit at) })
+  }
+
+  reports
 }
 
 // Output is written once there's this much.
@@ -40,9 +56,7 @@ pub type Printer { pub readonly status: Status = :clean, unwritten: Text = "" }
 pub fn Printer.new() -> Printer { Printer {} }
 
 pub fn Printer.print(edit self, bundle: Bundle) {
-  reports =
-    bytes.try_decode<List<Report>>(bundle.packed) else panic("`Bundle.of` wrote these bytes")
-  for position, report in reports {
+  for position, report in bundle.reports() {
     if bundle.failures.first_where(failure => failure.0 == position) is some((_, reason)) {
       @flush()
       @status = :failed

@@ -1,8 +1,8 @@
 // The files to examine. There may be very many, so each is packed into a few bytes and its name.
-import leb128
 import ./dictated { Extent, Kind, Settings }
 import ./endings { Ending }
 import ./outline { Width }
+import ./packing
 
 pub data Target { name: Str, size: Size, settings: Settings }
 
@@ -22,10 +22,9 @@ pub fn Group.new(top: Size, folder: Str) -> Group { Group { top, folder } }
 pub fn Group.push(edit self, target: Target) {
   Target { name, size, settings } = target
   @weight += weight_of_opening + size
-  leb128.put(edit @packed, u64(name.size))
-  @packed.extend(name)
-  leb128.put(edit @packed, u64(size))
-  leb128.put(edit @packed, pack(settings))
+  packing.put_text(edit @packed, name)
+  packing.put_number(edit @packed, size)
+  packing.put_number(edit @packed, pack(settings))
 }
 
 // Returns a copy that has no spare room, and leaves this group empty.
@@ -39,30 +38,23 @@ pub fn Group.drain(edit self) -> Group {
 pub fn Group.targets(self) -> List<Target> {
   var targets = List<Target>(), at = 0
   while at < @packed.size {
-    targets.push(unpack_target(@packed, edit at) else panic("`push` wrote these bytes"))
+    name = packing.read_text(@packed, edit at)
+    size = packing.read_number(@packed, edit at)
+    targets.push(Target { name, size, settings: unpack(packing.read_number(@packed, edit at)) })
   }
 
   targets
 }
 
-fn unpack_target(packed: [u8], edit at: Int) -> Target? {
-  name_size = Int(try leb128.read(packed, edit at))
-  name = try packed[at..at + name_size].utf8()
-  at += name_size
-  size = Size(try leb128.read(packed, edit at))
-  Target { name, size, settings: unpack(try leb128.read(packed, edit at)) }
-}
-
 // A none is packed as 0, so settings that give no width take one byte.
-fn pack(settings: Settings) -> u64 {
+fn pack(settings: Settings) -> Size {
   ending = settings.ending.map(ending => Int(ending) + 1) else 0
   kind = settings.kind.map(kind => Int(kind) + 1) else 0
   choices = Int(settings.extent) | (ending << 2) | (kind << 4) | (Int(settings.trims) << 6)
-  u64(choices | ((settings.step else 0) << 8) | ((settings.tab_width else 0) << 16))
+  choices | ((settings.step else 0) << 8) | ((settings.tab_width else 0) << 16)
 }
 
-fn unpack(packed: u64) -> Settings {
-  bits = Int(packed)
+fn unpack(bits: Size) -> Settings {
   Settings {
     extent: Extent.all[bits & 3],
     ending: Ending.all.get(((bits >> 2) & 3) - 1),
