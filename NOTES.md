@@ -45,4 +45,13 @@
 - A file or a link that's named on the command line is examined even if git ignores it. Its settings
   are those of where it really is.
 - A fix replaces the file and keeps its permissions, but other hard links keep the old contents. A
-  file that changes while it's being fixed is an error, and keeps that change.
+  file that changes while it's being fixed is an error, and keeps that change. A change is told by
+  the file's size and CRC-64.
+- A file of over 128 KB that changes while it's being checked is read again, unless it only grew.
+  After three readings that's an error.
+- A fix is first written to a hidden draft beside its file. A kill can leave up to about 1,500 drafts,
+  and the next fix of each file removes its draft.
+- A run that finds another's draft for a file waits for that, and then examines the file afresh.
+- A file is reported as fixed only once that's durable. A run that fixes more than 16 files may sync
+  their whole disk, and so wait for other programs' writes too.
+- Very large files are examined and fixed first, but files are reported in the order of their paths.

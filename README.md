@@ -66,10 +66,11 @@ whitespace matters.
 
 ## How sure it is
 Proved:
-- What's saved differs from what was read only in spaces, tabs, CRs and LFs. That holds because each
-  edit is checked as it's made, and a bad one would stop the program before the save.
-- Fixing a fixed text again, with the same settings, changes nothing. A fix repeats until it has
-  nothing to change, and that it gets there is only tested.
+- Mending a text, or a piece of a large one, changes only spaces, tabs, CRs and LFs. That holds
+  because each edit is checked as it's made, and a bad one would stop the program before the save.
+  Reading the pieces and saving the result are only tested.
+- For a file of up to 128 KB, fixing the fixed text again, with the same settings, changes nothing. A
+  fix repeats until it has nothing to change, and that it gets there without a panic is only tested.
 - If the counts for tabs and spaces, or for the commonest steps, are tied and no setting settles it,
   the verdict is one that allows no change to an indent. The counting, the report and the code that
   applies the verdict are only tested.
@@ -78,6 +79,7 @@ Proved:
 Only tested:
 - The SIMD scan finds the same lines as a loop over bytes, and the edits equal those of the plain
   line-by-line version in src/plain.tests, on generated texts and settings.
+- A larger file, which is handled in pieces, gets the same report and fix as it would in memory.
 - Within the limit under Comments, a comment's last character changes neither the report nor the fix,
   and a reindented script keeps its blocks. Both are tested on generated scripts.
 - Verbatim regions come through whole.
@@ -85,5 +87,9 @@ Only tested:
 - Settings, walking folders and the wording of reports.
 
 ## Speed
-It checks about 8,000 C headers (over 100 MB) in 0.25 s on four cores. Each file is held in memory and
-handled by one core: 1 GB of Python takes 3.7 s to check, and 13 s and 3 GB to fix.
+On four cores, with the files in the system's cache, it checks a tree of 200,000 files and 3 GB in
+1.4 s and 27 MB. With a tenth of them to rewrite, `--fix` takes about 3 s and 41 MB.
+
+Each file is handled by one core, and one of over 128 KB is read in pieces: 1 GB of Python takes 1.1 s
+to check and 4.5 s to fix, in 8 MB. Memory grows with the number of files, the number of findings and
+the longest line.
