@@ -1,5 +1,4 @@
 // Reads a text in blocks, each of which gives a mask with a bit for each of its bytes.
-import hint
 import masks
 
 pub const block_size = 64
@@ -12,7 +11,6 @@ pub inline fn block_at(text: [u8], at: Size, filler: u8) -> Block {
   if at <= text.size - block_size {
     for k in 0..block_size { block[k] = text[at + k] }
   } else {
-    hint.cold_path()
     block = padded(text[at..], filler)
   }
 
@@ -20,7 +18,6 @@ pub inline fn block_at(text: [u8], at: Size, filler: u8) -> Block {
 }
 
 fn padded(rest: [u8], filler: u8) -> Block {
-  hint.no_inline()
   var block: Block = [filler; block_size]
   block[..rest.size].copy_from(rest)
   block

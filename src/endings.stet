@@ -1,7 +1,6 @@
 // Counts a text's line endings and finds the odd ones, by masks alone.
 //
 // A "blank" is a space or a tab, and "ink" is any byte that's neither a blank nor a line end.
-import arrays
 import masks
 import ./blocks { Block, block_at, each_block, block_size, delayed, mask_of }
 
@@ -47,21 +46,24 @@ inline fn place_of(byte: u8) -> Int {
   Int((if byte == ' ' { space_place } else if byte > '\r' { 15 } else { byte }) & 15)
 }
 
-const as_first: [u8; 16] = arrays.filled_by(place => match place {
-  9 => found_tab | found_trailing_blank | found_indenting_space
-  10 => found_indenting_space
-  13 => found_cr | found_indenting_space
-  14 => found_trailing_blank
-  else => 0
-})
+fn table_of(fill: u8, entries: [(u8, u8)]) -> [u8; 16] {
+  var places = [fill; 16]
+  for (byte, bits) in entries { places[place_of(byte)] |= bits }
+  places
+}
 
-const as_second: [u8; 16] = arrays.filled_by(
-  place => found_cr | found_tab | match place {
-    10 | 13 => found_trailing_blank
-    14 => found_indenting_space
-    else => 0
-  }
-)
+const as_first: [u8; 16] = table_of(0, [
+  ('\t', found_tab | found_trailing_blank | found_indenting_space),
+  ('\n', found_indenting_space),
+  ('\r', found_cr | found_indenting_space),
+  (' ', found_trailing_blank),
+])
+
+const as_second: [u8; 16] = table_of(found_cr | found_tab, [
+  ('\n', found_trailing_blank),
+  ('\r', found_trailing_blank),
+  (' ', found_indenting_space),
+])
 
 pub simd fn take_census(text: [u8]) -> Census {
   var lfs = u64(0), found: Block = [0; block_size], marker_misses: Block = [255; block_size]
