@@ -2,6 +2,7 @@ import io
 import system { Disk, FakeDisk, Fs }
 import unix { FileControl, FileInfo }
 import ./dictated { Kind }
+import ./samples { random_program, random_settings }
 
 with Fs, Disk, FileInfo, FileControl = FakeDisk.new()
 
@@ -42,6 +43,13 @@ table Piece | text: Str {
   cr        | "\r"
   off       | "wsfix:off"
   on        | "wsfix:on"
+  comment   | "# a,"
+  doubtful  | "#a"
+  c_start   | "/* a\n"
+  c_end     | "*/\n"
+  directive | "#define A \\\n"
+  backslash | "x \\\n"
+  lf        | "\n"
 }
 
 test "a file is fixed in pieces as it would be in memory" (
@@ -50,6 +58,42 @@ test "a file is fixed in pieces as it would be in memory" (
   size: u8,
 ) {
   expect_same_as_in_memory(pieces.map(piece => piece.text).join(""), settings, size % 16 + 1)
+}
+
+test "a program is fixed in pieces as it would be in memory" (line_count: u8, size: u8) {
+  text = random_program(line_count % 40)
+  settings = random_settings()
+  trace((text, settings))
+  expect_same_as_in_memory(text, settings, size % 32 + 1)
+}
+
+// In each of these, what a later line should look like depends on something in an earlier one.
+const carried_over: List<Text> = [
+  "/* a\n     b\n     c */\n    d\n",
+  "/* a\n     # b\n     c */ e\n     f\n",
+  "#define A \\\n    #a \\\n    b ## c \\\n    d\n    e\n",
+  "#define A \\\n#a \\\n    b\n",
+  "a \\\n    b\n    c\n",
+  "f(a,\n# b\n\n    c)\n    d\n",
+  "    f(a,\n# b\n      c)\n",
+  "\tf(a,\n# b\n    c)\n",
+  ".a,\n#b \{\n    c\n",
+  "\tif a:  # b,\n\t    c\n",
+  "\tif a:\n# b\n\t    c\n",
+  "    if a:  # b;\n\tc\n",
+  "a:  # b\n       c\n",
+]
+
+test "comments, directives and backslashes carry over from one piece to the next" {
+  text = each(carried_over)
+  settings = each(
+    Settings {},
+    Settings { kind: :spaces },
+    Settings { kind: :tabs, step: 4, tab_width: 4 },
+    Settings { step: 2, tab_width: 2 },
+  )
+
+  for piece_size in [1, 7, 16] { expect_same_as_in_memory(text, settings, piece_size) }
 }
 
 test "a file that needs two rounds is fixed in pieces" {

@@ -1,0 +1,48 @@
+// Generates texts and settings for the other tests.
+import sim
+import ./dictated { Kind, Settings }
+import ./endings { Ending }
+import ./outline { Width }
+
+// Random bytes seldom give enough evidence for a style, so these lines look more like a program's.
+pub fn random_program(line_count: Int) -> Text {
+  step = " ".repeat(sim.one_of([2, 2, 3, 4, 4, 8]))
+  units: List<Text> = [step, step, "\t", "\t", " ", "    "]
+  habit = sim.one_of(units)
+  stray_odds = sim.one_of([2, 6, 50])
+  inks = `|x|x|x;|x;|if {|if:|}|f(|)|a,|f(a,|fun(a,|/* c|*/|/**/`.split('|').list()
+  hashes =
+    `# c,| # c:| #c|#c,|#define \|# if \|# if && \| /* # */| /*| "#",| $# \| ' # ',| # """`.split(
+      '|'
+    ).list()
+  hash_odds = sim.one_of([2, 6, 1000])
+  markers: List<Text> = ["wsfix:off", "wsfix:on"]
+  ends: List<Text> = ["\n", "\r\n", "\r", " \n", "\t\r\n", ""]
+  var text = "", depth = 0
+  for _ in 0..line_count {
+    depth = max(depth + Sim.below(3) - 1, 0)
+    for _ in 0..depth {
+      text.add(if Sim.below(stray_odds) == 0 { sim.one_of(units) } else { habit })
+    }
+
+    text.add(if Sim.below(40) == 0 { sim.one_of(markers) } else { sim.one_of(inks) })
+    while Sim.below(hash_odds) == 1 { text.add(sim.one_of(hashes)) }
+    text.add(if Sim.below(stray_odds) == 0 { sim.one_of(ends) } else { "\n" })
+  }
+
+  text
+}
+
+pub fn random_settings() -> Settings {
+  widths: List<Width?> = [none, none, 1, 2, 3, 4, 4, 8, 12]
+  kinds: List<Kind?> = [none, :tabs, :spaces]
+  endings: List<Ending?> = [none, :lf, :crlf, :cr]
+  step = sim.one_of(widths)
+  Settings {
+    ending: sim.one_of(endings),
+    trims: Sim.below(4) > 0,
+    kind: sim.one_of(kinds),
+    step,
+    tab_width: if Sim.below(2) == 0 { step } else { sim.one_of(widths) else step },
+  }
+}
