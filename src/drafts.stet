@@ -6,12 +6,13 @@ import file_details
 import io
 import system { Disk, FileId, FsError, OpenFile }
 import unix { FileControl, FileInfo }
+import ./patch { ink_of }
 import ./pieces { Reader }
 
 // Tells whether a file still has the bytes that were read from it, without keeping them.
-pub data Fingerprint { size: Size = 0, checksum: u64 = 0 }
+data Fingerprint { size: Size = 0, checksum: u64 = 0 }
 
-pub fn Fingerprint.add(edit self, bytes: [u8]) {
+fn Fingerprint.add(edit self, bytes: [u8]) {
   @size += bytes.size
   @checksum = crc.crc64(@checksum, bytes)
 }
@@ -30,13 +31,27 @@ pub unique type Draft {
   device: Int,
   begun: MonotonicTime,
   pub readonly size: Size = 0,
-  pub original: Fingerprint = Fingerprint {},  // of the file that it's to replace
+  pub readonly written: ProofOnly<List<u8>> = proof_only([]),
+  // What has been read of the file that it's to replace. It's only published over just that.
+  pub readonly original: ProofOnly<List<u8>> = proof_only([]),
+  fingerprint: Fingerprint = Fingerprint {},
 }
+  // What's saved differs from what was read only in whitespace.
+  claim ink_of(@written) == ink_of(@original)
+  claim @size == @written.size
+  claim @fingerprint.size == @original.size and @fingerprint.checksum == crc.crc64_of(0, @original)
+  // A draft that may have been written in part is never taken up again.
+  claim every method {
+    if old @stage is :failed(_) { @stage is :failed(_) }
+  }
 
 // A file that a walk found in `folder`, or else one that was named on the command line.
 pub data Place { path: Path, folder: Path? }
 
 pub fn Draft.begin(given: Place) -> Draft {
+  claim if succeeds { result.written.is_empty() and result.original.is_empty() }
+  claim never uses Disk.write_at
+
   (place, folder) = {
     if given.folder is some(parent) {
       (given, io.Folder.open_to_edit(parent).into_handle())
@@ -80,18 +95,57 @@ fn split(path: Path) -> (Str, Str) {
   (encoded[..at], encoded[at..])
 }
 
-pub fn Draft.add(edit self, bytes: [u8]) {
-  @file.write_at(@size, bytes)
-  @size += bytes.size
+// Writes `mended` to take the place of `original`, which is the next part of the old file.
+pub fn Draft.add(edit self, original: [u8], mended: [u8]) {
+  proved require ink_of(@written + mended) == ink_of(@original + original)
+  claim if succeeds {
+    @written == old @written + mended and @original == old @original + original
+  }
+
+  claim if fails { @stage is :failed(_) }
+
+  // The file gets just what `written` does.
+  claim never uses files except [OpenFile.write_at, Disk.unlink]
+  claim before OpenFile.write_at(file, at, bytes) {
+    identical(file, old @file) and at == old @written.size and bytes == mended
+  }
+
+  claim OpenFile.write_at.calls.size <= 1
+  claim if succeeds { OpenFile.write_at returned _ }
+
+  @file.write_at(@size, mended) catch reason {
+    @give_up(reason)
+    fail reason
+  }
+
+  @size += mended.size
+  @fingerprint.add(original)
+  (@written, @original) = (proof_only(@written + mended), proof_only(@original + original))
 }
 
 pub fn Draft.id(self) -> FileId { @file.id() }
 
-// Removes the draft's name, though it can still be read. If that fails, the next fix removes it.
-pub fn Draft.withdraw(self) { _ = Disk.unlink(@file) }
+// Removes the draft, unless it has ended. If that fails, the next fix removes it.
+pub fn Draft.withdraw(self) {
+  claim never uses files except [Disk.unlink]
+
+  if @stage is :written | :synced { _ = Disk.unlink(@file) }
+}
+
+fn fingerprint_of(file: FileId, most_bytes: Size, edit reader: Reader) -> Fingerprint {
+  var fingerprint = Fingerprint {}
+  reader.each_chunk(file, most_bytes, chunk => fingerprint.add(chunk))
+  fingerprint
+}
 
 // Gives the draft the file's name, unless the file has changed.
 fn Draft.publish(edit self, edit reader: Reader) {
+  proved require @stage == :synced
+  claim never uses files except [files.read, Disk.open, Disk.publish, Disk.close]
+  claim before Disk.publish(file, _, _) {
+    identical(file, old @file) and last fingerprint_of returned found and found == old @fingerprint
+  }
+
   // A disk can take long to free the old file. While that's open, it doesn't do so in the rename,
   // which would hold up the other threads' renames.
   old_file = match take Disk.open(:in_parent(@folder.id(), @place.path), :read, :default) {
@@ -100,9 +154,8 @@ fn Draft.publish(edit self, edit reader: Reader) {
     :failed(reason) => fail reason
   }
 
-  var current = Fingerprint {}
-  reader.each_chunk(old_file.id(), @original.size + 1, chunk => current.add(chunk))
-  if current != @original { fail FsError.changed }
+  current = fingerprint_of(old_file.id(), @fingerprint.size + 1, edit reader)
+  if current != @fingerprint { fail FsError.changed }
 
   match Disk.publish(@file, even_if_canceled: false, stays_open: true) {
     :done => @stage = :published
@@ -147,7 +200,7 @@ fn Draft.note_sync(edit self, failure: FsError?) {
 }
 
 fn Draft.give_up(edit self, reason: FsError) {
-  if @stage is :written | :synced { @withdraw() }
+  @withdraw()
   @stage = :failed(reason)
 }
 

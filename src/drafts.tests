@@ -4,17 +4,15 @@ with Fs, Disk, FileInfo, FileControl = FakeDisk.new()
 
 const names: List<Text> = List.filled_by(most_single_syncs + 2, number => "file{number}")
 
-// Replaces "old" with "new" in the first `count` files. Returns how far each draft got.
+const old_text: Str = "a \n"
+const new_text: Str = "a\n"
+
+// Replaces the old text with the new in the first `count` files. Returns how far each draft got.
 fn replace_files(count: Size) -> List<(Text, Stage)> {
   var drafts = List<Draft>(), reader = Reader(), drafted = List<Text>()
   for name in names[..count] {
     var draft = Draft.begin(Place { path: "./{name}", folder: "." }) catch _ { continue }
-    draft.original.add("old")
-    draft.add("new") catch _ {
-      draft.withdraw()
-      continue
-    }
-
+    draft.add(old_text, new_text) catch _ { continue }
     drafts.push(draft)
     drafted.push(name)
   }
@@ -28,7 +26,7 @@ fn replace_files(count: Size) -> List<(Text, Stage)> {
 }
 
 fn write_old_files() {
-  for name in names { io.save("./{name}", "old") }
+  for name in names { io.save("./{name}", old_text) }
 }
 
 test "many drafts share two syncs, and a few have their own" {
@@ -43,7 +41,7 @@ test "where a whole disk can't be synced, each draft is" {
   FileControl.sync_filesystem.answer_next(:failed(:invalid))
   expect replace_files(names.size).all(((_, stage)) => stage == :saved)
   Disk.restart(each(0..10))
-  expect names.all(name => io.read_text("./{name}") == "new")
+  expect names.all(name => io.read_text("./{name}") == new_text)
 }
 
 test "if the disk's sync fails, no draft is published or left behind" {
@@ -51,7 +49,7 @@ test "if the disk's sync fails, no draft is published or left behind" {
   FileControl.sync_filesystem.answer_next(:failed(:other))
   expect replace_files(names.size).all(((_, stage)) => stage == :failed(:other))
   expect io.list_names(".") == names.sorted()
-  expect names.all(name => io.read_text("./{name}") == "old")
+  expect names.all(name => io.read_text("./{name}") == old_text)
 }
 
 test "after a power cut, each file is old or new, and new if it was saved" {
@@ -62,6 +60,18 @@ test "after a power cut, each file is old or new, and new if it was saved" {
   Disk.restart(each(0..3))
   for name in names {
     text = io.read_text("./{name}")
-    expect text == "new" or (text == "old" and not stages.has((name, :saved)))
+    expect text == new_text or (text == old_text and not stages.has((name, :saved)))
   }
+}
+
+test "a draft that stands for only a part of its file isn't published" {
+  io.save("./a", "a \nb\n")
+  var drafts: List<Draft> = [Draft.begin(Place { path: "./a", folder: "." })], reader = Reader()
+  for piece in each<List<Text>>([], ["a \n"], ["a \n", "a \n"], ["b\n", "a \n"]) {
+    drafts[0].add(piece, piece)
+  }
+
+  advance(edit drafts, edit reader)
+  expect drafts[0].stage == :failed(:changed)
+  expect io.read_text("./a") == "a \nb\n" and io.list_names(".") == ["a"]
 }

@@ -3,7 +3,7 @@ import io
 import system { FileId, FsError, Stat }
 import ./blocks
 import ./dictated { Settings }
-import ./drafts { Draft, Fingerprint, Place }
+import ./drafts { Draft, Place }
 import ./fixer { Findings, Fixed, Judgment }
 import ./pieces { Binary, Reader }
 import ./scan { Scanner }
@@ -79,15 +79,13 @@ pub fn fix(
   Fixed { text: possible_text, findings } = fixer.fix(text, target.settings)
   fixed = possible_text else return (findings, none)
   var draft = Draft.begin(place())
-  draft.original.add(text)
-  draft.add(fixed) catch reason {
-    draft.withdraw()
-    fail reason
-  }
-
+  draft.add(text, fixed)
   (findings, draft)
 }
 
+// One mend can lead to another, so this goes on until its draft has nothing to change. Each draft
+// is made from the file itself, so what's saved doesn't depend on what's read back from an earlier
+// one.
 fn fix_large(
   file: io.File,
   settings: Settings,
@@ -100,59 +98,41 @@ fn fix_large(
 
   if not findings.can_be_mended() { return (findings, none) }
 
-  var draft = Draft.begin(place())
-  left = {
-    draft.original =
-      rewrite(file.handle.id(), stat.size, settings, judgment, edit draft, edit reader)
-    if stat_of(file) != stat { fail FsError.changed }
-    settle(edit draft, settings, edit reader)
-  } catch e {
-    draft.withdraw()
-    fail e
-  }
+  var judgments: List<Judgment> = [judgment]
+  loop {
+    var draft = Draft.begin(place())
+    (left, next) = {
+      rewrite(file.handle.id(), stat.size, settings, judgments, edit draft, edit reader)
+      if stat_of(file) != stat { fail FsError.changed }
+      check_in_pieces(draft.id(), draft.size, settings, edit reader)
+    } catch e {
+      draft.withdraw()
+      fail match e {
+        Binary(_) => FsError.changed
+        FsError(reason) => reason
+      }
+    }
 
-  (left, draft)
+    if not left.can_be_mended() { return (left, draft) }
+
+    // A file has only one draft at a time.
+    draft.withdraw()
+    judgments.push(next)
+  }
 }
 
-// Adds the mended text of a large file to the draft, and returns the fingerprint of what it read.
+// Adds a large file's text to the draft, as it is after a round of mending for each judgment.
 fn rewrite(
   file: FileId,
   size: Size,
   settings: Settings,
-  judgment: Judgment,
+  judgments: [Judgment],
   edit draft: Draft,
   edit reader: Reader,
-) -> Fingerprint {
-  var scanner = Scanner(), original = Fingerprint {}
+) {
+  var scanners = List.filled(judgments.size, Scanner())
   reader.each_piece(file, size, piece => {
-    original.add(piece)
-    mended = fixer.mend_piece(piece, edit scanner, settings, judgment)
-    draft.add(if mended is some(text) { text[..] } else { piece })
-  }) catch Binary(_) {
-    fail FsError.changed
-  }
-
-  original
-}
-
-// One mend can lead to another, so this rewrites the draft until it has nothing to change.
-fn settle(edit draft: Draft, settings: Settings, edit reader: Reader) -> Findings {
-  loop {
-    (findings, judgment) = check_in_pieces(
-      draft.id(),
-      draft.size,
-      settings,
-      edit reader,
-    ) catch Binary(_) {
-      fail FsError.changed
-    }
-
-    if not findings.can_be_mended() { return findings }
-
-    // A file has only one draft at a time.
-    draft.withdraw()
-    earlier = replace(edit draft, Draft.begin(draft.place))
-    draft.original = earlier.original
-    _ = rewrite(earlier.id(), earlier.size, settings, judgment, edit draft, edit reader)
-  }
+    mended = fixer.mend_piece(piece, edit scanners, settings, judgments)
+    draft.add(piece, if mended is some(text) { text[..] } else { piece })
+  })
 }

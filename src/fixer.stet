@@ -137,16 +137,26 @@ pub fn check_pieces<E>(
   (Findings { doubt, lines: take ledger.findings }, judgment)
 }
 
-// Returns the next piece of a text with its departures mended, or none if it has none.
+// Returns the next piece of a text after a round of mending for each judgment, or none if those
+// change nothing. Each round has its own scanner.
 pub fn mend_piece(
   piece: [u8],
-  edit scanner: Scanner,
+  edit scanners: [Scanner],
   settings: Settings,
-  judgment: Judgment,
+  judgments: [Judgment],
 ) -> List<u8>? {
   claim if result is some(fixed) { ink_of(fixed) == ink_of(piece) }
 
-  mend(piece, scanner.scan(piece, settings), judgment)
+  var mended: List<u8>? = none
+  for round, judgment in judgments {
+    invariant if mended is some(fixed) { ink_of(fixed) == ink_of(piece) }
+
+    text = if mended is some(fixed) { fixed[..] } else { piece }
+    next = mend(text, scanners[round].scan(text, settings), judgment)
+    if next is not none { mended = next }
+  }
+
+  mended
 }
 
 // A text is either mended, or has nothing to change and at most some things to report.

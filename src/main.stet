@@ -1,6 +1,8 @@
 import cli
 import io
 import system
+import unix
+import ./drafts
 import ./project { Project }
 import ./report { Status }
 import ./rules { Problem }
@@ -16,6 +18,18 @@ data Options {
 type Paths = List<cli.File> where it.size > 0
 
 Options is cli.Cli { paths as "PATH" }
+
+// A file's contents change only by way of a Draft, whose claims say what it may hold.
+claim never uses files except [
+  files.read,
+  drafts.Draft.begin,
+  drafts.Draft.add,
+  drafts.Draft.withdraw,
+  drafts.Draft.publish,
+  system.OpenFile.sync,
+  unix.FileControl.sync_filesystem,
+  io.sync_parent,
+]
 
 // Prints the problem on standard error, and returns the exit code.
 fn complain(problem: Problem) -> u8 {
