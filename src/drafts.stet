@@ -7,7 +7,7 @@ import io
 import system { Disk, FileId, FsError, OpenFile }
 import unix { FileControl, FileInfo }
 import ./patch { ink_of }
-import ./pieces { Reader }
+import ./pieces { Reader, Source }
 
 // Tells whether a file still has the bytes that were read from it, without keeping them.
 data Fingerprint { size: Size = 0, checksum: u64 = 0 }
@@ -123,7 +123,11 @@ pub fn Draft.add(edit self, original: [u8], mended: [u8]) {
   (@written, @original) = (proof_only(@written + mended), proof_only(@original + original))
 }
 
-pub fn Draft.id(self) -> FileId { @file.id() }
+pub fn Draft.source(self) -> Source {
+  claim result.written == @written
+
+  Source { id: @file.id(), written: proof_only(some(@written)) }
+}
 
 // Removes the draft, unless it has ended. If that fails, the next fix removes it.
 pub fn Draft.withdraw(self) {

@@ -1,13 +1,21 @@
 // Examines one file. A small one is read whole, and a large one in pieces.
 import io
-import system { FileId, FsError, Stat }
+import system { FsError, Stat }
 import ./blocks
 import ./dictated { Settings }
 import ./drafts { Draft, Place }
 import ./fixer { Findings, Fixed, Judgment }
-import ./pieces { Binary, Reader }
+import ./pieces { Binary, Reader, Source, reads_agree }
 import ./scan { Scanner }
 import ./targets { Target }
+
+// Whatever was found out about the file agreed with its holding `text`, and each draft gave back
+// what was written to it.
+pub spec fn file_holds(text: [u8]) -> Bool {
+  reads_agree(text)
+    and (every io.read(_, _) returned got { got == text })
+    and (every stat_of(_) returned stat { stat.size == text.size })
+}
 
 // Returns none if the file is large.
 fn read_if_small(path: Path, target: Target, reader: Reader) -> List<u8>? {
@@ -22,6 +30,8 @@ fn open(path: Path) -> io.File {
   io.open(path) catch e { fail e.reason }
 }
 
+fn source_of(file: io.File) -> Source { Source { id: file.handle.id() } }
+
 fn stat_of(file: io.File) -> Stat {
   file.stat() catch e { fail e.reason }
 }
@@ -35,9 +45,13 @@ fn check_large(
   settings: Settings,
   edit reader: Reader,
 ) -> (Findings, Judgment, Stat) {
+  claim every text: List<u8> {
+    if succeeds and file_holds(text) { result.2.size == text.size }
+  }
+
   var before = stat_of(file)
   for _ in 0..most_readings {
-    (findings, judgment) = check_in_pieces(file.handle.id(), before.size, settings, edit reader)
+    (findings, judgment) = check_in_pieces(source_of(file), before.size, settings, edit reader)
     after = stat_of(file)
     if after == before or after.size > before.size { return (findings, judgment, before) }
     before = after
@@ -47,12 +61,15 @@ fn check_large(
 }
 
 fn check_in_pieces(
-  file: FileId,
+  source: Source,
   size: Size,
   settings: Settings,
   edit reader: Reader,
 ) -> (Findings, Judgment) {
-  fixer.check_pieces(size, settings, (limit, visit) => reader.each_piece(file, limit, visit))
+  fixer.check_pieces(size, settings, (limit, visit) => {
+    reader.rewind()
+    while reader.advance(source, limit) { visit(reader.piece()) }
+  })
 }
 
 // A binary file has no findings.
@@ -72,6 +89,11 @@ pub fn fix(
   edit reader: Reader,
   place: fn() -> Place,
 ) -> (Findings, Draft?) {
+  // The draft stands for all of the file, so by its own claim, it has all of the file's ink.
+  claim every text: List<u8> {
+    if succeeds and file_holds(text) and result.1 is some(draft) { draft.original == text }
+  }
+
   text = read_if_small(path, target, reader)
     else return fix_large(open(path), target.settings, edit reader, place)
   if blocks.is_binary(text) { return (Findings {}, none) }
@@ -92,6 +114,11 @@ fn fix_large(
   edit reader: Reader,
   place: fn() -> Place,
 ) -> (Findings, Draft?) {
+  // The draft stands for all of the file, so by its own claim, it has all of the file's ink.
+  claim every text: List<u8> {
+    if succeeds and file_holds(text) and result.1 is some(draft) { draft.original == text }
+  }
+
   (findings, judgment, stat) = check_large(file, settings, edit reader) catch Binary(_) {
     return (Findings {}, none)
   }
@@ -102,9 +129,9 @@ fn fix_large(
   loop {
     var draft = Draft.begin(place())
     (left, next) = {
-      rewrite(file.handle.id(), stat.size, settings, judgments, edit draft, edit reader)
+      rewrite(source_of(file), stat.size, settings, judgments, edit draft, edit reader)
       if stat_of(file) != stat { fail FsError.changed }
-      check_in_pieces(draft.id(), draft.size, settings, edit reader)
+      check_in_pieces(draft.source(), draft.size, settings, edit reader)
     } catch e {
       draft.withdraw()
       fail match e {
@@ -123,16 +150,31 @@ fn fix_large(
 
 // Adds a large file's text to the draft, as it is after a round of mending for each judgment.
 fn rewrite(
-  file: FileId,
+  source: Source,
   size: Size,
   settings: Settings,
   judgments: [Judgment],
   edit draft: Draft,
   edit reader: Reader,
 ) {
+  proved require draft.original.is_empty() and draft.written.is_empty()
+  claim every original: List<u8> {
+    text = source.contents(original)
+    if succeeds and reads_agree(original) and text.size == size { draft.original == text }
+  }
+
   var scanners = List.filled(judgments.size, Scanner())
-  reader.each_piece(file, size, piece => {
+  reader.rewind()
+  while reader.advance(source, size) {
+    invariant every original: List<u8> {
+      text = source.contents(original)
+      if reads_agree(original) and text.size == size {
+        reader.is_reading(text) and draft.original == text[..reader.position()]
+      }
+    }
+
+    piece = reader.piece()
     mended = fixer.mend_piece(piece, edit scanners, settings, judgments)
     draft.add(piece, if mended is some(text) { text[..] } else { piece })
-  })
+  }
 }

@@ -2,6 +2,7 @@ import io
 import system { Disk, FakeDisk, Fs }
 import unix { FileControl, FileInfo }
 import ./dictated { Kind }
+import ./pieces { PieceSize }
 import ./samples { random_program, random_settings }
 
 with Fs, Disk, FileInfo, FileControl = FakeDisk.new()
@@ -20,7 +21,7 @@ fn saved(take draft: Draft) -> drafts.Stage {
   all[0].stage
 }
 
-fn expect_same_as_in_memory(text: Str, settings: Settings, piece_size: Size) {
+fn expect_same_as_in_memory(text: Str, settings: Settings, piece_size: PieceSize) {
   var reader = Reader(piece_size)
   (findings, possible_draft) = drafted(text, settings, edit reader)
   is_drafted = possible_draft is not none

@@ -4,11 +4,12 @@ import unix { FileControl, FileInfo }
 
 with Fs, Disk, FileInfo, FileControl = FakeDisk.new()
 
-fn pieces_of(text: [u8], piece_size: Size) -> List<List<u8>> {
+fn read_pieces(text: [u8], piece_size: PieceSize) -> List<List<u8>> {
   Fs.files["a"] = text.list()
   file = io.open("a")
   var reader = Reader(piece_size), pieces = List<List<u8>>()
-  reader.each_piece(file.handle.id(), text.size, piece => pieces.push(piece.list()))
+  source = Source { id: file.handle.id() }
+  while reader.advance(source, text.size) { pieces.push(reader.piece().list()) }
   pieces
 }
 
@@ -20,7 +21,7 @@ table Symbol | text: Str {
 
 test "pieces are whole lines, and make up the file" (symbols: List<Symbol>, size: u8) {
   text = symbols.map(symbol => symbol.text).join("")
-  pieces = pieces_of(text, size % 8 + 1)
+  pieces = read_pieces(text, size % 8 + 1)
   expect pieces.flatten() == text.bytes
   for at in 1..pieces.size {
     last = pieces[at - 1].last()
@@ -31,5 +32,5 @@ test "pieces are whole lines, and make up the file" (symbols: List<Symbol>, size
 test "a file is binary wherever its low byte is" {
   var text = "ab\n".bytes.repeat(5)
   text[each(0..15)] = 0
-  expect pieces_of(text, 4) fails Binary {}
+  expect read_pieces(text, 4) fails Binary {}
 }
