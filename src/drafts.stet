@@ -35,9 +35,11 @@ pub unique type Draft {
   // What has been read of the file that it's to replace. It's only published over just that.
   pub readonly original: ProofOnly<List<u8>> = proof_only([]),
   fingerprint: Fingerprint = Fingerprint {},
+  // False only if it was made from an earlier draft, and the disk gave back other bytes for that.
+  pub readonly is_disk_sound: ProofOnly<Bool> = proof_only(true),
 }
   // What's saved differs from what was read only in whitespace.
-  claim ink_of(@written) == ink_of(@original)
+  claim if @is_disk_sound { ink_of(@written) == ink_of(@original) }
   claim @size == @written.size
   claim @fingerprint.size == @original.size and @fingerprint.checksum == crc.crc64_of(0, @original)
   // A draft that may have been written in part is never taken up again.
@@ -45,11 +47,15 @@ pub unique type Draft {
     if old @stage is :failed(_) { @stage is :failed(_) }
   }
 
+pub spec fn Draft.is_blank(self) -> Bool {
+  @written.is_empty() and @original.is_empty() and @is_disk_sound
+}
+
 // A file that a walk found in `folder`, or else one that was named on the command line.
 pub data Place { path: Path, folder: Path? }
 
 pub fn Draft.begin(given: Place) -> Draft {
-  claim if succeeds { result.written.is_empty() and result.original.is_empty() }
+  claim if succeeds { result.is_blank() }
   claim never uses Disk.write_at
 
   (place, folder) = {
@@ -103,6 +109,7 @@ pub fn Draft.add(edit self, original: [u8], mended: [u8]) {
   }
 
   claim if fails { @stage is :failed(_) }
+  claim @is_disk_sound == old @is_disk_sound
 
   // The file gets just what `written` does.
   claim never uses files except [OpenFile.write_at, Disk.unlink]
@@ -123,13 +130,29 @@ pub fn Draft.add(edit self, original: [u8], mended: [u8]) {
   (@written, @original) = (proof_only(@written + mended), proof_only(@original + original))
 }
 
+// Has a draft that was made from all of an earlier one replace the file that the earlier one was
+// for.
+pub fn Draft.succeed(edit self, earlier: Draft) {
+  claim @written == old @written
+  claim if succeeds { @original == earlier.original }
+  claim if succeeds {
+    @is_disk_sound
+      == (old @is_disk_sound and earlier.is_disk_sound and old @original == earlier.written)
+  }
+
+  if @fingerprint.size != earlier.size { fail FsError.changed }
+  @is_disk_sound =
+    proof_only(@is_disk_sound and earlier.is_disk_sound and @original == earlier.written)
+  (@original, @fingerprint) = (earlier.original, earlier.fingerprint)
+}
+
 pub fn Draft.source(self) -> Source {
   claim result.written == @written
 
   Source { id: @file.id(), written: proof_only(some(@written)) }
 }
 
-// Removes the draft, unless it has ended. If that fails, the next fix removes it.
+// Removes the draft's name, though it can still be read. If that fails, the next fix removes it.
 pub fn Draft.withdraw(self) {
   claim never uses files except [Disk.unlink]
 

@@ -3,7 +3,7 @@ import io
 import system { FsError, Stat }
 import ./blocks
 import ./dictated { Settings }
-import ./drafts { Draft, Place }
+import ./drafts { Draft, Place, TurnTaken }
 import ./fixer { Findings, Fixed, Judgment }
 import ./pieces { Binary, Reader, Source, reads_agree }
 import ./scan { Scanner }
@@ -81,6 +81,10 @@ pub fn check(path: Path, target: Target, edit reader: Reader) -> Findings {
   check_large(open(path), target.settings, edit reader).0 catch Binary(_) { Findings {} }
 }
 
+spec fn stands_for(draft: Draft, text: [u8]) -> Bool {
+  draft.original == text and draft.is_disk_sound
+}
+
 // Writes a fixed version of the file to a draft at `place`, if there's anything to change. Returns
 // the findings that are left.
 pub fn fix(
@@ -91,7 +95,7 @@ pub fn fix(
 ) -> (Findings, Draft?) {
   // The draft stands for all of the file, so by its own claim, it has all of the file's ink.
   claim every text: List<u8> {
-    if succeeds and file_holds(text) and result.1 is some(draft) { draft.original == text }
+    if succeeds and file_holds(text) and result.1 is some(draft) { stands_for(draft, text) }
   }
 
   text = read_if_small(path, target, reader)
@@ -105,18 +109,14 @@ pub fn fix(
   (findings, draft)
 }
 
-// One mend can lead to another, so this goes on until its draft has nothing to change. Each draft
-// is made from the file itself, so what's saved doesn't depend on what's read back from an earlier
-// one.
 fn fix_large(
   file: io.File,
   settings: Settings,
   edit reader: Reader,
   place: fn() -> Place,
 ) -> (Findings, Draft?) {
-  // The draft stands for all of the file, so by its own claim, it has all of the file's ink.
   claim every text: List<u8> {
-    if succeeds and file_holds(text) and result.1 is some(draft) { draft.original == text }
+    if succeeds and file_holds(text) and result.1 is some(draft) { stands_for(draft, text) }
   }
 
   (findings, judgment, stat) = check_large(file, settings, edit reader) catch Binary(_) {
@@ -125,47 +125,49 @@ fn fix_large(
 
   if not findings.can_be_mended() { return (findings, none) }
 
-  var judgments: List<Judgment> = [judgment]
-  loop {
-    var draft = Draft.begin(place())
-    (left, next) = {
-      rewrite(source_of(file), stat.size, settings, judgments, edit draft, edit reader)
-      if stat_of(file) != stat { fail FsError.changed }
-      check_in_pieces(draft.source(), draft.size, settings, edit reader)
-    } catch e {
-      draft.withdraw()
-      fail match e {
-        Binary(_) => FsError.changed
-        FsError(reason) => reason
-      }
-    }
+  var draft = Draft.begin(place())
+  left = withdrawing_on_failure(edit draft, (edit new) => {
+    rewrite(source_of(file), stat.size, settings, judgment, edit new, edit reader)
+    if stat_of(file) != stat { fail FsError.changed }
+    settle(edit new, settings, edit reader)
+  })
 
-    if not left.can_be_mended() { return (left, draft) }
+  (left, draft)
+}
 
-    // A file has only one draft at a time.
+inline fn withdrawing_on_failure(
+  edit draft: Draft,
+  work: fn(edit Draft) -> Findings fails FsError | Binary | TurnTaken,
+) -> Findings {
+  work(edit draft) catch e {
     draft.withdraw()
-    judgments.push(next)
+    match e {
+      Binary(_) => fail FsError.changed
+      FsError(reason) => fail reason
+      TurnTaken(taken) => fail taken
+    }
   }
 }
 
-// Adds a large file's text to the draft, as it is after a round of mending for each judgment.
+// Adds the mended text of a large file to the draft.
 fn rewrite(
   source: Source,
   size: Size,
   settings: Settings,
-  judgments: [Judgment],
+  judgment: Judgment,
   edit draft: Draft,
   edit reader: Reader,
 ) {
-  proved require draft.original.is_empty() and draft.written.is_empty()
+  proved require draft.is_blank()
   claim every original: List<u8> {
     text = source.contents(original)
-    if succeeds and reads_agree(original) and text.size == size { draft.original == text }
+    if succeeds and reads_agree(original) and text.size == size { stands_for(draft, text) }
   }
 
-  var scanners = List.filled(judgments.size, Scanner())
+  var scanner = Scanner()
   reader.rewind()
   while reader.advance(source, size) {
+    invariant draft.is_disk_sound
     invariant every original: List<u8> {
       text = source.contents(original)
       if reads_agree(original) and text.size == size {
@@ -174,7 +176,30 @@ fn rewrite(
     }
 
     piece = reader.piece()
-    mended = fixer.mend_piece(piece, edit scanners, settings, judgments)
+    mended = fixer.mend_piece(piece, edit scanner, settings, judgment)
     draft.add(piece, if mended is some(text) { text[..] } else { piece })
+  }
+}
+
+// One mend can lead to another, so this rewrites the draft until it has nothing to change.
+fn settle(edit draft: Draft, settings: Settings, edit reader: Reader) -> Findings {
+  claim every text: List<u8> {
+    if succeeds and reads_agree(text) and stands_for(old draft, text) { stands_for(draft, text) }
+  }
+
+  spec first = draft
+  loop {
+    invariant every text: List<u8> {
+      if reads_agree(text) and stands_for(first, text) { stands_for(draft, text) }
+    }
+
+    (findings, judgment) = check_in_pieces(draft.source(), draft.size, settings, edit reader)
+    if not findings.can_be_mended() { return findings }
+
+    // A file has only one draft at a time.
+    draft.withdraw()
+    earlier = replace(edit draft, Draft.begin(draft.place))
+    rewrite(earlier.source(), earlier.size, settings, judgment, edit draft, edit reader)
+    draft.succeed(earlier)
   }
 }

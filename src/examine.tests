@@ -103,6 +103,15 @@ test "a file that needs two rounds is fixed in pieces" {
   expect io.read_text("a") == "a\n\tb\n\t\tc\n"
 }
 
+// The first `d` ends the comment. Once it has tabs it's deep enough to be inside, and the next
+// does.
+test "a file that needs a round for every other line is fixed in pieces" {
+  settings = Settings { kind: Kind.tabs, step: 4, tab_width: 4 }
+  text = "\ta:\n\t     /* b\n" + "\t\tc\n\t    d\n".repeat(12)
+  expect_same_as_in_memory(text, settings, each(1, 30, 1000))
+  expect io.read_text("a") == "\ta:\n\t     /* b\n" + "\t\tc\n\t\td\n".repeat(12)
+}
+
 test "a file that changes before its draft is saved keeps that change" {
   var reader = Reader(each(2, 100))
   (_, some(draft)) = drafted("a \nb\n", Settings {}, edit reader) else panic("it departs")

@@ -137,26 +137,16 @@ pub fn check_pieces<E>(
   (Findings { doubt, lines: take ledger.findings }, judgment)
 }
 
-// Returns the next piece of a text after a round of mending for each judgment, or none if those
-// change nothing. Each round has its own scanner.
+// Returns the next piece of a text with its departures mended, or none if it has none.
 pub fn mend_piece(
   piece: [u8],
-  edit scanners: [Scanner],
+  edit scanner: Scanner,
   settings: Settings,
-  judgments: [Judgment],
+  judgment: Judgment,
 ) -> List<u8>? {
   claim if result is some(fixed) { ink_of(fixed) == ink_of(piece) }
 
-  var mended: List<u8>? = none
-  for round, judgment in judgments {
-    invariant if mended is some(fixed) { ink_of(fixed) == ink_of(piece) }
-
-    text = if mended is some(fixed) { fixed[..] } else { piece }
-    next = mend(text, scanners[round].scan(text, settings), judgment)
-    if next is not none { mended = next }
-  }
-
-  mended
+  mend(piece, scanner.scan(piece, settings), judgment)
 }
 
 // A text is either mended, or has nothing to change and at most some things to report.
