@@ -2,10 +2,11 @@
 import io
 import system { FsError, Stat }
 import ./blocks
+import ./checks { checked }
 import ./dictated { Settings }
 import ./drafts { Draft, Place, TurnTaken }
-import ./fixer { Findings, Fixed, Judgment }
-import ./pieces { Binary, Reader, Source, reads_agree }
+import ./fixer { Checked, Findings, Fixed, Judgment }
+import ./pieces { Binary, PieceSize, Reader, Source, reads_agree }
 import ./scan { Scanner }
 import ./targets { Target }
 
@@ -40,36 +41,23 @@ fn stat_of(file: io.File) -> Stat {
 const most_readings = 3
 
 // Checks a large file, once it holds still or only grows. The Stat is from before it was read.
-fn check_large(
-  file: io.File,
-  settings: Settings,
-  edit reader: Reader,
-) -> (Findings, Judgment, Stat) {
+fn check_large(file: io.File, settings: Settings, edit reader: Reader) -> (Checked, Stat) {
+  claim reader.piece_size == old reader.piece_size
   claim every text: List<u8> {
-    if succeeds and file_holds(text) { result.2.size == text.size }
+    if succeeds and file_holds(text) {
+      result.1.size == text.size and checked(text, settings, reader.piece_size) == result.0
+    }
   }
 
   var before = stat_of(file)
   for _ in 0..most_readings {
-    (findings, judgment) = check_in_pieces(source_of(file), before.size, settings, edit reader)
+    found = checks.check(source_of(file), before.size, settings, edit reader)
     after = stat_of(file)
-    if after == before or after.size > before.size { return (findings, judgment, before) }
+    if after == before or after.size > before.size { return (found, before) }
     before = after
   }
 
   fail FsError.changed
-}
-
-fn check_in_pieces(
-  source: Source,
-  size: Size,
-  settings: Settings,
-  edit reader: Reader,
-) -> (Findings, Judgment) {
-  fixer.check_pieces(size, settings, (limit, visit) => {
-    reader.rewind()
-    while reader.advance(source, limit) { visit(reader.piece()) }
-  })
 }
 
 // A binary file has no findings.
@@ -78,11 +66,16 @@ pub fn check(path: Path, target: Target, edit reader: Reader) -> Findings {
     return if blocks.is_binary(text) { Findings {} } else { fixer.check(text, target.settings) }
   }
 
-  check_large(open(path), target.settings, edit reader).0 catch Binary(_) { Findings {} }
+  check_large(open(path), target.settings, edit reader).0.findings catch Binary(_) { Findings {} }
 }
 
 spec fn stands_for(draft: Draft, text: [u8]) -> Bool {
   draft.original == text and draft.is_disk_sound
+}
+
+// A check of the text finds nothing to mend.
+spec fn is_settled(text: [u8], settings: Settings, piece_size: PieceSize) -> Bool {
+  checked(text, settings, piece_size) is some(found) and not found.findings.can_be_mended()
 }
 
 // Writes a fixed version of the file to a draft at `place`, if there's anything to change. Returns
@@ -98,6 +91,14 @@ pub fn fix(
     if succeeds and file_holds(text) and result.1 is some(draft) { stands_for(draft, text) }
   }
 
+  // A second run changes nothing, since a draft is settled, and a settled file gets no draft.
+  claim every text: List<u8> {
+    if succeeds and file_holds(text) and result.1 is some(draft) {
+      is_settled(draft.written, target.settings, old reader.piece_size)
+        and not is_settled(text, target.settings, old reader.piece_size)
+    }
+  }
+
   text = read_if_small(path, target, reader)
     else return fix_large(open(path), target.settings, edit reader, place)
   if blocks.is_binary(text) { return (Findings {}, none) }
@@ -106,7 +107,12 @@ pub fn fix(
   fixed = possible_text else return (findings, none)
   var draft = Draft.begin(place())
   draft.add(text, fixed)
-  (findings, draft)
+  if fixed.size <= reader.piece_size { return (findings, draft) }
+
+  // It has grown, so the next run will read it in pieces.
+  left =
+    withdrawing_on_failure(edit draft, (edit new) => settle(edit new, target.settings, edit reader))
+  (left, draft)
 }
 
 fn fix_large(
@@ -116,10 +122,18 @@ fn fix_large(
   place: fn() -> Place,
 ) -> (Findings, Draft?) {
   claim every text: List<u8> {
-    if succeeds and file_holds(text) and result.1 is some(draft) { stands_for(draft, text) }
+    if succeeds and file_holds(text) and result.1 is some(draft) {
+      stands_for(draft, text)
+        and is_settled(draft.written, settings, old reader.piece_size)
+        and not is_settled(text, settings, old reader.piece_size)
+    }
   }
 
-  (findings, judgment, stat) = check_large(file, settings, edit reader) catch Binary(_) {
+  (Checked { findings, judgment }, stat) = check_large(
+    file,
+    settings,
+    edit reader,
+  ) catch Binary(_) {
     return (Findings {}, none)
   }
 
@@ -159,6 +173,7 @@ fn rewrite(
   edit reader: Reader,
 ) {
   proved require draft.is_blank()
+  claim reader.piece_size == old reader.piece_size
   claim every original: List<u8> {
     text = source.contents(original)
     if succeeds and reads_agree(original) and text.size == size { stands_for(draft, text) }
@@ -187,13 +202,17 @@ fn settle(edit draft: Draft, settings: Settings, edit reader: Reader) -> Finding
     if succeeds and reads_agree(text) and stands_for(old draft, text) { stands_for(draft, text) }
   }
 
+  claim every text: List<u8> {
+    if succeeds and reads_agree(text) { is_settled(draft.written, settings, old reader.piece_size) }
+  }
+
   spec first = draft
   loop {
     invariant every text: List<u8> {
       if reads_agree(text) and stands_for(first, text) { stands_for(draft, text) }
     }
 
-    (findings, judgment) = check_in_pieces(draft.source(), draft.size, settings, edit reader)
+    Checked { findings, judgment } = checks.check(draft.source(), draft.size, settings, edit reader)
     if not findings.can_be_mended() { return findings }
 
     // A file has only one draft at a time.

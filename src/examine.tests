@@ -2,6 +2,7 @@ import io
 import system { Disk, FakeDisk, Fs }
 import unix { FileControl, FileInfo }
 import ./dictated { Kind }
+import ./endings { Ending }
 import ./pieces { PieceSize }
 import ./samples { random_program, random_settings }
 
@@ -32,6 +33,9 @@ fn expect_same_as_in_memory(text: Str, settings: Settings, piece_size: PieceSize
   expect is_drafted == (expected.text is not none)
   expect io.read("a") == (expected.text else text.bytes.list())
   expect Fs.files.keys() == ["a"]
+
+  (left, second_draft) = drafted(io.read_text("a"), settings, edit reader)
+  expect left == findings and second_draft is none
 }
 
 table Piece | text: Str {
@@ -110,6 +114,11 @@ test "a file that needs a round for every other line is fixed in pieces" {
   text = "\ta:\n\t     /* b\n" + "\t\tc\n\t    d\n".repeat(12)
   expect_same_as_in_memory(text, settings, each(1, 30, 1000))
   expect io.read_text("a") == "\ta:\n\t     /* b\n" + "\t\tc\n\t\td\n".repeat(12)
+}
+
+test "a fix may take a file across the size at which it's read in pieces" {
+  (text, ending) = each(("a\nb\nc\n", Ending.crlf), ("a\r\nb\r\nc\r\n", Ending.lf))
+  expect_same_as_in_memory(text, Settings { ending }, each(5..11))
 }
 
 test "a file that changes before its draft is saved keeps that change" {

@@ -91,50 +91,68 @@ fn mend(text: [u8], scan: Scan, judgment: Judgment) -> List<u8>? {
   if is_changed { patch.finish() } else { none }
 }
 
-pub fn check(text: [u8], settings: Settings = Settings {}) -> Findings {
+// What was found in a text, and what it was judged by.
+pub data Checked { findings: Findings, judgment: Judgment }
+
+pub fn check_whole(text: [u8], settings: Settings) -> Checked {
   scan = Scan.of(text, settings)
-  findings_of(text, scan, judge(text, scan, settings))
+  judgment = judge(text, scan, settings)
+  Checked { findings: findings_of(text, scan, judgment), judgment }
 }
 
-// Checks a text that's too long to hold. `each_piece` has to pass on its first so many bytes, in
-// pieces that are whole lines.
+// The same, for claims. To a proof, it's none if the call would panic.
+pub fn checked_whole(text: [u8], settings: Settings) -> Checked? { check_whole(text, settings) }
+
+pub fn check(text: [u8], settings: Settings = Settings {}) -> Findings {
+  check_whole(text, settings).findings
+}
+
+// Checks a text that's too long to hold, in pieces that are whole lines.
 //
 // Each piece is judged by the evidence so far, which soon stops changing the convention. So only
-// the pieces before its last change have to be read again.
-pub fn check_pieces<E>(
-  size: Size,
+// the pieces before its last change have to be added again, once it's `rewound`.
+pub type Checker {
   settings: Settings,
-  each_piece: fn(Size, fn([u8])) fails E,
-) -> (Findings, Judgment) {
-  var scanner = Scanner(), survey = Survey {}, judgment = Judgment.of(survey, settings)
-  var later = Ledger {}, line = 1, offset: Size = 0, misjudged: Size = 0
-  each_piece(size, piece => {
-    scan = scanner.scan(piece, settings)
-    scan.add_to(edit survey, piece)
-    guess = judgment.convention
-    judgment = Judgment.of(survey, settings)
-    if judgment.convention != guess { (later, misjudged) = (Ledger {}, offset) }
+  judgment: Judgment,
+  survey: Survey = Survey {},
+  scanner: Scanner = Scanner(),
+  ledger: Ledger = Ledger {},
+  line: Int = 1,
+  offset: Size = 0,
+  pub readonly misjudged: Size = 0,  // how many bytes have to be added again
+  later: List<Finding>? = none,      // once it's rewound, the findings beyond those
+}
 
-    later.add_all(piece, scan, judgment, line)
-    line += scan.line_ends
-    offset += piece.size
-  })
+pub fn Checker.new(settings: Settings) -> Checker {
+  Checker { settings, judgment: Judgment.of(Survey {}, settings) }
+}
 
-  doubt = judgment.convention.doubt()
-  if misjudged == 0 {
-    return (Findings { doubt, lines: take later.findings }, judgment)
+pub fn Checker.add(edit self, piece: [u8]) {
+  scan = @scanner.scan(piece, @settings)
+  if @later is none {
+    scan.add_to(edit @survey, piece)
+    guess = @judgment.convention
+    @judgment = Judgment.of(@survey, @settings)
+    if @judgment.convention != guess { (@ledger, @misjudged) = (Ledger {}, @offset) }
   }
 
-  var ledger = Ledger {}
-  (scanner, line) = (Scanner(), 1)
-  each_piece(misjudged, piece => {
-    scan = scanner.scan(piece, settings)
-    ledger.add_all(piece, scan, judgment, line)
-    line += scan.line_ends
-  })
+  @ledger.add_all(piece, scan, @judgment, @line)
+  @line += scan.line_ends
+  @offset += piece.size
+}
 
-  for finding in later.findings { ledger.add(finding) }
-  (Findings { doubt, lines: take ledger.findings }, judgment)
+pub fn Checker.rewound(take self) -> Checker {
+  Checker { settings: @settings, judgment: @judgment, later: take @ledger.findings }
+}
+
+pub fn Checker.finish(take self) -> Checked {
+  var ledger = take @ledger
+  if take @later is some(later) {
+    for finding in later { ledger.add(finding) }
+  }
+
+  findings = Findings { doubt: @judgment.convention.doubt(), lines: take ledger.findings }
+  Checked { findings, judgment: @judgment }
 }
 
 // Returns the next piece of a text with its departures mended, or none if it has none.
@@ -154,12 +172,16 @@ type Round = mended(List<u8>) | settled(Findings)
 
 fn fix_once(text: [u8], settings: Settings) -> Round {
   claim if result is :mended(fixed) { ink_of(fixed) == ink_of(text) }
+  claim checked_whole(text, settings) is some(found) and match result {
+    :mended(_) => found.findings.can_be_mended()
+    :settled(findings) => findings == found.findings and not findings.can_be_mended()
+  }
 
   scan = Scan.of(text, settings)
   judgment = judge(text, scan, settings)
   findings = findings_of(text, scan, judgment)
   if not findings.can_be_mended() { return :settled(findings) }
-  if mend(text, scan, judgment) is some(fixed) { :mended(fixed) } else { :settled(findings) }
+  :mended(mend(text, scan, judgment) else panic("each finding but a note has an edit"))
 }
 
 // `text` is none if there was nothing to change. `findings` are those that are left.
@@ -167,8 +189,13 @@ pub data Fixed { text: List<u8>?, findings: Findings }
 
 pub fn fix(text: [u8], settings: Settings = Settings {}) -> Fixed {
   claim if result.text is some(fixed) { ink_of(fixed) == ink_of(text) }
-  claim if result.text is some(fixed) { fix_once(fixed, settings) is :settled(_) }
-  claim (result.text is none) == (fix_once(text, settings) is :settled(_))
+
+  // A text is changed just if a check finds something to mend, and then a check finds no more.
+  claim checked_whole(text, settings) is some(found)
+    and (result.text is not none) == found.findings.can_be_mended()
+  claim checked_whole(result.text else text, settings) is some(left)
+    and result.findings == left.findings
+    and not left.findings.can_be_mended()
 
   var fixed = match take fix_once(text, settings) {
     :mended(mended) => mended

@@ -108,6 +108,18 @@ fn each_piece(text: [u8], lines: Int, visit: fn([u8])) {
   visit(text[from..])
 }
 
+fn check_pieces(text: [u8], settings: Settings, lines: Int) -> Findings {
+  var checker = Checker(settings)
+  each_piece(text, lines, piece => checker.add(piece))
+  misjudged = checker.misjudged
+  if misjudged > 0 {
+    checker = checker.rewound()
+    each_piece(text[..misjudged], lines, piece => checker.add(piece))
+  }
+
+  checker.finish().findings
+}
+
 fn expect_the_rules(text: Str, settings: Settings = Settings {}) {
   once = fixed(text, settings)
   expect once == plain.fix(text, settings)
@@ -115,14 +127,7 @@ fn expect_the_rules(text: Str, settings: Settings = Settings {}) {
   expect fix(text, settings).findings == check(once, settings)
 
   findings = check(text, settings)
-  for lines in [1, 3] {
-    expect findings
-      == check_pieces(
-        text.size,
-        settings,
-        (size, visit) => each_piece(text.bytes[..size], lines, visit),
-      ).0
-  }
+  for lines in [1, 3] { expect findings == check_pieces(text, settings, lines) }
 
   if findings.doubt is not none { expect plain.indents_of(once) == plain.indents_of(text) }
   expect findings.lines.all(finding => finding.departure is :off_step(_, _)) == (once == text)
