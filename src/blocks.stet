@@ -7,6 +7,10 @@ pub type Block = [u8; block_size]
 
 // Whatever lies past the end of the text is `filler`.
 pub inline fn block_at(text: [u8], at: Size, filler: u8) -> Block {
+  claim every k in 0..block_size {
+    result[k] == if at + k < text.size { text[at + k] } else { filler }
+  }
+
   var block: Block = [filler; block_size]
   if at <= text.size - block_size {
     for k in 0..block_size { block[k] = text[at + k] }
@@ -25,7 +29,7 @@ fn padded(rest: [u8], filler: u8) -> Block {
 
 // Passes `visit` the offset of each block of the text, and the bytes from there on. They're `reach`
 // more than a block, and those past the end of the text are `filler`.
-pub inline fn each_block(text: [u8], filler: u8, visit: fn(Size, [u8])) {
+pub inline fn each_block(text: [u8], filler: u8, visit: fn(Int, [u8])) {
   var at: Size = 0
   while at <= text.size - block_size - reach {
     visit(at, text[at..at + block_size + reach])
@@ -42,10 +46,29 @@ pub inline fn each_block(text: [u8], filler: u8, visit: fn(Size, [u8])) {
 
 pub const reach = 8
 
-pub inline fn mask_of(block: Block, byte: u8) -> u64 { masks.bitmask_x64(k => block[k] == byte) }
+pub inline fn mask_of(block: Block, byte: u8) -> u64 {
+  claim every k in 0..block_size { has_bit(result, k) == (block[k] == byte) }
+
+  masks.bitmask_x64(k => block[k] == byte)
+}
 
 // Moves each bit one byte on. `earlier` is the same mask for the block before.
-pub inline fn delayed(mask: u64, earlier: u64) -> u64 { (mask <<% 1) | (earlier >> 63) }
+pub inline fn delayed(mask: u64, earlier: u64) -> u64 {
+  claim every k in 0..64 {
+    has_bit(result, k) == if k == 0 { has_bit(earlier, 63) } else { has_bit(mask, k - 1) }
+  }
+
+  (mask <<% 1) | (earlier >> 63)
+}
+
+// Moves each bit one byte back. `next` is the first bit of the same mask for the block after.
+pub inline fn advanced(mask: u64, next: Bool) -> u64 {
+  claim every k in 0..64 {
+    has_bit(result, k) == if k == 63 { next } else { has_bit(mask, k + 1) }
+  }
+
+  (mask >> 1) | (u64(next) << 63)
+}
 
 // Returns whether `test` gives a bit for any of the bytes `from..to`. It's passed the offset of
 // each block, and may look past `to`. For a line, this is far quicker than a search that stops
@@ -94,11 +117,19 @@ pub inline fn positions_where(from: Size, to: Size, test: fn(Size) -> Bool) -> L
 
 // No text has the control codes below Tab. UTF-16 counts as binary, since it has NULs.
 pub simd fn is_binary(bytes: [u8]) -> Bool {
+  claim never panics
+  claim result == bytes.any(byte => byte < '\t')
+
   if bytes.size < block_size { return bytes.any(byte => byte < '\t') }
 
   // The last block may overlap the others.
   var lowest = block_at(bytes, bytes.size - block_size, ' ')
   for at in 0..bytes.size - block_size by block_size {
+    invariant every k in 0..block_size { lowest[k] >= '\t' or bytes.any(byte => byte < '\t') }
+    invariant if every k in 0..block_size { lowest[k] >= '\t' } {
+      every i in 0..bytes.size { bytes[i] >= '\t' or at <= i < bytes.size - block_size }
+    }
+
     for k in 0..block_size { lowest[k] = min(lowest[k], bytes[at + k]) }
   }
 
