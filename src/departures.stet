@@ -121,13 +121,18 @@ pub inline fn each_departure(
 
     next_end += 1
     ink_end = if convention.trims { blanks_before(text, end) } else { end }
-    if ink_end < end {
-      visit(end, :trailing_blanks, Edit { from: ink_end, to: end, replacement: "" })
+    ending = ending_at(text, end)
+
+    // One edit mends both the blanks and the ending.
+    mend = Edit {
+      from: ink_end,
+      to: end + (ending?.bytes else "").size,
+      replacement: if ending is none { "" } else { convention.ending.bytes },
     }
 
-    if ending_at(text, end) is some(found) and found != convention.ending {
-      mend = Edit { from: end, to: end + found.bytes.size, replacement: convention.ending.bytes }
-      visit(end, :ending(found, convention.ending), mend)
+    if ink_end < end { visit(end, :trailing_blanks, mend) }
+    if ending is some(found) and found != convention.ending {
+      visit(end, :ending(found, convention.ending), if ink_end < end { none } else { mend })
     }
   }
 }

@@ -6,7 +6,7 @@ import file_details
 import io
 import system { Disk, FileId, FsError, OpenFile }
 import unix { FileControl, FileInfo }
-import ./patch { ink_of }
+import ./patch { is_faithful }
 import ./pieces { Reader, Source }
 
 // Tells whether a file still has the bytes that were read from it, without keeping them.
@@ -38,8 +38,8 @@ pub unique type Draft {
   // False only if it was made from an earlier draft, and the disk gave back other bytes for that.
   pub readonly is_disk_sound: ProofOnly<Bool> = proof_only(true),
 }
-  // What's saved differs from what was read only in whitespace.
-  claim if @is_disk_sound { ink_of(@written) == ink_of(@original) }
+  // What's saved differs from what was read only in whitespace, and not in a verbatim region.
+  claim if @is_disk_sound { is_faithful(@original, @written, false) }
   claim @size == @written.size
   claim @fingerprint.size == @original.size and @fingerprint.checksum == crc.crc64_of(0, @original)
   // A draft that may have been written in part is never taken up again.
@@ -103,7 +103,7 @@ fn split(path: Path) -> (Str, Str) {
 
 // Writes `mended` to take the place of `original`, which is the next part of the old file.
 pub fn Draft.add(edit self, original: [u8], mended: [u8]) {
-  proved require ink_of(@written + mended) == ink_of(@original + original)
+  proved require is_faithful(@original + original, @written + mended, false)
   claim if succeeds {
     @written == old @written + mended and @original == old @original + original
   }

@@ -6,9 +6,12 @@ import ./checks { checked }
 import ./dictated { Settings }
 import ./drafts { Draft, Place, TurnTaken }
 import ./fixer { Checked, Findings, Fixed, Judgment }
+import ./marks { ends_line }
+import ./patch
 import ./pieces { Binary, PieceSize, Reader, Source, reads_agree }
 import ./scan { Scanner }
 import ./targets { Target }
+import ./verbatim { ends_in_region }
 
 // Whatever was found out about the file agreed with its holding `text`, and each draft gave back
 // what was written to it.
@@ -86,7 +89,7 @@ pub fn fix(
   edit reader: Reader,
   place: fn() -> Place,
 ) -> (Findings, Draft?) {
-  // The draft stands for all of the file, so by its own claim, it has all of the file's ink.
+  // The draft stands for all of the file, so by its own claim, it has all its ink and regions.
   claim every text: List<u8> {
     if succeeds and file_holds(text) and result.1 is some(draft) { stands_for(draft, text) }
   }
@@ -182,7 +185,8 @@ fn rewrite(
   var scanner = Scanner()
   reader.rewind()
   while reader.advance(source, size) {
-    invariant draft.is_disk_sound
+    invariant draft.is_disk_sound and (reader.is_done or ends_line(draft.original))
+    invariant scanner.is_verbatim == ends_in_region(draft.original, false)
     invariant every original: List<u8> {
       text = source.contents(original)
       if reads_agree(original) and text.size == size {
@@ -192,7 +196,9 @@ fn rewrite(
 
     piece = reader.piece()
     mended = fixer.mend_piece(piece, edit scanner, settings, judgment)
-    draft.add(piece, if mended is some(text) { text[..] } else { piece })
+    new_piece = if mended is some(text) { text[..] } else { piece }
+    proof patch.pieces_are_faithful(draft.original, draft.written, piece, new_piece)
+    draft.add(piece, new_piece)
   }
 }
 

@@ -4,9 +4,10 @@ import ./departures { Departure, each_departure }
 import ./dictated { Settings }
 import ./endings { count_endings }
 import ./indentation { Doubt }
-import ./patch { Patch, ink_of }
+import ./patch { Patch, is_faithful }
 import ./scan { Scan, Scanner }
 import ./survey { Survey }
+import ./verbatim { ends_in_region }
 
 // Consecutive lines that depart in the same way. Lines are numbered from 1.
 pub data Finding { line: Size, count: Size = 1, departure: Departure }
@@ -79,9 +80,10 @@ fn findings_of(text: [u8], scan: Scan, judgment: Judgment) -> Findings {
 
 // Returns a scanned text with its departures mended, or none if there's nothing to change.
 fn mend(text: [u8], scan: Scan, judgment: Judgment) -> List<u8>? {
-  claim if result is some(fixed) { ink_of(fixed) == ink_of(text) }
+  proved require scan.is_of(text)
+  claim if result is some(fixed) { is_faithful(text, fixed, scan.starts_verbatim) }
 
-  var patch = Patch(text), is_changed = false
+  var patch = Patch(text, scan.spans, scan.starts_verbatim), is_changed = false
   each_departure(text, scan, judgment.convention, judgment.may_depart, (_, _, possible_edit) => {
     change = possible_edit else return
     patch.replace(change.from, change.to, change.replacement)
@@ -162,7 +164,8 @@ pub fn mend_piece(
   settings: Settings,
   judgment: Judgment,
 ) -> List<u8>? {
-  claim if result is some(fixed) { ink_of(fixed) == ink_of(piece) }
+  claim if result is some(fixed) { is_faithful(piece, fixed, old scanner.is_verbatim) }
+  claim scanner.is_verbatim == ends_in_region(piece, old scanner.is_verbatim)
 
   mend(piece, scanner.scan(piece, settings), judgment)
 }
@@ -171,7 +174,7 @@ pub fn mend_piece(
 type Round = mended(List<u8>) | settled(Findings)
 
 fn fix_once(text: [u8], settings: Settings) -> Round {
-  claim if result is :mended(fixed) { ink_of(fixed) == ink_of(text) }
+  claim if result is :mended(fixed) { is_faithful(text, fixed, false) }
   claim checked_whole(text, settings) is some(found) and match result {
     :mended(_) => found.findings.can_be_mended()
     :settled(findings) => findings == found.findings and not findings.can_be_mended()
@@ -188,7 +191,7 @@ fn fix_once(text: [u8], settings: Settings) -> Round {
 pub data Fixed { text: List<u8>?, findings: Findings }
 
 pub fn fix(text: [u8], settings: Settings = Settings {}) -> Fixed {
-  claim if result.text is some(fixed) { ink_of(fixed) == ink_of(text) }
+  claim if result.text is some(fixed) { is_faithful(text, fixed, false) }
 
   // A text is changed just if a check finds something to mend, and then a check finds no more.
   claim checked_whole(text, settings) is some(found)
@@ -204,6 +207,8 @@ pub fn fix(text: [u8], settings: Settings = Settings {}) -> Fixed {
 
   // One mend can lead to another, as when a file needs both a new step and tabs.
   loop {
+    invariant is_faithful(text, fixed, false)
+
     fixed = match take fix_once(fixed, settings) {
       :mended(mended) => mended
       :settled(findings) => return Fixed { text: fixed, findings }

@@ -4,6 +4,9 @@ pub spec fn is_blank(byte: u8) -> Bool { byte is ' ' | '\t' }
 pub spec fn is_break(byte: u8) -> Bool { byte is '\r' | '\n' }
 pub spec fn is_ink(byte: u8) -> Bool { not is_blank(byte) and not is_break(byte) }
 
+// What follows this text begins a line.
+pub spec fn ends_line(text: [u8]) -> Bool { text.is_empty() or is_break(text[text.size - 1]) }
+
 // A text is taken to have ink on both sides.
 pub spec fn byte_at(text: [u8], at: Int) -> u8 {
   if 0 <= at < text.size { text[at] } else { 'x' }

@@ -1,38 +1,102 @@
 // The only way that a text is rewritten. Whatever its caller asks for, a Patch can't add, drop or
-// reorder a byte that isn't whitespace.
+// reorder a byte that isn't whitespace, or change a verbatim region.
+import ./marks { ends_line, is_ink }
+import ./verbatim { Span, are_editable, has_same_regions }
 
 pub spec fn ink_of(text: [u8]) -> [u8] { text.filter(byte => byte is not ' ' | '\t' | '\r' | '\n') }
 
-fn is_whitespace(bytes: [u8]) -> Bool { bytes.all(byte => byte is ' ' | '\t' | '\r' | '\n') }
+// What holds of a text, or of some whole lines of one, and its mended form.
+pub spec fn is_faithful(text: [u8], mended: [u8], starts_verbatim: Bool) -> Bool {
+  ink_of(mended) == ink_of(text)
+    and has_same_regions(text, mended, starts_verbatim)
+    and (not ends_line(text) or ends_line(mended))
+}
+
+fn is_whitespace(bytes: [u8]) -> Bool {
+  claim result == every byte in bytes { not is_ink(byte) }
+
+  bytes.all(byte => byte is ' ' | '\t' | '\r' | '\n')
+}
 
 // A copy of `source` that's being made from front to back.
-pub type Patch { pub readonly source: [u8], done: Size, output: List<u8> }
-  claim @done <= @source.size and ink_of(@output) == ink_of(@source[..@done])
+pub type Patch {
+  pub readonly source: [u8],
+  pub readonly starts_verbatim: ProofOnly<Bool>,
+  editable: [Span],
+  next_span: Size = 0,
+  done: Size = 0,
+  output: List<u8> = [],
+}
+  claim are_editable(@editable, @source, @starts_verbatim)
+  claim @done <= @source.size and is_faithful(@source[..@done], @output, @starts_verbatim)
+  // It has stopped where no marker can go on.
+  claim @done == @source.size
+    or (ends_in_whitespace(@source[..@done]) and ends_in_whitespace(@output))
+  claim every method {
+    @source == old @source and @starts_verbatim == old @starts_verbatim
+  }
 
-pub fn Patch.new(source: [u8]) -> Patch {
-  claim result.source == source
+spec fn ends_in_whitespace(text: [u8]) -> Bool {
+  text.is_empty() or not is_ink(text[text.size - 1])
+}
 
-  Patch { source, done: 0, output: [] }
+// Only the whitespace in the `editable` spans may be replaced.
+pub fn Patch.new(source: [u8], editable: [Span], starts_verbatim: ProofOnly<Bool>) -> Patch {
+  proved require are_editable(editable, source, starts_verbatim)
+  claim result.source == source and result.starts_verbatim == starts_verbatim
+
+  Patch { source, starts_verbatim, editable }
 }
 
 // Replaces `source[from..to]`, which has to come after all earlier replacements.
 pub fn Patch.replace(edit self, from: Size, to: Size, replacement: [u8]) {
-  claim @source == old @source
+  require @done <= from < to <= @source.size
 
   if not is_whitespace(@source[from..to]) or not is_whitespace(replacement) {
     panic("an edit would change more than whitespace")
   }
 
+  is_joining = if @source[to - 1] is '\r' | '\n' {
+    replacement.last() is not some('\r' | '\n')
+  } else {
+    replacement.is_empty() and to < @source.size
+  }
+
+  if is_joining { panic("an edit would join what was apart") }
+
+  var at = @next_span
+  while @editable[at].to < to { at += 1 }
+  if from < @editable[at].from { panic("an edit would change a verbatim region") }
+
+  prove not is_ink(@source[from..to][0]) and not is_ink(@source[from..to][to - from - 1])
+  prove @editable[at].is_editable(@source, @starts_verbatim)
+  proof verbatim.an_edit_keeps_regions(
+    @source, @starts_verbatim, @done, @output, from, to, replacement,
+  )
   if @done == 0 { @output.reserve(@source.size) }
   @output.extend(@source[@done..from])
   @output.extend(replacement)
-  @done = to
+  (@done, @next_span) = (to, at)
 }
 
 pub fn Patch.finish(take self) -> List<u8> {
-  claim ink_of(result) == ink_of(old @source)
+  claim is_faithful(old @source, result, old @starts_verbatim)
 
+  spec rest = @source[@done..]
+  proof verbatim.parts_keep_regions(@source[..@done], @output, rest, rest, @starts_verbatim)
+  prove @source[..@done] + rest == @source
   var output = take @output
   output.extend(@source[@done..])
   output
+}
+
+// A text may be mended a few lines at a time.
+pub proof fn pieces_are_faithful(text: [u8], mended: [u8], piece: [u8], mended_piece: [u8]) {
+  require is_faithful(text, mended, false), ends_line(text)
+  require is_faithful(piece, mended_piece, verbatim.ends_in_region(text, false))
+  claim is_faithful(text + piece, mended + mended_piece, false)
+  claim verbatim.ends_in_region(text + piece, false)
+    == verbatim.ends_in_region(piece, verbatim.ends_in_region(text, false))
+
+  verbatim.parts_keep_regions(text, mended, piece, mended_piece, false)
 }

@@ -1,19 +1,20 @@
 import sim
 import tasks
 
-test "replacements are made in order, and the rest is kept" {
-  var patch = Patch("a \nb\tc")
-  patch.replace(1, 3, "\r\n")
-  patch.replace(4, 5, "")
-  expect patch.finish() == "a\r\nbc".bytes
+// All of the text but its last two bytes may be edited.
+fn patched(text: Str, edits: [(Size, Size, Text)]) -> List<u8> {
+  editable = [Span { from: 0, to: text.size - 2 }]
+  var patch = Patch(text, editable, proof_only(false))
+  for (from, to, replacement) in edits { patch.replace(from, to, replacement) }
+  patch.finish()
 }
 
-test "an edit that would drop or add ink panics" {
+test "replacements are made in order, and the rest is kept" {
+  expect patched("a \n\tb c", [(1, 3, "\r\n"), (3, 4, "  ")]) == "a\r\n  b c".bytes
+}
+
+test "an edit that would drop or add ink, join lines or leave its spans panics" {
   sim.allow_panics(1)
-  (to, replacement) = each((2, ""), (1, "x"))
-  expect tasks.isolated(() => {
-    var patch = Patch(" a")
-    patch.replace(0, to, replacement)
-    patch.finish()
-  }) fails tasks.StopReport { .. }
+  change = each<(Size, Size, Text)>((0, 2, " "), (0, 1, "x"), (0, 1, ""), (2, 3, " "), (4, 5, "\t"))
+  expect tasks.isolated(() => patched(" a\nb c", [change])) fails tasks.StopReport { .. }
 }

@@ -4,7 +4,7 @@ import ./dictated { Settings }
 import ./endings { Census, Ending, Ends }
 import ./outline { Outline, Row, Rows }
 import ./survey { Survey }
-import ./verbatim { Span }
+import ./verbatim { Span, are_editable, ends_in_region }
 
 pub type Scan {
   pub readonly line_ends: Int,        // how many there are, verbatim or not
@@ -12,10 +12,15 @@ pub type Scan {
   pub readonly ends: Ends,            // of the lines that end there
   pub readonly rows: Rows,            // the row above the text, and then those that start there
   pub readonly text_above: List<u8>,  // what the first row's offsets are in
+  pub readonly starts_verbatim: ProofOnly<Bool>,
   has_verbatim: Bool,
 }
 
+pub spec fn Scan.is_of(self, text: [u8]) -> Bool { are_editable(@spans, text, @starts_verbatim) }
+
 pub fn Scan.of(text: [u8], settings: Settings) -> Scan {
+  claim result.is_of(text) and not result.starts_verbatim
+
   // If tabs are all that a text is indented with, only a setting can make an indent depart.
   census = endings.take_census(text)
   may_depart = census.may_indent_with_spaces or settings.kind == :spaces
@@ -31,15 +36,22 @@ pub fn Scan.add_to(self, edit survey: Survey, text: [u8]) {
 
 // What a piece needs to know of those before it.
 pub type Scanner {
-  is_verbatim: Bool = false,
+  pub readonly is_verbatim: Bool = false,
   outline: Outline = Outline(),
   above: Row = Row {},
   text_above: List<u8> = [],
 }
 
-pub fn Scanner.new() -> Scanner { Scanner {} }
+pub fn Scanner.new() -> Scanner {
+  claim not result.is_verbatim
+
+  Scanner {}
+}
 
 pub fn Scanner.scan(edit self, piece: [u8], settings: Settings) -> Scan {
+  claim result.is_of(piece) and result.starts_verbatim == old @is_verbatim
+  claim @is_verbatim == ends_in_region(piece, old @is_verbatim)
+
   scan = @read(piece, endings.take_census(piece), wants_rows: settings.extent == :on)
   if scan.rows.roles.size > 1 {
     last = scan.rows.at(scan.rows.roles.size - 1)
@@ -51,10 +63,16 @@ pub fn Scanner.scan(edit self, piece: [u8], settings: Settings) -> Scan {
 }
 
 fn Scanner.read(edit self, text: [u8], census: Census, wants_rows: Bool) -> Scan {
+  proved require census.is_of(text)
+  claim result.is_of(text) and result.starts_verbatim == old @is_verbatim
+  claim @is_verbatim == ends_in_region(text, old @is_verbatim)
+
+  starts_verbatim: ProofOnly<Bool> = proof_only(@is_verbatim)
   whole = Span { from: 0, to: text.size }
   spans: List<Span> = if census.may_have_marker or @is_verbatim {
     verbatim.editable_spans(text, edit @is_verbatim)
   } else {
+    proof verbatim.no_marker_between(text, false, 0, text.size)
     [whole]
   }
 
@@ -79,6 +97,7 @@ fn Scanner.read(edit self, text: [u8], census: Census, wants_rows: Bool) -> Scan
     ends,
     rows,
     text_above: @text_above,
+    starts_verbatim,
     has_verbatim,
   }
 }

@@ -1,27 +1,110 @@
 // Verbatim regions run from a `wsfix:off` to the next `wsfix:on`, or else to the end of the text.
 // The markers have no whitespace in them, so no fix can make or break one.
+part proofs/regions
+
 import ./endings { end_of_line }
+import ./marks { is_ink }
 
 const marker_prefix: Str = "wsfix:"
 
 // The bytes `from..to` of a text.
 pub data Span { from: Size, to: Size }
 
+spec fn has_marker(text: [u8], at: Int, marker: [u8]) -> Bool {
+  appears_at(text, marker, at)
+    and (at + marker.size == text.size or not text[at + marker.size].is_letter())
+}
+
+// Whether the latest marker that begins before `at` is a `wsfix:off`. If there's none, it's whether
+// the text begins in a region.
+pub spec fn is_in_region(text: [u8], starts_in: Bool, at: Int) -> Bool {
+  if at <= 0 { return starts_in }
+  if has_marker(text, at - 1, "wsfix:off") { return true }
+  if has_marker(text, at - 1, "wsfix:on") { return false }
+  is_in_region(text, starts_in, at - 1)
+}
+
+pub spec fn ends_in_region(text: [u8], starts_in: Bool) -> Bool {
+  is_in_region(text, starts_in, text.size)
+}
+
+// The bytes before `to`, without the whitespace that's outside the regions.
+spec fn protected(text: [u8], starts_in: Bool, to: Int) -> List<u8> {
+  require to <= text.size
+
+  if to <= 0 { return [] }
+  earlier = protected(text, starts_in, to - 1)
+  if is_ink(text[to - 1]) or is_in_region(text, starts_in, to - 1) {
+    earlier + [text[to - 1]]
+  } else {
+    earlier
+  }
+}
+
+// Each region of one text is in the other too, byte for byte, and at the same place in the ink.
+pub spec fn has_same_regions(one: [u8], other: [u8], starts_in: Bool) -> Bool {
+  protected(one, starts_in, one.size) == protected(other, starts_in, other.size)
+    and ends_in_region(one, starts_in) == ends_in_region(other, starts_in)
+}
+
+// No whitespace in these spans is in a region.
+pub spec fn are_editable(spans: [Span], text: [u8], starts_in: Bool) -> Bool {
+  every span in spans { span.is_editable(text, starts_in) }
+}
+
+pub spec fn Span.is_editable(self, text: [u8], starts_in: Bool) -> Bool {
+  @from <= @to <= text.size
+    and every at in @from..@to { is_ink(text[at]) or not is_in_region(text, starts_in, at) }
+}
+
 // Returns the parts of the text that are outside every region. `is_verbatim` is whether it begins
 // in one, and then whether it ends in one.
 pub fn editable_spans(text: [u8], edit is_verbatim: Bool) -> List<Span> {
+  claim never panics
+  claim terminates
+  claim are_editable(result, text, old is_verbatim)
+  claim is_verbatim == ends_in_region(text, old is_verbatim)
+
+  spec starts_in = is_verbatim
   var spans = List<Span>(), from = 0, at = 0
   while text[at..].find_bytes(marker_prefix) is some(distance) {
+    invariant 0 <= from <= at <= text.size and is_verbatim == is_in_region(text, starts_in, at)
+    invariant are_editable(spans, text, starts_in)
+    invariant is_verbatim
+      or every i in from..at { is_ink(text[i]) or not is_in_region(text, starts_in, i) }
+
+    spec start = at + distance
+    prove every i in at..start { not appears_at(text, marker_prefix, i) } by {
+      prove not appears_at(text[at..], marker_prefix, i - at)
+    }
+
+    proof no_marker_between(text, starts_in, at, start)
+    prove appears_at(text, marker_prefix, start)
+    proof past_a_prefix(text, starts_in, start)
     at += distance + marker_prefix.size
-    word: Str = if is_verbatim { "on" } else { "off" }
-    if text[at..].strip_prefix(word) is some(rest) and not (rest.first()?.is_letter() else false) {
+    if has_word(text, at, is_verbatim) {
       if not is_verbatim { spans.push(Span { from, to: at }) }
       (from, is_verbatim) = (at, not is_verbatim)
     }
   }
 
+  prove every i in at..text.size { not appears_at(text, marker_prefix, i) } by {
+    prove not appears_at(text[at..], marker_prefix, i - at)
+  }
+
+  proof no_marker_between(text, starts_in, at, text.size)
   if not is_verbatim { spans.push(Span { from, to: text.size }) }
   spans
+}
+
+// Returns whether the prefix that ends at `at` goes on to be the marker that would end this state.
+inline fn has_word(text: [u8], at: Size, is_verbatim: Bool) -> Bool {
+  proved require appears_at(text, marker_prefix, at - marker_prefix.size)
+  claim result
+    == has_marker(text, at - marker_prefix.size, if is_verbatim { "wsfix:on" } else { "wsfix:off" })
+
+  word: Str = if is_verbatim { "on" } else { "off" }
+  text[at..].strip_prefix(word) is some(rest) and not (rest.first()?.is_letter() else false)
 }
 
 // Returns the whole lines that start in those spans, whose indents may be changed.
