@@ -4,6 +4,7 @@ import ./convention { Convention, restepped_indent, wanted_indent }
 import ./dictated { Kind }
 import ./endings { Ending, blanks_before, ending_at }
 import ./indentation { Style, Verdict }
+import ./line_ends
 import ./outline { Indent, Row, Rows, Width, is_jumbled, is_tabbed }
 import ./scan { Scan }
 
@@ -75,14 +76,11 @@ pub inline fn each_departure(
   may_depart: Bool,
   visit: fn(Size, Departure, Edit?),
 ) {
-  var ends = List<Size>()
-  if not scan.ends.are_all(convention.ending, convention.trims) {
-    for span in scan.spans {
-      part = text[span.from..span.to]
-      endings.find_odd_ends(part, span.from, convention.ending, convention.trims, edit ends)
-    }
-  }
+  proved require scan.is_of(text)
 
+  ends = line_ends.find_odd(
+    text, scan.spans, scan.ends, convention.ending, convention.trims, scan.starts_verbatim,
+  )
   positions: List<Int> = if may_depart {
     suspects(convention.indentation, scan.rows.roles, scan.rows.levels)
   } else {

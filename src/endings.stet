@@ -264,8 +264,16 @@ pub simd fn count_endings(text: [u8], from: Size, to: Size) -> Int {
   count
 }
 
+// The ending that begins at this byte, if any does.
+pub spec fn ending_begun(text: [u8], at: Int) -> Ending? {
+  if not is_at(text, :ending, at) { return none }
+  if is_at(text, :crlf, at) { :crlf } else if is_at(text, :cr, at) { :cr } else { :lf }
+}
+
 // Returns the ending that begins at `end`, which is none at the end of the text.
 pub inline fn ending_at(text: [u8], end: Size) -> Ending? {
+  claim if end == text.size or is_at(text, :ending, end) { result == ending_begun(text, end) }
+
   match text[end..] {
     [] => none
     ['\r', '\n', ..] => :crlf
@@ -276,12 +284,7 @@ pub inline fn ending_at(text: [u8], end: Size) -> Ending? {
 
 // A line ends here with another ending than `wanted`, or with blanks to trim.
 pub spec fn is_odd_end(text: [u8], end: Int, wanted: Ending, trims: Bool) -> Bool {
-  (trims and has_blank_end(text, end))
-    or (is_at(text, :ending, end) and match wanted {
-      :lf => is_at(text, :cr, end)
-      :crlf => not is_at(text, :crlf, end)
-      :cr => is_at(text, :lf, end) or is_at(text, :crlf, end)
-    })
+  (trims and has_blank_end(text, end)) or (ending_begun(text, end) else wanted) != wanted
 }
 
 // Those before `to`, in a text that begins at `offset`.
@@ -421,4 +424,10 @@ pub inline fn blanks_before(text: [u8], end: Size) -> Size {
 const breaks = ascii_set("\r\n")
 
 // Returns the end of the line that `at` is in.
-pub fn end_of_line(text: [u8], at: Size) -> Size { at + text[at..].find_in_or_end(breaks) }
+pub fn end_of_line(text: [u8], at: Size) -> Size {
+  require at <= text.size
+  claim at <= result <= text.size and (result == text.size or is_break(text[result]))
+  claim every i in at..result { not is_break(text[i]) }
+
+  at + text[at..].find_in_or_end(breaks)
+}

@@ -64,6 +64,8 @@ fn judge(text: [u8], scan: Scan, settings: Settings) -> Judgment {
 
 // Adds a scanned text's findings. Its first line has the number `first_line`.
 fn Ledger.add_all(edit self, text: [u8], scan: Scan, judgment: Judgment, first_line: Int) {
+  proved require scan.is_of(text)
+
   var line = first_line, counted: Size = 0
   each_departure(text, scan, judgment.convention, judgment.may_depart, (at, departure, _) => {
     line += count_endings(text, counted, at)
@@ -73,6 +75,8 @@ fn Ledger.add_all(edit self, text: [u8], scan: Scan, judgment: Judgment, first_l
 }
 
 fn findings_of(text: [u8], scan: Scan, judgment: Judgment) -> Findings {
+  proved require scan.is_of(text)
+
   var ledger = Ledger {}
   ledger.add_all(text, scan, judgment, 1)
   Findings { doubt: judgment.convention.doubt(), lines: take ledger.findings }

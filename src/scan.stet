@@ -2,9 +2,10 @@
 // in pieces, each of which is some whole lines.
 import ./dictated { Settings }
 import ./endings { Census, Ending, Ends }
+import ./line_ends { are_ends_of }
 import ./outline { Outline, Row, Rows }
 import ./survey { Survey }
-import ./verbatim { Span, are_editable, ends_in_region }
+import ./verbatim { Span, are_spans_of, ends_in_region }
 
 pub type Scan {
   pub readonly line_ends: Int,        // how many there are, verbatim or not
@@ -16,7 +17,9 @@ pub type Scan {
   has_verbatim: Bool,
 }
 
-pub spec fn Scan.is_of(self, text: [u8]) -> Bool { are_editable(@spans, text, @starts_verbatim) }
+pub spec fn Scan.is_of(self, text: [u8]) -> Bool {
+  are_spans_of(@spans, text, @starts_verbatim) and are_ends_of(@ends, text, @starts_verbatim)
+}
 
 pub fn Scan.of(text: [u8], settings: Settings) -> Scan {
   claim result.is_of(text) and not result.starts_verbatim
@@ -77,11 +80,7 @@ fn Scanner.read(edit self, text: [u8], census: Census, wants_rows: Bool) -> Scan
   }
 
   has_verbatim = spans.first() != whole
-  var ends = if has_verbatim { Ends {} } else { census.ends }
-  if has_verbatim {
-    for span in spans { ends.add(endings.take_census(text[span.from..span.to]).ends) }
-  }
-
+  ends = line_ends.count(text, census, spans, starts_verbatim)
   var rows = Rows.of(@above)
   if wants_rows {
     breaks = census.ends.counts.sum() + census.ends.counts[Int(Ending.crlf)]

@@ -3,7 +3,7 @@
 part proofs/regions
 
 import ./endings { end_of_line }
-import ./marks { is_ink }
+import ./marks { byte_at, is_ink }
 
 const marker_prefix: Str = "wsfix:"
 
@@ -57,19 +57,62 @@ pub spec fn Span.is_editable(self, text: [u8], starts_in: Bool) -> Bool {
     and every at in @from..@to { is_ink(text[at]) or not is_in_region(text, starts_in, at) }
 }
 
+// The spans are in order, each is bounded by markers or the text's ends, and all the whitespace
+// between them is in regions.
+pub spec fn are_spans_of(spans: [Span], text: [u8], starts_in: Bool) -> Bool {
+  are_spans_so_far(spans, text, starts_in)
+    and is_gap(text, starts_in, end_of(spans, spans.size), text.size)
+    and (spans.first()?.from == 0) == not starts_in
+    and (end_of(spans, spans.size) == text.size or ends_in_region(text, starts_in))
+}
+
+spec fn are_spans_so_far(spans: [Span], text: [u8], starts_in: Bool) -> Bool {
+  are_editable(spans, text, starts_in)
+    and (every span in spans { span.is_bounded(text) })
+    and every at, span in spans {
+      (at == 0 or end_of(spans, at) < span.from)
+        and is_gap(text, starts_in, end_of(spans, at), span.from)
+    }
+}
+
+// Where the first `count` spans end.
+pub spec fn end_of(spans: [Span], count: Int) -> Int { spans.get(count - 1)?.to else 0 }
+
+pub spec fn Span.is_bounded(self, text: [u8]) -> Bool {
+  (@from == 0 or (@from < @to and is_ink(byte_at(text, @from - 1))))
+    and (@to == text.size or (@from < @to and is_ink(byte_at(text, @to - 1))))
+}
+
+pub spec fn is_gap(text: [u8], starts_in: Bool, from: Int, to: Int) -> Bool {
+  every at in from..to {
+    is_ink(byte_at(text, at)) or is_in_region(text, starts_in, at)
+  }
+}
+
 // Returns the parts of the text that are outside every region. `is_verbatim` is whether it begins
 // in one, and then whether it ends in one.
 pub fn editable_spans(text: [u8], edit is_verbatim: Bool) -> List<Span> {
   claim never panics
   claim terminates
-  claim are_editable(result, text, old is_verbatim)
+  claim are_spans_of(result, text, old is_verbatim)
   claim is_verbatim == ends_in_region(text, old is_verbatim)
 
   spec starts_in = is_verbatim
   var spans = List<Span>(), from = 0, at = 0
   while text[at..].find_bytes(marker_prefix) is some(distance) {
     invariant 0 <= from <= at <= text.size and is_verbatim == is_in_region(text, starts_in, at)
-    invariant are_editable(spans, text, starts_in)
+    invariant are_spans_so_far(spans, text, starts_in) and end_of(spans, spans.size) <= from
+    invariant is_gap(
+      text,
+      starts_in,
+      end_of(spans, spans.size),
+      if is_verbatim { at } else { from },
+    )
+    invariant is_verbatim
+      or (from == 0 and spans.is_empty())
+      or (end_of(spans, spans.size) < from < text.size and is_ink(text[from - 1]))
+    invariant (spans.first()?.from else if is_verbatim { 1 } else { from }) == 0 or starts_in
+    invariant (spans.first()?.from else if is_verbatim { 1 } else { from }) != 0 or not starts_in
     invariant is_verbatim
       or every i in from..at { is_ink(text[i]) or not is_in_region(text, starts_in, i) }
 

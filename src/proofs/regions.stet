@@ -13,6 +13,11 @@ pub proof fn no_marker_between(text: [u8], starts_in: Bool, from: Int, to: Int) 
   }
 }
 
+pub proof fn whitespace_is_no_marker(text: [u8], starts_in: Bool, at: Int) {
+  claim is_ink(byte_at(text, at))
+    or is_in_region(text, starts_in, at + 1) == is_in_region(text, starts_in, at)
+}
+
 proof fn past_a_prefix(text: [u8], starts_in: Bool, at: Int) {
   require appears_at(text, "wsfix:", at)
   claim is_in_region(text, starts_in, at + 6) == is_in_region(text, starts_in, at + 1)
