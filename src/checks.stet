@@ -1,7 +1,8 @@
 // Checks an open file of any size. What that finds depends only on the file's bytes and settings.
 import ./dictated { Settings }
 import ./fixer { Checked, Checker }
-import ./pieces { PieceSize, Reader, Source, pieces_of, reads_agree }
+import ./marks { is_binary }
+import ./pieces { Binary, PieceSize, Reader, Source, pieces_of, reads_agree }
 
 // What any run finds in a file that holds `text`. To a proof, it's none if that would panic.
 pub spec fn checked(text: [u8], settings: Settings, piece_size: PieceSize) -> Checked? {
@@ -35,6 +36,10 @@ pub fn check(source: Source, size: Size, settings: Settings, edit reader: Reader
   claim never uses files except [files.read]
   claim reader.piece_size == old reader.piece_size
   claim every original: List<u8> {
+    if fails Binary(_) and reads_agree(original) { is_binary(source.contents(original)) }
+  }
+
+  claim every original: List<u8> {
     text = source.contents(original)
     if succeeds and reads_agree(original) and text.size == size {
       checked(text, settings, reader.piece_size) == result
@@ -61,6 +66,10 @@ pub fn check(source: Source, size: Size, settings: Settings, edit reader: Reader
 
 fn add_pieces(edit checker: Checker, source: Source, size: Size, edit reader: Reader) {
   claim reader.piece_size == old reader.piece_size
+  claim every original: List<u8> {
+    if fails Binary(_) and reads_agree(original) { is_binary(source.contents(original)) }
+  }
+
   claim every original: List<u8> {
     text = source.contents(original).first_items(size)
     if succeeds and reads_agree(original) and text.size == size {

@@ -6,7 +6,9 @@ import ./checks { checked }
 import ./dictated { Settings }
 import ./drafts { Draft, Place, TurnTaken }
 import ./fixer { Checked, Findings, Fixed, Judgment }
-import ./marks { ends_line }
+import ./indentation { Doubt }
+import ./indents { indents_of }
+import ./marks { ends_line, is_binary }
 import ./patch
 import ./pieces { Binary, PieceSize, Reader, Source, reads_agree }
 import ./scan { Scanner }
@@ -45,6 +47,10 @@ const most_readings = 3
 
 // Checks a large file, once it holds still or only grows. The Stat is from before it was read.
 fn check_large(file: io.File, settings: Settings, edit reader: Reader) -> (Checked, Stat) {
+  claim every text: List<u8> {
+    if fails Binary(_) and file_holds(text) { is_binary(text) }
+  }
+
   claim reader.piece_size == old reader.piece_size
   claim every text: List<u8> {
     if succeeds and file_holds(text) {
@@ -65,6 +71,13 @@ fn check_large(file: io.File, settings: Settings, edit reader: Reader) -> (Check
 
 // A binary file has no findings.
 pub fn check(path: Path, target: Target, edit reader: Reader) -> Findings {
+  claim every text: List<u8> {
+    if succeeds and file_holds(text) and not is_binary(text) {
+      checked(text, target.settings, old reader.piece_size) is some(found)
+        and result == found.findings
+    }
+  }
+
   if read_if_small(path, target, reader) is some(text) {
     return if blocks.is_binary(text) { Findings {} } else { fixer.check(text, target.settings) }
   }
@@ -79,6 +92,12 @@ spec fn stands_for(draft: Draft, text: [u8]) -> Bool {
 // A check of the text finds nothing to mend.
 spec fn is_settled(text: [u8], settings: Settings, piece_size: PieceSize) -> Bool {
   checked(text, settings, piece_size) is some(found) and not found.findings.can_be_mended()
+}
+
+// The reason that a check of the text gives for leaving its indentation alone, such as a tie.
+spec fn doubt_in(text: [u8], settings: Settings, piece_size: PieceSize) -> Doubt? {
+  if is_binary(text) { return none }
+  (try checked(text, settings, piece_size)).findings.doubt
 }
 
 // Writes a fixed version of the file to a draft at `place`, if there's anything to change. Returns
@@ -102,6 +121,15 @@ pub fn fix(
     }
   }
 
+  // A tie is reported, and every indent is left as it was.
+  claim every text: List<u8> {
+    if succeeds
+        and file_holds(text)
+        and doubt_in(text, target.settings, old reader.piece_size) is some(doubt) {
+      result.0.doubt == doubt and indents_of(result.1?.written else text) == indents_of(text)
+    }
+  }
+
   text = read_if_small(path, target, reader)
     else return fix_large(open(path), target.settings, edit reader, place)
   if blocks.is_binary(text) { return (Findings {}, none) }
@@ -113,8 +141,10 @@ pub fn fix(
   if fixed.size <= reader.piece_size { return (findings, draft) }
 
   // It has grown, so the next run will read it in pieces.
-  left =
-    withdrawing_on_failure(edit draft, (edit new) => settle(edit new, target.settings, edit reader))
+  left = withdrawing_on_failure(
+    edit draft,
+    (edit new) => settle(edit new, findings.doubt, target.settings, edit reader),
+  )
   (left, draft)
 }
 
@@ -132,6 +162,14 @@ fn fix_large(
     }
   }
 
+  claim every text: List<u8> {
+    if succeeds
+        and file_holds(text)
+        and doubt_in(text, settings, old reader.piece_size) is some(doubt) {
+      result.0.doubt == doubt and indents_of(result.1?.written else text) == indents_of(text)
+    }
+  }
+
   (Checked { findings, judgment }, stat) = check_large(
     file,
     settings,
@@ -146,7 +184,7 @@ fn fix_large(
   left = withdrawing_on_failure(edit draft, (edit new) => {
     rewrite(source_of(file), stat.size, settings, judgment, edit new, edit reader)
     if stat_of(file) != stat { fail FsError.changed }
-    settle(edit new, settings, edit reader)
+    settle(edit new, findings.doubt, settings, edit reader)
   })
 
   (left, draft)
@@ -176,6 +214,10 @@ fn rewrite(
   edit reader: Reader,
 ) {
   proved require draft.is_blank()
+  claim if succeeds and judgment.is_in_doubt() {
+    indents_of(draft.written) == indents_of(draft.original)
+  }
+
   claim reader.piece_size == old reader.piece_size
   claim every original: List<u8> {
     text = source.contents(original)
@@ -186,6 +228,7 @@ fn rewrite(
   reader.rewind()
   while reader.advance(source, size) {
     invariant draft.is_disk_sound and (reader.is_done or ends_line(draft.original))
+    invariant if judgment.is_in_doubt() { indents_of(draft.written) == indents_of(draft.original) }
     invariant scanner.is_verbatim == ends_in_region(draft.original, false)
     invariant every original: List<u8> {
       text = source.contents(original)
@@ -203,7 +246,13 @@ fn rewrite(
 }
 
 // One mend can lead to another, so this rewrites the draft until it has nothing to change.
-fn settle(edit draft: Draft, settings: Settings, edit reader: Reader) -> Findings {
+fn settle(edit draft: Draft, doubt: Doubt?, settings: Settings, edit reader: Reader) -> Findings {
+  claim every text: List<u8> {
+    if succeeds and reads_agree(text) and doubt is not none {
+      result.doubt == doubt and indents_of(draft.written) == indents_of(old draft.written)
+    }
+  }
+
   claim every text: List<u8> {
     if succeeds and reads_agree(text) and stands_for(old draft, text) { stands_for(draft, text) }
   }
@@ -218,7 +267,14 @@ fn settle(edit draft: Draft, settings: Settings, edit reader: Reader) -> Finding
       if reads_agree(text) and stands_for(first, text) { stands_for(draft, text) }
     }
 
+    invariant every text: List<u8> {
+      if reads_agree(text) and doubt is not none {
+        indents_of(draft.written) == indents_of(first.written)
+      }
+    }
+
     Checked { findings, judgment } = checks.check(draft.source(), draft.size, settings, edit reader)
+    fixer.confirm_doubt(doubt, findings.doubt)
     if not findings.can_be_mended() { return findings }
 
     // A file has only one draft at a time.

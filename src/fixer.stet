@@ -4,6 +4,7 @@ import ./departures { Departure, each_departure }
 import ./dictated { Settings }
 import ./endings { count_endings }
 import ./indentation { Doubt }
+import ./indents { indents_of }
 import ./patch { Patch, is_faithful }
 import ./scan { Scan, Scanner }
 import ./survey { Survey }
@@ -51,6 +52,8 @@ fn Finding.is_continued_by(self, next: Finding) -> Bool {
 // A scanned text's convention, and whether any of its indents could depart from that.
 pub type Judgment { convention: Convention, may_depart: Bool }
 
+pub spec fn Judgment.is_in_doubt(self) -> Bool { @convention.indentation is :undecided(_) }
+
 fn Judgment.of(survey: Survey, settings: Settings) -> Judgment {
   convention = Convention.of(survey, settings)
   Judgment { convention, may_depart: not convention.keeps_indents(survey) }
@@ -86,8 +89,12 @@ fn findings_of(text: [u8], scan: Scan, judgment: Judgment) -> Findings {
 fn mend(text: [u8], scan: Scan, judgment: Judgment) -> List<u8>? {
   proved require scan.is_of(text)
   claim if result is some(fixed) { is_faithful(text, fixed, scan.starts_verbatim) }
+  claim if result is some(fixed) and judgment.is_in_doubt() {
+    indents_of(fixed) == indents_of(text)
+  }
 
-  var patch = Patch(text, scan.spans, scan.starts_verbatim), is_changed = false
+  var patch = Patch(text, scan.spans, scan.starts_verbatim, proof_only(judgment.is_in_doubt()))
+  var is_changed = false
   each_departure(text, scan, judgment.convention, judgment.may_depart, (_, _, possible_edit) => {
     change = possible_edit else return
     patch.replace(change.from, change.to, change.replacement)
@@ -99,6 +106,7 @@ fn mend(text: [u8], scan: Scan, judgment: Judgment) -> List<u8>? {
 
 // What was found in a text, and what it was judged by.
 pub data Checked { findings: Findings, judgment: Judgment }
+  where findings.doubt == judgment.convention.doubt()
 
 pub fn check_whole(text: [u8], settings: Settings) -> Checked {
   scan = Scan.of(text, settings)
@@ -169,18 +177,23 @@ pub fn mend_piece(
   judgment: Judgment,
 ) -> List<u8>? {
   claim if result is some(fixed) { is_faithful(piece, fixed, old scanner.is_verbatim) }
+  claim if result is some(fixed) and judgment.is_in_doubt() {
+    indents_of(fixed) == indents_of(piece)
+  }
+
   claim scanner.is_verbatim == ends_in_region(piece, old scanner.is_verbatim)
 
   mend(piece, scanner.scan(piece, settings), judgment)
 }
 
 // A text is either mended, or has nothing to change and at most some things to report.
-type Round = mended(List<u8>) | settled(Findings)
+type Round = mended(List<u8>, Doubt?) | settled(Findings)
 
 fn fix_once(text: [u8], settings: Settings) -> Round {
-  claim if result is :mended(fixed) { is_faithful(text, fixed, false) }
+  claim if result is :mended(fixed, _) { is_faithful(text, fixed, false) }
+  claim if result is :mended(fixed, some(_)) { indents_of(fixed) == indents_of(text) }
   claim checked_whole(text, settings) is some(found) and match result {
-    :mended(_) => found.findings.can_be_mended()
+    :mended(_, doubt) => found.findings.can_be_mended() and doubt == found.findings.doubt
     :settled(findings) => findings == found.findings and not findings.can_be_mended()
   }
 
@@ -188,7 +201,17 @@ fn fix_once(text: [u8], settings: Settings) -> Round {
   judgment = judge(text, scan, settings)
   findings = findings_of(text, scan, judgment)
   if not findings.can_be_mended() { return :settled(findings) }
-  :mended(mend(text, scan, judgment) else panic("each finding but a note has an edit"))
+  :mended(
+    mend(text, scan, judgment) else panic("each finding but a note has an edit"),
+    findings.doubt,
+  )
+}
+
+// Only line ends change in a text whose indentation is in doubt, and they're no evidence of that.
+pub fn confirm_doubt(first: Doubt?, later: Doubt?) {
+  claim first is none or later == first
+
+  if first is not none and later != first { panic("a fix of line ends settled a tie") }
 }
 
 // `text` is none if there was nothing to change. `findings` are those that are left.
@@ -204,18 +227,30 @@ pub fn fix(text: [u8], settings: Settings = Settings {}) -> Fixed {
     and result.findings == left.findings
     and not left.findings.can_be_mended()
 
-  var fixed = match take fix_once(text, settings) {
-    :mended(mended) => mended
+  // A tie is reported, and every indent is left as it was.
+  claim if checked_whole(text, settings) is some(found) and found.findings.doubt is some(doubt) {
+    result.findings.doubt == doubt and indents_of(result.text else text) == indents_of(text)
+  }
+
+  var (fixed, doubt) = match take fix_once(text, settings) {
+    :mended(mended, first_doubt) => (mended, first_doubt)
     :settled(findings) => return Fixed { text: none, findings }
   }
 
   // One mend can lead to another, as when a file needs both a new step and tabs.
   loop {
     invariant is_faithful(text, fixed, false)
+    invariant doubt is none or indents_of(fixed) == indents_of(text)
 
-    fixed = match take fix_once(fixed, settings) {
-      :mended(mended) => mended
-      :settled(findings) => return Fixed { text: fixed, findings }
+    match take fix_once(fixed, settings) {
+      :mended(mended, later_doubt) => {
+        confirm_doubt(doubt, later_doubt)
+        fixed = mended
+      }
+      :settled(findings) => {
+        confirm_doubt(doubt, findings.doubt)
+        return Fixed { text: fixed, findings }
+      }
     }
   }
 }

@@ -4,6 +4,8 @@ pub spec fn is_blank(byte: u8) -> Bool { byte is ' ' | '\t' }
 pub spec fn is_break(byte: u8) -> Bool { byte is '\r' | '\n' }
 pub spec fn is_ink(byte: u8) -> Bool { not is_blank(byte) and not is_break(byte) }
 
+pub spec fn is_binary(text: [u8]) -> Bool { text.any(byte => byte < '\t') }
+
 // What follows this text begins a line.
 pub spec fn ends_line(text: [u8]) -> Bool { text.is_empty() or is_break(text[text.size - 1]) }
 

@@ -1,6 +1,7 @@
 // The only way that a text is rewritten. Whatever its caller asks for, a Patch can't add, drop or
 // reorder a byte that isn't whitespace, or change a verbatim region.
-import ./marks { ends_line, is_ink }
+import ./indents { indents_of }
+import ./marks { ends_line, is_break, is_ink }
 import ./verbatim { Span, are_editable, has_same_regions }
 
 pub spec fn ink_of(text: [u8]) -> [u8] { text.filter(byte => byte is not ' ' | '\t' | '\r' | '\n') }
@@ -22,6 +23,7 @@ fn is_whitespace(bytes: [u8]) -> Bool {
 pub type Patch {
   pub readonly source: [u8],
   pub readonly starts_verbatim: ProofOnly<Bool>,
+  pub readonly keeps_indents: ProofOnly<Bool>,
   editable: [Span],
   next_span: Size = 0,
   done: Size = 0,
@@ -32,6 +34,11 @@ pub type Patch {
   // It has stopped where no marker can go on.
   claim @done == @source.size
     or (ends_in_whitespace(@source[..@done]) and ends_in_whitespace(@output))
+  claim if @keeps_indents {
+    indents_of(@output) == indents_of(@source[..@done])
+      and (@done == @source.size or ends_line(@source[..@done]))
+  }
+  claim every method { @keeps_indents == old @keeps_indents }
   claim every method {
     @source == old @source and @starts_verbatim == old @starts_verbatim
   }
@@ -41,16 +48,25 @@ spec fn ends_in_whitespace(text: [u8]) -> Bool {
 }
 
 // Only the whitespace in the `editable` spans may be replaced.
-pub fn Patch.new(source: [u8], editable: [Span], starts_verbatim: ProofOnly<Bool>) -> Patch {
+pub fn Patch.new(
+  source: [u8],
+  editable: [Span],
+  starts_verbatim: ProofOnly<Bool>,
+  keeps_indents: ProofOnly<Bool>,
+) -> Patch {
   proved require are_editable(editable, source, starts_verbatim)
   claim result.source == source and result.starts_verbatim == starts_verbatim
+  claim result.keeps_indents == keeps_indents
 
-  Patch { source, starts_verbatim, editable }
+  Patch { source, starts_verbatim, keeps_indents, editable }
 }
 
 // Replaces `source[from..to]`, which has to come after all earlier replacements.
 pub fn Patch.replace(edit self, from: Size, to: Size, replacement: [u8]) {
   require @done <= from < to <= @source.size
+  proved require not @keeps_indents
+    or to == @source.size
+    or is_break(marks.byte_at(@source, to - 1))
 
   if not is_whitespace(@source[from..to]) or not is_whitespace(replacement) {
     panic("an edit would change more than whitespace")
@@ -73,6 +89,10 @@ pub fn Patch.replace(edit self, from: Size, to: Size, replacement: [u8]) {
   proof verbatim.an_edit_keeps_regions(
     @source, @starts_verbatim, @done, @output, from, to, replacement,
   )
+  proof if @keeps_indents {
+    indents.an_edit_of_an_end_keeps_indents(@source, @done, @output, from, to, replacement)
+  }
+
   if @done == 0 { @output.reserve(@source.size) }
   @output.extend(@source[@done..from])
   @output.extend(replacement)
@@ -81,8 +101,14 @@ pub fn Patch.replace(edit self, from: Size, to: Size, replacement: [u8]) {
 
 pub fn Patch.finish(take self) -> List<u8> {
   claim is_faithful(old @source, result, old @starts_verbatim)
+  claim if old @keeps_indents { indents_of(result) == indents_of(old @source) }
 
   spec rest = @source[@done..]
+  proof if @keeps_indents and @done < @source.size {
+    indents.indents_of_join(@source[..@done], rest)
+    indents.indents_of_join(@output, rest)
+  }
+
   proof verbatim.parts_keep_regions(@source[..@done], @output, rest, rest, @starts_verbatim)
   prove @source[..@done] + rest == @source
   var output = take @output
@@ -95,8 +121,15 @@ pub proof fn pieces_are_faithful(text: [u8], mended: [u8], piece: [u8], mended_p
   require is_faithful(text, mended, false), ends_line(text)
   require is_faithful(piece, mended_piece, verbatim.ends_in_region(text, false))
   claim is_faithful(text + piece, mended + mended_piece, false)
+  claim if indents_of(mended) == indents_of(text)
+      and indents_of(mended_piece) == indents_of(piece) {
+    indents_of(mended + mended_piece) == indents_of(text + piece)
+  }
+
   claim verbatim.ends_in_region(text + piece, false)
     == verbatim.ends_in_region(piece, verbatim.ends_in_region(text, false))
 
   verbatim.parts_keep_regions(text, mended, piece, mended_piece, false)
+  indents.indents_of_join(text, piece)
+  indents.indents_of_join(mended, mended_piece)
 }

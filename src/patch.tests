@@ -4,7 +4,7 @@ import tasks
 // All of the text but its last two bytes may be edited.
 fn patched(text: Str, edits: [(Size, Size, Text)]) -> List<u8> {
   editable = [Span { from: 0, to: text.size - 2 }]
-  var patch = Patch(text, editable, proof_only(false))
+  var patch = Patch(text, editable, proof_only(false), proof_only(false))
   for (from, to, replacement) in edits { patch.replace(from, to, replacement) }
   patch.finish()
 }

@@ -1,6 +1,7 @@
 // Reads a file a piece at a time, into one buffer that stays in the processor's cache.
 import system { FileId, FsError }
 import ./blocks
+import ./marks { is_binary }
 
 pub type PieceSize = Int where 1 <= it <= 1 << 30
 
@@ -26,10 +27,8 @@ pub spec fn reads_agree(original: [u8]) -> Bool {
 }
 
 spec fn is_read(contents: [u8], at: Int, into: [u8], count: Int) -> Bool {
-  at > contents.size
-    or (0 <= at
-      and count == min(contents.size - at, into.size)
-      and into[..count] == contents[at..at + count])
+  count == (contents.size - at).clamp(0, into.size)
+    and every k in 0..count { into[k] == marks.byte_at(contents, at + k) }
 }
 
 // Returns how many bytes it read, which is fewer than fit only at the end of the file.
@@ -110,6 +109,10 @@ pub fn Reader.advance(edit self, source: Source, size: Size) -> Bool {
   claim if succeeds { result == not old @is_done }
   claim never uses files except [files.read]
   claim if succeeds and result and not @is_done { @piece().last() is some('\n' | '\r') }
+
+  claim every original: List<u8> {
+    if fails Binary(_) and reads_agree(original) { is_binary(source.contents(original)) }
+  }
 
   // No byte is dropped or repeated.
   claim every original: List<u8> {

@@ -51,36 +51,65 @@ fn Bundle.reports(self) -> List<Report> {
 // Output is written once there's this much.
 const buffer_size = 32 * 1024
 
-pub type Printer { pub readonly status: Status = :clean, unwritten: Text = "" }
+pub type Printer {
+  pub readonly status: Status = :clean,
+  unwritten: Text = "",
+  written: ProofOnly<List<u8>> = proof_only([]),
+}
+
+// All that has been printed, or will be by the next flush.
+spec fn Printer.output(self) -> [u8] { @written + @unwritten.bytes }
+
+fn doubt_line(name: Str, doubt: Doubt) -> Text {
+  "{name}: indentation left alone: {describe_doubt(doubt)}\n"
+}
 
 pub fn Printer.new() -> Printer { Printer {} }
 
 pub fn Printer.print(edit self, bundle: Bundle) {
+  claim (old self).output().is_prefix_of(@output())
+
   for position, report in bundle.reports() {
     if bundle.failures.first_where(failure => failure.0 == position) is some((_, reason)) {
       @flush()
       @status = :failed
       _ = io.report(@status.exit_code, "wsfix: {io.Error { path: report.name, reason }}")
     } else {
-      if not report.findings.has_only_notes() { @status = @status.worst(:departs) }
       @describe(printf.replace_control_chars(report.name), report.was_fixed, report.findings)
     }
   }
 }
 
 pub fn Printer.flush(edit self) {
+  claim @output() == (old self).output() and @status == old @status
+  claim if succeeds {
+    @unwritten.is_empty() and io.printed() == (old @unwritten).bytes
+  }
+
   if not @unwritten.is_empty() { io.write_stdout(@unwritten) }
+  @written = proof_only(@output())
   @unwritten.clear()
 }
 
 fn Printer.describe(edit self, name: Str, was_fixed: Bool, findings: Findings) {
-  if @unwritten.size >= buffer_size { @flush() }
-  if was_fixed { @unwritten.add("{name}: fixed\n") }
-  if findings.doubt is some(doubt) {
-    @unwritten.add("{name}: indentation left alone: {describe_doubt(doubt)}\n")
+  claim (old self).output().is_prefix_of(@output())
+
+  // A tie gets its line, and fails the run.
+  claim if succeeds and findings.doubt is some(doubt) {
+    fixed_line: [u8] = if was_fixed { "{name}: fixed\n".bytes } else { [] }
+    @status != :clean
+      and ((old self).output() + fixed_line + doubt_line(name, doubt).bytes).is_prefix_of(@output())
   }
 
+  if not findings.has_only_notes() { @status = @status.worst(:departs) }
+  if @unwritten.size >= buffer_size { @flush() }
+  if was_fixed { @unwritten.add("{name}: fixed\n") }
+  if findings.doubt is some(doubt) { @unwritten.add(doubt_line(name, doubt)) }
+
+  spec before = self
   for finding in findings.lines {
+    invariant before.output().is_prefix_of(@output()) and @status == before.status
+
     if @unwritten.size >= buffer_size { @flush() }
     @unwritten.add("{name}:{finding.line}: ")
     add_departure(edit @unwritten, finding.departure)
@@ -98,6 +127,8 @@ fn describe_doubt(doubt: Doubt) -> Text {
 }
 
 fn add_departure(edit report: Text, departure: Departure) {
+  claim (old report).bytes.is_prefix_of(report.bytes)
+
   match departure {
     :indent(:tabs) => report.add("spaces in the indent, expected tabs")
     :indent(:spaces) => report.add("tabs in the indent, expected spaces")
