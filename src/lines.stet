@@ -1,7 +1,16 @@
 // Finds the lines that have ink, and measures their indents with a mask for many bytes at once.
+part proofs/measures
+
 import masks
-import ./blocks { block_size, each_block }
+import ./blocks { block_size }
+import ./breaks as line_breaks { Breaks, follows_sign, is_line_from, is_sign }
 import ./endings { blanks_before }
+import ./line as plain {
+  has_no_ink, indent_size, is_jumbled_line, is_line, is_usual, line_end, spaces_of, tabs_before,
+  tabs_of,
+}
+import ./marks { byte_at, count_in, is_blank, is_break, is_ink }
+import ./verbatim { Span }
 
 // Each list has an item for each line, so that a loop over the lines can use vectors. A jumbled
 // indent, which has a space before a tab, counts as having no spaces.
@@ -18,7 +27,54 @@ pub const unusual = u8(128)
 
 pub fn Lines.count(self) -> Size { @starts.size }
 
+pub spec fn Lines.is_even(self) -> Bool {
+  @starts.size == @ink_ends.size == @tabs.size == @spaces.size == @last_bytes.size
+}
+
+// One item of each list.
+pub spec data Line { start: Int, ink_end: Int, tabs: Int, spaces: Int, last_byte: u8 }
+
+pub spec fn Lines.at(self, position: Int) -> Line {
+  Line {
+    start: @starts.get(position) else 0,
+    ink_end: @ink_ends.get(position) else 0,
+    tabs: @tabs.get(position) else 0,
+    spaces: @spaces.get(position) else 0,
+    last_byte: @last_bytes.get(position) else 0,
+  }
+}
+
+// It's a line of the text, measured as the plain version would.
+pub spec fn Line.is_in(self, text: [u8]) -> Bool {
+  opaque
+
+  if not is_line(text, @start, @ink_end) { return false }
+  line = text[@start..@ink_end]
+  @tabs == tabs_of(line)
+    and @spaces == spaces_of(line)
+    and (@last_byte >= unusual or (@last_byte == text[@ink_end - 1] and is_usual(line)))
+}
+
+// The lines `first..last` are all of those with ink in `text[from..to]`, in order.
+pub spec fn Lines.cover(self, first: Int, last: Int, text: [u8], from: Int, to: Int) -> Bool {
+  (every at in first..last {
+    @at(at).is_in(text) and has_no_ink(text, @end_before(at, first, from), @at(at).start)
+  }) and has_no_ink(text, @end_before(last, first, from), to)
+}
+
+pub spec fn Lines.end_before(self, position: Int, first: Int, from: Int) -> Int {
+  if position <= first { from } else { @at(position - 1).ink_end }
+}
+
+pub spec fn Lines.begins_with(self, other: Lines, count: Int) -> Bool {
+  every at in 0..count { @at(at) == other.at(at) }
+}
+
 fn Lines.resize(edit self, count: Size) {
+  proved require @is_even()
+  claim @is_even() and @starts.size == count
+  claim every at in 0..count { @at(at) == (old self).at(at) }
+
   resize(edit @starts, count, 0)
   resize(edit @ink_ends, count, 0)
   resize(edit @tabs, count, 0)
@@ -30,94 +86,134 @@ inline fn resize<T: Plain>(edit items: List<T>, count: Size, filler: T) {
   if count < items.size { items.truncate(count) } else { items.grow_to(count, filler) }
 }
 
-// Where each CR and LF of a text is, and then its end. So a line ends at each, though it may be
-// empty. `marks` has a bit for each byte. That of a line's end is set if it has a `#`, `/*` or
-// `*/`.
-type Breaks { offsets: List<Int>, marks: List<u64> }
+// Adds the lines with ink in a span that's cut at breaks, where there are at most `most_breaks` CRs
+// and LFs. `has_tabs` is false only if the text has none.
+pub fn Lines.add(edit self, text: [u8], span: Span, most_breaks: Size, has_tabs: Bool) {
+  proved require @is_even(), span.is_whole_lines(text), has_tabs or not text.has('\t')
+  proved require count_in(text[span.from..span.to], :cr_or_lf) <= most_breaks <= span.to - span.from
+  claim @is_even() and @starts.size >= old @starts.size and @begins_with(old self, old @starts.size)
+  claim @cover(old @starts.size, @starts.size, text, span.from, span.to)
 
-// The text has at most `most` breaks.
-simd fn find_breaks(text: [u8], most: Size) -> Breaks {
-  var all_offsets = List.filled(most + 8, 0)
-  var all_marks = List.filled(text.size / block_size + 1, u64(0))
-  edit offsets = all_offsets[..]
-  edit marks = all_marks[..]
-  var count: Size = 0, carry = u64(0)
-  each_block(text, 'x', (at, bytes) => {
-    var mask = masks.bitmask_x64(k => (bytes[k] == '\n') | (bytes[k] == '\r'))
-
-    // This finds `/*` and `*/`, and does no harm by finding `+.` and `.+` too.
-    marked = masks.bitmask_x64(
-      k => (bytes[k] == '#')
-        | (((bytes[k] & bytes[k + 1]) == '*') & ((bytes[k] | bytes[k + 1]) == '/'))
-    )
-
-    // Adding a bit to a line's run of ones carries it to the zero at the line's end.
-    inside = ~mask
-    sum = inside +% marked +% carry
-    carry = ((inside & ~sum) | marked) >> 63
-    marks[at / block_size] = sum
-
-    // Four are stored whether or not there are that many, so this loop is easy to predict.
-    var slot = count
-    count += mask.count_ones()
-    loop {
-      edit slots = offsets[slot..slot + 4]
-      for k in 0..4 {
-        slots[k] = at + masks.first_set_bit(mask)
-        mask = masks.clear_first_set_bit(mask)
+  first = @count()
+  @add_all(text[span.from..span.to], most_breaks, has_tabs)
+  spec found = self
+  proof lines_are_inside(
+    found,
+    first,
+    found.starts.size,
+    text[span.from..span.to],
+    span.to - span.from,
+  )
+  if span.from > 0 {
+    for at in first..@starts.size {
+      invariant @is_even() and @starts.size == found.starts.size
+      invariant every i in 0..@starts.size {
+        @at(i) == found.at(i).moved(if first <= i < at { span.from } else { 0 })
       }
 
-      if mask == 0 { break }
-      slot += 4
+      prove @at(at) == found.at(at)
+      @starts[at] += span.from
+      @ink_ends[at] += span.from
     }
-  })
-
-  all_offsets[count] = text.size
-  all_offsets.truncate(count + 1)
-  Breaks { offsets: all_offsets, marks: all_marks }
-}
-
-// Adds the lines with ink from the line boundary `first` on, where there are at most `most_breaks`
-// CRs and LFs. `has_tabs` is false only if the text has none.
-pub fn Lines.add(edit self, whole_text: [u8], first: Size, most_breaks: Size, has_tabs: Bool) {
-  (text, from) = (whole_text[first..], @count())
-  breaks = find_breaks(text, most_breaks)
-  var cursor = Cursor { next_break: 0, start: 0, count: from }
-  @resize(from + breaks.offsets.size)
-  while breaks.offsets.get(cursor.next_break) is some(end) {
-    ink_end = blanks_before(text, end)
-    if ink_end > cursor.start {
-      at = cursor.count
-      (@tabs[at], @spaces[at]) = measure(text[cursor.start..])
-      (@starts[at], @ink_ends[at], @last_bytes[at]) = (cursor.start, ink_end, unusual)
-      cursor.count += 1
-    }
-
-    cursor.next_break += 1
-    if cursor.next_break == breaks.offsets.size { break }
-    cursor.start = end + 1
-    cursor = @add_usual(text, breaks, cursor, has_tabs)
   }
 
-  @resize(cursor.count)
-  if first == 0 { return }
-  for edit start in @starts[from..] { start += first }
-  for edit ink_end in @ink_ends[from..] { ink_end += first }
+  proof lines_of_a_part(found, self, first, text, span)
+}
+
+// How far `Lines.add_all` has got.
+data Cursor { next_break: Size, start: Size, count: Size }
+
+// The lines from `first` on are right as far as the cursor, and there's room for the rest.
+spec fn Lines.has_reached(self, cursor: Cursor, first: Int, text: [u8], breaks: Breaks) -> Bool {
+  @is_even()
+    and @starts.size == first + breaks.offsets.size
+    and 0 <= first <= cursor.count <= first + cursor.next_break
+    and cursor.next_break < breaks.offsets.size
+    and cursor.start == breaks.start_of(cursor.next_break)
+    and @cover(first, cursor.count, text, 0, cursor.start)
+}
+
+inline fn Lines.add_all(edit self, text: [u8], most_breaks: Size, has_tabs: Bool) {
+  proved require @is_even(), has_tabs or not text.has('\t')
+  proved require count_in(text, :cr_or_lf) <= most_breaks <= text.size
+  claim @is_even() and @starts.size >= old @starts.size and @begins_with(old self, old @starts.size)
+  claim @cover(old @starts.size, @starts.size, text, 0, text.size)
+
+  spec before = self
+  first = @count()
+  breaks = line_breaks.find(text, most_breaks)
+  var cursor = Cursor { next_break: 0, start: 0, count: first }
+  @resize(first + breaks.offsets.size)
+  loop {
+    invariant @has_reached(cursor, first, text, breaks) and @begins_with(before, first)
+    invariant has_tabs or @has_no_tabs_from(cursor.count)
+    decreases breaks.offsets.size - cursor.next_break
+
+    end = breaks.offsets[cursor.next_break]
+    prove is_line_from(text, cursor.start, end)
+    prove cursor.next_break == 0
+      or is_line_from(text, breaks.start_of(cursor.next_break - 1), cursor.start - 1)
+    count = @add_any(text, cursor.start, end, cursor.count, first)
+    if cursor.next_break + 1 == breaks.offsets.size {
+      spec found = self
+      @resize(count)
+      proof same_lines_cover(found, self, first, count, text, text.size)
+      return
+    }
+
+    next = Cursor { next_break: cursor.next_break + 1, start: end + 1, count }
+    cursor = @add_usual(text, breaks, next, has_tabs, first)
+  }
+}
+
+spec fn Lines.has_no_tabs_from(self, position: Int) -> Bool {
+  every at in position..@tabs.size { @at(at).tabs == 0 }
+}
+
+// Puts the line `start..end` at `position` if it has ink, and returns the next position.
+inline fn Lines.add_any(
+  edit self,
+  text: [u8],
+  start: Size,
+  end: Size,
+  position: Size,
+  _first: Size,
+) -> Size {
+  proved require @is_even(),
+    _first <= position < @starts.size,
+    @cover(_first, position, text, 0, start)
+  proved require is_line_from(text, start, end), start == 0 or is_break(byte_at(text, start - 1))
+  claim @is_even() and @starts.size == old @starts.size and position <= result <= position + 1
+  claim @cover(_first, result, text, 0, min(end + 1, text.size))
+  claim every at in 0..@starts.size { position <= at < result or @at(at) == (old self).at(at) }
+
+  spec before = self
+  ink_end = blanks_before(text, end)
+  if ink_end <= start { return position }
+
+  (@tabs[position], @spaces[position]) = measure(text[start..ink_end])
+  (@starts[position], @ink_ends[position], @last_bytes[position]) = (start, ink_end, unusual)
+  prove line_end(text, start) == end
+  prove @at(position).is_in(text) by { unfold @at(position).is_in(text) }
+  proof one_more_line(before, self, _first, position, text, min(end + 1, text.size))
+  position + 1
 }
 
 // Returns the tabs and the spaces in the indent that `line` begins with.
 fn measure(line: [u8]) -> (Int, Int) {
+  proved require line.size > 0, not is_blank(line[line.size - 1])
+  claim result.0 == tabs_of(line) and result.1 == spaces_of(line)
+
   var size = 0, tabs = 0
   while line[size] is ' ' | '\t' {
+    invariant 0 <= size <= indent_size(line) < line.size and tabs == tabs_before(line, size)
+
     tabs += Int(line[size] == '\t')
     size += 1
   }
 
   (tabs, if tabs > 0 and line[..tabs].has(' ') { 0 } else { size - tabs })
 }
-
-// How far `Lines.add` has got.
-data Cursor { next_break: Size, start: Size, count: Size }
 
 // Goes as far as a line that's near the end of the text, has trailing blanks, or has an indent
 // that's jumbled or very long. With no calls or other branches, the loop takes a few cycles for
@@ -128,11 +224,17 @@ simd fn Lines.add_usual(
   breaks: Breaks,
   from: Cursor,
   has_tabs: Bool,
+  first: Size,
 ) -> Cursor {
+  proved require breaks.are_of(text), @has_reached(from, first, text, breaks), from.next_break > 0
+  proved require has_tabs or (not text.has('\t') and @has_no_tabs_from(from.count))
+  claim @has_reached(result, first, text, breaks) and @begins_with(old self, first)
+  claim result.next_break >= from.next_break and (has_tabs or @has_no_tabs_from(result.count))
+
   if has_tabs {
-    @add_usual_with(text, breaks, from, true)
+    @add_usual_with(text, breaks, from, true, first)
   } else {
-    @add_usual_with(text, breaks, from, false)
+    @add_usual_with(text, breaks, from, false, first)
   }
 }
 
@@ -142,7 +244,14 @@ inline fn Lines.add_usual_with(
   breaks: Breaks,
   from: Cursor,
   has_tabs: Bool,
+  _first: Size,
 ) -> Cursor {
+  proved require breaks.are_of(text), @has_reached(from, _first, text, breaks), from.next_break > 0
+  proved require has_tabs or (not text.has('\t') and @has_no_tabs_from(from.count))
+  claim @has_reached(result, _first, text, breaks) and @begins_with(old self, _first)
+  claim result.next_break >= from.next_break and (has_tabs or @has_no_tabs_from(result.count))
+
+  spec before = self
   room = @starts.size
   edit starts = @starts[..room]
   edit ink_ends = @ink_ends[..room]
@@ -153,27 +262,67 @@ inline fn Lines.add_usual_with(
   marks = breaks.marks[..text.size / block_size + 1]
   var next_break = from.next_break, start = from.start, count = from.count
   while next_break < offsets.size and start <= text.size - 2 * block_size {
+    invariant @has_reached(Cursor { next_break, start, count }, _first, text, breaks)
+    invariant @begins_with(before, _first) and (has_tabs or @has_no_tabs_from(count))
+    invariant next_break >= from.next_break
+
     end = offsets[next_break]
+    prove is_line_from(text, start, end) and end < text.size
+    prove is_line_from(text, breaks.start_of(next_break - 1), start - 1)
     last_byte = text[end -% 1]
     window = text[start..start + 2 * block_size]
-    tabs = if has_tabs {
-      masks.first_set_bit(masks.bitmask_x64(k => window[k] != '\t'))
-    } else {
-      0
-    }
-
-    spaces = masks.first_set_bit(masks.bitmask_x64(k => window[k] != ' ') >> (tabs & 63))
+    (tabs, spaces) = measure_window(window, has_tabs)
     if last_byte == ' ' or tabs + spaces >= block_size { break }
     if has_tabs and (last_byte == '\t' or window[tabs + spaces] == '\t') { break }
 
-    mark = u8.wrap(marks[end >> 6] >> (end & 63)) <<% 7
-    (starts[count], ink_ends[count], last_bytes[count]) = (start, end, last_byte | mark)
+    spec earlier = self
+    marked = with_mark(last_byte, marks[end >> 6], end)
+    (starts[count], ink_ends[count], last_bytes[count]) = (start, end, marked)
     if has_tabs { all_tabs[count] = tabs }
     all_spaces[count] = spaces
+    prove @at(count) == Line { start, ink_end: end, tabs, spaces, last_byte: marked }
+    prove every at in 0..room { at == count or @at(at) == earlier.at(at) }
+    proof if start < end {
+      prove has_bit(marks[end / 64], end % 64) == follows_sign(text, end)
+      a_usual_line(text, @at(count), window)
+      one_more_line(earlier, self, _first, count, text, end + 1)
+    } else {
+      same_lines_cover(earlier, self, _first, count, text, start)
+    }
+
     count += Int(start < end)
     start = end + 1
     next_break += 1
   }
 
   Cursor { next_break, start, count }
+}
+
+// Returns how many tabs a window begins with, and how many spaces follow, if those fit in a block.
+inline fn measure_window(window: [u8], has_tabs: Bool) -> (Int, Int) {
+  proved require window.size == 2 * block_size, has_tabs or not window.has('\t')
+  claim 0 <= result.0 <= block_size and 0 <= result.1 <= block_size and (has_tabs or result.0 == 0)
+  claim result.0 + result.1 >= block_size or begins_with_indent(window, result.0, result.1)
+
+  not_tabs = if has_tabs { masks.bitmask_x64(k => window[k] != '\t') } else { 1 }
+  tabs = masks.first_set_bit(not_tabs)
+  not_spaces = masks.bitmask_x64(k => window[k] != ' ')
+  proof shifted_bits(not_spaces, tabs & 63)
+  spaces = masks.first_set_bit(not_spaces >> (tabs & 63))
+  prove has_tabs or has_bit(not_tabs, 0)
+  prove every at in 0..tabs { window[at] == '\t' } by { prove not has_bit(not_tabs, at) }
+  prove every at in tabs..tabs + spaces { tabs + spaces >= block_size or window[at] == ' ' } by {
+    prove not has_bit(not_spaces >> (tabs & 63), at - tabs)
+  }
+
+  prove tabs + spaces >= block_size or has_bit(not_spaces, tabs + spaces)
+  (tabs, spaces)
+}
+
+// Makes the byte `unusual` if the bit of `marks` for the offset `end` is set.
+inline fn with_mark(last_byte: u8, marks: u64, end: Int) -> u8 {
+  proved require end >= 0
+  claim result >= unusual or (result == last_byte and not has_bit(marks, end % 64))
+
+  last_byte | (u8.wrap(marks >> (end & 63)) <<% 7)
 }

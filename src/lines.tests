@@ -2,19 +2,24 @@ import ./blocks { is_binary }
 import ./endings { Ending, Ends }
 
 // A jumbled indent counts as having no spaces.
-data Line { start: Int, ink_end: Int, tabs: Int, spaces: Int }
+data Found { start: Int, ink_end: Int, tabs: Int, spaces: Int }
 
 // Returns the lines with ink, and the starts of the unusual ones.
-fn scanned(text: [u8]) -> (List<Line>, List<Int>) {
+fn scanned(text: [u8]) -> (List<Found>, List<Int>) {
   var lines = Lines {}
-  lines.add(text, 0, text.count(byte => byte is '\r' | '\n'), text.has('\t'))
+  lines.add(
+    text,
+    Span { from: 0, to: text.size },
+    text.count(byte => byte is '\r' | '\n'),
+    text.has('\t'),
+  )
   var unusual_starts = List<Int>()
   for at, byte in lines.last_bytes {
     if byte >= unusual { unusual_starts.push(lines.starts[at]) }
     expect byte >= unusual or byte == text[lines.ink_ends[at] - 1]
   }
 
-  all = List.filled_by(lines.count(), at => Line {
+  all = List.filled_by(lines.count(), at => Found {
     start: lines.starts[at],
     ink_end: lines.ink_ends[at],
     tabs: lines.tabs[at],
@@ -25,7 +30,7 @@ fn scanned(text: [u8]) -> (List<Line>, List<Int>) {
 }
 
 // In a line with no ink, all the blanks are trailing ones. Only the last line can lack an ending.
-data PlainLine { line: Line, is_jumbled: Bool, end: Size, ending: Ending? }
+data PlainLine { line: Found, is_jumbled: Bool, end: Size, ending: Ending? }
 
 // Finds the same lines a byte at a time.
 fn plain_lines(text: [u8]) -> List<PlainLine> {
@@ -48,7 +53,7 @@ fn plain_lines(text: [u8]) -> List<PlainLine> {
     blanks = text[start..ink_start]
     is_jumbled = blanks.contains(" \t")
     tabs = blanks.count(byte => byte == '\t')
-    line = Line { start, ink_end, tabs, spaces: if is_jumbled { 0 } else { blanks.size - tabs } }
+    line = Found { start, ink_end, tabs, spaces: if is_jumbled { 0 } else { blanks.size - tabs } }
     lines.push(PlainLine { line, is_jumbled, end, ending })
     start = end + (ending?.bytes else "").size
   }
@@ -98,7 +103,7 @@ fn expect_plain_lines(text: [u8]) {
 
 test "a line's parts" {
   expect scanned("").0 == []
-  expect scanned("\t a b \r\n \t").0 == [Line { start: 0, ink_end: 5, tabs: 1, spaces: 1 }]
+  expect scanned("\t a b \r\n \t").0 == [Found { start: 0, ink_end: 5, tabs: 1, spaces: 1 }]
   expect endings.take_census("\t a b \r\n \t").ends
     == Ends { counts: [0, 1, 0], has_trailing_blanks: true }
 }

@@ -109,3 +109,10 @@ pub proof fn mask_counts(mask: u64, text: [u8], mark: Mark, at: Int, count: Int)
     one_more_bit(mask, count - 1)
   }
 }
+
+pub proof fn a_part_has_no_more_breaks(text: [u8], from: Int, to: Int, size: Int) {
+  require 0 <= from <= to <= text.size, 0 <= size <= to - from
+  claim count_before(text[from..to], :cr_or_lf, size) <= count_before(text, :cr_or_lf, from + size)
+
+  if size > 0 { a_part_has_no_more_breaks(text, from, to, size - 1) }
+}

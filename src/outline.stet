@@ -5,7 +5,9 @@
 import masks
 import ./blocks { block_size }
 import ./lines { Lines, unusual }
+import ./marks { count_in }
 import ./shapes { Blanks, Shape, Tail, close_count, close_number, shape_count, tail_of }
+import ./verbatim { Span }
 
 // The width of an indent step or of a tab, in columns.
 pub type Width = Int where 1 <= it <= 255
@@ -160,18 +162,26 @@ pub inline fn Rows.at(self, position: Size) -> Row {
   }
 }
 
-// Adds a row for each line of the text that has ink, from the line boundary `first` on. The text
-// has at most `most_breaks` CRs and LFs there, and `has_tabs` is false only if it has no tabs.
+// Adds a row for each line with ink in a span that's cut at breaks, where there are at most
+// `most_breaks` CRs and LFs. `has_tabs` is false only if the text has none.
 pub fn Outline.follow(
   edit self,
   text: [u8],
-  first: Size,
+  span: Span,
   most_breaks: Size,
   has_tabs: Bool,
   edit rows: Rows,
 ) {
+  proved require rows.lines.is_even(), span.is_whole_lines(text), has_tabs or not text.has('\t')
+  proved require count_in(text[span.from..span.to], :cr_or_lf) <= most_breaks <= span.to - span.from
+  spec first = old rows.lines.starts.size
+  claim rows.lines.is_even()
+    and rows.lines.starts.size >= first
+    and rows.lines.begins_with(old rows.lines, first)
+  claim rows.lines.cover(first, rows.lines.starts.size, text, span.from, span.to)
+
   from = rows.lines.count()
-  rows.lines.add(text, first, most_breaks, has_tabs)
+  rows.lines.add(text, span, most_breaks, has_tabs)
   rows.roles.grow_to(rows.lines.count(), 0)
   rows.levels.grow_to(rows.lines.count(), 0)
   (tabs, spaces) = (rows.lines.tabs[from..], rows.lines.spaces[from..])

@@ -1,6 +1,6 @@
 fn rows_of(text: Str) -> Rows {
   var outline = Outline(), rows = Rows.of(Row {})
-  outline.follow(text, 0, text.size, text.has('\t'), edit rows)
+  outline.follow(text, Span { from: 0, to: text.size }, text.size, text.has('\t'), edit rows)
   rows
 }
 

@@ -3,9 +3,14 @@
 import ./dictated { Settings }
 import ./endings { Census, Ending, Ends }
 import ./line_ends { are_ends_of }
+import ./lines as line_columns { Lines }
+import ./marks
 import ./outline { Outline, Row, Rows }
 import ./survey { Survey }
-import ./verbatim { Span, are_spans_of, ends_in_region }
+import ./verbatim {
+  Span, are_editable_lines, are_spans_of, end_of, ends_in_region, is_ink_editable,
+  is_on_editable_line,
+}
 
 pub type Scan {
   pub readonly line_ends: Int,        // how many there are, verbatim or not
@@ -83,11 +88,13 @@ fn Scanner.read(edit self, text: [u8], census: Census, wants_rows: Bool) -> Scan
   ends = line_ends.count(text, census, spans, starts_verbatim)
   var rows = Rows.of(@above)
   if wants_rows {
-    breaks = census.ends.counts.sum() + census.ends.counts[Int(Ending.crlf)]
-    for span in verbatim.editable_lines(text, spans) {
-      most_breaks = min(breaks, span.to - span.from)
-      @outline.follow(text[..span.to], span.from, most_breaks, census.has_tabs, edit rows)
-    }
+    @add_rows(
+      text,
+      census,
+      verbatim.editable_lines(text, spans, starts_verbatim),
+      edit rows,
+      starts_verbatim,
+    )
   }
 
   Scan {
@@ -98,5 +105,99 @@ fn Scanner.read(edit self, text: [u8], census: Census, wants_rows: Bool) -> Scan
     text_above: @text_above,
     starts_verbatim,
     has_verbatim,
+  }
+}
+
+// After the first, these are all the lines with ink before `to` that don't start in a region.
+spec fn are_lines_of(lines: Lines, text: [u8], starts_verbatim: Bool, to: Int) -> Bool {
+  lines.is_even()
+    and lines.starts.size > 0
+    and is_ink_editable(text, starts_verbatim, lines.end_before(lines.starts.size, 1, 0), to, false)
+    and every at in 1..lines.starts.size { is_next_line(lines, at, text, starts_verbatim) }
+}
+
+spec fn is_next_line(lines: Lines, at: Int, text: [u8], starts_verbatim: Bool) -> Bool {
+  lines.at(at).is_in(text)
+    and is_on_editable_line(text, starts_verbatim, lines.at(at).ink_end - 1)
+    and is_ink_editable(
+      text,
+      starts_verbatim,
+      lines.end_before(at, 1, 0),
+      lines.at(at).start,
+      false,
+    )
+}
+
+inline fn Scanner.add_rows(
+  edit self,
+  text: [u8],
+  census: Census,
+  parts: [Span],
+  edit rows: Rows,
+  _starts_verbatim: ProofOnly<Bool>,
+) {
+  proved require census.is_of(text), are_editable_lines(parts, text, _starts_verbatim, text.size)
+  proved require rows.lines.is_even(), rows.lines.starts.size == 1
+  claim are_lines_of(rows.lines, text, _starts_verbatim, text.size)
+  claim @is_verbatim == old @is_verbatim
+
+  proof marks.counts_agree(text, text.size)
+  breaks = census.ends.counts.sum() + census.ends.counts[Int(Ending.crlf)]
+  for at, span in parts {
+    invariant are_lines_of(rows.lines, text, _starts_verbatim, end_of(parts, at))
+
+    prove span.is_whole_lines(text)
+    proof marks.a_part_has_no_more_breaks(text, span.from, span.to, span.to - span.from)
+    proof marks.counts_grow(text, :cr_or_lf, span.to, text.size)
+    spec before = rows.lines
+    @outline.follow(text, span, min(breaks, span.to - span.from), census.has_tabs, edit rows)
+    proof one_more_part(before, rows.lines, text, _starts_verbatim, end_of(parts, at), span)
+  }
+}
+
+proof fn lines_stay_in_their_part(
+  lines: Lines,
+  first: Int,
+  last: Int,
+  text: [u8],
+  from: Int,
+  to: Int,
+) {
+  require first <= last, lines.cover(first, last, text, from, to)
+  claim from <= lines.end_before(last, first, from) <= to
+  claim every at in first..last { from <= lines.at(at).start < lines.at(at).ink_end <= to }
+  decreases last - first
+
+  if first < last {
+    line_columns.a_line_is_inside(lines.at(last - 1), text)
+    lines_stay_in_their_part(lines, first, last - 1, text, from, lines.at(last - 1).start)
+  }
+}
+
+proof fn one_more_part(
+  before: Lines,
+  after: Lines,
+  text: [u8],
+  starts_verbatim: Bool,
+  reached: Int,
+  span: Span,
+) {
+  spec first = before.starts.size
+
+  require are_lines_of(before, text, starts_verbatim, reached)
+  require is_ink_editable(text, starts_verbatim, reached, span.from, false)
+  require is_ink_editable(text, starts_verbatim, span.from, span.to, true)
+  require after.is_even(), after.starts.size >= first, after.begins_with(before, first)
+  require after.cover(first, after.starts.size, text, span.from, span.to)
+
+  claim are_lines_of(after, text, starts_verbatim, span.to)
+
+  lines_stay_in_their_part(after, first, after.starts.size, text, span.from, span.to)
+  prove every at in 1..after.starts.size { is_next_line(after, at, text, starts_verbatim) } by {
+    if at < first {
+      prove is_next_line(before, at, text, starts_verbatim)
+    } else {
+      line_columns.a_line_is_inside(after.at(at), text)
+    }
   }
 }

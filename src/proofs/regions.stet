@@ -140,3 +140,24 @@ pub proof fn an_edit_keeps_regions(
   )
   prove text[..from] + text[from..to] == text[..to]
 }
+
+proof fn lines_follow_their_breaks(
+  text: [u8],
+  starts_in: Bool,
+  from: Int,
+  to: Int,
+  is_editable: Bool,
+) {
+  require 0 <= from <= to
+  require from == to or is_break(byte_at(text, from)) or (from == 0 and starts_in != is_editable)
+  require every at in from..to {
+    not is_break(byte_at(text, at)) or is_in_region(text, starts_in, at) != is_editable
+  }
+
+  claim is_ink_editable(text, starts_in, from, to, is_editable)
+  claim from == to or is_on_editable_line(text, starts_in, to) == is_editable
+
+  if from < to {
+    lines_follow_their_breaks(text, starts_in, from, to - 1, is_editable)
+  }
+}

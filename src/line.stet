@@ -1,0 +1,110 @@
+// Says what a line is, and how the plain version measures it. Only claims use this.
+import ./marks { byte_at, is_blank, is_break, is_ink }
+
+// Where the line that `at` is in ends.
+pub spec fn line_end(text: [u8], at: Int) -> Int {
+  require 0 <= at <= text.size
+  claim at <= result <= text.size and (result == text.size or is_break(text[result]))
+  claim every i in at..result { not is_break(text[i]) }
+  decreases text.size - at
+
+  if at == text.size or is_break(text[at]) { at } else { line_end(text, at + 1) }
+}
+
+// `text[start..ink_end]` is a line that has ink, without its trailing blanks.
+pub spec fn is_line(text: [u8], start: Int, ink_end: Int) -> Bool {
+  0 <= start < ink_end <= line_end(text, start.clamp(0, text.size))
+    and start < text.size
+    and (start == 0 or is_break(text[start - 1]))
+    and is_ink(text[ink_end - 1])
+    and every at in ink_end..line_end(text, start) { is_blank(text[at]) }
+}
+
+pub spec fn has_no_ink(text: [u8], from: Int, to: Int) -> Bool {
+  from <= to and every at in from..to { not is_ink(byte_at(text, at)) }
+}
+
+pub spec fn indent_size(line: [u8]) -> Int {
+  claim 0 <= result <= line.size and not is_blank(byte_at(line, result))
+  claim every at in 0..result { is_blank(line[at]) }
+
+  line.find_where(byte => not is_blank(byte)) else line.size
+}
+
+pub spec fn tabs_before(line: [u8], to: Int) -> Int {
+  claim 0 <= result <= max(to, 0)
+
+  if to <= 0 {
+    0
+  } else {
+    tabs_before(line, to - 1) + Int(byte_at(line, to - 1) == '\t')
+  }
+}
+
+pub spec fn tabs_of(line: [u8]) -> Int { tabs_before(line, indent_size(line)) }
+
+// Its indent has a space before a tab.
+pub spec fn is_jumbled_line(line: [u8]) -> Bool {
+  any at in 0..tabs_of(line) { line[at] == ' ' }
+}
+
+pub spec fn spaces_of(line: [u8]) -> Int {
+  if is_jumbled_line(line) { 0 } else { indent_size(line) - tabs_of(line) }
+}
+
+// It has no `#`, `/*` or `*/`, and its indent isn't jumbled.
+pub spec fn is_usual(line: [u8]) -> Bool {
+  not is_jumbled_line(line) and every at in 0..line.size {
+    (line[at], byte_at(line, at + 1)) is not ('#', _) | ('/', '*') | ('*', '/')
+  }
+}
+
+proof fn tabs_come_first(line: [u8], tabs: Int, to: Int) {
+  require 0 <= tabs, 0 <= to, every at in 0..to { (byte_at(line, at) == '\t') == (at < tabs) }
+  claim tabs_before(line, to) == min(tabs, to)
+
+  if to > 0 { tabs_come_first(line, tabs, to - 1) }
+}
+
+// A line that begins with some tabs, some spaces and then ink has just that indent.
+pub proof fn an_orderly_indent(line: [u8], tabs: Int, spaces: Int) {
+  require 0 <= tabs, 0 <= spaces, tabs + spaces < line.size, not is_blank(line[tabs + spaces])
+  require every at in 0..tabs + spaces {
+    line[at] == if at < tabs { '\t' } else { ' ' }
+  }
+
+  claim tabs_of(line) == tabs and spaces_of(line) == spaces and not is_jumbled_line(line)
+
+  prove indent_size(line) == tabs + spaces
+
+  tabs_come_first(line, tabs, tabs + spaces)
+}
+
+pub proof fn a_space_is_no_tab(line: [u8], to: Int) {
+  require to <= line.size, every at in 0..to { is_blank(line[at]) }
+  claim if to >= 0 and tabs_before(line, to) == to {
+    every at in 0..to { line[at] == '\t' }
+  }
+
+  if to > 0 { a_space_is_no_tab(line, to - 1) }
+}
+
+// A line of a part of a text that's cut at breaks is a line of the whole.
+pub proof fn a_line_in_a_part(text: [u8], from: Int, to: Int, start: Int, ink_end: Int) {
+  require 0 <= from <= to <= text.size, is_line(text[from..to], start, ink_end)
+  require from == 0 or is_break(byte_at(text, from)), to == text.size or is_break(text[to])
+  claim is_line(text, from + start, from + ink_end)
+  claim text[from..to][start..ink_end] == text[from + start..from + ink_end]
+
+  part = text[from..to]
+  end = line_end(part, start)
+  prove every at in from + start..from + end { not is_break(text[at]) } by {
+    prove text[at] == part[at - from]
+  }
+
+  prove not is_break(part[start]) and (from + end == text.size or is_break(text[from + end]))
+  prove line_end(text, from + start) == from + end
+  prove every at in from + ink_end..from + end { is_blank(text[at]) } by {
+    prove text[at] == part[at - from]
+  }
+}
