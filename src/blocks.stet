@@ -72,26 +72,51 @@ pub inline fn advanced(mask: u64, next: Bool) -> u64 {
 
 // Returns whether `test` gives a bit for any of the bytes `from..to`. It's passed the offset of
 // each block, and may look past `to`. For a line, this is far quicker than a search that stops
-// there.
-pub inline fn has_any(from: Int, to: Int, test: fn(Size) -> u64) -> Bool {
+// there. `_plain_test` says the same of one byte, for the proof.
+pub inline fn has_any(
+  from: Int,
+  to: Int,
+  test: fn(Size) -> u64,
+  _plain_test: fn(Int) -> Bool,
+) -> Bool {
   var at = from
   while to - at > block_size {
-    if test(at) != 0 { return true }
+    invariant from <= at and every i in from..at { not _plain_test(i) }
+
+    mask = test(at)
+    prove every i in at..at + block_size { has_bit(mask, i - at) == _plain_test(i) }
+    if mask != 0 {
+      prove _plain_test(at + masks.first_set_bit(mask))
+      return true
+    }
+
     at += block_size
   }
 
-  at < to and masks.first_set_bit(test(at)) < to - at
+  if at >= to { return false }
+  mask = test(at)
+  prove every i in at..to { has_bit(mask, i - at) == _plain_test(i) }
+  first = masks.first_set_bit(mask)
+  prove first >= to - at or _plain_test(at + first)
+  first < to - at
 }
 
 pub inline fn has_byte(text: [u8], from: Size, to: Size, byte: u8) -> Bool {
-  has_any(from, to, at => mask_of(block_at(text, at, 0), byte))
+  proved require to <= text.size
+  claim result == any at in from..to { text[at] == byte }
+
+  has_any(from, to, at => mask_of(block_at(text, at, 0), byte), at => (text.get(at) else 0) == byte)
 }
 
 pub inline fn has_pair(text: [u8], from: Size, to: Size, one: u8, other: u8) -> Bool {
+  proved require to <= text.size
+  claim result == any at in from..to - 1 { text[at] == one and text[at + 1] == other }
+
   has_any(
     from,
     to - 1,
     at => mask_of(block_at(text, at, 0), one) & mask_of(block_at(text, at + 1, 0), other),
+    at => (text.get(at) else 0) == one and (text.get(at + 1) else 0) == other,
   )
 }
 

@@ -1,6 +1,7 @@
 // Boils a line down to what the outline needs to know of it.
 import ./blocks
-import ./comments
+import ./comments { comment_from, has_doubtful_words, is_directive_line }
+import ./line { indent_size, is_jumbled_line, spaces_of, tabs_of }
 
 // What the last byte of a line's code says about the next line, in most languages.
 pub type Tail = opens_block | opens_list | runs_on | ends_statement | silent
@@ -44,10 +45,14 @@ pub const close_count = 5
 pub const shape_count = close_count * 4 * 2 * 8
 
 pub inline fn Shape.number(self) -> Int {
+  claim 0 <= result < shape_count and Shape.numbered(result) == self
+
   ((Int(@hash) * 2 + Int(@opens_comment)) * 4 + Int(@blanks)) * close_count + Int(@close)
 }
 
 pub fn Shape.numbered(number: Size) -> Shape {
+  require number < shape_count
+
   rest = number / close_count
   Shape {
     close: Close.all[number % close_count],
@@ -60,14 +65,74 @@ pub fn Shape.numbered(number: Size) -> Shape {
 // The number of the `Close` of a line that doesn't end a comment. It has no branches or tables, so
 // that it can be worked out for many lines at once.
 pub inline fn close_number(last_byte: u8) -> u8 {
+  claim result == Int(close_of_byte(last_byte))
+
   opens_block = (last_byte == '{') | (last_byte == ':')
   runs_on = (last_byte == ',') | (last_byte == '&') | (last_byte == '+')
   u8(opens_block) | (u8(runs_on) * 2) | (u8(last_byte == '\\') * 3)
 }
 
+// The plain version, for a line that has ink and no trailing blanks.
+pub spec fn plain_shape(line: [u8]) -> Shape {
+  shape_of_ink(line[indent_size(line)..], blanks_of(line))
+}
+
+pub spec fn blanks_of(line: [u8]) -> Blanks {
+  if is_jumbled_line(line) { return :jumbled }
+  if tabs_of(line) == 0 { :no_tabs } else if spaces_of(line) == 0 { :only_tabs } else { :mixed }
+}
+
+pub spec fn shape_of_ink(ink: [u8], blanks: Blanks) -> Shape {
+  Shape {
+    close: if ink.ends_with("*/") { :ends_comment } else { close_of_byte(ink.last() else 'x') },
+    blanks,
+    opens_comment: ink.starts_with("/*")
+      and not any at in 0..ink.size - 1 { ink[at] == '*' and ink[at + 1] == '/' },
+    hash: plain_hash(ink),
+  }
+}
+
+pub spec fn close_of_byte(byte: u8) -> Close {
+  match tail_of(byte) {
+    :opens_block => :opens_block
+    :runs_on => if byte == '\\' { :backslash } else { :runs_on }
+    :opens_list | :ends_statement | :silent => :other
+  }
+}
+
+pub spec fn plain_hash(ink: [u8]) -> Hash {
+  claim result is :nothing or comment_from(ink, 0) is not none
+
+  start = comment_from(ink, 0) else return :nothing
+  if start == 0 and is_directive_line(ink) { return :begins_directive }
+  hash_of(ink[..start].trim_end(), has_doubtful_words(ink, start + 1, ink.size))
+}
+
+// What a comment does after this code.
+pub spec fn hash_of(code: [u8], is_doubtful: Bool) -> Hash {
+  last_byte = code.last()
+    else return if is_doubtful { :doubtful_lone_comment } else { :lone_comment }
+  match tail_of(last_byte) {
+    :opens_block => :after_opens_block
+    :opens_list | :ends_statement | :silent => :after_other
+    :runs_on => if is_doubtful and not comments.leaves_bracket_open(code) {
+      :after_runs_on_or_ended
+    } else {
+      :after_runs_on
+    }
+  }
+}
+
 // Returns the shape of the line whose ink is `text[from..to]`.
 pub inline fn Shape.of(text: [u8], from: Size, to: Size, blanks: Blanks) -> Shape {
+  proved require from < to <= text.size
+  claim result == shape_of_ink(text[from..to], blanks)
+
   ink = text[from..to]
+  proof comments.pairs_in_a_part(text, from, to, '*', '/')
+  proof comments.words_in_a_part(text, from, to)
+  prove if comment_from(ink, 0) is some(start) { text[from + start] == '#' }
+  prove ink[0] != '#' or comment_from(ink, 0) == 0
   ends_comment = ink.ends_with("*/")
   Shape {
     close: if ends_comment {
@@ -97,6 +162,9 @@ pub inline fn Shape.of(text: [u8], from: Size, to: Size, blanks: Blanks) -> Shap
 
 // The comment's words only say whether it's doubtful, so nothing depends on how they end.
 fn hash_after_code(ink: [u8]) -> Hash {
+  proved require ink.first() != '#'
+  claim result == plain_hash(ink)
+
   start = comments.find(ink) else return :nothing
   code = ink[..start].trim_end()
   last_byte = code.last()
@@ -119,6 +187,18 @@ fn hash_after_code(ink: [u8]) -> Hash {
 
 // Returns the code of a line that has a comment, and how that ended if that's sure.
 pub fn code_before_comment(ink: [u8]) -> ([u8], Tail) {
+  proved require comment_from(ink, 0) is not none
+  claim never panics
+  claim terminates
+  claim comment_from(ink, 0) is some(start)
+    and result.0 == ink[..start].trim_end()
+    and result.1
+      == if result.0.last() is some(byte) and not has_doubtful_words(ink, start + 1, ink.size) {
+        tail_of(byte)
+      } else {
+        :silent
+      }
+
   start = comments.find(ink) else panic("it has one")
   code = ink[..start].trim_end()
   is_sure = not code.is_empty() and not comments.is_doubtful(ink, start + 1, ink.size)
