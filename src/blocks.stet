@@ -122,22 +122,48 @@ pub inline fn has_pair(text: [u8], from: Size, to: Size, one: u8, other: u8) -> 
 
 // Returns the positions in `from..to` that pass a test, which is made for many at once.
 pub inline fn positions_where(from: Size, to: Size, test: fn(Size) -> Bool) -> List<Int> {
+  claim are_positions(result, from, to, test)
+
   var positions = List<Int>(), at = from
   while at + 16 <= to {
+    invariant from <= at <= max(from, to) and are_positions(positions, from, at, test)
+
     var mask = u64(masks.bitmask_x16(k => test(at + k)))
+    spec var lane = 0
     while mask != 0 {
+      invariant 0 <= lane <= 16 and are_positions(positions, from, at + lane, test)
+      invariant every k in 0..64 { has_bit(mask, k) == (lane <= k < 16 and test(at + k)) }
+      decreases 16 - lane
+
+      prove every i in at + lane..at + masks.first_set_bit(mask) { not test(i) } by {
+        prove not has_bit(mask, i - at)
+      }
+
+      spec lane = masks.first_set_bit(mask) + 1
       positions.push(at + masks.first_set_bit(mask))
       mask = masks.clear_first_set_bit(mask)
     }
 
+    prove every i in at + lane..at + 16 { not test(i) } by { prove not has_bit(mask, i - at) }
     at += 16
   }
 
   for rest in at..to {
+    invariant are_positions(positions, from, rest, test)
+
     if test(rest) { positions.push(rest) }
   }
 
   positions
+}
+
+spec fn are_positions(positions: [Int], from: Size, to: Int, test: fn(Size) -> Bool) -> Bool {
+  to <= 1 << 56
+    and (every at in positions { from <= at < to })
+    and (every j in 0..positions.size {
+      every i in 0..j { positions[i] < positions[j] }
+    })
+    and every at in from..to { not test(at) or positions.has(at) }
 }
 
 // No text has the control codes below Tab. UTF-16 counts as binary, since it has NULs.

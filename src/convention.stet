@@ -46,6 +46,8 @@ pub fn Convention.keeps_indents(self, survey: Survey) -> Bool {
 
 // Returns the indent that the row should have, or none if it can keep its own.
 pub inline fn wanted_indent(style: Style, text: [u8], row: Row) -> Indent? {
+  proved require row.is_in(text)
+
   match style.kind {
     :spaces => {
       if row.indent.tabs == 0 { return none }

@@ -26,6 +26,7 @@ inline fn judge_indent(
   text: [u8],
   row: Row,
 ) -> (Departure, Indent?)? {
+  proved require above.is_in(text_above), row.is_in(text)
   claim if not verdict.allows_edits() { result is none }
 
   match verdict {
@@ -46,7 +47,8 @@ inline fn judge_indent(
 
 // Returns the positions of the rows whose indents could depart.
 simd fn suspects(verdict: Verdict, roles: [u16], levels: [Int]) -> List<Int> {
-  require roles.size == levels.size
+  require roles.size == levels.size, roles.size > 0
+  claim every at in result { 1 <= at < roles.size }
 
   :decided(style) = verdict else return List.filled_by(roles.size - 1, at => at + 1)
 
@@ -92,6 +94,8 @@ pub inline fn each_departure(
     end = ends.get(next_end) else text.size
     if positions.get(next_row) is some(at) and scan.rows.lines.starts[at] < end {
       next_row += 1
+      proof outline.an_outlined_row(scan.rows, at, text)
+      proof if at > 1 { outline.an_outlined_row(scan.rows, at - 1, text) }
       row = scan.rows.at(at)
       text_above = if at == 1 { scan.text_above[..] } else { text }
       (departure, wanted) = judge_indent(

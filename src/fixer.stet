@@ -60,6 +60,8 @@ fn Judgment.of(survey: Survey, settings: Settings) -> Judgment {
 }
 
 fn judge(text: [u8], scan: Scan, settings: Settings) -> Judgment {
+  proved require scan.is_of(text)
+
   var survey = Survey {}
   scan.add_to(edit survey, text)
   Judgment.of(survey, settings)

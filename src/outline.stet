@@ -2,11 +2,17 @@
 //
 // Each line with ink is a level line, or continues the latest code. `State.pass` has the rule, and
 // the loop over the lines looks up its answers in a table.
+part proofs/roles
+
 import masks
 import ./blocks { block_size }
-import ./lines { Lines, unusual }
-import ./marks { count_in }
-import ./shapes { Blanks, Shape, Tail, close_count, close_number, shape_count, tail_of }
+import ./comments { comment_from }
+import ./line { indent_size, is_jumbled_line, is_usual, spaces_of, tabs_of }
+import ./lines as line_columns { Line, Lines, unusual }
+import ./marks { count_in, is_blank, is_ink }
+import ./shapes {
+  Blanks, Shape, Tail, close_count, close_number, plain_shape, shape_count, tail_of,
+}
 import ./verbatim { Span }
 
 // The width of an indent step or of a tab, in columns.
@@ -23,7 +29,7 @@ data State {
   level: Blanks = :no_tabs,       // what the latest code's level is made of
   is_in_comment: Bool = false,    // whether the level line's /* is still open
   is_in_directive: Bool = false,  // whether a C directive goes on in the next line
-}
+} where level != :jumbled
 
 const state_count = 3 * 3 * 2 * 2
 
@@ -32,6 +38,8 @@ fn State.number(self) -> Int {
 }
 
 fn State.numbered(number: Size) -> State {
+  require number < state_count
+
   State {
     lead: Lead.all[number / 12],
     level: Blanks.all[number / 4 % 3],
@@ -55,6 +63,12 @@ pub const may_run_on = u16(1) << 14
 
 // Returns the role of the next line. `is_deeper` compares its indent with the latest code's level.
 fn State.pass(self, shape: Shape, is_deeper: Bool) -> u16 {
+  claim never panics
+  claim result & state_bits < entries_per_shape and result & 1 == 0
+  claim (result & is_jumbled != 0) == (shape.blanks == :jumbled)
+  claim (result & is_tabbed != 0) == (shape.blanks != :no_tabs)
+  claim result & has_comment == 0 or shape.hash != :nothing
+
   // Spaces after tabs are for alignment, unless they're what a block is indented with.
   hangs = is_deeper and (@lead == :runs_on or @is_in_comment)
   aligns = shape.blanks == :mixed and @lead != :opens_block and @level != :mixed
@@ -114,20 +128,139 @@ fn flag(bit: u16, is_set: Bool) -> u16 {
 // For each shape, there's an entry for each state with a line that's deeper, and one that isn't.
 const entries_per_shape = 2 * state_count
 
-const role_table: List<u16> = List.filled_by(
-  shape_count * entries_per_shape,
-  at => State.numbered(at % entries_per_shape / 2)
-    .pass(Shape.numbered(at / entries_per_shape), at % 2 == 1),
-)
+type RoleTable { roles: List<u16> }
+  claim @roles.size == shape_count * entries_per_shape
+  claim every at in 0..@roles.size { @roles[at] == role_at(at) }
+
+fn role_at(at: Size) -> u16 {
+  require at < shape_count * entries_per_shape
+
+  State.numbered(at % entries_per_shape / 2)
+    .pass(Shape.numbered(at / entries_per_shape), at % 2 == 1)
+}
+
+fn RoleTable.new() -> RoleTable {
+  RoleTable { roles: List.filled_by(shape_count * entries_per_shape, at => role_at(at)) }
+}
+
+const role_table = RoleTable()
 
 // What one part of a text passes on to the next.
 pub type Outline { state: u16 = 0, code_level: Indent = Indent {} }
+  claim @course().is_valid()
 
 pub fn Outline.new() -> Outline { Outline {} }
 
+// The same, for the plain version.
+pub spec data Course { state: Int, tabs: Int, spaces: Int }
+
+pub spec fn Outline.course(self) -> Course {
+  Course { state: @state, tabs: @code_level.tabs, spaces: @code_level.spaces }
+}
+
+spec fn Course.is_valid(self) -> Bool {
+  0 <= @state < entries_per_shape
+    and @state % 2 == 0
+    and 0 <= @tabs <= 1 << 48
+    and 0 <= @spaces <= 1 << 48
+}
+
+// The plain version's step: a line with this shape and indent gets `role` and `level`.
+spec fn Course.leads_to(
+  self,
+  next: Course,
+  shape: Shape,
+  tabs: Int,
+  spaces: Int,
+  role: u16,
+  level: Int,
+) -> Bool {
+  is_deeper = tabs > @tabs or (tabs == @tabs and spaces > @spaces)
+  @is_valid()
+    and next.is_valid()
+    and role == State.numbered(@state / 2).pass(shape, is_deeper)
+    and level == (if role & continues != 0 { @spaces } else { spaces })
+    and next.state == role & state_bits
+    and next.tabs == (if role & keeps_level != 0 { @tabs } else { tabs })
+    and next.spaces == if role & keeps_level != 0 { @spaces } else { spaces }
+}
+
 // Lines with ink, each with its place in the outline.
 // A level here is only its spaces.
-pub data Rows { lines: Lines, roles: List<u16>, levels: List<Int> }
+pub data Rows {
+  lines: Lines,
+  roles: List<u16>,
+  levels: List<Int>,
+  courses: ProofOnly<List<Course>>,  // the outline after each
+}
+
+// Each row after the first has the role and the level that the plain version gives its line.
+pub spec fn Rows.are_outlined(self, text: [u8]) -> Bool {
+  @lines.is_even()
+    and @roles.size > 0
+    and @lines.starts.size == @roles.size == @levels.size == @courses.size
+    and every at in 1..@roles.size {
+      is_outlined(text, @lines.at(at), @courses[at - 1], @courses[at], @roles[at], @levels[at])
+    }
+}
+
+spec fn is_outlined(
+  text: [u8],
+  line: Line,
+  before: Course,
+  after: Course,
+  role: u16,
+  level: Int,
+) -> Bool {
+  opaque
+
+  line.is_in(text)
+    and before.leads_to(after, shape_of(line, text), line.tabs, line.spaces, role, level)
+}
+
+spec fn shape_of(line: Line, text: [u8]) -> Shape {
+  if 0 <= line.start <= line.ink_end <= text.size {
+    plain_shape(text[line.start..line.ink_end])
+  } else {
+    Shape { close: :other }
+  }
+}
+
+// The row at `position` is safe to read, with its offsets in `text`.
+pub spec fn Rows.has_row(self, position: Int, text: [u8]) -> Bool {
+  0 <= position < @roles.size == @levels.size
+    and is_row(text, @lines.at(position), @roles[position], @levels[position])
+}
+
+pub spec fn Row.is_in(self, text: [u8]) -> Bool { is_row(text, @line(), @role, @level_spaces) }
+
+pub spec fn Row.line(self) -> Line {
+  Line {
+    start: @start,
+    ink_end: @ink_end,
+    tabs: @indent.tabs,
+    spaces: @indent.spaces,
+    last_byte: 0,
+  }
+}
+
+spec fn is_row(text: [u8], line: Line, role: u16, level: Int) -> Bool {
+  0 <= line.start <= line.ink_end <= text.size
+    and 0 <= level <= 1 << 48
+    and 0 <= line.tabs
+    and 0 <= line.spaces
+    and line.start + line.tabs + line.spaces <= line.ink_end
+    and describes(text[line.start..line.ink_end], line.tabs, line.spaces, role)
+}
+
+pub spec fn describes(line: [u8], tabs: Int, spaces: Int, role: u16) -> Bool {
+  tabs == tabs_of(line)
+    and spaces == spaces_of(line)
+    and (line.is_empty() or is_ink(line[line.size - 1]))
+    and (role & is_jumbled != 0) == is_jumbled_line(line)
+    and (role & is_tabbed != 0) == (tabs > 0)
+    and (role & has_comment == 0 or comment_from(line[indent_size(line)..], 0) is not none)
+}
 
 // The defaults stand for the top of the text.
 pub data Row {
@@ -138,7 +271,13 @@ pub data Row {
   role: u16 = 0,
 }
 
-pub fn Rows.of(first: Row) -> Rows {
+pub fn Rows.of(first: Row, outline: Outline) -> Rows {
+  claim result.roles == [first.role] and result.levels == [first.level_spaces]
+  claim result.lines.is_even()
+    and result.lines.starts.size == 1
+    and result.lines.at(0) == first.line()
+  claim result.courses == [outline.course()]
+
   Rows {
     lines: Lines {
       starts: [first.start],
@@ -149,10 +288,14 @@ pub fn Rows.of(first: Row) -> Rows {
     },
     roles: [first.role],
     levels: [first.level_spaces],
+    courses: proof_only([outline.course()]),
   }
 }
 
 pub inline fn Rows.at(self, position: Size) -> Row {
+  claim result.line() == Line { ..@lines.at(position), last_byte: 0 }
+  claim result.role == @roles[position] and result.level_spaces == @levels[position]
+
   Row {
     start: @lines.starts[position],
     ink_end: @lines.ink_ends[position],
@@ -172,22 +315,100 @@ pub fn Outline.follow(
   has_tabs: Bool,
   edit rows: Rows,
 ) {
-  proved require rows.lines.is_even(), span.is_whole_lines(text), has_tabs or not text.has('\t')
+  proved require rows.are_outlined(text), rows.courses.last() == @course()
+  proved require span.is_whole_lines(text), has_tabs or not text.has('\t')
   proved require count_in(text[span.from..span.to], :cr_or_lf) <= most_breaks <= span.to - span.from
   spec first = old rows.lines.starts.size
   claim rows.lines.is_even()
     and rows.lines.starts.size >= first
     and rows.lines.begins_with(old rows.lines, first)
   claim rows.lines.cover(first, rows.lines.starts.size, text, span.from, span.to)
+  claim rows.are_outlined(text) and rows.courses.last() == @course()
+  claim rows.roles[0] == (old rows.roles)[0]
+    and rows.levels[0] == (old rows.levels)[0]
+    and rows.courses[0] == (old rows.courses)[0]
 
+  spec before = rows
   from = rows.lines.count()
   rows.lines.add(text, span, most_breaks, has_tabs)
   rows.roles.grow_to(rows.lines.count(), 0)
   rows.levels.grow_to(rows.lines.count(), 0)
   (tabs, spaces) = (rows.lines.tabs[from..], rows.lines.spaces[from..])
+  prove every at in from..rows.roles.size {
+    0 <= rows.lines.tabs[at] <= text.size
+      and 0 <= rows.lines.spaces[at] <= text.size
+      and (has_tabs or rows.lines.tabs[at] == 0)
+  } by {
+    measures_fit(rows.lines.at(at), text)
+  }
+
+  prove every at in 0..tabs.size { has_tabs or tabs[at] == 0 } by {
+    prove tabs[at] == rows.lines.tabs[from + at]
+  }
+
   find_usual_shapes(rows.lines.last_bytes[from..], tabs, spaces, has_tabs, edit rows.roles[from..])
+  prove every at in from..rows.roles.size {
+    rows.lines.last_bytes[at] >= unusual
+      or is_entry(rows.roles[at], shape_of(rows.lines.at(at), text))
+  } by {
+    prove rows.roles[at] == rows.roles[from..][at - from]
+    a_usual_shape(rows.lines.at(at), text, rows.roles[at])
+  }
+
   find_unusual_shapes(text, rows.lines, from, edit rows.roles)
-  @assign_roles(tabs, spaces, has_tabs, edit rows.roles[from..], edit rows.levels[from..])
+  spec entries = rows.roles
+  line_shapes: ProofOnly<List<Shape>> =
+    proof_only(range_list(from, entries.size).map(at => shape_of(rows.lines.at(at), text)))
+  prove every at in 0..line_shapes.size { is_entry(entries[from + at], line_shapes[at]) }
+  prove every at in 0..line_shapes.size {
+    tabs[at] == rows.lines.tabs[from + at] and spaces[at] == rows.lines.spaces[from + at]
+  }
+
+  prove are_ready(tabs, spaces, has_tabs, rows.roles[from..], rows.levels[from..], line_shapes)
+  courses = @assign_roles(
+    tabs,
+    spaces,
+    has_tabs,
+    edit rows.roles[from..],
+    edit rows.levels[from..],
+    line_shapes,
+  )
+  rows.courses = proof_only(rows.courses + courses[1..])
+  prove every at in 1..rows.roles.size {
+    is_outlined(
+      text,
+      rows.lines.at(at),
+      rows.courses[at - 1],
+      rows.courses[at],
+      rows.roles[at],
+      rows.levels[at],
+    )
+  } by {
+    if at < from {
+      prove rows.lines.at(at) == before.lines.at(at)
+        and rows.roles[at] == before.roles[at]
+        and rows.levels[at] == before.levels[at]
+    } else {
+      prove courses[at - from].leads_to(
+        courses[at - from + 1],
+        line_shapes[at - from],
+        tabs[at - from],
+        spaces[at - from],
+        rows.roles[from..][at - from],
+        rows.levels[from..][at - from],
+      )
+      prove rows.courses[at - 1] == courses[at - from]
+        and rows.courses[at] == courses[at - from + 1]
+      unfold is_outlined(
+        text,
+        rows.lines.at(at),
+        rows.courses[at - 1],
+        rows.courses[at],
+        rows.roles[at],
+        rows.levels[at],
+      )
+    }
+  }
 }
 
 // These two set each entry to where its line's shape begins in the table.
@@ -199,37 +420,106 @@ simd fn find_usual_shapes(
   edit entries: [u16],
 ) {
   require last_bytes.size == entries.size, tabs.size == entries.size, spaces.size == entries.size
+  proved require has_tabs or every count in tabs { count == 0 }
+  claim every at in 0..entries.size {
+    entries[at] == usual_entry(last_bytes[at], tabs[at], spaces[at])
+  }
 
   for at in 0..entries.size {
+    invariant every i in 0..at { entries[i] == usual_entry(last_bytes[i], 0, 0) }
+
     entries[at] = u16(close_number(last_bytes[at])) * entries_per_shape
   }
 
   if not has_tabs { return }
 
   for at in 0..entries.size {
+    invariant every i in 0..entries.size {
+      entries[i] == usual_entry(last_bytes[i], if i < at { tabs[i] } else { 0 }, spaces[i])
+    }
+
     blanks = if tabs[at] == 0 { 0 } else if spaces[at] == 0 { 1 } else { 2 }
     entries[at] +%= u16(blanks) * (close_count * entries_per_shape)
   }
 }
 
 simd fn find_unusual_shapes(text: [u8], lines: Lines, from: Size, edit entries: [u16]) {
-  for base in from..entries.size by block_size {
+  proved require lines.is_even(), from <= entries.size == lines.starts.size
+  proved require every at in from..entries.size {
+    lines.at(at).is_in(text)
+      and (lines.last_bytes[at] >= unusual or is_entry(entries[at], shape_of(lines.at(at), text)))
+  }
+
+  claim every at in 0..from { entries[at] == (old entries)[at] }
+  claim every at in from..entries.size { is_entry(entries[at], shape_of(lines.at(at), text)) }
+
+  spec before = entries
+  var base = from
+  while base < entries.size {
+    invariant from <= base and every at in 0..from { entries[at] == before[at] }
+    invariant every at in from..entries.size {
+      (at >= base and lines.last_bytes[at] >= unusual)
+        or is_entry(entries[at], shape_of(lines.at(at), text))
+    }
+
     last_bytes = blocks.block_at(lines.last_bytes, base, 0)
     var mask = masks.bitmask_x64(k => last_bytes[k] >= unusual)
     while mask != 0 {
+      invariant every at in 0..from { entries[at] == before[at] }
+      invariant every k in 0..block_size { base + k < entries.size or not has_bit(mask, k) }
+      invariant every at in from..entries.size {
+        has_bit(mask, at - base)
+          or (at >= base + block_size and lines.last_bytes[at] >= unusual)
+          or is_entry(entries[at], shape_of(lines.at(at), text))
+      }
+
+      decreases mask
+
       at = base + masks.first_set_bit(mask)
       mask = masks.clear_first_set_bit(mask)
-      (tabs, spaces) = (lines.tabs[at], lines.spaces[at])
-      var ink_start = lines.starts[at] + tabs + spaces
-      var blanks = Blanks.all[Int(tabs > 0) + Int((tabs > 0) & (spaces > 0))]
-      while text[ink_start] is ' ' | '\t' { (ink_start, blanks) = (ink_start + 1, :jumbled) }
-      entries[at] =
-        u16(Shape.of(text, ink_start, lines.ink_ends[at], blanks).number() * entries_per_shape)
+      entries[at] = unusual_entry(text, lines, at)
     }
+
+    base += block_size
   }
 }
 
-// Replaces each of those entries with its line's role.
+inline fn unusual_entry(text: [u8], lines: Lines, at: Size) -> u16 {
+  proved require lines.is_even(), at < lines.starts.size, lines.at(at).is_in(text)
+  claim is_entry(result, shape_of(lines.at(at), text))
+
+  (start, ink_end, tabs, spaces) =
+    (lines.starts[at], lines.ink_ends[at], lines.tabs[at], lines.spaces[at])
+  proof line_columns.a_line_is_inside(lines.at(at), text)
+  spec bytes = text[start..ink_end]
+  proof an_indent_adds_up(bytes)
+  var ink_start = start + tabs + spaces
+  var blanks = Blanks.all[Int(tabs > 0) + Int((tabs > 0) & (spaces > 0))]
+  while text[ink_start] is ' ' | '\t' {
+    invariant start + tabs + spaces <= ink_start <= start + indent_size(bytes) < ink_end
+    invariant blanks
+      == if ink_start > start + tabs + spaces {
+        :jumbled
+      } else if tabs == 0 {
+        :no_tabs
+      } else if spaces == 0 {
+        :only_tabs
+      } else {
+        :mixed
+      }
+
+    invariant text[ink_start] == bytes[ink_start - start]
+
+    (ink_start, blanks) = (ink_start + 1, :jumbled)
+  }
+
+  prove ink_start == start + indent_size(bytes)
+    and text[ink_start..ink_end] == bytes[indent_size(bytes)..]
+  u16(Shape.of(text, ink_start, ink_end, blanks).number() * entries_per_shape)
+}
+
+// Replaces each of those entries with its line's role. A proof gets the outline before each line,
+// and after the last.
 simd fn Outline.assign_roles(
   edit self,
   tabs: [Int],
@@ -237,12 +527,17 @@ simd fn Outline.assign_roles(
   has_tabs: Bool,
   edit roles: [u16],
   edit levels: [Int],
-) {
+  line_shapes: ProofOnly<List<Shape>>,
+) -> ProofOnly<List<Course>> {
+  proved require are_ready(tabs, spaces, has_tabs, roles, levels, line_shapes)
+  claim are_assigned(result, roles.size, tabs, spaces, roles, levels, line_shapes)
+  claim result[0] == (old self).course() and result[roles.size] == @course()
+
   // With a constant for `has_tabs`, half of the loop falls away.
   if has_tabs or @code_level.tabs > 0 {
-    @assign_roles_with(tabs, spaces, true, edit roles, edit levels)
+    @assign_roles_with(tabs, spaces, true, edit roles, edit levels, line_shapes)
   } else {
-    @assign_roles_with(tabs, spaces, false, edit roles, edit levels)
+    @assign_roles_with(tabs, spaces, false, edit roles, edit levels, line_shapes)
   }
 }
 
@@ -253,11 +548,25 @@ inline fn Outline.assign_roles_with(
   has_tabs: Bool,
   edit roles: [u16],
   edit levels: [Int],
-) {
+  _shapes: ProofOnly<List<Shape>>,
+) -> ProofOnly<List<Course>> {
   require tabs.size == roles.size, spaces.size == roles.size, levels.size == roles.size
+  proved require are_ready(tabs, spaces, has_tabs, roles, levels, _shapes),
+    has_tabs or @code_level.tabs == 0
+  claim are_assigned(result, roles.size, tabs, spaces, roles, levels, _shapes)
+  claim result[0] == (old self).course() and result[roles.size] == @course()
 
+  spec first = @course()
+  spec var courses: List<Course> = [first]
   var state = Int(@state), code_tabs: Int = @code_level.tabs, code_spaces: Int = @code_level.spaces
   for at in 0..roles.size {
+    invariant are_assigned(courses, at, tabs, spaces, roles, levels, _shapes)
+      and courses[0] == first
+    invariant courses[at] == Course { state, tabs: code_tabs, spaces: code_spaces }
+      and courses[at].is_valid()
+    invariant (has_tabs or code_tabs == 0)
+      and every i in at..roles.size { is_entry(roles[i], _shapes[i]) }
+
     has_more_spaces = spaces[at] > code_spaces
     is_deeper = if has_tabs {
       tabs[at] +% Int(has_more_spaces) > code_tabs
@@ -265,7 +574,7 @@ inline fn Outline.assign_roles_with(
       has_more_spaces
     }
 
-    role = role_table[Int(roles[at]) + state + Int(is_deeper)]
+    role = look_up(roles[at], state, is_deeper)
     roles[at] = role
     state = Int(role & state_bits)
     (own_tabs, own_spaces) = (tabs[at], spaces[at])
@@ -274,15 +583,39 @@ inline fn Outline.assign_roles_with(
     if has_tabs {
       code_tabs = if role & keeps_level != 0 { code_tabs } else { own_tabs }
     }
+
+    spec next = Course { state, tabs: code_tabs, spaces: code_spaces }
+    prove courses[at].leads_to(next, _shapes[at], own_tabs, own_spaces, role, levels[at])
+    spec courses = courses + [next]
   }
 
   @state = u16(state)
   @code_level = Indent { tabs: code_tabs, spaces: code_spaces }
+  proof_only(courses)
+}
+
+inline fn look_up(entry: u16, state: Int, is_deeper: Bool) -> u16 {
+  proved require entry % entries_per_shape == 0, entry / entries_per_shape < shape_count
+  proved require 0 <= state < entries_per_shape, state % 2 == 0
+  claim result
+    == State.numbered(state / 2).pass(Shape.numbered(entry / entries_per_shape), is_deeper)
+
+  at = Int(entry) + state + Int(is_deeper)
+  prove at / entries_per_shape == entry / entries_per_shape
+    and at % entries_per_shape / 2 == state / 2
+  prove (at % 2 == 1) == is_deeper
+  role_table.roles[at]
 }
 
 pub inline fn Row.has(self, role_flag: u16) -> Bool { @role & role_flag != 0 }
 
 pub inline fn Row.ink_start(self, text: [u8]) -> Size {
+  proved require @is_in(text)
+  claim result == @start + indent_size(text[@start..@ink_end])
+
+  spec bytes = text[@start..@ink_end]
+  proof an_indent_adds_up(bytes)
+  prove every at in @start..@ink_end { text[at] == bytes[at - @start] }
   if @has(is_jumbled) { text.skip(@start, blank) } else { @start + @indent.tabs + @indent.spaces }
 }
 
@@ -290,17 +623,26 @@ const blank = ascii_set(" \t")
 
 // Returns the row's ink up to any # comment, and how that ended if that's sure.
 pub fn Row.code(self, text: [u8]) -> ([u8], Tail) {
+  proved require @is_in(text)
+
   ink = text[@ink_start(text)..@ink_end]
+  prove ink == text[@start..@ink_end][indent_size(text[@start..@ink_end])..]
   if @has(has_comment) { return shapes.code_before_comment(ink) }
   (ink, if ink.last() is some(byte) { tail_of(byte) } else { :silent })
 }
 
 // Returns the column at which the row's ink begins, counting from 0.
 pub inline fn Row.column(self, text: [u8], tab_width: Width) -> Size {
+  proved require @is_in(text)
+  claim indent_size(text[@start..@ink_end]) <= result <= 255 * text.size
+
+  proof an_indent_adds_up(text[@start..@ink_end])
   if not @has(is_jumbled) { return @indent.tabs * tab_width + @indent.spaces }
 
   var column = 0
-  for byte in text[@start..@ink_start(text)] {
+  for at, byte in text[@start..@ink_start(text)] {
+    invariant at <= column <= 255 * at
+
     column += if byte == '\t' { tab_width - column % tab_width } else { 1 }
   }
 
@@ -311,6 +653,8 @@ pub inline fn Row.column(self, text: [u8], tab_width: Width) -> Size {
 // Prose and wrapped expressions are indented freely, so a line that goes well deeper than the last
 // level counts only if it begins a statement. Of several in a row, only the first counts.
 pub inline fn Row.is_off_step(self, above: Row, text_above: [u8], step: Width) -> Bool {
+  proved require above.is_in(text_above)
+
   if @has(continues | level_has_tabs) or @level_spaces % step == 0 { return false }
 
   above.level_spaces % step == 0

@@ -22,8 +22,18 @@ pub type Scan {
   has_verbatim: Bool,
 }
 
+// It has what the plain version finds. It may have no rows, if they aren't wanted.
 pub spec fn Scan.is_of(self, text: [u8]) -> Bool {
-  are_spans_of(@spans, text, @starts_verbatim) and are_ends_of(@ends, text, @starts_verbatim)
+  are_spans_of(@spans, text, @starts_verbatim)
+    and are_ends_of(@ends, text, @starts_verbatim)
+    and 0 <= @line_ends <= text.size
+    and @rows.has_row(0, @text_above)
+    and @rows.are_outlined(text)
+    and (@rows.roles.size == 1 or @has_all_rows(text))
+}
+
+pub spec fn Scan.has_all_rows(self, text: [u8]) -> Bool {
+  are_lines_of(@rows.lines, text, @starts_verbatim, text.size)
 }
 
 pub fn Scan.of(text: [u8], settings: Settings) -> Scan {
@@ -37,6 +47,8 @@ pub fn Scan.of(text: [u8], settings: Settings) -> Scan {
 }
 
 pub fn Scan.add_to(self, edit survey: Survey, text: [u8]) {
+  proved require @is_of(text)
+
   survey.ends.add(@ends)
   survey.has_verbatim |= @has_verbatim
   survey.add_rows(text, @text_above, @rows)
@@ -49,6 +61,7 @@ pub type Scanner {
   above: Row = Row {},
   text_above: List<u8> = [],
 }
+  claim @above.is_in(@text_above)
 
 pub fn Scanner.new() -> Scanner {
   claim not result.is_verbatim
@@ -57,14 +70,17 @@ pub fn Scanner.new() -> Scanner {
 }
 
 pub fn Scanner.scan(edit self, piece: [u8], settings: Settings) -> Scan {
+  claim settings.extent != :on or result.has_all_rows(piece)
   claim result.is_of(piece) and result.starts_verbatim == old @is_verbatim
   claim @is_verbatim == ends_in_region(piece, old @is_verbatim)
 
   scan = @read(piece, endings.take_census(piece), wants_rows: settings.extent == :on)
   if scan.rows.roles.size > 1 {
+    proof outline.an_outlined_row(scan.rows, scan.rows.roles.size - 1, piece)
     last = scan.rows.at(scan.rows.roles.size - 1)
     @above = Row { ..last, start: 0, ink_end: last.ink_end - last.start }
     @text_above = piece[last.start..last.ink_end].list()
+    prove @text_above[0..@above.ink_end] == piece[last.start..last.ink_end]
   }
 
   scan
@@ -72,6 +88,7 @@ pub fn Scanner.scan(edit self, piece: [u8], settings: Settings) -> Scan {
 
 fn Scanner.read(edit self, text: [u8], census: Census, wants_rows: Bool) -> Scan {
   proved require census.is_of(text)
+  claim not wants_rows or result.has_all_rows(text)
   claim result.is_of(text) and result.starts_verbatim == old @is_verbatim
   claim @is_verbatim == ends_in_region(text, old @is_verbatim)
 
@@ -86,7 +103,7 @@ fn Scanner.read(edit self, text: [u8], census: Census, wants_rows: Bool) -> Scan
 
   has_verbatim = spans.first() != whole
   ends = line_ends.count(text, census, spans, starts_verbatim)
-  var rows = Rows.of(@above)
+  var rows = Rows.of(@above, @outline)
   if wants_rows {
     @add_rows(
       text,
@@ -97,6 +114,7 @@ fn Scanner.read(edit self, text: [u8], census: Census, wants_rows: Bool) -> Scan
     )
   }
 
+  proof marks.counts_agree(text, text.size)
   Scan {
     line_ends: census.ends.counts.sum(),
     spans,
@@ -137,7 +155,11 @@ inline fn Scanner.add_rows(
   _starts_verbatim: ProofOnly<Bool>,
 ) {
   proved require census.is_of(text), are_editable_lines(parts, text, _starts_verbatim, text.size)
-  proved require rows.lines.is_even(), rows.lines.starts.size == 1
+  proved require rows.are_outlined(text),
+    rows.roles.size == 1,
+    rows.courses.last() == @outline.course()
+  proved require rows.has_row(0, @text_above)
+  claim rows.are_outlined(text) and rows.has_row(0, @text_above) and @text_above == old @text_above
   claim are_lines_of(rows.lines, text, _starts_verbatim, text.size)
   claim @is_verbatim == old @is_verbatim
 
@@ -145,6 +167,8 @@ inline fn Scanner.add_rows(
   breaks = census.ends.counts.sum() + census.ends.counts[Int(Ending.crlf)]
   for at, span in parts {
     invariant are_lines_of(rows.lines, text, _starts_verbatim, end_of(parts, at))
+    invariant rows.are_outlined(text) and rows.courses.last() == @outline.course()
+    invariant rows.has_row(0, @text_above)
 
     prove span.is_whole_lines(text)
     proof marks.a_part_has_no_more_breaks(text, span.from, span.to, span.to - span.from)

@@ -28,6 +28,8 @@ pub data Survey {
 
 // Counts each row but the first, which is the one above them and is in `text_above`.
 pub fn Survey.add_rows(edit self, text: [u8], text_above: [u8], rows: Rows) {
+  proved require rows.has_row(0, text_above), rows.are_outlined(text)
+
   var levels = u64(0)
   for from in 1..rows.roles.size by most_counted {
     to = min(from + most_counted, rows.roles.size)
@@ -59,6 +61,8 @@ pub fn Survey.add_rows(edit self, text: [u8], text_above: [u8], rows: Rows) {
   // A tab's width doesn't matter until there's a tab.
   if not @has_tabs { return }
   for at in meetings(rows.roles, rows.lines.spaces) {
+    proof outline.an_outlined_row(rows, at, text)
+    proof if at > 1 { outline.an_outlined_row(rows, at - 1, text) }
     @try_tab_widths(if at == 1 { text_above } else { text }, rows.at(at - 1), text, rows.at(at))
   }
 }
@@ -154,6 +158,7 @@ fn Survey.add_level(edit self, spaces: Size) {
 // Returns the positions of the rows that may do that with the one above.
 simd fn meetings(roles: [u16], spaces: [Int]) -> List<Int> {
   require roles.size == spaces.size
+  claim every at in result { 1 <= at < roles.size }
 
   blocks.positions_where(1, roles.size, at => {
     (above, role) = (roles[at - 1], roles[at])
@@ -166,6 +171,8 @@ simd fn meetings(roles: [u16], spaces: [Int]) -> List<Int> {
 // A block goes deeper, the next statement doesn't, and a wrapped line lines up with the one
 // above or after its `(`.
 fn Survey.try_tab_widths(edit self, text_above: [u8], above: Row, text: [u8], row: Row) {
+  proved require above.is_in(text_above), row.is_in(text), row.start < row.ink_end
+
   (code, tail) = above.code(text_above)
   is_wrapped = tail == :runs_on and row.has(is_tabbed)
   spaces = (if row.has(is_tabbed) { above } else { row }).indent.spaces

@@ -1,0 +1,126 @@
+// Why the table gives each line the role that the plain version does.
+part of outline
+
+// It's where the shape begins in the table.
+spec fn is_entry(entry: u16, shape: Shape) -> Bool {
+  entry % entries_per_shape == 0
+    and entry / entries_per_shape < shape_count
+    and Shape.numbered(entry / entries_per_shape) == shape
+}
+
+spec fn usual_entry(last_byte: u8, tabs: Int, spaces: Int) -> Int {
+  blanks = if tabs == 0 { 0 } else if spaces == 0 { 1 } else { 2 }
+  (blanks * close_count + Int(shapes.close_of_byte(last_byte))) * entries_per_shape
+}
+
+spec fn are_ready(
+  tabs: [Int],
+  spaces: [Int],
+  has_tabs: Bool,
+  entries: [u16],
+  levels: [Int],
+  line_shapes: [Shape],
+) -> Bool {
+  entries.size == tabs.size == spaces.size == levels.size == line_shapes.size
+    and every at in 0..entries.size {
+      0 <= tabs[at] <= 1 << 48
+        and 0 <= spaces[at] <= 1 << 48
+        and (has_tabs or tabs[at] == 0)
+        and is_entry(entries[at], line_shapes[at])
+    }
+}
+
+spec fn are_assigned(
+  courses: [Course],
+  count: Int,
+  tabs: [Int],
+  spaces: [Int],
+  roles: [u16],
+  levels: [Int],
+  line_shapes: [Shape],
+) -> Bool {
+  courses.size == count + 1
+    and 0 <= count <= roles.size
+    and roles.size == tabs.size == spaces.size == levels.size == line_shapes.size
+    and every at in 0..count {
+      courses[at].leads_to(
+        courses[at + 1],
+        line_shapes[at],
+        tabs[at],
+        spaces[at],
+        roles[at],
+        levels[at],
+      )
+    }
+}
+
+proof fn tabs_are_counted(bytes: [u8], to: Int) {
+  claim if line.tabs_before(bytes, to) > 0 { bytes.has('\t') }
+
+  if to > 0 { tabs_are_counted(bytes, to - 1) }
+}
+
+proof fn measures_fit(found: Line, text: [u8]) {
+  require found.is_in(text)
+  claim 0 <= found.tabs <= text.size
+    and 0 <= found.spaces <= text.size
+    and (text.has('\t') or found.tabs == 0)
+
+  line_columns.a_line_is_inside(found, text)
+  tabs_are_counted(text[found.start..found.ink_end], indent_size(text[found.start..found.ink_end]))
+}
+
+pub proof fn an_indent_adds_up(bytes: [u8]) {
+  claim if is_jumbled_line(bytes) {
+    0 < tabs_of(bytes) < indent_size(bytes) and spaces_of(bytes) == 0
+  } else {
+    tabs_of(bytes) + spaces_of(bytes) == indent_size(bytes)
+  }
+
+  line.a_space_is_no_tab(bytes, indent_size(bytes))
+}
+
+proof fn a_usual_shape(found: Line, text: [u8], entry: u16) {
+  require found.is_in(text), entry == usual_entry(found.last_byte, found.tabs, found.spaces)
+  claim found.last_byte >= unusual or is_entry(entry, shape_of(found, text))
+
+  line_columns.a_line_is_inside(found, text)
+  if found.last_byte < unusual {
+    unfold found.is_in(text)
+    bytes = text[found.start..found.ink_end]
+    ink = bytes[indent_size(bytes)..]
+    prove is_usual(bytes) and ink.last() == found.last_byte
+    prove every at in 0..ink.size { ink[at] != '#' and ink[at] == bytes[indent_size(bytes) + at] }
+    prove not ink.ends_with("*/") by {
+      prove ink.size < 2 or bytes[bytes.size - 2] != '*' or bytes[bytes.size - 1] != '/'
+    }
+
+    prove not ink.starts_with("/*") by {
+      prove ink.size < 2 or bytes[indent_size(bytes)] != '/' or bytes[indent_size(bytes) + 1] != '*'
+    }
+
+    prove shape_of(found, text)
+      == Shape { close: shapes.close_of_byte(found.last_byte), blanks: shapes.blanks_of(bytes) }
+    prove entry == shape_of(found, text).number() * entries_per_shape
+  }
+}
+
+// A row that has its plain role is safe to read.
+pub proof fn an_outlined_row(rows: Rows, at: Int, text: [u8]) {
+  require rows.are_outlined(text), 1 <= at < rows.roles.size
+  claim rows.has_row(at, text) and rows.lines.at(at).is_in(text)
+  claim rows.lines.starts[at] + indent_size(text[rows.lines.starts[at]..rows.lines.ink_ends[at]])
+    < rows.lines.ink_ends[at]
+
+  found = rows.lines.at(at)
+  unfold is_outlined(
+    text,
+    found,
+    rows.courses[at - 1],
+    rows.courses[at],
+    rows.roles[at],
+    rows.levels[at],
+  )
+  line_columns.a_line_is_inside(found, text)
+  an_indent_adds_up(text[found.start..found.ink_end])
+}
