@@ -44,10 +44,21 @@ pub fn Convention.keeps_indents(self, survey: Survey) -> Bool {
   }
 }
 
+// Neither the row's indent nor the new one is empty.
+pub spec fn is_change(row: Row, indent: Indent) -> Bool {
+  row.indent.tabs + row.indent.spaces > 0 and indent.tabs + indent.spaces > 0
+}
+
 // Returns the indent that the row should have, or none if it can keep its own.
 pub inline fn wanted_indent(style: Style, text: [u8], row: Row) -> Indent? {
   proved require row.is_in(text)
+  claim never panics
+  claim terminates
+  claim if result is some(indent) {
+    is_change(row, indent) and indent.tabs + indent.spaces <= 255 * text.size
+  }
 
+  proof outline.an_indent_adds_up(text[row.start..row.ink_end])
   match style.kind {
     :spaces => {
       if row.indent.tabs == 0 { return none }
@@ -66,7 +77,14 @@ pub inline fn wanted_indent(style: Style, text: [u8], row: Row) -> Indent? {
 
 // The same for a change of step. A continuation moves as far as the line that it's lined up with.
 pub fn restepped_indent(from: Width, to: Width, row: Row) -> Indent? {
+  require row.indent.spaces <= 1 << 48
+  claim never panics
+  claim if result is some(indent) {
+    is_change(row, indent) and indent.tabs == 0 and indent.spaces <= 255 * row.indent.spaces
+  }
+
+  // Unless the level is 0, these are so only in a file that has changed since it was judged.
   level = row.level_spaces
-  if level == 0 { return none }
+  if level < from or row.indent.spaces < level { return none }
   Indent { spaces: level / from * to + (row.indent.spaces - level) }
 }

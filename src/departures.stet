@@ -1,11 +1,11 @@
-// Finds the places where a text departs from its convention, and the edits that mend them.
+// Finds the places where a text departs from its convention, and what would mend them.
 import ./blocks
 import ./convention { Convention, restepped_indent, wanted_indent }
 import ./dictated { Kind }
-import ./endings { Ending, blanks_before, ending_at }
+import ./endings { Ending }
 import ./indentation { Style, Verdict }
-import ./line_ends
-import ./outline { Indent, Row, Rows, Width, is_jumbled, is_tabbed }
+import ./line_ends { plain_odd_ends }
+import ./outline { Indent, Row, Width, is_jumbled, is_tabbed }
 import ./scan { Scan }
 
 pub type Departure =
@@ -15,20 +15,43 @@ pub type Departure =
   | trailing_blanks
   | ending(found: Ending, expected: Ending)
 
-// Putting `replacement` in place of the bytes `from..to` mends a departure.
-pub data Edit { from: Size, to: Size, replacement: [u8] }
+// The plain version: the indent that a row should get in place of its own, if any.
+pub spec fn new_indent(text: [u8], scan: Scan, verdict: Verdict, at: Int) -> Indent? {
+  if not scan.rows.lines.is_even()
+      or at >= scan.rows.lines.starts.size
+      or not scan.rows.has_row(at, text) {
+    return none
+  }
 
-// Returns how the row's indent departs, if it does, and the indent that would mend it, if any.
-inline fn judge_indent(
-  verdict: Verdict,
-  text_above: [u8],
-  above: Row,
+  match verdict {
+    :unjudged | :undecided(_) => none
+    :restepped(from, to) => restepped_indent(from, to, scan.rows.at(at))
+    :decided(style) => wanted_indent(style, text, scan.rows.at(at))
+  }
+}
+
+// The plain version: the ends of the lines that depart there.
+pub spec fn odd_ends_of(text: [u8], scan: Scan, convention: Convention) -> List<Int> {
+  plain_odd_ends(text, scan.starts_verbatim, convention.ending, convention.trims, text.size + 1)
+}
+
+// Returns how a row's indent departs, if it does, and the indent that would mend it, if any.
+pub inline fn judge_row(
   text: [u8],
-  row: Row,
+  scan: Scan,
+  verdict: Verdict,
+  at: Size,
 ) -> (Departure, Indent?)? {
-  proved require above.is_in(text_above), row.is_in(text)
+  proved require scan.is_of(text), 1 <= at < scan.rows.roles.size
   claim if not verdict.allows_edits() { result is none }
+  claim match result {
+    some((departure, indent)) => indent == new_indent(text, scan, verdict, at)
+      and (indent is none) == (departure is :off_step(_, _))
+    none => new_indent(text, scan, verdict, at) is none
+  }
 
+  proof outline.an_outlined_row(scan.rows, at, text)
+  row = scan.rows.at(at)
   match verdict {
     :unjudged | :undecided(_) => none
     :restepped(from, to) => (:step(from, to), some(try restepped_indent(from, to, row)))
@@ -36,7 +59,9 @@ inline fn judge_indent(
       if wanted_indent(style, text, row) is some(indent) { return (:indent(style.kind), indent) }
 
       step = try style.step
-      if row.is_off_step(above, text_above, step) {
+      proof if at > 1 { outline.an_outlined_row(scan.rows, at - 1, text) }
+      text_above = if at == 1 { scan.text_above[..] } else { text }
+      if row.is_off_step(scan.rows.at(at - 1), text_above, step) {
         (:off_step(row.level_spaces, step), none)
       } else {
         none
@@ -45,17 +70,39 @@ inline fn judge_indent(
   }
 }
 
+// No row can be given a new indent or a note unless this is true of it.
+spec fn is_suspect(verdict: Verdict, roles: [u16], levels: [Int], at: Int) -> Bool {
+  require 1 <= at < roles.size, roles.size == levels.size
+
+  :decided(style) = verdict else return true
+  (style.step is some(step) and levels[at] % step != 0 and levels[at - 1] % step == 0)
+    or match style.kind {
+      :spaces => roles[at] & is_tabbed != 0
+      :tabs => roles[at] & is_jumbled != 0 or levels[at] >= style.tab_width
+    }
+}
+
+pub spec fn is_ascending(positions: [Int]) -> Bool {
+  every j in 0..positions.size {
+    every i in 0..j { positions[i] < positions[j] }
+  }
+}
+
 // Returns the positions of the rows whose indents could depart.
 simd fn suspects(verdict: Verdict, roles: [u16], levels: [Int]) -> List<Int> {
   require roles.size == levels.size, roles.size > 0
-  claim every at in result { 1 <= at < roles.size }
+  claim is_ascending(result) and every at in result { 1 <= at < roles.size }
+  claim every at in 1..roles.size {
+    levels[at] < 0 or not is_suspect(verdict, roles, levels, at) or result.has(at)
+  }
 
-  :decided(style) = verdict else return List.filled_by(roles.size - 1, at => at + 1)
+  :decided(style) = verdict else {
+    all = List.filled_by(roles.size - 1, at => at + 1)
+    prove every at in 1..roles.size { all[at - 1] == at }
+    return all
+  }
 
-  // A bit for each level that's off the step. The last stands for all the deeper ones.
-  var off_levels = u64.max_value()
-  for level in 0..63 by (style.step else 1) { off_levels ^= u64(1) << level }
-
+  off_levels = levels_off(style.step else 1)
   (bad_roles, fewest_spaces) = if style.kind == :spaces {
     (is_tabbed, Int.max_value())
   } else {
@@ -69,72 +116,132 @@ simd fn suspects(verdict: Verdict, roles: [u16], levels: [Int]) -> List<Int> {
   })
 }
 
-// Calls `visit` with each departure's offset and its edit, if it has one, in the order of the text.
+// Returns a bit for each level that's off the step. The last stands for all the deeper ones.
+inline fn levels_off(step: Width) -> u64 {
+  claim every level in 0..64 { has_bit(result, level) or (level < 63 and level % step == 0) }
+
+  var off = u64.max_value()
+  for level in 0..63 by step {
+    invariant every k in 0..64 { has_bit(off, k) or (k < 63 and k % step == 0) }
+
+    prove level % step == 0
+    off &= ~(u64(1) << level)
+  }
+
+  off
+}
+
+// A row whose indent could depart, by its position, or the offset of a line's end that does.
+pub type Stop = row(Size) | end(Size)
+
+// Goes through those in the order of the text.
+pub type Walk { ends: List<Size>, rows: List<Int>, next_end: Size = 0, next_row: Size = 0 }
+  claim @next_end <= @ends.size and @next_row <= @rows.size
+
+// The position of the next row, which is the number of rows if there's none.
+pub spec fn Walk.row_ahead(self, scan: Scan) -> Int {
+  @rows.get(@next_row) else scan.rows.roles.size
+}
+
+pub spec fn Walk.ends_ahead(self) -> [Int] { @ends[@next_end..] }
+
+pub spec fn Walk.is_of(self, text: [u8], scan: Scan, convention: Convention) -> Bool {
+  opaque
+
+  @ends == odd_ends_of(text, scan, convention)
+    and is_ascending(@rows)
+    and (every at in @rows { 1 <= at < scan.rows.roles.size })
+    and (@rows.is_empty() or every at in 1..scan.rows.roles.size {
+      new_indent(text, scan, convention.indentation, at) is none or @rows.has(at)
+    })
+}
+
+pub spec fn keeps_rows(text: [u8], scan: Scan, verdict: Verdict, from: Int, to: Int) -> Bool {
+  every at in from..to { new_indent(text, scan, verdict, at) is none }
+}
+
 // The indents are passed over unless `may_depart`.
-pub inline fn each_departure(
-  text: [u8],
-  scan: Scan,
-  convention: Convention,
-  may_depart: Bool,
-  visit: fn(Size, Departure, Edit?),
-) {
+pub inline fn Walk.new(text: [u8], scan: Scan, convention: Convention, may_depart: Bool) -> Walk {
   proved require scan.is_of(text)
+  claim result.is_of(text, scan, convention)
+    and result.ends_ahead() == odd_ends_of(text, scan, convention)
+  claim 1 <= result.row_ahead(scan) <= scan.rows.roles.size
+  claim if may_depart {
+    keeps_rows(text, scan, convention.indentation, 1, result.row_ahead(scan))
+  } else {
+    result.row_ahead(scan) == scan.rows.roles.size
+  }
 
   ends = line_ends.find_odd(
     text, scan.spans, scan.ends, convention.ending, convention.trims, scan.starts_verbatim,
   )
-  positions: List<Int> = if may_depart {
+  rows: List<Int> = if may_depart {
     suspects(convention.indentation, scan.rows.roles, scan.rows.levels)
   } else {
     []
   }
 
-  var blanks = List<u8>(), next_end = 0, next_row = 0
-  while next_end < ends.size or next_row < positions.size {
-    end = ends.get(next_end) else text.size
-    if positions.get(next_row) is some(at) and scan.rows.lines.starts[at] < end {
-      next_row += 1
-      proof outline.an_outlined_row(scan.rows, at, text)
-      proof if at > 1 { outline.an_outlined_row(scan.rows, at - 1, text) }
-      row = scan.rows.at(at)
-      text_above = if at == 1 { scan.text_above[..] } else { text }
-      (departure, wanted) = judge_indent(
-        convention.indentation,
-        text_above,
-        scan.rows.at(at - 1),
-        text,
-        row,
-      ) else continue
-      if wanted is some(indent) {
-        blanks.clear()
-        blanks.grow_by(indent.tabs, '\t')
-        blanks.grow_by(indent.spaces, ' ')
-        visit(row.start, departure, Edit {
-          from: row.start,
-          to: row.ink_start(text),
-          replacement: blanks,
-        })
-      } else {
-        visit(row.start, departure, none)
-      }
-
-      continue
-    }
-
-    next_end += 1
-    ink_end = if convention.trims { blanks_before(text, end) } else { end }
-    ending = ending_at(text, end)
-
-    // One edit mends both the blanks and the ending.
-    mend = Edit {
-      from: ink_end,
-      to: end + (ending?.bytes else "").size,
-      replacement: if ending is none { "" } else { convention.ending.bytes },
-    }
-
-    if ink_end < end { visit(end, :trailing_blanks, mend) }
-    if ending is some(found) and found != convention.ending {
-      visit(end, :ending(found, convention.ending), if ink_end < end { none } else { mend })
-    }
+  prove every at in 1..scan.rows.roles.size {
+    not may_depart or new_indent(text, scan, convention.indentation, at) is none or rows.has(at)
+  } by {
+    a_changed_row_is_suspect(text, scan, convention.indentation, at)
   }
+
+  walk = Walk { ends, rows }
+  prove walk.is_of(text, scan, convention) by { unfold walk.is_of(text, scan, convention) }
+  walk
+}
+
+proof fn a_changed_row_is_suspect(text: [u8], scan: Scan, verdict: Verdict, at: Int) {
+  require scan.rows.roles.size == scan.rows.levels.size, 1 <= at < scan.rows.roles.size
+  claim new_indent(text, scan, verdict, at) is none
+    or (scan.rows.levels[at] >= 0 and is_suspect(verdict, scan.rows.roles, scan.rows.levels, at))
+}
+
+pub inline fn Walk.next(edit self, _text: [u8], scan: Scan, _convention: Convention) -> Stop? {
+  proved require @is_of(_text, scan, _convention),
+    scan.rows.lines.starts.size == scan.rows.roles.size
+  spec row = (old self).row_ahead(scan)
+  spec ends = (old self).ends_ahead()
+  spec starts = scan.rows.lines.starts
+  claim @is_of(_text, scan, _convention)
+  claim match result {
+    none => row == starts.size and ends.is_empty()
+    some(:row(at)) => 1 <= at
+      and at == row
+      and row < @row_ahead(scan) <= starts.size
+      and keeps_rows(_text, scan, _convention.indentation, row + 1, @row_ahead(scan))
+      and @ends_ahead() == ends
+      and (ends.is_empty() or starts[row] < ends[0])
+    some(:end(end)) => ends == [end] + @ends_ahead()
+      and @row_ahead(scan) == row
+      and (row == starts.size or (1 <= row < starts.size and end <= starts[row]))
+      and line_ends.departs_at(
+        _text, scan.starts_verbatim, _convention.ending, _convention.trims, end,
+      )
+      and end <= _text.size
+      and (ends.size == 1
+        or (end < ends[1]
+          and line_ends.departs_at(
+            _text,
+            scan.starts_verbatim,
+            _convention.ending,
+            _convention.trims,
+            ends[1],
+          )))
+  }
+
+  proof unfold @is_of(_text, scan, _convention)
+  end = @ends.get(@next_end)
+  if @rows.get(@next_row) is some(at)
+      and (end is not some(offset) or scan.rows.lines.starts[at] < offset) {
+    @next_row += 1
+    proof unfold @is_of(_text, scan, _convention)
+    return :row(at)
+  }
+
+  found = try end
+  @next_end += 1
+  proof unfold @is_of(_text, scan, _convention)
+  :end(found)
 }

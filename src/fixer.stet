@@ -1,12 +1,13 @@
 // Reports or rewrites the lines that depart from a text's convention.
 import ./convention { Convention }
-import ./departures { Departure, each_departure }
+import ./departures { Departure, Walk, judge_row, keeps_rows }
 import ./dictated { Settings }
-import ./endings { count_endings }
+import ./endings { count_endings, ending_at, is_odd_end }
 import ./indentation { Doubt }
 import ./indents { indents_of }
-import ./patch { Patch, is_faithful }
-import ./scan { Scan, Scanner }
+import ./mending { has_edits }
+import ./patch { is_faithful }
+import ./scan as scans { Scan, Scanner }
 import ./survey { Survey }
 import ./verbatim { ends_in_region }
 
@@ -17,8 +18,10 @@ pub data Finding { line: Size, count: Size = 1, departure: Departure }
 pub data Findings { doubt: Doubt? = none, lines: List<Finding> = [] }
 
 // A line that's off the step may be so on purpose, and no fix would clear it, so it's only a note.
-pub fn Findings.can_be_mended(self) -> Bool {
-  @lines.any(finding => finding.departure is not :off_step(_, _))
+pub fn Findings.can_be_mended(self) -> Bool { can_mend(@lines) }
+
+fn can_mend(findings: [Finding]) -> Bool {
+  findings.any(finding => finding.departure is not :off_step(_, _))
 }
 
 pub fn Findings.has_only_notes(self) -> Bool { @doubt is none and not @can_be_mended() }
@@ -29,8 +32,15 @@ type Ledger {
   // where the latest is about an indent, trailing blanks and an ending
   latest: [Int?; 3] = [none; 3],
 }
+  claim every slot in @latest {
+    if slot is some(at) { 0 <= at < @findings.size }
+  }
 
 fn Ledger.add(edit self, finding: Finding) {
+  require finding.line + finding.count <= 1 << 56
+  claim never panics
+  claim can_mend(@findings) == (can_mend(old @findings) or finding.departure is not :off_step(_, _))
+
   slot = match finding.departure {
     :indent(_) | :step(_, _) | :off_step(_, _) => 0
     :trailing_blanks => 1
@@ -69,41 +79,81 @@ fn judge(text: [u8], scan: Scan, settings: Settings) -> Judgment {
 
 // Adds a scanned text's findings. Its first line has the number `first_line`.
 fn Ledger.add_all(edit self, text: [u8], scan: Scan, judgment: Judgment, first_line: Int) {
+  require 1 <= first_line <= 1 << 55
   proved require scan.is_of(text)
+  claim never panics
+  claim terminates
+  claim can_mend(@findings)
+    == (can_mend(old @findings) or has_edits(text, scan, judgment.convention, judgment.may_depart))
 
-  var line = first_line, counted: Size = 0
-  each_departure(text, scan, judgment.convention, judgment.may_depart, (at, departure, _) => {
-    line += count_endings(text, counted, at)
-    counted = at
-    @add(Finding { line, departure })
-  })
+  convention = judgment.convention
+  var walk = Walk(text, scan, convention, judgment.may_depart), line = first_line, counted: Size = 0
+  spec could_mend = can_mend(@findings)
+  spec all_ends = walk.ends_ahead()
+  spec row_count = scan.rows.roles.size
+  spec first_row = if judgment.may_depart { 1 } else { row_count }
+  while walk.next(text, scan, convention) is some(stop) {
+    invariant walk.is_of(text, scan, convention) and first_row <= walk.row_ahead(scan) <= row_count
+    invariant 1 <= line <= first_line + counted and walk.ends_ahead().size <= all_ends.size
+    invariant counted <= (walk.ends_ahead().first() else text.size) <= text.size
+    invariant walk.row_ahead(scan) == row_count
+      or counted <= scan.rows.lines.at(walk.row_ahead(scan)).start
+    invariant can_mend(@findings)
+      == (could_mend
+        or walk.ends_ahead().size < all_ends.size
+        or not keeps_rows(text, scan, convention.indentation, first_row, walk.row_ahead(scan)))
+    decreases row_count - walk.row_ahead(scan) + walk.ends_ahead().size
+
+    match stop {
+      :row(at) => {
+        proof scans.a_row_is_editable(scan, text, at)
+        proof if walk.row_ahead(scan) < row_count {
+          scans.rows_are_in_order(scan, text, at, walk.row_ahead(scan))
+        }
+
+        (departure, _) = judge_row(text, scan, convention.indentation, at) else continue
+        start = scan.rows.lines.starts[at]
+        line += count_endings(text, counted, start)
+        counted = start
+        @add(Finding { line, departure })
+      }
+      :end(end) => {
+        line += count_endings(text, counted, end)
+        counted = end
+        @add_end(text, convention, end, line)
+      }
+    }
+  }
+}
+
+inline fn Ledger.add_end(edit self, text: [u8], convention: Convention, end: Size, line: Size) {
+  proved require line < 1 << 56,
+    end <= text.size,
+    is_odd_end(text, end, convention.ending, convention.trims)
+  claim can_mend(@findings)
+
+  if convention.trims and text.get(end - 1) is some(' ' | '\t') {
+    @add(Finding { line, departure: :trailing_blanks })
+  }
+
+  if ending_at(text, end) is some(found) and found != convention.ending {
+    @add(Finding { line, departure: :ending(found, convention.ending) })
+  }
 }
 
 fn findings_of(text: [u8], scan: Scan, judgment: Judgment) -> Findings {
   proved require scan.is_of(text)
+  claim result.can_be_mended() == has_edits(text, scan, judgment.convention, judgment.may_depart)
 
   var ledger = Ledger {}
   ledger.add_all(text, scan, judgment, 1)
   Findings { doubt: judgment.convention.doubt(), lines: take ledger.findings }
 }
 
-// Returns a scanned text with its departures mended, or none if there's nothing to change.
 fn mend(text: [u8], scan: Scan, judgment: Judgment) -> List<u8>? {
   proved require scan.is_of(text)
-  claim if result is some(fixed) { is_faithful(text, fixed, scan.starts_verbatim) }
-  claim if result is some(fixed) and judgment.is_in_doubt() {
-    indents_of(fixed) == indents_of(text)
-  }
 
-  var patch = Patch(text, scan.spans, scan.starts_verbatim, proof_only(judgment.is_in_doubt()))
-  var is_changed = false
-  each_departure(text, scan, judgment.convention, judgment.may_depart, (_, _, possible_edit) => {
-    change = possible_edit else return
-    patch.replace(change.from, change.to, change.replacement)
-    is_changed = true
-  })
-
-  if is_changed { patch.finish() } else { none }
+  mending.mend(text, scan, judgment.convention, judgment.may_depart)
 }
 
 // What was found in a text, and what it was judged by.

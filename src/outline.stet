@@ -333,82 +333,94 @@ pub fn Outline.follow(
   rows.lines.add(text, span, most_breaks, has_tabs)
   rows.roles.grow_to(rows.lines.count(), 0)
   rows.levels.grow_to(rows.lines.count(), 0)
-  (tabs, spaces) = (rows.lines.tabs[from..], rows.lines.spaces[from..])
-  prove every at in from..rows.roles.size {
-    0 <= rows.lines.tabs[at] <= text.size
-      and 0 <= rows.lines.spaces[at] <= text.size
-      and (has_tabs or rows.lines.tabs[at] == 0)
-  } by {
-    measures_fit(rows.lines.at(at), text)
-  }
-
-  prove every at in 0..tabs.size { has_tabs or tabs[at] == 0 } by {
-    prove tabs[at] == rows.lines.tabs[from + at]
-  }
-
-  find_usual_shapes(rows.lines.last_bytes[from..], tabs, spaces, has_tabs, edit rows.roles[from..])
-  prove every at in from..rows.roles.size {
-    rows.lines.last_bytes[at] >= unusual
-      or is_entry(rows.roles[at], shape_of(rows.lines.at(at), text))
-  } by {
-    prove rows.roles[at] == rows.roles[from..][at - from]
-    a_usual_shape(rows.lines.at(at), text, rows.roles[at])
-  }
-
-  find_unusual_shapes(text, rows.lines, from, edit rows.roles)
-  spec entries = rows.roles
-  line_shapes: ProofOnly<List<Shape>> =
-    proof_only(range_list(from, entries.size).map(at => shape_of(rows.lines.at(at), text)))
-  prove every at in 0..line_shapes.size { is_entry(entries[from + at], line_shapes[at]) }
-  prove every at in 0..line_shapes.size {
-    tabs[at] == rows.lines.tabs[from + at] and spaces[at] == rows.lines.spaces[from + at]
-  }
-
-  prove are_ready(tabs, spaces, has_tabs, rows.roles[from..], rows.levels[from..], line_shapes)
-  courses = @assign_roles(
-    tabs,
-    spaces,
-    has_tabs,
-    edit rows.roles[from..],
-    edit rows.levels[from..],
-    line_shapes,
-  )
+  find_shapes(text, rows.lines, from, has_tabs, edit rows.roles)
+  courses = @find_roles(text, rows.lines, from, has_tabs, edit rows.roles, edit rows.levels)
   rows.courses = proof_only(rows.courses + courses[1..])
-  prove every at in 1..rows.roles.size {
+  proof more_rows_are_outlined(before, rows, courses, text)
+}
+
+inline fn find_shapes(text: [u8], lines: Lines, from: Size, has_tabs: Bool, edit entries: [u16]) {
+  proved require are_measured(lines, from, text, has_tabs), entries.size == lines.starts.size
+  claim every at in 0..from { entries[at] == (old entries)[at] }
+  claim every at in from..entries.size { is_entry(entries[at], shape_of(lines.at(at), text)) }
+
+  (last_bytes, tabs, spaces) = (lines.last_bytes[from..], lines.tabs[from..], lines.spaces[from..])
+  find_usual_shapes(last_bytes, tabs, spaces, has_tabs, edit entries[from..])
+  prove every at in from..entries.size {
+    lines.last_bytes[at] >= unusual or is_entry(entries[at], shape_of(lines.at(at), text))
+  } by {
+    measures_fit(lines.at(at), text)
+    prove entries[at] == entries[from..][at - from]
+      and last_bytes[at - from] == lines.at(at).last_byte
+    prove tabs[at - from] == lines.at(at).tabs and spaces[at - from] == lines.at(at).spaces
+    a_usual_shape(lines.at(at), text, entries[at])
+  }
+
+  find_unusual_shapes(text, lines, from, edit entries)
+}
+
+inline fn Outline.find_roles(
+  edit self,
+  _text: [u8],
+  lines: Lines,
+  from: Size,
+  has_tabs: Bool,
+  edit roles: [u16],
+  edit levels: [Int],
+) -> ProofOnly<List<Course>> {
+  proved require are_measured(lines, from, _text, has_tabs),
+    roles.size == levels.size == lines.starts.size
+  proved require every at in from..roles.size { is_entry(roles[at], shape_of(lines.at(at), _text)) }
+  claim result.size == roles.size - from + 1
+    and result[0] == (old self).course()
+    and result.last() == @course()
+  claim every at in 0..from {
+    roles[at] == (old roles)[at] and levels[at] == (old levels)[at]
+  }
+
+  claim every at in from..roles.size {
     is_outlined(
-      text,
-      rows.lines.at(at),
-      rows.courses[at - 1],
-      rows.courses[at],
-      rows.roles[at],
-      rows.levels[at],
+      _text,
+      lines.at(at),
+      result[at - from],
+      result[at - from + 1],
+      roles[at],
+      levels[at],
+    )
+  }
+
+  (tabs, spaces) = (lines.tabs[from..], lines.spaces[from..])
+  spec entries = roles[from..]
+  prove every at in 0..entries.size { is_ready(tabs[at], spaces[at], has_tabs, entries[at]) } by {
+    measures_fit(lines.at(from + at), _text)
+    prove is_entry(roles[from + at], shape_of(lines.at(from + at), _text))
+  }
+
+  courses = @assign_roles(tabs, spaces, has_tabs, edit roles[from..], edit levels[from..])
+  prove every at in from..roles.size {
+    is_outlined(
+      _text,
+      lines.at(at),
+      courses[at - from],
+      courses[at - from + 1],
+      roles[at],
+      levels[at],
     )
   } by {
-    if at < from {
-      prove rows.lines.at(at) == before.lines.at(at)
-        and rows.roles[at] == before.roles[at]
-        and rows.levels[at] == before.levels[at]
-    } else {
-      prove courses[at - from].leads_to(
-        courses[at - from + 1],
-        line_shapes[at - from],
-        tabs[at - from],
-        spaces[at - from],
-        rows.roles[from..][at - from],
-        rows.levels[from..][at - from],
-      )
-      prove rows.courses[at - 1] == courses[at - from]
-        and rows.courses[at] == courses[at - from + 1]
-      unfold is_outlined(
-        text,
-        rows.lines.at(at),
-        rows.courses[at - 1],
-        rows.courses[at],
-        rows.roles[at],
-        rows.levels[at],
-      )
-    }
+    nth = at - from
+    prove courses[nth].leads_to(
+      courses[nth + 1],
+      shape_at(entries[nth]),
+      tabs[nth],
+      spaces[nth],
+      roles[from..][nth],
+      levels[from..][nth],
+    )
+    prove shape_at(entries[nth]) == shape_of(lines.at(at), _text)
+    unfold is_outlined(_text, lines.at(at), courses[nth], courses[nth + 1], roles[at], levels[at])
   }
+
+  courses
 }
 
 // These two set each entry to where its line's shape begins in the table.
@@ -420,9 +432,8 @@ simd fn find_usual_shapes(
   edit entries: [u16],
 ) {
   require last_bytes.size == entries.size, tabs.size == entries.size, spaces.size == entries.size
-  proved require has_tabs or every count in tabs { count == 0 }
   claim every at in 0..entries.size {
-    entries[at] == usual_entry(last_bytes[at], tabs[at], spaces[at])
+    entries[at] == usual_entry(last_bytes[at], if has_tabs { tabs[at] } else { 0 }, spaces[at])
   }
 
   for at in 0..entries.size {
@@ -527,17 +538,16 @@ simd fn Outline.assign_roles(
   has_tabs: Bool,
   edit roles: [u16],
   edit levels: [Int],
-  line_shapes: ProofOnly<List<Shape>>,
 ) -> ProofOnly<List<Course>> {
-  proved require are_ready(tabs, spaces, has_tabs, roles, levels, line_shapes)
-  claim are_assigned(result, roles.size, tabs, spaces, roles, levels, line_shapes)
+  proved require are_ready(tabs, spaces, has_tabs, roles, levels)
+  claim are_assigned(result, roles.size, tabs, spaces, roles, levels, old roles)
   claim result[0] == (old self).course() and result[roles.size] == @course()
 
   // With a constant for `has_tabs`, half of the loop falls away.
   if has_tabs or @code_level.tabs > 0 {
-    @assign_roles_with(tabs, spaces, true, edit roles, edit levels, line_shapes)
+    @assign_roles_with(tabs, spaces, true, edit roles, edit levels)
   } else {
-    @assign_roles_with(tabs, spaces, false, edit roles, edit levels, line_shapes)
+    @assign_roles_with(tabs, spaces, false, edit roles, edit levels)
   }
 }
 
@@ -548,24 +558,22 @@ inline fn Outline.assign_roles_with(
   has_tabs: Bool,
   edit roles: [u16],
   edit levels: [Int],
-  _shapes: ProofOnly<List<Shape>>,
 ) -> ProofOnly<List<Course>> {
   require tabs.size == roles.size, spaces.size == roles.size, levels.size == roles.size
-  proved require are_ready(tabs, spaces, has_tabs, roles, levels, _shapes),
-    has_tabs or @code_level.tabs == 0
-  claim are_assigned(result, roles.size, tabs, spaces, roles, levels, _shapes)
+  proved require are_ready(tabs, spaces, has_tabs, roles, levels), has_tabs or @code_level.tabs == 0
+  claim are_assigned(result, roles.size, tabs, spaces, roles, levels, old roles)
   claim result[0] == (old self).course() and result[roles.size] == @course()
 
   spec first = @course()
+  spec entries = roles
   spec var courses: List<Course> = [first]
   var state = Int(@state), code_tabs: Int = @code_level.tabs, code_spaces: Int = @code_level.spaces
   for at in 0..roles.size {
-    invariant are_assigned(courses, at, tabs, spaces, roles, levels, _shapes)
+    invariant are_assigned(courses, at, tabs, spaces, roles, levels, entries)
       and courses[0] == first
     invariant courses[at] == Course { state, tabs: code_tabs, spaces: code_spaces }
       and courses[at].is_valid()
-    invariant (has_tabs or code_tabs == 0)
-      and every i in at..roles.size { is_entry(roles[i], _shapes[i]) }
+    invariant (has_tabs or code_tabs == 0) and every i in at..roles.size { roles[i] == entries[i] }
 
     has_more_spaces = spaces[at] > code_spaces
     is_deeper = if has_tabs {
@@ -585,7 +593,7 @@ inline fn Outline.assign_roles_with(
     }
 
     spec next = Course { state, tabs: code_tabs, spaces: code_spaces }
-    prove courses[at].leads_to(next, _shapes[at], own_tabs, own_spaces, role, levels[at])
+    prove courses[at].leads_to(next, shape_at(entries[at]), own_tabs, own_spaces, role, levels[at])
     spec courses = courses + [next]
   }
 

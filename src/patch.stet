@@ -2,7 +2,7 @@
 // reorder a byte that isn't whitespace, or change a verbatim region.
 import ./indents { indents_of }
 import ./marks { ends_line, is_break, is_ink }
-import ./verbatim { Span, are_editable, has_same_regions }
+import ./verbatim { has_same_regions, is_in_region }
 
 pub spec fn ink_of(text: [u8]) -> [u8] { text.filter(byte => byte is not ' ' | '\t' | '\r' | '\n') }
 
@@ -24,12 +24,9 @@ pub type Patch {
   pub readonly source: [u8],
   pub readonly starts_verbatim: ProofOnly<Bool>,
   pub readonly keeps_indents: ProofOnly<Bool>,
-  editable: [Span],
-  next_span: Size = 0,
-  done: Size = 0,
-  output: List<u8> = [],
+  pub readonly done: Size = 0,
+  pub readonly output: List<u8> = [],
 }
-  claim are_editable(@editable, @source, @starts_verbatim)
   claim @done <= @source.size and is_faithful(@source[..@done], @output, @starts_verbatim)
   // It has stopped where no marker can go on.
   claim @done == @source.size
@@ -47,45 +44,38 @@ spec fn ends_in_whitespace(text: [u8]) -> Bool {
   text.is_empty() or not is_ink(text[text.size - 1])
 }
 
-// Only the whitespace in the `editable` spans may be replaced.
 pub fn Patch.new(
   source: [u8],
-  editable: [Span],
   starts_verbatim: ProofOnly<Bool>,
   keeps_indents: ProofOnly<Bool>,
 ) -> Patch {
-  proved require are_editable(editable, source, starts_verbatim)
   claim result.source == source and result.starts_verbatim == starts_verbatim
-  claim result.keeps_indents == keeps_indents
+  claim result.keeps_indents == keeps_indents and result.done == 0 and result.output.is_empty()
 
-  Patch { source, starts_verbatim, keeps_indents, editable }
+  Patch { source, starts_verbatim, keeps_indents }
 }
 
 // Replaces `source[from..to]`, which has to come after all earlier replacements.
 pub fn Patch.replace(edit self, from: Size, to: Size, replacement: [u8]) {
   require @done <= from < to <= @source.size
-  proved require not @keeps_indents
-    or to == @source.size
-    or is_break(marks.byte_at(@source, to - 1))
+  proved require not is_in_region(@source, @starts_verbatim, from)
+  proved require (every at in from..to { not is_ink(@source[at]) }),
+    every byte in replacement { not is_ink(byte) }
+
+  // It doesn't join what was apart, and it may change an indent only if those aren't to be kept.
+  proved require if is_break(@source[to - 1]) {
+    not replacement.is_empty() and ends_line(replacement)
+  } else {
+    to == @source.size or not (replacement.is_empty() or @keeps_indents)
+  }
+
+  claim never panics
+  claim @done == to and @output == old @output + @source[old @done..from] + replacement
 
   if not is_whitespace(@source[from..to]) or not is_whitespace(replacement) {
     panic("an edit would change more than whitespace")
   }
 
-  is_joining = if @source[to - 1] is '\r' | '\n' {
-    replacement.last() is not some('\r' | '\n')
-  } else {
-    replacement.is_empty() and to < @source.size
-  }
-
-  if is_joining { panic("an edit would join what was apart") }
-
-  var at = @next_span
-  while @editable[at].to < to { at += 1 }
-  if from < @editable[at].from { panic("an edit would change a verbatim region") }
-
-  prove not is_ink(@source[from..to][0]) and not is_ink(@source[from..to][to - from - 1])
-  prove @editable[at].is_editable(@source, @starts_verbatim)
   proof verbatim.an_edit_keeps_regions(
     @source, @starts_verbatim, @done, @output, from, to, replacement,
   )
@@ -93,13 +83,26 @@ pub fn Patch.replace(edit self, from: Size, to: Size, replacement: [u8]) {
     indents.an_edit_of_an_end_keeps_indents(@source, @done, @output, from, to, replacement)
   }
 
+  proof ink_is_kept(@source, @done, @output, from, to, replacement)
+  prove not is_ink(@source[to - 1]) and @source[..to][to - 1] == @source[to - 1]
   if @done == 0 { @output.reserve(@source.size) }
   @output.extend(@source[@done..from])
   @output.extend(replacement)
-  (@done, @next_span) = (to, at)
+  @done = to
+}
+
+proof fn ink_is_kept(text: [u8], done: Int, output: [u8], from: Int, to: Int, replacement: [u8]) {
+  require 0 <= done <= from <= to <= text.size, ink_of(output) == ink_of(text[..done])
+  require (every at in from..to { not is_ink(text[at]) }),
+    every byte in replacement { not is_ink(byte) }
+  claim ink_of(output + text[done..from] + replacement) == ink_of(text[..to])
+
+  prove ink_of(text[from..to]).is_empty() and ink_of(replacement).is_empty()
+  prove text[..to] == text[..done] + text[done..from] + text[from..to]
 }
 
 pub fn Patch.finish(take self) -> List<u8> {
+  claim result == old @output + (old @source)[old @done..]
   claim is_faithful(old @source, result, old @starts_verbatim)
   claim if old @keeps_indents { indents_of(result) == indents_of(old @source) }
 

@@ -2,13 +2,14 @@
 // in pieces, each of which is some whole lines.
 import ./dictated { Settings }
 import ./endings { Census, Ending, Ends }
+import ./line { is_line }
 import ./line_ends { are_ends_of }
 import ./lines as line_columns { Lines }
 import ./marks
 import ./outline { Outline, Row, Rows }
 import ./survey { Survey }
 import ./verbatim {
-  Span, are_editable_lines, are_spans_of, end_of, ends_in_region, is_ink_editable,
+  Span, are_editable_lines, are_spans_of, end_of, ends_in_region, is_in_region, is_ink_editable,
   is_on_editable_line,
 }
 
@@ -224,4 +225,30 @@ proof fn one_more_part(
       line_columns.a_line_is_inside(after.at(at), text)
     }
   }
+}
+
+pub proof fn rows_are_in_order(scan: Scan, text: [u8], one: Int, other: Int) {
+  require scan.is_of(text), 1 <= one < other < scan.rows.roles.size
+  claim scan.rows.lines.at(one).start
+    < scan.rows.lines.at(one).ink_end
+    <= scan.rows.lines.at(other).start
+  decreases other
+
+  prove is_next_line(scan.rows.lines, other, text, scan.starts_verbatim)
+  prove is_next_line(scan.rows.lines, other - 1, text, scan.starts_verbatim)
+
+  line_columns.a_line_is_inside(scan.rows.lines.at(other - 1), text)
+  if one < other - 1 { rows_are_in_order(scan, text, one, other - 1) }
+}
+
+pub proof fn a_row_is_editable(scan: Scan, text: [u8], at: Int) {
+  require scan.is_of(text), 1 <= at < scan.rows.roles.size
+
+  spec found = scan.rows.lines.at(at)
+  claim is_line(text, found.start, found.ink_end)
+    and not is_in_region(text, scan.starts_verbatim, found.start)
+
+  prove is_next_line(scan.rows.lines, at, text, scan.starts_verbatim)
+  line_columns.a_line_is_inside(found, text)
+  verbatim.a_line_goes_by_its_start(text, scan.starts_verbatim, found.start, found.ink_end - 1)
 }

@@ -161,3 +161,23 @@ proof fn lines_follow_their_breaks(
     lines_follow_their_breaks(text, starts_in, from, to - 1, is_editable)
   }
 }
+
+pub proof fn a_line_goes_by_its_start(text: [u8], starts_in: Bool, start: Int, at: Int) {
+  require 0 <= start <= at, start == 0 or is_break(byte_at(text, start - 1))
+  require every i in start..at { not is_break(byte_at(text, i)) }
+  claim is_on_editable_line(text, starts_in, at) == not is_in_region(text, starts_in, start)
+
+  whitespace_is_no_marker(text, starts_in, start - 1)
+  if start < at { a_line_goes_by_its_start(text, starts_in, start, at - 1) }
+}
+
+pub proof fn whitespace_is_in_one_region(text: [u8], starts_in: Bool, from: Int, to: Int) {
+  require from <= to, every at in from..to { not is_ink(byte_at(text, at)) }
+  claim is_in_region(text, starts_in, from) == is_in_region(text, starts_in, to)
+  decreases to - from
+
+  if from < to {
+    whitespace_is_no_marker(text, starts_in, to - 1)
+    whitespace_is_in_one_region(text, starts_in, from, to - 1)
+  }
+}

@@ -13,21 +13,26 @@ spec fn usual_entry(last_byte: u8, tabs: Int, spaces: Int) -> Int {
   (blanks * close_count + Int(shapes.close_of_byte(last_byte))) * entries_per_shape
 }
 
+spec fn shape_at(entry: u16) -> Shape {
+  Shape.numbered(min(entry / entries_per_shape, shape_count - 1))
+}
+
+spec fn is_ready(tabs: Int, spaces: Int, has_tabs: Bool, entry: u16) -> Bool {
+  0 <= tabs <= 1 << 48
+    and 0 <= spaces <= 1 << 48
+    and (has_tabs or tabs == 0)
+    and is_entry(entry, shape_at(entry))
+}
+
 spec fn are_ready(
   tabs: [Int],
   spaces: [Int],
   has_tabs: Bool,
   entries: [u16],
   levels: [Int],
-  line_shapes: [Shape],
 ) -> Bool {
-  entries.size == tabs.size == spaces.size == levels.size == line_shapes.size
-    and every at in 0..entries.size {
-      0 <= tabs[at] <= 1 << 48
-        and 0 <= spaces[at] <= 1 << 48
-        and (has_tabs or tabs[at] == 0)
-        and is_entry(entries[at], line_shapes[at])
-    }
+  entries.size == tabs.size == spaces.size == levels.size
+    and every at in 0..entries.size { is_ready(tabs[at], spaces[at], has_tabs, entries[at]) }
 }
 
 spec fn are_assigned(
@@ -37,15 +42,15 @@ spec fn are_assigned(
   spaces: [Int],
   roles: [u16],
   levels: [Int],
-  line_shapes: [Shape],
+  entries: [u16],
 ) -> Bool {
   courses.size == count + 1
     and 0 <= count <= roles.size
-    and roles.size == tabs.size == spaces.size == levels.size == line_shapes.size
+    and roles.size == tabs.size == spaces.size == levels.size == entries.size
     and every at in 0..count {
       courses[at].leads_to(
         courses[at + 1],
-        line_shapes[at],
+        shape_at(entries[at]),
         tabs[at],
         spaces[at],
         roles[at],
@@ -123,4 +128,40 @@ pub proof fn an_outlined_row(rows: Rows, at: Int, text: [u8]) {
   )
   line_columns.a_line_is_inside(found, text)
   an_indent_adds_up(text[found.start..found.ink_end])
+}
+
+spec fn are_measured(lines: Lines, from: Int, text: [u8], has_tabs: Bool) -> Bool {
+  lines.is_even()
+    and 0 <= from <= lines.starts.size
+    and (has_tabs or not text.has('\t'))
+    and every at in from..lines.starts.size { lines.at(at).is_in(text) }
+}
+
+proof fn more_rows_are_outlined(before: Rows, after: Rows, courses: [Course], text: [u8]) {
+  spec from = before.roles.size
+
+  require before.are_outlined(text),
+    after.lines.is_even(),
+    after.lines.begins_with(before.lines, from)
+  require from <= after.roles.size, after.roles.size == after.levels.size == after.lines.starts.size
+  require courses.size == after.roles.size - from + 1, before.courses.last() == courses[0]
+  require after.courses == before.courses + courses[1..]
+  require every at in 0..from {
+    after.roles[at] == before.roles[at] and after.levels[at] == before.levels[at]
+  }
+
+  require every at in from..after.roles.size {
+    is_outlined(
+      text,
+      after.lines.at(at),
+      courses[at - from],
+      courses[at - from + 1],
+      after.roles[at],
+      after.levels[at],
+    )
+  }
+
+  claim after.are_outlined(text) and after.courses.last() == courses.last()
+
+  prove every at in from - 1..after.roles.size { after.courses[at] == courses[at - from + 1] }
 }

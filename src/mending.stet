@@ -1,0 +1,260 @@
+// Makes the edits that mend a scanned text's departures.
+import ./convention { Convention, is_change }
+import ./departures { Walk, judge_row, keeps_rows, new_indent, odd_ends_of }
+import ./endings { blanks_before, ending_at, ending_begun }
+import ./indents { indents_of }
+import ./line { indent_size, line_end }
+import ./line_ends { departs_at }
+import ./marks { byte_at, is_blank, is_break, is_ink }
+import ./outline { Indent }
+import ./patch { Patch, is_faithful }
+import ./scan as scans { Scan }
+import ./verbatim
+
+// The plain version's output from `done` on. It looks at each row from `row` on, and at each of the
+// odd `ends`, in the order of the text.
+pub spec fn plain_mend(
+  text: [u8],
+  scan: Scan,
+  convention: Convention,
+  row: Int,
+  ends: [Int],
+  done: Int,
+) -> List<u8> {
+  decreases max(scan.rows.lines.starts.size - row, 0) + ends.size
+
+  line = scan.rows.lines.at(row)
+  if row < scan.rows.lines.starts.size and (ends.is_empty() or line.start < ends[0]) {
+    indent = new_indent(text, scan, convention.indentation, row)
+      else return plain_mend(text, scan, convention, row + 1, ends, done)
+    ink_start = line.start + indent_size(between(text, line.start, line.ink_end))
+    return between(text, done, line.start)
+      + blanks_of(indent)
+      + plain_mend(text, scan, convention, row + 1, ends, ink_start)
+  }
+
+  end = ends.first() else return between(text, done, text.size)
+  between(text, done, kept_end(text, convention, end))
+    + new_ending(text, convention, end)
+    + plain_mend(text, scan, convention, row, ends[1..], next_start(text, end))
+}
+
+spec fn between(text: [u8], from: Int, to: Int) -> [u8] {
+  if 0 <= from <= to <= text.size { text[from..to] } else { [] }
+}
+
+spec fn blanks_of(indent: Indent) -> [u8] {
+  repeated_byte('\t', indent.tabs) + repeated_byte(' ', indent.spaces)
+}
+
+spec fn kept_end(text: [u8], convention: Convention, end: Int) -> Int {
+  claim result <= end
+    and (result >= 0 or result == end)
+    and every at in result..end { is_blank(byte_at(text, at)) }
+  claim if convention.trims { not is_blank(byte_at(text, result - 1)) } else { result == end }
+  decreases max(end, 0)
+
+  if convention.trims and is_blank(byte_at(text, end - 1)) {
+    kept_end(text, convention, end - 1)
+  } else {
+    end
+  }
+}
+
+spec fn new_ending(text: [u8], convention: Convention, end: Int) -> [u8] {
+  if end == text.size { [] } else { convention.ending.bytes.bytes }
+}
+
+spec fn next_start(text: [u8], end: Int) -> Int {
+  end + (ending_begun(text, end)?.bytes else "").size
+}
+
+// The plain version has an edit, unless the indents are passed over and it's to one of those.
+pub spec fn has_edits(text: [u8], scan: Scan, convention: Convention, may_depart: Bool) -> Bool {
+  not odd_ends_of(text, scan, convention).is_empty()
+    or (may_depart and not keeps_rows(text, scan, convention.indentation, 1, scan.rows.roles.size))
+}
+
+// Returns a scanned text with its departures mended, or none if there's nothing to change. The
+// indents are passed over unless `may_depart`.
+pub fn mend(text: [u8], scan: Scan, convention: Convention, may_depart: Bool) -> List<u8>? {
+  spec row_count = scan.rows.roles.size
+  spec first_row = if may_depart { 1 } else { row_count }
+  spec plain = plain_mend(text, scan, convention, first_row, odd_ends_of(text, scan, convention), 0)
+  proved require scan.is_of(text)
+  claim never panics
+  claim terminates
+  claim (result else text) == plain
+  claim (result is not none) == has_edits(text, scan, convention, may_depart)
+  claim if result is some(fixed) { is_faithful(text, fixed, scan.starts_verbatim) }
+  claim if result is some(fixed) and convention.doubt() is not none {
+    indents_of(fixed) == indents_of(text)
+  }
+
+  var patch = Patch(text, scan.starts_verbatim, proof_only(convention.doubt() is not none))
+  var walk = Walk(text, scan, convention, may_depart), blanks = List<u8>()
+  spec all_ends = walk.ends_ahead()
+  proof rows_are_passed(text, scan, convention, first_row, walk.row_ahead(scan), all_ends, 0)
+  while walk.next(text, scan, convention) is some(stop) {
+    invariant walk.is_of(text, scan, convention) and first_row <= walk.row_ahead(scan) <= row_count
+    invariant is_for(patch, text, scan, convention)
+    invariant is_before(text, scan, patch.done, walk.row_ahead(scan), walk.ends_ahead().first())
+    invariant plain
+      == patch.output
+        + plain_mend(text, scan, convention, walk.row_ahead(scan), walk.ends_ahead(), patch.done)
+    invariant if patch.done == 0 {
+      patch.output.is_empty()
+        and walk.ends_ahead() == all_ends
+        and keeps_rows(text, scan, convention.indentation, first_row, walk.row_ahead(scan))
+    } else {
+      has_edits(text, scan, convention, may_depart)
+    }
+
+    decreases row_count - walk.row_ahead(scan) + walk.ends_ahead().size
+
+    match stop {
+      :row(at) => {
+        mend_row(edit patch, text, scan, convention, at, edit blanks, proof_only(walk.ends_ahead()))
+        proof rows_are_passed(
+          text,
+          scan,
+          convention,
+          at + 1,
+          walk.row_ahead(scan),
+          walk.ends_ahead(),
+          patch.done,
+        )
+        proof if walk.row_ahead(scan) < row_count {
+          scans.rows_are_in_order(scan, text, at, walk.row_ahead(scan))
+        }
+      }
+      :end(end) => mend_end(
+        edit patch,
+        text,
+        scan,
+        convention,
+        end,
+        proof_only(walk.row_ahead(scan)),
+        proof_only(walk.ends_ahead()),
+      )
+    }
+  }
+
+  if patch.done == 0 { none } else { patch.finish() }
+}
+
+spec fn is_for(patch: Patch, text: [u8], scan: Scan, convention: Convention) -> Bool {
+  patch.source == text
+    and patch.starts_verbatim == scan.starts_verbatim
+    and patch.keeps_indents == (convention.doubt() is not none)
+}
+
+// No edit of this row or at this end can reach back past `done`.
+spec fn is_before(text: [u8], scan: Scan, done: Int, row: Int, end: Int?) -> Bool {
+  (row >= scan.rows.roles.size or done <= scan.rows.lines.at(row).start)
+    and if end is some(offset) {
+      done <= offset <= text.size
+        and (offset == text.size or is_break(byte_at(text, offset)))
+        and (not is_blank(byte_at(text, done - 1))
+          or (done < offset and is_ink(byte_at(text, done))))
+    }
+}
+
+inline fn mend_row(
+  edit patch: Patch,
+  text: [u8],
+  scan: Scan,
+  convention: Convention,
+  at: Size,
+  edit blanks: List<u8>,
+  _ends: ProofOnly<List<Int>>,
+) {
+  proved require scan.is_of(text),
+    is_for(patch, text, scan, convention),
+    1 <= at < scan.rows.roles.size
+  proved require is_before(text, scan, patch.done, at, _ends.first())
+  proved require _ends.is_empty() or scan.rows.lines.at(at).start < _ends[0]
+  claim is_for(patch, text, scan, convention)
+  claim is_before(text, scan, patch.done, scan.rows.roles.size, _ends.first())
+    and patch.done <= scan.rows.lines.at(at).ink_end
+  claim old patch.output + plain_mend(text, scan, convention, at, _ends, old patch.done)
+    == patch.output + plain_mend(text, scan, convention, at + 1, _ends, patch.done)
+  claim if new_indent(text, scan, convention.indentation, at) is none {
+    patch.done == old patch.done and patch.output == old patch.output
+  } else {
+    patch.done > 0
+  }
+
+  proof outline.an_outlined_row(scan.rows, at, text)
+  proof scans.a_row_is_editable(scan, text, at)
+  some((_, some(indent))) = judge_row(text, scan, convention.indentation, at) else return
+  blanks.clear()
+  blanks.grow_by(indent.tabs, '\t')
+  blanks.grow_by(indent.spaces, ' ')
+  row = scan.rows.at(at)
+  prove is_change(row, indent) and blanks == blanks_of(indent)
+  proof outline.an_indent_adds_up(text[row.start..row.ink_end])
+  ink_start = row.ink_start(text)
+  prove every i in row.start..=ink_start { text[i] == text[row.start..row.ink_end][i - row.start] }
+  prove row.start < ink_start < line_end(text, row.start) and is_ink(text[ink_start])
+  patch.replace(row.start, ink_start, blanks)
+}
+
+// One edit mends both a line's trailing blanks and its ending.
+inline fn mend_end(
+  edit patch: Patch,
+  text: [u8],
+  scan: Scan,
+  convention: Convention,
+  end: Size,
+  _row: ProofOnly<Int>,
+  _later: ProofOnly<List<Int>>,
+) {
+  proved require scan.is_of(text),
+    is_for(patch, text, scan, convention),
+    1 <= _row <= scan.rows.roles.size
+  proved require is_before(text, scan, patch.done, _row, end)
+  proved require _row == scan.rows.roles.size or end <= scan.rows.lines.at(_row).start
+  proved require departs_at(text, scan.starts_verbatim, convention.ending, convention.trims, end)
+  proved require _later.is_empty()
+    or (end < _later[0]
+      and departs_at(text, scan.starts_verbatim, convention.ending, convention.trims, _later[0]))
+  claim is_for(patch, text, scan, convention) and patch.done > 0
+  claim is_before(text, scan, patch.done, _row, _later.first())
+  claim old patch.output + plain_mend(text, scan, convention, _row, [end] + _later, old patch.done)
+    == patch.output + plain_mend(text, scan, convention, _row, _later, patch.done)
+
+  from = if convention.trims { blanks_before(text, end) } else { end }
+  to = end + (ending_at(text, end)?.bytes else "").size
+  prove from == kept_end(text, convention, end) and to == next_start(text, end)
+  prove ([end] + _later)[1..] == _later
+  proof verbatim.whitespace_is_in_one_region(text, scan.starts_verbatim, from, end)
+  proof if _row < scan.rows.roles.size { scans.a_row_is_editable(scan, text, _row) }
+  patch.replace(from, to, if end == text.size { "" } else { convention.ending.bytes })
+}
+
+proof fn rows_are_passed(
+  text: [u8],
+  scan: Scan,
+  convention: Convention,
+  from: Int,
+  to: Int,
+  ends: [Int],
+  done: Int,
+) {
+  require scan.is_of(text), 1 <= from <= to <= scan.rows.roles.size
+  require keeps_rows(text, scan, convention.indentation, from, to)
+  claim plain_mend(text, scan, convention, from, ends, done)
+    == plain_mend(text, scan, convention, to, ends, done)
+  decreases to - from + ends.size
+
+  if from < to {
+    if ends.is_empty() or scan.rows.lines.at(from).start < ends[0] {
+      prove new_indent(text, scan, convention.indentation, from) is none
+      rows_are_passed(text, scan, convention, from + 1, to, ends, done)
+    } else {
+      if to < scan.rows.roles.size { scans.rows_are_in_order(scan, text, from, to) }
+      rows_are_passed(text, scan, convention, from, to, ends[1..], next_start(text, ends[0]))
+    }
+  }
+}
