@@ -8,7 +8,7 @@ import ./indents { indents_of }
 import ./mending { has_edits }
 import ./patch { is_faithful }
 import ./scan as scans { Scan, Scanner }
-import ./survey { Survey }
+import ./survey { Survey, plain_count }
 import ./verbatim { ends_in_region }
 
 // Consecutive lines that depart in the same way. Lines are numbered from 1.
@@ -70,7 +70,15 @@ fn Judgment.of(survey: Survey, settings: Settings) -> Judgment {
 }
 
 fn judge(text: [u8], scan: Scan, settings: Settings) -> Judgment {
+  spec rows = scan.rows
   proved require scan.is_of(text)
+
+  // A tie is one between the plain version's counts.
+  claim if settings.extent == :on and settings.kind is none {
+    tab_lines = plain_count(rows.roles, rows.levels, :tab_line, rows.roles.size)
+    space_lines = plain_count(rows.roles, rows.levels, :space_line, rows.roles.size)
+    (result.convention.doubt() is some(:tied_kinds(_))) == (tab_lines == space_lines > 0)
+  }
 
   var survey = Survey {}
   scan.add_to(edit survey, text)

@@ -48,8 +48,16 @@ pub fn Scan.of(text: [u8], settings: Settings) -> Scan {
 }
 
 pub fn Scan.add_to(self, edit survey: Survey, text: [u8]) {
+  require survey.has_room(), survey.ends.counts.all(count => 0 <= count <= 1 << 55)
   proved require @is_of(text)
+  claim never panics
+  claim terminates
+  claim survey.has_counted(old survey, @rows, @rows.roles.size)
+  claim every kind in 0..3 {
+    survey.ends.counts[kind] == (old survey).ends.counts[kind] + @ends.counts[kind]
+  }
 
+  proof line_ends.counts_fit(@ends, text, @starts_verbatim)
   survey.ends.add(@ends)
   survey.has_verbatim |= @has_verbatim
   survey.add_rows(text, @text_above, @rows)

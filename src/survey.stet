@@ -1,4 +1,6 @@
 // Gathers the evidence of a text's habits. Verbatim regions give none.
+part proofs/packed_counts
+
 import masks
 import ./blocks
 import ./endings { Ending, Ends }
@@ -26,20 +28,101 @@ pub data Survey {
   misfits: Tally = [0; max_width + 1],  // how often each tab width would misplace a line
 }
 
+// What a row can count for.
+pub spec type Evidence = tab_line | space_line | step(Int)
+
+// The plain version: how many of the rows `1..to` give this evidence.
+pub spec fn plain_count(roles: [u16], levels: [Int], evidence: Evidence, to: Int) -> Int {
+  claim 0 <= result <= max(to - 1, 0)
+
+  if to <= 1 { return 0 }
+  (role, above_role) = (roles.get(to - 1) else 0, roles.get(to - 2) else 0)
+  (level, above_level) = (levels.get(to - 1) else 0, levels.get(to - 2) else 0)
+  is_given = role & continues == 0 and match evidence {
+    :tab_line => role & is_tabbed != 0
+    :space_line => role & is_tabbed == 0 and level >= min_width
+    :step(width) =>
+      role & is_tabbed == 0 and above_role & level_has_tabs == 0 and level - above_level == width
+  }
+
+  plain_count(roles, levels, evidence, to - 1) + Int(is_given)
+}
+
+// It's the earlier survey, with the votes of the rows `1..to` added.
+pub spec fn Survey.has_counted(self, earlier: Survey, rows: Rows, to: Int) -> Bool {
+  @tab_lines == earlier.tab_lines + plain_count(rows.roles, rows.levels, :tab_line, to)
+    and @space_lines == earlier.space_lines + plain_count(rows.roles, rows.levels, :space_line, to)
+    and every width in min_width..=max_width {
+      @steps[width] == earlier.steps[width] + plain_count(rows.roles, rows.levels, :step(width), to)
+    }
+}
+
+// No count is near to overflowing.
+pub fn Survey.has_room(self) -> Bool {
+  0 <= @tab_lines <= most_lines
+    and 0 <= @space_lines <= most_lines
+    and @steps.all(count => 0 <= count <= most_lines)
+    and @misfits.all(count => 0 <= count <= most_lines)
+}
+
+const most_lines = 1 << 55
+
 // Counts each row but the first, which is the one above them and is in `text_above`.
 pub fn Survey.add_rows(edit self, text: [u8], text_above: [u8], rows: Rows) {
+  require @has_room()
   proved require rows.has_row(0, text_above), rows.are_outlined(text)
+  claim never panics
+  claim terminates
+  claim @has_counted(old self, rows, rows.roles.size)
+  claim @ends == old @ends
 
-  var levels = u64(0)
-  for from in 1..rows.roles.size by most_counted {
+  prove every at in 0..rows.levels.size { 0 <= rows.levels[at] <= 1 << 48 } by {
+    if at > 0 { outline.an_outlined_row(rows, at, text) }
+  }
+
+  @add_votes(rows)
+
+  // A tab's width doesn't matter until there's a tab.
+  if not @has_tabs { return }
+  spec counted = self
+  for nth, at in meetings(rows.roles, rows.lines.spaces) {
+    invariant self == Survey { ..counted, misfits: @misfits }
+    invariant every width in 0..=max_width { 0 <= @misfits[width] <= most_lines + nth }
+
+    proof outline.an_outlined_row(rows, at, text)
+    proof if at > 1 { outline.an_outlined_row(rows, at - 1, text) }
+    @try_tab_widths(if at == 1 { text_above } else { text }, rows.at(at - 1), text, rows.at(at))
+  }
+}
+
+inline fn Survey.add_votes(edit self, rows: Rows) {
+  proved require @has_room(), rows.roles.size > 0, are_levels(rows.roles, rows.levels)
+  claim @has_counted(old self, rows, rows.roles.size)
+    and @misfits == old @misfits
+    and @ends == old @ends
+
+  spec first = self
+  var levels = u64(0), from = 1
+  while from < rows.roles.size {
+    invariant 1 <= from <= rows.roles.size and @has_counted(first, rows, from)
+
     to = min(from + most_counted, rows.roles.size)
-    counts = count(rows.roles[from - 1..to], rows.levels[from - 1..to])
-    for width in min_width..=max_width {
-      @steps[width] += Int((counts.steps >> (8 * (width - min_width))) & 255)
+    counts = count(rows.roles, rows.levels, from, to)
+    proof sums_unpack(rows.roles, rows.levels, from, to)
+    spec before = self
+    for width in min_width..max_width + 1 {
+      invariant every other in 0..=max_width {
+        @steps[other]
+          == before.steps[other]
+            + if min_width <= other < width { steps_in(counts.steps, other) } else { 0 }
+      }
+
+      @steps[width] += steps_in(counts.steps, width)
     }
 
     @space_lines += Int(counts.lines % one_tab_line)
     @tab_lines += Int(counts.lines / one_tab_line)
+    prove @has_counted(first, rows, to)
     @has_tabs |= counts.flags & u64(is_tabbed) != 0
     @has_mixed_levels |= counts.flags & u64(is_jumbled | level_is_mixed) != 0
     levels |= counts.levels
@@ -50,21 +133,23 @@ pub fn Survey.add_rows(edit self, text: [u8], text_above: [u8], rows: Rows) {
         }
       }
     }
+
+    from = to
   }
 
   levels &= ~(u64(1) << deep_level)
   while levels != 0 {
+    decreases levels
+
     @add_level(masks.first_set_bit(levels))
     levels = masks.clear_first_set_bit(levels)
   }
+}
 
-  // A tab's width doesn't matter until there's a tab.
-  if not @has_tabs { return }
-  for at in meetings(rows.roles, rows.lines.spaces) {
-    proof outline.an_outlined_row(rows, at, text)
-    proof if at > 1 { outline.an_outlined_row(rows, at - 1, text) }
-    @try_tab_widths(if at == 1 { text_above } else { text }, rows.at(at - 1), text, rows.at(at))
-  }
+inline fn steps_in(packed: u64, width: Int) -> Int {
+  require min_width <= width <= max_width
+
+  Int((packed >> (8 * (width - min_width))) & 255)
 }
 
 inline fn sets_spaces(role: u16) -> Bool { role & (is_tabbed | continues) == 0 }
@@ -81,6 +166,27 @@ const deep_level = 63
 const most_counted = 248
 
 inline fn counts_of(above_role: u64, above_level: u64, role: u64, level: u64) -> Counts {
+  spec sets_level = role & u64(continues) == 0
+  spec has_tab = role & u64(is_tabbed) != 0
+  claim result.lines
+    == if not sets_level {
+      0
+    } else if has_tab {
+      Int(one_tab_line)
+    } else {
+      Int(level >= min_width)
+    }
+
+  claim result.steps <= 1 << 56
+  claim if level <= 1 << 48 and above_level <= 1 << 48 {
+    result.steps
+      == if sets_level and not has_tab and above_role & u64(level_has_tabs) == 0 {
+        weight(Int(level) - Int(above_level))
+      } else {
+        0
+      }
+  }
+
   kind = role & u64(is_tabbed | continues)
 
   // All the other steps are counted in the top byte.
@@ -108,24 +214,37 @@ inline fn Counts.add(edit self, other: Counts) {
 
 const lanes = 8
 
-// Counts each row but the first.
-simd fn count(roles: [u16], levels: [Int]) -> Counts {
-  require roles.size == levels.size
+// Counts the rows `from..to`.
+simd fn count(roles: [u16], levels: [Int], from: Size, to: Size) -> Counts {
+  require roles.size == levels.size, 1 <= from <= to <= roles.size
+  proved require to - from <= most_counted
+  claim result.steps == sums(roles, levels, from, to).steps
+    and result.lines == sums(roles, levels, from, to).lines
 
   var steps = [u64(0); lanes]
   var seen = [u64(0); lanes]
   var lines = [u64(0); lanes]
   var flags = [u64(0); lanes]
-  var at = 0
-  while at + lanes < roles.size {
-    (some_roles, some_levels) = (roles[at..at + lanes + 1], levels[at..at + lanes + 1])
+  var at = from
+  while at + lanes <= to {
+    invariant from <= at <= to
+      and sums(roles, levels, from, at) == Sums { steps: steps.sum(), lines: lines.sum() }
+
+    (some_roles, some_levels) = (roles[at - 1..at + lanes], levels[at - 1..at + lanes])
     for k in 0..lanes {
+      invariant sums(roles, levels, from, at + k) == Sums { steps: steps.sum(), lines: lines.sum() }
+
       one = counts_of(
         some_roles[k],
         u64.wrap(some_levels[k]),
         some_roles[k + 1],
         u64.wrap(some_levels[k + 1]),
       )
+      prove one == counts_at(roles, levels, at + k)
+        and steps[k] <= steps.sum()
+        and lines[k] <= lines.sum()
+      prove sums(roles, levels, from, at + k + 1)
+        == Sums { steps: steps.sum() + one.steps, lines: lines.sum() + one.lines }
       steps[k] +%= one.steps
       seen[k] |= one.levels
       lines[k] +%= one.lines
@@ -137,13 +256,24 @@ simd fn count(roles: [u16], levels: [Int]) -> Counts {
 
   var total = Counts {}
   for k in 0..lanes {
+    invariant total.steps == steps[..k].sum() and total.lines == lines[..k].sum()
+
+    prove steps[..k + 1].sum() <= steps.sum() and lines[..k + 1].sum() <= lines.sum()
     total.add(Counts { steps: steps[k], levels: seen[k], lines: lines[k], flags: flags[k] })
   }
 
-  for rest in at + 1..roles.size {
-    total.add(
-      counts_of(roles[rest - 1], u64.wrap(levels[rest - 1]), roles[rest], u64.wrap(levels[rest]))
+  for rest in at..to {
+    invariant sums(roles, levels, from, rest) == Sums { steps: total.steps, lines: total.lines }
+
+    one = counts_of(
+      roles[rest - 1],
+      u64.wrap(levels[rest - 1]),
+      roles[rest],
+      u64.wrap(levels[rest]),
     )
+    prove sums(roles, levels, from, rest + 1)
+      == Sums { steps: total.steps + one.steps, lines: total.lines + one.lines }
+    total.add(one)
   }
 
   total
@@ -172,6 +302,15 @@ simd fn meetings(roles: [u16], spaces: [Int]) -> List<Int> {
 // above or after its `(`.
 fn Survey.try_tab_widths(edit self, text_above: [u8], above: Row, text: [u8], row: Row) {
   proved require above.is_in(text_above), row.is_in(text), row.start < row.ink_end
+  proved require every width in 0..=max_width { @misfits[width] <= 2 * most_lines }
+  claim never panics
+  claim terminates
+  claim self == Survey { ..old self, misfits: @misfits }
+  claim every width in 0..=max_width {
+    (old @misfits)[width] <= @misfits[width] <= (old @misfits)[width] + 1
+  }
+
+  spec before = self
 
   (code, tail) = above.code(text_above)
   is_wrapped = tail == :runs_on and row.has(is_tabbed)
@@ -179,7 +318,11 @@ fn Survey.try_tab_widths(edit self, text_above: [u8], above: Row, text: [u8], ro
   if tail == :silent or (spaces < min_width and not is_wrapped) { return }
 
   closes = text[row.ink_start(text)] is '}' | ']' | ')'
-  for width in min_width..=max_width {
+  for width in min_width..max_width + 1 {
+    invariant every other in 0..=max_width {
+      before.misfits[other] <= @misfits[other] <= before.misfits[other] + Int(other < width)
+    }
+
     shift = row.column(text, width) - above.column(text_above, width)
     fits = match tail {
       :opens_block | :opens_list => if closes { shift == 0 } else { shift > 0 }

@@ -150,3 +150,12 @@ proof fn a_span_is_searched(
     an_end_in_a_span(text, starts_in, span, size - 1)
   }
 }
+
+pub proof fn counts_fit(ends: Ends, text: [u8], starts_in: Bool) {
+  require are_ends_of(ends, text, starts_in)
+  claim every kind in 0..3 { 0 <= ends.counts[kind] <= text.size }
+
+  prove ends.counts[0] == plain_count(text, starts_in, :lf, text.size)
+  prove ends.counts[1] == plain_count(text, starts_in, :crlf, text.size)
+  prove ends.counts[2] == plain_count(text, starts_in, :cr, text.size)
+}
