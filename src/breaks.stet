@@ -51,6 +51,8 @@ spec fn are_marks(marks: [u64], text: [u8], to: Int) -> Bool {
 // The text has at most `most` breaks.
 pub simd fn find(text: [u8], most: Size) -> Breaks {
   proved require count_in(text, :cr_or_lf) <= most <= text.size
+  claim never panics
+  claim terminates
   claim result.are_of(text)
 
   var all_offsets = List.filled(most + 8, 0)

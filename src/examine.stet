@@ -138,6 +138,7 @@ pub fn fix(
   fixed = possible_text else return (findings, none)
   var draft = Draft.begin(place())
   draft.add(text, fixed)
+  prove draft.written == fixed
   if fixed.size <= reader.piece_size { return (findings, draft) }
 
   // It has grown, so the next run will read it in pieces.
@@ -262,7 +263,7 @@ fn settle(edit draft: Draft, doubt: Doubt?, settings: Settings, edit reader: Rea
   }
 
   spec first = draft
-  loop {
+  for _ in 0..fixer.most_rounds(draft.size) {
     invariant every text: List<u8> {
       if reads_agree(text) and stands_for(first, text) { stands_for(draft, text) }
     }
@@ -283,4 +284,6 @@ fn settle(edit draft: Draft, doubt: Doubt?, settings: Settings, edit reader: Rea
     rewrite(earlier.source(), earlier.size, settings, judgment, edit draft, edit reader)
     draft.succeed(earlier)
   }
+
+  fixer.give_up()
 }

@@ -169,13 +169,22 @@ pub data Checked { findings: Findings, judgment: Judgment }
   where findings.doubt == judgment.convention.doubt()
 
 pub fn check_whole(text: [u8], settings: Settings) -> Checked {
+  claim never panics
+  claim terminates
+
   scan = Scan.of(text, settings)
   judgment = judge(text, scan, settings)
   Checked { findings: findings_of(text, scan, judgment), judgment }
 }
 
-// The same, for claims. To a proof, it's none if the call would panic.
-pub fn checked_whole(text: [u8], settings: Settings) -> Checked? { check_whole(text, settings) }
+// The same, for claims. It's none if the call wouldn't return.
+pub spec fn checked_whole(text: [u8], settings: Settings) -> Checked? {
+  opaque
+
+  possible_check(text, settings)
+}
+
+fn possible_check(text: [u8], settings: Settings) -> Checked? { check_whole(text, settings) }
 
 pub fn check(text: [u8], settings: Settings = Settings {}) -> Findings {
   check_whole(text, settings).findings
@@ -236,6 +245,8 @@ pub fn mend_piece(
   settings: Settings,
   judgment: Judgment,
 ) -> List<u8>? {
+  claim never panics
+  claim terminates
   claim if result is some(fixed) { is_faithful(piece, fixed, old scanner.is_verbatim) }
   claim if result is some(fixed) and judgment.is_in_doubt() {
     indents_of(fixed) == indents_of(piece)
@@ -250,6 +261,8 @@ pub fn mend_piece(
 type Round = mended(List<u8>, Doubt?) | settled(Findings)
 
 fn fix_once(text: [u8], settings: Settings) -> Round {
+  claim never panics
+  claim terminates
   claim if result is :mended(fixed, _) { is_faithful(text, fixed, false) }
   claim if result is :mended(fixed, some(_)) { indents_of(fixed) == indents_of(text) }
   claim checked_whole(text, settings) is some(found) and match result {
@@ -274,33 +287,56 @@ pub fn confirm_doubt(first: Doubt?, later: Doubt?) {
   if first is not none and later != first { panic("a fix of line ends settled a tie") }
 }
 
+// A text can need a round for every other line, but none is known to come near this.
+pub fn most_rounds(size: Size) -> Int { size + 2 }
+
+pub fn give_up() -> never { panic("a fix doesn't settle") }
+
 // `text` is none if there was nothing to change. `findings` are those that are left.
 pub data Fixed { text: List<u8>?, findings: Findings }
 
+spec fn is_all_that_is_left(findings: Findings, text: [u8], settings: Settings) -> Bool {
+  checked_whole(text, settings) is some(left)
+    and findings == left.findings
+    and not findings.can_be_mended()
+}
+
 pub fn fix(text: [u8], settings: Settings = Settings {}) -> Fixed {
+  claim never panics except [confirm_doubt, give_up]
+  claim terminates
   claim if result.text is some(fixed) { is_faithful(text, fixed, false) }
 
   // A text is changed just if a check finds something to mend, and then a check finds no more.
   claim checked_whole(text, settings) is some(found)
     and (result.text is not none) == found.findings.can_be_mended()
-  claim checked_whole(result.text else text, settings) is some(left)
-    and result.findings == left.findings
-    and not left.findings.can_be_mended()
+  claim is_all_that_is_left(result.findings, result.text else text, settings)
 
   // A tie is reported, and every indent is left as it was.
   claim if checked_whole(text, settings) is some(found) and found.findings.doubt is some(doubt) {
     result.findings.doubt == doubt and indents_of(result.text else text) == indents_of(text)
   }
 
-  var (fixed, doubt) = match take fix_once(text, settings) {
-    :mended(mended, first_doubt) => (mended, first_doubt)
-    :settled(findings) => return Fixed { text: none, findings }
+  match take fix_once(text, settings) {
+    :mended(mended, doubt) => settle(mended, doubt, settings, most_rounds(text.size))
+    :settled(findings) => Fixed { text: none, findings }
   }
+}
 
-  // One mend can lead to another, as when a file needs both a new step and tabs.
-  loop {
-    invariant is_faithful(text, fixed, false)
-    invariant doubt is none or indents_of(fixed) == indents_of(text)
+// One mend can lead to another, as when a file needs both a new step and tabs.
+fn settle(take text: List<u8>, doubt: Doubt?, settings: Settings, rounds: Int) -> Fixed {
+  claim never panics except [confirm_doubt, give_up]
+  claim terminates
+  claim result.text is some(fixed)
+    and is_faithful(text, fixed, false)
+    and (doubt is none
+      or (result.findings.doubt == doubt and indents_of(fixed) == indents_of(text)))
+    and is_all_that_is_left(result.findings, fixed, settings)
+
+  spec first = text
+  var fixed = text
+  for _ in 0..rounds {
+    invariant is_faithful(first, fixed, false)
+    invariant doubt is none or indents_of(fixed) == indents_of(first)
 
     match take fix_once(fixed, settings) {
       :mended(mended, later_doubt) => {
@@ -313,15 +349,13 @@ pub fn fix(text: [u8], settings: Settings = Settings {}) -> Fixed {
       }
     }
   }
+
+  give_up()
 }
 
+// The second run doesn't panic or give up, either.
 pub proof fn a_second_run_changes_nothing(text: [u8], settings: Settings) {
-  tested claim if fix(text, settings).text is some(fixed) { fix(fixed, settings).text is none }
-
-  // That also says that neither call panics, which isn't proved yet. This is the rest of it.
-  claim if fix(text, settings) returns first {
-    if first.text is some(fixed) {
-      if fix(fixed, settings) returns second { second.text is none }
-    }
+  claim if fix(text, settings) returns first and first.text is some(fixed) {
+    fix(fixed, settings).text is none
   }
 }

@@ -91,6 +91,8 @@ inline fn resize<T: Plain>(edit items: List<T>, count: Size, filler: T) {
 pub fn Lines.add(edit self, text: [u8], span: Span, most_breaks: Size, has_tabs: Bool) {
   proved require @is_even(), span.is_whole_lines(text), has_tabs or not text.has('\t')
   proved require count_in(text[span.from..span.to], :cr_or_lf) <= most_breaks <= span.to - span.from
+  claim never panics
+  claim terminates
   claim @is_even() and @starts.size >= old @starts.size and @begins_with(old self, old @starts.size)
   claim @cover(old @starts.size, @starts.size, text, span.from, span.to)
 

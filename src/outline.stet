@@ -318,6 +318,8 @@ pub fn Outline.follow(
   proved require rows.are_outlined(text), rows.courses.last() == @course()
   proved require span.is_whole_lines(text), has_tabs or not text.has('\t')
   proved require count_in(text[span.from..span.to], :cr_or_lf) <= most_breaks <= span.to - span.from
+  claim never panics
+  claim terminates
   spec first = old rows.lines.starts.size
   claim rows.lines.is_even()
     and rows.lines.starts.size >= first
@@ -632,6 +634,8 @@ const blank = ascii_set(" \t")
 // Returns the row's ink up to any # comment, and how that ended if that's sure.
 pub fn Row.code(self, text: [u8]) -> ([u8], Tail) {
   proved require @is_in(text)
+  claim never panics
+  claim terminates
 
   ink = text[@ink_start(text)..@ink_end]
   prove ink == text[@start..@ink_end][indent_size(text[@start..@ink_end])..]

@@ -38,6 +38,8 @@ pub spec fn Scan.has_all_rows(self, text: [u8]) -> Bool {
 }
 
 pub fn Scan.of(text: [u8], settings: Settings) -> Scan {
+  claim never panics
+  claim terminates
   claim result.is_of(text) and not result.starts_verbatim
 
   // If tabs are all that a text is indented with, only a setting can make an indent depart.
@@ -79,6 +81,8 @@ pub fn Scanner.new() -> Scanner {
 }
 
 pub fn Scanner.scan(edit self, piece: [u8], settings: Settings) -> Scan {
+  claim never panics
+  claim terminates
   claim settings.extent != :on or result.has_all_rows(piece)
   claim result.is_of(piece) and result.starts_verbatim == old @is_verbatim
   claim @is_verbatim == ends_in_region(piece, old @is_verbatim)
@@ -97,6 +101,8 @@ pub fn Scanner.scan(edit self, piece: [u8], settings: Settings) -> Scan {
 
 fn Scanner.read(edit self, text: [u8], census: Census, wants_rows: Bool) -> Scan {
   proved require census.is_of(text)
+  claim never panics
+  claim terminates
   claim not wants_rows or result.has_all_rows(text)
   claim result.is_of(text) and result.starts_verbatim == old @is_verbatim
   claim @is_verbatim == ends_in_region(text, old @is_verbatim)

@@ -126,6 +126,8 @@ pub spec fn hash_of(code: [u8], is_doubtful: Bool) -> Hash {
 // Returns the shape of the line whose ink is `text[from..to]`.
 pub inline fn Shape.of(text: [u8], from: Size, to: Size, blanks: Blanks) -> Shape {
   proved require from < to <= text.size
+  claim never panics
+  claim terminates
   claim result == shape_of_ink(text[from..to], blanks)
 
   ink = text[from..to]
