@@ -91,6 +91,14 @@ pub spec fn is_directive_line(ink: [u8]) -> Bool {
     and (ink.starts_with("#define ") or names_directive(ink))
 }
 
+// The two inks are the same for `size` bytes, and neither has a quote after those.
+pub spec fn differ_in_end(one: [u8], other: [u8], size: Int) -> Bool {
+  0 <= size <= min(one.size, other.size)
+    and (every at in 0..size { one[at] == other[at] })
+    and (every at in size..one.size { not is_quote(one[at]) })
+    and every at in size..other.size { not is_quote(other[at]) }
+}
+
 // Returns where the line's comment begins.
 pub fn find(ink: [u8]) -> Size? {
   claim never panics

@@ -2,16 +2,16 @@
 //
 // Each line with ink is a level line, or continues the latest code. `State.pass` has the rule, and
 // the loop over the lines looks up its answers in a table.
-part proofs/roles
+part comment_ends, proofs/roles
 
 import masks
 import ./blocks { block_size }
-import ./comments { comment_from }
+import ./comments { comment_from, differ_in_end, has_doubtful_words, is_directive_line }
 import ./line { indent_size, is_jumbled_line, is_usual, spaces_of, tabs_of }
 import ./lines as line_columns { Line, Lines, unusual }
 import ./marks { count_in, is_blank, is_ink }
 import ./shapes {
-  Blanks, Shape, Tail, close_count, close_number, plain_shape, shape_count, tail_of,
+  Blanks, Shape, Tail, close_count, close_number, plain_shape, shape_count, shape_of_ink, tail_of,
 }
 import ./verbatim { Span }
 

@@ -1,0 +1,98 @@
+// How a `#` comment ends has no say in how its line, or any later one, is indented.
+//
+// These are about the plain reading of one line, which the scan is proved to agree with. They leave
+// out a line that begins inside a C comment or directive, where a `#` begins no comment.
+part of outline
+
+// Two lines whose comments differ only after their first character, and not in a quote, have the
+// same role, and pass on the same outline. Their code is the same, and as sure, so they're the same
+// evidence too. Neither may be a C directive.
+pub proof fn a_comments_end_changes_nothing(
+  one: [u8],
+  other: [u8],
+  same_size: Size,
+  blanks: Blanks,
+  state: Size,
+  is_deeper: Bool,
+) {
+  require state < state_count, differ_in_end(one, other, same_size)
+  require comment_from(one, 0) is some(start) and start + 2 <= same_size
+  require comment_from(one, 0) != 0 or not (is_directive_line(one) or is_directive_line(other))
+
+  spec start = comment_from(one, 0) else 0
+  spec role = State.numbered(state).pass(shape_of_ink(one, blanks), is_deeper)
+  claim comment_from(other, 0) == start and other[..start] == one[..start]
+  claim has_doubtful_words(other, start + 1, other.size)
+    == has_doubtful_words(one, start + 1, one.size)
+  claim if role & has_comment != 0 {
+    State.numbered(state).pass(shape_of_ink(other, blanks), is_deeper) == role
+  }
+
+  comments.comments_begin_alike(one, other, same_size, 0, start)
+  comments.comments_are_doubted_alike(one, other, same_size, start)
+  if one.starts_with("/*") { comments.a_comment_is_after_any_c_comment(one) }
+  if other.starts_with("/*") { comments.a_comment_is_after_any_c_comment(other) }
+  prove other[..start] == one[..start] and shapes.plain_hash(other) == shapes.plain_hash(one)
+  a_comment_hides_the_close(
+    State.numbered(state),
+    shape_of_ink(one, blanks),
+    shape_of_ink(other, blanks),
+    is_deeper,
+  )
+}
+
+proof fn a_comment_hides_the_close(state: State, one: Shape, other: Shape, is_deeper: Bool) {
+  require one == Shape { ..other, close: one.close }
+  claim if state.pass(one, is_deeper) & has_comment != 0 {
+    state.pass(other, is_deeper) == state.pass(one, is_deeper)
+  }
+}
+
+// The harm would be a block whose first statement is taken for a wrapped line, and stays behind
+// when the rest moves. Whatever a comment says, the next line can be wrapped only if the code ran
+// on.
+pub proof fn a_comment_wraps_no_line(ink: [u8], blanks: Blanks, state: Size, is_deeper: Bool) {
+  require state < state_count
+
+  spec before = State.numbered(state)
+  spec role = before.pass(shape_of_ink(ink, blanks), is_deeper)
+  claim if role & has_comment != 0 and comment_from(ink, 0) is some(start) {
+    after = State.numbered(Int(role & state_bits) / 2)
+    ran_on = if ink[..start].trim_end().last() is some(byte) {
+      byte is ',' | '\\' | '&' | '+'
+    } else {
+      before.lead == :runs_on
+    }
+
+    (ran_on or after.lead != :runs_on) and not after.is_in_comment and not after.is_in_directive
+  }
+
+  if comment_from(ink, 0) is not none and ink.starts_with("/*") {
+    comments.a_comment_is_after_any_c_comment(ink)
+  }
+
+  what_a_comment_passes_on(before, shape_of_ink(ink, blanks), is_deeper)
+}
+
+proof fn what_a_comment_passes_on(before: State, shape: Shape, is_deeper: Bool) {
+  spec role = before.pass(shape, is_deeper)
+  spec after = State.numbered(Int(role & state_bits) / 2)
+  claim if role & has_comment != 0 {
+    not after.is_in_directive
+      and (shape.opens_comment or not after.is_in_comment)
+      and (after.lead != :runs_on
+        or shape.hash is :after_runs_on | :after_runs_on_or_ended
+        or (shape.hash is :lone_comment | :doubtful_lone_comment and before.lead == :runs_on))
+  }
+}
+
+// Those cover every line whose `#` is a comment by the rule in README.md.
+pub proof fn a_comment_is_known_for_one(ink: [u8], blanks: Blanks, state: Size, is_deeper: Bool) {
+  require state < state_count, comment_from(ink, 0) is not none
+  require comment_from(ink, 0) != 0 or not is_directive_line(ink)
+
+  spec before = State.numbered(state)
+  claim before.is_in_comment
+    or before.is_in_directive
+    or before.pass(shape_of_ink(ink, blanks), is_deeper) & has_comment != 0
+}
