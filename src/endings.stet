@@ -92,7 +92,8 @@ pub spec fn has_blank_end(text: [u8], end: Int) -> Bool {
   is_blank(byte_at(text, end - 1)) and (end == text.size or is_break(byte_at(text, end)))
 }
 
-spec fn may_indent(text: [u8], at: Int) -> Bool {
+// A space that could be in an indent, and doesn't follow another.
+pub spec fn may_indent(text: [u8], at: Int) -> Bool {
   byte_at(text, at) == ' ' and (at == 0 or byte_at(text, at - 1) is '\t' | '\r' | '\n')
 }
 

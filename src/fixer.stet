@@ -6,9 +6,10 @@ import ./endings { count_endings, ending_at, is_odd_end }
 import ./indentation { Doubt }
 import ./indents { indents_of }
 import ./mending { has_edits }
+import ./outline
 import ./patch { is_faithful }
 import ./scan as scans { Scan, Scanner }
-import ./survey { Survey, plain_count }
+import ./survey as surveys { Survey, has_tied_steps, max_width, min_width, plain_count }
 import ./verbatim { ends_in_region }
 
 // Consecutive lines that depart in the same way. Lines are numbered from 1.
@@ -80,8 +81,21 @@ fn judge(text: [u8], scan: Scan, settings: Settings) -> Judgment {
     (result.convention.doubt() is some(:tied_kinds(_))) == (tab_lines == space_lines > 0)
   }
 
+  claim if settings.extent == :on and settings.step is none and has_tied_steps(rows) {
+    result.is_in_doubt()
+  }
+
   var survey = Survey {}
   scan.add_to(edit survey, text)
+  prove every at in 0..rows.levels.size { rows.levels[at] >= 0 } by {
+    if at > 0 { outline.an_outlined_row(rows, at, text) }
+  }
+
+  prove every width in min_width..=max_width { survey.steps[width] <= survey.space_lines } by {
+    surveys.a_step_is_a_line_of_spaces(rows.roles, rows.levels, width, rows.roles.size)
+  }
+
+  prove if has_tied_steps(rows) { indentation.has_tie(survey.steps) and survey.space_lines > 0 }
   Judgment.of(survey, settings)
 }
 

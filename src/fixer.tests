@@ -80,6 +80,15 @@ test "a file that keeps another step throughout gets the dictated one" {
   expect fix("a\n  b wsfix:off\n  c wsfix:on\n", four).text is none
 }
 
+// A large file may be changed after it's judged, which is only noticed once it has been mended.
+test "a piece that doesn't fit its judgment is passed over" {
+  settings = Settings { step: 2, tab_width: 2 }
+  judgment = check_whole("a\n    b\n", settings).judgment
+  var scanner = Scanner()
+  expect mend_piece("    f(a,\n\tb)\n c\n", edit scanner, settings, judgment)
+    == "  f(a,\n\tb)\n c\n".bytes.list()
+}
+
 type Depths = List<u8> where it.size <= 24
 
 // The harm here would be a line that moves into or out of a block.

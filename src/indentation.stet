@@ -25,6 +25,10 @@ pub fn decide(survey: Survey, settings: Settings) -> Verdict {
   }
 
   claim if settings.step is none and has_tie(survey.steps) { not result.allows_edits() }
+  claim if settings.extent == :on and settings.step is none and has_tie(survey.steps) {
+    result is :undecided(_) or survey.space_lines == 0
+  }
+
   claim if result is :decided(style) and settings.kind is none {
     (style.kind == :tabs) == (survey.tab_lines > survey.space_lines)
   }
@@ -84,7 +88,7 @@ spec fn is_commonest(steps: Tally, width: Int) -> Bool {
     and every other in min_width..=max_width { steps[other] <= steps[width] }
 }
 
-spec fn has_tie(steps: Tally) -> Bool {
+pub spec fn has_tie(steps: Tally) -> Bool {
   any a in min_width..=max_width {
     any b in min_width..=max_width { a != b and is_commonest(steps, a) and is_commonest(steps, b) }
   }

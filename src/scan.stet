@@ -1,12 +1,12 @@
 // Reads a text once, and keeps what's needed to survey it and then to judge it. A long text is read
 // in pieces, each of which is some whole lines.
 import ./dictated { Settings }
-import ./endings { Census, Ending, Ends }
+import ./endings { Census, Ending, Ends, may_indent }
 import ./line { is_line }
 import ./line_ends { are_ends_of }
 import ./lines as line_columns { Lines }
 import ./marks
-import ./outline { Outline, Row, Rows }
+import ./outline { Course, Outline, Row, Rows }
 import ./survey { Survey }
 import ./verbatim {
   Span, are_editable_lines, are_spans_of, end_of, ends_in_region, is_in_region, is_ink_editable,
@@ -37,10 +37,19 @@ pub spec fn Scan.has_all_rows(self, text: [u8]) -> Bool {
   are_lines_of(@rows.lines, text, @starts_verbatim, text.size)
 }
 
+pub spec fn Scan.is_at_top(self) -> Bool {
+  @rows.courses.first() == Course { state: 0, tabs: 0, spaces: 0 }
+    and @rows.roles.first() == 0
+    and @rows.levels.first() == 0
+}
+
 pub fn Scan.of(text: [u8], settings: Settings) -> Scan {
   claim never panics
   claim terminates
-  claim result.is_of(text) and not result.starts_verbatim
+  claim result.is_of(text) and not result.starts_verbatim and result.is_at_top()
+  claim settings.extent != :on
+    or result.has_all_rows(text)
+    or (settings.kind != :spaces and every at in 0..text.size { not may_indent(text, at) })
 
   // If tabs are all that a text is indented with, only a setting can make an indent depart.
   census = endings.take_census(text)
@@ -74,6 +83,16 @@ pub type Scanner {
 }
   claim @above.is_in(@text_above)
 
+spec fn Scan.goes_on_from(self, scanner: Scanner) -> Bool {
+  begins_after(@rows, scanner.outline, scanner.above)
+}
+
+spec fn begins_after(rows: Rows, earlier: Outline, above: Row) -> Bool {
+  rows.courses.first() == earlier.course()
+    and rows.roles.first() == above.role
+    and rows.levels.first() == above.level_spaces
+}
+
 pub fn Scanner.new() -> Scanner {
   claim not result.is_verbatim
 
@@ -86,6 +105,10 @@ pub fn Scanner.scan(edit self, piece: [u8], settings: Settings) -> Scan {
   claim settings.extent != :on or result.has_all_rows(piece)
   claim result.is_of(piece) and result.starts_verbatim == old @is_verbatim
   claim @is_verbatim == ends_in_region(piece, old @is_verbatim)
+
+  // Each piece goes on from the outline and the row that the one before it ended with.
+  claim result.goes_on_from(old self) and result.rows.courses.last() == @outline.course()
+  claim result.rows.roles.last() == @above.role and result.rows.levels.last() == @above.level_spaces
 
   scan = @read(piece, endings.take_census(piece), wants_rows: settings.extent == :on)
   if scan.rows.roles.size > 1 {
@@ -106,6 +129,8 @@ fn Scanner.read(edit self, text: [u8], census: Census, wants_rows: Bool) -> Scan
   claim not wants_rows or result.has_all_rows(text)
   claim result.is_of(text) and result.starts_verbatim == old @is_verbatim
   claim @is_verbatim == ends_in_region(text, old @is_verbatim)
+  claim result.goes_on_from(old self) and result.rows.courses.last() == @outline.course()
+  claim @above == old @above
 
   starts_verbatim: ProofOnly<Bool> = proof_only(@is_verbatim)
   whole = Span { from: 0, to: text.size }
@@ -173,17 +198,21 @@ inline fn Scanner.add_rows(
   proved require rows.are_outlined(text),
     rows.roles.size == 1,
     rows.courses.last() == @outline.course()
-  proved require rows.has_row(0, @text_above)
+  proved require rows.has_row(0, @text_above), begins_after(rows, @outline, @above)
+  claim begins_after(rows, old @outline, @above)
+    and @above == old @above
+    and rows.courses.last() == @outline.course()
   claim rows.are_outlined(text) and rows.has_row(0, @text_above) and @text_above == old @text_above
   claim are_lines_of(rows.lines, text, _starts_verbatim, text.size)
   claim @is_verbatim == old @is_verbatim
 
   proof marks.counts_agree(text, text.size)
+  spec first = @outline
   breaks = census.ends.counts.sum() + census.ends.counts[Int(Ending.crlf)]
   for at, span in parts {
     invariant are_lines_of(rows.lines, text, _starts_verbatim, end_of(parts, at))
     invariant rows.are_outlined(text) and rows.courses.last() == @outline.course()
-    invariant rows.has_row(0, @text_above)
+    invariant rows.has_row(0, @text_above) and begins_after(rows, first, @above)
 
     prove span.is_whole_lines(text)
     proof marks.a_part_has_no_more_breaks(text, span.from, span.to, span.to - span.from)

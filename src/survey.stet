@@ -48,6 +48,20 @@ pub spec fn plain_count(roles: [u16], levels: [Int], evidence: Evidence, to: Int
   plain_count(roles, levels, evidence, to - 1) + Int(is_given)
 }
 
+// The rows' two commonest steps are as common as each other.
+pub spec fn has_tied_steps(rows: Rows) -> Bool {
+  any one in min_width..=max_width {
+    any other in min_width..one { is_commonest_in(rows, one) and is_commonest_in(rows, other) }
+  }
+}
+
+pub spec fn is_commonest_in(rows: Rows, width: Int) -> Bool {
+  count = plain_count(rows.roles, rows.levels, :step(width), rows.roles.size)
+  count > 0 and every other in min_width..=max_width {
+    plain_count(rows.roles, rows.levels, :step(other), rows.roles.size) <= count
+  }
+}
+
 // It's the earlier survey, with the votes of the rows `1..to` added.
 pub spec fn Survey.has_counted(self, earlier: Survey, rows: Rows, to: Int) -> Bool {
   @tab_lines == earlier.tab_lines + plain_count(rows.roles, rows.levels, :tab_line, to)

@@ -97,3 +97,10 @@ proof fn sums_unpack(roles: [u16], levels: [Int], from: Int, to: Int) {
     }
   }
 }
+
+pub proof fn a_step_is_a_line_of_spaces(roles: [u16], levels: [Int], width: Int, to: Int) {
+  require width >= min_width, every level in levels { level >= 0 }
+  claim plain_count(roles, levels, :step(width), to) <= plain_count(roles, levels, :space_line, to)
+
+  if to > 1 { a_step_is_a_line_of_spaces(roles, levels, width, to - 1) }
+}
