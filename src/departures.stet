@@ -7,6 +7,7 @@ import ./indentation { Style, Verdict }
 import ./line_ends { plain_odd_ends }
 import ./outline { Indent, Row, Width, is_jumbled, is_tabbed }
 import ./scan { Scan }
+import ./survey { Survey }
 
 pub type Departure =
   | indent(expected: Kind)
@@ -244,4 +245,24 @@ pub inline fn Walk.next(edit self, _text: [u8], scan: Scan, _convention: Convent
   @next_end += 1
   proof unfold @is_of(_text, scan, _convention)
   :end(found)
+}
+
+// It's safe to pass over the indents when the survey of a whole text says so.
+pub proof fn kept_indents_need_no_edit(
+  text: [u8],
+  scan: Scan,
+  survey: Survey,
+  convention: Convention,
+) {
+  require scan.is_of(text),
+    scan.is_at_top(),
+    survey.has_seen_all(scan.rows),
+    convention.keeps_indents(survey)
+  claim keeps_rows(text, scan, convention.indentation, 1, scan.rows.roles.size)
+
+  rows = scan.rows
+  prove every at in 1..rows.roles.size { survey.has_seen(rows.roles[at], rows.levels[at]) }
+  if convention.indentation is :decided(style) and style.kind == :tabs {
+    outline.levels_without_spaces(rows, text, rows.roles.size)
+  }
 }

@@ -1,11 +1,11 @@
 // Reports or rewrites the lines that depart from a text's convention.
 import ./convention { Convention }
-import ./departures { Departure, Walk, judge_row, keeps_rows }
+import ./departures { Departure, Walk, judge_row, keeps_rows, odd_ends_of }
 import ./dictated { Settings }
 import ./endings { count_endings, ending_at, is_odd_end }
 import ./indentation { Doubt }
 import ./indents { indents_of }
-import ./mending { has_edits }
+import ./mending { has_edits, plain_mend }
 import ./outline
 import ./patch { is_faithful }
 import ./scan as scans { Scan, Scanner }
@@ -74,6 +74,10 @@ fn judge(text: [u8], scan: Scan, settings: Settings) -> Judgment {
   spec rows = scan.rows
   proved require scan.is_of(text)
 
+  claim result.may_depart
+    or not scan.is_at_top()
+    or keeps_rows(text, scan, result.convention.indentation, 1, rows.roles.size)
+
   // A tie is one between the plain version's counts.
   claim if settings.extent == :on and settings.kind is none {
     tab_lines = plain_count(rows.roles, rows.levels, :tab_line, rows.roles.size)
@@ -96,7 +100,12 @@ fn judge(text: [u8], scan: Scan, settings: Settings) -> Judgment {
   }
 
   prove if has_tied_steps(rows) { indentation.has_tie(survey.steps) and survey.space_lines > 0 }
-  Judgment.of(survey, settings)
+  judgment = Judgment.of(survey, settings)
+  proof if scan.is_at_top() and not judgment.may_depart {
+    departures.kept_indents_need_no_edit(text, scan, survey, judgment.convention)
+  }
+
+  judgment
 }
 
 // Adds a scanned text's findings. Its first line has the number `first_line`.
@@ -173,7 +182,19 @@ fn findings_of(text: [u8], scan: Scan, judgment: Judgment) -> Findings {
 }
 
 fn mend(text: [u8], scan: Scan, judgment: Judgment) -> List<u8>? {
+  spec convention = judgment.convention
+  spec ends = odd_ends_of(text, scan, convention)
+  spec row_count = scan.rows.roles.size
+  spec skips_nothing =
+    judgment.may_depart or keeps_rows(text, scan, convention.indentation, 1, row_count)
   proved require scan.is_of(text)
+  claim if skips_nothing {
+    (result else text) == plain_mend(text, scan, convention, 1, ends, 0)
+  }
+
+  proof if skips_nothing and not judgment.may_depart {
+    mending.rows_are_passed(text, scan, convention, 1, row_count, ends, 0)
+  }
 
   mending.mend(text, scan, judgment.convention, judgment.may_depart)
 }
@@ -277,6 +298,21 @@ type Round = mended(List<u8>, Doubt?) | settled(Findings)
 fn fix_once(text: [u8], settings: Settings) -> Round {
   claim never panics
   claim terminates
+
+  // The edits are the plain version's, for the convention that was inferred.
+  claim if result is :mended(fixed, _)
+      and Scan.of(text, settings) returns scan
+      and judge(text, scan, settings) returns judgment {
+    fixed == plain_mend(
+      text,
+      scan,
+      judgment.convention,
+      1,
+      odd_ends_of(text, scan, judgment.convention),
+      0,
+    )
+  }
+
   claim if result is :mended(fixed, _) { is_faithful(text, fixed, false) }
   claim if result is :mended(fixed, some(_)) { indents_of(fixed) == indents_of(text) }
   claim checked_whole(text, settings) is some(found) and match result {

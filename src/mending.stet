@@ -233,7 +233,7 @@ inline fn mend_end(
   patch.replace(from, to, if end == text.size { "" } else { convention.ending.bytes })
 }
 
-proof fn rows_are_passed(
+pub proof fn rows_are_passed(
   text: [u8],
   scan: Scan,
   convention: Convention,

@@ -67,6 +67,8 @@ fn State.pass(self, shape: Shape, is_deeper: Bool) -> u16 {
   claim result & state_bits < entries_per_shape and result & 1 == 0
   claim (result & is_jumbled != 0) == (shape.blanks == :jumbled)
   claim (result & is_tabbed != 0) == (shape.blanks != :no_tabs)
+  claim result & continues != 0 or (result & level_is_mixed != 0) == (shape.blanks == :mixed)
+  claim result & continues == 0 or result & keeps_level != 0
   claim result & has_comment == 0 or shape.hash != :nothing
 
   // Spaces after tabs are for alignment, unless they're what a block is indented with.

@@ -63,7 +63,7 @@ pub fn Scan.add_to(self, edit survey: Survey, text: [u8]) {
   proved require @is_of(text)
   claim never panics
   claim terminates
-  claim survey.has_counted(old survey, @rows, @rows.roles.size)
+  claim survey.has_counted(old survey, @rows, @rows.roles.size) and survey.has_seen_all(@rows)
   claim every kind in 0..3 {
     survey.ends.counts[kind] == (old survey).ends.counts[kind] + @ends.counts[kind]
   }

@@ -71,6 +71,19 @@ pub spec fn Survey.has_counted(self, earlier: Survey, rows: Rows, to: Int) -> Bo
     }
 }
 
+// The row is allowed for in what the survey says of all rows.
+pub spec fn Survey.has_seen(self, role: u16, level: Int) -> Bool {
+  (role & is_tabbed == 0 or @has_tabs)
+    and (role & (is_jumbled | level_is_mixed) == 0 or @has_mixed_levels)
+    and (role & (is_tabbed | continues) != 0 or level == 0 or @level_divisor > 0)
+}
+
+pub spec fn Survey.has_seen_all(self, rows: Rows) -> Bool {
+  every at in 1..min(rows.roles.size, rows.levels.size) {
+    @has_seen(rows.roles[at], rows.levels[at])
+  }
+}
+
 // No count is near to overflowing.
 pub fn Survey.has_room(self) -> Bool {
   0 <= @tab_lines <= most_lines
@@ -88,7 +101,7 @@ pub fn Survey.add_rows(edit self, text: [u8], text_above: [u8], rows: Rows) {
   claim never panics
   claim terminates
   claim @has_counted(old self, rows, rows.roles.size)
-  claim @ends == old @ends
+  claim @ends == old @ends and @has_seen_all(rows)
 
   prove every at in 0..rows.levels.size { 0 <= rows.levels[at] <= 1 << 48 } by {
     if at > 0 { outline.an_outlined_row(rows, at, text) }
@@ -114,11 +127,13 @@ inline fn Survey.add_votes(edit self, rows: Rows) {
   claim @has_counted(old self, rows, rows.roles.size)
     and @misfits == old @misfits
     and @ends == old @ends
+  claim @has_seen_all(rows)
 
   spec first = self
   var levels = u64(0), from = 1
   while from < rows.roles.size {
     invariant 1 <= from <= rows.roles.size and @has_counted(first, rows, from)
+    invariant every at in 1..from { @will_see(rows.roles[at], rows.levels[at], levels) }
 
     to = min(from + most_counted, rows.roles.size)
     counts = count(rows.roles, rows.levels, from, to)
@@ -137,14 +152,30 @@ inline fn Survey.add_votes(edit self, rows: Rows) {
     @space_lines += Int(counts.lines % one_tab_line)
     @tab_lines += Int(counts.lines / one_tab_line)
     prove @has_counted(first, rows, to)
+    spec counted = self
+    spec earlier_levels = levels
     @has_tabs |= counts.flags & u64(is_tabbed) != 0
     @has_mixed_levels |= counts.flags & u64(is_jumbled | level_is_mixed) != 0
     levels |= counts.levels
     if counts.levels >> deep_level != 0 {
       for at in from..to {
+        invariant counted.level_divisor == 0 or @level_divisor > 0
+        invariant every i in from..at {
+          rows.levels[i] < deep_level or not sets_spaces(rows.roles[i]) or @level_divisor > 0
+        }
+
         if rows.levels[at] >= deep_level and sets_spaces(rows.roles[at]) {
           @add_level(rows.levels[at])
         }
+      }
+    }
+
+    prove every at in 1..to { @will_see(rows.roles[at], rows.levels[at], levels) } by {
+      if at < from {
+        prove counted.will_see(rows.roles[at], rows.levels[at], earlier_levels)
+      } else {
+        prove counts.includes(counts_at(rows.roles, rows.levels, at))
+        what_counts_include(counts, rows.roles, rows.levels, at)
       }
     }
 
@@ -152,7 +183,12 @@ inline fn Survey.add_votes(edit self, rows: Rows) {
   }
 
   levels &= ~(u64(1) << deep_level)
+  spec all_levels = levels
+  spec before = self
   while levels != 0 {
+    invariant @level_divisor > 0
+      or (before.level_divisor == 0
+        and every k in 1..64 { has_bit(levels, k) == has_bit(all_levels, k) })
     decreases levels
 
     @add_level(masks.first_set_bit(levels))
@@ -220,6 +256,9 @@ inline fn counts_of(above_role: u64, above_level: u64, role: u64, level: u64) ->
 }
 
 inline fn Counts.add(edit self, other: Counts) {
+  claim @includes(other) and @includes(old self)
+  claim @levels == old @levels | other.levels and @flags == old @flags | other.flags
+
   @steps +%= other.steps
   @levels |= other.levels
   @lines +%= other.lines
@@ -232,6 +271,7 @@ const lanes = 8
 simd fn count(roles: [u16], levels: [Int], from: Size, to: Size) -> Counts {
   require roles.size == levels.size, 1 <= from <= to <= roles.size
   proved require to - from <= most_counted
+  claim every row in from..to { result.includes(counts_at(roles, levels, row)) }
   claim result.steps == sums(roles, levels, from, to).steps
     and result.lines == sums(roles, levels, from, to).lines
 
@@ -243,11 +283,15 @@ simd fn count(roles: [u16], levels: [Int], from: Size, to: Size) -> Counts {
   while at + lanes <= to {
     invariant from <= at <= to
       and sums(roles, levels, from, at) == Sums { steps: steps.sum(), lines: lines.sum() }
+    invariant (at - from) % lanes == 0 and have_all(seen, flags, roles, levels, from, at)
 
     (some_roles, some_levels) = (roles[at - 1..at + lanes], levels[at - 1..at + lanes])
     for k in 0..lanes {
       invariant sums(roles, levels, from, at + k) == Sums { steps: steps.sum(), lines: lines.sum() }
+      invariant have_all(seen, flags, roles, levels, from, at + k)
 
+      spec earlier_seen = seen
+      spec earlier_flags = flags
       one = counts_of(
         some_roles[k],
         u64.wrap(some_levels[k]),
@@ -263,6 +307,7 @@ simd fn count(roles: [u16], levels: [Int], from: Size, to: Size) -> Counts {
       seen[k] |= one.levels
       lines[k] +%= one.lines
       flags[k] |= one.flags
+      proof a_lane_has_more(earlier_seen, earlier_flags, seen, flags, roles, levels, from, at + k)
     }
 
     at += lanes
@@ -271,12 +316,22 @@ simd fn count(roles: [u16], levels: [Int], from: Size, to: Size) -> Counts {
   var total = Counts {}
   for k in 0..lanes {
     invariant total.steps == steps[..k].sum() and total.lines == lines[..k].sum()
+    invariant every lane in 0..k {
+      total.includes(Counts { levels: seen[lane], flags: flags[lane] })
+    }
 
     prove steps[..k + 1].sum() <= steps.sum() and lines[..k + 1].sum() <= lines.sum()
     total.add(Counts { steps: steps[k], levels: seen[k], lines: lines[k], flags: flags[k] })
   }
 
+  prove every row in from..at { total.includes(counts_at(roles, levels, row)) } by {
+    lane = (row - from) % lanes
+    prove total.includes(Counts { levels: seen[lane], flags: flags[lane] })
+    prove Counts { levels: seen[lane], flags: flags[lane] }.includes(counts_at(roles, levels, row))
+  }
+
   for rest in at..to {
+    invariant every row in from..rest { total.includes(counts_at(roles, levels, row)) }
     invariant sums(roles, levels, from, rest) == Sums { steps: total.steps, lines: total.lines }
 
     one = counts_of(
@@ -294,6 +349,8 @@ simd fn count(roles: [u16], levels: [Int], from: Size, to: Size) -> Counts {
 }
 
 fn Survey.add_level(edit self, spaces: Size) {
+  claim @level_divisor > 0 or (spaces == 0 and old @level_divisor == 0)
+
   @level_divisor = @level_divisor.gcd(spaces)
   if spaces >= min_width and (@narrowest == 0 or spaces < @narrowest) { @narrowest = spaces }
 }

@@ -104,3 +104,63 @@ pub proof fn a_step_is_a_line_of_spaces(roles: [u16], levels: [Int], width: Int,
 
   if to > 1 { a_step_is_a_line_of_spaces(roles, levels, width, to - 1) }
 }
+
+spec fn Counts.includes(self, other: Counts) -> Bool {
+  @levels & other.levels == other.levels and @flags & other.flags == other.flags
+}
+
+// Each of the rows `from..to` is in its lane.
+spec fn have_all(
+  seen: [u64; lanes],
+  flags: [u64; lanes],
+  roles: [u16],
+  levels: [Int],
+  from: Int,
+  to: Int,
+) -> Bool {
+  every row in from..to {
+    Counts { levels: seen[(row - from) % lanes], flags: flags[(row - from) % lanes] }.includes(
+      counts_at(roles, levels, row)
+    )
+  }
+}
+
+proof fn a_lane_has_more(
+  seen: [u64; lanes],
+  flags: [u64; lanes],
+  new_seen: [u64; lanes],
+  new_flags: [u64; lanes],
+  roles: [u16],
+  levels: [Int],
+  from: Int,
+  to: Int,
+) {
+  require from <= to, have_all(seen, flags, roles, levels, from, to)
+
+  spec one = counts_at(roles, levels, to)
+
+  require every lane in 0..lanes {
+    if lane == (to - from) % lanes {
+      new_seen[lane] == seen[lane] | one.levels and new_flags[lane] == flags[lane] | one.flags
+    } else {
+      new_seen[lane] == seen[lane] and new_flags[lane] == flags[lane]
+    }
+  }
+
+  claim have_all(new_seen, new_flags, roles, levels, from, to + 1)
+}
+
+// The survey will have seen the row once it has the levels that are bits of `levels`.
+spec fn Survey.will_see(self, role: u16, level: Int, levels: u64) -> Bool {
+  @has_seen(role, if level < deep_level and has_bit(levels, level) { 0 } else { level })
+}
+
+proof fn what_counts_include(counts: Counts, roles: [u16], levels: [Int], at: Int) {
+  require are_levels(roles, levels),
+    1 <= at < roles.size,
+    counts.includes(counts_at(roles, levels, at))
+  claim roles[at] & is_tabbed == 0 or counts.flags & u64(is_tabbed) != 0
+  claim roles[at] & (is_jumbled | level_is_mixed) == 0
+    or counts.flags & u64(is_jumbled | level_is_mixed) != 0
+  claim not sets_spaces(roles[at]) or has_bit(counts.levels, min(levels[at], deep_level))
+}

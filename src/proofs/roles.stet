@@ -165,3 +165,29 @@ proof fn more_rows_are_outlined(before: Rows, after: Rows, courses: [Course], te
 
   prove every at in from - 1..after.roles.size { after.courses[at] == courses[at - from + 1] }
 }
+
+// If no line that sets a level has spaces, then no line that continues one has such a level.
+pub proof fn levels_without_spaces(rows: Rows, text: [u8], to: Int) {
+  require rows.are_outlined(text), rows.courses[0].spaces == 0, 1 <= to <= rows.roles.size
+  require every at in 1..to {
+    rows.roles[at] & level_is_mixed == 0
+      and (rows.roles[at] & (is_tabbed | continues) != 0 or rows.levels[at] == 0)
+  }
+
+  claim rows.courses[to - 1].spaces == 0 and every at in 1..to { rows.levels[at] == 0 }
+
+  if to > 1 {
+    at = to - 1
+    levels_without_spaces(rows, text, at)
+    unfold is_outlined(
+      text,
+      rows.lines.at(at),
+      rows.courses[at - 1],
+      rows.courses[at],
+      rows.roles[at],
+      rows.levels[at],
+    )
+    line_columns.a_line_is_inside(rows.lines.at(at), text)
+    prove rows.levels[at] == 0 and rows.courses[at].spaces == 0
+  }
+}
