@@ -65,26 +65,47 @@ the markers in any kind of comment. It doesn't know any language's strings, so m
 whitespace matters.
 
 ## How sure it is
-Proved:
-- Mending a text, or a piece of a large one, changes only spaces, tabs, CRs and LFs. That holds
-  because each edit is checked as it's made, and a bad one would stop the program before the save.
-  Reading the pieces and saving the result are only tested.
-- For a file of up to 128 KB, fixing the fixed text again, with the same settings, changes nothing. A
-  fix repeats until it has nothing to change, and that it gets there without a panic is only tested.
-- If the counts for tabs and spaces, or for the commonest steps, are tied and no setting settles it,
-  the verdict is one that allows no change to an indent. The counting, the report and the code that
-  applies the verdict are only tested.
-- No file is written without `--fix`.
+Proved, for a file of any size. These suppose that the file holds still while it's read, and that the
+disk gives back what was written. A fix is written to a *draft*, which then takes the file's name.
+- **Only whitespace changes.** A draft stands for all of its file, with no piece dropped, repeated or
+  cut short, and differs from it only in spaces, tabs, CRs and LFs. Nothing else writes a file's
+  contents, and nothing is written without `--fix`. That the file hasn't changed since is checked
+  before each rename, by its size and CRC-64.
+- **Verbatim regions come through whole,** byte for byte and at the same place among the other text.
+- **A second run changes nothing,** if it has the same settings. A draft is only handed on once a
+  check of it finds nothing to mend, and a file with just those bytes gets no draft.
+- **A tie is reported, and every indent is kept.** If a check finds a tie, the fix's findings have it
+  and the draft has the file's indents. The printer gives such a finding its line and a failing status.
+  That a later round of the fix still finds the tie is checked on every call, and would panic.
+  Passing the findings from thread to thread, and the status to the exit code, are only tested.
+- **A fix ends,** because it panics after two more rounds than the file has bytes. That it settles
+  before then is only tested. For a large file, it's the rounds that are limited, and not the waits.
+
+Proved of a text in memory, which is a file of up to 128 KB or one piece of a larger one:
+- **The scan can't panic or hang,** and nor can making the edits. So every index is in range. A fix in
+  memory can panic only in the two ways above. The totals that are kept across a large file's pieces
+  are left to checks at run time.
+- **The SIMD scan finds what a plain loop over bytes would:** the regions, the number of each ending,
+  the odd line ends, every line with its tabs and spaces, where its comment begins, whether it's only
+  lined up, and the votes for tabs, spaces and each step. For a small file, a tie in those votes is
+  proved to be found. For a large one, adding up its pieces' votes is only tested.
+- **Given the convention, a round's edits are those of a plain pass** over those lines, which is
+  `plain_mend` in src/mending.stet. The two share the rules for one line, which are its role
+  (`State.pass`), its new indent, and what names a directive or leaves a bracket open.
+- **How a `#` comment ends doesn't matter to its line.** After its first character, change it to
+  anything that has no quotes, and the line has the same code and role, and passes the same on to the
+  next. Whatever it says, it makes no later line look wrapped. That leaves out C directives, and lines
+  inside a C comment. The step from one line to a whole file's report is only tested.
 
 Only tested:
-- The SIMD scan finds the same lines as a loop over bytes, and the edits equal those of the plain
-  line-by-line version in src/plain.tests, on generated texts and settings.
+- The whole fix equals that of src/plain.tests, which shares no code with it, on generated texts and
+  settings. That's all that covers the rules for one line, the evidence for a tab's width, the narrowest
+  level and the levels' common step, and two shortcuts: a small file with no space in any indent isn't
+  outlined, and a large one's indents are passed over if its survey shows that none departs.
 - A larger file, which is handled in pieces, gets the same report and fix as it would in memory.
-- Within the limit under Comments, a comment's last character changes neither the report nor the fix,
-  and a reindented script keeps its blocks. Both are tested on generated scripts.
-- Verbatim regions come through whole.
+- A reindented script keeps its blocks, whatever its comments end in.
 - A kill, a power cut or a failing disk leaves a file old or fixed, and two runs at once are safe.
-- Settings, walking folders and the wording of reports.
+- Settings, walking folders, notes, line numbers and the wording of reports.
 
 ## Speed
 On four cores, with the files in the system's cache, it checks a tree of 200,000 files and 3 GB in
@@ -92,4 +113,4 @@ On four cores, with the files in the system's cache, it checks a tree of 200,000
 
 Each file is handled by one core, and one of over 128 KB is read in pieces: 1 GB of Python takes 1.1 s
 to check and 4.5 s to fix, in 8 MB. Memory grows with the number of files, the number of findings and
-the longest line.
+the longest line. Each round of a fix reads the whole file, and an odd one can need many (NOTES.md).
