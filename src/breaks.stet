@@ -67,7 +67,6 @@ pub simd fn find(text: [u8], most: Size) -> Breaks {
       and are_first_breaks(offsets, text, count)
     invariant carry == Int(follows_sign(text, done)) and are_marks(marks, text, done)
 
-    prove is_window(bytes, text, at)
     mask = masks.bitmask_x64(k => (bytes[k] == '\n') | (bytes[k] == '\r'))
     (sum, next_carry) = carry_signs(bytes, mask, carry, text, at)
     spec earlier = marks
@@ -113,8 +112,6 @@ inline fn carry_signs(bytes: [u8], breaks: u64, carry: u64, _text: [u8], _at: In
   // Adding a bit to a line's run of ones carries it to the zero at the line's end.
   inside = ~breaks
   sum = inside +% signs +% carry
-  prove every k in 0..64 { has_bit(signs, k) == is_sign(_text, _at + k) }
-  prove every k in 0..64 { has_bit(inside, k) == not is_break(byte_at(_text, _at + k)) }
   proof signs_are_carried(_text, _at, inside, signs, carry)
   (sum, ((inside & ~sum) | signs) >> 63)
 }
@@ -129,13 +126,11 @@ inline fn store(breaks: u64, at: Size, first: Size, edit offsets: [Int], _text: 
   claim are_first_breaks(offsets, _text, count)
 
   var mask = breaks, slot = first
-  proof all_are_left(breaks, _text, at)
   loop {
     invariant first <= slot <= count and are_left(mask, _text, at, slot)
     invariant are_first_breaks(offsets, _text, slot)
     decreases count - slot
 
-    spec earlier = offsets
     edit slots = offsets[slot..slot + 4]
     for k in 0..4 {
       invariant are_left(mask, _text, at, slot + k)
@@ -144,14 +139,6 @@ inline fn store(breaks: u64, at: Size, first: Size, edit offsets: [Int], _text: 
       proof the_first_bit_is_next(mask, _text, at, slot + k)
       slots[k] = at + masks.first_set_bit(mask)
       mask = masks.clear_first_set_bit(mask)
-    }
-
-    prove every n in 0..min(slot + 4, count) { is_nth_break(_text, n, offsets[n]) } by {
-      if n < slot {
-        prove offsets[n] == earlier[n]
-      } else {
-        prove offsets[n] == offsets[slot..slot + 4][n - slot]
-      }
     }
 
     proof the_first_bit_is_next(mask, _text, at, slot + 4)

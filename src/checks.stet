@@ -81,7 +81,6 @@ fn add_pieces(edit checker: Checker, source: Source, size: Size, edit reader: Re
   spec piece_size = reader.piece_size
   reader.rewind()
   while reader.advance(source, size) {
-    invariant reader.piece_size == piece_size
     invariant every original: List<u8> {
       text = source.contents(original).first_items(size)
       if reads_agree(original) and text.size == size {

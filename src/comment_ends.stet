@@ -30,9 +30,6 @@ pub proof fn a_comments_end_changes_nothing(
 
   comments.comments_begin_alike(one, other, same_size, 0, start)
   comments.comments_are_doubted_alike(one, other, same_size, start)
-  if one.starts_with("/*") { comments.a_comment_is_after_any_c_comment(one) }
-  if other.starts_with("/*") { comments.a_comment_is_after_any_c_comment(other) }
-  prove other[..start] == one[..start] and shapes.plain_hash(other) == shapes.plain_hash(one)
   a_comment_hides_the_close(
     State.numbered(state),
     shape_of_ink(one, blanks),
@@ -65,10 +62,6 @@ pub proof fn a_comment_wraps_no_line(ink: [u8], blanks: Blanks, state: Size, is_
     }
 
     (ran_on or after.lead != :runs_on) and not after.is_in_comment and not after.is_in_directive
-  }
-
-  if comment_from(ink, 0) is not none and ink.starts_with("/*") {
-    comments.a_comment_is_after_any_c_comment(ink)
   }
 
   what_a_comment_passes_on(before, shape_of_ink(ink, blanks), is_deeper)

@@ -186,9 +186,6 @@ fn skip_string(ink: [u8], from: Size, quote: [u8]) -> Size {
 
   var at = from
   while at < ink.size {
-    invariant string_end(ink, at, quote[0], quote.size)
-      == string_end(ink, from, quote[0], quote.size)
-
     if ink[at..].starts_with(quote) { return at + quote.size }
     at += if ink[at] == '\\' { 2 } else { 1 }
   }
@@ -219,7 +216,6 @@ pub inline fn is_directive(text: [u8], from: Size, to: Size) -> Bool {
   claim result == is_directive_line(text[from..to])
 
   ink = text[from..to]
-  proof pairs_in_a_part(text, from, to, '/', '*')
   (ink.ends_with("\\") or has_pair(text, from, to, '/', '*'))
     and (ink.starts_with("#define ") or names_directive(ink))
 }

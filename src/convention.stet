@@ -58,7 +58,6 @@ pub inline fn wanted_indent(style: Style, text: [u8], row: Row) -> Indent? {
     is_change(row, indent) and indent.tabs + indent.spaces <= 255 * text.size
   }
 
-  proof outline.an_indent_adds_up(text[row.start..row.ink_end])
   match style.kind {
     :spaces => {
       if row.indent.tabs == 0 { return none }

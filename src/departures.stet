@@ -99,7 +99,6 @@ simd fn suspects(verdict: Verdict, roles: [u16], levels: [Int]) -> List<Int> {
 
   :decided(style) = verdict else {
     all = List.filled_by(roles.size - 1, at => at + 1)
-    prove every at in 1..roles.size { all[at - 1] == at }
     return all
   }
 
@@ -123,8 +122,6 @@ inline fn levels_off(step: Width) -> u64 {
 
   var off = u64.max_value()
   for level in 0..63 by step {
-    invariant every k in 0..64 { has_bit(off, k) or (k < 63 and k % step == 0) }
-
     prove level % step == 0
     off &= ~(u64(1) << level)
   }
@@ -182,21 +179,8 @@ pub inline fn Walk.new(text: [u8], scan: Scan, convention: Convention, may_depar
     []
   }
 
-  prove every at in 1..scan.rows.roles.size {
-    not may_depart or new_indent(text, scan, convention.indentation, at) is none or rows.has(at)
-  } by {
-    a_changed_row_is_suspect(text, scan, convention.indentation, at)
-  }
-
   walk = Walk { ends, rows }
-  prove walk.is_of(text, scan, convention) by { unfold walk.is_of(text, scan, convention) }
   walk
-}
-
-proof fn a_changed_row_is_suspect(text: [u8], scan: Scan, verdict: Verdict, at: Int) {
-  require scan.rows.roles.size == scan.rows.levels.size, 1 <= at < scan.rows.roles.size
-  claim new_indent(text, scan, verdict, at) is none
-    or (scan.rows.levels[at] >= 0 and is_suspect(verdict, scan.rows.roles, scan.rows.levels, at))
 }
 
 pub inline fn Walk.next(edit self, _text: [u8], scan: Scan, _convention: Convention) -> Stop? {
@@ -232,18 +216,15 @@ pub inline fn Walk.next(edit self, _text: [u8], scan: Scan, _convention: Convent
           )))
   }
 
-  proof unfold @is_of(_text, scan, _convention)
   end = @ends.get(@next_end)
   if @rows.get(@next_row) is some(at)
       and (end is not some(offset) or scan.rows.lines.starts[at] < offset) {
     @next_row += 1
-    proof unfold @is_of(_text, scan, _convention)
     return :row(at)
   }
 
   found = try end
   @next_end += 1
-  proof unfold @is_of(_text, scan, _convention)
   :end(found)
 }
 

@@ -117,24 +117,9 @@ inline fn Sightings.add(edit self, bytes: [u8], _text: [u8], at: Size) {
   proved require @has_all(_text, at)
   claim @has_all(_text, at + block_size)
 
-  spec before = self
   for k in 0..block_size {
-    invariant every lane in 0..k { @has(_text, at + lane, lane) }
-    invariant every lane in 0..block_size {
-      @found[lane] & before.found[lane] == before.found[lane]
-        and @marker_misses[lane] <= before.marker_misses[lane]
-    }
-
     @found[k] |= found_in(bytes[k], bytes[k + 1])
     @marker_misses[k] = min(@marker_misses[k], (bytes[k] ^ 'w') | (bytes[k + 5] ^ ':'))
-  }
-
-  prove every i in 0..at { @has(_text, i, i % block_size) } by {
-    prove before.has(_text, i, i % block_size)
-  }
-
-  prove every i in at..at + block_size { @has(_text, i, i % block_size) } by {
-    prove i % block_size == i - at
   }
 }
 
@@ -147,9 +132,7 @@ pub simd fn take_census(text: [u8]) -> Census {
   spec var done = 0
   each_block(text, 'x', (at, bytes) => {
     invariant done == at and at % block_size == 0
-    invariant lfs == count_before(text, :lf, done) and seen.has_all(text, done)
 
-    prove is_window(bytes, text, at)
     lf = masks.bitmask_x64(k => bytes[k] == '\n')
     proof marks.mask_counts(lf, text, :lf, at, block_size)
     lfs +%= u64(lf.count_ones())
@@ -161,7 +144,6 @@ pub simd fn take_census(text: [u8]) -> Census {
   proof marks.counts_grow(text, :lf, text.size, done)
   proof marks.counts_agree(text, text.size)
   proof marks.counts_none(text, :cr, text.size)
-  prove seen.has_all(text, text.size)
   has_cr = seen.may_have(found_cr, text)
   (crs, crlfs) = if has_cr { count_crs(text) } else { (0, 0) }
   Census {
@@ -182,12 +164,6 @@ inline fn Sightings.may_have(self, bit: u8, _text: [u8]) -> Bool {
     or every at in 0.._text.size { found_in(_text[at], byte_at(_text, at + 1)) & bit == 0 }
 
   mask = masks.bitmask_x64(k => @found[k] & bit != 0)
-  prove every at in 0.._text.size {
-    mask != 0 or found_in(_text[at], byte_at(_text, at + 1)) & bit == 0
-  } by {
-    prove @has(_text, at, at % block_size)
-    prove has_bit(mask, at % block_size) == (@found[at % block_size] & bit != 0)
-  }
 
   mask != 0
 }
@@ -197,10 +173,6 @@ inline fn Sightings.may_have_marker(self, _text: [u8]) -> Bool {
   claim result or every at in 0.._text.size - 5 { _text[at] != 'w' or _text[at + 5] != ':' }
 
   mask = mask_of(@marker_misses, 0)
-  prove every at in 0.._text.size - 5 { mask != 0 or _text[at] != 'w' or _text[at + 5] != ':' } by {
-    prove @has(_text, at, at % block_size)
-    prove has_bit(mask, at % block_size) == (@marker_misses[at % block_size] == 0)
-  }
 
   mask != 0
 }
@@ -244,9 +216,6 @@ pub simd fn count_endings(text: [u8], from: Size, to: Size) -> Int {
   while at < to {
     invariant from <= at and 0 <= count <= min(at, to) - from
     invariant if at < to { has_bit(last_cr, 63) == (at > from and text[at - 1] == '\r') }
-    invariant if not is_at(text, :crlf, from - 1) {
-      count == count_before(text, :ending, min(at, to)) - count_before(text, :ending, from)
-    }
 
     block = block_at(text, at, 'x')
     cr = mask_of(block, '\r')
@@ -256,7 +225,6 @@ pub simd fn count_endings(text: [u8], from: Size, to: Size) -> Int {
       marks.mask_counts(begun, text, :ending, at, block_size - beyond)
     }
 
-    prove (begun <<% beyond).count_ones() <= block_size - beyond by bits
     count += (begun <<% beyond).count_ones()
     last_cr = cr
     at += block_size
@@ -338,16 +306,10 @@ inline fn odd_ends_at(
 
   prove every k in 0..64 { has_bit(blank, k) == is_blank(byte_at(text, at + k)) }
   lone_lf = lf & ~delayed(cr, last_cr)
-  prove every k in 0..64 {
-    has_bit(lone_lf, k) == (is_at(text, :lf, at + k) and not is_at(text, :cr, at + k - 1))
-  }
 
   crlf = cr & advanced(lf, text.get(at + block_size) == '\n')
   prove every k in 0..64 { has_bit(crlf, k) == is_at(text, :crlf, at + k) }
   blank_ends = (lf | cr) & delayed(blank, last_blank)
-  prove every k in 0..64 {
-    has_bit(blank_ends, k) == (at + k < text.size and has_blank_end(text, at + k))
-  }
 
   odd = match wanted {
     :lf => cr
@@ -375,34 +337,22 @@ pub simd fn find_odd_ends(
   spec first = ends
   var last_cr = u64(0), last_blank = u64(0), at = 0
   while at < text.size {
-    invariant 0 <= at and has_bit(last_cr, 63) == is_at(text, :cr, at - 1)
-    invariant has_bit(last_blank, 63) == is_blank(byte_at(text, at - 1))
     invariant ends == first + odd_ends(text, offset, wanted, trims, min(at, text.size))
 
     (all_odd, cr, blank) = odd_ends_at(text, at, wanted, trims, last_cr, last_blank)
     var odd = all_odd
     spec var from = 0
     while odd != 0 {
-      invariant 0 <= from <= block_size and at + from <= text.size
       invariant every k in 0..64 { has_bit(odd, k) == (k >= from and has_bit(all_odd, k)) }
       invariant ends == first + odd_ends(text, offset, wanted, trims, at + from)
       decreases block_size - from
 
       lane = masks.first_set_bit(odd)
-      prove every end in at + from..at + lane { not is_odd_end(text, end, wanted, trims) } by {
-        prove not has_bit(odd, end - at)
-      }
 
       proof no_odd_ends(text, offset, wanted, trims, at + from, at + lane)
       ends.push(offset + at + lane)
       odd = masks.clear_first_set_bit(odd)
       spec from = lane + 1
-    }
-
-    prove every end in at + from..min(at + block_size, text.size) {
-      not is_odd_end(text, end, wanted, trims)
-    } by {
-      prove not has_bit(odd, end - at)
     }
 
     proof no_odd_ends(text, offset, wanted, trims, at + from, min(at + block_size, text.size))

@@ -138,7 +138,6 @@ pub fn fix(
   fixed = possible_text else return (findings, none)
   var draft = Draft.begin(place())
   draft.add(text, fixed)
-  prove draft.written == fixed
   if fixed.size <= reader.piece_size { return (findings, draft) }
 
   // It has grown, so the next run will read it in pieces.
@@ -229,7 +228,6 @@ fn rewrite(
   reader.rewind()
   while reader.advance(source, size) {
     invariant draft.is_disk_sound and (reader.is_done or ends_line(draft.original))
-    invariant if judgment.is_in_doubt() { indents_of(draft.written) == indents_of(draft.original) }
     invariant scanner.is_verbatim == ends_in_region(draft.original, false)
     invariant every original: List<u8> {
       text = source.contents(original)

@@ -385,8 +385,9 @@ fn settle(take text: List<u8>, doubt: Doubt?, settings: Settings, rounds: Int) -
   spec first = text
   var fixed = text
   for _ in 0..rounds {
+    // What each round keeps of the one before, they all keep of the first.
     invariant is_faithful(first, fixed, false)
-    invariant doubt is none or indents_of(fixed) == indents_of(first)
+      and (doubt is none or indents_of(fixed) == indents_of(first))
 
     match take fix_once(fixed, settings) {
       :mended(mended, later_doubt) => {

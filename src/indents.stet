@@ -24,10 +24,7 @@ pub proof fn indents_of_join(left: [u8], right: [u8]) {
   claim indents_of(left + right) == indents_of(left) + indents_of(right)
   claim blank_last_line(left + right) == blank_last_line(right)
 
-  if right.size > 0 {
-    indents_of_join(left, right[..right.size - 1])
-    prove (left + right)[..left.size + right.size - 1] == left + right[..right.size - 1]
-  }
+  if right.size > 0 { indents_of_join(left, right[..right.size - 1]) }
 }
 
 proof fn whitespace_adds_no_indent(text: [u8], whitespace: [u8]) {
@@ -37,7 +34,6 @@ proof fn whitespace_adds_no_indent(text: [u8], whitespace: [u8]) {
   if whitespace.size > 0 {
     shorter = whitespace[..whitespace.size - 1]
     whitespace_adds_no_indent(text, shorter)
-    prove (text + whitespace)[..text.size + shorter.size] == text + shorter
   }
 }
 
@@ -58,8 +54,5 @@ pub proof fn an_edit_of_an_end_keeps_indents(
 
   indents_of_join(output, text[done..from])
   indents_of_join(text[..done], text[done..from])
-  whitespace_adds_no_indent(output + text[done..from], replacement)
   whitespace_adds_no_indent(text[..from], text[from..to])
-  prove text[..done] + text[done..from] == text[..from]
-    and text[..from] + text[from..to] == text[..to]
 }

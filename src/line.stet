@@ -75,8 +75,6 @@ pub proof fn an_orderly_indent(line: [u8], tabs: Int, spaces: Int) {
 
   claim tabs_of(line) == tabs and spaces_of(line) == spaces and not is_jumbled_line(line)
 
-  prove indent_size(line) == tabs + spaces
-
   tabs_come_first(line, tabs, tabs + spaces)
 }
 
@@ -95,16 +93,4 @@ pub proof fn a_line_in_a_part(text: [u8], from: Int, to: Int, start: Int, ink_en
   require from == 0 or is_break(byte_at(text, from)), to == text.size or is_break(text[to])
   claim is_line(text, from + start, from + ink_end)
   claim text[from..to][start..ink_end] == text[from + start..from + ink_end]
-
-  part = text[from..to]
-  end = line_end(part, start)
-  prove every at in from + start..from + end { not is_break(text[at]) } by {
-    prove text[at] == part[at - from]
-  }
-
-  prove not is_break(part[start]) and (from + end == text.size or is_break(text[from + end]))
-  prove line_end(text, from + start) == from + end
-  prove every at in from + ink_end..from + end { is_blank(text[at]) } by {
-    prove text[at] == part[at - from]
-  }
 }

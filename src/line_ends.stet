@@ -34,28 +34,21 @@ pub fn count(text: [u8], census: Census, spans: [Span], starts_in: ProofOnly<Boo
   claim are_ends_of(result, text, starts_in)
 
   if spans.first() == Span { from: 0, to: text.size } {
-    prove spans[0].is_editable(text, starts_in) and text[0..text.size] == text
     proof a_span_is_counted(text, starts_in, spans[0], Ends {}, census, census.ends)
     return census.ends
   }
 
   var ends = Ends {}
   for at, span in spans {
-    invariant counts_up_to(ends, text, starts_in, end_of(spans, at))
-
     spec before = ends
     proof a_gap_is_counted(text, starts_in, end_of(spans, at), span.from, ends)
     part = endings.take_census(text[span.from..span.to])
-    prove every kind in 0..3 { 0 <= ends.counts[kind] <= text.size } by {
-      prove ends.counts[Int(Ending.all[kind])] >= 0
-      cases kind
-    }
+    prove every kind in 0..3 { 0 <= ends.counts[kind] <= text.size }
 
     ends.add(part.ends)
     proof a_span_is_counted(text, starts_in, span, before, part, ends)
   }
 
-  proof a_gap_is_counted(text, starts_in, end_of(spans, spans.size), text.size, ends)
   ends
 }
 
@@ -99,11 +92,8 @@ pub fn find_odd(
   claim result == plain_odd_ends(text, starts_in, wanted, trims, text.size + 1)
 
   prove counted.counts[0] == plain_count(text, starts_in, :lf, text.size)
-  prove counted.counts[1] == plain_count(text, starts_in, :crlf, text.size)
-  prove counted.counts[2] == plain_count(text, starts_in, :cr, text.size)
   if counted.are_all(wanted, trims) {
     proof only_one_kind(text, starts_in, wanted, text.size)
-    proof none_departs(text, starts_in, wanted, trims, 0, text.size + 1)
     return []
   }
 

@@ -108,18 +108,10 @@ pub fn Lines.add(edit self, text: [u8], span: Span, most_breaks: Size, has_tabs:
   )
   if span.from > 0 {
     for at in first..@starts.size {
-      invariant @is_even() and @starts.size == found.starts.size
-      invariant every i in 0..@starts.size {
-        @at(i) == found.at(i).moved(if first <= i < at { span.from } else { 0 })
-      }
-
-      prove @at(at) == found.at(at)
       @starts[at] += span.from
       @ink_ends[at] += span.from
     }
   }
-
-  proof lines_of_a_part(found, self, first, text, span)
 }
 
 // How far `Lines.add_all` has got.
@@ -141,25 +133,18 @@ inline fn Lines.add_all(edit self, text: [u8], most_breaks: Size, has_tabs: Bool
   claim @is_even() and @starts.size >= old @starts.size and @begins_with(old self, old @starts.size)
   claim @cover(old @starts.size, @starts.size, text, 0, text.size)
 
-  spec before = self
   first = @count()
   breaks = line_breaks.find(text, most_breaks)
   var cursor = Cursor { next_break: 0, start: 0, count: first }
   @resize(first + breaks.offsets.size)
   loop {
-    invariant @has_reached(cursor, first, text, breaks) and @begins_with(before, first)
     invariant has_tabs or @has_no_tabs_from(cursor.count)
     decreases breaks.offsets.size - cursor.next_break
 
     end = breaks.offsets[cursor.next_break]
-    prove is_line_from(text, cursor.start, end)
-    prove cursor.next_break == 0
-      or is_line_from(text, breaks.start_of(cursor.next_break - 1), cursor.start - 1)
     count = @add_any(text, cursor.start, end, cursor.count, first)
     if cursor.next_break + 1 == breaks.offsets.size {
-      spec found = self
       @resize(count)
-      proof same_lines_cover(found, self, first, count, text, text.size)
       return
     }
 
@@ -189,15 +174,11 @@ inline fn Lines.add_any(
   claim @cover(_first, result, text, 0, min(end + 1, text.size))
   claim every at in 0..@starts.size { position <= at < result or @at(at) == (old self).at(at) }
 
-  spec before = self
   ink_end = blanks_before(text, end)
   if ink_end <= start { return position }
 
   (@tabs[position], @spaces[position]) = measure(text[start..ink_end])
   (@starts[position], @ink_ends[position], @last_bytes[position]) = (start, ink_end, unusual)
-  prove line_end(text, start) == end
-  prove @at(position).is_in(text) by { unfold @at(position).is_in(text) }
-  proof one_more_line(before, self, _first, position, text, min(end + 1, text.size))
   position + 1
 }
 
@@ -266,7 +247,6 @@ inline fn Lines.add_usual_with(
   while next_break < offsets.size and start <= text.size - 2 * block_size {
     invariant @has_reached(Cursor { next_break, start, count }, _first, text, breaks)
     invariant @begins_with(before, _first) and (has_tabs or @has_no_tabs_from(count))
-    invariant next_break >= from.next_break
 
     end = offsets[next_break]
     prove is_line_from(text, start, end) and end < text.size
@@ -277,19 +257,14 @@ inline fn Lines.add_usual_with(
     if last_byte == ' ' or tabs + spaces >= block_size { break }
     if has_tabs and (last_byte == '\t' or window[tabs + spaces] == '\t') { break }
 
-    spec earlier = self
     marked = with_mark(last_byte, marks[end >> 6], end)
     (starts[count], ink_ends[count], last_bytes[count]) = (start, end, marked)
     if has_tabs { all_tabs[count] = tabs }
     all_spaces[count] = spaces
     prove @at(count) == Line { start, ink_end: end, tabs, spaces, last_byte: marked }
-    prove every at in 0..room { at == count or @at(at) == earlier.at(at) }
     proof if start < end {
       prove has_bit(marks[end / 64], end % 64) == follows_sign(text, end)
       a_usual_line(text, @at(count), window)
-      one_more_line(earlier, self, _first, count, text, end + 1)
-    } else {
-      same_lines_cover(earlier, self, _first, count, text, start)
     }
 
     count += Int(start < end)
@@ -311,13 +286,7 @@ inline fn measure_window(window: [u8], has_tabs: Bool) -> (Int, Int) {
   not_spaces = masks.bitmask_x64(k => window[k] != ' ')
   proof shifted_bits(not_spaces, tabs & 63)
   spaces = masks.first_set_bit(not_spaces >> (tabs & 63))
-  prove has_tabs or has_bit(not_tabs, 0)
-  prove every at in 0..tabs { window[at] == '\t' } by { prove not has_bit(not_tabs, at) }
-  prove every at in tabs..tabs + spaces { tabs + spaces >= block_size or window[at] == ' ' } by {
-    prove not has_bit(not_spaces >> (tabs & 63), at - tabs)
-  }
 
-  prove tabs + spaces >= block_size or has_bit(not_spaces, tabs + spaces)
   (tabs, spaces)
 }
 

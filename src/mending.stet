@@ -97,7 +97,6 @@ pub fn mend(text: [u8], scan: Scan, convention: Convention, may_depart: Bool) ->
   proof rows_are_passed(text, scan, convention, first_row, walk.row_ahead(scan), all_ends, 0)
   while walk.next(text, scan, convention) is some(stop) {
     invariant walk.is_of(text, scan, convention) and first_row <= walk.row_ahead(scan) <= row_count
-    invariant is_for(patch, text, scan, convention)
     invariant is_before(text, scan, patch.done, walk.row_ahead(scan), walk.ends_ahead().first())
     invariant plain
       == patch.output
@@ -195,7 +194,6 @@ inline fn mend_row(
   prove is_change(row, indent) and blanks == blanks_of(indent)
   proof outline.an_indent_adds_up(text[row.start..row.ink_end])
   ink_start = row.ink_start(text)
-  prove every i in row.start..=ink_start { text[i] == text[row.start..row.ink_end][i - row.start] }
   prove row.start < ink_start < line_end(text, row.start) and is_ink(text[ink_start])
   patch.replace(row.start, ink_start, blanks)
 }
@@ -250,7 +248,6 @@ pub proof fn rows_are_passed(
 
   if from < to {
     if ends.is_empty() or scan.rows.lines.at(from).start < ends[0] {
-      prove new_indent(text, scan, convention.indentation, from) is none
       rows_are_passed(text, scan, convention, from + 1, to, ends, done)
     } else {
       if to < scan.rows.roles.size { scans.rows_are_in_order(scan, text, from, to) }

@@ -332,7 +332,6 @@ pub fn Outline.follow(
     and rows.levels[0] == (old rows.levels)[0]
     and rows.courses[0] == (old rows.courses)[0]
 
-  spec before = rows
   from = rows.lines.count()
   rows.lines.add(text, span, most_breaks, has_tabs)
   rows.roles.grow_to(rows.lines.count(), 0)
@@ -340,7 +339,6 @@ pub fn Outline.follow(
   find_shapes(text, rows.lines, from, has_tabs, edit rows.roles)
   courses = @find_roles(text, rows.lines, from, has_tabs, edit rows.roles, edit rows.levels)
   rows.courses = proof_only(rows.courses + courses[1..])
-  proof more_rows_are_outlined(before, rows, courses, text)
 }
 
 inline fn find_shapes(text: [u8], lines: Lines, from: Size, has_tabs: Bool, edit entries: [u16]) {
@@ -350,15 +348,6 @@ inline fn find_shapes(text: [u8], lines: Lines, from: Size, has_tabs: Bool, edit
 
   (last_bytes, tabs, spaces) = (lines.last_bytes[from..], lines.tabs[from..], lines.spaces[from..])
   find_usual_shapes(last_bytes, tabs, spaces, has_tabs, edit entries[from..])
-  prove every at in from..entries.size {
-    lines.last_bytes[at] >= unusual or is_entry(entries[at], shape_of(lines.at(at), text))
-  } by {
-    measures_fit(lines.at(at), text)
-    prove entries[at] == entries[from..][at - from]
-      and last_bytes[at - from] == lines.at(at).last_byte
-    prove tabs[at - from] == lines.at(at).tabs and spaces[at - from] == lines.at(at).spaces
-    a_usual_shape(lines.at(at), text, entries[at])
-  }
 
   find_unusual_shapes(text, lines, from, edit entries)
 }
@@ -394,35 +383,8 @@ inline fn Outline.find_roles(
   }
 
   (tabs, spaces) = (lines.tabs[from..], lines.spaces[from..])
-  spec entries = roles[from..]
-  prove every at in 0..entries.size { is_ready(tabs[at], spaces[at], has_tabs, entries[at]) } by {
-    measures_fit(lines.at(from + at), _text)
-    prove is_entry(roles[from + at], shape_of(lines.at(from + at), _text))
-  }
 
   courses = @assign_roles(tabs, spaces, has_tabs, edit roles[from..], edit levels[from..])
-  prove every at in from..roles.size {
-    is_outlined(
-      _text,
-      lines.at(at),
-      courses[at - from],
-      courses[at - from + 1],
-      roles[at],
-      levels[at],
-    )
-  } by {
-    nth = at - from
-    prove courses[nth].leads_to(
-      courses[nth + 1],
-      shape_at(entries[nth]),
-      tabs[nth],
-      spaces[nth],
-      roles[from..][nth],
-      levels[from..][nth],
-    )
-    prove shape_at(entries[nth]) == shape_of(lines.at(at), _text)
-    unfold is_outlined(_text, lines.at(at), courses[nth], courses[nth + 1], roles[at], levels[at])
-  }
 
   courses
 }
@@ -441,18 +403,12 @@ simd fn find_usual_shapes(
   }
 
   for at in 0..entries.size {
-    invariant every i in 0..at { entries[i] == usual_entry(last_bytes[i], 0, 0) }
-
     entries[at] = u16(close_number(last_bytes[at])) * entries_per_shape
   }
 
   if not has_tabs { return }
 
   for at in 0..entries.size {
-    invariant every i in 0..entries.size {
-      entries[i] == usual_entry(last_bytes[i], if i < at { tabs[i] } else { 0 }, spaces[i])
-    }
-
     blanks = if tabs[at] == 0 { 0 } else if spaces[at] == 0 { 1 } else { 2 }
     entries[at] +%= u16(blanks) * (close_count * entries_per_shape)
   }
@@ -468,19 +424,11 @@ simd fn find_unusual_shapes(text: [u8], lines: Lines, from: Size, edit entries: 
   claim every at in 0..from { entries[at] == (old entries)[at] }
   claim every at in from..entries.size { is_entry(entries[at], shape_of(lines.at(at), text)) }
 
-  spec before = entries
   var base = from
   while base < entries.size {
-    invariant from <= base and every at in 0..from { entries[at] == before[at] }
-    invariant every at in from..entries.size {
-      (at >= base and lines.last_bytes[at] >= unusual)
-        or is_entry(entries[at], shape_of(lines.at(at), text))
-    }
-
     last_bytes = blocks.block_at(lines.last_bytes, base, 0)
     var mask = masks.bitmask_x64(k => last_bytes[k] >= unusual)
     while mask != 0 {
-      invariant every at in 0..from { entries[at] == before[at] }
       invariant every k in 0..block_size { base + k < entries.size or not has_bit(mask, k) }
       invariant every at in from..entries.size {
         has_bit(mask, at - base)
@@ -505,7 +453,6 @@ inline fn unusual_entry(text: [u8], lines: Lines, at: Size) -> u16 {
 
   (start, ink_end, tabs, spaces) =
     (lines.starts[at], lines.ink_ends[at], lines.tabs[at], lines.spaces[at])
-  proof line_columns.a_line_is_inside(lines.at(at), text)
   spec bytes = text[start..ink_end]
   proof an_indent_adds_up(bytes)
   var ink_start = start + tabs + spaces
@@ -523,13 +470,9 @@ inline fn unusual_entry(text: [u8], lines: Lines, at: Size) -> u16 {
         :mixed
       }
 
-    invariant text[ink_start] == bytes[ink_start - start]
-
     (ink_start, blanks) = (ink_start + 1, :jumbled)
   }
 
-  prove ink_start == start + indent_size(bytes)
-    and text[ink_start..ink_end] == bytes[indent_size(bytes)..]
   u16(Shape.of(text, ink_start, ink_end, blanks).number() * entries_per_shape)
 }
 
@@ -573,8 +516,6 @@ inline fn Outline.assign_roles_with(
   spec var courses: List<Course> = [first]
   var state = Int(@state), code_tabs: Int = @code_level.tabs, code_spaces: Int = @code_level.spaces
   for at in 0..roles.size {
-    invariant are_assigned(courses, at, tabs, spaces, roles, levels, entries)
-      and courses[0] == first
     invariant courses[at] == Course { state, tabs: code_tabs, spaces: code_spaces }
       and courses[at].is_valid()
     invariant (has_tabs or code_tabs == 0) and every i in at..roles.size { roles[i] == entries[i] }
@@ -613,8 +554,6 @@ inline fn look_up(entry: u16, state: Int, is_deeper: Bool) -> u16 {
     == State.numbered(state / 2).pass(Shape.numbered(entry / entries_per_shape), is_deeper)
 
   at = Int(entry) + state + Int(is_deeper)
-  prove at / entries_per_shape == entry / entries_per_shape
-    and at % entries_per_shape / 2 == state / 2
   prove (at % 2 == 1) == is_deeper
   role_table.roles[at]
 }
@@ -625,9 +564,6 @@ pub inline fn Row.ink_start(self, text: [u8]) -> Size {
   proved require @is_in(text)
   claim result == @start + indent_size(text[@start..@ink_end])
 
-  spec bytes = text[@start..@ink_end]
-  proof an_indent_adds_up(bytes)
-  prove every at in @start..@ink_end { text[at] == bytes[at - @start] }
   if @has(is_jumbled) { text.skip(@start, blank) } else { @start + @indent.tabs + @indent.spaces }
 }
 
@@ -640,7 +576,6 @@ pub fn Row.code(self, text: [u8]) -> ([u8], Tail) {
   claim terminates
 
   ink = text[@ink_start(text)..@ink_end]
-  prove ink == text[@start..@ink_end][indent_size(text[@start..@ink_end])..]
   if @has(has_comment) { return shapes.code_before_comment(ink) }
   (ink, if ink.last() is some(byte) { tail_of(byte) } else { :silent })
 }
@@ -650,7 +585,6 @@ pub inline fn Row.column(self, text: [u8], tab_width: Width) -> Size {
   proved require @is_in(text)
   claim indent_size(text[@start..@ink_end]) <= result <= 255 * text.size
 
-  proof an_indent_adds_up(text[@start..@ink_end])
   if not @has(is_jumbled) { return @indent.tabs * tab_width + @indent.spaces }
 
   var column = 0

@@ -84,7 +84,6 @@ pub fn Patch.replace(edit self, from: Size, to: Size, replacement: [u8]) {
   }
 
   proof ink_is_kept(@source, @done, @output, from, to, replacement)
-  prove not is_ink(@source[to - 1]) and @source[..to][to - 1] == @source[to - 1]
   if @done == 0 { @output.reserve(@source.size) }
   @output.extend(@source[@done..from])
   @output.extend(replacement)
@@ -98,7 +97,6 @@ proof fn ink_is_kept(text: [u8], done: Int, output: [u8], from: Int, to: Int, re
   claim ink_of(output + text[done..from] + replacement) == ink_of(text[..to])
 
   prove ink_of(text[from..to]).is_empty() and ink_of(replacement).is_empty()
-  prove text[..to] == text[..done] + text[done..from] + text[from..to]
 }
 
 pub fn Patch.finish(take self) -> List<u8> {
@@ -113,7 +111,6 @@ pub fn Patch.finish(take self) -> List<u8> {
   }
 
   proof verbatim.parts_keep_regions(@source[..@done], @output, rest, rest, @starts_verbatim)
-  prove @source[..@done] + rest == @source
   var output = take @output
   output.extend(@source[@done..])
   output

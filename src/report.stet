@@ -106,10 +106,7 @@ fn Printer.describe(edit self, name: Str, was_fixed: Bool, findings: Findings) {
   if was_fixed { @unwritten.add("{name}: fixed\n") }
   if findings.doubt is some(doubt) { @unwritten.add(doubt_line(name, doubt)) }
 
-  spec before = self
   for finding in findings.lines {
-    invariant before.output().is_prefix_of(@output()) and @status == before.status
-
     if @unwritten.size >= buffer_size { @flush() }
     @unwritten.add("{name}:{finding.line}: ")
     add_departure(edit @unwritten, finding.departure)

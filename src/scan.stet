@@ -68,7 +68,6 @@ pub fn Scan.add_to(self, edit survey: Survey, text: [u8]) {
     survey.ends.counts[kind] == (old survey).ends.counts[kind] + @ends.counts[kind]
   }
 
-  proof line_ends.counts_fit(@ends, text, @starts_verbatim)
   survey.ends.add(@ends)
   survey.has_verbatim |= @has_verbatim
   survey.add_rows(text, @text_above, @rows)
@@ -116,7 +115,6 @@ pub fn Scanner.scan(edit self, piece: [u8], settings: Settings) -> Scan {
     last = scan.rows.at(scan.rows.roles.size - 1)
     @above = Row { ..last, start: 0, ink_end: last.ink_end - last.start }
     @text_above = piece[last.start..last.ink_end].list()
-    prove @text_above[0..@above.ink_end] == piece[last.start..last.ink_end]
   }
 
   scan
@@ -237,7 +235,6 @@ proof fn lines_stay_in_their_part(
   decreases last - first
 
   if first < last {
-    line_columns.a_line_is_inside(lines.at(last - 1), text)
     lines_stay_in_their_part(lines, first, last - 1, text, from, lines.at(last - 1).start)
   }
 }
@@ -261,13 +258,6 @@ proof fn one_more_part(
   claim are_lines_of(after, text, starts_verbatim, span.to)
 
   lines_stay_in_their_part(after, first, after.starts.size, text, span.from, span.to)
-  prove every at in 1..after.starts.size { is_next_line(after, at, text, starts_verbatim) } by {
-    if at < first {
-      prove is_next_line(before, at, text, starts_verbatim)
-    } else {
-      line_columns.a_line_is_inside(after.at(at), text)
-    }
-  }
 }
 
 pub proof fn rows_are_in_order(scan: Scan, text: [u8], one: Int, other: Int) {
@@ -277,10 +267,8 @@ pub proof fn rows_are_in_order(scan: Scan, text: [u8], one: Int, other: Int) {
     <= scan.rows.lines.at(other).start
   decreases other
 
-  prove is_next_line(scan.rows.lines, other, text, scan.starts_verbatim)
   prove is_next_line(scan.rows.lines, other - 1, text, scan.starts_verbatim)
 
-  line_columns.a_line_is_inside(scan.rows.lines.at(other - 1), text)
   if one < other - 1 { rows_are_in_order(scan, text, one, other - 1) }
 }
 
@@ -292,6 +280,5 @@ pub proof fn a_row_is_editable(scan: Scan, text: [u8], at: Int) {
     and not is_in_region(text, scan.starts_verbatim, found.start)
 
   prove is_next_line(scan.rows.lines, at, text, scan.starts_verbatim)
-  line_columns.a_line_is_inside(found, text)
   verbatim.a_line_goes_by_its_start(text, scan.starts_verbatim, found.start, found.ink_end - 1)
 }

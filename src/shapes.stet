@@ -131,10 +131,7 @@ pub inline fn Shape.of(text: [u8], from: Size, to: Size, blanks: Blanks) -> Shap
   claim result == shape_of_ink(text[from..to], blanks)
 
   ink = text[from..to]
-  proof comments.pairs_in_a_part(text, from, to, '*', '/')
   proof comments.words_in_a_part(text, from, to)
-  prove if comment_from(ink, 0) is some(start) { text[from + start] == '#' }
-  prove ink[0] != '#' or comment_from(ink, 0) == 0
   ends_comment = ink.ends_with("*/")
   Shape {
     close: if ends_comment {

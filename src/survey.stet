@@ -111,9 +111,7 @@ pub fn Survey.add_rows(edit self, text: [u8], text_above: [u8], rows: Rows) {
 
   // A tab's width doesn't matter until there's a tab.
   if not @has_tabs { return }
-  spec counted = self
   for nth, at in meetings(rows.roles, rows.lines.spaces) {
-    invariant self == Survey { ..counted, misfits: @misfits }
     invariant every width in 0..=max_width { 0 <= @misfits[width] <= most_lines + nth }
 
     proof outline.an_outlined_row(rows, at, text)
@@ -151,7 +149,6 @@ inline fn Survey.add_votes(edit self, rows: Rows) {
 
     @space_lines += Int(counts.lines % one_tab_line)
     @tab_lines += Int(counts.lines / one_tab_line)
-    prove @has_counted(first, rows, to)
     spec counted = self
     spec earlier_levels = levels
     @has_tabs |= counts.flags & u64(is_tabbed) != 0
@@ -174,7 +171,6 @@ inline fn Survey.add_votes(edit self, rows: Rows) {
       if at < from {
         prove counted.will_see(rows.roles[at], rows.levels[at], earlier_levels)
       } else {
-        prove counts.includes(counts_at(rows.roles, rows.levels, at))
         what_counts_include(counts, rows.roles, rows.levels, at)
       }
     }
@@ -288,7 +284,6 @@ simd fn count(roles: [u16], levels: [Int], from: Size, to: Size) -> Counts {
     (some_roles, some_levels) = (roles[at - 1..at + lanes], levels[at - 1..at + lanes])
     for k in 0..lanes {
       invariant sums(roles, levels, from, at + k) == Sums { steps: steps.sum(), lines: lines.sum() }
-      invariant have_all(seen, flags, roles, levels, from, at + k)
 
       spec earlier_seen = seen
       spec earlier_flags = flags
@@ -298,11 +293,6 @@ simd fn count(roles: [u16], levels: [Int], from: Size, to: Size) -> Counts {
         some_roles[k + 1],
         u64.wrap(some_levels[k + 1]),
       )
-      prove one == counts_at(roles, levels, at + k)
-        and steps[k] <= steps.sum()
-        and lines[k] <= lines.sum()
-      prove sums(roles, levels, from, at + k + 1)
-        == Sums { steps: steps.sum() + one.steps, lines: lines.sum() + one.lines }
       steps[k] +%= one.steps
       seen[k] |= one.levels
       lines[k] +%= one.lines
@@ -316,9 +306,6 @@ simd fn count(roles: [u16], levels: [Int], from: Size, to: Size) -> Counts {
   var total = Counts {}
   for k in 0..lanes {
     invariant total.steps == steps[..k].sum() and total.lines == lines[..k].sum()
-    invariant every lane in 0..k {
-      total.includes(Counts { levels: seen[lane], flags: flags[lane] })
-    }
 
     prove steps[..k + 1].sum() <= steps.sum() and lines[..k + 1].sum() <= lines.sum()
     total.add(Counts { steps: steps[k], levels: seen[k], lines: lines[k], flags: flags[k] })
@@ -381,8 +368,6 @@ fn Survey.try_tab_widths(edit self, text_above: [u8], above: Row, text: [u8], ro
     (old @misfits)[width] <= @misfits[width] <= (old @misfits)[width] + 1
   }
 
-  spec before = self
-
   (code, tail) = above.code(text_above)
   is_wrapped = tail == :runs_on and row.has(is_tabbed)
   spaces = (if row.has(is_tabbed) { above } else { row }).indent.spaces
@@ -390,10 +375,6 @@ fn Survey.try_tab_widths(edit self, text_above: [u8], above: Row, text: [u8], ro
 
   closes = text[row.ink_start(text)] is '}' | ']' | ')'
   for width in min_width..max_width + 1 {
-    invariant every other in 0..=max_width {
-      before.misfits[other] <= @misfits[other] <= before.misfits[other] + Int(other < width)
-    }
-
     shift = row.column(text, width) - above.column(text_above, width)
     fits = match tail {
       :opens_block | :opens_list => if closes { shift == 0 } else { shift > 0 }

@@ -124,22 +124,14 @@ pub fn editable_spans(text: [u8], edit is_verbatim: Bool) -> List<Span> {
       or every i in from..at { is_ink(text[i]) or not is_in_region(text, starts_in, i) }
 
     spec start = at + distance
-    prove every i in at..start { not appears_at(text, marker_prefix, i) } by {
-      prove not appears_at(text[at..], marker_prefix, i - at)
-    }
 
     proof no_marker_between(text, starts_in, at, start)
-    prove appears_at(text, marker_prefix, start)
     proof past_a_prefix(text, starts_in, start)
     at += distance + marker_prefix.size
     if has_word(text, at, is_verbatim) {
       if not is_verbatim { spans.push(Span { from, to: at }) }
       (from, is_verbatim) = (at, not is_verbatim)
     }
-  }
-
-  prove every i in at..text.size { not appears_at(text, marker_prefix, i) } by {
-    prove not appears_at(text[at..], marker_prefix, i - at)
   }
 
   proof no_marker_between(text, starts_in, at, text.size)
@@ -199,13 +191,9 @@ pub fn editable_lines(text: [u8], spans: [Span], _starts_in: ProofOnly<Bool>) ->
     invariant if at == 0 { reached == 0 } else { reached == text.size or is_break(text[reached]) }
     invariant every i in end_of(spans, at)..reached { not is_break(text[i]) }
 
-    prove span.is_editable(text, _starts_in) and span.is_bounded(text)
-    prove is_gap(text, _starts_in, end_of(spans, at), span.from)
     if span.to < reached { continue }
 
     from = if span.from == 0 { 0 } else { end_of_line(text, span.from) }
-    prove at == 0 or span.from > 0
-    prove at > 0 or (span.from == 0) == not _starts_in
     proof lines_follow_their_breaks(text, _starts_in, reached, from, false)
     reached = end_of_line(text, span.to)
     proof lines_follow_their_breaks(text, _starts_in, from, reached, true)

@@ -6,10 +6,7 @@ proof fn plain_bytes_are_passed(ink: [u8], from: Int, to: Int) {
   claim comment_from(ink, from) == comment_from(ink, to)
   decreases to - from
 
-  if from < to {
-    prove not token_starts.has(ink[from]) and token_end(ink, from) == from + 1
-    plain_bytes_are_passed(ink, from + 1, to)
-  }
+  if from < to { plain_bytes_are_passed(ink, from + 1, to) }
 }
 
 pub proof fn pairs_in_a_part(text: [u8], from: Int, to: Int, one: u8, other: u8) {
@@ -18,14 +15,6 @@ pub proof fn pairs_in_a_part(text: [u8], from: Int, to: Int, one: u8, other: u8)
   spec ink = text[from..to]
   claim (any at in from..to - 1 { text[at] == one and text[at + 1] == other })
     == any at in 0..ink.size - 1 { ink[at] == one and ink[at + 1] == other }
-
-  prove every at in from..to - 1 {
-    text[at] == ink[at - from] and text[at + 1] == ink[at - from + 1]
-  }
-
-  prove every at in 0..ink.size - 1 {
-    ink[at] == text[from + at] and ink[at + 1] == text[from + at + 1]
-  }
 }
 
 pub proof fn words_in_a_part(text: [u8], from: Int, to: Int) {
@@ -33,14 +22,6 @@ pub proof fn words_in_a_part(text: [u8], from: Int, to: Int) {
 
   spec ink = text[from..to]
   claim has_doubtful_words(text, from + 1, to) == has_doubtful_words(ink, 1, ink.size)
-
-  prove every at in from + 1..to - 2 {
-    has_triple_quote(text, at) == has_triple_quote(ink, at - from)
-  }
-
-  prove every at in 1..ink.size - 2 {
-    has_triple_quote(ink, at) == has_triple_quote(text, from + at)
-  }
 }
 
 proof fn no_quote_ends_no_string(ink: [u8], at: Int, quote: u8, count: Int) {
@@ -62,7 +43,6 @@ proof fn strings_end_alike(one: [u8], other: [u8], size: Int, at: Int, quote: u8
     strings_end_alike(one, other, size, at + if one[at] == '\\' { 2 } else { 1 }, quote, count)
   } else {
     no_quote_ends_no_string(one, at, quote, count)
-    no_quote_ends_no_string(other, at, quote, count)
   }
 }
 
@@ -74,17 +54,12 @@ pub proof fn comments_begin_alike(one: [u8], other: [u8], size: Int, at: Int, st
   claim comment_from(other, at) == start
   decreases max(size - at, 0)
 
-  prove is_comment_start(one, at) == is_comment_start(other, at)
-
   if not is_comment_start(one, at) {
-    prove token_end(one, at) <= start
     if is_quote(one[at]) {
       strings_end_alike(one, other, size, at + 1, one[at], 1)
       strings_end_alike(one, other, size, at + 3, one[at], 3)
     }
 
-    prove if c_comment_end(one, at) is some(end) and end <= size { c_comment_end(other, at) == end }
-    prove token_end(other, at) == token_end(one, at)
     comments_begin_alike(one, other, size, token_end(one, at), start)
   }
 }
@@ -93,19 +68,9 @@ pub proof fn comments_are_doubted_alike(one: [u8], other: [u8], size: Int, start
   require differ_in_end(one, other, size), 0 <= start, start + 2 <= size
   claim has_doubtful_words(one, start + 1, one.size)
     == has_doubtful_words(other, start + 1, other.size)
-
-  prove every at in 0..one.size {
-    has_triple_quote(one, at) == (has_triple_quote(other, at) and at + 2 < size)
-  }
-
-  prove every at in 0..other.size {
-    has_triple_quote(other, at) == (has_triple_quote(one, at) and at + 2 < size)
-  }
 }
 
 pub proof fn a_comment_is_after_any_c_comment(ink: [u8]) {
   require comment_from(ink, 0) is not none, ink.starts_with("/*")
   claim any at in 0..ink.size - 1 { ink[at] == '*' and ink[at + 1] == '/' }
-
-  prove token_end(ink, 0) < ink.size and c_comment_end(ink, 0) is not none
 }

@@ -20,20 +20,6 @@ spec fn are_left(mask: u64, text: [u8], at: Int, n: Int) -> Bool {
 proof fn counts_are_bounded(text: [u8], to: Int) {
   claim count_before(text, :cr_or_lf, to) <= count_in(text, :cr_or_lf)
   claim count_before(text, :cr_or_lf, to - block_size) <= count_before(text, :cr_or_lf, to)
-
-  plain.counts_grow(text, :cr_or_lf, min(to, text.size), max(to, text.size))
-  plain.counts_grow(text, :cr_or_lf, to - block_size, to)
-}
-
-proof fn all_are_left(mask: u64, text: [u8], at: Int) {
-  require every k in 0..64 { has_bit(mask, k) == is_at(text, :cr_or_lf, at + k) }
-  claim are_left(mask, text, at, count_before(text, :cr_or_lf, at))
-
-  prove every k in 0..64 {
-    count_before(text, :cr_or_lf, at + k) >= count_before(text, :cr_or_lf, at)
-  } by {
-    plain.counts_grow(text, :cr_or_lf, at, at + k)
-  }
 }
 
 spec fn nth_break(text: [u8], n: Int, from: Int, to: Int) -> Int {
@@ -48,8 +34,6 @@ proof fn later_breaks_count_more(text: [u8], one: Int, other: Int) {
   claim if one < other and is_at(text, :cr_or_lf, one) {
     count_before(text, :cr_or_lf, one) < count_before(text, :cr_or_lf, other)
   }
-
-  if one < other { plain.counts_grow(text, :cr_or_lf, one + 1, other) }
 }
 
 proof fn the_first_bit_is_next(mask: u64, text: [u8], at: Int, n: Int) {
@@ -83,10 +67,6 @@ proof fn breaks_are_neighbors(text: [u8], start: Int, end: Int) {
   claim start <= end and every at in start..end { not is_break(text[at]) }
 
   if end < start { plain.counts_grow(text, :cr_or_lf, end, start - 1) }
-  prove every at in start..end { not is_break(text[at]) } by {
-    plain.counts_grow(text, :cr_or_lf, start, at)
-    later_breaks_count_more(text, at, end)
-  }
 }
 
 proof fn adding_carries(inside: u64, signs: u64, carry: u64) {
@@ -104,10 +84,6 @@ proof fn adding_carries(inside: u64, signs: u64, carry: u64) {
     == Int(has_bit(inside, 63) and (has_bit(signs, 63) or has_bit(carries, 63))) by bits
 }
 
-proof fn a_sign_is_no_break(byte: u8, next: u8) {
-  claim if byte & next == '*' { byte != '\n' and byte != '\r' } by bits
-}
-
 proof fn signs_are_carried(text: [u8], at: Int, inside: u64, signs: u64, carry: u64) {
   require 0 <= at, carry == Int(follows_sign(text, at))
   require every k in 0..64 { has_bit(signs, k) == is_sign(text, at + k) }
@@ -119,10 +95,6 @@ proof fn signs_are_carried(text: [u8], at: Int, inside: u64, signs: u64, carry: 
   }
 
   claim ((inside & ~sum) | signs) >> 63 == Int(follows_sign(text, at + 64))
-
-  prove every k in 0..64 { has_bit(inside, k) or not has_bit(signs, k) } by {
-    a_sign_is_no_break(byte_at(text, at + k), byte_at(text, at + k + 1))
-  }
 
   adding_carries(inside, signs, carry)
   carries_follow_signs(text, at, inside, signs, sum ^ inside ^ signs, 63)
@@ -147,7 +119,6 @@ proof fn carries_follow_signs(
 
   if last > 0 {
     carries_follow_signs(text, at, inside, signs, carries, last - 1)
-    prove has_bit(carries, last - 1) == follows_sign(text, at + last - 1)
   }
 }
 
@@ -159,10 +130,4 @@ proof fn one_more_block_is_marked(earlier: [u64], marks: [u64], text: [u8], at: 
   }
 
   claim are_marks(marks, text, at + 64)
-
-  prove every i in at..min(at + 64, text.size) {
-    not is_break(text[i]) or has_bit(sum, i % 64) == follows_sign(text, i)
-  } by {
-    prove i % 64 == i - at
-  }
 }

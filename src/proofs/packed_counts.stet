@@ -52,20 +52,11 @@ proof fn counts_are_few(roles: [u16], levels: [Int], evidence: Evidence, from: I
   if from < to { counts_are_few(roles, levels, evidence, from, to - 1) }
 }
 
-proof fn flags_widen(role: u16) {
-  claim (u64(role) & u64(continues) == 0) == (role & continues == 0)
-  claim (u64(role) & u64(is_tabbed) == 0) == (role & is_tabbed == 0)
-  claim (u64(role) & u64(level_has_tabs) == 0) == (role & level_has_tabs == 0)
-}
-
 // Adding one step adds to its byte alone, as long as that has room.
 proof fn a_step_is_added(packed: u64, step: Int, width: Int) {
   require min_width <= width <= max_width, packed + weight(step) < 1 << 64
   require not (min_width <= step <= max_width) or steps_in(packed, step) < 255
-  claim steps_in(u64(packed + weight(step)), width)
-      == steps_in(packed, width) + Int(step == width) by {
-    cases width
-  }
+  claim steps_in(u64(packed + weight(step)), width) == steps_in(packed, width) + Int(step == width)
 }
 
 proof fn sums_unpack(roles: [u16], levels: [Int], from: Int, to: Int) {
@@ -82,11 +73,8 @@ proof fn sums_unpack(roles: [u16], levels: [Int], from: Int, to: Int) {
 
   decreases to - from
 
-  counts_are_few(roles, levels, :space_line, from, to)
   if from < to {
     sums_unpack(roles, levels, from, to - 1)
-    flags_widen(roles[to - 1])
-    flags_widen(roles[to - 2])
     earlier = u64(sums(roles, levels, from, to - 1).steps)
     step = levels[to - 1] - levels[to - 2]
     counts_are_few(roles, levels, :step(step), from, to - 1)

@@ -7,10 +7,7 @@ pub proof fn no_marker_between(text: [u8], starts_in: Bool, from: Int, to: Int) 
     is_in_region(text, starts_in, at) == is_in_region(text, starts_in, from)
   }
 
-  if from < to {
-    no_marker_between(text, starts_in, from, to - 1)
-    prove not appears_at(text, "wsfix:", to - 1)
-  }
+  if from < to { no_marker_between(text, starts_in, from, to - 1) }
 }
 
 pub proof fn whitespace_is_no_marker(text: [u8], starts_in: Bool, at: Int) {
@@ -23,10 +20,6 @@ proof fn past_a_prefix(text: [u8], starts_in: Bool, at: Int) {
   claim is_in_region(text, starts_in, at + 6) == is_in_region(text, starts_in, at + 1)
   claim every i in at..at + 6 { is_ink(text[i]) }
   claim not (has_marker(text, at, "wsfix:on") and has_marker(text, at, "wsfix:off"))
-
-  prove every i in at + 1..at + 6 { text[i] != 'w' and is_ink(text[i]) } by { cases i - at }
-
-  no_marker_between(text, starts_in, at + 1, at + 6)
 }
 
 // No marker can lie across the place where these two meet.
@@ -34,31 +27,12 @@ pub spec fn is_seam(left: [u8], right: [u8]) -> Bool {
   left.is_empty() or right.is_empty() or not is_ink(left[left.size - 1]) or not is_ink(right[0])
 }
 
-proof fn marker_in_join(left: [u8], right: [u8], at: Int, marker: [u8]) {
-  require is_seam(left, right), 0 <= at, marker.size > 0, every byte in marker { is_ink(byte) }
-  claim has_marker(left + right, at, marker)
-    == if at < left.size {
-      has_marker(left, at, marker)
-    } else {
-      has_marker(right, at - left.size, marker)
-    }
-
-  if at < left.size and at + marker.size >= left.size and appears_at(left + right, marker, at) {
-    prove (left + right)[left.size - 1] == marker[left.size - 1 - at]
-    if at + marker.size > left.size { prove (left + right)[left.size] == marker[left.size - at] }
-  }
-}
-
 proof fn regions_of_left(left: [u8], right: [u8], starts_in: Bool, to: Int) {
   require is_seam(left, right), to <= left.size
   claim is_in_region(left + right, starts_in, to) == is_in_region(left, starts_in, to)
   claim protected(left + right, starts_in, to) == protected(left, starts_in, to)
 
-  if to > 0 {
-    regions_of_left(left, right, starts_in, to - 1)
-    marker_in_join(left, right, to - 1, "wsfix:off")
-    marker_in_join(left, right, to - 1, "wsfix:on")
-  }
+  if to > 0 { regions_of_left(left, right, starts_in, to - 1) }
 }
 
 proof fn regions_of_join(left: [u8], right: [u8], starts_in: Bool, to: Int) {
@@ -73,8 +47,6 @@ proof fn regions_of_join(left: [u8], right: [u8], starts_in: Bool, to: Int) {
     regions_of_left(left, right, starts_in, left.size)
   } else {
     regions_of_join(left, right, starts_in, to - 1)
-    marker_in_join(left, right, left.size + to - 1, "wsfix:off")
-    marker_in_join(left, right, left.size + to - 1, "wsfix:on")
   }
 }
 
@@ -101,10 +73,7 @@ proof fn whitespace_is_not_protected(text: [u8], to: Int) {
   require to <= text.size, every byte in text { not is_ink(byte) }
   claim not is_in_region(text, false, to) and protected(text, false, to).is_empty()
 
-  if to > 0 {
-    whitespace_is_not_protected(text, to - 1)
-    prove text[to - 1] != 'w'
-  }
+  if to > 0 { whitespace_is_not_protected(text, to - 1) }
 }
 
 // An edit of whitespace that's outside the regions keeps them. `output` stands for `text[..done]`.
@@ -125,10 +94,7 @@ pub proof fn an_edit_keeps_regions(
   claim has_same_regions(text[..to], output + text[done..from] + replacement, starts_in)
 
   parts_keep_regions(text[..done], output, text[done..from], text[done..from], starts_in)
-  prove text[..done] + text[done..from] == text[..from]
-  prove not is_ink(text[from..to][0])
   regions_of_left(text[..from], text[from..], starts_in, from)
-  prove text[..from] + text[from..] == text
   whitespace_is_not_protected(text[from..to], to - from)
   whitespace_is_not_protected(replacement, replacement.size)
   parts_keep_regions(
@@ -138,7 +104,6 @@ pub proof fn an_edit_keeps_regions(
     replacement,
     starts_in,
   )
-  prove text[..from] + text[from..to] == text[..to]
 }
 
 proof fn lines_follow_their_breaks(
@@ -167,7 +132,6 @@ pub proof fn a_line_goes_by_its_start(text: [u8], starts_in: Bool, start: Int, a
   require every i in start..at { not is_break(byte_at(text, i)) }
   claim is_on_editable_line(text, starts_in, at) == not is_in_region(text, starts_in, start)
 
-  whitespace_is_no_marker(text, starts_in, start - 1)
   if start < at { a_line_goes_by_its_start(text, starts_in, start, at - 1) }
 }
 
@@ -176,8 +140,5 @@ pub proof fn whitespace_is_in_one_region(text: [u8], starts_in: Bool, from: Int,
   claim is_in_region(text, starts_in, from) == is_in_region(text, starts_in, to)
   decreases to - from
 
-  if from < to {
-    whitespace_is_no_marker(text, starts_in, to - 1)
-    whitespace_is_in_one_region(text, starts_in, from, to - 1)
-  }
+  if from < to { whitespace_is_in_one_region(text, starts_in, from, to - 1) }
 }

@@ -1,31 +1,6 @@
 // Why line ends can be counted and searched a span at a time.
 part of line_ends
 
-// A span's line ends are the same by itself as in its text, and none is in a region.
-proof fn an_end_in_a_span(text: [u8], starts_in: Bool, span: Span, at: Int) {
-  require span.is_editable(text, starts_in), span.is_bounded(text), 0 <= at <= span.to - span.from
-
-  spec part = text[span.from..span.to]
-  claim if at < part.size or span.to == text.size {
-    ending_begun(part, at) == ending_begun(text, span.from + at)
-  }
-
-  claim has_blank_end(part, at) == has_blank_end(text, span.from + at)
-  claim if ending_begun(part, at) is not none or has_blank_end(part, at) {
-    not is_in_region(text, starts_in, span.from + at)
-  }
-
-  prove every k in -1..part.size {
-    byte_at(part, k) == byte_at(text, span.from + k)
-      or (k < 0 and is_ink(byte_at(text, span.from + k)))
-  }
-
-  if has_blank_end(part, at) {
-    prove not is_in_region(text, starts_in, span.from + at - 1)
-    verbatim.whitespace_is_no_marker(text, starts_in, span.from + at - 1)
-  }
-}
-
 proof fn counts_in_a_span(text: [u8], starts_in: Bool, span: Span, size: Int) {
   require span.is_editable(text, starts_in), span.is_bounded(text), 0 <= size <= span.to - span.from
 
@@ -40,10 +15,7 @@ proof fn counts_in_a_span(text: [u8], starts_in: Bool, span: Span, size: Int) {
       - plain_count(text, starts_in, :cr, span.from)
     == count_before(part, :cr, size) - count_before(part, :crlf, size)
 
-  if size > 0 {
-    counts_in_a_span(text, starts_in, span, size - 1)
-    an_end_in_a_span(text, starts_in, span, size - 1)
-  }
+  if size > 0 { counts_in_a_span(text, starts_in, span, size - 1) }
 }
 
 proof fn a_span_is_counted(
@@ -65,18 +37,6 @@ proof fn a_span_is_counted(
   claim counts_up_to(after, text, starts_in, span.to)
 
   counts_in_a_span(text, starts_in, span, span.to - span.from)
-  prove every end in span.from..=span.to {
-    after.has_trailing_blanks or not has_blank_end(text, end)
-  } by {
-    an_end_in_a_span(text, starts_in, span, end - span.from)
-  }
-
-  prove every kind: Ending {
-    after.counts[Int(kind)] == plain_count(text, starts_in, kind, span.to)
-  } by {
-    prove before.counts[Int(kind)] == plain_count(text, starts_in, kind, span.from)
-    cases kind
-  }
 }
 
 proof fn a_gap_is_counted(text: [u8], starts_in: Bool, from: Int, to: Int, ends: Ends) {
@@ -85,11 +45,7 @@ proof fn a_gap_is_counted(text: [u8], starts_in: Bool, from: Int, to: Int, ends:
     counts_up_to(ends, text, starts_in, from)
   claim counts_up_to(ends, text, starts_in, to)
 
-  if from < to {
-    a_gap_is_counted(text, starts_in, from, to - 1, ends)
-    prove is_ink(byte_at(text, to - 1)) or is_in_region(text, starts_in, to - 1)
-    verbatim.whitespace_is_no_marker(text, starts_in, to - 1)
-  }
+  if from < to { a_gap_is_counted(text, starts_in, from, to - 1, ends) }
 }
 
 proof fn only_one_kind(text: [u8], starts_in: Bool, wanted: Ending, to: Int) {
@@ -101,18 +57,7 @@ proof fn only_one_kind(text: [u8], starts_in: Bool, wanted: Ending, to: Int) {
     (ending_begun(text, at) else wanted) == wanted or is_in_region(text, starts_in, at)
   }
 
-  if to > 0 {
-    prove every kind: Ending {
-      kind == wanted or plain_count(text, starts_in, kind, to - 1) == 0
-    } by {
-      prove plain_count(text, starts_in, kind, to - 1) <= plain_count(text, starts_in, kind, to)
-    }
-
-    only_one_kind(text, starts_in, wanted, to - 1)
-    if ending_begun(text, to - 1) is some(kind) {
-      prove kind == wanted or plain_count(text, starts_in, kind, to) == 0
-    }
-  }
+  if to > 0 { only_one_kind(text, starts_in, wanted, to - 1) }
 }
 
 proof fn none_departs(
@@ -147,15 +92,10 @@ proof fn a_span_is_searched(
 
   if size > 0 {
     a_span_is_searched(text, starts_in, wanted, trims, span, size - 1)
-    an_end_in_a_span(text, starts_in, span, size - 1)
   }
 }
 
 pub proof fn counts_fit(ends: Ends, text: [u8], starts_in: Bool) {
   require are_ends_of(ends, text, starts_in)
   claim every kind in 0..3 { 0 <= ends.counts[kind] <= text.size }
-
-  prove ends.counts[0] == plain_count(text, starts_in, :lf, text.size)
-  prove ends.counts[1] == plain_count(text, starts_in, :crlf, text.size)
-  prove ends.counts[2] == plain_count(text, starts_in, :cr, text.size)
 }
