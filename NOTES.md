@@ -3,7 +3,7 @@
 ## Open question
 - Should a fix be quick on any input? After a `/*` that's indented with tabs and spaces, each line that
   gets tabs can bring the next into play. Such a file needs a round for every other line, so its time
-  grows with the square of its size. To cure that would change which lines count as lined up.
+  grows with the square of its size. It's fixed correctly, and such files seem rare, so that's left.
 
 ## Rules that must always hold
 1. Only whitespace ever changes.
@@ -44,7 +44,7 @@
 - Consecutive lines with the same departure are reported once, with a count.
 - A report lists the first round of fixes. `--fix` may go on to another, as when a file needs a new
   step and then tabs. It then reports what's left. It stops with a panic, and leaves that file as it
-  was, after two more rounds than the file has bytes. No text is known to need that many.
+  was, after about as many rounds as the file has bytes. No text is known to need that many.
 - A malformed line in an .editorconfig, or a bad value for a key that's read, is an error, and no file
   below it is examined. A width is from 1 to 255.
 - If a .gitignore can't be read, that's an error, and the walk passes over what's below it.

@@ -78,13 +78,13 @@ disk gives back what was written. A fix is written to a *draft*, which then take
   and the draft has the file's indents. The printer gives such a finding its line and a failing status.
   That a later round of the fix still finds the tie is checked on every call, and would panic.
   Passing the findings from thread to thread, and the status to the exit code, are only tested.
-- **A fix ends,** because it panics after two more rounds than the file has bytes. That it settles
-  before then is only tested. For a large file, it's the rounds that are limited, and not the waits.
 
 Proved of a text in memory, which is a file of up to 128 KB or one piece of a larger one:
-- **The scan can't panic or hang,** and nor can making the edits. So every index is in range. A fix in
-  memory can panic only in the two ways above. The totals that are kept across a large file's pieces
-  are left to checks at run time.
+- **The scan can't panic or hang,** and nor can making the edits. So every index is in range. The
+  totals that are kept across a large file's pieces are left to checks at run time.
+- **A fix in memory ends,** because it gives up with a panic after about as many rounds as the text has
+  bytes. That it settles before then is only tested. It has no other panic but the check of a tie. A
+  large file's rounds have the same limit, but the loops that read it have no claim that they end.
 - **The SIMD scan finds what a plain loop over bytes would:** the regions, the number of each ending,
   the odd line ends, every line with its tabs and spaces, where its comment begins, whether it's only
   lined up, and the votes for tabs, spaces and each step. For a small file, a tie in those votes is
@@ -92,17 +92,18 @@ Proved of a text in memory, which is a file of up to 128 KB or one piece of a la
 - **Given the convention, a round's edits are those of a plain pass** over those lines, which is
   `plain_mend` in src/mending.stet. The two share the rules for one line, which are its role
   (`State.pass`), its new indent, and what names a directive or leaves a bracket open.
-- **How a `#` comment ends doesn't matter to its line.** After its first character, change it to
-  anything that has no quotes, and the line has the same code and role, and passes the same on to the
-  next. Whatever it says, it makes no later line look wrapped. That leaves out C directives, and lines
-  inside a C comment. The step from one line to a whole file's report is only tested.
+- **How a `#` comment ends doesn't matter to its line.** If two comments differ only after their first
+  character, and have no quotes from there on, their lines have the same code and role, and pass the
+  same on to the next. Whatever a comment says, it makes no later line look wrapped. That leaves out C
+  directives, and lines inside a C comment. The step from one line to a whole report is only tested.
 
 Only tested:
 - The whole fix equals that of src/plain.tests, which shares no code with it, on generated texts and
   settings. That's all that covers the rules for one line, the evidence for a tab's width, the narrowest
   level and the levels' common step, and two shortcuts: a small file with no space in any indent isn't
   outlined, and a large one's indents are passed over if its survey shows that none departs.
-- A larger file, which is handled in pieces, gets the same report and fix as it would in memory.
+- A larger file, which is handled in pieces, gets the same report and fix as it would in memory. That
+  includes comments, continued directives and backslashes that carry over from one piece to the next.
 - A reindented script keeps its blocks, whatever its comments end in.
 - A kill, a power cut or a failing disk leaves a file old or fixed, and two runs at once are safe.
 - Settings, walking folders, notes, line numbers and the wording of reports.
