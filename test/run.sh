@@ -55,6 +55,13 @@ expect_exit 0 "$PROGRAM" --fix ./tree/./link
 printf 'a\n' | cmp - outside/file
 expect_exit 2 "$PROGRAM" tree/pipe
 
+# Many files may be named one by one, as by `git ls-files`.
+mkdir named
+for name in $(seq 100 299); do printf 'a \n' > "named/$name"; done
+expect_exit 0 "$PROGRAM" --fix named/*
+[ "$(cat named/* | wc -c)" = 400 ]
+[ ! -s err ] || { echo "expected no error, but got: $(cat err)"; exit 1; }
+
 expect_exit 2 "$PROGRAM" missing
 expect_text err 'no such file or folder'
 
