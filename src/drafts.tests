@@ -75,3 +75,24 @@ test "a draft that stands for only a part of its file isn't published" {
   expect drafts[0].stage == :failed(:changed)
   expect io.read_text("./a") == "a \nb\n" and io.list_names(".") == ["a"]
 }
+
+// A named file's folder is open for just that name. The runtime would refuse to sync its disk, and
+// would tell the user so.
+test "however files were found, they're saved and no sync is refused" (named_count: u8, shift: u8) {
+  write_old_files()
+  var drafts = List<Draft>(), reader = Reader()
+  for at, name in names {
+    is_named = (at + shift) % names.size < named_count % (names.size + 1)
+    var draft = Draft.begin(Place { path: "./{name}", folder: if is_named { none } else { "." } })
+    draft.add(old_text, new_text)
+    drafts.push(draft)
+  }
+
+  for _ in 0..2 {
+    sync_together(edit drafts)
+    advance(edit drafts, edit reader)
+  }
+
+  expect drafts.all(draft => draft.stage == :saved)
+  expect FileControl.sync_filesystem.calls.all(call => call.result is :done)
+}
