@@ -58,6 +58,6 @@
 - A fix is first written to a hidden draft beside its file. A kill can leave up to about 1,500 drafts,
   and the next fix of each file removes its draft.
 - A run that finds another's draft for a file waits for that, and then examines the file afresh.
-- A file is reported as fixed only once that's durable. A run that fixes more than 16 files may sync
-  their whole disk, and so wait for other programs' writes too.
+- A file is reported as fixed only once that's durable. A run that fixes more than 16 files in
+  folders may sync their whole disk, and so wait for other programs' writes too.
 - Very large files are examined and fixed first, but files are reported in the order of their paths.

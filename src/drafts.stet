@@ -200,7 +200,9 @@ pub const most_single_syncs = 16
 // Takes the written and the published drafts a stage on, wherever one sync of a disk can do that
 // for many of them. Only one thread at a time may call this.
 pub fn sync_together(edit drafts: [Draft]) {
-  for _, positions in List.filled_by(drafts.size, at => at).group_by(at => drafts[at].device) {
+  // A named file's folder is open for just that name, so its disk can't be synced through it.
+  walked = List.filled_by(drafts.size, at => at).filter(at => drafts[at].place.folder is not none)
+  for _, positions in walked.group_by(at => drafts[at].device) {
     if positions.size <= most_single_syncs { continue }
 
     // The sync of a disk reports only the write errors that came after its handle was opened.
