@@ -95,6 +95,25 @@ test "settings come from the folders above a file, as far as a root" with scenar
   })
 }
 
+test "unsetting a key leaves Markdown's line breaks and a patch's blanks alone" with scenarios {
+  with_tool(() => {
+    write_file(
+      "r/.editorconfig",
+      """
+        [*]
+        trim_trailing_whitespace = true
+        wsfix = on
+        [*.md]
+        trim_trailing_whitespace = unset
+        [*.patch]
+        wsfix = unset
+        """,
+    )
+    for path in ["r/a.c", "r/a.md", "r/a.patch"] { write_file(path, "a  \nb\n") }
+    expect run_command("--fix r") == CommandResult { stdout: "r/a.c: fixed\n" }
+  })
+}
+
 test "nothing under a broken .editorconfig is touched" with scenarios {
   with_tool(() => {
     write_file("a/.editorconfig", "[*]\ntrim_trailing_whitespace = flase\n")
