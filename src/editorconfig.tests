@@ -31,6 +31,22 @@ expect under("", "a.md") == Settings { extent: :keep_indent, trims: false }
 expect under("", "a.patch").extent == :off
 expect under("[*.patch]\nwsfix = on", "a.patch").extent == :on
 
+test "a key that's unset is as if it had never been set" {
+  name = each("a.c", "Makefile", "a.md", "a.yml", "a.patch", ".gitignore")
+  (key, value) = each(
+    ("indent_style", "tab"),
+    ("indent_size", "3"),
+    ("tab_width", "3"),
+    ("end_of_line", "cr"),
+    ("trim_trailing_whitespace", "true"),
+    ("trim_trailing_whitespace", "false"),
+    ("wsfix", "on"),
+    ("wsfix", "off"),
+  )
+
+  expect under("[*]\n{key} = {value}\n[{name}]\n{key} = unset", name) == under("", name)
+}
+
 test "a nearer file overrides a farther one" {
   (far, near) =
     (parse("[src/*]\nindent_style = tab\nend_of_line = cr"), parse("[*]\nend_of_line = lf"))
