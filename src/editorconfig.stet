@@ -101,22 +101,36 @@ const defaults: Config = parse(defaults_text) catch _ { panic("it's well formed"
 // Returns the settings for the file `name`. `configs` begins with the farthest from the file, and
 // pairs each with the file's path from that config's folder.
 pub fn settings_for(name: Str, configs: [(read Config, Str)]) -> Settings {
-  var given = Given {}
-  given.apply(defaults, name)
+  var built_in = Given {}, given = Given {}
+  built_in.apply(defaults, name)
   for (config, path) in configs { given.apply(config, path) }
 
   // EditorConfig has each of the two widths fall back on the other.
   step: Width? = match given.size {
     some(:columns(width)) => width
     some(:one_tab) => given.tab_width
-    none => if given.settings.kind == :tabs { given.tab_width } else { none }
+    none => if given.kind == :tabs { given.tab_width } else { none }
   }
 
-  Settings { ..given.settings, step, tab_width: given.tab_width else step }
+  Settings {
+    extent: given.extent else built_in.extent else :on,
+    ending: given.ending,
+    trims: given.trims else built_in.trims else true,
+    kind: given.kind,
+    step,
+    tab_width: given.tab_width else step,
+  }
 }
 
-// The latest value of each property.
-type Given { settings: Settings = Settings {}, size: IndentSize? = none, tab_width: Width? = none }
+// The latest value of each property, or none if it's unset.
+type Given {
+  kind: Kind? = none,
+  size: IndentSize? = none,
+  tab_width: Width? = none,
+  ending: Ending? = none,
+  trims: Bool? = none,
+  extent: Extent? = none,
+}
 
 fn Given.apply(edit self, config: Config, path: Str) {
   for section in config.sections {
@@ -124,12 +138,12 @@ fn Given.apply(edit self, config: Config, path: Str) {
 
     for property in section.properties {
       match property {
-        :indent_style(kind) => @settings.kind = kind
+        :indent_style(kind) => @kind = kind
         :indent_size(size) => @size = size
         :tab_width(width) => @tab_width = width
-        :end_of_line(ending) => @settings.ending = ending
-        :trim_trailing_whitespace(trims) => @settings.trims = trims else true
-        :wsfix(extent) => @settings.extent = extent else :on
+        :end_of_line(ending) => @ending = ending
+        :trim_trailing_whitespace(trims) => @trims = trims
+        :wsfix(extent) => @extent = extent
       }
     }
   }
