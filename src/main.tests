@@ -244,6 +244,17 @@ test "with no settings, a block is judged after a comment that ends in an ampers
   )
 }
 
+test "a block with spaces after a tab is given tabs below a deeper one too" with scenarios {
+  with_tool(
+    () => expect_reindented(
+      tabs_of_4,
+      "if a:\n\tif b:\n\t    if c:\n\t\t\td()\n\t    e()\n",
+      "a:3: spaces in the indent, expected tabs\na:5: spaces in the indent, expected tabs\n",
+      "if a:\n\tif b:\n\t\tif c:\n\t\t\td()\n\t\te()\n",
+    )
+  )
+}
+
 test "wrapped arguments stay lined up" with scenarios {
   with_tool(
     () => expect_reindented(
