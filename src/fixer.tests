@@ -261,12 +261,28 @@ test "whatever its comments end in, a script keeps its blocks" (size: u8) {
   }
 }
 
+// Each level of each line is indented with any of the units.
+fn muddled_source_of(script: [ScriptLine], units: [Text]) -> Text {
+  script
+    .map(line => List.filled_by(line.depth, _ => sim.one_of(units)).join("") + line.ink + "\n")
+    .join("")
+}
+
+test "however tabs and spaces are muddled, each statement gets the indent of its depth" (size: u8) {
+  (kind, unit) = each((Kind.tabs, "\t"), (Kind.spaces, "    "))
+  script = random_script(size % 16)
+  text = muddled_source_of(script, ["\t", "    "])
+  trace(text)
+  indents = plain.indents_of(fixed(text, Settings { kind, step: 4, tab_width: 4 }))[1..]
+  for at, line in script {
+    if line.is_statement { expect indents[at] == unit.repeat(line.depth) }
+  }
+}
+
 test "a comment's last character changes neither the report nor the fix" (size: u8) {
   units: List<Text> = ["    ", "    ", "    ", "\t", "\t", "  ", " "]
   for _ in 0..10 {
-    text = random_script(size % 12)
-      .map(line => List.filled_by(line.depth, _ => sim.one_of(units)).join("") + line.ink + "\n")
-      .join("")
+    text = muddled_source_of(random_script(size % 12), units)
     last = random_last_character()
     trace((text, last))
     for settings in [Settings {}, random_settings()] {
