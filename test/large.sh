@@ -43,6 +43,13 @@ scripts_indented_by '\t' '    ' > in
 scripts_indented_by '\t' '\t' > expected
 expect_fix
 
+# 100,000 muddled lines below a comment that never closes. A round for each would take minutes.
+muddled_with() { printf '\ta:\n\t     /* b\n'; repeat "$(printf '\t\tc\n\t%bd' "$1")" 200000; }
+muddled_with '    ' > in
+muddled_with '\t' > expected
+timeout 60 "$PROGRAM" --fix in > report
+cmp in expected
+
 # 200,000 verbatim regions.
 repeat "$(printf 'wsfix:off \nwsfix:on ')" 400000 > in
 repeat "$(printf 'wsfix:off \nwsfix:on')" 400000 > expected
