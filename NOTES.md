@@ -1,10 +1,5 @@
 # Notes
 
-## Open question
-- Should a fix be quick on any input? After a `/*` that's indented with tabs and spaces, each line that
-  gets tabs can bring the next into play. Such a file needs a round for every other line, so its time
-  grows with the square of its size. It's fixed correctly, and such files seem rare, so that's left.
-
 ## Rules that must always hold
 1. Only whitespace ever changes.
 2. A second run changes nothing.
@@ -31,8 +26,9 @@
 - Verbatim lines give no evidence, and a file with a region isn't given a new step.
 - An indent of one space is no evidence for spaces.
 - A line is "only lined up" if it's deeper than the line that it continues, and follows code that ends
-  in `,`, `\`, `&` or `+` or is inside a `/*` comment. So are spaces after tabs, unless they indent a
-  block after a `{` or `:`. Such a line is given tabs only if the line that it continues is.
+  in `,`, `\`, `&` or `+` or is inside a `/*` comment. So is a deeper line with spaces after tabs,
+  unless those indent a block after a `{` or `:`. Such a line is given tabs only if the line that it
+  continues is. A line with more tabs counts as deeper, and one with fewer doesn't.
 - A line that's only a `#` comment is passed over in deciding what's lined up. Its own indent is
   counted and fixed like any other.
 - A comment could be code if a name touches its `#`, as in `#ifdef` or `color: #fff`, or if it has a
@@ -45,7 +41,7 @@
 - Consecutive lines with the same departure are reported once, with a count.
 - A report lists the first round of fixes. `--fix` may go on to another, as when a file needs a new
   step and then tabs. It then reports what's left. It stops with a panic, and leaves that file as it
-  was, after about as many rounds as the file has bytes. No text is known to need that many.
+  was, after about as many rounds as the file has bytes. No text is known to need more than a few.
 - A malformed line in an .editorconfig, or a bad value for a key that's read, is an error, and no file
   below it is examined. A width is from 1 to 255.
 - If a .gitignore can't be read, that's an error, and the walk passes over what's below it.

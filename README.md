@@ -114,4 +114,4 @@ On four cores, with the files in the system's cache, it checks a tree of 200,000
 
 Each file is handled by one core, and one of over 128 KB is read in pieces: 1 GB of Python takes 1.1 s
 to check and 4.5 s to fix, in 8 MB. Memory grows with the number of files, the number of findings and
-the longest line. Each round of a fix reads the whole file, and an odd one can need many (NOTES.md).
+the longest line. Each round of a fix reads the whole file, and a muddled one can need a few.

@@ -107,9 +107,7 @@ test "a file that needs two rounds is fixed in pieces" {
   expect io.read_text("a") == "a\n\tb\n\t\tc\n"
 }
 
-// The first `d` ends the comment. Once it has tabs it's deep enough to be inside, and the next
-// does.
-test "a file that needs a round for every other line is fixed in pieces" {
+test "muddled lines below a comment that never closes are fixed in pieces" {
   settings = Settings { kind: Kind.tabs, step: 4, tab_width: 4 }
   text = "\ta:\n\t     /* b\n" + "\t\tc\n\t    d\n".repeat(12)
   expect_same_as_in_memory(text, settings, each(1, 30, 1000))

@@ -337,7 +337,7 @@ pub fn confirm_doubt(first: Doubt?, later: Doubt?) {
   if first is not none and later != first { panic("a fix of line ends settled a tie") }
 }
 
-// A text can need a round for every other line, but none is known to come near this.
+// No text is known to need more than a few.
 pub fn most_rounds(size: Size) -> Int { size + 2 }
 
 pub fn give_up() -> never { panic("a fix doesn't settle") }

@@ -68,13 +68,13 @@ fn State.pass(self, shape: Shape, is_deeper: Bool) -> u16 {
   claim (result & is_jumbled != 0) == (shape.blanks == :jumbled)
   claim (result & is_tabbed != 0) == (shape.blanks != :no_tabs)
   claim result & continues != 0 or (result & level_is_mixed != 0) == (shape.blanks == :mixed)
-  claim result & continues == 0 or result & keeps_level != 0
+  claim result & continues == 0 or (is_deeper and result & keeps_level != 0)
   claim result & has_comment == 0 or shape.hash != :nothing
 
   // Spaces after tabs are for alignment, unless they're what a block is indented with.
-  hangs = is_deeper and (@lead == :runs_on or @is_in_comment)
+  hangs = @lead == :runs_on or @is_in_comment
   aligns = shape.blanks == :mixed and @lead != :opens_block and @level != :mixed
-  is_continuation = shape.blanks != :jumbled and (hangs or aligns)
+  is_continuation = is_deeper and shape.blanks != :jumbled and (hangs or aligns)
   level: Blanks = if is_continuation {
     @level
   } else if shape.blanks == :jumbled {

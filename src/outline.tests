@@ -15,6 +15,7 @@ expect roles("/* Terms:\n     one\n   two */\n   code") == "LccL"
 expect roles("/* a */ b\n  code") == "LL"
 expect roles("\tif (a\n\t    && b)\n\t\tc") == "LcL"
 expect roles("\tif a:\n\t    b\n\t    c\n\td") == "LLLL"
+expect roles("\t\ta\n\t    b") == "LL"
 expect roles("  f(a,\n\t\tb)") == "Lc"
 expect roles("a,\n \tb") == "LL"
 

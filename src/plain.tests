@@ -164,13 +164,13 @@ fn entries_of(rows: [Row]) -> List<Entry> {
     may_have_ended = entries[code_at..].any(
       since => since.is_doubtful and not since.continues and not has_open_bracket(since.code)
     )
-    hangs = (entry.tabs, entry.spaces) > (above.level_tabs, above.level_spaces)
-      and ((above.code_ends_in(",\\&+") and not may_have_ended) or is_in_comment)
+    is_deeper = (entry.tabs, entry.spaces) > (above.level_tabs, above.level_spaces)
+    hangs = (above.code_ends_in(",\\&+") and not may_have_ended) or is_in_comment
     aligns = entry.tabs > 0
       and entry.spaces > 0
       and not above.code_ends_in("\{:")
       and (above.level_tabs == 0 or above.level_spaces == 0)
-    entry.continues = (hangs or aligns) and not indent.contains(" \t")
+    entry.continues = is_deeper and (hangs or aligns) and not indent.contains(" \t")
 
     is_c = is_in_directive or (entry.continues and is_in_comment)
     begins_directive = not is_c and is_directive(ink)
