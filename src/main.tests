@@ -255,6 +255,17 @@ test "a block with spaces after a tab is given tabs below a deeper one too" with
   )
 }
 
+test "a block is given tabs after a C comment that ends inside its line" with scenarios {
+  with_tool(
+    () => expect_reindented(
+      tabs_of_4,
+      "def f():\n    write('''\n/* Generated.\n * Don't edit. */''')\n    a()\n",
+      "a:2: spaces in the indent, expected tabs\na:5: spaces in the indent, expected tabs\n",
+      "def f():\n\twrite('''\n/* Generated.\n * Don't edit. */''')\n\ta()\n",
+    )
+  )
+}
+
 test "wrapped arguments stay lined up" with scenarios {
   with_tool(
     () => expect_reindented(
