@@ -279,6 +279,16 @@ test "however tabs and spaces are muddled, each statement gets the indent of its
   }
 }
 
+const tabs_of_4 = Settings { kind: :tabs, step: 4, tab_width: 4 }
+
+test "a C comment has no say below the line that closes it" (inside: List<Bool>, after: List<u8>) {
+  words = inside.map(is_wrapped => if is_wrapped { "\n   " } else { " a" }).join("")
+  code = after.map(byte => "{Char(" a/*'\"(),"[byte % 9])}").join("")
+  text = "/* a{words} */{code}:\n    b()\n    c()\n"
+  trace(text)
+  expect fixed(text, tabs_of_4).ends_with(":\n\tb()\n\tc()\n")
+}
+
 test "a comment's last character changes neither the report nor the fix" (size: u8) {
   units: List<Text> = ["    ", "    ", "    ", "\t", "\t", "  ", " "]
   for _ in 0..10 {
