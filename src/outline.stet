@@ -92,7 +92,7 @@ fn State.pass(self, shape: Shape, is_deeper: Bool) -> u16 {
   after = State {
     lead: match hash {
       :nothing | :begins_directive => match shape.close {
-        :other | :ends_comment => :other
+        :other => :other
         :opens_block => :opens_block
         :runs_on | :backslash => :runs_on
       }
@@ -105,9 +105,9 @@ fn State.pass(self, shape: Shape, is_deeper: Bool) -> u16 {
     },
     level: if is_lone_comment { @level } else { level },
     is_in_comment: if is_continuation {
-      @is_in_comment and shape.close != :ends_comment
+      @is_in_comment and shape.c_comment != :ends
     } else {
-      shape.opens_comment
+      shape.c_comment == :opens
     },
     is_in_directive: (@is_in_directive or hash == :begins_directive) and shape.close == :backslash,
   }

@@ -12,7 +12,7 @@ fn roles(text: Str) -> Text {
 expect roles("f(a,\n    b,\n  c) \{\n    body\n}") == "LccLL"
 expect roles("[\n  1,\n  2,\n]") == "LLLL"
 expect roles("/* Terms:\n     one\n   two */\n   code") == "LccL"
-expect roles("/* a */ b\n  code") == "LL"
+expect roles("/* a */ b\n  code") == "LL" and roles("/* a\n */ b\n  code") == "LcL"
 expect roles("\tif (a\n\t    && b)\n\t\tc") == "LcL"
 expect roles("\tif a:\n\t    b\n\t    c\n\td") == "LLLL"
 expect roles("\t\ta\n\t    b") == "LL"

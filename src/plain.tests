@@ -182,7 +182,7 @@ fn entries_of(rows: [Row]) -> List<Entry> {
 
     if entry.continues {
       (entry.level_tabs, entry.level_spaces) = (above.level_tabs, above.level_spaces)
-      if ink.ends_with("*/") { is_in_comment = false }
+      if ink.contains("*/") { is_in_comment = false }
     } else {
       entry.level_tabs = entry.tabs
       entry.level_spaces = if indent.contains(" \t") { 0 } else { entry.spaces }

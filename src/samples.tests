@@ -10,7 +10,7 @@ pub fn random_program(line_count: Int) -> Text {
   units: List<Text> = [step, step, "\t", "\t", " ", "    "]
   habit = sim.one_of(units)
   stray_odds = sim.one_of([2, 6, 50])
-  inks = `|x|x|x;|x;|if {|if:|}|f(|)|a,|f(a,|fun(a,|/* c|*/|/**/`.split('|').list()
+  inks = `|x|x|x;|x;|if {|if:|}|f(|)|a,|f(a,|fun(a,|/* c|*/|*/ x|/**/`.split('|').list()
   hashes =
     `# c,| # c:| #c|#c,|#define \|# if \|# if && \| /* # */| /*| "#",| $# \| ' # ',| # """`.split(
       '|'

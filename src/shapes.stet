@@ -19,7 +19,10 @@ pub table tail_of(last_byte: u8) -> Tail {
 pub type Blanks = no_tabs | only_tabs | mixed | jumbled
 
 // How the ink ends, if it's all code.
-pub type Close = other | opens_block | runs_on | backslash | ends_comment
+pub type Close = other | opens_block | runs_on | backslash
+
+// A line ends a C comment if it has a `*/`, and otherwise opens one if it begins with a `/*`.
+pub type CComment = neither | opens | ends
 
 // What a `#` does to a line that doesn't begin inside a C comment or directive. A comment is
 // doubtful if it could as well be code.
@@ -36,18 +39,18 @@ pub type Hash =
 pub data Shape {
   close: Close,
   blanks: Blanks = :no_tabs,
-  opens_comment: Bool = false,  // whether it begins with a /* that it doesn't close
+  c_comment: CComment = :neither,
   hash: Hash = :nothing,
 }
 
 // Shapes are numbered, with `close` as the lowest digit and `blanks` as the next.
-pub const close_count = 5
-pub const shape_count = close_count * 4 * 2 * 8
+pub const close_count = 4
+pub const shape_count = close_count * 4 * 3 * 8
 
 pub inline fn Shape.number(self) -> Int {
   claim 0 <= result < shape_count and Shape.numbered(result) == self
 
-  ((Int(@hash) * 2 + Int(@opens_comment)) * 4 + Int(@blanks)) * close_count + Int(@close)
+  ((Int(@hash) * 3 + Int(@c_comment)) * 4 + Int(@blanks)) * close_count + Int(@close)
 }
 
 pub fn Shape.numbered(number: Size) -> Shape {
@@ -57,13 +60,13 @@ pub fn Shape.numbered(number: Size) -> Shape {
   Shape {
     close: Close.all[number % close_count],
     blanks: Blanks.all[rest % 4],
-    opens_comment: rest / 4 % 2 == 1,
-    hash: Hash.all[rest / 8],
+    c_comment: CComment.all[rest / 4 % 3],
+    hash: Hash.all[rest / 12],
   }
 }
 
-// The number of the `Close` of a line that doesn't end a comment. It has no branches or tables, so
-// that it can be worked out for many lines at once.
+// The number of a line's `Close`. It has no branches or tables, so that it can be worked out for
+// many lines at once.
 pub inline fn close_number(last_byte: u8) -> u8 {
   claim result == Int(close_of_byte(last_byte))
 
@@ -84,10 +87,15 @@ pub spec fn blanks_of(line: [u8]) -> Blanks {
 
 pub spec fn shape_of_ink(ink: [u8], blanks: Blanks) -> Shape {
   Shape {
-    close: if ink.ends_with("*/") { :ends_comment } else { close_of_byte(ink.last() else 'x') },
+    close: close_of_byte(ink.last() else 'x'),
     blanks,
-    opens_comment: ink.starts_with("/*")
-      and not any at in 0..ink.size - 1 { ink[at] == '*' and ink[at + 1] == '/' },
+    c_comment: if any at in 0..ink.size - 1 { ink[at] == '*' and ink[at + 1] == '/' } {
+      :ends
+    } else if ink.starts_with("/*") {
+      :opens
+    } else {
+      :neither
+    },
     hash: plain_hash(ink),
   }
 }
@@ -132,17 +140,16 @@ pub inline fn Shape.of(text: [u8], from: Size, to: Size, blanks: Blanks) -> Shap
 
   ink = text[from..to]
   proof comments.words_in_a_part(text, from, to)
-  ends_comment = ink.ends_with("*/")
   Shape {
-    close: if ends_comment {
-      :ends_comment
-    } else {
-      Close.all[Int(close_number(ink[ink.size - 1]))]
-    },
+    close: Close.all[Int(close_number(ink[ink.size - 1]))],
     blanks,
-    opens_comment: ink.starts_with("/*")
-      and not ends_comment
-      and not blocks.has_pair(text, from, to, '*', '/'),
+    c_comment: if blocks.has_pair(text, from, to, '*', '/') {
+      :ends
+    } else if ink.starts_with("/*") {
+      :opens
+    } else {
+      :neither
+    },
     hash: if ink[0] == '#' {
       if comments.is_directive(text, from, to) {
         :begins_directive
