@@ -266,6 +266,18 @@ test "a block is given tabs after a C comment that ends inside its line" with sc
   )
 }
 
+test "a block is given tabs after a header that ends in a verbatim region" with scenarios {
+  header = "def f(a,  # wsfix:off\n      b):  # wsfix:on\n"
+  with_tool(
+    () => expect_reindented(
+      tabs_of_4,
+      header + "    x()\n    y()\n",
+      "a:3: spaces in the indent, expected tabs (2 lines)\n",
+      header + "\tx()\n\ty()\n",
+    )
+  )
+}
+
 test "wrapped arguments stay lined up" with scenarios {
   with_tool(
     () => expect_reindented(
