@@ -281,6 +281,26 @@ test "however tabs and spaces are muddled, each statement gets the indent of its
 
 const tabs_of_4 = Settings { kind: :tabs, step: 4, tab_width: 4 }
 
+test "wherever its regions are, each statement outside them gets its tabs" (size: u8) {
+  units: List<Text> = each(["    "], ["\t", "    "])
+  var script = random_script(size % 16), is_verbatim = false
+  for edit line in script {
+    if is_verbatim { line.is_statement = false }
+    if Sim.below(3) == 0 {
+      is_verbatim = not is_verbatim
+      line.ink.add(if is_verbatim { "  # wsfix:off" } else { "  # wsfix:on" })
+    }
+  }
+
+  text = muddled_source_of(script, units)
+  trace(text)
+  for at, line in fixed(text, tabs_of_4).lines() {
+    if script[at].is_statement {
+      expect line == "\t".repeat(script[at].depth) + script[at].ink
+    }
+  }
+}
+
 test "a C comment has no say below the line that closes it" (inside: List<Bool>, after: List<u8>) {
   words = inside.map(is_wrapped => if is_wrapped { "\n   " } else { " a" }).join("")
   code = after.map(byte => "{Char(" a/*'\"(),"[byte % 9])}").join("")
