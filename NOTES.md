@@ -23,7 +23,8 @@
 - A file is binary if it has a byte below 9, so UTF-16 is too. Nothing is printed for it.
 - A region begins and ends at the markers themselves. So the indent before `wsfix:off` and the line
   end after `wsfix:on` are fixed. A marker that's followed by a letter isn't one.
-- Verbatim lines give no evidence, and a file with a region isn't given a new step.
+- Verbatim lines give no evidence, and a file with a region isn't given a new step. Wrapping goes on
+  through a region only if all of its code is lined up too.
 - An indent of one space is no evidence for spaces.
 - A line is "only lined up" if it's deeper than the line that it continues, and follows code that ends
   in `,`, `\`, `&` or `+` or is inside a `/*` comment. So is a deeper line with spaces after tabs,

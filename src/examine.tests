@@ -87,6 +87,8 @@ const carried_over: List<Text> = [
   "\tif a:\n# b\n\t    c\n",
   "    if a:  # b;\n\tc\n",
   "a:  # b\n       c\n",
+  "f(a,  # wsfix:off\n  b,\n  c):  # wsfix:on\n    d\n",
+  "f(a,  # wsfix:off\n  b,\n  c,  # wsfix:on\n    d)\n",
 ]
 
 test "comments, directives and backslashes carry over from one piece to the next" {

@@ -48,6 +48,9 @@ expect fixed("\ta\n\tb\n    wsfix:off\n    c\n    d\n    wsfix:on\n")
 expect fixed("a \n# wsfix:off \r\nb \r\n \r\n# wsfix:on \r\nc\n")
   == "a\n# wsfix:off \r\nb \r\n \r\n# wsfix:on\nc\n"
 
+// Wrapping goes on through a region.
+expect fix("f(a,\n    # wsfix:off\n    b,\n    # wsfix:on\n    c)\n", tabs_of_4).text is none
+
 expect fixed("a \nwsfix:off\nb \r\nc ") == "a\nwsfix:off\nb \r\nc "
 expect fixed("wsfix:off wsfix:on \n") == "wsfix:off wsfix:on\n"
 

@@ -183,7 +183,7 @@ inline fn Lines.add_any(
 }
 
 // Returns the tabs and the spaces in the indent that `line` begins with.
-fn measure(line: [u8]) -> (Int, Int) {
+pub fn measure(line: [u8]) -> (Int, Int) {
   proved require line.size > 0, not is_blank(line[line.size - 1])
   claim result.0 == tabs_of(line) and result.1 == spaces_of(line)
 

@@ -7,9 +7,10 @@ part comment_ends, proofs/roles
 import masks
 import ./blocks { block_size }
 import ./comments { comment_from, differ_in_end, has_doubtful_words, is_directive_line }
+import ./endings { blanks_before, end_of_line }
 import ./line { indent_size, is_jumbled_line, is_usual, spaces_of, tabs_of }
 import ./lines as line_columns { Line, Lines, unusual }
-import ./marks { count_in, is_blank, is_ink }
+import ./marks { byte_at, count_in, is_blank, is_ink }
 import ./shapes {
   Blanks, Shape, Tail, close_count, close_number, plain_shape, shape_count, shape_of_ink, tail_of,
 }
@@ -187,23 +188,42 @@ spec fn Course.leads_to(
     and next.spaces == if role & keeps_level != 0 { @spaces } else { spaces }
 }
 
+// Between two rows, only verbatim lines change the outline, and they leave its level alone.
+pub spec fn Course.follows(self, earlier: Course, text: [u8], from: Int, to: Int) -> Bool {
+  self == Course { ..earlier, state: @state }
+    and (@state == earlier.state or any at in from..to { is_ink(byte_at(text, at)) })
+}
+
 // Lines with ink, each with its place in the outline.
 // A level here is only its spaces.
 pub data Rows {
   lines: Lines,
   roles: List<u16>,
   levels: List<Int>,
-  courses: ProofOnly<List<Course>>,  // the outline after each
+  approaches: ProofOnly<List<Course>>,  // the outline before each
+  courses: ProofOnly<List<Course>>,     // and after it
 }
 
 // Each row after the first has the role and the level that the plain version gives its line.
 pub spec fn Rows.are_outlined(self, text: [u8]) -> Bool {
   @lines.is_even()
     and @roles.size > 0
-    and @lines.starts.size == @roles.size == @levels.size == @courses.size
+    and @lines.starts.size == @roles.size == @levels.size == @courses.size == @approaches.size
     and every at in 1..@roles.size {
-      is_outlined(text, @lines.at(at), @courses[at - 1], @courses[at], @roles[at], @levels[at])
+      is_outlined(text, @lines.at(at), @approaches[at], @courses[at], @roles[at], @levels[at])
+        and @approaches[at].follows(
+          @courses[at - 1],
+          text,
+          @lines.end_before(at, 1, 0),
+          @lines.at(at).start,
+        )
     }
+}
+
+// The outline is the last row's, carried on as far as `to`.
+pub spec fn Rows.lead_to(self, outline: Outline, text: [u8], to: Int) -> Bool {
+  end = @lines.end_before(@lines.starts.size, 1, 0)
+  end <= to and @courses.last() is some(last) and outline.course().follows(last, text, end, to)
 }
 
 spec fn is_outlined(
@@ -278,7 +298,7 @@ pub fn Rows.of(first: Row, outline: Outline) -> Rows {
   claim result.lines.is_even()
     and result.lines.starts.size == 1
     and result.lines.at(0) == first.line()
-  claim result.courses == [outline.course()]
+  claim result.courses == [outline.course()] and result.approaches.size == 1
 
   Rows {
     lines: Lines {
@@ -290,6 +310,7 @@ pub fn Rows.of(first: Row, outline: Outline) -> Rows {
     },
     roles: [first.role],
     levels: [first.level_spaces],
+    approaches: proof_only([outline.course()]),
     courses: proof_only([outline.course()]),
   }
 }
@@ -317,7 +338,7 @@ pub fn Outline.follow(
   has_tabs: Bool,
   edit rows: Rows,
 ) {
-  proved require rows.are_outlined(text), rows.courses.last() == @course()
+  proved require rows.are_outlined(text), rows.lead_to(self, text, span.from)
   proved require span.is_whole_lines(text), has_tabs or not text.has('\t')
   proved require count_in(text[span.from..span.to], :cr_or_lf) <= most_breaks <= span.to - span.from
   claim never panics
@@ -327,7 +348,7 @@ pub fn Outline.follow(
     and rows.lines.starts.size >= first
     and rows.lines.begins_with(old rows.lines, first)
   claim rows.lines.cover(first, rows.lines.starts.size, text, span.from, span.to)
-  claim rows.are_outlined(text) and rows.courses.last() == @course()
+  claim rows.are_outlined(text) and rows.lead_to(self, text, span.to)
   claim rows.roles[0] == (old rows.roles)[0]
     and rows.levels[0] == (old rows.levels)[0]
     and rows.courses[0] == (old rows.courses)[0]
@@ -338,7 +359,55 @@ pub fn Outline.follow(
   rows.levels.grow_to(rows.lines.count(), 0)
   find_shapes(text, rows.lines, from, has_tabs, edit rows.roles)
   courses = @find_roles(text, rows.lines, from, has_tabs, edit rows.roles, edit rows.levels)
+  rows.approaches = proof_only(rows.approaches + courses[..courses.size - 1])
   rows.courses = proof_only(rows.courses + courses[1..])
+}
+
+// Goes through a span of verbatim lines. They get no rows and set no level, but they may end the
+// statement or the comment that was open above them.
+pub fn Outline.pass_over(edit self, text: [u8], span: Span) {
+  proved require span.from <= span.to <= text.size
+  claim never panics
+  claim terminates
+  claim @course().follows((old self).course(), text, span.from, span.to)
+
+  spec first = @course()
+  var start = span.from
+  while start < span.to {
+    invariant span.from <= start and @course().follows(first, text, span.from, span.to)
+    decreases span.to - start
+
+    end = end_of_line(text[..span.to], start)
+    ink_end = blanks_before(text, end)
+    if ink_end > start {
+      prove is_ink(byte_at(text, ink_end - 1))
+      @pass_over_line(text[start..ink_end])
+    }
+
+    start = end + 1
+  }
+}
+
+fn Outline.pass_over_line(edit self, line: [u8]) {
+  proved require line.size > 0, not is_blank(line[line.size - 1])
+  claim @code_level == old @code_level
+
+  (tabs, spaces) = line_columns.measure(line)
+  ink_start = line.skip(0, blank)
+  blanks: Blanks = if ink_start > tabs + spaces { :jumbled } else { orderly_blanks(tabs, spaces) }
+  before = State.numbered(Int(@state) / 2)
+  role = before.pass(
+    Shape.of(line, ink_start, line.size, blanks),
+    is_deeper: (tabs, spaces) > (@code_level.tabs, @code_level.spaces),
+  )
+
+  // If it begins a statement, there's no level that the next line could be lined up with.
+  afresh = State { lead: :opens_block, level: before.level }
+  @state = if role & keeps_level != 0 { role & state_bits } else { u16(2 * afresh.number()) }
+}
+
+inline fn orderly_blanks(tabs: Int, spaces: Int) -> Blanks {
+  Blanks.all[Int(tabs > 0) + Int((tabs > 0) & (spaces > 0))]
 }
 
 inline fn find_shapes(text: [u8], lines: Lines, from: Size, has_tabs: Bool, edit entries: [u16]) {
@@ -456,7 +525,7 @@ inline fn unusual_entry(text: [u8], lines: Lines, at: Size) -> u16 {
   spec bytes = text[start..ink_end]
   proof an_indent_adds_up(bytes)
   var ink_start = start + tabs + spaces
-  var blanks = Blanks.all[Int(tabs > 0) + Int((tabs > 0) & (spaces > 0))]
+  var blanks = orderly_blanks(tabs, spaces)
   while text[ink_start] is ' ' | '\t' {
     invariant start + tabs + spaces <= ink_start <= start + indent_size(bytes) < ink_end
     invariant blanks

@@ -146,9 +146,12 @@ fn has_open_bracket(code: Str) -> Bool {
 fn entries_of(rows: [Row]) -> List<Entry> {
   var entries: List<Entry> = [Entry { row: -1, indent: "", ink: "", tabs: 0, spaces: 0 }]
   var is_in_comment = false, is_in_directive = false
+
+  // Verbatim lines are here too, but have the level of the code above them.
+  var lines = copy entries
   for number, row in rows {
     ink = row.content.trim_chars(blank)
-    if row.starts_verbatim or ink == "" { continue }
+    if ink == "" { continue }
 
     indent = row.content[..row.content.bytes.skip(0, blank)]
     var entry = Entry {
@@ -159,9 +162,9 @@ fn entries_of(rows: [Row]) -> List<Entry> {
       spaces: indent.count(" "),
     }
 
-    code_at = entries.find_last_where(earlier => earlier.code != "") else 0
-    above = entries[code_at]
-    may_have_ended = entries[code_at..].any(
+    code_at = lines.find_last_where(earlier => earlier.code != "") else 0
+    above = lines[code_at]
+    may_have_ended = lines[code_at..].any(
       since => since.is_doubtful and not since.continues and not has_open_bracket(since.code)
     )
     is_deeper = (entry.tabs, entry.spaces) > (above.level_tabs, above.level_spaces)
@@ -189,7 +192,15 @@ fn entries_of(rows: [Row]) -> List<Entry> {
       is_in_comment = ink.starts_with("/*") and not ink.contains("*/")
     }
 
-    entries.push(entry)
+    if not row.starts_verbatim {
+      entries.push(entry)
+    } else if not entry.continues and entry.code != "" {
+      // As after a colon, the next line isn't lined up.
+      entry = Entry { ..above, code: ":" }
+      (is_in_comment, is_in_directive) = (false, false)
+    }
+
+    lines.push(entry)
   }
 
   entries

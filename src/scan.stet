@@ -106,7 +106,7 @@ pub fn Scanner.scan(edit self, piece: [u8], settings: Settings) -> Scan {
   claim @is_verbatim == ends_in_region(piece, old @is_verbatim)
 
   // Each piece goes on from the outline and the row that the one before it ended with.
-  claim result.goes_on_from(old self) and result.rows.courses.last() == @outline.course()
+  claim result.goes_on_from(old self) and result.rows.lead_to(@outline, piece, piece.size)
   claim result.rows.roles.last() == @above.role and result.rows.levels.last() == @above.level_spaces
 
   scan = @read(piece, endings.take_census(piece), wants_rows: settings.extent == :on)
@@ -127,7 +127,7 @@ fn Scanner.read(edit self, text: [u8], census: Census, wants_rows: Bool) -> Scan
   claim not wants_rows or result.has_all_rows(text)
   claim result.is_of(text) and result.starts_verbatim == old @is_verbatim
   claim @is_verbatim == ends_in_region(text, old @is_verbatim)
-  claim result.goes_on_from(old self) and result.rows.courses.last() == @outline.course()
+  claim result.goes_on_from(old self) and result.rows.lead_to(@outline, text, text.size)
   claim @above == old @above
 
   starts_verbatim: ProofOnly<Bool> = proof_only(@is_verbatim)
@@ -199,7 +199,7 @@ inline fn Scanner.add_rows(
   proved require rows.has_row(0, @text_above), begins_after(rows, @outline, @above)
   claim begins_after(rows, old @outline, @above)
     and @above == old @above
-    and rows.courses.last() == @outline.course()
+    and rows.lead_to(@outline, text, text.size)
   claim rows.are_outlined(text) and rows.has_row(0, @text_above) and @text_above == old @text_above
   claim are_lines_of(rows.lines, text, _starts_verbatim, text.size)
   claim @is_verbatim == old @is_verbatim
@@ -207,18 +207,24 @@ inline fn Scanner.add_rows(
   proof marks.counts_agree(text, text.size)
   spec first = @outline
   breaks = census.ends.counts.sum() + census.ends.counts[Int(Ending.crlf)]
+  var reached = 0
   for at, span in parts {
-    invariant are_lines_of(rows.lines, text, _starts_verbatim, end_of(parts, at))
-    invariant rows.are_outlined(text) and rows.courses.last() == @outline.course()
+    invariant 0 <= reached <= text.size and reached == end_of(parts, at)
+    invariant are_lines_of(rows.lines, text, _starts_verbatim, reached)
+    invariant rows.are_outlined(text) and rows.lead_to(@outline, text, reached)
     invariant rows.has_row(0, @text_above) and begins_after(rows, first, @above)
 
     prove span.is_whole_lines(text)
     proof marks.a_part_has_no_more_breaks(text, span.from, span.to, span.to - span.from)
     proof marks.counts_grow(text, :cr_or_lf, span.to, text.size)
     spec before = rows.lines
+    @outline.pass_over(text, Span { from: reached, to: span.from })
     @outline.follow(text, span, min(breaks, span.to - span.from), census.has_tabs, edit rows)
-    proof one_more_part(before, rows.lines, text, _starts_verbatim, end_of(parts, at), span)
+    proof one_more_part(before, rows.lines, text, _starts_verbatim, reached, span)
+    reached = span.to
   }
+
+  @outline.pass_over(text, Span { from: reached, to: text.size })
 }
 
 proof fn lines_stay_in_their_part(

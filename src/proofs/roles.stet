@@ -98,7 +98,7 @@ pub proof fn levels_without_spaces(rows: Rows, text: [u8], to: Int) {
     unfold is_outlined(
       text,
       rows.lines.at(at),
-      rows.courses[at - 1],
+      rows.approaches[at],
       rows.courses[at],
       rows.roles[at],
       rows.levels[at],
