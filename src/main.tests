@@ -278,6 +278,27 @@ test "a block is given tabs after a header that ends in a verbatim region" with 
   )
 }
 
+test "blocks that tabs can't stand for are reported and left alone" with scenarios {
+  (settings, text, tab_width) = each(
+    (tabs_of_4, "if a:\n    if b:\n      if c:\n        d()\nif a:\n    b()\n", 4),
+    // Prose outvotes the code's own step.
+    (
+      "indent_style = tab\n",
+      "'''\na\n   b\nc\n   d\ne\n   f\ng\n   h\n'''\nif a:\n    if b:\n        if c:\n            d()\n",
+      3,
+    ),
+  )
+
+  with_tool(() => {
+    write_file(".editorconfig", "root = true\n[*]\n{settings}")
+    write_file("a", text)
+    reason = "a block's indent isn't a whole number of tabs of {tab_width}"
+    expect run_command("--fix a")
+      == CommandResult { exit_code: 1, stdout: "a: indentation left alone: {reason}\n" }
+    expect read_file("a") == text
+  })
+}
+
 test "wrapped arguments stay lined up" with scenarios {
   with_tool(
     () => expect_reindented(
