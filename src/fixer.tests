@@ -248,13 +248,8 @@ fn source_of(script: [ScriptLine], first: Str, unit: Str) -> Text {
 }
 
 // The harm here would be a script that no longer loads, or whose statements change blocks.
-test "whatever its comments end in, a script keeps its blocks" (size: u8) {
-  (first, unit) = each(("    ", "    "), ("\t", "\t"), ("\t", "    "))
-  (kind, step) = each((Kind.tabs, 4), (Kind.spaces, 4), (Kind.spaces, 2))
-  script = random_script(size % 12)
-  text = source_of(script, first, unit)
-  trace(text)
-  indents = plain.indents_of(fixed(text, Settings { kind, step, tab_width: 4 }))[1..]
+fn expect_same_blocks(script: [ScriptLine], text: Str) {
+  indents = plain.indents_of(text)[1..]
   for a, one in script {
     for b, other in script {
       if one.is_statement and other.is_statement {
@@ -262,6 +257,15 @@ test "whatever its comments end in, a script keeps its blocks" (size: u8) {
       }
     }
   }
+}
+
+test "whatever its comments end in, a script keeps its blocks" (size: u8) {
+  (first, unit) = each(("    ", "    "), ("\t", "\t"), ("\t", "    "))
+  (kind, step) = each((Kind.tabs, 4), (Kind.spaces, 4), (Kind.spaces, 2))
+  script = random_script(size % 12)
+  text = source_of(script, first, unit)
+  trace(text)
+  expect_same_blocks(script, fixed(text, Settings { kind, step, tab_width: 4 }))
 }
 
 // Each level of each line is indented with any of the units.
@@ -283,6 +287,24 @@ test "however tabs and spaces are muddled, each statement gets the indent of its
 }
 
 const tabs_of_4 = Settings { kind: :tabs, step: 4, tab_width: 4 }
+
+// With no width in the settings, the fix has to guess one.
+test "whatever each level's step is, a script keeps its blocks" (size: u8) {
+  first: Str = each("    ", "        ", "\t")
+  settings = each(tabs_of_4, Settings { kind: :tabs }, Settings {})
+  script = random_script(size % 16)
+  var levels: List<Text> = ["", first], text = ""
+  for line in script {
+    while levels.size <= line.depth {
+      levels.push(levels[levels.size - 1] + " ".repeat(sim.one_of([2, 3, 4, 4, 4, 8])))
+    }
+
+    text.add("{levels[line.depth]}{line.ink}\n")
+  }
+
+  trace(text)
+  expect_same_blocks(script, fixed(text, settings))
+}
 
 test "wherever its regions are, each statement outside them gets its tabs" (size: u8) {
   units: List<Text> = each(["    "], ["\t", "    "])
