@@ -37,7 +37,8 @@
   Wrapping goes on past it only if that line is lined up itself, or leaves a bracket open before the `#`.
 - With no evidence of a tab's width, it's the file's step, or else 4.
 - If a file should have tabs, but has a level of spaces that's narrower than a tab (and than any
-  dictated step), its indentation is reported and left alone, as in a tie.
+  dictated step), its indentation is reported and left alone, as in a tie. So is one in which a line
+  ends in `:` or `{`, has a deeper line below it, and isn't a whole number of tabs or dictated steps.
 - Only the first of several lines in a row that are off the step gets a note.
 - Consecutive lines with the same departure are reported once, with a count.
 - A report lists the first round of fixes. `--fix` may go on to another, as when a file needs a new

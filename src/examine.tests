@@ -87,6 +87,7 @@ const carried_over: List<Text> = [
   "\tif a:\n# b\n\t    c\n",
   "    if a:  # b;\n\tc\n",
   "a:  # b\n       c\n",
+  "a:\n    b:\n      c:\n# d\n        e\nf:\n    g\nh:\n    i\n",
   "f(a,  # wsfix:off\n  b,\n  c):  # wsfix:on\n    d\n",
   "f(a,  # wsfix:off\n  b,\n  c,  # wsfix:on\n    d)\n",
 ]

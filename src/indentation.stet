@@ -10,6 +10,7 @@ pub type Doubt =
   | tied_kinds(lines_each: Size)
   | tied_steps(Width, Width)
   | narrower_than_tab(spaces: Size, tab_width: Width)
+  | uneven_blocks(tab_width: Width)
 
 pub type Verdict =
   | unjudged
@@ -69,6 +70,11 @@ pub fn decide(survey: Survey, settings: Settings) -> Verdict {
   step = settings.step else tab_width
   if 0 < survey.narrowest < min(step, tab_width) {
     return :undecided(:narrower_than_tab(survey.narrowest, tab_width))
+  }
+
+  // Where the settings ask for steps that aren't whole tabs, they get them.
+  if survey.nesting.divisor % tab_width != 0 and survey.nesting.divisor % step != 0 {
+    return :undecided(:uneven_blocks(tab_width))
   }
 
   :decided(Style { kind, tab_width, step })

@@ -280,7 +280,7 @@ test "a block is given tabs after a header that ends in a verbatim region" with 
 
 test "blocks that tabs can't stand for are reported and left alone" with scenarios {
   (settings, text, tab_width) = each(
-    (tabs_of_4, "if a:\n    if b:\n      if c:\n        d()\nif a:\n    b()\n", 4),
+    (tabs_of_4, "if a:\n    if b:\n      if c:\n        d()\n" + "if a:\n    b()\n".repeat(2), 4),
     // Prose outvotes the code's own step.
     (
       "indent_style = tab\n",

@@ -124,6 +124,19 @@ fn State.pass(self, shape: Shape, is_deeper: Bool) -> u16 {
     | flag(may_run_on, after.lead == :runs_on)
 }
 
+// Returns whether the latest code opens a block, as of the line with this role.
+pub inline fn leads_into_block(role: u16) -> Bool {
+  claim if role & state_bits < entries_per_shape {
+    result == (State.numbered(Int(role & state_bits) / 2).lead == :opens_block)
+  }
+
+  first = u16(2 * State { lead: :opens_block }.number())
+  (role & state_bits) -% first < entries_per_shape / Lead.all.size
+}
+
+// Returns whether the line is only a # comment, and isn't lined up.
+pub inline fn is_passed_over(role: u16) -> Bool { role & (keeps_level | continues) == keeps_level }
+
 fn flag(bit: u16, is_set: Bool) -> u16 {
   if is_set { bit } else { 0 }
 }

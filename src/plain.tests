@@ -240,6 +240,24 @@ fn misfits(entries: [Entry], tab_width: Int) -> Int {
   count
 }
 
+// The levels of the blocks' headers, and where spaces follow tabs, of those blocks too.
+fn nested_levels(entries: [Entry]) -> List<Int> {
+  lines = entries.filter(entry => entry.code != "")
+  var levels = List<Int>()
+  for at in 1..lines.size {
+    (header, entry) = (lines[at - 1], lines[at])
+    if header.code_ends_in("\{:")
+        and not entry.continues
+        and (header.level_tabs > 0) == (entry.tabs > 0)
+        and 0 < header.level_spaces < entry.level_spaces {
+      levels.push(header.level_spaces)
+      if entry.tabs > 0 { levels.push(entry.level_spaces) }
+    }
+  }
+
+  levels
+}
+
 fn fix_indents(edit rows: List<Row>, settings: Settings) {
   entries = entries_of(rows)
   levels =
@@ -273,6 +291,9 @@ fn fix_indents(edit rows: List<Row>, settings: Settings) {
       or not levels.any(spaces => 2 <= spaces < min(width, settings.step else width))
   )
   width = usable.first() else return
+  units = [width, settings.step else width]
+  nested = nested_levels(entries)
+  if uses_tabs and not units.any(unit => nested.all(spaces => spaces % unit == 0)) { return }
 
   for entry in entries[1..] {
     column = entry.column(width)

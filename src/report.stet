@@ -120,6 +120,7 @@ fn describe_doubt(doubt: Doubt) -> Text {
     :tied_kinds(count) => "tabs and spaces are tied, at {count.with_noun("line", "lines")} each"
     :tied_steps(one, other) => "steps of {one} and {other} spaces are tied"
     :narrower_than_tab(spaces, width) => "a level of {spaces} spaces is less than a tab of {width}"
+    :uneven_blocks(width) => "a block's indent isn't a whole number of tabs of {width}"
   }
 }
 

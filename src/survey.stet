@@ -5,7 +5,8 @@ import masks
 import ./blocks
 import ./endings { Ending, Ends }
 import ./outline {
-  Row, Rows, continues, is_jumbled, is_tabbed, level_has_tabs, level_is_mixed, may_run_on,
+  Row, Rows, continues, is_jumbled, is_passed_over, is_tabbed, leads_into_block, level_has_tabs,
+  level_is_mixed, may_run_on,
 }
 
 // The steps and tab widths that can be inferred. A single space is far more often alignment.
@@ -26,6 +27,15 @@ pub data Survey {
   has_mixed_levels: Bool = false,  // whether a level line has both tabs and spaces
   steps: Tally = [0; max_width + 1],  // how often such a line went deeper by each width
   misfits: Tally = [0; max_width + 1],  // how often each tab width would misplace a line
+  nesting: Nesting = Nesting {},
+}
+
+// If tabs left some of a header's spaces over, its block's indent might no longer begin with the
+// header's. This finds the widths of a tab for which that can't happen.
+pub data Nesting {
+  divisor: Size = 0,  // the greatest common divisor of the levels that have to become whole tabs
+  header_spaces: Size = 0,  // the latest code's level, if that opened a block
+  header_has_tabs: Bool = false,
 }
 
 // What a row can count for.
@@ -108,6 +118,7 @@ pub fn Survey.add_rows(edit self, text: [u8], text_above: [u8], rows: Rows) {
   }
 
   @add_votes(rows)
+  @nesting.add_rows(rows.roles, rows.levels)
 
   // A tab's width doesn't matter until there's a tab.
   if not @has_tabs { return }
@@ -340,6 +351,43 @@ fn Survey.add_level(edit self, spaces: Size) {
 
   @level_divisor = @level_divisor.gcd(spaces)
   if spaces >= min_width and (@narrowest == 0 or spaces < @narrowest) { @narrowest = spaces }
+}
+
+fn Nesting.add_rows(edit self, roles: [u16], levels: [Int]) {
+  proved require are_levels(roles, levels)
+  claim never panics
+  claim terminates
+
+  for at in block_edges(roles) {
+    (role, level) = (roles[at], levels[at])
+    if is_passed_over(role) { continue }
+
+    has_tabs = role & level_has_tabs != 0
+    begins_block = leads_into_block(roles[at - 1]) & (role & continues == 0)
+    if begins_block & (has_tabs == @header_has_tabs) & (0 < @header_spaces < level) {
+      @add_level(@header_spaces)
+
+      // Spaces after tabs are converted all or not at all, so the block could stay behind.
+      if has_tabs { @add_level(level) }
+    }
+
+    (@header_spaces, @header_has_tabs) = (level, has_tabs)
+  }
+}
+
+inline fn Nesting.add_level(edit self, spaces: Size) {
+  if @divisor == 0 or spaces % @divisor != 0 { @divisor = @divisor.gcd(spaces) }
+}
+
+// Returns the positions of the rows that open a block or follow one that does.
+simd fn block_edges(roles: [u16]) -> List<Int> {
+  claim every at in result { 1 <= at < roles.size }
+
+  blocks.positions_where(
+    1,
+    roles.size,
+    at => leads_into_block(roles[at - 1]) | leads_into_block(roles[at]),
+  )
 }
 
 // Where a line of spaces meets a line with tabs, their punctuation shows how wide a tab was.
