@@ -36,6 +36,9 @@ expect verdict("f \{\n    if a \{\n\tb;\n    }\n}\n") == spaces(4, 8)
 expect verdict("f \{\n    if a \{\n\tb;\n\tc;\n\td;\n    }\n}\n")
   == :undecided(:narrower_than_tab(4, 8))
 
+// A closing bracket doesn't line up with the item above it.
+expect verdict("f \{\n    g(\n        a,\n\t);\n}\n") == spaces(4, 4)
+
 // Only a block that has another inside it has to be a whole number of tabs.
 expect verdict("\ta\n\tb\n\tc\n    if d:\n       e\n", Settings { tab_width: 4 }) == tabs(4)
 expect verdict("\tif a:\n\t  if b:\n\t    c\n") == :undecided(:uneven_blocks(4))
