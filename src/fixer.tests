@@ -106,6 +106,32 @@ test "a new step keeps every two lines' nesting" (depths: Depths) {
   }
 }
 
+// Adds some lines, each with its depth. Lists may end in a comma, and hold blocks or other lists.
+fn add_nested(edit lines: List<(Int, Text)>, depth: Int, separator: Str) {
+  brackets = [("f(", ")", ","), ("[", "]", ","), ("a \{", "}", ","), ("if a \{", "}", ";")]
+  for _ in 0..=Sim.below(2) {
+    if depth >= 4 or Sim.below(2) == 0 {
+      lines.push((depth, "a{separator}"))
+    } else {
+      (opener, closer, inner_separator) = sim.one_of(brackets)
+      lines.push((depth, opener))
+      add_nested(edit lines, depth + 1, inner_separator)
+      lines.push((depth, closer + separator))
+    }
+  }
+}
+
+test "with no settings, a line with a tab for each step is put back where it was" (choice: u8) {
+  step = " ".repeat(each(2, 3, 4, 8))
+  var lines: List<(Int, Text)> = [(0, "a \{"), (1, "a;"), (1, "a;")]
+  add_nested(edit lines, 1, ";")
+  right = lines.map(((depth, ink)) => step.repeat(depth) + ink)
+  at = 3 + choice % (lines.size - 3)
+  var muddled = copy right
+  muddled[at] = "\t".repeat(lines[at].0) + lines[at].1
+  expect fixed(muddled.join("\n")) == right.join("\n")
+}
+
 // Cuts a text after every `lines`th line.
 fn each_piece(text: [u8], lines: Int, visit: fn([u8])) {
   var from = 0, count = 0
