@@ -228,11 +228,11 @@ fn misfits(entries: [Entry], tab_width: Int) -> Int {
       or (entry.tabs > 0 and above.tabs == 0 and above.spaces >= 2)
     (from, to) = (above.column(tab_width), entry.column(tab_width))
     if above.continues { continue }
-    is_wrapped = above.ends_in(",\\&+") and above.tabs == 0 and entry.tabs > 0
+    closes = "}])".has(entry.ink[0])
+    is_wrapped = above.ends_in(",\\&+") and above.tabs == 0 and entry.tabs > 0 and not closes
     if is_wrapped and to != from and above.code.get(to - from - 1) != '(' { count += 1 }
     if not meet { continue }
 
-    closes = "}])".has(entry.ink[0])
     if above.ends_in("\{:([") and (if closes { to != from } else { to <= from }) { count += 1 }
     if above.ends_in(";}") and (if closes { to >= from } else { to > from }) { count += 1 }
   }

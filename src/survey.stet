@@ -405,7 +405,7 @@ simd fn meetings(roles: [u16], spaces: [Int]) -> List<Int> {
 }
 
 // A block goes deeper, the next statement doesn't, and a wrapped line lines up with the one
-// above or after its `(`.
+// above or after its `(`. A bracket that closes a list needn't.
 fn Survey.try_tab_widths(edit self, text_above: [u8], above: Row, text: [u8], row: Row) {
   proved require above.is_in(text_above), row.is_in(text), row.start < row.ink_end
   proved require every width in 0..=max_width { @misfits[width] <= 2 * most_lines }
@@ -427,7 +427,7 @@ fn Survey.try_tab_widths(edit self, text_above: [u8], above: Row, text: [u8], ro
     fits = match tail {
       :opens_block | :opens_list => if closes { shift == 0 } else { shift > 0 }
       :ends_statement => if closes { shift < 0 } else { shift <= 0 }
-      :runs_on => not is_wrapped or shift == 0 or code.get(shift - 1) == '('
+      :runs_on => not is_wrapped or closes or shift == 0 or code.get(shift - 1) == '('
       :silent => true
     }
 
