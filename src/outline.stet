@@ -61,6 +61,7 @@ pub const is_jumbled = u16(1) << 11
 pub const level_has_tabs = u16(1) << 12
 pub const level_is_mixed = u16(1) << 13
 pub const may_run_on = u16(1) << 14
+pub const leads_into_block = u16(1) << 15  // The latest code opens a block.
 
 // Returns the role of the next line. `is_deeper` compares its indent with the latest code's level.
 fn State.pass(self, shape: Shape, is_deeper: Bool) -> u16 {
@@ -122,16 +123,7 @@ fn State.pass(self, shape: Shape, is_deeper: Bool) -> u16 {
     | flag(level_has_tabs, level != :no_tabs)
     | flag(level_is_mixed, level == :mixed)
     | flag(may_run_on, after.lead == :runs_on)
-}
-
-// Returns whether the latest code opens a block, as of the line with this role.
-pub inline fn leads_into_block(role: u16) -> Bool {
-  claim if role & state_bits < entries_per_shape {
-    result == (State.numbered(Int(role & state_bits) / 2).lead == :opens_block)
-  }
-
-  first = u16(2 * State { lead: :opens_block }.number())
-  (role & state_bits) -% first < entries_per_shape / Lead.all.size
+    | flag(leads_into_block, after.lead == :opens_block)
 }
 
 // Returns whether the line is only a # comment, and isn't lined up.

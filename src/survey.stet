@@ -363,7 +363,7 @@ fn Nesting.add_rows(edit self, roles: [u16], levels: [Int]) {
     if is_passed_over(role) { continue }
 
     has_tabs = role & level_has_tabs != 0
-    begins_block = leads_into_block(roles[at - 1]) & (role & continues == 0)
+    begins_block = (roles[at - 1] & leads_into_block != 0) & (role & continues == 0)
     if begins_block & (has_tabs == @header_has_tabs) & (0 < @header_spaces < level) {
       @add_level(@header_spaces)
 
@@ -383,11 +383,7 @@ inline fn Nesting.add_level(edit self, spaces: Size) {
 simd fn block_edges(roles: [u16]) -> List<Int> {
   claim every at in result { 1 <= at < roles.size }
 
-  blocks.positions_where(
-    1,
-    roles.size,
-    at => leads_into_block(roles[at - 1]) | leads_into_block(roles[at]),
-  )
+  blocks.positions_where(1, roles.size, at => (roles[at - 1] | roles[at]) & leads_into_block != 0)
 }
 
 // Where a line of spaces meets a line with tabs, their punctuation shows how wide a tab was.
