@@ -121,6 +121,13 @@ pub fn fix(
     }
   }
 
+  // Only a settled file or a binary one goes without a draft.
+  claim every text: List<u8> {
+    if succeeds and file_holds(text) and result.1 is none {
+      is_binary(text) or is_settled(text, target.settings, old reader.piece_size)
+    }
+  }
+
   // A tie is reported, and every indent is left as it was.
   claim every text: List<u8> {
     if succeeds
@@ -159,6 +166,12 @@ fn fix_large(
       stands_for(draft, text)
         and is_settled(draft.written, settings, old reader.piece_size)
         and not is_settled(text, settings, old reader.piece_size)
+    }
+  }
+
+  claim every text: List<u8> {
+    if succeeds and file_holds(text) and result.1 is none {
+      is_binary(text) or is_settled(text, settings, old reader.piece_size)
     }
   }
 
