@@ -1,5 +1,27 @@
 # Notes
 
+## Open questions
+Each of these has been tried, and can hurt a user. Each says what's done today.
+1. Should a file with a verbatim region keep all its indents? Today the lines outside get tabs or
+   spaces, and the statements inside don't, so a Python script can stop loading. The alternative is
+   to report such a file and leave it, as is done for a new step.
+2. Should a guessed tab width have to be surer? One wrapped line or some prose can decide it, and
+   then every stray line moves to the wrong depth. That happened to 35 of 2,588 Python files that
+   were muddled on purpose. Setting `tab_width` avoids it. The alternative is to convert nothing where
+   the evidence is mixed, or where there's none.
+3. Should a fix know about strings that span lines? Today it reindents and trims them. If one's last
+   line is shallower than its statement, the next statement is taken to be lined up if it has spaces
+   after a tab, and keeps them. And code in a docstring that's off the step stops the whole file from
+   getting tabs, as in about 1 Python file in 70.
+4. Should a blank after a backslash be kept? Today `echo a\ ` is trimmed, which joins it to the next line.
+5. Should more count as binary? Today 1 or 2 in 100 random keys of 32 bytes are taken for text and
+   rewritten. Leaving alone whatever isn't UTF-8 would end that, but would skip Latin-1 text too.
+6. Should `wsfix = keep_indent` under `[*]` leave patches, PDFs, TSV and .gitignore files off? Today
+   it turns their trimming on, as any setting overrules the built-in ones.
+7. Should `*.mak`, `*.make`, `Kbuild` and `debian/rules` count as Makefiles? Today `indent_style =
+   space` under `[*]` takes the tabs from their recipes.
+8. Should CR CR LF be one damaged ending? Today it's two, so a fix of such a file doubles its lines.
+
 ## Rules that must always hold
 1. Only whitespace ever changes.
 2. A second run changes nothing.
@@ -49,8 +71,9 @@
 - If a .gitignore can't be read, that's an error, and the walk passes over what's below it.
 - A file or a link that's named on the command line is examined even if git ignores it. Its settings
   are those of where it really is.
-- A fix replaces the file and keeps its permissions, but other hard links keep the old contents. A
-  file that changes while it's being fixed is an error, and keeps that change. A change is told by
+- A fix replaces the file and keeps its owner and permissions, even if it's read-only, but not a
+  set-user-ID bit. Other hard links keep the old contents.
+- A file that changes while it's being fixed is an error, and keeps that change. A change is told by
   the file's size and CRC-64.
 - A file of over 128 KB that changes while it's being checked is read again, unless it only grew.
   After three readings that's an error.

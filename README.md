@@ -14,8 +14,8 @@ Build it with `stet release -o out/wsfix`. Give it files or folders:
     demo.c: fixed
 
 It exits with 0 if nothing departs (or is left after `--fix`), 1 if something does, and 2 on an
-error. In a folder it passes over links, .git, .hg, .svn and whatever a .gitignore ignores. Binary
-files are never touched.
+error. In a folder it passes over links, .git, .hg, .svn and whatever a .gitignore ignores. A file
+with a byte below 9, such as NUL, is binary and isn't touched. A tiny binary file may have none.
 
 ## What it infers
 - **The ending** is the commonest of LF, CRLF and CR.
@@ -27,7 +27,8 @@ files are never touched.
   keeps its column at that width.
 
 If tabs and spaces are tied, or two steps are, it says so, exits with 1 and leaves that file's
-indentation alone. Endings and trailing blanks are still fixed.
+indentation alone. Endings and trailing blanks are still fixed. It does the same if a file should have
+tabs, and its blocks aren't a whole number of them.
 
 ## Comments
 Whether a line is wrapped or opens a block goes by its code, and not by its `#` comment. It can't know
@@ -62,7 +63,8 @@ otherwise, Makefiles, Markdown and YAML keep their indents, Markdown keeps its t
 
 Everything from `wsfix:off` to the next `wsfix:on`, or to the end of the file, is left as it is. Put
 the markers in any kind of comment. It doesn't know any language's strings, so mark one whose
-whitespace matters.
+whitespace matters. A statement inside a region keeps its indent when the rest of its block is
+converted, so set `wsfix = keep_indent` for a script that has one.
 
 ## How sure it is
 Proved, for a file of any size. These suppose that the file holds still while it's read, and that the
@@ -73,11 +75,12 @@ disk gives back what was written. A fix is written to a *draft*, which then take
   before each rename, by its size and CRC-64.
 - **Verbatim regions come through whole,** byte for byte and at the same place among the other text.
 - **A second run changes nothing,** if it has the same settings. A draft is only handed on once a
-  check of it finds nothing to mend, and a file with just those bytes gets no draft.
+  check of it finds nothing to mend, and a file with just those bytes gets no draft. Any text that
+  has something to mend does get one, unless there's an error.
 - **A tie is reported, and every indent is kept.** If a check finds a tie, the fix's findings have it
-  and the draft has the file's indents. The printer gives such a finding its line and a failing status.
+  and the draft has the file's indents. Wording such a finding gives its line and a failing status.
   That a later round of the fix still finds the tie is checked on every call, and would panic.
-  Passing the findings from thread to thread, and the status to the exit code, are only tested.
+  That every file's findings get as far as being worded, and the status to the exit code, is only tested.
 
 Proved of a text in memory, which is a file of up to 128 KB or one piece of a larger one:
 - **The scan can't panic or hang,** and nor can making the edits. So every index is in range. The
@@ -88,7 +91,8 @@ Proved of a text in memory, which is a file of up to 128 KB or one piece of a la
 - **The SIMD scan finds what a plain loop over bytes would:** the regions, the number of each ending,
   the odd line ends, every line with its tabs and spaces, where its comment begins, whether it's only
   lined up, and the votes for tabs, spaces and each step. For a small file, a tie in those votes is
-  proved to be found. For a large one, adding up its pieces' votes is only tested.
+  proved to be found. For a large one, adding up its pieces' votes is only tested. So is whether a
+  wrapped statement or a comment goes on below a verbatim region.
 - **Given the convention, a round's edits are those of a plain pass** over those lines, which is
   `plain_mend` in src/mending.stet. The two share the rules for one line, which are its role
   (`State.pass`), its new indent, and what names a directive or leaves a bracket open.
@@ -99,12 +103,14 @@ Proved of a text in memory, which is a file of up to 128 KB or one piece of a la
 
 Only tested:
 - The whole fix equals that of src/plain.tests, which shares no code with it, on generated texts and
-  settings. That's all that covers the rules for one line, the evidence for a tab's width, the narrowest
-  level and the levels' common step, and two shortcuts: a small file with no space in any indent isn't
-  outlined, and a large one's indents are passed over if its survey shows that none departs.
+  settings. That's all that covers the rules for one line, the evidence for a tab's width, the
+  narrowest level, the levels' common step, which blocks tabs can't stand for, and two shortcuts: a
+  small file with no space in any indent isn't outlined, and a large one's indents are passed over if
+  its survey shows that none departs.
 - A larger file, which is handled in pieces, gets the same report and fix as it would in memory. That
   includes comments, continued directives and backslashes that carry over from one piece to the next.
-- A reindented script keeps its blocks, whatever its comments end in.
+- A reindented script keeps its blocks, whatever its comments end in, however its tabs and spaces are
+  muddled and whatever its steps are. NOTES.md's first three questions give the known exceptions.
 - A kill, a power cut or a failing disk leaves a file old or fixed, and two runs at once are safe.
 - Settings, walking folders, notes, line numbers and the wording of reports.
 
@@ -112,6 +118,6 @@ Only tested:
 On four cores, with the files in the system's cache, it checks a tree of 200,000 files and 3 GB in
 1.4 s and 27 MB. With a tenth of them to rewrite, `--fix` takes about 3 s and 41 MB.
 
-Each file is handled by one core, and one of over 128 KB is read in pieces: 1 GB of Python takes 1.1 s
-to check and 4.5 s to fix, in 8 MB. Memory grows with the number of files, the number of findings and
+Each file is handled by one core, and one of over 128 KB is read in pieces: 1 GB of Python takes about
+1 s to check and 5 s to fix, in 8 MB. Memory grows with the number of files, the number of findings and
 the longest line. Each round of a fix reads the whole file, and a muddled one can need a few.
