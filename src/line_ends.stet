@@ -43,7 +43,6 @@ pub fn count(text: [u8], census: Census, spans: [Span], starts_in: ProofOnly<Boo
     spec before = ends
     proof a_gap_is_counted(text, starts_in, end_of(spans, at), span.from, ends)
     part = endings.take_census(text[span.from..span.to])
-    prove every kind in 0..3 { 0 <= ends.counts[kind] <= text.size }
 
     ends.add(part.ends)
     proof a_span_is_counted(text, starts_in, span, before, part, ends)

@@ -85,7 +85,6 @@ proof fn one_more_bit(mask: u64, count: Int) {
   claim lowest(mask, count + 1).count_ones()
       == lowest(mask, count).count_ones() + Int(has_bit(mask, count)) by {
     word = lowest(mask, count + 1)
-    prove (word >> 63 == 1) == has_bit(mask, count) by bits
     top_bit_counts(word)
   }
 }

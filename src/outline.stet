@@ -384,10 +384,7 @@ pub fn Outline.pass_over(edit self, text: [u8], span: Span) {
 
     end = end_of_line(text[..span.to], start)
     ink_end = blanks_before(text, end)
-    if ink_end > start {
-      prove is_ink(byte_at(text, ink_end - 1))
-      @pass_over_line(text[start..ink_end])
-    }
+    if ink_end > start { @pass_over_line(text[start..ink_end]) }
 
     start = end + 1
   }

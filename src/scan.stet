@@ -205,14 +205,14 @@ inline fn Scanner.add_rows(
   claim @is_verbatim == old @is_verbatim
 
   proof marks.counts_agree(text, text.size)
-  spec first = @outline
   breaks = census.ends.counts.sum() + census.ends.counts[Int(Ending.crlf)]
   var reached = 0
   for at, span in parts {
     invariant 0 <= reached <= text.size and reached == end_of(parts, at)
+
+    // The rows are all the editable lines so far, and the outline has gone just as far.
     invariant are_lines_of(rows.lines, text, _starts_verbatim, reached)
     invariant rows.are_outlined(text) and rows.lead_to(@outline, text, reached)
-    invariant rows.has_row(0, @text_above) and begins_after(rows, first, @above)
 
     prove span.is_whole_lines(text)
     proof marks.a_part_has_no_more_breaks(text, span.from, span.to, span.to - span.from)

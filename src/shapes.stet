@@ -139,7 +139,6 @@ pub inline fn Shape.of(text: [u8], from: Size, to: Size, blanks: Blanks) -> Shap
   claim result == shape_of_ink(text[from..to], blanks)
 
   ink = text[from..to]
-  proof comments.words_in_a_part(text, from, to)
   Shape {
     close: Close.all[Int(close_number(ink[ink.size - 1]))],
     blanks,

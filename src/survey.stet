@@ -113,9 +113,7 @@ pub fn Survey.add_rows(edit self, text: [u8], text_above: [u8], rows: Rows) {
   claim @has_counted(old self, rows, rows.roles.size)
   claim @ends == old @ends and @has_seen_all(rows)
 
-  prove every at in 0..rows.levels.size { 0 <= rows.levels[at] <= 1 << 48 } by {
-    if at > 0 { outline.an_outlined_row(rows, at, text) }
-  }
+  prove every at in 0..rows.levels.size { 0 <= rows.levels[at] <= 1 << 48 }
 
   @add_votes(rows)
   @nesting.add_rows(rows.roles, rows.levels)
@@ -325,7 +323,6 @@ simd fn count(roles: [u16], levels: [Int], from: Size, to: Size) -> Counts {
   prove every row in from..at { total.includes(counts_at(roles, levels, row)) } by {
     lane = (row - from) % lanes
     prove total.includes(Counts { levels: seen[lane], flags: flags[lane] })
-    prove Counts { levels: seen[lane], flags: flags[lane] }.includes(counts_at(roles, levels, row))
   }
 
   for rest in at..to {

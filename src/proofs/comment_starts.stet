@@ -17,13 +17,6 @@ pub proof fn pairs_in_a_part(text: [u8], from: Int, to: Int, one: u8, other: u8)
     == any at in 0..ink.size - 1 { ink[at] == one and ink[at + 1] == other }
 }
 
-pub proof fn words_in_a_part(text: [u8], from: Int, to: Int) {
-  require 0 <= from < to <= text.size
-
-  spec ink = text[from..to]
-  claim has_doubtful_words(text, from + 1, to) == has_doubtful_words(ink, 1, ink.size)
-}
-
 proof fn no_quote_ends_no_string(ink: [u8], at: Int, quote: u8, count: Int) {
   require 0 <= at, is_quote(quote), count is 1 | 3, every i in at..ink.size { not is_quote(ink[i]) }
   claim string_end(ink, at, quote, count) is none

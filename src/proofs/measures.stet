@@ -38,14 +38,9 @@ proof fn a_usual_line(text: [u8], line: Line, window: [u8]) {
     prove bytes.size > 128 or window[bytes.size - 1] == text[line.ink_end - 1]
   }
 
-  prove every at in 0..=line.tabs + line.spaces { bytes[at] == window[at] }
   plain.an_orderly_indent(bytes, line.tabs, line.spaces)
   a_line_without_signs(text, line.start, line.ink_end)
-  prove line.last_byte >= unusual or is_usual(bytes) by {
-    prove every at in 0..bytes.size {
-      line.last_byte >= unusual or not is_sign(text, line.start + at)
-    }
-  }
+  prove line.last_byte >= unusual or is_usual(bytes)
 }
 
 pub proof fn a_line_is_inside(line: Line, text: [u8]) {

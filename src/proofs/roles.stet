@@ -103,6 +103,5 @@ pub proof fn levels_without_spaces(rows: Rows, text: [u8], to: Int) {
       rows.roles[at],
       rows.levels[at],
     )
-    line_columns.a_line_is_inside(rows.lines.at(at), text)
   }
 }
