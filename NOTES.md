@@ -1,26 +1,7 @@
 # Notes
 
 ## Open questions
-Each of these has been tried, and can hurt a user. Each says what's done today.
-1. Should a file with a verbatim region keep all its indents? Today the lines outside get tabs or
-   spaces, and the statements inside don't, so a Python script can stop loading. The alternative is
-   to report such a file and leave it, as is done for a new step.
-2. Should a guessed tab width have to be surer? One wrapped line or some prose can decide it, and
-   then every stray line moves to the wrong depth. That happened to 35 of 2,588 Python files that
-   were muddled on purpose. Setting `tab_width` avoids it. The alternative is to convert nothing where
-   the evidence is mixed, or where there's none.
-3. Should a fix know about strings that span lines? Today it reindents and trims them. If one's last
-   line is shallower than its statement, the next statement is taken to be lined up if it has spaces
-   after a tab, and keeps them. And code in a docstring that's off the step stops the whole file from
-   getting tabs, as in about 1 Python file in 70.
-4. Should a blank after a backslash be kept? Today `echo a\ ` is trimmed, which joins it to the next line.
-5. Should more count as binary? Today 1 or 2 in 100 random keys of 32 bytes are taken for text and
-   rewritten. Leaving alone whatever isn't UTF-8 would end that, but would skip Latin-1 text too.
-6. Should `wsfix = keep_indent` under `[*]` leave patches, PDFs, TSV and .gitignore files off? Today
-   it turns their trimming on, as any setting overrules the built-in ones.
-7. Should `*.mak`, `*.make`, `Kbuild` and `debian/rules` count as Makefiles? Today `indent_style =
-   space` under `[*]` takes the tabs from their recipes.
-8. Should CR CR LF be one damaged ending? Today it's two, so a fix of such a file doubles its lines.
+None.
 
 ## Rules that must always hold
 1. Only whitespace ever changes.
@@ -36,13 +17,16 @@ Each of these has been tried, and can hurt a user. Each says what's done today.
 - A line that's off the indent step only gets a note, since a move could put it in another block. A
   step is rewritten only where the settings dictate one and the whole file can move in proportion.
 - A lone CR is a line ending, as in EditorConfig. So a raw CR inside a string is rewritten unless it's
-  marked as verbatim, and CR CR LF is two endings.
+  marked as verbatim. CR CR LF is two endings, so a fix of such a file doubles its lines.
 - In a tie between endings, LF wins, and then CRLF.
 - The project's settings are its .editorconfig files. A key that's `unset` is as if it had never been
   set, so the built-in settings for Markdown and the like apply again.
 - A verbatim region runs from `wsfix:off` to `wsfix:on`.
 - A missing final newline isn't added, and `insert_final_newline` is ignored.
 - A file is binary if it has a byte below 9, so UTF-16 is too. Nothing is printed for it.
+- A string that spans lines is reindented and trimmed like code. If its last line is shallower than
+  its statement, the next statement is taken to be lined up if it has spaces after a tab, and keeps
+  them. Code in a docstring that's off the step stops the whole file from getting tabs.
 - A region begins and ends at the markers themselves. So the indent before `wsfix:off` and the line
   end after `wsfix:on` are fixed. A marker that's followed by a letter isn't one.
 - Verbatim lines give no evidence, and a file with a region isn't given a new step. Wrapping goes on
@@ -57,7 +41,8 @@ Each of these has been tried, and can hurt a user. Each says what's done today.
 - A comment could be code if a name touches its `#`, as in `#ifdef` or `color: #fff`, or if it has a
   triple quote. Its line's end is then no evidence of a tab's width or of a block that's off the step.
   Wrapping goes on past it only if that line is lined up itself, or leaves a bracket open before the `#`.
-- With no evidence of a tab's width, it's the file's step, or else 4.
+- A guessed tab width is used however slight or mixed its evidence, so one wrapped line or some prose
+  can decide it. With no evidence, it's the file's step, or else 4.
 - If a file should have tabs, but has a level of spaces that's narrower than a tab (and than any
   dictated step), its indentation is reported and left alone, as in a tie. So is one in which a line
   ends in `:` or `{`, has a deeper line below it, and isn't a whole number of tabs or dictated steps.

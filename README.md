@@ -24,7 +24,8 @@ with a byte below 9, such as NUL, is binary and isn't touched. A tiny binary fil
 - **The step** is the commonest amount, from 2 to 8 spaces, by which a line goes deeper. A line that's
   off the step gets a note, which doesn't affect the exit code, and isn't moved.
 - **A tab's width** is the one that best fits the places where tabs meet spaces. A converted line
-  keeps its column at that width.
+  keeps its column at that width. That's a guess, and a wrong one can put a line in the wrong block.
+  Setting `tab_width` avoids it.
 
 If tabs and spaces are tied, or two steps are, it says so, exits with 1 and leaves that file's
 indentation alone. Endings and trailing blanks are still fixed. It does the same if a file should have
@@ -110,7 +111,8 @@ Only tested:
 - A larger file, which is handled in pieces, gets the same report and fix as it would in memory. That
   includes comments, continued directives and backslashes that carry over from one piece to the next.
 - A reindented script keeps its blocks, whatever its comments end in, however its tabs and spaces are
-  muddled and whatever its steps are. NOTES.md's first three questions give the known exceptions.
+  muddled and whatever its steps are. The known exceptions are a guessed tab width, strings that span
+  lines, and statements inside a verbatim region.
 - A kill, a power cut or a failing disk leaves a file old or fixed, and two runs at once are safe.
 - Settings, walking folders, notes, line numbers and the wording of reports.
 
