@@ -92,8 +92,8 @@ Proved of a text in memory, which is a file of up to 128 KB or one piece of a la
 - **The SIMD scan finds what a plain loop over bytes would:** the regions, the number of each ending,
   the odd line ends, every line with its tabs and spaces, where its comment begins, whether it's only
   lined up, and the votes for tabs, spaces and each step. For a small file, a tie in those votes is
-  proved to be found. For a large one, adding up its pieces' votes is only tested. So is whether a
-  wrapped statement or a comment goes on below a verbatim region.
+  proved to be found. For a large one, adding up its pieces' votes is only tested.
+- **Wrapping goes on through a verbatim region just if all of its code is lined up too.**
 - **Given the convention, a round's edits are those of a plain pass** over those lines, which is
   `plain_mend` in src/mending.stet. The two share the rules for one line, which are its role
   (`State.pass`), its new indent, and what names a directive or leaves a bracket open.

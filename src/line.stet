@@ -11,6 +11,15 @@ pub spec fn line_end(text: [u8], at: Int) -> Int {
   if at == text.size or is_break(text[at]) { at } else { line_end(text, at + 1) }
 }
 
+// Where the line that `at` is in starts.
+pub spec fn line_start(text: [u8], at: Int) -> Int {
+  claim 0 <= result <= max(at, 0) and (result == 0 or is_break(byte_at(text, result - 1)))
+  claim every i in result..at { not is_break(byte_at(text, i)) }
+
+  if at <= 0 { return 0 }
+  if is_break(byte_at(text, at - 1)) { at } else { line_start(text, at - 1) }
+}
+
 // `text[start..ink_end]` is a line that has ink, without its trailing blanks.
 pub spec fn is_line(text: [u8], start: Int, ink_end: Int) -> Bool {
   0 <= start < ink_end <= line_end(text, start.clamp(0, text.size))

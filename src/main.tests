@@ -278,6 +278,18 @@ test "a block is given tabs after a header that ends in a verbatim region" with 
   )
 }
 
+test "wrapping goes on through a region whose code is all lined up" with scenarios {
+  call = "x = f(a,  # wsfix:off\n      b,  # wsfix:on\n      c)\n"
+  with_tool(
+    () => expect_reindented(
+      tabs_of_4,
+      call + "if x:\n    g()\n",
+      "a:5: spaces in the indent, expected tabs\n",
+      call + "if x:\n\tg()\n",
+    )
+  )
+}
+
 test "blocks that tabs can't stand for are reported and left alone" with scenarios {
   (settings, text, tab_width) = each(
     (tabs_of_4, "if a:\n    if b:\n      if c:\n        d()\n" + "if a:\n    b()\n".repeat(2), 4),

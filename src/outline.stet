@@ -8,9 +8,11 @@ import masks
 import ./blocks { block_size }
 import ./comments { comment_from, differ_in_end, has_doubtful_words, is_directive_line }
 import ./endings { blanks_before, end_of_line }
-import ./line { indent_size, is_jumbled_line, is_usual, spaces_of, tabs_of }
+import ./line {
+  has_no_ink, indent_size, is_jumbled_line, is_line, is_usual, line_start, spaces_of, tabs_of,
+}
 import ./lines as line_columns { Line, Lines, unusual }
-import ./marks { byte_at, count_in, is_blank, is_ink }
+import ./marks { byte_at, count_in, is_blank, is_break, is_ink }
 import ./shapes {
   Blanks, Shape, Tail, close_count, close_number, plain_shape, shape_count, shape_of_ink, tail_of,
 }
@@ -193,10 +195,31 @@ spec fn Course.leads_to(
     and next.spaces == if role & keeps_level != 0 { @spaces } else { spaces }
 }
 
+// The plain version's step for a verbatim line, which sets no level. Wrapping goes on through it
+// only if it's lined up too, or has no code.
+spec fn Course.state_below(self, line: [u8]) -> Int {
+  if not @is_valid() { return @state }
+
+  (tabs, spaces) = (tabs_of(line), spaces_of(line))
+  above = State.numbered(@state / 2)
+  role = above.pass(plain_shape(line), tabs > @tabs or (tabs == @tabs and spaces > @spaces))
+  if role & keeps_level != 0 { return Int(role & state_bits) }
+  2 * State { lead: :opens_block, level: above.level }.number()
+}
+
+// The state after each line whose last ink is in `from..to`, all of which are verbatim.
+spec fn Course.state_past(self, text: [u8], from: Int, to: Int) -> Int {
+  decreases max(to - from, 0)
+
+  if to <= from { return @state }
+  above = Course { ..self, state: @state_past(text, from, to - 1) }
+  start = line_start(text, to - 1)
+  if is_line(text, start, to) { above.state_below(text[start..to]) } else { above.state }
+}
+
 // Between two rows, only verbatim lines change the outline, and they leave its level alone.
 pub spec fn Course.follows(self, earlier: Course, text: [u8], from: Int, to: Int) -> Bool {
-  self == Course { ..earlier, state: @state }
-    and (@state == earlier.state or any at in from..to { is_ink(byte_at(text, at)) })
+  self == Course { ..earlier, state: earlier.state_past(text, from, to) }
 }
 
 // Lines with ink, each with its place in the outline.
@@ -366,12 +389,29 @@ pub fn Outline.follow(
   courses = @find_roles(text, rows.lines, from, has_tabs, edit rows.roles, edit rows.levels)
   rows.approaches = proof_only(rows.approaches + courses[..courses.size - 1])
   rows.courses = proof_only(rows.courses + courses[1..])
+  prove every at in from..=rows.roles.size {
+    (courses[at - from]).follows(
+      rows.courses[at - 1],
+      text,
+      rows.lines.end_before(at, 1, 0),
+      if at < rows.roles.size { rows.lines.at(at).start } else { span.to },
+    )
+  } by {
+    end = rows.lines.end_before(at, 1, 0)
+    whitespace_is_passed(
+      rows.courses[at - 1],
+      text,
+      end,
+      if at == from { span.from } else { end },
+      if at < rows.roles.size { rows.lines.at(at).start } else { span.to },
+    )
+  }
 }
 
 // Goes through a span of verbatim lines. They get no rows and set no level, but they may end the
 // statement or the comment that was open above them.
 pub fn Outline.pass_over(edit self, text: [u8], span: Span) {
-  proved require span.from <= span.to <= text.size
+  proved require span.is_whole_lines(text) or span.from == span.to <= text.size
   claim never panics
   claim terminates
   claim @course().follows((old self).course(), text, span.from, span.to)
@@ -379,20 +419,25 @@ pub fn Outline.pass_over(edit self, text: [u8], span: Span) {
   spec first = @course()
   var start = span.from
   while start < span.to {
-    invariant span.from <= start and @course().follows(first, text, span.from, span.to)
+    invariant span.from <= start and @course().follows(first, text, span.from, min(start, span.to))
+    invariant start > span.to
+      or start == 0
+      or is_break(byte_at(text, start - 1))
+      or start == span.from
     decreases span.to - start
 
     end = end_of_line(text[..span.to], start)
     ink_end = blanks_before(text, end)
     if ink_end > start { @pass_over_line(text[start..ink_end]) }
 
+    proof a_line_is_passed(first, text, span.from, start, ink_end, min(end + 1, span.to))
     start = end + 1
   }
 }
 
 fn Outline.pass_over_line(edit self, line: [u8]) {
   proved require line.size > 0, not is_blank(line[line.size - 1])
-  claim @code_level == old @code_level
+  claim @code_level == old @code_level and @state == (old self).course().state_below(line)
 
   (tabs, spaces) = line_columns.measure(line)
   ink_start = line.skip(0, blank)

@@ -106,7 +106,13 @@ pub fn Scanner.scan(edit self, piece: [u8], settings: Settings) -> Scan {
   claim @is_verbatim == ends_in_region(piece, old @is_verbatim)
 
   // Each piece goes on from the outline and the row that the one before it ended with.
-  claim result.goes_on_from(old self) and result.rows.lead_to(@outline, piece, piece.size)
+  claim result.goes_on_from(old self)
+  claim if settings.extent == :on {
+    result.rows.lead_to(@outline, piece, piece.size)
+  } else {
+    @outline == old @outline
+  }
+
   claim result.rows.roles.last() == @above.role and result.rows.levels.last() == @above.level_spaces
 
   scan = @read(piece, endings.take_census(piece), wants_rows: settings.extent == :on)
@@ -127,7 +133,13 @@ fn Scanner.read(edit self, text: [u8], census: Census, wants_rows: Bool) -> Scan
   claim not wants_rows or result.has_all_rows(text)
   claim result.is_of(text) and result.starts_verbatim == old @is_verbatim
   claim @is_verbatim == ends_in_region(text, old @is_verbatim)
-  claim result.goes_on_from(old self) and result.rows.lead_to(@outline, text, text.size)
+  claim result.goes_on_from(old self)
+  claim if wants_rows {
+    result.rows.lead_to(@outline, text, text.size)
+  } else {
+    @outline == old @outline
+  }
+
   claim @above == old @above
 
   starts_verbatim: ProofOnly<Bool> = proof_only(@is_verbatim)
@@ -218,13 +230,17 @@ inline fn Scanner.add_rows(
     proof marks.a_part_has_no_more_breaks(text, span.from, span.to, span.to - span.from)
     proof marks.counts_grow(text, :cr_or_lf, span.to, text.size)
     spec before = rows.lines
+    spec earlier = @outline
     @outline.pass_over(text, Span { from: reached, to: span.from })
+    proof outline.rows_lead_on(rows, earlier, @outline, text, reached, span.from)
     @outline.follow(text, span, min(breaks, span.to - span.from), census.has_tabs, edit rows)
     proof one_more_part(before, rows.lines, text, _starts_verbatim, reached, span)
     reached = span.to
   }
 
+  spec earlier = @outline
   @outline.pass_over(text, Span { from: reached, to: text.size })
+  proof outline.rows_lead_on(rows, earlier, @outline, text, reached, text.size)
 }
 
 proof fn lines_stay_in_their_part(
