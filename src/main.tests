@@ -290,6 +290,46 @@ test "wrapping goes on through a region whose code is all lined up" with scenari
   )
 }
 
+test "a block that a region splits keeps its indents, and the rest is fixed" with scenarios {
+  with_tool(() => {
+    write_file(".editorconfig", "root = true\n[*]\n{tabs_of_4}")
+    rest = "\n    # wsfix:off\n    b()\n    # wsfix:on\n    c()\n"
+    write_file("a.py", "def f():\n    a() " + rest)
+    doubt = "a.py: indentation left alone: a verbatim line is indented with spaces\n"
+    expect run_command("--fix a.py")
+      == CommandResult { exit_code: 1, stdout: "a.py: fixed\n" + doubt }
+    expect read_file("a.py") == "def f():\n    a()" + rest
+    expect run_command("--fix a.py") == CommandResult { exit_code: 1, stdout: doubt }
+  })
+}
+
+test "a verbatim line's tabs are reported only if there's an indent to convert" with scenarios {
+  with_tool(() => {
+    write_file(".editorconfig", "root = true\n[*]\nindent_style = space\nindent_size = 4\n")
+    write_file("b.py", "def f():\n\ta()\n\t# wsfix:off\n\tb()\n\t# wsfix:on\n\tc()\n")
+    write_file(
+      "c.sh",
+      "if x; then\n    # wsfix:off\n    cat <<-EOF\n\thi\n\tEOF\n    # wsfix:on\n    y\nfi\n",
+    )
+    expect run_command("b.py c.sh") == CommandResult {
+      exit_code: 1,
+      stdout: "b.py: indentation left alone: a verbatim line is indented with tabs\n",
+    }
+  })
+}
+
+test "a region that has only comments doesn't stop a block from getting tabs" with scenarios {
+  region = "# wsfix:off\n    # a  |  b\n    # wsfix:on\n"
+  with_tool(
+    () => expect_reindented(
+      tabs_of_4,
+      "def f():\n    {region}    c()\n",
+      "a:2: spaces in the indent, expected tabs\na:5: spaces in the indent, expected tabs\n",
+      "def f():\n\t{region}\tc()\n",
+    )
+  )
+}
+
 test "blocks that tabs can't stand for are reported and left alone" with scenarios {
   (settings, text, tab_width) = each(
     (tabs_of_4, "if a:\n    if b:\n      if c:\n        d()\n" + "if a:\n    b()\n".repeat(2), 4),
