@@ -273,9 +273,11 @@ fn source_of(script: [ScriptLine], first: Str, unit: Str) -> Text {
     .join("")
 }
 
+const blank = ascii_set(" \t")
+
 // The harm here would be a script that no longer loads, or whose statements change blocks.
 fn expect_same_blocks(script: [ScriptLine], text: Str) {
-  indents = plain.indents_of(text)[1..]
+  indents = text.lines().map(line => line[..line.bytes.skip(0, blank)])
   for a, one in script {
     for b, other in script {
       if one.is_statement and other.is_statement {
@@ -332,24 +334,47 @@ test "whatever each level's step is, a script keeps its blocks" (size: u8) {
   expect_same_blocks(script, fixed(text, settings))
 }
 
-test "wherever its regions are, each statement outside them gets its tabs" (size: u8) {
-  units: List<Text> = each(["    "], ["\t", "    "])
-  var script = random_script(size % 16), is_verbatim = false
+// Adds markers to some of the lines, and returns whether each line starts in a region.
+fn add_regions(edit script: [ScriptLine]) -> List<Bool> {
+  var starts = List<Bool>(), is_verbatim = false
   for edit line in script {
-    if is_verbatim { line.is_statement = false }
+    starts.push(is_verbatim)
     if Sim.below(3) == 0 {
       is_verbatim = not is_verbatim
       line.ink.add(if is_verbatim { "  # wsfix:off" } else { "  # wsfix:on" })
     }
   }
 
+  starts
+}
+
+test "wherever its regions are, each statement outside them gets its tabs" (size: u8) {
+  units: List<Text> = each(["    "], ["\t", "    "])
+  var script = random_script(size % 16)
+  is_verbatim = add_regions(edit script)
   text = muddled_source_of(script, units)
   trace(text)
   for at, line in fixed(text, tabs_of_4).lines() {
-    if script[at].is_statement {
+    if script[at].is_statement and not is_verbatim[at] {
       expect line == "\t".repeat(script[at].depth) + script[at].ink
     }
   }
+}
+
+test "wherever its regions are, a script keeps its blocks" (size: u8) {
+  (first, unit) = each(("    ", "    "), ("\t", "\t"), ("\t", "    "))
+  settings = each(
+    tabs_of_4,
+    Settings { kind: :spaces, step: 4, tab_width: 4 },
+    Settings { kind: :spaces, step: 2, tab_width: 2 },
+    Settings {},
+  )
+
+  var script = random_script(size % 16)
+  _ = add_regions(edit script)
+  text = source_of(script, first, unit)
+  trace(text)
+  expect_same_blocks(script, fixed(text, settings))
 }
 
 test "a C comment has no say below the line that closes it" (inside: List<Bool>, after: List<u8>) {
