@@ -12,6 +12,8 @@ None.
 6. No file is written unless I ask for that, and a crash leaves each one either old or fixed.
 7. Within the limit that README.md gives, a comment's last character never causes one block's
    statements to end up with different indents.
+8. A fix never converts some statements of a block while a verbatim region holds others in the old
+   kind of indent.
 
 ## Other rules
 - A line that's off the indent step only gets a note, since a move could put it in another block. A
@@ -31,6 +33,10 @@ None.
   end after `wsfix:on` are fixed. A marker that's followed by a letter isn't one.
 - Verbatim lines give no evidence, and a file with a region isn't given a new step. Wrapping goes on
   through a region only if all of its code is lined up too.
+- If an indent would be converted, and a verbatim line of code has the other kind anywhere in its
+  indent, the file's indentation is reported and left alone, as in a tie. Lines that are only lined
+  up, even with another verbatim line, or are only a `#` comment don't count. Any other reason for
+  leaving the indentation alone comes first.
 - An indent of one space is no evidence for spaces.
 - A line is "only lined up" if it's deeper than the line that it continues, and follows code that ends
   in `,`, `\`, `&` or `+` or is inside a `/*` comment. So is a deeper line with spaces after tabs,

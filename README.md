@@ -64,8 +64,8 @@ otherwise, Makefiles, Markdown and YAML keep their indents, Markdown keeps its t
 
 Everything from `wsfix:off` to the next `wsfix:on`, or to the end of the file, is left as it is. Put
 the markers in any kind of comment. It doesn't know any language's strings, so mark one whose
-whitespace matters. A statement inside a region keeps its indent when the rest of its block is
-converted, so set `wsfix = keep_indent` for a script that has one.
+whitespace matters. If code in a region has spaces where the file should have tabs, or the other way
+around, no indent is converted, since that could split a block. That's reported as a tie is.
 
 ## How sure it is
 Proved, for a file of any size. These suppose that the file holds still while it's read, and that the
@@ -93,6 +93,8 @@ Proved of a text in memory, which is a file of up to 128 KB or one piece of a la
   the odd line ends, every line with its tabs and spaces, where its comment begins, whether it's only
   lined up, and the votes for tabs, spaces and each step. For a small file, a tie in those votes is
   proved to be found. For a large one, adding up its pieces' votes is only tested.
+- **A small file's indents aren't converted if verbatim code was found to have the other kind.** Finding
+  that code is only tested, and so is this rule for a large file.
 - **Wrapping goes on through a verbatim region just if all of its code is lined up too.**
 - **Given the convention, a round's edits are those of a plain pass** over those lines, which is
   `plain_mend` in src/mending.stet. The two share the rules for one line, which are its role
@@ -111,8 +113,8 @@ Only tested:
 - A larger file, which is handled in pieces, gets the same report and fix as it would in memory. That
   includes comments, continued directives and backslashes that carry over from one piece to the next.
 - A reindented script keeps its blocks, whatever its comments end in, however its tabs and spaces are
-  muddled and whatever its steps are. The known exceptions are a guessed tab width, strings that span
-  lines, and statements inside a verbatim region.
+  muddled, and wherever its regions are and whatever its steps are. The known exceptions are a guessed tab width and strings that span
+  lines.
 - A kill, a power cut or a failing disk leaves a file old or fixed, and two runs at once are safe.
 - Settings, walking folders, notes, line numbers and the wording of reports.
 

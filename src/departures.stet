@@ -71,6 +71,22 @@ pub inline fn judge_row(
   }
 }
 
+// Returns whether any row would get a new indent.
+pub fn moves_a_row(text: [u8], scan: Scan, verdict: Verdict) -> Bool {
+  proved require scan.is_of(text)
+  claim never panics
+  claim terminates
+  claim result == not keeps_rows(text, scan, verdict, 1, scan.rows.roles.size)
+
+  for at in 1..scan.rows.roles.size {
+    invariant keeps_rows(text, scan, verdict, 1, at)
+
+    if judge_row(text, scan, verdict, at) is some((_, some(_))) { return true }
+  }
+
+  false
+}
+
 // No row can be given a new indent or a note unless this is true of it.
 spec fn is_suspect(verdict: Verdict, roles: [u16], levels: [Int], at: Int) -> Bool {
   require 1 <= at < roles.size, roles.size == levels.size

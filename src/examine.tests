@@ -90,6 +90,9 @@ const carried_over: List<Text> = [
   "a:\n    b:\n      c:\n# d\n        e\nf:\n    g\nh:\n    i\n",
   "f(a,  # wsfix:off\n  b,\n  c):  # wsfix:on\n    d\n",
   "f(a,  # wsfix:off\n  b,\n  c,  # wsfix:on\n    d)\n",
+  "a:\n    b\n# wsfix:off\nf(a,\n  b)\n",
+  "a:\n    b \n     c\n# wsfix:off\nd\n\t e\n",
+  "# wsfix:off\n\t a  # wsfix:on\nb:\n\tc\n\td\n    e\n",
 ]
 
 test "comments, directives and backslashes carry over from one piece to the next" {

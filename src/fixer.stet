@@ -70,6 +70,13 @@ fn Judgment.of(survey: Survey, settings: Settings) -> Judgment {
   Judgment { convention, may_depart: not convention.keeps_indents(survey) }
 }
 
+fn Judgment.with_doubt(self, doubt: Doubt) -> Judgment {
+  Judgment {
+    convention: Convention { ..@convention, indentation: :undecided(doubt) },
+    may_depart: false,
+  }
+}
+
 fn judge(text: [u8], scan: Scan, settings: Settings) -> Judgment {
   spec rows = scan.rows
   proved require scan.is_of(text)
@@ -89,6 +96,16 @@ fn judge(text: [u8], scan: Scan, settings: Settings) -> Judgment {
     result.is_in_doubt()
   }
 
+  // No indent is converted while verbatim code has the other kind.
+  claim if result.convention.indentation is :decided(style)
+      and (if style.kind == :tabs {
+        scan.verbatim_code.has_spaces
+      } else {
+        scan.verbatim_code.has_tabs
+      }) {
+    keeps_rows(text, scan, :decided(style), 1, rows.roles.size)
+  }
+
   var survey = Survey {}
   scan.add_to(edit survey, text)
   prove every at in 0..rows.levels.size { rows.levels[at] >= 0 } by {
@@ -103,6 +120,12 @@ fn judge(text: [u8], scan: Scan, settings: Settings) -> Judgment {
   judgment = Judgment.of(survey, settings)
   proof if scan.is_at_top() and not judgment.may_depart {
     departures.kept_indents_need_no_edit(text, scan, survey, judgment.convention)
+  }
+
+  verdict = judgment.convention.indentation
+  if verdict.clash_with(survey.verbatim_code) is some(doubt)
+      and departures.moves_a_row(text, scan, verdict) {
+    return judgment.with_doubt(doubt)
   }
 
   judgment
@@ -260,7 +283,12 @@ pub fn Checker.add(edit self, piece: [u8]) {
 }
 
 pub fn Checker.rewound(take self) -> Checker {
-  Checker { settings: @settings, judgment: @judgment, later: take @ledger.findings }
+  Checker {
+    settings: @settings,
+    judgment: @judgment,
+    survey: @survey,
+    later: take @ledger.findings,
+  }
 }
 
 pub fn Checker.finish(take self) -> Checked {
@@ -269,8 +297,15 @@ pub fn Checker.finish(take self) -> Checked {
     for finding in later { ledger.add(finding) }
   }
 
-  findings = Findings { doubt: @judgment.convention.doubt(), lines: take ledger.findings }
-  Checked { findings, judgment: @judgment }
+  // Only now is it known whether any indent would be converted.
+  var judgment = @judgment, lines = take ledger.findings
+  if judgment.convention.indentation.clash_with(@survey.verbatim_code) is some(doubt)
+      and lines.any(finding => finding.departure is :indent(_)) {
+    judgment = judgment.with_doubt(doubt)
+    lines.retain(finding => finding.departure is not :indent(_) | :off_step(_, _))
+  }
+
+  Checked { findings: Findings { doubt: judgment.convention.doubt(), lines }, judgment }
 }
 
 // Returns the next piece of a text with its departures mended, or none if it has none.

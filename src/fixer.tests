@@ -42,8 +42,29 @@ test "a wrapped expression isn't off the step, but a block is" {
 }
 
 // Verbatim regions
-expect fixed("\ta\n\tb\n    wsfix:off\n    c\n    d\n    wsfix:on\n")
-  == "\ta\n\tb\n\twsfix:off\n    c\n    d\n    wsfix:on\n"
+expect fixed("\ta\n\tb\n    wsfix:off\n    # c\n    # d\n    # wsfix:on\n")
+  == "\ta\n\tb\n\twsfix:off\n    # c\n    # d\n    # wsfix:on\n"
+
+expect check("\ta\n\tb\n    wsfix:off\n    c\n    d\n    wsfix:on\n")
+  == Findings { doubt: :verbatim_line(:spaces) }
+
+test "verbatim code with a space in its indent stops a file from getting tabs" {
+  inside = each(" c", "c:\n\t d", " \tc", "f(a,\n  b)\n  c", "    // c", "    #define C \\")
+  text = "a:\n    b\n# wsfix:off\n{inside}\n"
+  expect check(text, tabs_of_4) == Findings { doubt: :verbatim_line(:spaces) }
+}
+
+test "verbatim lines that are lined up with each other, or are comments, don't" {
+  inside = each("\tc", "f(a,\n  b)", "\tf(a,\n  # b\n\t  c)", "/* c\n * d\n */", "  #c", "  ")
+  region = "# wsfix:off\n{inside}\n"
+  expect fixed("a:\n    b\n" + region, tabs_of_4) == "a:\n\tb\n" + region
+}
+
+test "another reason for leaving indents alone comes before a region's" {
+  region = "# wsfix:off\n \tc\n"
+  expect check("a\n\tb\n    c\n" + region).doubt == :tied_kinds(1)
+  expect check("a\n  b\n\tc\n    d\n" + region, tabs_of_4).doubt == :narrower_than_tab(2, 4)
+}
 
 expect fixed("a \n# wsfix:off \r\nb \r\n \r\n# wsfix:on \r\nc\n")
   == "a\n# wsfix:off \r\nb \r\n \r\n# wsfix:on\nc\n"
@@ -352,8 +373,21 @@ test "wherever its regions are, each statement outside them gets its tabs" (size
   units: List<Text> = each(["    "], ["\t", "    "])
   var script = random_script(size % 16)
   is_verbatim = add_regions(edit script)
-  text = muddled_source_of(script, units)
+  var lines = muddled_source_of(script, units).lines().map(line => copy line)
+
+  // Verbatim code has its tabs already, or else the file may be left alone.
+  has_tabs = each(true, false)
+  for at, line in script {
+    if is_verbatim[at] and has_tabs { lines[at] = "\t".repeat(line.depth) + line.ink }
+  }
+
+  text = lines.map(line => line + "\n").join("")
   trace(text)
+  if not has_tabs and check(text, tabs_of_4).doubt == :verbatim_line(:spaces) {
+    expect fix(text, tabs_of_4).text is none
+    return
+  }
+
   for at, line in fixed(text, tabs_of_4).lines() {
     if script[at].is_statement and not is_verbatim[at] {
       expect line == "\t".repeat(script[at].depth) + script[at].ink

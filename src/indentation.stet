@@ -1,6 +1,6 @@
 // Decides from the evidence how a file should be indented, or that it can't be decided.
 import ./dictated { Kind, Settings }
-import ./outline { Width }
+import ./outline { VerbatimCode, Width }
 import ./survey { Survey, Tally, max_width, min_width }
 
 pub data Style { kind: Kind, tab_width: Width, step: Width? }
@@ -11,6 +11,7 @@ pub type Doubt =
   | tied_steps(Width, Width)
   | narrower_than_tab(spaces: Size, tab_width: Width)
   | uneven_blocks(tab_width: Width)
+  | verbatim_line(indented_with: Kind)
 
 pub type Verdict =
   | unjudged
@@ -81,6 +82,16 @@ pub fn decide(survey: Survey, settings: Settings) -> Verdict {
 }
 
 pub spec fn Verdict.allows_edits(self) -> Bool { self is :decided(_) | :restepped(_, _) }
+
+// Returns the reason that no indent may be converted after all, if there is one. Verbatim code
+// keeps its indent, so it could be cut off from the rest of its block.
+pub fn Verdict.clash_with(self, code: VerbatimCode) -> Doubt? {
+  :decided(style) = self else return none
+  match style.kind {
+    :tabs => if code.has_spaces { :verbatim_line(:spaces) } else { none }
+    :spaces => if code.has_tabs { :verbatim_line(:tabs) } else { none }
+  }
+}
 
 // Lines keep their nesting under a new step only if every one of them moves in proportion, which a
 // verbatim line can't.

@@ -408,9 +408,33 @@ pub fn Outline.follow(
   }
 }
 
+// What the verbatim lines are indented with, but for those that are only lined up or a # comment.
+pub data VerbatimCode { has_spaces: Bool = false, has_tabs: Bool = false }
+
+// The view from inside the regions. A verbatim line may be lined up with another, so this outline
+// follows them as it would any others.
+pub data Interior { outline: Outline = Outline(), code: VerbatimCode = VerbatimCode {} }
+
+fn Interior.add(edit self, shape: Shape, indent: Indent) {
+  proved require indent.tabs <= 1 << 48, indent.spaces <= 1 << 48
+
+  role = @outline.role_of(shape, indent)
+  @outline.state = role & state_bits
+  if role & keeps_level != 0 { return }
+
+  @outline.code_level = indent
+  @code.has_spaces |= indent.spaces > 0 or shape.blanks == :jumbled
+  @code.has_tabs |= indent.tabs > 0
+}
+
+inline fn Outline.role_of(self, shape: Shape, indent: Indent) -> u16 {
+  State.numbered(Int(@state) / 2)
+    .pass(shape, is_deeper: (indent.tabs, indent.spaces) > (@code_level.tabs, @code_level.spaces))
+}
+
 // Goes through a span of verbatim lines. They get no rows and set no level, but they may end the
 // statement or the comment that was open above them.
-pub fn Outline.pass_over(edit self, text: [u8], span: Span) {
+pub fn Outline.pass_over(edit self, text: [u8], span: Span, edit interior: Interior) {
   proved require span.is_whole_lines(text) or span.from == span.to <= text.size
   claim never panics
   claim terminates
@@ -428,28 +452,26 @@ pub fn Outline.pass_over(edit self, text: [u8], span: Span) {
 
     end = end_of_line(text[..span.to], start)
     ink_end = blanks_before(text, end)
-    if ink_end > start { @pass_over_line(text[start..ink_end]) }
+    if ink_end > start { @pass_over_line(text[start..ink_end], edit interior) }
 
     proof a_line_is_passed(first, text, span.from, start, ink_end, min(end + 1, span.to))
     start = end + 1
   }
 }
 
-fn Outline.pass_over_line(edit self, line: [u8]) {
+fn Outline.pass_over_line(edit self, line: [u8], edit interior: Interior) {
   proved require line.size > 0, not is_blank(line[line.size - 1])
   claim @code_level == old @code_level and @state == (old self).course().state_below(line)
 
   (tabs, spaces) = line_columns.measure(line)
   ink_start = line.skip(0, blank)
   blanks: Blanks = if ink_start > tabs + spaces { :jumbled } else { orderly_blanks(tabs, spaces) }
-  before = State.numbered(Int(@state) / 2)
-  role = before.pass(
-    Shape.of(line, ink_start, line.size, blanks),
-    is_deeper: (tabs, spaces) > (@code_level.tabs, @code_level.spaces),
-  )
+  (shape, indent) = (Shape.of(line, ink_start, line.size, blanks), Indent { tabs, spaces })
+  interior.add(shape, indent)
+  role = @role_of(shape, indent)
 
   // If it begins a statement, there's no level that the next line could be lined up with.
-  afresh = State { lead: :opens_block, level: before.level }
+  afresh = State { lead: :opens_block, level: State.numbered(Int(@state) / 2).level }
   @state = if role & keeps_level != 0 { role & state_bits } else { u16(2 * afresh.number()) }
 }
 

@@ -40,6 +40,7 @@ pub fn put_findings(edit packed: List<u8>, findings: Findings) {
     some(:tied_steps(one, other)) => (2, one, other)
     some(:narrower_than_tab(spaces, tab_width)) => (3, spaces, tab_width)
     some(:uneven_blocks(tab_width)) => (4, tab_width, 0)
+    some(:verbatim_line(kind)) => (5, Int(kind), 0)
   })
 
   put_number(edit packed, findings.lines.size)
@@ -63,7 +64,8 @@ pub fn read_findings(packed: [u8], edit at: Int) -> Findings {
       (1, lines_each, _) => :tied_kinds(lines_each)
       (2, one, other) => :tied_steps(Width(one), Width(other))
       (3, spaces, tab_width) => :narrower_than_tab(spaces, Width(tab_width))
-      (_, tab_width, _) => :uneven_blocks(Width(tab_width))
+      (4, tab_width, _) => :uneven_blocks(Width(tab_width))
+      (_, kind, _) => :verbatim_line(Kind.all[kind])
     },
   }
 

@@ -258,6 +258,24 @@ fn nested_levels(entries: [Entry]) -> List<Int> {
   levels
 }
 
+// The indents of the verbatim lines that would be code and not lined up, were their region not one.
+fn verbatim_indents(rows: [Row]) -> List<Text> {
+  var indents = List<Text>()
+  for from, first in rows {
+    if not first.starts_verbatim or rows[from - 1].starts_verbatim { continue }
+
+    size = rows[from..].find_where(row => not row.starts_verbatim) else rows.size - from
+    opened = rows[from..from + size].map(row => Row { ..row, starts_verbatim: false })
+    for entry in entries_of(rows[..from] + opened) {
+      if entry.row >= from and entry.code != "" and not entry.continues {
+        indents.push(entry.indent)
+      }
+    }
+  }
+
+  indents
+}
+
 fn fix_indents(edit rows: List<Row>, settings: Settings) {
   entries = entries_of(rows)
   levels =
@@ -294,6 +312,7 @@ fn fix_indents(edit rows: List<Row>, settings: Settings) {
   units = [width, settings.step else width]
   nested = nested_levels(entries)
   if uses_tabs and not units.any(unit => nested.all(spaces => spaces % unit == 0)) { return }
+  if verbatim_indents(rows).any(indent => indent.has(if uses_tabs { ' ' } else { '\t' })) { return }
 
   for entry in entries[1..] {
     column = entry.column(width)

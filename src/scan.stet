@@ -6,7 +6,7 @@ import ./line { is_line }
 import ./line_ends { are_ends_of }
 import ./lines as line_columns { Lines }
 import ./marks
-import ./outline { Course, Outline, Row, Rows }
+import ./outline { Course, Interior, Outline, Row, Rows, VerbatimCode }
 import ./survey { Survey }
 import ./verbatim {
   Span, are_editable_lines, are_spans_of, end_of, ends_in_region, is_in_region, is_ink_editable,
@@ -20,6 +20,7 @@ pub type Scan {
   pub readonly rows: Rows,            // the row above the text, and then those that start there
   pub readonly text_above: List<u8>,  // what the first row's offsets are in
   pub readonly starts_verbatim: ProofOnly<Bool>,
+  pub readonly verbatim_code: VerbatimCode,  // in this piece and those before it
   has_verbatim: Bool,
 }
 
@@ -64,6 +65,7 @@ pub fn Scan.add_to(self, edit survey: Survey, text: [u8]) {
   claim never panics
   claim terminates
   claim survey.has_counted(old survey, @rows, @rows.roles.size) and survey.has_seen_all(@rows)
+  claim survey.verbatim_code == @verbatim_code
   claim every kind in 0..3 {
     survey.ends.counts[kind] == (old survey).ends.counts[kind] + @ends.counts[kind]
   }
@@ -71,12 +73,14 @@ pub fn Scan.add_to(self, edit survey: Survey, text: [u8]) {
   survey.ends.add(@ends)
   survey.has_verbatim |= @has_verbatim
   survey.add_rows(text, @text_above, @rows)
+  survey.verbatim_code = @verbatim_code
 }
 
 // What a piece needs to know of those before it.
 pub type Scanner {
   pub readonly is_verbatim: Bool = false,
   outline: Outline = Outline(),
+  interior: Interior = Interior {},
   above: Row = Row {},
   text_above: List<u8> = [],
 }
@@ -172,6 +176,7 @@ fn Scanner.read(edit self, text: [u8], census: Census, wants_rows: Bool) -> Scan
     rows,
     text_above: @text_above,
     starts_verbatim,
+    verbatim_code: @interior.code,
     has_verbatim,
   }
 }
@@ -231,15 +236,15 @@ inline fn Scanner.add_rows(
     proof marks.counts_grow(text, :cr_or_lf, span.to, text.size)
     spec before = rows.lines
     spec earlier = @outline
-    @outline.pass_over(text, Span { from: reached, to: span.from })
+    @outline.pass_over(text, Span { from: reached, to: span.from }, edit @interior)
     proof outline.rows_lead_on(rows, earlier, @outline, text, reached, span.from)
     @outline.follow(text, span, min(breaks, span.to - span.from), census.has_tabs, edit rows)
     proof one_more_part(before, rows.lines, text, _starts_verbatim, reached, span)
-    reached = span.to
+    (reached, @interior.outline) = (span.to, @outline)
   }
 
   spec earlier = @outline
-  @outline.pass_over(text, Span { from: reached, to: text.size })
+  @outline.pass_over(text, Span { from: reached, to: text.size }, edit @interior)
   proof outline.rows_lead_on(rows, earlier, @outline, text, reached, text.size)
 }
 

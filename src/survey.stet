@@ -5,8 +5,8 @@ import masks
 import ./blocks
 import ./endings { Ending, Ends }
 import ./outline {
-  Row, Rows, continues, is_jumbled, is_passed_over, is_tabbed, leads_into_block, level_has_tabs,
-  level_is_mixed, may_run_on,
+  Row, Rows, VerbatimCode, continues, is_jumbled, is_passed_over, is_tabbed, leads_into_block,
+  level_has_tabs, level_is_mixed, may_run_on,
 }
 
 // The steps and tab widths that can be inferred. A single space is far more often alignment.
@@ -19,6 +19,7 @@ pub type Tally = [Int; max_width + 1]
 pub data Survey {
   ends: Ends = Ends {},
   has_verbatim: Bool = false,
+  verbatim_code: VerbatimCode = VerbatimCode {},
   has_tabs: Bool = false,  // whether any indent has a tab
   tab_lines: Int = 0,  // level lines with a tab in the indent
   space_lines: Int = 0,  // level lines that are indented by `min_width` spaces or more, and no tab
