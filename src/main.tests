@@ -77,6 +77,21 @@ test "a note doesn't fail the run" with scenarios {
   })
 }
 
+test "a blank after a backslash is kept, with a note" with scenarios {
+  with_tool(() => {
+    write_file("a.sh", "echo a\\ \r\necho b \necho c\n")
+    note = "a.sh:1: note: blanks after a backslash\n"
+    expect run_command("a.sh") == CommandResult {
+      exit_code: 1,
+      stdout: note + "a.sh:1: ends in CRLF, expected LF\na.sh:2: trailing blanks\n",
+    }
+
+    expect run_command("--fix a.sh") == CommandResult { stdout: "a.sh: fixed\n" + note }
+    expect read_file("a.sh") == "echo a\\ \necho b\necho c\n"
+    expect run_command(each("a.sh", "--fix a.sh")) == CommandResult { stdout: note }
+  })
+}
+
 test "a file that's named twice is fixed once" with scenarios {
   with_tool(() => {
     expect run_command("--fix messy ./messy") == CommandResult { stdout: "messy: fixed\n" }
