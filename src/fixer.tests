@@ -204,6 +204,7 @@ test "every text of up to six symbols keeps the rules" {
 
 table Piece | text: Str {
   word      | "x"
+  backslash | "\\"
   space     | " "
   tab       | "\t"
   lf        | "\n"
@@ -227,6 +228,20 @@ test "a verbatim region comes through whole" (
 ) {
   region = "wsfix:off<{text_of(inside.filter(piece => piece != :on))}>wsfix:on;"
   expect fixed(text_of(before) + region + text_of(after), settings).contains(region)
+}
+
+// The harm here would be a line that's joined to the next, or parted from it.
+test "each backslash ends its line just if it did before" (
+  pieces: List<Piece>,
+  settings: Settings,
+) {
+  text = text_of(pieces)
+  (before, after) =
+    (text.split('\\').list(), fixed(text, settings).split('\\').map(part => copy part))
+  for at in 1..before.size {
+    expect (after[at].get(0) is none | some('\r' | '\n'))
+      == (before[at].get(0) is none | some('\r' | '\n'))
+  }
 }
 
 test "programs keep the rules" (size: u8) {

@@ -1,7 +1,7 @@
 // The only way that a text is rewritten. Whatever its caller asks for, a Patch can't add, drop or
-// reorder a byte that isn't whitespace, or change a verbatim region.
+// reorder a byte that isn't whitespace, change a verbatim region, or take a blank from after a backslash.
 import ./indents { indents_of }
-import ./marks { ends_line, is_break, is_ink }
+import ./marks { ends_line, is_blank, is_break, is_ink }
 import ./verbatim { has_same_regions, is_in_region }
 
 pub spec fn ink_of(text: [u8]) -> [u8] { text.filter(byte => byte is not ' ' | '\t' | '\r' | '\n') }
@@ -61,6 +61,9 @@ pub fn Patch.replace(edit self, from: Size, to: Size, replacement: [u8]) {
   proved require not is_in_region(@source, @starts_verbatim, from)
   proved require (every at in from..to { not is_ink(@source[at]) }),
     every byte in replacement { not is_ink(byte) }
+
+  // A blank after a backslash stays, or the backslash could join its line to the next.
+  proved require from == 0 or @source[from - 1] != '\\' or not is_blank(@source[from])
 
   // It doesn't join what was apart, and it may change an indent only if those aren't to be kept.
   proved require if is_break(@source[to - 1]) {
