@@ -14,10 +14,13 @@ None.
    statements to end up with different indents.
 8. A fix never converts some statements of a block while a verbatim region holds others in the old
    kind of indent.
+9. Trimming never leaves a backslash at the end of a line that had a blank after it.
 
 ## Other rules
 - A line that's off the indent step only gets a note, since a move could put it in another block. A
   step is rewritten only where the settings dictate one and the whole file can move in proportion.
+- Trailing blanks that directly follow a backslash are all kept, in any file. They get a note just
+  where they would otherwise have been trimmed, and the line's ending is still fixed.
 - A lone CR is a line ending, as in EditorConfig. So a raw CR inside a string is rewritten unless it's
   marked as verbatim. CR CR LF is two endings, so a fix of such a file doubles its lines.
 - In a tie between endings, LF wins, and then CRLF.

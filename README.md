@@ -27,6 +27,8 @@ with a byte below 9, such as NUL, is binary and isn't touched. A tiny binary fil
   keeps its column at that width. That's a guess, and a wrong one can put a line in the wrong block.
   Setting `tab_width` avoids it.
 
+Trailing blanks after a backslash get a note too, and are kept, since trimming them could join two lines.
+
 If tabs and spaces are tied, or two steps are, it says so, exits with 1 and leaves that file's
 indentation alone. Endings and trailing blanks are still fixed. It does the same if a file should have
 tabs, and its blocks aren't a whole number of them.
@@ -89,6 +91,7 @@ Proved of a text in memory, which is a file of up to 128 KB or one piece of a la
 - **A fix in memory ends,** because it gives up with a panic after about as many rounds as the text has
   bytes. That it settles before then is only tested. It has no other panic but the check of a tie. A
   large file's rounds have the same limit, but the loops that read it have no claim that they end.
+- **No edit takes away a blank that directly follows a backslash.**
 - **The SIMD scan finds what a plain loop over bytes would:** the regions, the number of each ending,
   the odd line ends, every line with its tabs and spaces, where its comment begins, whether it's only
   lined up, and the votes for tabs, spaces and each step. For a small file, a tie in those votes is

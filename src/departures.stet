@@ -14,7 +14,11 @@ pub type Departure =
   | step(found: Width, expected: Width)
   | off_step(spaces: Size, step: Width)
   | trailing_blanks
+  | blanks_after_backslash
   | ending(found: Ending, expected: Ending)
+
+// These may be so on purpose, and no fix would clear them.
+pub fn Departure.is_note(self) -> Bool { self is :off_step(_, _) | :blanks_after_backslash }
 
 // The plain version: the indent that a row should get in place of its own, if any.
 pub spec fn new_indent(text: [u8], scan: Scan, verdict: Verdict, at: Int) -> Indent? {
@@ -46,8 +50,8 @@ pub inline fn judge_row(
   proved require scan.is_of(text), 1 <= at < scan.rows.roles.size
   claim if not verdict.allows_edits() { result is none }
   claim match result {
-    some((departure, indent)) => indent == new_indent(text, scan, verdict, at)
-      and (indent is none) == (departure is :off_step(_, _))
+    some((departure, indent)) =>
+      indent == new_indent(text, scan, verdict, at) and (indent is none) == departure.is_note()
     none => new_indent(text, scan, verdict, at) is none
   }
 

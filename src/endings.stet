@@ -372,6 +372,12 @@ pub inline fn blanks_before(text: [u8], end: Size) -> Size {
   at
 }
 
+// Returns where a line ends once it's trimmed. Blanks after a backslash are kept.
+pub inline fn trimmed_end(text: [u8], end: Size) -> Size {
+  from = blanks_before(text, end)
+  if text.get(from - 1) == '\\' { end } else { from }
+}
+
 const breaks = ascii_set("\r\n")
 
 // Returns the end of the line that `at` is in.

@@ -54,6 +54,7 @@ table Piece | text: Str {
   c_end     | "*/\n"
   directive | "#define A \\\n"
   backslash | "x \\\n"
+  escape    | "\\ "
   lf        | "\n"
 }
 

@@ -2,10 +2,10 @@
 import ./convention { Convention }
 import ./departures { Departure, Walk, judge_row, keeps_rows, odd_ends_of }
 import ./dictated { Settings }
-import ./endings { count_endings, ending_at, is_odd_end }
+import ./endings { count_endings, ending_at, is_odd_end, trimmed_end }
 import ./indentation { Doubt }
 import ./indents { indents_of }
-import ./mending { has_edits, plain_mend }
+import ./mending { any_needs_edit, has_edits, needs_edit, plain_mend }
 import ./outline
 import ./patch { is_faithful }
 import ./scan as scans { Scan, Scanner }
@@ -18,11 +18,10 @@ pub data Finding { line: Size, count: Size = 1, departure: Departure }
 // `lines` is in the order of each finding's first line.
 pub data Findings { doubt: Doubt? = none, lines: List<Finding> = [] }
 
-// A line that's off the step may be so on purpose, and no fix would clear it, so it's only a note.
 pub fn Findings.can_be_mended(self) -> Bool { can_mend(@lines) }
 
 fn can_mend(findings: [Finding]) -> Bool {
-  findings.any(finding => finding.departure is not :off_step(_, _))
+  findings.any(finding => not finding.departure.is_note())
 }
 
 pub fn Findings.has_only_notes(self) -> Bool { @doubt is none and not @can_be_mended() }
@@ -40,11 +39,11 @@ type Ledger {
 fn Ledger.add(edit self, finding: Finding) {
   require finding.line + finding.count <= 1 << 56
   claim never panics
-  claim can_mend(@findings) == (can_mend(old @findings) or finding.departure is not :off_step(_, _))
+  claim can_mend(@findings) == (can_mend(old @findings) or not finding.departure.is_note())
 
   slot = match finding.departure {
     :indent(_) | :step(_, _) | :off_step(_, _) => 0
-    :trailing_blanks => 1
+    :trailing_blanks | :blanks_after_backslash => 1
     :ending(_, _) => 2
   }
 
@@ -148,13 +147,13 @@ fn Ledger.add_all(edit self, text: [u8], scan: Scan, judgment: Judgment, first_l
   spec first_row = if judgment.may_depart { 1 } else { row_count }
   while walk.next(text, scan, convention) is some(stop) {
     invariant walk.is_of(text, scan, convention) and first_row <= walk.row_ahead(scan) <= row_count
-    invariant 1 <= line <= first_line + counted and walk.ends_ahead().size <= all_ends.size
+    invariant 1 <= line <= first_line + counted
     invariant counted <= (walk.ends_ahead().first() else text.size) <= text.size
     invariant walk.row_ahead(scan) == row_count
       or counted <= scan.rows.lines.at(walk.row_ahead(scan)).start
-    invariant can_mend(@findings)
+    invariant (can_mend(@findings) or any_needs_edit(text, convention, walk.ends_ahead()))
       == (could_mend
-        or walk.ends_ahead().size < all_ends.size
+        or any_needs_edit(text, convention, all_ends)
         or not keeps_rows(text, scan, convention.indentation, first_row, walk.row_ahead(scan)))
     decreases row_count - walk.row_ahead(scan) + walk.ends_ahead().size
 
@@ -184,10 +183,14 @@ inline fn Ledger.add_end(edit self, text: [u8], convention: Convention, end: Siz
   proved require line < 1 << 56,
     end <= text.size,
     is_odd_end(text, end, convention.ending, convention.trims)
-  claim can_mend(@findings)
+  claim can_mend(@findings) == (can_mend(old @findings) or needs_edit(text, convention, end))
 
   if convention.trims and text.get(end - 1) is some(' ' | '\t') {
-    @add(Finding { line, departure: :trailing_blanks })
+    is_kept = trimmed_end(text, end) == end
+    @add(Finding {
+      line,
+      departure: if is_kept { :blanks_after_backslash } else { :trailing_blanks },
+    })
   }
 
   if ending_at(text, end) is some(found) and found != convention.ending {

@@ -16,6 +16,17 @@ expect fixed("a\rb\r\n") == "a\r\nb\r\n"
 expect fixed("a \t\n  \nb  ") == "a\n\nb"
 expect fixed("a\r \nb\n") == "a\n\nb\n"  // Trimming mustn't join a CR and an LF.
 
+expect fixed("a\\ \t\r\nb\\ c \nd\\\\\t\n\\ ") == "a\\ \t\nb\\ c\nd\\\\\t\n\\ "
+
+test "blanks after a backslash get a note just where they would have been trimmed" {
+  text = "a\\ \nb\\\t\nc \nwsfix:off\nd\\ \n"
+  expect check(text, Settings { trims: false }) == Findings {}
+  expect check(text).lines == [
+    Finding { line: 1, count: 2, departure: :blanks_after_backslash },
+    Finding { line: 3, departure: :trailing_blanks },
+  ]
+}
+
 // Indentation
 expect fixed("a\n    b\n\t\tc\n    d\n") == "a\n    b\n        c\n    d\n"
 expect fixed("a\n  b\n  \t c\n  d\n") == "a\n  b\n     c\n  d\n"
@@ -189,7 +200,9 @@ fn expect_the_rules(text: Str, settings: Settings = Settings {}) {
   for lines in [1, 3] { expect findings == check_pieces(text, settings, lines) }
 
   if findings.doubt is not none { expect plain.indents_of(once) == plain.indents_of(text) }
-  expect findings.lines.all(finding => finding.departure is :off_step(_, _)) == (once == text)
+  expect findings.lines.all(
+    finding => finding.departure is :off_step(_, _) | :blanks_after_backslash
+  ) == (once == text)
 }
 
 test "any text keeps the rules" (text: Text) { expect_the_rules(text) }

@@ -1,7 +1,7 @@
 // Makes the edits that mend a scanned text's departures.
 import ./convention { Convention, is_change }
 import ./departures { Walk, judge_row, keeps_rows, new_indent, odd_ends_of }
-import ./endings { blanks_before, ending_at, ending_begun }
+import ./endings { ending_at, ending_begun, trimmed_end }
 import ./indents { indents_of }
 import ./line { indent_size, line_end }
 import ./line_ends { departs_at }
@@ -34,6 +34,10 @@ pub spec fn plain_mend(
   }
 
   end = ends.first() else return between(text, done, text.size)
+  if not needs_edit(text, convention, end) {
+    return plain_mend(text, scan, convention, row, ends[1..], done)
+  }
+
   between(text, done, kept_end(text, convention, end))
     + new_ending(text, convention, end)
     + plain_mend(text, scan, convention, row, ends[1..], next_start(text, end))
@@ -47,18 +51,30 @@ spec fn blanks_of(indent: Indent) -> [u8] {
   repeated_byte('\t', indent.tabs) + repeated_byte(' ', indent.spaces)
 }
 
-spec fn kept_end(text: [u8], convention: Convention, end: Int) -> Int {
+spec fn blanks_start(text: [u8], end: Int) -> Int {
   claim result <= end
     and (result >= 0 or result == end)
     and every at in result..end { is_blank(byte_at(text, at)) }
-  claim if convention.trims { not is_blank(byte_at(text, result - 1)) } else { result == end }
+  claim not is_blank(byte_at(text, result - 1))
   decreases max(end, 0)
 
-  if convention.trims and is_blank(byte_at(text, end - 1)) {
-    kept_end(text, convention, end - 1)
-  } else {
-    end
-  }
+  if is_blank(byte_at(text, end - 1)) { blanks_start(text, end - 1) } else { end }
+}
+
+spec fn kept_end(text: [u8], convention: Convention, end: Int) -> Int {
+  start = blanks_start(text, end)
+  if convention.trims and byte_at(text, start - 1) != '\\' { start } else { end }
+}
+
+// An odd end needs no edit if it's odd only for blanks that are kept.
+pub spec fn needs_edit(text: [u8], convention: Convention, end: Int) -> Bool {
+  kept_end(text, convention, end) < end
+    or (ending_begun(text, end) else convention.ending) != convention.ending
+}
+
+pub spec fn any_needs_edit(text: [u8], convention: Convention, ends: [Int]) -> Bool {
+  end = ends.first() else return false
+  needs_edit(text, convention, end) or any_needs_edit(text, convention, ends[1..])
 }
 
 spec fn new_ending(text: [u8], convention: Convention, end: Int) -> [u8] {
@@ -71,7 +87,7 @@ spec fn next_start(text: [u8], end: Int) -> Int {
 
 // The plain version has an edit, unless the indents are passed over and it's to one of those.
 pub spec fn has_edits(text: [u8], scan: Scan, convention: Convention, may_depart: Bool) -> Bool {
-  not odd_ends_of(text, scan, convention).is_empty()
+  any_needs_edit(text, convention, odd_ends_of(text, scan, convention))
     or (may_depart and not keeps_rows(text, scan, convention.indentation, 1, scan.rows.roles.size))
 }
 
@@ -101,9 +117,12 @@ pub fn mend(text: [u8], scan: Scan, convention: Convention, may_depart: Bool) ->
     invariant plain
       == patch.output
         + plain_mend(text, scan, convention, walk.row_ahead(scan), walk.ends_ahead(), patch.done)
+    invariant any_needs_edit(text, convention, all_ends)
+      or not any_needs_edit(text, convention, walk.ends_ahead())
     invariant if patch.done == 0 {
       patch.output.is_empty()
-        and walk.ends_ahead() == all_ends
+        and any_needs_edit(text, convention, walk.ends_ahead())
+          == any_needs_edit(text, convention, all_ends)
         and keeps_rows(text, scan, convention.indentation, first_row, walk.row_ahead(scan))
     } else {
       has_edits(text, scan, convention, may_depart)
@@ -217,15 +236,24 @@ inline fn mend_end(
   proved require _later.is_empty()
     or (end < _later[0]
       and departs_at(text, scan.starts_verbatim, convention.ending, convention.trims, _later[0]))
-  claim is_for(patch, text, scan, convention) and patch.done > 0
+  claim is_for(patch, text, scan, convention)
+  claim if needs_edit(text, convention, end) {
+    patch.done > 0
+  } else {
+    patch.done == old patch.done and patch.output == old patch.output
+  }
+
   claim is_before(text, scan, patch.done, _row, _later.first())
   claim old patch.output + plain_mend(text, scan, convention, _row, [end] + _later, old patch.done)
     == patch.output + plain_mend(text, scan, convention, _row, _later, patch.done)
 
-  from = if convention.trims { blanks_before(text, end) } else { end }
-  to = end + (ending_at(text, end)?.bytes else "").size
+  from = if convention.trims { trimmed_end(text, end) } else { end }
+  found = ending_at(text, end)
+  to = end + (found?.bytes else "").size
   prove from == kept_end(text, convention, end) and to == next_start(text, end)
   prove ([end] + _later)[1..] == _later
+  if from == end and (found else convention.ending) == convention.ending { return }
+
   proof verbatim.whitespace_is_in_one_region(text, scan.starts_verbatim, from, end)
   proof if _row < scan.rows.roles.size { scans.a_row_is_editable(scan, text, _row) }
   patch.replace(from, to, if end == text.size { "" } else { convention.ending.bytes })
@@ -251,7 +279,8 @@ pub proof fn rows_are_passed(
       rows_are_passed(text, scan, convention, from + 1, to, ends, done)
     } else {
       if to < scan.rows.roles.size { scans.rows_are_in_order(scan, text, from, to) }
-      rows_are_passed(text, scan, convention, from, to, ends[1..], next_start(text, ends[0]))
+      next = if needs_edit(text, convention, ends[0]) { next_start(text, ends[0]) } else { done }
+      rows_are_passed(text, scan, convention, from, to, ends[1..], next)
     }
   }
 }

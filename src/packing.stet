@@ -53,6 +53,7 @@ pub fn put_findings(edit packed: List<u8>, findings: Findings) {
       :off_step(spaces, step) => (2, spaces, step)
       :trailing_blanks => (3, 0, 0)
       :ending(found, expected) => (4, Int(found), Int(expected))
+      :blanks_after_backslash => (5, 0, 0)
     })
   }
 }
@@ -80,7 +81,8 @@ pub fn read_findings(packed: [u8], edit at: Int) -> Findings {
         (1, found, expected) => :step(Width(found), Width(expected))
         (2, spaces, step) => :off_step(spaces, Width(step))
         (3, _, _) => :trailing_blanks
-        (_, found, expected) => :ending(Ending.all[found], Ending.all[expected])
+        (4, found, expected) => :ending(Ending.all[found], Ending.all[expected])
+        (_, _, _) => :blanks_after_backslash
       },
     })
   }

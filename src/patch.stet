@@ -1,5 +1,6 @@
 // The only way that a text is rewritten. Whatever its caller asks for, a Patch can't add, drop or
-// reorder a byte that isn't whitespace, change a verbatim region, or take a blank from after a backslash.
+// reorder a byte that isn't whitespace, change a verbatim region, or take a blank from after a
+// backslash.
 import ./indents { indents_of }
 import ./marks { ends_line, is_blank, is_break, is_ink }
 import ./verbatim { has_same_regions, is_in_region }

@@ -344,7 +344,8 @@ fn fix_once(text: Str, settings: Settings) -> Text {
 
   for edit row in rows {
     if row.ends_verbatim { continue }
-    if settings.trims { row.content = row.content.trim_end_chars(blank) }
+    trimmed: Text = row.content.trim_end_chars(blank)
+    if settings.trims and not trimmed.ends_with("\\") { row.content = trimmed }
     if row.ending != "" { row.ending = ending }
   }
 

@@ -134,6 +134,7 @@ fn add_departure(edit report: Text, departure: Departure) {
     :step(found, expected) => report.add("indented in steps of {found}, expected {expected}")
     :off_step(spaces, step) => report.add("note: an indent of {spaces} is off the step of {step}")
     :trailing_blanks => report.add("trailing blanks")
+    :blanks_after_backslash => report.add("note: blanks after a backslash")
     :ending(found, expected) => report.add("ends in {found.label}, expected {expected.label}")
   }
 }
