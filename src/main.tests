@@ -129,6 +129,19 @@ test "unsetting a key leaves Markdown's line breaks and a patch's blanks alone" 
   })
 }
 
+test "keep_indent doesn't turn on a file that's off by default" with scenarios {
+  with_tool(() => {
+    write_file(".editorconfig", "root = true\n[*]\nwsfix = keep_indent\n[c.diff]\nwsfix = on\n")
+    for path in ["a.patch", "c.diff"] { write_file(path, "-a \n+b\n") }
+    write_file("b.tsv", "a\t\n")
+    write_file("d.txt", "café \n")
+    expect run_command("a.patch b.tsv c.diff d.txt") == CommandResult {
+      exit_code: 1,
+      stdout: "c.diff:1: trailing blanks\nd.txt:1: trailing blanks\n",
+    }
+  })
+}
+
 test "nothing under a broken .editorconfig is touched" with scenarios {
   with_tool(() => {
     write_file("a/.editorconfig", "[*]\ntrim_trailing_whitespace = flase\n")
