@@ -47,6 +47,16 @@ test "a key that's unset is as if it had never been set" {
   expect under("[*]\n{key} = {value}\n[{name}]\n{key} = unset", name) == under("", name)
 }
 
+test "no setting but `wsfix = on` has more of a file examined" {
+  name = each("a.c", "Makefile", "a.md", "a.diff", "a.patch", "a.pdf", "a.tsv", ".gitignore")
+  section = each("[*]", "[{name}]", "[*]\nwsfix = on\n[{name}]")
+  setting = each("wsfix = keep_indent", "wsfix = off", "wsfix = unset")
+  other = each("", "indent_style = space", "trim_trailing_whitespace = true", "end_of_line = lf")
+
+  // Extents go from the most to the least.
+  expect Int(under("{section}\n{setting}\n{other}", name).extent) >= Int(under("", name).extent)
+}
+
 test "a nearer file overrides a farther one" {
   (far, near) =
     (parse("[src/*]\nindent_style = tab\nend_of_line = cr"), parse("[*]\nend_of_line = lf"))
