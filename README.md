@@ -62,7 +62,8 @@ its own, `wsfix`, which is `on`, `keep_indent` or `off`:
 
 A file that keeps another step than `indent_size` throughout is reindented. Unless you set those keys
 otherwise, Makefiles, Markdown and YAML keep their indents, Markdown keeps its trailing blanks, and
-.diff, .patch, .pdf, .tsv and .gitignore files are off.
+.diff, .patch, .pdf, .tsv and .gitignore files are off. Only `wsfix = on` turns those on, and
+`keep_indent` doesn't.
 
 Everything from `wsfix:off` to the next `wsfix:on`, or to the end of the file, is left as it is. Put
 the markers in any kind of comment. It doesn't know any language's strings, so mark one whose

@@ -112,8 +112,10 @@ pub fn settings_for(name: Str, configs: [(read Config, Str)]) -> Settings {
     none => if given.kind == :tabs { given.tab_width } else { none }
   }
 
+  // To ask for less mustn't turn on a file that's off by default.
+  stays_off = built_in.extent == :off and given.extent != :on
   Settings {
-    extent: given.extent else built_in.extent else :on,
+    extent: if stays_off { :off } else { given.extent else built_in.extent else :on },
     ending: given.ending,
     trims: given.trims else built_in.trims else true,
     kind: given.kind,
