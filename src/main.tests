@@ -142,6 +142,19 @@ test "keep_indent doesn't turn on a file that's off by default" with scenarios {
   })
 }
 
+test "Makefiles by other names keep their recipes' tabs" with scenarios {
+  with_tool(() => {
+    write_file(".editorconfig", "root = true\n[*]\nindent_style = space\nindent_size = 4\n")
+    paths = "BSDmakefile Kbuild a.mak b.make debian/rules other/rules"
+    for path in paths.words() { write_file(path, "a:\n\tb\n") }
+    write_file("b.make", "a:\n\tb \n")
+    expect run_command(paths) == CommandResult {
+      exit_code: 1,
+      stdout: "b.make:2: trailing blanks\nother/rules:2: tabs in the indent, expected spaces\n",
+    }
+  })
+}
+
 test "nothing under a broken .editorconfig is touched" with scenarios {
   with_tool(() => {
     write_file("a/.editorconfig", "[*]\ntrim_trailing_whitespace = flase\n")
