@@ -155,6 +155,23 @@ test "Makefiles by other names keep their recipes' tabs" with scenarios {
   })
 }
 
+test "however a Makefile is reached, it keeps its tabs, and files of like names don't"
+    with scenarios {
+  makefiles =
+    "Makefile makefile GNUmakefile BSDmakefile Makefile.am Kbuild a.mk a.mak a.make debian/rules"
+  others = "rules debian/a/rules debian/rules2 xdebian/rules a.maker Kbuilder a.mak.d/b"
+  (folder, settings_folder) = each(("r", "."), ("r", "r"), ("r/debian/b", "r/debian"))
+  paths = "{makefiles} {others}".words().map(name => "{folder}/{name}")
+  with_tool(() => {
+    write_file("{settings_folder}/.editorconfig", "root = true\n[*]\nindent_style = space\n")
+    for path in paths { write_file(path, "a:\n\tb \n") }
+    expect run_command("--fix " + each<Text>("r", "{folder}/debian r", paths.join(" "))).exit_code
+      == 0
+    for name in makefiles.words() { expect read_file("{folder}/{name}") == "a:\n\tb\n" }
+    for name in others.words() { expect read_file("{folder}/{name}") == "a:\n    b\n" }
+  })
+}
+
 test "nothing under a broken .editorconfig is touched" with scenarios {
   with_tool(() => {
     write_file("a/.editorconfig", "[*]\ntrim_trailing_whitespace = flase\n")
