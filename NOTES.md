@@ -26,6 +26,8 @@ None.
 - In a tie between endings, LF wins, and then CRLF.
 - The project's settings are its .editorconfig files. A key that's `unset` is as if it had never been
   set, so the built-in settings for Markdown and the like apply again.
+- A Makefile is a file named Makefile, makefile, GNUmakefile, BSDmakefile, Kbuild, `Makefile.*`, `*.mk`,
+  `*.mak` or `*.make`, or `rules` directly in a folder named debian.
 - A verbatim region runs from `wsfix:off` to `wsfix:on`.
 - A missing final newline isn't added, and `insert_final_newline` is ignored.
 - A file is binary if it has a byte below 9, so UTF-16 is too. Nothing is printed for it.

@@ -86,7 +86,13 @@ fn parse_width(value: Str) -> Width? {
 
 // In these files, some whitespace has a meaning. A project's own settings override this.
 const defaults_text: Str = """
-  [\{Makefile,makefile,GNUmakefile,Makefile.*,*.mk,*.md,*.markdown,*.yml,*.yaml}]
+  [\{Makefile,makefile,GNUmakefile,BSDmakefile,Makefile.*,Kbuild,*.mk,*.mak,*.make}]
+  wsfix = keep_indent
+
+  [**/debian/rules]
+  wsfix = keep_indent
+
+  [*.\{md,markdown,yml,yaml}]
   wsfix = keep_indent
 
   [*.\{md,markdown}]
@@ -98,11 +104,11 @@ const defaults_text: Str = """
 
 const defaults: Config = parse(defaults_text) catch _ { panic("it's well formed") }
 
-// Returns the settings for the file `name`. `configs` begins with the farthest from the file, and
-// pairs each with the file's path from that config's folder.
-pub fn settings_for(name: Str, configs: [(read Config, Str)]) -> Settings {
+// Returns the settings for the file at `real_path`. `configs` begins with the farthest from the
+// file, and pairs each with the file's path from that config's folder.
+pub fn settings_for(real_path: Str, configs: [(read Config, Str)]) -> Settings {
   var built_in = Given {}, given = Given {}
-  built_in.apply(defaults, name)
+  built_in.apply(defaults, real_path)
   for (config, path) in configs { given.apply(config, path) }
 
   // EditorConfig has each of the two widths fall back on the other.

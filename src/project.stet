@@ -79,8 +79,7 @@ fn Project.add_top(edit self, path: Path) -> List<Item> {
   if stat.kind == :folder { return [:folder(Folder { top, below: "" })] }
 
   var problems = List<Problem>(), group = Group(top, "")
-  name = real_path[(real_path.find_last('/') else -1) + 1..]
-  settings = Scope { layers: @layers_above(real_path) }.settings_for(real_path, name, edit problems)
+  settings = Scope { layers: @layers_above(real_path) }.settings_for(real_path, edit problems)
     else return problems.map(problem => Item.bad_rules(problem))
   group.push(Target { name: "", size: stat.size, settings })
   [:files(group)]
@@ -163,7 +162,7 @@ fn items_of(folder: Folder, real_path: Str, entries: [io.Entry], scope: Scope) -
 
     if is_folder {
       items.push(:folder(Folder { top: folder.top, below: join(folder.below, entry.name) }))
-    } else if scope.settings_for(path, entry.name, edit problems) is some(settings) {
+    } else if scope.settings_for(path, edit problems) is some(settings) {
       group.push(Target { name: entry.name, size: entry.stat.size, settings })
     }
   }

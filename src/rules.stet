@@ -98,12 +98,7 @@ pub fn Scope.is_ignored(
 }
 
 // Returns none if the file isn't to be examined, as when it's under a broken .editorconfig.
-pub fn Scope.settings_for(
-  self,
-  real_path: Str,
-  name: Str,
-  edit problems: List<Problem>,
-) -> Settings? {
+pub fn Scope.settings_for(self, real_path: Str, edit problems: List<Problem>) -> Settings? {
   var configs = List<(read Config, Str)>()
   for layer in @layers {
     match layer.config {
@@ -120,7 +115,7 @@ pub fn Scope.settings_for(
   }
 
   configs.reverse()
-  settings = editorconfig.settings_for(name, configs)
+  settings = editorconfig.settings_for(real_path, configs)
   if settings.extent == :off { none } else { settings }
 }
 
