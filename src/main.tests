@@ -1,6 +1,7 @@
 // These tests run the real main on a simulated machine.
 import server/scenarios {
-  CommandResult, check_all_or_nothing, check_concurrent, read_file, run_command, write_file,
+  CommandResult, check_all_or_nothing, check_concurrent, read_file, read_file_bytes, run_command,
+  write_file,
 }
 
 const messy: Str = "a \r\nb\nc\n"
@@ -34,6 +35,15 @@ test "a binary file is left alone" with scenarios {
     write_file("picture", "a \r\n\0 \n")
     expect run_command("--fix picture") == CommandResult {}
     expect read_file("picture") == "a \r\n\0 \n"
+  })
+}
+
+test "a raw key is left alone" with scenarios {
+  with_tool(() => {
+    key: List<u8> = [0x9f, 0xff, 0x20, 0x0a]
+    write_file("key", key)
+    expect run_command(each("key", "--fix key")) == CommandResult {}
+    expect read_file_bytes("key") == key
   })
 }
 
