@@ -8,7 +8,7 @@ import ./drafts { Draft, Place, TurnTaken }
 import ./fixer { Checked, Findings, Fixed, Judgment }
 import ./indentation { Doubt }
 import ./indents { indents_of }
-import ./marks { ends_line, is_binary }
+import ./marks { ends_line, is_binary, is_raw }
 import ./patch
 import ./pieces { Binary, PieceSize, Reader, Source, reads_agree }
 import ./scan { Scanner }
@@ -119,6 +119,11 @@ pub fn fix(
       is_settled(draft.written, target.settings, old reader.piece_size)
         and not is_settled(text, target.settings, old reader.piece_size)
     }
+  }
+
+  // A raw key isn't rewritten.
+  claim every text: List<u8> {
+    if succeeds and file_holds(text) and is_raw(text) { result.1 is none }
   }
 
   // Only a settled file or a binary one goes without a draft.

@@ -141,3 +141,28 @@ test "a file may have another size than it was listed with" {
   var reader = Reader(each(3, 100))
   expect check("a", target, edit reader) == fixer.check("a\nb \n")
 }
+
+test "a file is text if it's UTF-8 or has over 512 bytes, whatever its size becomes" (seed: u8) {
+  (start, is_utf8) = each<(List<u8>, Bool)>(
+    ([seed | 128], false),
+    ([0xe2, 0x82], false),
+    ([0xc0, 0x80], false),
+    ([0xed, 0xa0, 0x80], false),
+    ([0xe2, 0x82, 0xac], true),
+  )
+
+  size = each(5, 32, 511, 512, 513, 514)
+  (end, new_end, ending) = each((" \n", "\n", Ending.lf), ("x\n", "x\r\n", Ending.crlf))
+  ink = concat([start, "x".repeat(size - start.size - end.size)])
+  Fs.files["a"] = concat([ink, end])
+  target = Target { name: "a", size: each(size, 1 << 20), settings: Settings { ending } }
+  var reader = Reader(each(100, pieces.usual_piece_size))
+  is_text = is_utf8 or size > 512
+  expect (check("a", target, edit reader) != Findings {}) == is_text
+
+  (findings, possible_draft) =
+    fix("a", target, edit reader, () => Place { path: "a", folder: none })
+  if take possible_draft is some(draft) { expect saved(draft) == :saved }
+  expect findings == Findings {}
+  expect io.read("a") == concat([ink, if is_text { new_end } else { end }])
+}

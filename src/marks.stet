@@ -6,6 +6,9 @@ pub spec fn is_ink(byte: u8) -> Bool { not is_blank(byte) and not is_break(byte)
 
 pub spec fn is_binary(text: [u8]) -> Bool { text.any(byte => byte < '\t') }
 
+// It's binary too, though it may be too short to have such a byte, as a key often is.
+pub spec fn is_raw(text: [u8]) -> Bool { text.size <= 512 and not is_utf8(text) }
+
 // What follows this text begins a line.
 pub spec fn ends_line(text: [u8]) -> Bool { text.is_empty() or is_break(text[text.size - 1]) }
 
