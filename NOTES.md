@@ -30,7 +30,8 @@ None.
   `*.mak` or `*.make`, or `rules` directly in a folder named debian.
 - A verbatim region runs from `wsfix:off` to `wsfix:on`.
 - A missing final newline isn't added, and `insert_final_newline` is ignored.
-- A file is binary if it has a byte below 9, so UTF-16 is too. Nothing is printed for it.
+- A file is binary if it has a byte below 9, so UTF-16 is too. So is one that has at most 512 bytes
+  before the fix, and isn't valid UTF-8. Nothing is printed for either.
 - A string that spans lines is reindented and trimmed like code. If its last line is shallower than
   its statement, the next statement is taken to be lined up if it has spaces after a tab, and keeps
   them. Code in a docstring that's off the step stops the whole file from getting tabs.

@@ -15,7 +15,8 @@ Build it with `stet release -o out/wsfix`. Give it files or folders:
 
 It exits with 0 if nothing departs (or is left after `--fix`), 1 if something does, and 2 on an
 error. In a folder it passes over links, .git, .hg, .svn and whatever a .gitignore ignores. A file
-with a byte below 9, such as NUL, is binary and isn't touched. A tiny binary file may have none.
+is binary, and isn't touched, if it has a byte below 9, such as NUL, or if it has at most 512 bytes and
+isn't valid UTF-8. So a Latin-1 file is text only if it's larger than that.
 
 ## What it infers
 - **The ending** is the commonest of LF, CRLF and CR.
@@ -77,6 +78,7 @@ disk gives back what was written. A fix is written to a *draft*, which then take
   cut short, and differs from it only in spaces, tabs, CRs and LFs. Nothing else writes a file's
   contents, and nothing is written without `--fix`. That the file hasn't changed since is checked
   before each rename, by its size and CRC-64.
+- **A file of at most 512 bytes that isn't UTF-8 gets no draft.**
 - **Verbatim regions come through whole,** byte for byte and at the same place among the other text.
 - **A second run changes nothing,** if it has the same settings. A draft is only handed on once a
   check of it finds nothing to mend, and a file with just those bytes gets no draft. Any text that

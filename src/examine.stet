@@ -23,6 +23,17 @@ pub spec fn file_holds(text: [u8]) -> Bool {
     and (every stat_of(_) returned stat { stat.size == text.size })
 }
 
+spec fn is_text(bytes: [u8]) -> Bool { not is_binary(bytes) and not is_raw(bytes) }
+
+// A file of up to this size is text only if it's UTF-8.
+const most_raw_bytes = 512
+
+fn looks_binary(bytes: [u8]) -> Bool {
+  claim result == not is_text(bytes)
+
+  blocks.is_binary(bytes) or (bytes.size <= most_raw_bytes and bytes.utf8() is none)
+}
+
 // Returns none if the file is large.
 fn read_if_small(path: Path, target: Target, reader: Reader) -> List<u8>? {
   if target.size > reader.piece_size { return none }
@@ -48,18 +59,26 @@ const most_readings = 3
 // Checks a large file, once it holds still or only grows. The Stat is from before it was read.
 fn check_large(file: io.File, settings: Settings, edit reader: Reader) -> (Checked, Stat) {
   claim every text: List<u8> {
-    if fails Binary(_) and file_holds(text) { is_binary(text) }
+    if fails Binary(_) and file_holds(text) { not is_text(text) }
   }
 
   claim reader.piece_size == old reader.piece_size
   claim every text: List<u8> {
     if succeeds and file_holds(text) {
-      result.1.size == text.size and checked(text, settings, reader.piece_size) == result.0
+      result.1.size == text.size
+        and not is_raw(text)
+        and checked(text, settings, reader.piece_size) == result.0
     }
   }
 
   var before = stat_of(file)
   for _ in 0..most_readings {
+    // It may have shrunk since it was listed.
+    if before.size <= most_raw_bytes
+        and looks_binary(pieces.read_start(source_of(file), before.size)) {
+      fail Binary {}
+    }
+
     found = checks.check(source_of(file), before.size, settings, edit reader)
     after = stat_of(file)
     if after == before or after.size > before.size { return (found, before) }
@@ -72,14 +91,14 @@ fn check_large(file: io.File, settings: Settings, edit reader: Reader) -> (Check
 // A binary file has no findings.
 pub fn check(path: Path, target: Target, edit reader: Reader) -> Findings {
   claim every text: List<u8> {
-    if succeeds and file_holds(text) and not is_binary(text) {
+    if succeeds and file_holds(text) and is_text(text) {
       checked(text, target.settings, old reader.piece_size) is some(found)
         and result == found.findings
     }
   }
 
   if read_if_small(path, target, reader) is some(text) {
-    return if blocks.is_binary(text) { Findings {} } else { fixer.check(text, target.settings) }
+    return if looks_binary(text) { Findings {} } else { fixer.check(text, target.settings) }
   }
 
   check_large(open(path), target.settings, edit reader).0.findings catch Binary(_) { Findings {} }
@@ -96,7 +115,7 @@ spec fn is_settled(text: [u8], settings: Settings, piece_size: PieceSize) -> Boo
 
 // The reason that a check of the text gives for leaving its indentation alone, such as a tie.
 spec fn doubt_in(text: [u8], settings: Settings, piece_size: PieceSize) -> Doubt? {
-  if is_binary(text) { return none }
+  if not is_text(text) { return none }
   (try checked(text, settings, piece_size)).findings.doubt
 }
 
@@ -129,7 +148,7 @@ pub fn fix(
   // Only a settled file or a binary one goes without a draft.
   claim every text: List<u8> {
     if succeeds and file_holds(text) and result.1 is none {
-      is_binary(text) or is_settled(text, target.settings, old reader.piece_size)
+      not is_text(text) or is_settled(text, target.settings, old reader.piece_size)
     }
   }
 
@@ -144,7 +163,7 @@ pub fn fix(
 
   text = read_if_small(path, target, reader)
     else return fix_large(open(path), target.settings, edit reader, place)
-  if blocks.is_binary(text) { return (Findings {}, none) }
+  if looks_binary(text) { return (Findings {}, none) }
 
   Fixed { text: possible_text, findings } = fixer.fix(text, target.settings)
   fixed = possible_text else return (findings, none)
@@ -169,6 +188,7 @@ fn fix_large(
   claim every text: List<u8> {
     if succeeds and file_holds(text) and result.1 is some(draft) {
       stands_for(draft, text)
+        and not is_raw(text)
         and is_settled(draft.written, settings, old reader.piece_size)
         and not is_settled(text, settings, old reader.piece_size)
     }
@@ -176,7 +196,7 @@ fn fix_large(
 
   claim every text: List<u8> {
     if succeeds and file_holds(text) and result.1 is none {
-      is_binary(text) or is_settled(text, settings, old reader.piece_size)
+      not is_text(text) or is_settled(text, settings, old reader.piece_size)
     }
   }
 

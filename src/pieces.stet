@@ -41,6 +41,18 @@ fn read_at(source: Source, at: Size, edit into: [u8]) -> Size {
   }
 }
 
+// Returns a file's first `size` bytes, or all of them if it has fewer.
+pub fn read_start(source: Source, size: Size) -> List<u8> {
+  claim every original: List<u8> {
+    if succeeds and reads_agree(original) { result == source.contents(original).first_items(size) }
+  }
+
+  var bytes = List.filled(size, u8(0))
+  count = read_at(source, 0, edit bytes)
+  bytes.truncate(count)
+  bytes
+}
+
 // Returns where the last whole line of a chunk ends. A CR that comes last may be half of an ending.
 fn last_cut(chunk: [u8]) -> Size? {
   claim if result is some(cut) { 0 < cut <= chunk.size and chunk[cut - 1] is '\n' | '\r' }
