@@ -1,8 +1,9 @@
 // These tests run the real main on a simulated machine.
 import server/scenarios {
   CommandResult, check_all_or_nothing, check_concurrent, read_file, read_file_bytes, run_command,
-  write_file,
+  start_command, write_file,
 }
+import tasks
 
 const messy: Str = "a \r\nb\nc\n"
 
@@ -63,6 +64,36 @@ test "after a kill, a power cut or a disk fault, a file is old or fixed" with sc
   // A run doesn't sync the files that it finds clean. So if a sync fails and the power is cut after
   // the next run, the old file may come back. It's whole, and can be fixed again.
   with_tool(() => check_all_or_nothing("--fix messy", second_run_lasts: false))
+}
+
+// Sends a signal to a fix of the files in r after `delay`. Returns false if it had ended by then.
+fn interrupt(arguments: Str, names: [Text], signal: unix.SignalKind, delay: Duration) -> Bool {
+  for name in names { write_file("r/{name}", messy) }
+  fix = start_command("--fix {arguments}")
+  _ = tasks.sleep(delay)
+  had_ended = fix.exit_code() is not none
+  fix.signal(signal)
+  expect fix.wait_for_exit(1s) == if had_ended { 0 } else { Int(signal.exit_code()) }
+  expect fix.stderr() == "" and io.list_names("r") == names
+  for name in names {
+    is_reported = fix.stdout().contains("r/{name}: fixed\n")
+    expect read_file("r/{name}") == "a\nb\nc\n"
+      or (read_file("r/{name}") == messy and not is_reported)
+  }
+
+  not had_ended
+}
+
+test "whenever a signal ends a fix, each file is old or fixed, and no draft is left"
+    with scenarios {
+  signal = each<unix.SignalKind>(:int, :term, :hup)
+  names = List.filled_by(each(2, 20), number => "{number.zero_pad(2)}")
+  arguments: Text = each("r", names.map(name => "r/{name}").join(" "))
+  with_tool(() => {
+    var delay = 0ms
+    while interrupt(arguments, names, signal, delay) { delay += 1ms }
+    trace(delay)
+  })
 }
 
 test "two runs at once act as if one ran after the other" with scenarios {
