@@ -74,8 +74,11 @@ None.
   the file's size and CRC-64.
 - A file of over 128 KB that changes while it's being checked is read again, unless it only grew.
   After three readings that's an error.
-- A fix is first written to a hidden draft beside its file. A kill can leave up to about 1,500 drafts,
-  and the next fix of each file removes its draft.
+- A fix is first written to a hidden draft beside its file. On SIGINT, SIGTERM or SIGHUP, a run stops,
+  removes its drafts and ends by that signal. Its report stops short, so it may not name every file
+  that was fixed.
+- SIGKILL, a second Ctrl-C or a run that's still stuck 5 s after a signal can leave up to about 1,500
+  drafts. The next fix of each file removes its draft.
 - A run that finds another's draft for a file waits for that, and then examines the file afresh.
 - A file is reported as fixed only once that's durable. A run that fixes more than 16 files in
   folders may sync their whole disk, and so wait for other programs' writes too.

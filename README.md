@@ -122,6 +122,7 @@ Only tested:
   muddled, and wherever its regions are and whatever its steps are. The known exceptions are a guessed tab width and strings that span
   lines.
 - A kill, a power cut or a failing disk leaves a file old or fixed, and two runs at once are safe.
+- Ctrl-C, SIGTERM or SIGHUP stops a fix within a few seconds, and leaves no draft.
 - Settings, walking folders, notes, line numbers and the wording of reports.
 
 ## Speed

@@ -165,6 +165,18 @@ fn fingerprint_of(file: FileId, most_bytes: Size, edit reader: Reader) -> Finger
   fingerprint
 }
 
+// A large draft can take long to sync, so this is a wait that a signal cancels.
+fn Draft.sync(edit self) {
+  proved require @stage == :written
+
+  match Disk.sync_yielding(@file, whole: false) {
+    :done => @stage = :synced
+    :failed(reason) => fail reason
+    :canceled => fail FsError.canceled
+    else => fail FsError.other
+  }
+}
+
 // Gives the draft the file's name, unless the file has changed.
 fn Draft.publish(edit self, edit reader: Reader) {
   proved require @stage == :synced
@@ -187,6 +199,7 @@ fn Draft.publish(edit self, edit reader: Reader) {
   match Disk.publish(@file, even_if_canceled: false, stays_open: true) {
     :done => @stage = :published
     :failed(reason) => fail reason
+    :canceled => fail FsError.canceled
     else => fail FsError.other
   }
 
@@ -211,6 +224,7 @@ pub fn sync_together(edit drafts: [Draft]) {
       :done => none
       :failed(:invalid | :unsupported | :denied | :busy) => continue
       :failed(reason) => reason
+      :canceled => :canceled
       else => :other
     }
 
@@ -234,18 +248,15 @@ fn Draft.give_up(edit self, reason: FsError) {
 }
 
 // Publishes the drafts that `sync_together` has synced, which then need it once more. Takes all the
-// others to their end, by syncs of their own.
+// others to their end, by syncs of their own. Once the task is canceled, those that aren't
+// published yet are removed.
 pub fn advance(edit drafts: [Draft], edit reader: Reader) {
   var unsynced_names = List<Int>()
   for at in 0..drafts.size {
     edit draft = drafts[at]
     is_together = draft.stage == :synced
     {
-      if draft.stage == :written {
-        draft.file.sync()
-        draft.stage = :synced
-      }
-
+      if draft.stage == :written { draft.sync() }
       if draft.stage == :synced { draft.publish(edit reader) }
     } catch reason {
       draft.give_up(reason)

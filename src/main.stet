@@ -1,5 +1,6 @@
 import cli
 import io
+import sockets
 import system
 import unix
 import ./drafts
@@ -26,10 +27,13 @@ claim never uses files except [
   drafts.Draft.add,
   drafts.Draft.withdraw,
   drafts.Draft.publish,
-  system.OpenFile.sync,
+  system.Disk.sync_yielding,
   unix.FileControl.sync_filesystem,
   io.sync_parent,
 ]
+
+// A fix that hasn't stopped this long after a signal is killed.
+const grace = 5s
 
 // Prints the problem on standard error, and returns the exit code.
 fn complain(problem: Problem) -> u8 {
@@ -47,7 +51,15 @@ fn run(options: Options) -> u8 {
   project = Project.of(options.paths.map(named => named.path()))
   var exit_code = Status.clean.exit_code
   for problem in project.problems { exit_code = complain(problem) }
-  max(exit_code, workers.run(project, options.fix).exit_code)
+  if not options.fix {
+    return max(exit_code, workers.run(project, should_fix: false).exit_code)
+  }
+
+  // A signal cancels the workers, which then remove their drafts.
+  (status, received) =
+    sockets.until_signal([:int, :term, :hup], grace, () => workers.run(project, should_fix: true))
+  if received is some(signal) { Signals.exit_with_signal(signal) }
+  max(exit_code, status.exit_code)
 }
 
 fn main() -> u8 {

@@ -1,5 +1,6 @@
 // Reads a file a piece at a time, into one buffer that stays in the processor's cache.
 import system { FileId, FsError }
+import tasks
 import ./blocks
 import ./marks { is_binary }
 
@@ -35,6 +36,8 @@ spec fn is_read(contents: [u8], at: Int, into: [u8], count: Int) -> Bool {
 fn read_at(source: Source, at: Size, edit into: [u8]) -> Size {
   claim if succeeds { result <= into.size }
 
+  // A large file's work notices a signal only here.
+  if not tasks.yield_now() { fail FsError.canceled }
   match system.Disk.read_at(source.id, at, edit into) {
     :ok(count) => count
     :failed(reason) => fail reason

@@ -35,7 +35,8 @@ fn Budget.of(core_count: Int, job_count: Size, most_open_files: Int) -> Budget {
   Budget { examiners: min(min(core_count, job_count), threads), threads, drafts }
 }
 
-// Fails if the report can't be printed.
+// Fails if the report can't be printed. If it's canceled, it removes its drafts, and the report
+// stops short of the first job that wasn't finished.
 pub fn run(project: Project, should_fix: Bool) -> Status {
   claim if not should_fix { fix never called }
   claim if not should_fix { do_chores never called }
@@ -60,7 +61,7 @@ pub fn run(project: Project, should_fix: Bool) -> Status {
     )
 
     (status, lost_output) = Board.outcome()
-    if lost_output is some(failure) { fail failure }
+    if lost_output is some(failure) and failure.reason != :canceled { fail failure }
     status
   }
 }
@@ -95,6 +96,7 @@ fn do_job(project: Project, job: Job, should_fix: Bool, edit reader: Reader) {
           (examine.check(path, target, edit reader), false)
         }
       } catch reason {
+        if reason == :canceled { return }
         failures.push((ticket.position, reason))
         reports.push(Report { name: path.display() })
         continue
@@ -120,6 +122,7 @@ fn fix(
   place: fn() -> Place,
 ) -> (Findings, Bool) {
   loop {
+    if not tasks.yield_now() { fail FsError.canceled }
     (findings, possible_draft) = examine.fix(path, target, edit reader, place) catch TurnTaken(_) {
       if tasks.sleep(10ms) is not :woke { fail FsError.canceled }
       continue
@@ -166,7 +169,9 @@ fn advance(take batch: Batch, edit reader: Reader) {
   }
 
   Saves.end_advance(published, ends.size)
-  Board.finish_drafts(ends)
+
+  // A canceled draft is no error to report, so its job is left unfinished.
+  Board.finish_drafts(ends.filter(((_, failure)) => failure != :canceled))
   print_what_is_ready()
 }
 

@@ -38,3 +38,10 @@ for signal in 'INT 130' 'TERM 143' 'HUP 129'; do
   interrupt $signal tree/110 tree/110/100
   expect_whole_files
 done
+
+# A large file's draft is removed while it's being written or synced.
+make_tree
+mkdir tree/000
+{ echo 'a '; yes 'b' | head -n 50000000; } > tree/000/large
+interrupt INT 130 tree/000 tree/000/large
+[ "$(tail -n +2 tree/000/large | wc -c)" = 100000000 ]
