@@ -428,8 +428,8 @@ fn Interior.add(edit self, shape: Shape, indent: Indent) {
 }
 
 inline fn Outline.role_of(self, shape: Shape, indent: Indent) -> u16 {
-  State.numbered(Int(@state) / 2)
-    .pass(shape, is_deeper: (indent.tabs, indent.spaces) > (@code_level.tabs, @code_level.spaces))
+  is_deeper = (indent.tabs, indent.spaces) > (@code_level.tabs, @code_level.spaces)
+  look_up(u16(shape.number() * entries_per_shape), @state, is_deeper)
 }
 
 // Goes through a span of verbatim lines. They get no rows and set no level, but they may end the
