@@ -92,7 +92,6 @@ test "whenever a signal ends a fix, each file is old or fixed, and no draft is l
   with_tool(() => {
     var delay = 0ms
     while interrupt(arguments, names, signal, delay) { delay += 1ms }
-    trace(delay)
   })
 }
 
