@@ -83,8 +83,6 @@ pub fn moves_a_row(text: [u8], scan: Scan, verdict: Verdict) -> Bool {
   claim result == not keeps_rows(text, scan, verdict, 1, scan.rows.roles.size)
 
   for at in 1..scan.rows.roles.size {
-    invariant keeps_rows(text, scan, verdict, 1, at)
-
     if judge_row(text, scan, verdict, at) is some((_, some(_))) { return true }
   }
 

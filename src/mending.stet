@@ -117,8 +117,6 @@ pub fn mend(text: [u8], scan: Scan, convention: Convention, may_depart: Bool) ->
     invariant plain
       == patch.output
         + plain_mend(text, scan, convention, walk.row_ahead(scan), walk.ends_ahead(), patch.done)
-    invariant any_needs_edit(text, convention, all_ends)
-      or not any_needs_edit(text, convention, walk.ends_ahead())
     invariant if patch.done == 0 {
       patch.output.is_empty()
         and any_needs_edit(text, convention, walk.ends_ahead())

@@ -306,6 +306,5 @@ pub proof fn a_row_is_editable(scan: Scan, text: [u8], at: Int) {
   claim is_line(text, found.start, found.ink_end)
     and not is_in_region(text, scan.starts_verbatim, found.start)
 
-  prove is_next_line(scan.rows.lines, at, text, scan.starts_verbatim)
   verbatim.a_line_goes_by_its_start(text, scan.starts_verbatim, found.start, found.ink_end - 1)
 }

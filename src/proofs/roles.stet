@@ -122,8 +122,6 @@ proof fn no_line_is_passed(course: Course, text: [u8], first: Int, from: Int, to
 proof fn whitespace_is_passed(course: Course, text: [u8], first: Int, from: Int, to: Int) {
   require first <= from, has_no_ink(text, from, to)
   claim course.state_past(text, first, to) == course.state_past(text, first, from)
-
-  no_line_is_passed(course, text, first, from, to)
 }
 
 // `text[start..to]` has one line, if it has ink before `ink_end`, and else only whitespace.
