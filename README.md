@@ -28,7 +28,7 @@ isn't valid UTF-8. So a Latin-1 file is text only if it's larger than that.
   keeps its column at that width. That's a guess, and a wrong one can put a line in the wrong block.
   Setting `tab_width` avoids it.
 
-Trailing blanks after a backslash get a note too, and are kept, since trimming them could join two lines.
+Trailing blanks after a backslash only get a note, since trimming them could join two lines.
 
 If tabs and spaces are tied, or two steps are, it says so, exits with 1 and leaves that file's
 indentation alone. Endings and trailing blanks are still fixed. It does the same if a file should have
@@ -101,7 +101,8 @@ Proved of a text in memory, which is a file of up to 128 KB or one piece of a la
   proved to be found. For a large one, adding up its pieces' votes is only tested.
 - **A small file's indents aren't converted if verbatim code was found to have the other kind.** Finding
   that code is only tested, and so is this rule for a large file.
-- **Wrapping goes on through a verbatim region just if all of its code is lined up too.**
+- **Wrapping goes on through a verbatim region just if all of its code is lined up too.** What's lined
+  up goes by the rule for one line, which is only tested.
 - **Given the convention, a round's edits are those of a plain pass** over those lines, which is
   `plain_mend` in src/mending.stet. The two share the rules for one line, which are its role
   (`State.pass`), its new indent, and what names a directive or leaves a bracket open.
@@ -119,8 +120,8 @@ Only tested:
 - A larger file, which is handled in pieces, gets the same report and fix as it would in memory. That
   includes comments, continued directives and backslashes that carry over from one piece to the next.
 - A reindented script keeps its blocks, whatever its comments end in, however its tabs and spaces are
-  muddled, and wherever its regions are and whatever its steps are. The known exceptions are a guessed tab width and strings that span
-  lines.
+  muddled, whatever its steps are and wherever its regions are. The known exceptions are a guessed tab
+  width and strings that span lines.
 - A kill, a power cut or a failing disk leaves a file old or fixed, and two runs at once are safe.
 - Ctrl-C, SIGTERM or SIGHUP stops a fix within a few seconds, and leaves no draft.
 - Settings, walking folders, notes, line numbers and the wording of reports.
