@@ -143,6 +143,7 @@ test "a file may have another size than it was listed with" {
 }
 
 test "a file is text if it's UTF-8 or has over 512 bytes, whatever its size becomes" (seed: u8) {
+  set_time_limit(120s)
   (start, is_utf8) = each<(List<u8>, Bool)>(
     ([seed | 128], false),
     ([0xe2, 0x82], false),

@@ -55,6 +55,21 @@ repeat "$(printf 'wsfix:off \nwsfix:on ')" 400000 > in
 repeat "$(printf 'wsfix:off \nwsfix:on')" 400000 > expected
 expect_fix
 
+# 500,000 blocks with blanks after a backslash, above one verbatim statement that has spaces.
+blocks_ending_in() {
+  repeat "$(printf 'if a:%b\n    b \\ \n        c' "$1")" 1500000
+  printf '    # wsfix:off\n    d\n'
+}
+blocks_ending_in ' ' > split.py
+blocks_ending_in '' > expected
+printf '[split.py]\nindent_style = tab\n' > .editorconfig
+code=0
+"$PROGRAM" --fix split.py > report || code=$?
+[ "$code" = 1 ]
+cmp split.py expected
+grep -qx 'split.py: indentation left alone: a verbatim line is indented with spaces' report
+[ "$(grep -c ': note: blanks after a backslash$' report)" = 500000 ]
+
 # More files than fit in one batch, which are reported in order.
 mkdir tree
 for name in $(seq 1000 1999); do printf 'a \n' > "tree/$name"; done
