@@ -135,6 +135,25 @@ test "a file that changes before its draft is saved keeps that change" {
   expect io.read_text("a") == change and Fs.files.keys() == ["a"]
 }
 
+test "a large file whose doubt goes between two readings has changed" {
+  (text, change) = each(
+    ("a \n\tb\n  c\n", "a \n\tb\n\t\tc\n"),
+    ("a \n\tb\n\tc\n    wsfix:off\n    d\n", "a \n\tb\n\tc\n    wsfix:xff\n    d\n"),
+  )
+
+  Fs.files["a"] = text.bytes.list()
+  target = Target { name: "a", size: text.size, settings: Settings {} }
+  var reader = Reader(4)
+
+  // This comes after the check, and keeps the file's size and time.
+  expect fix("a", target, edit reader, () => {
+    Fs.files["a"] = change.bytes.list()
+    Place { path: "a", folder: none }
+  }) fails FsError.changed
+
+  expect io.read_text("a") == change and Fs.files.keys() == ["a"]
+}
+
 test "a file may have another size than it was listed with" {
   Fs.files["a"] = "a\nb \n".bytes.list()
   target = Target { name: "a", size: each(0, 2, 50), settings: Settings {} }
