@@ -85,7 +85,8 @@ disk gives back what was written. A fix is written to a *draft*, which then take
   has something to mend does get one, unless there's an error.
 - **A tie is reported, and every indent is kept.** If a check finds a tie, the fix's findings have it
   and the draft has the file's indents. Wording such a finding gives its line and a failing status.
-  That a later round of the fix still finds the tie is checked on every call, and would panic.
+  That a later round of the fix still finds the tie is checked on every call. If it didn't, that
+  would be a panic, or for a large file the error that it has changed.
   That every file's findings get as far as being worded, and the status to the exit code, is only tested.
 
 Proved of a text in memory, which is a file of up to 128 KB or one piece of a larger one:

@@ -311,7 +311,9 @@ fn settle(edit draft: Draft, doubt: Doubt?, settings: Settings, edit reader: Rea
     }
 
     Checked { findings, judgment } = checks.check(draft.source(), draft.size, settings, edit reader)
-    fixer.confirm_doubt(doubt, findings.doubt)
+
+    // A fix of line ends settles no doubt, so the draft isn't of the text that was checked.
+    if doubt is not none and findings.doubt != doubt { fail FsError.changed }
     if not findings.can_be_mended() { return findings }
 
     // A file has only one draft at a time.

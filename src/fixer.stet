@@ -369,7 +369,7 @@ fn fix_once(text: [u8], settings: Settings) -> Round {
 }
 
 // Only line ends change in a text whose indentation is in doubt, and they're no evidence of that.
-pub fn confirm_doubt(first: Doubt?, later: Doubt?) {
+fn confirm_doubt(first: Doubt?, later: Doubt?) {
   claim first is none or later == first
 
   if first is not none and later != first { panic("a fix of line ends settled a tie") }
