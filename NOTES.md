@@ -1,7 +1,10 @@
 # Notes
 
 ## Open questions
-None.
+- Should a tie be reported in a file whose string never closes? It isn't. There's no telling which of
+  that file's lines are code, so it's taken to give no evidence, and the string is its only report.
+- In a shell, `cat <<EOF \` has its here-document begin below the line that continues it. Here it
+  begins at the next line ending, escaped or not, so that line keeps its blanks too.
 
 ## Rules that must always hold
 1. Only whitespace ever changes.
@@ -15,6 +18,8 @@ None.
 8. A fix never converts some statements of a block while a verbatim region holds others in the old
    kind of indent.
 9. Trimming never leaves a backslash at the end of a line that had a blank after it.
+10. A fix never changes the blanks inside a string or here-document, or where one opens or closes,
+    within the limit that README.md gives.
 
 ## Other rules
 - A line that's off the indent step only gets a note, since a move could put it in another block. A
@@ -32,17 +37,24 @@ None.
 - A missing final newline isn't added, and `insert_final_newline` is ignored.
 - A file is binary if it has a byte below 9, so UTF-16 is too. So is one that has at most 512 bytes
   before the fix, and isn't valid UTF-8. Nothing is printed for either.
-- A string that spans lines is reindented and trimmed like code. If its last line is shallower than
-  its statement, the next statement is taken to be lined up if it has spaces after a tab, and keeps
-  them. Code in a docstring that's off the step stops the whole file from getting tabs.
+- Blanks inside a string or here-document are kept, and get no report or note, under `keep_indent`
+  too. Its line endings are still counted, reported and fixed.
+- For indentation, a string is part of the line where it opens, and that line is verbatim just if it
+  begins in a region. No `#` before such a string begins a comment. A here-document's lines are passed
+  over like empty ones. Markers work inside both.
+- A file in which a string or here-document never closes isn't changed, and that's its only report. A
+  plain quote or a `/*` that never closes doesn't count, and a `<<` on the last line does.
+- In a shell script, a `#` after an escaped blank begins a comment. A `<<` with no word announces
+  nothing, and `<<''` runs to an empty line.
+- With `wsfix_strings = none`, a string that spans lines is reindented and trimmed like code.
 - A region begins and ends at the markers themselves. So the indent before `wsfix:off` and the line
   end after `wsfix:on` are fixed. A marker that's followed by a letter isn't one.
 - Verbatim lines give no evidence, and a file with a region isn't given a new step. Wrapping goes on
   through a region only if all of its code is lined up too.
 - If an indent would be converted, and a verbatim line of code has the other kind anywhere in its
   indent, the file's indentation is reported and left alone, as in a tie. Lines that are only lined
-  up, even with another verbatim line, or are only a `#` comment don't count. Any other reason for
-  leaving the indentation alone comes first.
+  up, even with another verbatim line, are only a `#` comment, or begin inside a string or
+  here-document don't count. Any other reason for leaving the indentation alone comes first.
 - An indent of one space is no evidence for spaces.
 - A line is "only lined up" if it's deeper than the line that it continues, and follows code that ends
   in `,`, `\`, `&` or `+` or is inside a `/*` comment. So is a deeper line with spaces after tabs,
