@@ -7,6 +7,14 @@ pub type Kind = tabs | spaces
 // How much of a file is examined.
 pub type Extent = on | keep_indent | off
 
+// How a file's strings are written.
+pub table Syntax | setting: Str {
+  triple_quotes  | "triple_quotes"
+  backticks      | "backticks"
+  shell          | "shell"
+  no_strings     | "none"
+}
+
 pub data Settings {
   extent: Extent = :on,
   ending: Ending? = none,
@@ -14,4 +22,5 @@ pub data Settings {
   kind: Kind? = none,
   step: Width? = none,
   tab_width: Width? = none,
+  strings: Syntax? = none,
 } where step is none or tab_width is not none

@@ -1,5 +1,5 @@
 // Reads .editorconfig files, and works out what they dictate for a path.
-import ./dictated { Extent, Kind, Settings }
+import ./dictated { Extent, Kind, Settings, Syntax }
 import ./endings { Ending }
 import ./outline { Width }
 import ./section_pattern { Pattern }
@@ -14,6 +14,7 @@ type Property =
   | end_of_line(Ending?)
   | trim_trailing_whitespace(Bool?)
   | wsfix(Extent?)
+  | wsfix_strings(Syntax?)
 
 type Section { pattern: Pattern, properties: List<Property> = [] }
 
@@ -65,6 +66,8 @@ fn parse_property(key: Str, value: Str) -> Property? {
     "end_of_line" => :end_of_line(choose(value, Ending.all.map(ending => (ending.name, ending))))
     "trim_trailing_whitespace" => :trim_trailing_whitespace(parse_flag(value))
     "wsfix" => :wsfix(choose(value, Extent.all.map(extent => (extent.name, extent))))
+    "wsfix_strings" =>
+      :wsfix_strings(choose(value, Syntax.all.map(syntax => (syntax.setting, syntax))))
     else => none
   }
 }
@@ -100,6 +103,15 @@ const defaults_text: Str = """
 
   [\{*.diff,*.patch,*.pdf,*.tsv,.gitignore}]
   wsfix = off
+
+  [*.\{py,pyi}]
+  wsfix_strings = triple_quotes
+
+  [*.go]
+  wsfix_strings = backticks
+
+  [*.\{sh,bash}]
+  wsfix_strings = shell
   """
 
 const defaults: Config = parse(defaults_text) catch _ { panic("it's well formed") }
@@ -127,6 +139,7 @@ pub fn settings_for(real_path: Str, configs: [(read Config, Str)]) -> Settings {
     kind: given.kind,
     step,
     tab_width: given.tab_width else step,
+    strings: given.strings else built_in.strings,
   }
 }
 
@@ -138,6 +151,7 @@ type Given {
   ending: Ending? = none,
   trims: Bool? = none,
   extent: Extent? = none,
+  strings: Syntax? = none,
 }
 
 fn Given.apply(edit self, config: Config, path: Str) {
@@ -152,6 +166,7 @@ fn Given.apply(edit self, config: Config, path: Str) {
         :end_of_line(ending) => @ending = ending
         :trim_trailing_whitespace(trims) => @trims = trims
         :wsfix(extent) => @extent = extent
+        :wsfix_strings(syntax) => @strings = syntax
       }
     }
   }

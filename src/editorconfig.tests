@@ -30,9 +30,14 @@ expect under("[*]\nindent_style = space", "Makefile").extent == :keep_indent
 expect under("", "a.md") == Settings { extent: :keep_indent, trims: false }
 expect under("", "a.patch").extent == :off
 expect under("[*.patch]\nwsfix = on", "a.patch").extent == :on
+expect under("", "a.py").strings == :triple_quotes and under("", "a.pyi").strings == :triple_quotes
+expect under("", "a.sh").strings == :shell and under("", "a.bash").strings == :shell
+expect under("", "a.go").strings == :backticks and under("", "a.pyc").strings is none
+expect under("[*]\nwsfix_strings = none", "a.py").strings == :no_strings
+expect under("[*]\nwsfix_strings = Backticks").strings == :backticks
 
 test "a key that's unset is as if it had never been set" {
-  name = each("a.c", "Makefile", "a.md", "a.yml", "a.patch", ".gitignore")
+  name = each("a.c", "Makefile", "a.md", "a.yml", "a.patch", ".gitignore", "a.py")
   (key, value) = each(
     ("indent_style", "tab"),
     ("indent_size", "3"),
@@ -42,6 +47,8 @@ test "a key that's unset is as if it had never been set" {
     ("trim_trailing_whitespace", "false"),
     ("wsfix", "on"),
     ("wsfix", "off"),
+    ("wsfix_strings", "none"),
+    ("wsfix_strings", "shell"),
   )
 
   expect under("[*]\n{key} = {value}\n[{name}]\n{key} = unset", name) == under("", name)
@@ -69,6 +76,11 @@ expect parse("[*\n") fails Malformed { line: 1, expected: "a [section] or key = 
 expect parse("[*]\n\nindent_style = tabs") fails Malformed {
   line: 3,
   expected: "tab, space or unset",
+}
+
+expect parse("[*]\nwsfix_strings = all") fails Malformed {
+  line: 2,
+  expected: "triple_quotes, backticks, shell, none or unset",
 }
 
 test "a width out of range is refused" {

@@ -1,5 +1,5 @@
 // The files to examine. There may be very many, so each is packed into a few bytes and its name.
-import ./dictated { Extent, Kind, Settings }
+import ./dictated { Extent, Kind, Settings, Syntax }
 import ./endings { Ending }
 import ./outline { Width }
 import ./packing
@@ -46,12 +46,13 @@ pub fn Group.targets(self) -> List<Target> {
   targets
 }
 
-// A none is packed as 0, so settings that give no width take one byte.
+// A none is packed as 0, so settings that give no width or syntax take one byte.
 fn pack(settings: Settings) -> Size {
   ending = settings.ending.map(ending => Int(ending) + 1) else 0
   kind = settings.kind.map(kind => Int(kind) + 1) else 0
   choices = Int(settings.extent) | (ending << 2) | (kind << 4) | (Int(settings.trims) << 6)
-  choices | ((settings.step else 0) << 8) | ((settings.tab_width else 0) << 16)
+  strings = settings.strings.map(syntax => Int(syntax) + 1) else 0
+  choices | (strings << 7) | ((settings.step else 0) << 10) | ((settings.tab_width else 0) << 18)
 }
 
 fn unpack(bits: Size) -> Settings {
@@ -60,8 +61,9 @@ fn unpack(bits: Size) -> Settings {
     ending: Ending.all.get(((bits >> 2) & 3) - 1),
     kind: Kind.all.get(((bits >> 4) & 3) - 1),
     trims: (bits >> 6) & 1 == 1,
-    step: Width.of((bits >> 8) & 255),
-    tab_width: Width.of(bits >> 16),
+    strings: Syntax.all.get(((bits >> 7) & 7) - 1),
+    step: Width.of((bits >> 10) & 255),
+    tab_width: Width.of(bits >> 18),
   }
 }
 
