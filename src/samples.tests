@@ -46,3 +46,17 @@ pub fn random_settings() -> Settings {
     tab_width: if Sim.below(2) == 0 { step } else { sim.one_of(widths) else step },
   }
 }
+
+// A muddle of whatever could open, close or hide a string.
+pub fn random_quoting(token_count: Int) -> Text {
+  signs =
+    `"|'|"""|'''|\|\|#| #|//|/*|*/|<<|<<A|<<-A|<< 'B'|<<-""|<|((|))|;|A|B|x|,|:|(`.split('|').list()
+  gaps: List<Str> = [
+    "`", "`", " ", " ", "\t", "\n", "\n", "\n", "\r", "\r\n", "\\\n", "\nA\n", "\n\tA\n", "\nB\n",
+    "\n    ", "\n    ", "\n\t", "wsfix:off", "wsfix:on", "#!sh ",
+  ]
+
+  List
+    .filled_by(token_count, _ => sim.one_of(if Sim.below(2) == 0 { signs } else { gaps }))
+    .join("")
+}

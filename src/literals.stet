@@ -1,0 +1,252 @@
+// Finds a text's here-documents, and its strings that span lines. README.md gives the rules. A long
+// text is read in pieces, each of which is some whole lines.
+import ./dictated { Syntax }
+import ./endings { blanks_before, count_endings, end_of_line }
+
+// The rest of a string is what a piece has of one that opened in an earlier piece.
+pub type Kind = string | rest_of_string | document
+
+// The bytes `from..to` of a piece, quotes and all. A document's are whole lines. If it `is_open`,
+// it goes on in the next piece.
+pub data Literal { kind: Kind, from: Size, to: Size, is_open: Bool = false }
+
+table Enclosure | opener: Str | closer: Str | has_escapes: Bool {
+  plain_double  | `"`         | `"`         | true
+  plain_single  | "'"         | "'"         | true
+  triple_double | `"""`       | `"""`       | true
+  triple_single | "'''"       | "'''"       | true
+  backtick      | "`"         | "`"         | false
+  shell_double  | `"`         | `"`         | true
+  shell_single  | "'"         | "'"         | false
+  comment       | "/*"        | "*/"        | false
+}
+
+fn Enclosure.is_plain(self) -> Bool { self is :plain_double | :plain_single }
+
+// Returns what the code opens with its first bytes, if anything.
+inline fn opened_by(code: [u8], syntax: Syntax) -> Enclosure? {
+  match code {
+    ['"', '"', '"', ..] if syntax == :triple_quotes => :triple_double
+    ['\'', '\'', '\'', ..] if syntax == :triple_quotes => :triple_single
+    ['"', ..] => if syntax == :shell { :shell_double } else { :plain_double }
+    ['\'', ..] => if syntax == :shell { :shell_single } else { :plain_single }
+    ['`', ..] if syntax == :backticks => :backtick
+    ['/', '*', ..] if syntax == :backticks => :comment
+    else => none
+  }
+}
+
+// A here-document that has been announced, and hasn't ended.
+data Document { word: List<u8>, skips_tabs: Bool, line: Size }
+
+// What a piece needs to know of those before it.
+pub type Lexer {
+  syntax: Syntax? = none,
+  open: Enclosure? = none,
+  opened_on: Size = 0,
+  documents: Deque<Document> = Deque(),
+}
+
+pub fn Lexer.new() -> Lexer { Lexer {} }
+
+// Returns the line of the first quote or `<<` that has yet to be closed.
+pub fn Lexer.unclosed(self) -> Size? {
+  if @documents.first() is some(document) { return document.line }
+
+  open = try @open
+  if open.is_plain() or open == :comment { none } else { @opened_on }
+}
+
+fn syntax_by_first_line(text: [u8]) -> Syntax {
+  if not text.starts_with("#!") { return :no_strings }
+
+  var syntax = Syntax.no_strings
+  for word in text[..end_of_line(text, 0)].split_where(byte => not byte.is_letter()) {
+    if word is "python" { return :triple_quotes }
+    if word is "sh" | "bash" | "dash" { syntax = :shell }
+  }
+
+  syntax
+}
+
+// Gives the numbers of a piece's lines, from the top down.
+data LineCounter { line: Size, counted: Size = 0 }
+
+fn LineCounter.line_at(edit self, text: [u8], at: Size) -> Size {
+  @line += count_endings(text, @counted, at)
+  @counted = at
+  @line
+}
+
+// Returns the literals of the next piece, whose first line has the number `first_line`.
+pub fn Lexer.read(edit self, text: [u8], dictated: Syntax?, first_line: Size) -> List<Literal> {
+  syntax = @syntax else dictated else syntax_by_first_line(text)
+  @syntax = syntax
+  if syntax == :no_strings { return [] }
+
+  var found = List<Literal>()
+  var counter = LineCounter { line: first_line }
+  var at = 0
+  var lone_parens_end = 0
+  if @open is some(open) { at = @pass(text, open, :rest_of_string, 0, edit found) }
+  while at < text.size {
+    if not @documents.is_empty() and (at == 0 or breaks.has(text[at - 1])) {
+      at = @pass_document(text, at, edit found)
+      continue
+    }
+
+    start = at + next_sign(text[at..], syntax)
+    if start == text.size { break }
+
+    if opened_by(text[start..], syntax) is some(open) {
+      at = @pass(text, open, :string, start, edit found)
+      if @open is not none { @opened_on = counter.line_at(text, start) }
+    } else if begins_comment(text, start, syntax) {
+      at = end_of_line(text, start)
+    } else if syntax == :shell {
+      at = @pass_shell_sign(text, start, edit counter, edit lone_parens_end)
+    } else {
+      at = start + 1
+    }
+  }
+
+  found
+}
+
+const blanks = ascii_set(" \t")
+const breaks = ascii_set("\r\n")
+
+// No other byte of code matters.
+const triple_quotes_signs = ascii_set("\"'#")
+const backticks_signs = ascii_set("\"'`/")
+const shell_signs = ascii_set("\"'#\\<(\r\n")
+
+inline fn next_sign(code: [u8], syntax: Syntax) -> Size {
+  match syntax {
+    :triple_quotes => code.find_in_or_end(triple_quotes_signs)
+    :backticks => code.find_in_or_end(backticks_signs)
+    :shell => code.find_in_or_end(shell_signs)
+    :no_strings => code.size
+  }
+}
+
+inline fn begins_comment(text: [u8], at: Size, syntax: Syntax) -> Bool {
+  match syntax {
+    :triple_quotes => text[at] == '#'
+    :backticks => text[at..].starts_with("//")
+    :shell => text[at] == '#' and text.get(at - 1) is none | some(' ' | '\t' | '\r' | '\n')
+    :no_strings => false
+  }
+}
+
+// Returns the end of the character at `at`, where a CRLF counts as one.
+inline fn past(text: [u8], at: Size) -> Size {
+  match text[at..] {
+    [] => at
+    ['\r', '\n', ..] => at + 2
+    else => at + 1
+  }
+}
+
+const enclosed_signs = ascii_set("\"'`*\\\r\n")
+
+// Goes through a string or a comment that begins at `from`, and returns where to go on.
+inline fn Lexer.pass(
+  edit self,
+  text: [u8],
+  open: Enclosure,
+  kind: Kind,
+  from: Size,
+  edit found: List<Literal>,
+) -> Size {
+  var at = if kind == :string { from + open.opener.size } else { from }
+  var spans_lines = kind == :rest_of_string, to = text.size
+  @open = open
+  while text[at..].find_in(enclosed_signs) is some(distance) {
+    at += distance
+    if text[at..].starts_with(open.closer) {
+      (to, @open) = (at + open.closer.size, none)
+      break
+    }
+
+    if open.is_plain() and breaks.has(text[at]) {
+      (to, @open) = (at, none)
+      break
+    }
+
+    if text[at] == '\\' and open.has_escapes { at += 1 }
+    spans_lines |= text.get(at) is some('\r' | '\n')
+    at = past(text, at)
+  }
+
+  if spans_lines and open != :comment {
+    end = if open.is_plain() { blanks_before(text, to) } else { to }
+    found.push(Literal { kind, from, to: end, is_open: @open is not none })
+  }
+
+  to
+}
+
+// Goes through the first of the documents, from a line's start. Returns the start of the line
+// below.
+fn Lexer.pass_document(edit self, text: [u8], from: Size, edit found: List<Literal>) -> Size {
+  document = @documents[0]
+  var at = from
+  while at < text.size {
+    end = end_of_line(text, at)
+    line = if document.skips_tabs { text[at..end].trim_start_chars("\t") } else { text[at..end] }
+    if line == document.word {
+      found.push(Literal { kind: :document, from, to: end })
+      @documents.pop_front()
+      return past(text, end)
+    }
+
+    at = past(text, end)
+  }
+
+  found.push(Literal { kind: :document, from, to: text.size, is_open: true })
+  text.size
+}
+
+const word_ends = ascii_set(" \t\r\n;&|<>()")
+
+// Goes through a shell's escape, arithmetic, announcement or single byte, and returns its end. No
+// `((` before `lone_parens_end` is closed on its line, which saves a long line from a search for
+// each.
+fn Lexer.pass_shell_sign(
+  edit self,
+  text: [u8],
+  at: Size,
+  edit counter: LineCounter,
+  edit lone_parens_end: Int,
+) -> Size {
+  match text[at..] {
+    ['<', '<', '<', ..] => at + 3
+    ['<', '<', ..] => {
+      skips_tabs = text.get(at + 2) == '-'
+      start = text.skip(at + 2 + Int(skips_tabs), blanks)
+      end = start + text[start..].find_in_or_end(word_ends)
+      if start < end {
+        word = text[start..end].filter(byte => byte is not '"' | '\'' | '\\')
+        @documents.push_back(Document { word, skips_tabs, line: counter.line_at(text, at) })
+      }
+
+      end
+    }
+    ['(', '(', ..] if at >= lone_parens_end => {
+      end = parens_end(text, at + 2)
+      if text[end..].starts_with("))") { return end + 2 }
+      lone_parens_end = end
+      at + 2
+    }
+    ['\\', ..] => past(text, at + 1)
+    else => past(text, at)
+  }
+}
+
+// Returns where the next `))` is, or else the end of the line.
+fn parens_end(text: [u8], from: Size) -> Size {
+  var at = from
+  while at < text.size and not breaks.has(text[at]) and not text[at..].starts_with("))") { at += 1 }
+  at
+}
