@@ -15,8 +15,9 @@ import ./verbatim { ends_in_region }
 // Consecutive lines that depart in the same way. Lines are numbered from 1.
 pub data Finding { line: Size, count: Size = 1, departure: Departure }
 
-// `lines` is in the order of each finding's first line.
-pub data Findings { doubt: Doubt? = none, lines: List<Finding> = [] }
+// `lines` is in the order of each finding's first line. `unclosed_string` is the line of a string
+// that never closes, and then there's nothing else.
+pub data Findings { doubt: Doubt? = none, lines: List<Finding> = [], unclosed_string: Size? = none }
 
 pub fn Findings.can_be_mended(self) -> Bool { can_mend(@lines) }
 
@@ -24,7 +25,9 @@ fn can_mend(findings: [Finding]) -> Bool {
   findings.any(finding => not finding.departure.is_note())
 }
 
-pub fn Findings.has_only_notes(self) -> Bool { @doubt is none and not @can_be_mended() }
+pub fn Findings.has_only_notes(self) -> Bool {
+  @doubt is none and @unclosed_string is none and not @can_be_mended()
+}
 
 // Joins each finding to the one that it continues.
 type Ledger {
@@ -229,11 +232,22 @@ fn mend(text: [u8], scan: Scan, judgment: Judgment) -> List<u8>? {
 pub data Checked { findings: Findings, judgment: Judgment }
   where findings.doubt == judgment.convention.doubt()
 
+// There's no telling which of such a text's lines are code, so none is judged.
+fn Checked.left_alone(unclosed_string: Size) -> Checked {
+  convention = Convention { ending: :lf, trims: false, indentation: :unjudged }
+  Checked {
+    findings: Findings { unclosed_string },
+    judgment: Judgment { convention, may_depart: false },
+  }
+}
+
 pub fn check_whole(text: [u8], settings: Settings) -> Checked {
   claim never panics
   claim terminates
 
   scan = Scan.of(text, settings)
+  if scan.unclosed_string is some(line) { return Checked.left_alone(line) }
+
   judgment = judge(text, scan, settings)
   Checked { findings: findings_of(text, scan, judgment), judgment }
 }
@@ -263,6 +277,7 @@ pub type Checker {
   ledger: Ledger = Ledger {},
   line: Int = 1,
   offset: Size = 0,
+  unclosed_string: Size? = none,
   pub readonly misjudged: Size = 0,  // how many bytes have to be added again
   later: List<Finding>? = none,      // once it's rewound, the findings beyond those
 }
@@ -272,8 +287,9 @@ pub fn Checker.new(settings: Settings) -> Checker {
 }
 
 pub fn Checker.add(edit self, piece: [u8]) {
-  scan = @scanner.scan(piece, @settings)
+  scan = @scanner.scan(piece, @settings, @line)
   if @later is none {
+    @unclosed_string = scan.unclosed_string
     scan.add_to(edit @survey, piece)
     guess = @judgment.convention
     @judgment = Judgment.of(@survey, @settings)
@@ -290,11 +306,14 @@ pub fn Checker.rewound(take self) -> Checker {
     settings: @settings,
     judgment: @judgment,
     survey: @survey,
+    unclosed_string: @unclosed_string,
     later: take @ledger.findings,
   }
 }
 
 pub fn Checker.finish(take self) -> Checked {
+  if @unclosed_string is some(line) { return Checked.left_alone(line) }
+
   var ledger = take @ledger
   if take @later is some(later) {
     for finding in later { ledger.add(finding) }
@@ -359,6 +378,8 @@ fn fix_once(text: [u8], settings: Settings) -> Round {
   }
 
   scan = Scan.of(text, settings)
+  if scan.unclosed_string is some(line) { return :settled(Checked.left_alone(line).findings) }
+
   judgment = judge(text, scan, settings)
   findings = findings_of(text, scan, judgment)
   if not findings.can_be_mended() { return :settled(findings) }

@@ -1,6 +1,7 @@
 import sim
-import ./dictated { Kind }
+import ./dictated { Kind, Syntax }
 import ./plain
+import ./plain_strings
 import ./samples { random_program, random_settings }
 
 fn fixed(text: Str, settings: Settings = Settings {}) -> Text {
@@ -197,6 +198,7 @@ fn expect_the_rules(text: Str, settings: Settings = Settings {}) {
   expect fix(text, settings).findings == check(once, settings)
 
   findings = check(text, settings)
+  expect findings.unclosed_string == plain_strings.unclosed_line(text, settings.strings)
   for lines in [1, 3] { expect findings == check_pieces(text, settings, lines) }
 
   if findings.doubt is not none { expect plain.indents_of(once) == plain.indents_of(text) }
@@ -458,4 +460,14 @@ test "a comment's last character changes neither the report nor the fix" (size: 
       expect fixed(text.replace("@", last), settings) == fixed(text, settings).replace("@", last)
     }
   }
+}
+
+// Strings
+test "a string that never closes is the only finding, even beside a tie" {
+  (strings, opener) =
+    each<(Syntax, Str)>((:triple_quotes, "'''"), (:backticks, "`"), (:shell, "<<A"))
+  text = "a \r\n\tb\n    c\nd {opener}\ne \n"
+  settings = Settings { strings, extent: each(:on, :keep_indent) }
+  expect fix(text, settings) == Fixed { text: none, findings: Findings { unclosed_string: 4 } }
+  expect_the_rules(text, settings)
 }

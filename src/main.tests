@@ -468,3 +468,27 @@ test "the lines that continue a macro stay lined up" with scenarios {
     expect run_command("m.h") == CommandResult {}
   })
 }
+
+test "a file whose string never closes is left alone, unless that's a plain quote" with scenarios {
+  with_tool(() => {
+    files = [("e.sh", "a \ncat <<EOF\nb\nEOF \n"), ("f.py", "a \r\n\nb = '''\n")]
+    for (name, text) in files { write_file(name, text) }
+    write_file("g.py", "a = 'b \nc = 'd")
+    report =
+      "e.sh:2: left alone: a string never closes\nf.py:3: left alone: a string never closes\n"
+    expect run_command("e.sh f.py") == CommandResult { exit_code: 1, stdout: report }
+    expect run_command("--fix e.sh f.py g.py")
+      == CommandResult { exit_code: 1, stdout: report + "g.py: fixed\n" }
+    for (name, text) in files { expect read_file(name) == text }
+    expect read_file("g.py") == "a = 'b\nc = 'd"
+  })
+}
+
+test "a bad value of wsfix_strings is an error" with scenarios {
+  with_tool(() => {
+    write_file(".editorconfig", "root = true\n[*]\nwsfix_strings = all\n")
+    write_file("k.py", "a \n")
+    result = run_command("k.py")
+    expect result.exit_code == 2 and result.stdout == "" and result.stderr.contains("line 3")
+  })
+}

@@ -43,6 +43,10 @@ pub fn put_findings(edit packed: List<u8>, findings: Findings) {
     some(:verbatim_line(kind)) => (5, Int(kind), 0)
   })
 
+  put_case(
+    edit packed,
+    if findings.unclosed_string is some(line) { (1, line, 0) } else { (0, 0, 0) },
+  )
   put_number(edit packed, findings.lines.size)
   for finding in findings.lines {
     put_number(edit packed, finding.line)
@@ -68,6 +72,7 @@ pub fn read_findings(packed: [u8], edit at: Int) -> Findings {
       (4, tab_width, _) => :uneven_blocks(Width(tab_width))
       (_, kind, _) => :verbatim_line(Kind.all[kind])
     },
+    unclosed_string: if read_case(packed, edit at) is (1, line, _) { line } else { none },
   }
 
   for _ in 0..read_number(packed, edit at) {

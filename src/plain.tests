@@ -2,6 +2,7 @@
 // it, and has to stay that way.
 
 import ./dictated { Settings }
+import ./plain_strings { unclosed_line }
 
 data Row {
   content: Text,
@@ -353,6 +354,8 @@ fn fix_once(text: Str, settings: Settings) -> Text {
 }
 
 pub fn fix(text: Str, settings: Settings) -> Text {
+  if unclosed_line(text, settings.strings) is not none { return text }
+
   fixed = fix_once(text, settings)
   if fixed == text { fixed } else { fix(fixed, settings) }
 }

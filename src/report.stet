@@ -105,6 +105,9 @@ fn Printer.describe(edit self, name: Str, was_fixed: Bool, findings: Findings) {
   if @unwritten.size >= buffer_size { @flush() }
   if was_fixed { @unwritten.add("{name}: fixed\n") }
   if findings.doubt is some(doubt) { @unwritten.add(doubt_line(name, doubt)) }
+  if findings.unclosed_string is some(line) {
+    @unwritten.add("{name}:{line}: left alone: a string never closes\n")
+  }
 
   for finding in findings.lines {
     if @unwritten.size >= buffer_size { @flush() }

@@ -5,6 +5,7 @@ import ./endings { Census, Ending, Ends, may_indent }
 import ./line { is_line }
 import ./line_ends { are_ends_of }
 import ./lines as line_columns { Lines }
+import ./literals { Lexer, Literal }
 import ./marks
 import ./outline { Course, Interior, Outline, Row, Rows, VerbatimCode }
 import ./survey { Survey }
@@ -21,6 +22,7 @@ pub type Scan {
   pub readonly text_above: List<u8>,  // what the first row's offsets are in
   pub readonly starts_verbatim: ProofOnly<Bool>,
   pub readonly verbatim_code: VerbatimCode,  // in this piece and those before it
+  pub readonly unclosed_string: Size?,       // the line of the first that's still open
   has_verbatim: Bool,
 }
 
@@ -56,6 +58,7 @@ pub fn Scan.of(text: [u8], settings: Settings) -> Scan {
   census = endings.take_census(text)
   may_depart = census.may_indent_with_spaces or settings.kind == :spaces
   var scanner = Scanner {}
+  _ = scanner.lexer.read(text, settings.strings, first_line: 1)
   scanner.read(text, census, wants_rows: settings.extent == :on and may_depart)
 }
 
@@ -79,6 +82,7 @@ pub fn Scan.add_to(self, edit survey: Survey, text: [u8]) {
 // What a piece needs to know of those before it.
 pub type Scanner {
   pub readonly is_verbatim: Bool = false,
+  lexer: Lexer = Lexer(),
   outline: Outline = Outline(),
   interior: Interior = Interior {},
   above: Row = Row {},
@@ -102,7 +106,9 @@ pub fn Scanner.new() -> Scanner {
   Scanner {}
 }
 
-pub fn Scanner.scan(edit self, piece: [u8], settings: Settings) -> Scan {
+// `first_line` is only for saying where a string is left open.
+pub fn Scanner.scan(edit self, piece: [u8], settings: Settings, first_line: Int = 1) -> Scan {
+  require 1 <= first_line <= 1 << 55
   claim never panics
   claim terminates
   claim settings.extent != :on or result.has_all_rows(piece)
@@ -119,6 +125,7 @@ pub fn Scanner.scan(edit self, piece: [u8], settings: Settings) -> Scan {
 
   claim result.rows.roles.last() == @above.role and result.rows.levels.last() == @above.level_spaces
 
+  _ = @lexer.read(piece, settings.strings, first_line)
   scan = @read(piece, endings.take_census(piece), wants_rows: settings.extent == :on)
   if scan.rows.roles.size > 1 {
     proof outline.an_outlined_row(scan.rows, scan.rows.roles.size - 1, piece)
@@ -177,6 +184,7 @@ fn Scanner.read(edit self, text: [u8], census: Census, wants_rows: Bool) -> Scan
     text_above: @text_above,
     starts_verbatim,
     verbatim_code: @interior.code,
+    unclosed_string: @lexer.unclosed(),
     has_verbatim,
   }
 }
