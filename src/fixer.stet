@@ -154,9 +154,9 @@ fn Ledger.add_all(edit self, text: [u8], scan: Scan, judgment: Judgment, first_l
     invariant counted <= (walk.ends_ahead().first() else text.size) <= text.size
     invariant walk.row_ahead(scan) == row_count
       or counted <= scan.rows.lines.at(walk.row_ahead(scan)).start
-    invariant (can_mend(@findings) or any_needs_edit(text, convention, walk.ends_ahead()))
+    invariant (can_mend(@findings) or any_needs_edit(text, scan, convention, walk.ends_ahead()))
       == (could_mend
-        or any_needs_edit(text, convention, all_ends)
+        or any_needs_edit(text, scan, convention, all_ends)
         or not keeps_rows(text, scan, convention.indentation, first_row, walk.row_ahead(scan)))
     decreases row_count - walk.row_ahead(scan) + walk.ends_ahead().size
 
@@ -176,19 +176,26 @@ fn Ledger.add_all(edit self, text: [u8], scan: Scan, judgment: Judgment, first_l
       :end(end) => {
         line += count_endings(text, counted, end)
         counted = end
-        @add_end(text, convention, end, line)
+        @add_end(text, scan, convention, end, line)
       }
     }
   }
 }
 
-inline fn Ledger.add_end(edit self, text: [u8], convention: Convention, end: Size, line: Size) {
+inline fn Ledger.add_end(
+  edit self,
+  text: [u8],
+  scan: Scan,
+  convention: Convention,
+  end: Size,
+  line: Size,
+) {
   proved require line < 1 << 56,
     end <= text.size,
     is_odd_end(text, end, convention.ending, convention.trims)
-  claim can_mend(@findings) == (can_mend(old @findings) or needs_edit(text, convention, end))
+  claim can_mend(@findings) == (can_mend(old @findings) or needs_edit(text, scan, convention, end))
 
-  if convention.trims and text.get(end - 1) is some(' ' | '\t') {
+  if convention.trims and scan.has_loose_blank(text, end) {
     is_kept = trimmed_end(text, end) == end
     @add(Finding {
       line,

@@ -2,7 +2,7 @@ import sim
 import ./dictated { Kind, Syntax }
 import ./plain
 import ./plain_strings
-import ./samples { random_program, random_settings }
+import ./samples { random_program, random_quoting, random_settings }
 
 fn fixed(text: Str, settings: Settings = Settings {}) -> Text {
   (fix(text, settings).text else return text).into_text() else panic("not UTF-8")
@@ -470,4 +470,25 @@ test "a string that never closes is the only finding, even beside a tie" {
   settings = Settings { strings, extent: each(:on, :keep_indent) }
   expect fix(text, settings) == Fixed { text: none, findings: Findings { unclosed_string: 4 } }
   expect_the_rules(text, settings)
+}
+
+const python = Settings { strings: :triple_quotes }
+const shell = Settings { strings: :shell }
+
+expect fixed("a = ''' \n\t\nb \r\n''' \nc \n", python) == "a = ''' \n\t\nb \n'''\nc\n"
+expect fixed("'a\\\n b \n", python) == "'a\\\n b\n"
+expect fixed("<<-'' \na \n\t\n\t\n", shell) == "<<-''\na \n\t\n\n"
+
+test "blanks after a backslash get no note inside a string" {
+  expect check("'''a\\ \n'''\\ \n", python).lines
+    == [Finding { line: 2, departure: :blanks_after_backslash }]
+}
+
+test "texts with strings keep the rules" (strings: Syntax?, size: u8) {
+  for _ in 0..20 {
+    text = random_quoting(size % 30)
+    settings = Settings { ..random_settings(), strings, extent: :keep_indent }
+    trace((text, settings))
+    expect_the_rules(text, settings)
+  }
 }

@@ -10,6 +10,16 @@ pub type Kind = string | rest_of_string | document
 // it goes on in the next piece.
 pub data Literal { kind: Kind, from: Size, to: Size, is_open: Bool = false }
 
+pub spec fn is_inside(literals: [Literal], at: Int) -> Bool {
+  any literal in literals { literal.from <= at < literal.to }
+}
+
+// Returns whether the byte at `at` is in one of a piece's literals.
+pub fn have(literals: [Literal], at: Int) -> Bool {
+  literals.get(literals.partition_point(literal => literal.to <= at)) is some(next)
+    and next.from <= at
+}
+
 table Enclosure | opener: Str | closer: Str | has_escapes: Bool {
   plain_double  | `"`         | `"`         | true
   plain_single  | "'"         | "'"         | true

@@ -492,3 +492,21 @@ test "a bad value of wsfix_strings is an error" with scenarios {
     expect result.exit_code == 2 and result.stdout == "" and result.stderr.contains("line 3")
   })
 }
+
+test "strings go by the settings, or else by a file's name or first line" with scenarios {
+  with_tool(() => {
+    write_file(
+      ".editorconfig",
+      "root = true\n[h.py]\nwsfix_strings = none\n[*.toml]\nwsfix_strings = triple_quotes\n"
+        + "wsfix = keep_indent\n",
+    )
+    write_file("h.py", "s = \"\"\"a \n\"\"\"\n")
+    write_file("i.toml", "s = \"\"\"a \n\"\"\" \n")
+    write_file("j.txt", "s = \"\"\"a \n")
+    write_file("tool", "#!/usr/bin/env python3\ns = \"\"\"a \n\"\"\"\n")
+    expect run_command("h.py i.toml j.txt tool") == CommandResult {
+      exit_code: 1,
+      stdout: "h.py:1: trailing blanks\ni.toml:2: trailing blanks\nj.txt:1: trailing blanks\n",
+    }
+  })
+}

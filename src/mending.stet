@@ -5,6 +5,7 @@ import ./endings { ending_at, ending_begun, trimmed_end }
 import ./indents { indents_of }
 import ./line { indent_size, line_end }
 import ./line_ends { departs_at }
+import ./literals { is_inside }
 import ./marks { byte_at, is_blank, is_break, is_ink }
 import ./outline { Indent }
 import ./patch { Patch, is_faithful }
@@ -34,11 +35,11 @@ pub spec fn plain_mend(
   }
 
   end = ends.first() else return between(text, done, text.size)
-  if not needs_edit(text, convention, end) {
+  if not needs_edit(text, scan, convention, end) {
     return plain_mend(text, scan, convention, row, ends[1..], done)
   }
 
-  between(text, done, kept_end(text, convention, end))
+  between(text, done, kept_end(text, scan, convention, end))
     + new_ending(text, convention, end)
     + plain_mend(text, scan, convention, row, ends[1..], next_start(text, end))
 }
@@ -61,20 +62,21 @@ spec fn blanks_start(text: [u8], end: Int) -> Int {
   if is_blank(byte_at(text, end - 1)) { blanks_start(text, end - 1) } else { end }
 }
 
-spec fn kept_end(text: [u8], convention: Convention, end: Int) -> Int {
+spec fn kept_end(text: [u8], scan: Scan, convention: Convention, end: Int) -> Int {
   start = blanks_start(text, end)
-  if convention.trims and byte_at(text, start - 1) != '\\' { start } else { end }
+  is_kept = byte_at(text, start - 1) == '\\' or is_inside(scan.literals, end - 1)
+  if convention.trims and not is_kept { start } else { end }
 }
 
 // An odd end needs no edit if it's odd only for blanks that are kept.
-pub spec fn needs_edit(text: [u8], convention: Convention, end: Int) -> Bool {
-  kept_end(text, convention, end) < end
+pub spec fn needs_edit(text: [u8], scan: Scan, convention: Convention, end: Int) -> Bool {
+  kept_end(text, scan, convention, end) < end
     or (ending_begun(text, end) else convention.ending) != convention.ending
 }
 
-pub spec fn any_needs_edit(text: [u8], convention: Convention, ends: [Int]) -> Bool {
+pub spec fn any_needs_edit(text: [u8], scan: Scan, convention: Convention, ends: [Int]) -> Bool {
   end = ends.first() else return false
-  needs_edit(text, convention, end) or any_needs_edit(text, convention, ends[1..])
+  needs_edit(text, scan, convention, end) or any_needs_edit(text, scan, convention, ends[1..])
 }
 
 spec fn new_ending(text: [u8], convention: Convention, end: Int) -> [u8] {
@@ -87,7 +89,7 @@ spec fn next_start(text: [u8], end: Int) -> Int {
 
 // The plain version has an edit, unless the indents are passed over and it's to one of those.
 pub spec fn has_edits(text: [u8], scan: Scan, convention: Convention, may_depart: Bool) -> Bool {
-  any_needs_edit(text, convention, odd_ends_of(text, scan, convention))
+  any_needs_edit(text, scan, convention, odd_ends_of(text, scan, convention))
     or (may_depart and not keeps_rows(text, scan, convention.indentation, 1, scan.rows.roles.size))
 }
 
@@ -119,8 +121,8 @@ pub fn mend(text: [u8], scan: Scan, convention: Convention, may_depart: Bool) ->
         + plain_mend(text, scan, convention, walk.row_ahead(scan), walk.ends_ahead(), patch.done)
     invariant if patch.done == 0 {
       patch.output.is_empty()
-        and any_needs_edit(text, convention, walk.ends_ahead())
-          == any_needs_edit(text, convention, all_ends)
+        and any_needs_edit(text, scan, convention, walk.ends_ahead())
+          == any_needs_edit(text, scan, convention, all_ends)
         and keeps_rows(text, scan, convention.indentation, first_row, walk.row_ahead(scan))
     } else {
       has_edits(text, scan, convention, may_depart)
@@ -235,7 +237,7 @@ inline fn mend_end(
     or (end < _later[0]
       and departs_at(text, scan.starts_verbatim, convention.ending, convention.trims, _later[0]))
   claim is_for(patch, text, scan, convention)
-  claim if needs_edit(text, convention, end) {
+  claim if needs_edit(text, scan, convention, end) {
     patch.done > 0
   } else {
     patch.done == old patch.done and patch.output == old patch.output
@@ -245,10 +247,15 @@ inline fn mend_end(
   claim old patch.output + plain_mend(text, scan, convention, _row, [end] + _later, old patch.done)
     == patch.output + plain_mend(text, scan, convention, _row, _later, patch.done)
 
-  from = if convention.trims { trimmed_end(text, end) } else { end }
+  from = if convention.trims and scan.has_loose_blank(text, end) {
+    trimmed_end(text, end)
+  } else {
+    end
+  }
+
   found = ending_at(text, end)
   to = end + (found?.bytes else "").size
-  prove from == kept_end(text, convention, end) and to == next_start(text, end)
+  prove from == kept_end(text, scan, convention, end) and to == next_start(text, end)
   prove ([end] + _later)[1..] == _later
   if from == end and (found else convention.ending) == convention.ending { return }
 
@@ -277,7 +284,12 @@ pub proof fn rows_are_passed(
       rows_are_passed(text, scan, convention, from + 1, to, ends, done)
     } else {
       if to < scan.rows.roles.size { scans.rows_are_in_order(scan, text, from, to) }
-      next = if needs_edit(text, convention, ends[0]) { next_start(text, ends[0]) } else { done }
+      next = if needs_edit(text, scan, convention, ends[0]) {
+        next_start(text, ends[0])
+      } else {
+        done
+      }
+
       rows_are_passed(text, scan, convention, from, to, ends[1..], next)
     }
   }

@@ -2,7 +2,7 @@
 // it, and has to stay that way.
 
 import ./dictated { Settings }
-import ./plain_strings { unclosed_line }
+import ./plain_strings { Quoted, strings_of, unclosed_line }
 
 data Row {
   content: Text,
@@ -10,13 +10,14 @@ data Row {
   starts_verbatim: Bool,
   ends_verbatim: Bool,
   has_marker: Bool,
+  ends_in_string: Bool,  // whether its last byte is in a string or a here-document
 }
 
 fn has_word_at(content: [u8], at: Int, word: Str) -> Bool {
   content[at..].starts_with(word) and not (content.get(at + word.size)?.is_letter() else false)
 }
 
-fn rows_of(text: Str) -> List<Row> {
+fn rows_of(text: Str, strings: [Quoted]) -> List<Row> {
   var rows = List<Row>(), rest = text, is_verbatim = false
   while not rest.is_empty() {
     size = rest.bytes.find_where(byte => byte is '\r' | '\n') else rest.size
@@ -28,12 +29,14 @@ fn rows_of(text: Str) -> List<Row> {
       if has_word_at(rest[..size], at, "wsfix:on") { is_verbatim = false }
     }
 
+    end = text.size - rest.size + size
     rows.push(Row {
       content: rest[..size],
       ending,
       starts_verbatim,
       ends_verbatim: is_verbatim,
       has_marker,
+      ends_in_string: strings.any(quoted => quoted.from < end <= (quoted.to else text.size)),
     })
 
     rest = rest[size + ending.size..]
@@ -207,7 +210,9 @@ fn entries_of(rows: [Row]) -> List<Entry> {
   entries
 }
 
-pub fn indents_of(text: Str) -> List<Text> { entries_of(rows_of(text)).map(entry => entry.indent) }
+pub fn indents_of(text: Str) -> List<Text> {
+  entries_of(rows_of(text, [])).map(entry => entry.indent)
+}
 
 fn commonest_steps(entries: [Entry]) -> List<Int> {
   var steps = List<Int>()
@@ -334,7 +339,7 @@ fn fix_indents(edit rows: List<Row>, settings: Settings) {
 }
 
 fn fix_once(text: Str, settings: Settings) -> Text {
-  var rows = rows_of(text)
+  var rows = rows_of(text, strings_of(text, settings.strings))
   if settings.extent == :on { fix_indents(edit rows, settings) }
   ending: Text = match settings.ending {
     some(:lf) => "\n"
@@ -346,7 +351,10 @@ fn fix_once(text: Str, settings: Settings) -> Text {
   for edit row in rows {
     if row.ends_verbatim { continue }
     trimmed: Text = row.content.trim_end_chars(blank)
-    if settings.trims and not trimmed.ends_with("\\") { row.content = trimmed }
+    if settings.trims and not row.ends_in_string and not trimmed.ends_with("\\") {
+      row.content = trimmed
+    }
+
     if row.ending != "" { row.ending = ending }
   }
 

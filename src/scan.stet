@@ -5,7 +5,7 @@ import ./endings { Census, Ending, Ends, may_indent }
 import ./line { is_line }
 import ./line_ends { are_ends_of }
 import ./lines as line_columns { Lines }
-import ./literals { Lexer, Literal }
+import ./literals as strings { Lexer, Literal }
 import ./marks
 import ./outline { Course, Interior, Outline, Row, Rows, VerbatimCode }
 import ./survey { Survey }
@@ -15,11 +15,12 @@ import ./verbatim {
 }
 
 pub type Scan {
-  pub readonly line_ends: Int,        // how many there are, verbatim or not
-  pub readonly spans: List<Span>,     // what's outside the verbatim regions
-  pub readonly ends: Ends,            // of the lines that end there
-  pub readonly rows: Rows,            // the row above the text, and then those that start there
-  pub readonly text_above: List<u8>,  // what the first row's offsets are in
+  pub readonly line_ends: Int,           // how many there are, verbatim or not
+  pub readonly spans: List<Span>,        // what's outside the verbatim regions
+  pub readonly literals: List<Literal>,  // whose blanks are kept
+  pub readonly ends: Ends,               // of the lines that end there
+  pub readonly rows: Rows,               // the row above the text, and then those that start there
+  pub readonly text_above: List<u8>,     // what the first row's offsets are in
   pub readonly starts_verbatim: ProofOnly<Bool>,
   pub readonly verbatim_code: VerbatimCode,  // in this piece and those before it
   pub readonly unclosed_string: Size?,       // the line of the first that's still open
@@ -58,8 +59,8 @@ pub fn Scan.of(text: [u8], settings: Settings) -> Scan {
   census = endings.take_census(text)
   may_depart = census.may_indent_with_spaces or settings.kind == :spaces
   var scanner = Scanner {}
-  _ = scanner.lexer.read(text, settings.strings, first_line: 1)
-  scanner.read(text, census, wants_rows: settings.extent == :on and may_depart)
+  literals = scanner.lexer.read(text, settings.strings, first_line: 1)
+  scanner.read(text, census, literals, wants_rows: settings.extent == :on and may_depart)
 }
 
 pub fn Scan.add_to(self, edit survey: Survey, text: [u8]) {
@@ -77,6 +78,11 @@ pub fn Scan.add_to(self, edit survey: Survey, text: [u8]) {
   survey.has_verbatim |= @has_verbatim
   survey.add_rows(text, @text_above, @rows)
   survey.verbatim_code = @verbatim_code
+}
+
+// Returns whether the line that ends here has a trailing blank that's in no string or document.
+pub inline fn Scan.has_loose_blank(self, text: [u8], end: Size) -> Bool {
+  text.get(end - 1) is some(' ' | '\t') and not strings.have(@literals, end - 1)
 }
 
 // What a piece needs to know of those before it.
@@ -125,8 +131,8 @@ pub fn Scanner.scan(edit self, piece: [u8], settings: Settings, first_line: Int 
 
   claim result.rows.roles.last() == @above.role and result.rows.levels.last() == @above.level_spaces
 
-  _ = @lexer.read(piece, settings.strings, first_line)
-  scan = @read(piece, endings.take_census(piece), wants_rows: settings.extent == :on)
+  literals = @lexer.read(piece, settings.strings, first_line)
+  scan = @read(piece, endings.take_census(piece), literals, wants_rows: settings.extent == :on)
   if scan.rows.roles.size > 1 {
     proof outline.an_outlined_row(scan.rows, scan.rows.roles.size - 1, piece)
     last = scan.rows.at(scan.rows.roles.size - 1)
@@ -137,7 +143,13 @@ pub fn Scanner.scan(edit self, piece: [u8], settings: Settings, first_line: Int 
   scan
 }
 
-fn Scanner.read(edit self, text: [u8], census: Census, wants_rows: Bool) -> Scan {
+fn Scanner.read(
+  edit self,
+  text: [u8],
+  census: Census,
+  take literals: List<Literal>,
+  wants_rows: Bool,
+) -> Scan {
   proved require census.is_of(text)
   claim never panics
   claim terminates
@@ -179,6 +191,7 @@ fn Scanner.read(edit self, text: [u8], census: Census, wants_rows: Bool) -> Scan
   Scan {
     line_ends: census.ends.counts.sum(),
     spans,
+    literals,
     ends,
     rows,
     text_above: @text_above,
