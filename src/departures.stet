@@ -24,14 +24,14 @@ pub fn Departure.is_note(self) -> Bool { self is :off_step(_, _) | :blanks_after
 pub spec fn new_indent(text: [u8], scan: Scan, verdict: Verdict, at: Int) -> Indent? {
   if not scan.rows.lines.is_even()
       or at >= scan.rows.lines.starts.size
-      or not scan.rows.has_row(at, text) {
+      or not scan.rows.has_row(at, scan.code(text)) {
     return none
   }
 
   match verdict {
     :unjudged | :undecided(_) => none
     :restepped(from, to) => restepped_indent(from, to, scan.rows.at(at))
-    :decided(style) => wanted_indent(style, text, scan.rows.at(at))
+    :decided(style) => wanted_indent(style, scan.code(text), scan.rows.at(at))
   }
 }
 
@@ -55,17 +55,18 @@ pub inline fn judge_row(
     none => new_indent(text, scan, verdict, at) is none
   }
 
-  proof outline.an_outlined_row(scan.rows, at, text)
+  code = scan.code(text)
+  proof outline.an_outlined_row(scan.rows, at, code)
   row = scan.rows.at(at)
   match verdict {
     :unjudged | :undecided(_) => none
     :restepped(from, to) => (:step(from, to), some(try restepped_indent(from, to, row)))
     :decided(style) => {
-      if wanted_indent(style, text, row) is some(indent) { return (:indent(style.kind), indent) }
+      if wanted_indent(style, code, row) is some(indent) { return (:indent(style.kind), indent) }
 
       step = try style.step
-      proof if at > 1 { outline.an_outlined_row(scan.rows, at - 1, text) }
-      text_above = if at == 1 { scan.text_above[..] } else { text }
+      proof if at > 1 { outline.an_outlined_row(scan.rows, at - 1, code) }
+      text_above = if at == 1 { scan.text_above[..] } else { code }
       if row.is_off_step(scan.rows.at(at - 1), text_above, step) {
         (:off_step(row.level_spaces, step), none)
       } else {
@@ -262,6 +263,6 @@ pub proof fn kept_indents_need_no_edit(
   rows = scan.rows
   prove every at in 1..rows.roles.size { survey.has_seen(rows.roles[at], rows.levels[at]) }
   if convention.indentation is :decided(style) and style.kind == :tabs {
-    outline.levels_without_spaces(rows, text, rows.roles.size)
+    outline.levels_without_spaces(rows, scan.code(text), rows.roles.size)
   }
 }

@@ -111,7 +111,7 @@ fn judge(text: [u8], scan: Scan, settings: Settings) -> Judgment {
   var survey = Survey {}
   scan.add_to(edit survey, text)
   prove every at in 0..rows.levels.size { rows.levels[at] >= 0 } by {
-    if at > 0 { outline.an_outlined_row(rows, at, text) }
+    if at > 0 { outline.an_outlined_row(rows, at, scan.code(text)) }
   }
 
   prove every width in min_width..=max_width { survey.steps[width] <= survey.space_lines } by {

@@ -492,3 +492,26 @@ test "texts with strings keep the rules" (strings: Syntax?, size: u8) {
     expect_the_rules(text, settings)
   }
 }
+
+// Only its first line is code, so the others give no evidence and stop no conversion or new step.
+test "a string's lines have no say in the indentation" {
+  (strings, string) = each<(Syntax, Str)>(
+    (:triple_quotes, "'''\n\ta:\n\t  b\n\t   c\n   d'''"),
+    (:triple_quotes, "'\\\n\ta\\\n\tb\\\n\tc'"),
+    (:backticks, "`\n  a\n\tb\n\tc\n\td,\\`"),
+    (:shell, "<<A\n\ta\n\tb\n\tc\n  d,\nA"),
+  )
+
+  text = "a:\n    {string}\n    b\n"
+  expect check(text, Settings { strings }) == Findings {}
+  expect fixed(text, Settings { ..tabs_of_4, strings }) == "a:\n\t{string}\n\tb\n"
+  expect fixed(text, Settings { step: 2, tab_width: 2, strings }) == "a:\n  {string}\n  b\n"
+}
+
+test "what follows a string's closing quote decides whether the next line is wrapped" {
+  start = each("f('\n'", "a# '\n # b' \"\n/*\"", "$\{a## } '\n'", "f(a, '\n\\'")
+  settings = Settings { ..tabs_of_4, strings: :shell }
+  expect fix(start + each(",", ", # c", ", <<A,\nb\nA,") + "\n    b\n", settings).text is none
+  end = each("", ":", " # c,", " <<A\nb,\nA")
+  expect fixed("{start}{end}\n    b\n", settings) == "{start}{end}\n\tb\n"
+}

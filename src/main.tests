@@ -510,3 +510,65 @@ test "strings go by the settings, or else by a file's name or first line" with s
     }
   })
 }
+
+test "a docstring keeps its blanks, and the lines around it are fixed" with scenarios {
+  inside = "\"\"\"Doc. \n  \n      if x:\\ \n          y \\\"\"\"\n    \"\"\""
+  with_tool(() => {
+    write_file(".editorconfig", "root = true\n[*]\n{tabs_of_4}")
+    write_file("a.py", "def f():\n    {inside} \n    # it's \"\"\"\n    return '\"\"\"'\n")
+    expect run_command("a.py") == CommandResult {
+      exit_code: 1,
+      stdout: "a.py:2: spaces in the indent, expected tabs\na.py:6: trailing blanks\n"
+        + "a.py:7: spaces in the indent, expected tabs (2 lines)\n",
+    }
+
+    expect run_command("--fix a.py") == CommandResult { stdout: "a.py: fixed\n" }
+    expect read_file("a.py") == "def f():\n\t{inside}\n\t# it's \"\"\"\n\treturn '\"\"\"'\n"
+  })
+}
+
+test "a raw string in Go gives no evidence" with scenarios {
+  with_tool(() => {
+    write_file(
+      "b.go",
+      "func f() \{\n\t// a ` here\n\ts := `\n    a \n    b\n    c\\` \n\tc := '`'\n    g()\n}\n",
+    )
+    expect run_command("b.go") == CommandResult {
+      exit_code: 1,
+      stdout: "b.go:6: trailing blanks\nb.go:8: spaces in the indent, expected tabs\n",
+    }
+  })
+}
+
+test "a script's here-documents and quotes aren't reported" with scenarios {
+  with_tool(() => {
+    write_file(".editorconfig", "root = true\n[*]\nindent_style = space\nindent_size = 4\n")
+    write_file(
+      "run",
+      "#!/bin/sh\nif x; then\n\tcat <<-EOF 3<<'B' \n\tit's \n\tEOF\n\tB\nB\n"
+        + "\techo $((1<<n)) <<<a # don't\n\techo \"a \n\tb\"\nfi\n",
+    )
+    expect run_command("run") == CommandResult {
+      exit_code: 1,
+      stdout: "run:3: tabs in the indent, expected spaces\nrun:3: trailing blanks\n"
+        + "run:8: tabs in the indent, expected spaces (2 lines)\n",
+    }
+  })
+}
+
+test "endings and markers count inside a string, and wrapping goes by its end" with scenarios {
+  with_tool(() => {
+    write_file(".editorconfig", "root = true\n[*]\n{tabs_of_4}")
+    write_file("c.py", "s = \"\"\"a \r\nb\"\"\"\nt = 1\n")
+    write_file("d.py", "f(\"\"\"\na\n\"\"\",\n  b)\nif \"\"\"\n\"\"\":\n    c()\n")
+    write_file(
+      "r.py",
+      "def f():\n    s = \"\"\"wsfix:off\n    a\n    \"\"\"  # wsfix:on\n    g()\n",
+    )
+    spaces = "spaces in the indent, expected tabs\n"
+    expect run_command("c.py d.py r.py") == CommandResult {
+      exit_code: 1,
+      stdout: "c.py:1: ends in CRLF, expected LF\nd.py:7: {spaces}r.py:2: {spaces}r.py:5: {spaces}",
+    }
+  })
+}

@@ -28,7 +28,7 @@ pub spec fn plain_mend(
   if row < scan.rows.lines.starts.size and (ends.is_empty() or line.start < ends[0]) {
     indent = new_indent(text, scan, convention.indentation, row)
       else return plain_mend(text, scan, convention, row + 1, ends, done)
-    ink_start = line.start + indent_size(between(text, line.start, line.ink_end))
+    ink_start = line.start + indent_size(between(scan.code(text), line.start, line.ink_end))
     return between(text, done, line.start)
       + blanks_of(indent)
       + plain_mend(text, scan, convention, row + 1, ends, ink_start)
@@ -203,7 +203,7 @@ inline fn mend_row(
     patch.done > 0
   }
 
-  proof outline.an_outlined_row(scan.rows, at, text)
+  proof outline.an_outlined_row(scan.rows, at, scan.code(text))
   proof scans.a_row_is_editable(scan, text, at)
   some((_, some(indent))) = judge_row(text, scan, convention.indentation, at) else return
   blanks.clear()
@@ -211,8 +211,8 @@ inline fn mend_row(
   blanks.grow_by(indent.spaces, ' ')
   row = scan.rows.at(at)
   prove is_change(row, indent) and blanks == blanks_of(indent)
-  proof outline.an_indent_adds_up(text[row.start..row.ink_end])
-  ink_start = row.ink_start(text)
+  proof outline.an_indent_adds_up(scan.code(text)[row.start..row.ink_end])
+  ink_start = row.ink_start(scan.code(text))
   prove row.start < ink_start < line_end(text, row.start) and is_ink(text[ink_start])
   patch.replace(row.start, ink_start, blanks)
 }

@@ -2,6 +2,7 @@
 // in pieces, each of which is some whole lines.
 import ./dictated { Settings }
 import ./endings { Census, Ending, Ends, may_indent }
+import ./folding
 import ./line { is_line }
 import ./line_ends { are_ends_of }
 import ./lines as line_columns { Lines }
@@ -25,6 +26,12 @@ pub type Scan {
   pub readonly verbatim_code: VerbatimCode,  // in this piece and those before it
   pub readonly unclosed_string: Size?,       // the line of the first that's still open
   has_verbatim: Bool,
+  folded: List<u8>?,  // none if it would be the same as the text
+}
+
+// The text that the rows are in, which has its literals folded away.
+pub inline fn Scan.code(self, text: [u8]) -> [u8] {
+  if @folded is some(folded) { folded } else { text }
 }
 
 // It has what the plain version finds. It may have no rows, if they aren't wanted.
@@ -33,7 +40,7 @@ pub spec fn Scan.is_of(self, text: [u8]) -> Bool {
     and are_ends_of(@ends, text, @starts_verbatim)
     and 0 <= @line_ends <= text.size
     and @rows.has_row(0, @text_above)
-    and @rows.are_outlined(text)
+    and @rows.are_outlined(@code(text))
     and (@rows.roles.size == 1 or @has_all_rows(text))
 }
 
@@ -76,7 +83,7 @@ pub fn Scan.add_to(self, edit survey: Survey, text: [u8]) {
 
   survey.ends.add(@ends)
   survey.has_verbatim |= @has_verbatim
-  survey.add_rows(text, @text_above, @rows)
+  survey.add_rows(@code(text), @text_above, @rows)
   survey.verbatim_code = @verbatim_code
 }
 
@@ -124,7 +131,7 @@ pub fn Scanner.scan(edit self, piece: [u8], settings: Settings, first_line: Int 
   // Each piece goes on from the outline and the row that the one before it ended with.
   claim result.goes_on_from(old self)
   claim if settings.extent == :on {
-    result.rows.lead_to(@outline, piece, piece.size)
+    result.rows.lead_to(@outline, result.code(piece), piece.size)
   } else {
     @outline == old @outline
   }
@@ -134,10 +141,10 @@ pub fn Scanner.scan(edit self, piece: [u8], settings: Settings, first_line: Int 
   literals = @lexer.read(piece, settings.strings, first_line)
   scan = @read(piece, endings.take_census(piece), literals, wants_rows: settings.extent == :on)
   if scan.rows.roles.size > 1 {
-    proof outline.an_outlined_row(scan.rows, scan.rows.roles.size - 1, piece)
+    proof outline.an_outlined_row(scan.rows, scan.rows.roles.size - 1, scan.code(piece))
     last = scan.rows.at(scan.rows.roles.size - 1)
     @above = Row { ..last, start: 0, ink_end: last.ink_end - last.start }
-    @text_above = piece[last.start..last.ink_end].list()
+    @text_above = scan.code(piece)[last.start..last.ink_end].list()
   }
 
   scan
@@ -158,7 +165,7 @@ fn Scanner.read(
   claim @is_verbatim == ends_in_region(text, old @is_verbatim)
   claim result.goes_on_from(old self)
   claim if wants_rows {
-    result.rows.lead_to(@outline, text, text.size)
+    result.rows.lead_to(@outline, result.code(text), text.size)
   } else {
     @outline == old @outline
   }
@@ -177,11 +184,23 @@ fn Scanner.read(
   has_verbatim = spans.first() != whole
   ends = line_ends.count(text, census, spans, starts_verbatim)
   var rows = Rows.of(@above, @outline)
+  folded: List<u8>? = if wants_rows and not literals.is_empty() {
+    folding.fold(text, literals)
+  } else {
+    none
+  }
+
   if wants_rows {
+    (code, code_census) = if folded is some(code) {
+      (code[..], endings.take_census(code))
+    } else {
+      (text, census)
+    }
+
     @add_rows(
-      text,
-      census,
-      verbatim.editable_lines(text, spans, starts_verbatim),
+      code,
+      code_census,
+      verbatim.editable_lines(code, spans, starts_verbatim),
       edit rows,
       starts_verbatim,
     )
@@ -199,6 +218,7 @@ fn Scanner.read(
     verbatim_code: @interior.code,
     unclosed_string: @lexer.unclosed(),
     has_verbatim,
+    folded,
   }
 }
 
