@@ -4,7 +4,7 @@ import unix { FileControl, FileInfo }
 import ./dictated { Kind }
 import ./endings { Ending }
 import ./pieces { PieceSize }
-import ./samples { random_program, random_settings }
+import ./samples { random_program, random_program_with_strings, random_settings }
 
 with Fs, Disk, FileInfo, FileControl = FakeDisk.new()
 
@@ -105,6 +105,35 @@ test "comments, directives and backslashes carry over from one piece to the next
     Settings { step: 2, tab_width: 2 },
   )
 
+  for piece_size in [1, 7, 16] { expect_same_as_in_memory(text, settings, piece_size) }
+}
+
+test "a program with strings is fixed in pieces as it would be in memory" (
+  line_count: u8,
+  size: u8,
+) {
+  (text, settings) = random_program_with_strings(line_count % 24)
+  trace((text, settings))
+  expect_same_as_in_memory(text, settings, size % 32 + 1)
+}
+
+// In each of these, a later line depends on both ends of a line that a piece cuts off.
+const cut_off: List<Text> = [
+  "f('\n a \n', #b\n    c)\n",
+  "a:\n    if '\n':\n      if b:\n        c\nd:\n    e\nf:\n    g\n",
+  "a'\n'(b,\n\tc)\nd:\n    e\nf:\n    g\n",
+  "    if '\n' '\n':\n\tb\n    c\n",
+  "/* a\n  */ '\n', # b\n    c\n",
+  "#define A \\\n  '\n' \\\n  # a,\n    b\n",
+  "a:\n    b wsfix:off\nf('\nwsfix:on\na\nwsfix:off',\n  b)\n",
+  "a:\n    b wsfix:off\nf(<<A,\nwsfix:on\na\nwsfix:off\nA\n  b)\n",
+  "a:\n    f('wsfix:off\n  a\n',\n      b) wsfix:on\n    c\n",
+  "a \n<<A '\n' <<B\nA\n",
+]
+
+test "strings and here-documents carry over from one piece to the next" {
+  text = "#!/bin/sh\n" + each(cut_off)
+  settings = each(Settings {}, Settings { kind: :tabs, step: 4, tab_width: 4 })
   for piece_size in [1, 7, 16] { expect_same_as_in_memory(text, settings, piece_size) }
 }
 

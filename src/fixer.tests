@@ -1,8 +1,8 @@
 import sim
-import ./dictated { Kind, Syntax }
+import ./dictated { Extent, Kind, Syntax }
 import ./plain
 import ./plain_strings
-import ./samples { random_program, random_quoting, random_settings }
+import ./samples { random_program, random_program_with_strings, random_quoting, random_settings }
 
 fn fixed(text: Str, settings: Settings = Settings {}) -> Text {
   (fix(text, settings).text else return text).into_text() else panic("not UTF-8")
@@ -487,7 +487,12 @@ test "blanks after a backslash get no note inside a string" {
 test "texts with strings keep the rules" (strings: Syntax?, size: u8) {
   for _ in 0..20 {
     text = random_quoting(size % 30)
-    settings = Settings { ..random_settings(), strings, extent: :keep_indent }
+    settings = Settings {
+      ..random_settings(),
+      strings,
+      extent: sim.one_of([Extent.on, :on, :keep_indent]),
+    }
+
     trace((text, settings))
     expect_the_rules(text, settings)
   }
@@ -514,4 +519,12 @@ test "what follows a string's closing quote decides whether the next line is wra
   expect fix(start + each(",", ", # c", ", <<A,\nb\nA,") + "\n    b\n", settings).text is none
   end = each("", ":", " # c,", " <<A\nb,\nA")
   expect fixed("{start}{end}\n    b\n", settings) == "{start}{end}\n\tb\n"
+}
+
+test "programs with strings keep the rules" (size: u8) {
+  for _ in 0..10 {
+    (text, settings) = random_program_with_strings(size % 24)
+    trace((text, settings))
+    expect_the_rules(text, settings)
+  }
 }

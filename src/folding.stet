@@ -7,8 +7,23 @@ import ./literals as strings { Literal }
 // It's ink that means nothing to the outline.
 const stand_in: u8 = 'x'
 
-pub fn fold(text: [u8], literals: [Literal]) -> List<u8> {
-  var folded = List<u8>(), next = 0
+const blanks = ascii_set(" \t")
+
+// A line whose string goes on in the next piece is cut off, and is read twice. At first it's only
+// its indent, its first byte of ink and backslashes, which is enough for its own role and leaves
+// open all that was open above it. Once it's finished, it's read again in whole for the lines
+// below.
+pub data Folding {
+  text: List<u8>? = none,           // none if there's nothing to fold
+  finished_line: List<u8>? = none,  // one that an earlier piece cut off
+  cut_at: Size? = none,             // the start of one that begins in this piece
+}
+
+// `cut_line` is the code so far of the latest line that was cut off.
+pub fn fold(text: [u8], literals: [Literal], edit cut_line: List<u8>) -> Folding {
+  if literals.is_empty() { return Folding {} }
+
+  var folded = List<u8>(), finished_line: List<u8>? = none, cut_at: Size? = none, next = 0
   folded.reserve(text.size)
   while literals.get(next) is some(first) {
     start = if first.kind == :string { start_of_line(text, first.from) } else { first.from }
@@ -20,12 +35,22 @@ pub fn fold(text: [u8], literals: [Literal]) -> List<u8> {
     }
 
     end = add_code(edit folded, text, literals, edit next)
-    if first.kind == :rest_of_string { folded.truncate(start) }
+    is_cut_off = literals[next - 1].is_open
+    if first.kind == :rest_of_string {
+      cut_line.extend(folded[start..])
+      if not is_cut_off { finished_line = replace(edit cut_line, []) }
+      folded.truncate(start)
+    } else if is_cut_off {
+      (cut_line, cut_at) = (folded[start..].list(), start)
+      folded.truncate(folded.skip(start, blanks) + 1)
+      folded.grow_to(end, '\\')
+    }
+
     folded.grow_to(end, ' ')
   }
 
   folded.extend(text[folded.size..])
-  folded
+  Folding { text: folded, finished_line, cut_at }
 }
 
 fn start_of_line(text: [u8], at: Size) -> Size {
@@ -57,6 +82,7 @@ fn add_code(edit folded: List<u8>, text: [u8], literals: [Literal], edit next: I
 
 test "what's left of each line stays where it was" {
   text = "\ta#='\n'b\"\n\" <<C # d\n c\nC\n e"
-  var lexer = strings.Lexer()
-  expect fold(text, lexer.read(text, :shell, 1)) == "\tax=xbx <<C # d    \n    \n e".bytes.list()
+  var lexer = strings.Lexer(), cut_line = List<u8>()
+  expect fold(text, lexer.read(text, :shell, 1), edit cut_line).text
+    == "\tax=xbx <<C # d    \n    \n e".bytes.list()
 }

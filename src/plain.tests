@@ -10,11 +10,23 @@ data Row {
   starts_verbatim: Bool,
   ends_verbatim: Bool,
   has_marker: Bool,
+  starts_in_string: Bool,
+  whole_line: Text,      // the content, on past each string that spans lines, with an x for that
   ends_in_string: Bool,  // whether its last byte is in a string or a here-document
 }
 
 fn has_word_at(content: [u8], at: Int, word: Str) -> Bool {
   content[at..].starts_with(word) and not (content.get(at + word.size)?.is_letter() else false)
+}
+
+fn whole_line_from(text: Str, start: Int, strings: [Quoted]) -> Text {
+  end = start + (text[start..].bytes.find_where(byte => byte is '\r' | '\n') else text.size - start)
+  string = strings.first_where(
+    quoted => not quoted.is_document and start <= quoted.from < end < (quoted.to else text.size)
+  ) else return text[start..end]
+  text[start..string.from].replace("#", "x")
+    + "x"
+    + whole_line_from(text, string.to else text.size, strings)
 }
 
 fn rows_of(text: Str, strings: [Quoted]) -> List<Row> {
@@ -29,13 +41,17 @@ fn rows_of(text: Str, strings: [Quoted]) -> List<Row> {
       if has_word_at(rest[..size], at, "wsfix:on") { is_verbatim = false }
     }
 
-    end = text.size - rest.size + size
+    (start, end) = (text.size - rest.size, text.size - rest.size + size)
     rows.push(Row {
       content: rest[..size],
       ending,
       starts_verbatim,
       ends_verbatim: is_verbatim,
       has_marker,
+      starts_in_string: strings.any(
+        quoted => quoted.from + Int(not quoted.is_document) <= start <= (quoted.to else text.size)
+      ),
+      whole_line: whole_line_from(text, start, strings),
       ends_in_string: strings.any(quoted => quoted.from < end <= (quoted.to else text.size)),
     })
 
@@ -154,8 +170,8 @@ fn entries_of(rows: [Row]) -> List<Entry> {
   // Verbatim lines are here too, but have the level of the code above them.
   var lines = copy entries
   for number, row in rows {
-    ink = row.content.trim_chars(blank)
-    if ink == "" { continue }
+    ink = row.whole_line.trim_chars(blank)
+    if ink == "" or row.starts_in_string { continue }
 
     indent = row.content[..row.content.bytes.skip(0, blank)]
     var entry = Entry {
@@ -265,7 +281,8 @@ fn nested_levels(entries: [Entry]) -> List<Int> {
 }
 
 // The indents of the verbatim lines that would be code and not lined up, were their region not one.
-fn verbatim_indents(rows: [Row]) -> List<Text> {
+fn verbatim_indents(all_rows: [Row]) -> List<Text> {
+  rows = all_rows.filter(row => not row.starts_in_string)
   var indents = List<Text>()
   for from, first in rows {
     if not first.starts_verbatim or rows[from - 1].starts_verbatim { continue }

@@ -1,11 +1,12 @@
 // Generates texts and settings for the other tests.
 import sim
-import ./dictated { Kind, Settings }
+import ./dictated { Kind, Settings, Syntax }
 import ./endings { Ending }
 import ./outline { Width }
 
 // Random bytes seldom give enough evidence for a style, so these lines look more like a program's.
-pub fn random_program(line_count: Int) -> Text {
+// Some of them end in one of the `strings`, or in one and then more code.
+pub fn random_program(line_count: Int, strings: [Text] = []) -> Text {
   step = " ".repeat(sim.one_of([2, 2, 3, 4, 4, 8]))
   units: List<Text> = [step, step, "\t", "\t", " ", "    "]
   habit = sim.one_of(units)
@@ -26,11 +27,32 @@ pub fn random_program(line_count: Int) -> Text {
     }
 
     text.add(if Sim.below(40) == 0 { sim.one_of(markers) } else { sim.one_of(inks) })
+    while not strings.is_empty() and Sim.below(3) == 1 {
+      lines = List.filled_by(
+        Sim.below(4),
+        _ => sim.one_of(units) + sim.one_of(inks + hashes + markers) + sim.one_of(ends),
+      )
+      text.add(sim.one_of(strings).replace("@", lines.join("")) + sim.one_of(inks))
+    }
+
     while Sim.below(hash_odds) == 1 { text.add(sim.one_of(hashes)) }
     text.add(if Sim.below(stray_odds) == 0 { sim.one_of(ends) } else { "\n" })
   }
 
   text
+}
+
+// Returns a program that has strings, and settings that find them.
+pub fn random_program_with_strings(line_count: Int) -> (Text, Settings) {
+  forms: List<(Syntax, List<Text>)> = [
+    (:triple_quotes, ["'''@'''", "'''@\n'''", "'a\\\n  '"]),
+    (:backticks, ["`@`", "`\n@`", "\"\\\n\t\""]),
+    (:shell, ["<<A \n@\nA\n", "<<-A,\n\tA\n  ", "'\n '", "\"@\n\""]),
+  ]
+
+  (syntax, strings) = sim.one_of(forms)
+  settings = if Sim.below(2) == 0 { Settings {} } else { random_settings() }
+  (random_program(line_count, strings), Settings { ..settings, strings: syntax })
 }
 
 pub fn random_settings() -> Settings {

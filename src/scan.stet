@@ -2,7 +2,7 @@
 // in pieces, each of which is some whole lines.
 import ./dictated { Settings }
 import ./endings { Census, Ending, Ends, may_indent }
-import ./folding
+import ./folding { Folding, fold }
 import ./line { is_line }
 import ./line_ends { are_ends_of }
 import ./lines as line_columns { Lines }
@@ -67,7 +67,14 @@ pub fn Scan.of(text: [u8], settings: Settings) -> Scan {
   may_depart = census.may_indent_with_spaces or settings.kind == :spaces
   var scanner = Scanner {}
   literals = scanner.lexer.read(text, settings.strings, first_line: 1)
-  scanner.read(text, census, literals, wants_rows: settings.extent == :on and may_depart)
+  wants_rows = settings.extent == :on and may_depart
+  folded: List<u8>? = if wants_rows {
+    fold(text, literals, edit scanner.cut_line).text
+  } else {
+    none
+  }
+
+  scanner.read(text, census, literals, folded, wants_rows)
 }
 
 pub fn Scan.add_to(self, edit survey: Survey, text: [u8]) {
@@ -100,6 +107,8 @@ pub type Scanner {
   interior: Interior = Interior {},
   above: Row = Row {},
   text_above: List<u8> = [],
+  cut_line: List<u8> = [],
+  is_cut_line_verbatim: Bool = false,
 }
   claim @above.is_in(@text_above)
 
@@ -128,8 +137,9 @@ pub fn Scanner.scan(edit self, piece: [u8], settings: Settings, first_line: Int 
   claim result.is_of(piece) and result.starts_verbatim == old @is_verbatim
   claim @is_verbatim == ends_in_region(piece, old @is_verbatim)
 
-  // Each piece goes on from the outline and the row that the one before it ended with.
-  claim result.goes_on_from(old self)
+  // Each piece goes on from the outline and the row that the one before it ended with, unless
+  // that ended inside a line.
+  claim if (old @cut_line).is_empty() { result.goes_on_from(old self) }
   claim if settings.extent == :on {
     result.rows.lead_to(@outline, result.code(piece), piece.size)
   } else {
@@ -139,15 +149,39 @@ pub fn Scanner.scan(edit self, piece: [u8], settings: Settings, first_line: Int 
   claim result.rows.roles.last() == @above.role and result.rows.levels.last() == @above.level_spaces
 
   literals = @lexer.read(piece, settings.strings, first_line)
-  scan = @read(piece, endings.take_census(piece), literals, wants_rows: settings.extent == :on)
+  wants_rows = settings.extent == :on
+  Folding { text: folded, finished_line, cut_at } = take if wants_rows {
+    fold(piece, literals, edit @cut_line)
+  } else {
+    Folding {}
+  }
+
+  if finished_line is some(line) { @read_again(line) }
+
+  scan = @read(piece, endings.take_census(piece), literals, folded, wants_rows)
+  @keep_last_row(scan, piece)
+  if cut_at is some(start) {
+    @is_cut_line_verbatim = not scan.spans.any(span => span.from <= start <= span.to)
+  }
+
+  scan
+}
+
+// Reads the whole of a line that was cut off. Its row has been passed on already, and its markers
+// are followed in the pieces themselves.
+fn Scanner.read_again(edit self, line: [u8]) {
+  is_verbatim = replace(edit @is_verbatim, @is_cut_line_verbatim)
+  @keep_last_row(@read(line, endings.take_census(line), [], none, wants_rows: true), line)
+  @is_verbatim = is_verbatim
+}
+
+fn Scanner.keep_last_row(edit self, scan: Scan, piece: [u8]) {
   if scan.rows.roles.size > 1 {
     proof outline.an_outlined_row(scan.rows, scan.rows.roles.size - 1, scan.code(piece))
     last = scan.rows.at(scan.rows.roles.size - 1)
     @above = Row { ..last, start: 0, ink_end: last.ink_end - last.start }
     @text_above = scan.code(piece)[last.start..last.ink_end].list()
   }
-
-  scan
 }
 
 fn Scanner.read(
@@ -155,6 +189,7 @@ fn Scanner.read(
   text: [u8],
   census: Census,
   take literals: List<Literal>,
+  take folded: List<u8>?,
   wants_rows: Bool,
 ) -> Scan {
   proved require census.is_of(text)
@@ -184,12 +219,6 @@ fn Scanner.read(
   has_verbatim = spans.first() != whole
   ends = line_ends.count(text, census, spans, starts_verbatim)
   var rows = Rows.of(@above, @outline)
-  folded: List<u8>? = if wants_rows and not literals.is_empty() {
-    folding.fold(text, literals)
-  } else {
-    none
-  }
-
   if wants_rows {
     (code, code_census) = if folded is some(code) {
       (code[..], endings.take_census(code))
@@ -275,13 +304,17 @@ inline fn Scanner.add_rows(
     prove span.is_whole_lines(text)
     proof marks.a_part_has_no_more_breaks(text, span.from, span.to, span.to - span.from)
     proof marks.counts_grow(text, :cr_or_lf, span.to, text.size)
+    row_count = rows.roles.size
     spec before = rows.lines
     spec earlier = @outline
     @outline.pass_over(text, Span { from: reached, to: span.from }, edit @interior)
     proof outline.rows_lead_on(rows, earlier, @outline, text, reached, span.from)
     @outline.follow(text, span, min(breaks, span.to - span.from), census.has_tabs, edit rows)
     proof one_more_part(before, rows.lines, text, _starts_verbatim, reached, span)
-    (reached, @interior.outline) = (span.to, @outline)
+    reached = span.to
+
+    // A part has no rows if it's all inside a literal, and then the region goes on as one.
+    if rows.roles.size > row_count { @interior.outline = @outline }
   }
 
   spec earlier = @outline

@@ -356,6 +356,11 @@ fn Nesting.add_rows(edit self, roles: [u16], levels: [Int]) {
   claim never panics
   claim terminates
 
+  // If the row above was cut off by the end of its piece, it may since have become a header.
+  if roles.first() is some(role) and role & leads_into_block != 0 and not is_passed_over(role) {
+    (@header_spaces, @header_has_tabs) = (levels[0], role & level_has_tabs != 0)
+  }
+
   for at in block_edges(roles) {
     (role, level) = (roles[at], levels[at])
     if is_passed_over(role) { continue }
