@@ -121,6 +121,8 @@ test "a program with strings is fixed in pieces as it would be in memory" (
 const cut_off: List<Text> = [
   "f('\n a \n', #b\n    c)\n",
   "a:\n    if '\n':\n      if b:\n        c\nd:\n    e\nf:\n    g\n",
+  "a:\n    b\n      if '\n':\n        c\nd:\n    e\nf:\n    g\n",
+  "a wsfix:off\nf('\nwsfix:on',\n    b)\n",
   "a'\n'(b,\n\tc)\nd:\n    e\nf:\n    g\n",
   "    if '\n' '\n':\n\tb\n    c\n",
   "/* a\n  */ '\n', # b\n    c\n",
