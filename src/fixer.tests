@@ -528,3 +528,44 @@ test "programs with strings keep the rules" (size: u8) {
     expect_the_rules(text, settings)
   }
 }
+
+// Returns each string with LF for its endings, and how much ink comes before it.
+fn strings_in(text: Str, settings: Settings) -> List<(Int, Text)> {
+  plain_strings.strings_of(text, settings.strings).map(
+    quoted => (
+      text.bytes[..quoted.from].count(byte => byte is not ' ' | '\t' | '\r' | '\n'),
+      text[quoted.from..(quoted.to else text.size)].replace("\r\n", "\n").replace("\r", "\n"),
+    )
+  )
+}
+
+// The harm here would be a program that prints something else, or no longer parses.
+test "a fix changes no string, and moves none" (strings: Syntax?, size: u8) {
+  for _ in 0..10 {
+    muddle = (random_quoting(size % 30), Settings { ..random_settings(), strings })
+    for (text, settings) in [muddle, random_program_with_strings(size % 24)] {
+      trace((text, settings))
+      expect strings_in(fixed(text, settings), settings) == strings_in(text, settings)
+    }
+  }
+}
+
+test "whatever its strings hold, each statement gets the indent of its depth" (size: u8) {
+  (settings, unit) =
+    each((tabs_of_4, "\t"), (Settings { kind: :spaces, step: 4, tab_width: 4 }, "    "))
+  insides = "\n|a,\n|\n   b:\n     c|\n\t d \\\n  |\n/* e\n| # f\n#define G \\\n".split('|').list()
+  var script = random_script(size % 16)
+  for edit line in script {
+    if line.ink.starts_with("if a") or line.ink.starts_with("a =") {
+      line.ink = line.ink.replace_first("a", "'''{sim.one_of(insides)}'''")
+    }
+  }
+
+  text = muddled_source_of(script, ["\t", "    "])
+  trace(text)
+  var rest: Str = fixed(text, Settings { ..settings, strings: :triple_quotes })
+  for line in script {
+    if line.is_statement { expect rest.starts_with(unit.repeat(line.depth) + line.ink) }
+    rest = rest.trim_start()[line.ink.size + 1..]
+  }
+}

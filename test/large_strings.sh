@@ -1,0 +1,48 @@
+#!/bin/sh
+# Runs the built program on large files with many strings, and with very long ones.
+set -eu
+
+# Prints the line $1 until there are $2 of them.
+repeat() { yes "$1" | head -n "$2"; }
+
+# Fixes the file `in`, which has to become the same as `expected`, and then to be clean.
+expect_fix() {
+  code=0
+  "$PROGRAM" in > report || code=$?
+  [ "$code" = 1 ]
+  [ "$("$PROGRAM" --fix in)" = 'in: fixed' ]
+  cmp in expected
+  report=$("$PROGRAM" --fix in)
+  [ -z "$report" ]
+}
+
+# 500,000 blocks with a docstring each, and then a string of 20 MB that a wrapped line follows.
+# It's only the blocks below those that give tabs the most votes.
+docstrings_indented_by() {
+  echo '#!/usr/bin/python3'
+  repeat "$(printf 'if a:\n%b"""b \n  c:\n\t d """%b\n%be' "$1" "$2" "$1")" 2500000
+  echo 'f("""'; repeat '  g ' 4000000; printf '""",\n    h)\n'
+}
+{ docstrings_indented_by '    ' ' '; repeat "$(printf 'if a:\n\tb')" 2000002; } > in
+{ docstrings_indented_by '\t' ''; repeat "$(printf 'if a:\n\tb')" 2000002; } > expected
+expect_fix
+
+# A line of 5 MB whose arithmetic never closes, 500,000 here-documents, and one of 20 MB.
+documents_ending_in() {
+  echo '#!/bin/sh'
+  repeat '((a) ' 1000000 | tr -d '\n'; repeat '<<A ' 500000 | tr -d '\n'; echo "<<B$1"
+  repeat "$(printf ' a \nA')" 1000000
+  repeat "it's " 4000000; printf 'B\nc%s\n' "$1"
+}
+documents_ending_in ' ' > in
+documents_ending_in '' > expected
+expect_fix
+
+# The same with no end to the last, whose `<<` is far from the end of the file.
+documents_ending_in ' ' | grep -vx B > in
+cp in expected
+code=0
+"$PROGRAM" --fix in > report || code=$?
+[ "$code" = 1 ]
+[ "$(cat report)" = 'in:2: left alone: a string never closes' ]
+cmp in expected
