@@ -119,6 +119,12 @@ spec fn doubt_in(text: [u8], settings: Settings, piece_size: PieceSize) -> Doubt
   (try checked(text, settings, piece_size)).findings.doubt
 }
 
+// The line of a string that a check of the text finds never to close.
+spec fn unclosed_in(text: [u8], settings: Settings, piece_size: PieceSize) -> Size? {
+  if not is_text(text) { return none }
+  (try checked(text, settings, piece_size)).findings.unclosed_string
+}
+
 // Writes a fixed version of the file to a draft at `place`, if there's anything to change. Returns
 // the findings that are left.
 pub fn fix(
@@ -158,6 +164,15 @@ pub fn fix(
         and file_holds(text)
         and doubt_in(text, target.settings, old reader.piece_size) is some(doubt) {
       result.0.doubt == doubt and indents_of(result.1?.written else text) == indents_of(text)
+    }
+  }
+
+  // A string that never closes is the only finding, and nothing is changed.
+  claim every text: List<u8> {
+    if succeeds
+        and file_holds(text)
+        and unclosed_in(text, target.settings, old reader.piece_size) is some(line) {
+      result.0 == Findings { unclosed_string: line } and result.1 is none
     }
   }
 
@@ -205,6 +220,14 @@ fn fix_large(
         and file_holds(text)
         and doubt_in(text, settings, old reader.piece_size) is some(doubt) {
       result.0.doubt == doubt and indents_of(result.1?.written else text) == indents_of(text)
+    }
+  }
+
+  claim every text: List<u8> {
+    if succeeds
+        and file_holds(text)
+        and unclosed_in(text, settings, old reader.piece_size) is some(line) {
+      result.0 == Findings { unclosed_string: line } and result.1 is none
     }
   }
 

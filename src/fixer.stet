@@ -190,7 +190,8 @@ inline fn Ledger.add_end(
   end: Size,
   line: Size,
 ) {
-  proved require line < 1 << 56,
+  proved require scan.is_of(text),
+    line < 1 << 56,
     end <= text.size,
     is_odd_end(text, end, convention.ending, convention.trims)
   claim can_mend(@findings) == (can_mend(old @findings) or needs_edit(text, scan, convention, end))
@@ -238,6 +239,7 @@ fn mend(text: [u8], scan: Scan, judgment: Judgment) -> List<u8>? {
 // What was found in a text, and what it was judged by.
 pub data Checked { findings: Findings, judgment: Judgment }
   where findings.doubt == judgment.convention.doubt()
+    and (findings.unclosed_string is none or (findings.doubt is none and findings.lines.is_empty()))
 
 // There's no telling which of such a text's lines are code, so none is judged.
 fn Checked.left_alone(unclosed_string: Size) -> Checked {
@@ -251,6 +253,9 @@ fn Checked.left_alone(unclosed_string: Size) -> Checked {
 pub fn check_whole(text: [u8], settings: Settings) -> Checked {
   claim never panics
   claim terminates
+  claim if Scan.of(text, settings) returns scan {
+    result.findings.unclosed_string == scan.unclosed_string
+  }
 
   scan = Scan.of(text, settings)
   if scan.unclosed_string is some(line) { return Checked.left_alone(line) }

@@ -1,8 +1,49 @@
 // Makes the copy of a text that the outline reads. There, a string that spans lines is one byte of
 // the line where it opens, and a here-document is blank. Spaces make up for what's left out, so
 // each line of code starts at the same offset as in the text.
+part proofs/folds
+
 import ./endings { end_of_line }
-import ./literals as strings { Literal }
+import ./literals as strings { Literal, are_literals_of, is_inside }
+import ./marks { byte_at, has_breaks_of, is_blank, is_break, is_ink }
+
+// A line starts at `start`, and has its first ink at `ink`.
+pub spec fn is_indent(text: [u8], start: Int, ink: Int) -> Bool {
+  0 <= start <= ink < text.size
+    and (start == 0 or is_break(text[start - 1]))
+    and is_ink(text[ink])
+    and every at in start..ink { is_blank(text[at]) }
+}
+
+// The same indent is in the text, and is in none of its literals.
+pub spec fn is_real_indent(
+  folded: [u8],
+  text: [u8],
+  literals: [Literal],
+  start: Int,
+  ink: Int,
+) -> Bool {
+  is_indent(text, start, ink) and every at in start..ink {
+    byte_at(folded, at) == text[at] and not is_inside(literals, at)
+  }
+}
+
+// What the edits rely on.
+pub spec fn is_folded(folded: [u8], text: [u8], literals: [Literal]) -> Bool {
+  folded.size == text.size
+    and has_breaks_of(folded, text)
+    and has_real_indents(folded, text, literals)
+}
+
+pub spec fn has_real_indents(folded: [u8], text: [u8], literals: [Literal]) -> Bool {
+  opaque
+
+  every ink in 0..folded.size {
+    every start in 0..=ink {
+      not is_indent(folded, start, ink) or is_real_indent(folded, text, literals, start, ink)
+    }
+  }
+}
 
 // It's ink that means nothing to the outline.
 const stand_in: u8 = 'x'
@@ -21,20 +62,42 @@ pub data Folding {
 
 // `cut_line` is the code so far of the latest line that was cut off.
 pub fn fold(text: [u8], literals: [Literal], edit cut_line: List<u8>) -> Folding {
+  proved require are_literals_of(literals, text, text.size)
+  claim never panics
+  claim terminates
+  claim is_folded(result.text else text, text, literals)
+  claim (result.text is none) == literals.is_empty()
+  claim result.finished_line is none or literals.any(literal => literal.kind == :rest_of_string)
+
+  proof a_text_is_its_own_folding(text)
   if literals.is_empty() { return Folding {} }
 
   var folded = List<u8>(), finished_line: List<u8>? = none, cut_at: Size? = none, next = 0
   folded.reserve(text.size)
   while literals.get(next) is some(first) {
+    invariant is_folded_so_far(folded, text, literals) and is_between(literals, next, folded.size)
+    invariant folded.is_empty() or is_line_end(text, folded.size)
+    invariant finished_line is none or literals.any(literal => literal.kind == :rest_of_string)
+    decreases literals.size - next
+
+    spec earlier = folded
+    prove first.is_in(text)
     start = if first.kind == :string { start_of_line(text, first.from) } else { first.from }
     folded.extend(text[folded.size..start])
+    proof code_is_copied(earlier, folded, text, literals, next)
+    spec above = folded
     if first.kind == :document {
       folded.grow_to(first.to, ' ')
+      proof a_line_is_added(above, folded, text, literals, none)
       next += 1
       continue
     }
 
+    spec first_ink = text.skip(start, blanks)
+    prove first.kind != :string or (first_ink <= first.from and is_indent(text, start, first_ink))
+    prove every at in start..first.from { not is_inside(literals, at) }
     end = add_code(edit folded, text, literals, edit next)
+    prove first.kind != :string or is_indent(folded, start, first_ink)
     is_cut_off = literals[next - 1].is_open
     if first.kind == :rest_of_string {
       cut_line.extend(folded[start..])
@@ -42,30 +105,77 @@ pub fn fold(text: [u8], literals: [Literal], edit cut_line: List<u8>) -> Folding
       folded.truncate(start)
     } else if is_cut_off {
       (cut_line, cut_at) = (folded[start..].list(), start)
+      prove folded.skip(start, blanks) == first_ink
       folded.truncate(folded.skip(start, blanks) + 1)
       folded.grow_to(end, '\\')
     }
 
     folded.grow_to(end, ' ')
+    proof a_line_is_added(
+      above,
+      folded,
+      text,
+      literals,
+      if first.kind == :string { first_ink } else { none },
+    )
   }
 
+  spec earlier = folded
   folded.extend(text[folded.size..])
+  proof code_is_copied(earlier, folded, text, literals, next)
   Folding { text: folded, finished_line, cut_at }
 }
 
 fn start_of_line(text: [u8], at: Size) -> Size {
+  proved require at <= text.size
+  claim result <= at
+    and has_no_break(text, result, at)
+    and (result == 0 or is_break(text[result - 1]))
+
   (text[..at].find_last_where(byte => byte is '\r' | '\n') else -1) + 1
 }
 
 // Adds the line that has the string `next`, and any more that open where that closes. Returns where
 // it ends in the text.
 fn add_code(edit folded: List<u8>, text: [u8], literals: [Literal], edit next: Int) -> Size {
+  spec start = old folded.size
+  spec first = literals[old next]
+  proved require are_literals_of(literals, text, text.size), 0 <= next < literals.size
+  proved require is_between(literals, next, folded.size),
+    has_no_break(text, folded.size, literals[next].from)
+  claim (old folded).is_prefix_of(folded) and has_no_break(folded, start, folded.size)
+  claim folded.size <= result <= text.size and is_line_end(text, result)
+  claim old next < next and is_between(literals, next, result)
+  claim if first.kind == :string {
+    first.from < folded.size and has_same_blanks(folded, text, start, first.from + 1)
+  }
+
+  spec above = folded
+  spec first_at = next
   var done = folded.size
   loop {
+    invariant 0 <= first_at <= next < literals.size and is_between(literals, next, done)
+    invariant has_no_break(text, done, literals[next].from) and folded.size <= done
+    invariant above.is_prefix_of(folded) and has_no_break(folded, start, folded.size)
+    invariant if next == first_at {
+      folded.size == start == done
+    } else {
+      first.kind != :string
+        or (first.from < folded.size and has_same_blanks(folded, text, start, first.from + 1))
+    }
+
+    decreases literals.size - next
+
     string = literals[next]
+    prove string.is_in(text)
+    spec earlier = folded
 
     // No comment can have begun before a string, whatever a `#` there looks like.
-    for byte in text[done..string.from] {
+    for at, byte in text[done..string.from] {
+      invariant earlier.is_prefix_of(folded) and folded.size == earlier.size + at
+      invariant has_no_break(folded, start, folded.size)
+      invariant next != first_at or has_same_blanks(folded, text, start, folded.size)
+
       folded.push(if byte == '#' { stand_in } else { byte })
     }
 

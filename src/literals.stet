@@ -2,6 +2,7 @@
 // text is read in pieces, each of which is some whole lines.
 import ./dictated { Syntax }
 import ./endings { blanks_before, count_endings, end_of_line }
+import ./marks { byte_at, is_blank, is_break, is_ink }
 
 // The rest of a string is what a piece has of one that opened in an earlier piece.
 pub type Kind = string | rest_of_string | document
@@ -10,12 +11,35 @@ pub type Kind = string | rest_of_string | document
 // it goes on in the next piece.
 pub data Literal { kind: Kind, from: Size, to: Size, is_open: Bool = false }
 
+// It's cut where the edits can rely on it. So a line's trailing blanks are all in it, or none is.
+pub spec fn Literal.is_in(self, text: [u8]) -> Bool {
+  ends_line = @to == text.size or is_break(byte_at(text, @to))
+  @from <= @to <= text.size
+    and (ends_line or not is_blank(byte_at(text, @to - 1)))
+    and match @kind {
+      :string => @from < @to and is_ink(text[@from])
+      :rest_of_string => @from == 0
+      :document => (@from == 0 or is_break(text[@from - 1])) and ends_line
+    }
+}
+
+// They're in order, and none goes past `to`.
+pub spec fn are_literals_of(literals: [Literal], text: [u8], to: Int) -> Bool {
+  (every literal in literals { literal.is_in(text) and literal.to <= to })
+    and every j in 0..literals.size {
+      every i in 0..j { literals[i].to <= literals[j].from }
+    }
+}
+
 pub spec fn is_inside(literals: [Literal], at: Int) -> Bool {
   any literal in literals { literal.from <= at < literal.to }
 }
 
 // Returns whether the byte at `at` is in one of a piece's literals.
-pub fn have(literals: [Literal], at: Int) -> Bool {
+pub fn have(literals: [Literal], _text: [u8], at: Int) -> Bool {
+  proved require are_literals_of(literals, _text, _text.size)
+  claim result == is_inside(literals, at)
+
   literals.get(literals.partition_point(literal => literal.to <= at)) is some(next)
     and next.from <= at
 }
@@ -82,7 +106,14 @@ fn syntax_by_first_line(text: [u8]) -> Syntax {
 // Gives the numbers of a piece's lines, from the top down.
 data LineCounter { line: Size, counted: Size = 0 }
 
+spec fn LineCounter.is_before(self, at: Int) -> Bool {
+  @counted <= at and @line <= (1 << 55) + @counted
+}
+
 fn LineCounter.line_at(edit self, text: [u8], at: Size) -> Size {
+  proved require @is_before(at), at <= text.size
+  claim @is_before(at)
+
   @line += count_endings(text, @counted, at)
   @counted = at
   @line
@@ -90,6 +121,12 @@ fn LineCounter.line_at(edit self, text: [u8], at: Size) -> Size {
 
 // Returns the literals of the next piece, whose first line has the number `first_line`.
 pub fn Lexer.read(edit self, text: [u8], dictated: Syntax?, first_line: Size) -> List<Literal> {
+  require first_line <= 1 << 55
+  claim never panics
+  claim terminates
+  claim are_literals_of(result, text, text.size)
+  claim if (old @syntax else dictated) == :no_strings { result.is_empty() }
+
   syntax = @syntax else dictated else syntax_by_first_line(text)
   @syntax = syntax
   if syntax == :no_strings { return [] }
@@ -100,6 +137,9 @@ pub fn Lexer.read(edit self, text: [u8], dictated: Syntax?, first_line: Size) ->
   var lone_parens_end = 0
   if @open is some(open) { at = @pass(text, open, :rest_of_string, 0, edit found) }
   while at < text.size {
+    invariant 0 <= at <= text.size and are_literals_of(found, text, at) and counter.is_before(at)
+    decreases text.size - at
+
     if not @documents.is_empty() and (at == 0 or breaks.has(text[at - 1])) {
       at = @pass_document(text, at, edit found)
       continue
@@ -169,10 +209,22 @@ inline fn Lexer.pass(
   from: Size,
   edit found: List<Literal>,
 ) -> Size {
+  proved require from <= text.size, are_literals_of(found, text, from)
+  proved require if kind == :string {
+    appears_at(text, open.opener, from)
+  } else {
+    kind == :rest_of_string and from == 0
+  }
+
+  claim from + Int(kind == :string) <= result <= text.size and are_literals_of(found, text, result)
+
   var at = if kind == :string { from + open.opener.size } else { from }
   var spans_lines = kind == :rest_of_string, to = text.size
   @open = open
   while text[at..].find_in(enclosed_signs) is some(distance) {
+    invariant from + Int(kind == :string) <= at <= text.size and to == text.size
+    decreases text.size - at
+
     at += distance
     if text[at..].starts_with(open.closer) {
       (to, @open) = (at + open.closer.size, none)
@@ -200,9 +252,16 @@ inline fn Lexer.pass(
 // Goes through the first of the documents, from a line's start. Returns the start of the line
 // below.
 fn Lexer.pass_document(edit self, text: [u8], from: Size, edit found: List<Literal>) -> Size {
+  proved require @documents.size > 0, from < text.size, from == 0 or is_break(text[from - 1])
+  proved require are_literals_of(found, text, from)
+  claim from < result <= text.size and are_literals_of(found, text, result)
+
   document = @documents[0]
   var at = from
   while at < text.size {
+    invariant from <= at <= text.size and found == old found and @documents.size > 0
+    decreases text.size - at
+
     end = end_of_line(text, at)
     line = if document.skips_tabs { text[at..end].trim_start_chars("\t") } else { text[at..end] }
     if line == document.word {
@@ -230,6 +289,9 @@ fn Lexer.pass_shell_sign(
   edit counter: LineCounter,
   edit lone_parens_end: Int,
 ) -> Size {
+  proved require at < text.size, counter.is_before(at)
+  claim at < result <= text.size and counter.is_before(result)
+
   match text[at..] {
     ['<', '<', '<', ..] => at + 3
     ['<', '<', ..] => {
@@ -256,6 +318,9 @@ fn Lexer.pass_shell_sign(
 
 // Returns where the next `))` is, or else the end of the line.
 fn parens_end(text: [u8], from: Size) -> Size {
+  proved require from <= text.size
+  claim from <= result <= text.size
+
   var at = from
   while at < text.size and not breaks.has(text[at]) and not text[at..].starts_with("))") { at += 1 }
   at

@@ -17,6 +17,11 @@ pub spec fn byte_at(text: [u8], at: Int) -> u8 {
   if 0 <= at < text.size { text[at] } else { 'x' }
 }
 
+// Each of its breaks is at the same place in the text.
+pub spec fn has_breaks_of(folded: [u8], text: [u8]) -> Bool {
+  every at in 0..folded.size { not is_break(folded[at]) or folded[at] == byte_at(text, at) }
+}
+
 // `bytes` are those of the text from `at` on.
 pub spec fn is_window(bytes: [u8], text: [u8], at: Int) -> Bool {
   every k in 0..bytes.size { bytes[k] == byte_at(text, at + k) }

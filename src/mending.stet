@@ -109,7 +109,12 @@ pub fn mend(text: [u8], scan: Scan, convention: Convention, may_depart: Bool) ->
     indents_of(fixed) == indents_of(text)
   }
 
-  var patch = Patch(text, scan.starts_verbatim, proof_only(convention.doubt() is not none))
+  var patch = Patch(
+    text,
+    scan.starts_verbatim,
+    proof_only(scan.literals),
+    proof_only(convention.doubt() is not none),
+  )
   var walk = Walk(text, scan, convention, may_depart), blanks = List<u8>()
   spec all_ends = walk.ends_ahead()
   proof rows_are_passed(text, scan, convention, first_row, walk.row_ahead(scan), all_ends, 0)
@@ -164,6 +169,7 @@ pub fn mend(text: [u8], scan: Scan, convention: Convention, may_depart: Bool) ->
 spec fn is_for(patch: Patch, text: [u8], scan: Scan, convention: Convention) -> Bool {
   patch.source == text
     and patch.starts_verbatim == scan.starts_verbatim
+    and patch.literals == scan.literals
     and patch.keeps_indents == (convention.doubt() is not none)
 }
 
@@ -259,6 +265,7 @@ inline fn mend_end(
   prove ([end] + _later)[1..] == _later
   if from == end and (found else convention.ending) == convention.ending { return }
 
+  prove every at in from..end { not is_inside(scan.literals, at) }
   proof verbatim.whitespace_is_in_one_region(text, scan.starts_verbatim, from, end)
   proof if _row < scan.rows.roles.size { scans.a_row_is_editable(scan, text, _row) }
   patch.replace(from, to, if end == text.size { "" } else { convention.ending.bytes })

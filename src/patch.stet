@@ -1,7 +1,8 @@
 // The only way that a text is rewritten. Whatever its caller asks for, a Patch can't add, drop or
-// reorder a byte that isn't whitespace, change a verbatim region, or take a blank from after a
-// backslash.
+// reorder a byte that isn't whitespace, change a verbatim region or the blanks in a literal, or
+// take a blank from after a backslash.
 import ./indents { indents_of }
+import ./literals { Literal, is_inside }
 import ./marks { ends_line, is_blank, is_break, is_ink }
 import ./verbatim { has_same_regions, is_in_region }
 
@@ -24,6 +25,7 @@ fn is_whitespace(bytes: [u8]) -> Bool {
 pub type Patch {
   pub readonly source: [u8],
   pub readonly starts_verbatim: ProofOnly<Bool>,
+  pub readonly literals: ProofOnly<List<Literal>>,
   pub readonly keeps_indents: ProofOnly<Bool>,
   pub readonly done: Size = 0,
   pub readonly output: List<u8> = [],
@@ -38,7 +40,9 @@ pub type Patch {
   }
   claim every method { @keeps_indents == old @keeps_indents }
   claim every method {
-    @source == old @source and @starts_verbatim == old @starts_verbatim
+    @source == old @source
+      and @starts_verbatim == old @starts_verbatim
+      and @literals == old @literals
   }
 
 spec fn ends_in_whitespace(text: [u8]) -> Bool {
@@ -48,12 +52,15 @@ spec fn ends_in_whitespace(text: [u8]) -> Bool {
 pub fn Patch.new(
   source: [u8],
   starts_verbatim: ProofOnly<Bool>,
+  literals: ProofOnly<List<Literal>>,
   keeps_indents: ProofOnly<Bool>,
 ) -> Patch {
-  claim result.source == source and result.starts_verbatim == starts_verbatim
+  claim result.source == source
+    and result.starts_verbatim == starts_verbatim
+    and result.literals == literals
   claim result.keeps_indents == keeps_indents and result.done == 0 and result.output.is_empty()
 
-  Patch { source, starts_verbatim, keeps_indents }
+  Patch { source, starts_verbatim, literals, keeps_indents }
 }
 
 // Replaces `source[from..to]`, which has to come after all earlier replacements.
@@ -65,6 +72,12 @@ pub fn Patch.replace(edit self, from: Size, to: Size, replacement: [u8]) {
 
   // A blank after a backslash stays, or the backslash could join its line to the next.
   proved require from == 0 or @source[from - 1] != '\\' or not is_blank(@source[from])
+
+  // In a string or a here-document, only an ending may be replaced, and only by another.
+  proved require every at in from..to {
+    not is_inside(@literals, at)
+      or (is_break(@source[at]) and every byte in replacement { is_break(byte) })
+  }
 
   // It doesn't join what was apart, and it may change an indent only if those aren't to be kept.
   proved require if is_break(@source[to - 1]) {

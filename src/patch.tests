@@ -2,7 +2,7 @@ import sim
 import tasks
 
 fn patched(text: Str, edits: [(Size, Size, Text)]) -> List<u8> {
-  var patch = Patch(text, proof_only(false), proof_only(false))
+  var patch = Patch(text, proof_only(false), proof_only([]), proof_only(false))
   for (from, to, replacement) in edits { patch.replace(from, to, replacement) }
   patch.finish()
 }

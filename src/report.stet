@@ -101,6 +101,8 @@ fn Printer.describe(edit self, name: Str, was_fixed: Bool, findings: Findings) {
       and ((old self).output() + fixed_line + doubt_line(name, doubt).bytes).is_prefix_of(@output())
   }
 
+  claim if findings.unclosed_string is not none { @status != :clean }
+
   if not findings.has_only_notes() { @status = @status.worst(:departs) }
   if @unwritten.size >= buffer_size { @flush() }
   if was_fixed { @unwritten.add("{name}: fixed\n") }

@@ -2,11 +2,11 @@
 // in pieces, each of which is some whole lines.
 import ./dictated { Settings }
 import ./endings { Census, Ending, Ends, may_indent }
-import ./folding { Folding, fold }
-import ./line { is_line }
+import ./folding { Folding, fold, is_folded, is_real_indent }
+import ./line { indent_size, is_line }
 import ./line_ends { are_ends_of }
 import ./lines as line_columns { Lines }
-import ./literals as strings { Lexer, Literal }
+import ./literals as strings { Lexer, Literal, are_literals_of, is_inside }
 import ./marks
 import ./outline { Course, Interior, Outline, Row, Rows, VerbatimCode }
 import ./survey { Survey }
@@ -37,6 +37,8 @@ pub inline fn Scan.code(self, text: [u8]) -> [u8] {
 // It has what the plain version finds. It may have no rows, if they aren't wanted.
 pub spec fn Scan.is_of(self, text: [u8]) -> Bool {
   are_spans_of(@spans, text, @starts_verbatim)
+    and are_literals_of(@literals, text, text.size)
+    and (not @literals.is_empty() or @code(text) == text)
     and are_ends_of(@ends, text, @starts_verbatim)
     and 0 <= @line_ends <= text.size
     and @rows.has_row(0, @text_above)
@@ -45,7 +47,8 @@ pub spec fn Scan.is_of(self, text: [u8]) -> Bool {
 }
 
 pub spec fn Scan.has_all_rows(self, text: [u8]) -> Bool {
-  are_lines_of(@rows.lines, text, @starts_verbatim, text.size)
+  is_folded(@code(text), text, @literals)
+    and are_lines_of(@rows.lines, @code(text), text, @starts_verbatim, text.size)
 }
 
 pub spec fn Scan.is_at_top(self) -> Bool {
@@ -58,6 +61,7 @@ pub fn Scan.of(text: [u8], settings: Settings) -> Scan {
   claim never panics
   claim terminates
   claim result.is_of(text) and not result.starts_verbatim and result.is_at_top()
+  claim settings.strings != :no_strings or result.literals.is_empty()
   claim settings.extent != :on
     or result.has_all_rows(text)
     or (settings.kind != :spaces and every at in 0..text.size { not may_indent(text, at) })
@@ -96,7 +100,11 @@ pub fn Scan.add_to(self, edit survey: Survey, text: [u8]) {
 
 // Returns whether the line that ends here has a trailing blank that's in no string or document.
 pub inline fn Scan.has_loose_blank(self, text: [u8], end: Size) -> Bool {
-  text.get(end - 1) is some(' ' | '\t') and not strings.have(@literals, end - 1)
+  proved require @is_of(text)
+  claim result
+    == (marks.is_blank(marks.byte_at(text, end - 1)) and not is_inside(@literals, end - 1))
+
+  text.get(end - 1) is some(' ' | '\t') and not strings.have(@literals, text, end - 1)
 }
 
 // What a piece needs to know of those before it.
@@ -138,8 +146,9 @@ pub fn Scanner.scan(edit self, piece: [u8], settings: Settings, first_line: Int 
   claim @is_verbatim == ends_in_region(piece, old @is_verbatim)
 
   // Each piece goes on from the outline and the row that the one before it ended with, unless
-  // that ended inside a line.
-  claim if (old @cut_line).is_empty() { result.goes_on_from(old self) }
+  // that ended inside a string.
+  claim result.goes_on_from(old self)
+    or result.literals.any(literal => literal.kind == :rest_of_string)
   claim if settings.extent == :on {
     result.rows.lead_to(@outline, result.code(piece), piece.size)
   } else {
@@ -170,12 +179,23 @@ pub fn Scanner.scan(edit self, piece: [u8], settings: Settings, first_line: Int 
 // Reads the whole of a line that was cut off. Its row has been passed on already, and its markers
 // are followed in the pieces themselves.
 fn Scanner.read_again(edit self, line: [u8]) {
+  claim never panics
+  claim terminates
+  claim @is_verbatim == old @is_verbatim
+
+  proof folding.a_text_is_its_own_folding(line)
   is_verbatim = replace(edit @is_verbatim, @is_cut_line_verbatim)
   @keep_last_row(@read(line, endings.take_census(line), [], none, wants_rows: true), line)
   @is_verbatim = is_verbatim
 }
 
 fn Scanner.keep_last_row(edit self, scan: Scan, piece: [u8]) {
+  proved require scan.is_of(piece),
+    scan.rows.roles.first() == @above.role,
+    scan.rows.levels.first() == @above.level_spaces
+  claim scan.rows.roles.last() == @above.role and scan.rows.levels.last() == @above.level_spaces
+  claim @outline == old @outline and @is_verbatim == old @is_verbatim
+
   if scan.rows.roles.size > 1 {
     proof outline.an_outlined_row(scan.rows, scan.rows.roles.size - 1, scan.code(piece))
     last = scan.rows.at(scan.rows.roles.size - 1)
@@ -192,7 +212,9 @@ fn Scanner.read(
   take folded: List<u8>?,
   wants_rows: Bool,
 ) -> Scan {
-  proved require census.is_of(text)
+  proved require census.is_of(text), are_literals_of(literals, text, text.size)
+  proved require not wants_rows or is_folded(folded else text, text, literals)
+  proved require folded is none or not literals.is_empty()
   claim never panics
   claim terminates
   claim not wants_rows or result.has_all_rows(text)
@@ -205,7 +227,7 @@ fn Scanner.read(
     @outline == old @outline
   }
 
-  claim @above == old @above
+  claim @above == old @above and result.literals == old literals
 
   starts_verbatim: ProofOnly<Bool> = proof_only(@is_verbatim)
   whole = Span { from: 0, to: text.size }
@@ -229,8 +251,9 @@ fn Scanner.read(
     @add_rows(
       code,
       code_census,
-      verbatim.editable_lines(code, spans, starts_verbatim),
+      verbatim.editable_lines(code, spans, text, starts_verbatim),
       edit rows,
+      text,
       starts_verbatim,
     )
   }
@@ -252,17 +275,25 @@ fn Scanner.read(
 }
 
 // After the first, these are all the lines with ink before `to` that don't start in a region.
-spec fn are_lines_of(lines: Lines, text: [u8], starts_verbatim: Bool, to: Int) -> Bool {
+spec fn are_lines_of(lines: Lines, code: [u8], text: [u8], starts_verbatim: Bool, to: Int) -> Bool {
   lines.is_even()
     and lines.starts.size > 0
-    and is_ink_editable(text, starts_verbatim, lines.end_before(lines.starts.size, 1, 0), to, false)
-    and every at in 1..lines.starts.size { is_next_line(lines, at, text, starts_verbatim) }
+    and is_ink_editable(
+      code,
+      text,
+      starts_verbatim,
+      lines.end_before(lines.starts.size, 1, 0),
+      to,
+      false,
+    )
+    and every at in 1..lines.starts.size { is_next_line(lines, at, code, text, starts_verbatim) }
 }
 
-spec fn is_next_line(lines: Lines, at: Int, text: [u8], starts_verbatim: Bool) -> Bool {
-  lines.at(at).is_in(text)
-    and is_on_editable_line(text, starts_verbatim, lines.at(at).ink_end - 1)
+spec fn is_next_line(lines: Lines, at: Int, code: [u8], text: [u8], starts_verbatim: Bool) -> Bool {
+  lines.at(at).is_in(code)
+    and is_on_editable_line(code, text, starts_verbatim, lines.at(at).ink_end - 1)
     and is_ink_editable(
+      code,
       text,
       starts_verbatim,
       lines.end_before(at, 1, 0),
@@ -273,44 +304,46 @@ spec fn is_next_line(lines: Lines, at: Int, text: [u8], starts_verbatim: Bool) -
 
 inline fn Scanner.add_rows(
   edit self,
-  text: [u8],
+  code: [u8],
   census: Census,
   parts: [Span],
   edit rows: Rows,
+  _text: [u8],
   _starts_verbatim: ProofOnly<Bool>,
 ) {
-  proved require census.is_of(text), are_editable_lines(parts, text, _starts_verbatim, text.size)
-  proved require rows.are_outlined(text),
+  proved require census.is_of(code),
+    are_editable_lines(parts, code, _text, _starts_verbatim, code.size)
+  proved require rows.are_outlined(code),
     rows.roles.size == 1,
     rows.courses.last() == @outline.course()
   proved require rows.has_row(0, @text_above), begins_after(rows, @outline, @above)
   claim begins_after(rows, old @outline, @above)
     and @above == old @above
-    and rows.lead_to(@outline, text, text.size)
-  claim rows.are_outlined(text) and rows.has_row(0, @text_above) and @text_above == old @text_above
-  claim are_lines_of(rows.lines, text, _starts_verbatim, text.size)
+    and rows.lead_to(@outline, code, code.size)
+  claim rows.are_outlined(code) and rows.has_row(0, @text_above) and @text_above == old @text_above
+  claim are_lines_of(rows.lines, code, _text, _starts_verbatim, code.size)
   claim @is_verbatim == old @is_verbatim
 
-  proof marks.counts_agree(text, text.size)
+  proof marks.counts_agree(code, code.size)
   breaks = census.ends.counts.sum() + census.ends.counts[Int(Ending.crlf)]
   var reached = 0
   for at, span in parts {
-    invariant 0 <= reached <= text.size and reached == end_of(parts, at)
+    invariant 0 <= reached <= code.size and reached == end_of(parts, at)
 
     // The rows are all the editable lines so far, and the outline has gone just as far.
-    invariant are_lines_of(rows.lines, text, _starts_verbatim, reached)
-    invariant rows.are_outlined(text) and rows.lead_to(@outline, text, reached)
+    invariant are_lines_of(rows.lines, code, _text, _starts_verbatim, reached)
+    invariant rows.are_outlined(code) and rows.lead_to(@outline, code, reached)
 
-    prove span.is_whole_lines(text)
-    proof marks.a_part_has_no_more_breaks(text, span.from, span.to, span.to - span.from)
-    proof marks.counts_grow(text, :cr_or_lf, span.to, text.size)
+    prove span.is_whole_lines(code)
+    proof marks.a_part_has_no_more_breaks(code, span.from, span.to, span.to - span.from)
+    proof marks.counts_grow(code, :cr_or_lf, span.to, code.size)
     row_count = rows.roles.size
     spec before = rows.lines
     spec earlier = @outline
-    @outline.pass_over(text, Span { from: reached, to: span.from }, edit @interior)
-    proof outline.rows_lead_on(rows, earlier, @outline, text, reached, span.from)
-    @outline.follow(text, span, min(breaks, span.to - span.from), census.has_tabs, edit rows)
-    proof one_more_part(before, rows.lines, text, _starts_verbatim, reached, span)
+    @outline.pass_over(code, Span { from: reached, to: span.from }, edit @interior)
+    proof outline.rows_lead_on(rows, earlier, @outline, code, reached, span.from)
+    @outline.follow(code, span, min(breaks, span.to - span.from), census.has_tabs, edit rows)
+    proof one_more_part(before, rows.lines, code, _text, _starts_verbatim, reached, span)
     reached = span.to
 
     // A part has no rows if it's all inside a literal, and then the region goes on as one.
@@ -318,8 +351,8 @@ inline fn Scanner.add_rows(
   }
 
   spec earlier = @outline
-  @outline.pass_over(text, Span { from: reached, to: text.size }, edit @interior)
-  proof outline.rows_lead_on(rows, earlier, @outline, text, reached, text.size)
+  @outline.pass_over(code, Span { from: reached, to: code.size }, edit @interior)
+  proof outline.rows_lead_on(rows, earlier, @outline, code, reached, code.size)
 }
 
 proof fn lines_stay_in_their_part(
@@ -343,6 +376,7 @@ proof fn lines_stay_in_their_part(
 proof fn one_more_part(
   before: Lines,
   after: Lines,
+  code: [u8],
   text: [u8],
   starts_verbatim: Bool,
   reached: Int,
@@ -350,15 +384,15 @@ proof fn one_more_part(
 ) {
   spec first = before.starts.size
 
-  require are_lines_of(before, text, starts_verbatim, reached)
-  require is_ink_editable(text, starts_verbatim, reached, span.from, false)
-  require is_ink_editable(text, starts_verbatim, span.from, span.to, true)
+  require are_lines_of(before, code, text, starts_verbatim, reached)
+  require is_ink_editable(code, text, starts_verbatim, reached, span.from, false)
+  require is_ink_editable(code, text, starts_verbatim, span.from, span.to, true)
   require after.is_even(), after.starts.size >= first, after.begins_with(before, first)
-  require after.cover(first, after.starts.size, text, span.from, span.to)
+  require after.cover(first, after.starts.size, code, span.from, span.to)
 
-  claim are_lines_of(after, text, starts_verbatim, span.to)
+  claim are_lines_of(after, code, text, starts_verbatim, span.to)
 
-  lines_stay_in_their_part(after, first, after.starts.size, text, span.from, span.to)
+  lines_stay_in_their_part(after, first, after.starts.size, code, span.from, span.to)
 }
 
 pub proof fn rows_are_in_order(scan: Scan, text: [u8], one: Int, other: Int) {
@@ -368,7 +402,7 @@ pub proof fn rows_are_in_order(scan: Scan, text: [u8], one: Int, other: Int) {
     <= scan.rows.lines.at(other).start
   decreases other
 
-  prove is_next_line(scan.rows.lines, other - 1, text, scan.starts_verbatim)
+  prove is_next_line(scan.rows.lines, other - 1, scan.code(text), text, scan.starts_verbatim)
 
   if one < other - 1 { rows_are_in_order(scan, text, one, other - 1) }
 }
@@ -377,8 +411,21 @@ pub proof fn a_row_is_editable(scan: Scan, text: [u8], at: Int) {
   require scan.is_of(text), 1 <= at < scan.rows.roles.size
 
   spec found = scan.rows.lines.at(at)
-  claim is_line(text, found.start, found.ink_end)
+  spec code = scan.code(text)
+  spec ink_start = found.start + indent_size(code[found.start..found.ink_end])
+  claim is_line(code, found.start, found.ink_end)
     and not is_in_region(text, scan.starts_verbatim, found.start)
+  claim code.size == text.size
+    and ink_start < found.ink_end
+    and is_real_indent(code, text, scan.literals, found.start, ink_start)
 
-  verbatim.a_line_goes_by_its_start(text, scan.starts_verbatim, found.start, found.ink_end - 1)
+  outline.an_outlined_row(scan.rows, at, code)
+  verbatim.a_line_goes_by_its_start(
+    code,
+    text,
+    scan.starts_verbatim,
+    found.start,
+    found.ink_end - 1,
+  )
+  folding.an_indent_is_real(code, text, scan.literals, found.start, ink_start)
 }

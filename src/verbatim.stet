@@ -3,7 +3,7 @@
 part proofs/regions
 
 import ./endings { end_of_line }
-import ./marks { byte_at, is_break, is_ink }
+import ./marks { byte_at, has_breaks_of, is_break, is_ink }
 
 const marker_prefix: Str = "wsfix:"
 
@@ -149,14 +149,16 @@ inline fn has_word(text: [u8], at: Size, is_verbatim: Bool) -> Bool {
   text[at..].strip_prefix(word) is some(rest) and not (rest.first()?.is_letter() else false)
 }
 
-// The line that `at` is in doesn't start in a region, so its indent may be changed.
-pub spec fn is_on_editable_line(text: [u8], starts_in: Bool, at: Int) -> Bool {
-  if at <= 0 or is_break(byte_at(text, at - 1)) { return not is_in_region(text, starts_in, at - 1) }
-  is_on_editable_line(text, starts_in, at - 1)
+// The line that `at` is in doesn't start in a region, so its indent may be changed. Lines go by
+// `code`, which is the text with its literals folded away, and regions by the text itself.
+pub spec fn is_on_editable_line(code: [u8], text: [u8], starts_in: Bool, at: Int) -> Bool {
+  if at <= 0 or is_break(byte_at(code, at - 1)) { return not is_in_region(text, starts_in, at - 1) }
+  is_on_editable_line(code, text, starts_in, at - 1)
 }
 
 // All the ink in `from..to` is on such lines, or else none of it is.
 pub spec fn is_ink_editable(
+  code: [u8],
   text: [u8],
   starts_in: Bool,
   from: Int,
@@ -164,43 +166,56 @@ pub spec fn is_ink_editable(
   is_editable: Bool,
 ) -> Bool {
   from <= to and every at in from..to {
-    not is_ink(byte_at(text, at)) or is_on_editable_line(text, starts_in, at) == is_editable
+    not is_ink(byte_at(code, at)) or is_on_editable_line(code, text, starts_in, at) == is_editable
   }
 }
 
-pub spec fn are_editable_lines(lines: [Span], text: [u8], starts_in: Bool, to: Int) -> Bool {
-  is_ink_editable(text, starts_in, end_of(lines, lines.size), to, false)
+pub spec fn are_editable_lines(
+  lines: [Span],
+  code: [u8],
+  text: [u8],
+  starts_in: Bool,
+  to: Int,
+) -> Bool {
+  is_ink_editable(code, text, starts_in, end_of(lines, lines.size), to, false)
     and every at, span in lines {
-      span.is_whole_lines(text)
-        and is_ink_editable(text, starts_in, span.from, span.to, true)
-        and is_ink_editable(text, starts_in, end_of(lines, at), span.from, false)
+      span.is_whole_lines(code)
+        and is_ink_editable(code, text, starts_in, span.from, span.to, true)
+        and is_ink_editable(code, text, starts_in, end_of(lines, at), span.from, false)
     }
 }
 
 // Returns the whole lines that start in those spans, whose indents may be changed.
-pub fn editable_lines(text: [u8], spans: [Span], _starts_in: ProofOnly<Bool>) -> List<Span> {
-  proved require are_spans_of(spans, text, _starts_in)
+pub fn editable_lines(
+  code: [u8],
+  spans: [Span],
+  _text: [u8],
+  _starts_in: ProofOnly<Bool>,
+) -> List<Span> {
+  proved require are_spans_of(spans, _text, _starts_in),
+    code.size == _text.size,
+    has_breaks_of(code, _text)
   claim never panics
   claim terminates
-  claim are_editable_lines(result, text, _starts_in, text.size)
+  claim are_editable_lines(result, code, _text, _starts_in, code.size)
 
   var lines = List<Span>(), reached = 0
   for at, span in spans {
-    invariant end_of(spans, at) <= reached <= text.size
-      and are_editable_lines(lines, text, _starts_in, reached)
-    invariant if at == 0 { reached == 0 } else { reached == text.size or is_break(text[reached]) }
-    invariant every i in end_of(spans, at)..reached { not is_break(text[i]) }
+    invariant end_of(spans, at) <= reached <= code.size
+      and are_editable_lines(lines, code, _text, _starts_in, reached)
+    invariant if at == 0 { reached == 0 } else { reached == code.size or is_break(code[reached]) }
+    invariant every i in end_of(spans, at)..reached { not is_break(code[i]) }
 
     if span.to < reached { continue }
 
-    from = if span.from == 0 { 0 } else { end_of_line(text, span.from) }
-    proof lines_follow_their_breaks(text, _starts_in, reached, from, false)
-    reached = end_of_line(text, span.to)
-    proof lines_follow_their_breaks(text, _starts_in, from, reached, true)
+    from = if span.from == 0 { 0 } else { end_of_line(code, span.from) }
+    proof lines_follow_their_breaks(code, _text, _starts_in, reached, from, false)
+    reached = end_of_line(code, span.to)
+    proof lines_follow_their_breaks(code, _text, _starts_in, from, reached, true)
     if from < reached { lines.push(Span { from, to: reached }) }
   }
 
-  proof lines_follow_their_breaks(text, _starts_in, reached, text.size, false)
+  proof lines_follow_their_breaks(code, _text, _starts_in, reached, code.size, false)
   lines
 }
 

@@ -107,6 +107,7 @@ pub proof fn an_edit_keeps_regions(
 }
 
 proof fn lines_follow_their_breaks(
+  code: [u8],
   text: [u8],
   starts_in: Bool,
   from: Int,
@@ -114,25 +115,34 @@ proof fn lines_follow_their_breaks(
   is_editable: Bool,
 ) {
   require 0 <= from <= to
-  require from == to or is_break(byte_at(text, from)) or (from == 0 and starts_in != is_editable)
+  require from == to or is_break(byte_at(code, from)) or (from == 0 and starts_in != is_editable)
   require every at in from..to {
-    not is_break(byte_at(text, at)) or is_in_region(text, starts_in, at) != is_editable
+    not is_break(byte_at(code, at)) or is_in_region(text, starts_in, at) != is_editable
   }
 
-  claim is_ink_editable(text, starts_in, from, to, is_editable)
-  claim from == to or is_on_editable_line(text, starts_in, to) == is_editable
+  claim is_ink_editable(code, text, starts_in, from, to, is_editable)
+  claim from == to or is_on_editable_line(code, text, starts_in, to) == is_editable
 
   if from < to {
-    lines_follow_their_breaks(text, starts_in, from, to - 1, is_editable)
+    lines_follow_their_breaks(code, text, starts_in, from, to - 1, is_editable)
   }
 }
 
-pub proof fn a_line_goes_by_its_start(text: [u8], starts_in: Bool, start: Int, at: Int) {
-  require 0 <= start <= at, start == 0 or is_break(byte_at(text, start - 1))
-  require every i in start..at { not is_break(byte_at(text, i)) }
-  claim is_on_editable_line(text, starts_in, at) == not is_in_region(text, starts_in, start)
+pub proof fn a_line_goes_by_its_start(
+  code: [u8],
+  text: [u8],
+  starts_in: Bool,
+  start: Int,
+  at: Int,
+) {
+  require 0 <= start <= at, start == 0 or is_break(byte_at(code, start - 1))
+  require every i in start..at { not is_break(byte_at(code, i)) }
+  require code.size == text.size, has_breaks_of(code, text)
+  claim is_on_editable_line(code, text, starts_in, at) == not is_in_region(text, starts_in, start)
 
-  if start < at { a_line_goes_by_its_start(text, starts_in, start, at - 1) }
+  if start < at {
+    a_line_goes_by_its_start(code, text, starts_in, start, at - 1)
+  }
 }
 
 pub proof fn whitespace_is_in_one_region(text: [u8], starts_in: Bool, from: Int, to: Int) {
