@@ -154,7 +154,6 @@ fn add_code(edit folded: List<u8>, text: [u8], literals: [Literal], edit next: I
   spec first_at = next
   var done = folded.size
   loop {
-    invariant 0 <= first_at <= next < literals.size and is_between(literals, next, done)
     invariant has_no_break(text, done, literals[next].from) and folded.size <= done
     invariant above.is_prefix_of(folded) and has_no_break(folded, start, folded.size)
     invariant if next == first_at {
@@ -167,13 +166,11 @@ fn add_code(edit folded: List<u8>, text: [u8], literals: [Literal], edit next: I
     decreases literals.size - next
 
     string = literals[next]
-    prove string.is_in(text)
     spec earlier = folded
 
     // No comment can have begun before a string, whatever a `#` there looks like.
     for at, byte in text[done..string.from] {
       invariant earlier.is_prefix_of(folded) and folded.size == earlier.size + at
-      invariant has_no_break(folded, start, folded.size)
       invariant next != first_at or has_same_blanks(folded, text, start, folded.size)
 
       folded.push(if byte == '#' { stand_in } else { byte })

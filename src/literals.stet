@@ -259,7 +259,6 @@ fn Lexer.pass_document(edit self, text: [u8], from: Size, edit found: List<Liter
   document = @documents[0]
   var at = from
   while at < text.size {
-    invariant from <= at <= text.size and found == old found and @documents.size > 0
     decreases text.size - at
 
     end = end_of_line(text, at)

@@ -183,7 +183,6 @@ fn Scanner.read_again(edit self, line: [u8]) {
   claim terminates
   claim @is_verbatim == old @is_verbatim
 
-  proof folding.a_text_is_its_own_folding(line)
   is_verbatim = replace(edit @is_verbatim, @is_cut_line_verbatim)
   @keep_last_row(@read(line, endings.take_census(line), [], none, wants_rows: true), line)
   @is_verbatim = is_verbatim

@@ -38,8 +38,6 @@ pub proof fn an_indent_is_real(
 ) {
   require has_real_indents(folded, text, literals), is_indent(folded, start, ink)
   claim is_real_indent(folded, text, literals, start, ink)
-
-  unfold has_real_indents(folded, text, literals)
 }
 
 proof fn code_is_copied(earlier: [u8], folded: [u8], text: [u8], literals: [Literal], next: Int) {
@@ -49,23 +47,6 @@ proof fn code_is_copied(earlier: [u8], folded: [u8], text: [u8], literals: [Lite
     folded == earlier + text[earlier.size..folded.size]
   require is_between(literals, next, earlier.size), is_between(literals, next, folded.size)
   claim is_folded_so_far(folded, text, literals)
-
-  prove every ink in 0..folded.size {
-    every start in 0..=ink {
-      not is_indent(folded, start, ink) or is_real_indent(folded, text, literals, start, ink)
-    }
-  } by {
-    if is_indent(folded, start, ink) {
-      if ink < earlier.size {
-        an_indent_is_real(earlier, text, literals, start, ink)
-      } else {
-        prove earlier.is_empty() or is_break(folded[earlier.size])
-        prove earlier.is_empty() or start > earlier.size
-      }
-    }
-  }
-
-  unfold has_real_indents(folded, text, literals)
 }
 
 // The new line is blank, or else has its first ink at `first_ink`.
@@ -85,27 +66,6 @@ proof fn a_line_is_added(
   }
 
   claim is_folded_so_far(folded, text, literals)
-
-  prove every ink in 0..folded.size {
-    every start in 0..=ink {
-      not is_indent(folded, start, ink) or is_real_indent(folded, text, literals, start, ink)
-    }
-  } by {
-    if is_indent(folded, start, ink) {
-      if ink < earlier.size {
-        an_indent_is_real(earlier, text, literals, start, ink)
-      } else {
-        prove start == earlier.size
-        prove first_ink == ink
-      }
-    }
-  }
-
-  unfold has_real_indents(folded, text, literals)
 }
 
-pub proof fn a_text_is_its_own_folding(text: [u8]) {
-  claim is_folded(text, text, [])
-
-  unfold has_real_indents(text, text, [])
-}
+pub proof fn a_text_is_its_own_folding(text: [u8]) { claim is_folded(text, text, []) }
