@@ -34,6 +34,42 @@ If tabs and spaces are tied, or two steps are, it says so, exits with 1 and leav
 indentation alone. Endings and trailing blanks are still fixed. It does the same if a file should have
 tabs, and its blocks aren't a whole number of them.
 
+## Strings
+Blanks inside a string or a here-document are kept, and aren't reported. Its line endings are still
+fixed. For indentation, a string is part of the line where it opens, so what follows its closing quote
+decides whether the next line is wrapped. A here-document's lines are passed over like empty ones.
+
+The setting `wsfix_strings` says how a file's strings are written:
+
+| Value | By default for | Or a `#!` first line with the word |
+|-|-|-|
+| `triple_quotes` | .py, .pyi | `python` |
+| `backticks` | .go | |
+| `shell` | .sh, .bash | `sh`, `bash` or `dash` |
+| `none` | the rest | |
+
+A word there is a run of letters, so `python3` counts. A file is read from the top, and nothing opens
+inside a string or one of these comments:
+- **`triple_quotes`:** `#` begins a comment. `"""` or `'''` runs to the next same three. A plain `"` or
+  `'` runs to the next same one, or else stops before the line's trailing blanks. In all four, a
+  backslash escapes the next character or line ending.
+- **`backticks`:** `//` and `/* */` are comments. Plain quotes are as above. A backtick runs to the
+  next, with no escapes.
+- **`shell`:** `#` begins a comment at a line's start or after a blank. `'` runs to the next `'`, and
+  `"` to the next `"`, across lines. A backslash escapes the next character, except within `'`. `<<<`
+  is skipped, and so is all from `((` to the next `))` if that's on its line. `<<` or `<<-`, any blanks
+  and a word announce a here-document. The word runs to a blank, the line's end or one of `;&|<>()`,
+  less its quotes and backslashes. The document starts after the next line ending outside a string,
+  and includes the first line that is just the word, after any tabs for `<<-`. Several follow in turn.
+
+**These rules are the limit.** They can misread a shell's `$'it\'s'`, or quotes or a here-document
+inside `"$(…)"`, and then take code for a string or a string for code. Mark such a string as verbatim,
+or set `wsfix = off`. With `none`, a string that spans lines is reindented and trimmed like code.
+
+If a string or here-document is still open at the end of the file, other than a plain quote, the file
+isn't changed at all. Its only report is `NAME:LINE: left alone: a string never closes`, and the exit
+code is 1.
+
 ## Comments
 Whether a line is wrapped or opens a block goes by its code, and not by its `#` comment. It can't know
 every language, so it follows one rule: **a `#` begins a comment if it starts the line, follows a `:`
@@ -51,8 +87,8 @@ A comment that could be code, as `#name` could, is trusted less, as NOTES.md say
 
 ## Settings and verbatim regions
 [EditorConfig](https://editorconfig.org) files overrule what's inferred. It reads `root`,
-`end_of_line`, `indent_style`, `indent_size`, `tab_width` and `trim_trailing_whitespace`, and a key of
-its own, `wsfix`, which is `on`, `keep_indent` or `off`:
+`end_of_line`, `indent_style`, `indent_size`, `tab_width` and `trim_trailing_whitespace`, and two keys
+of its own: `wsfix_strings`, and `wsfix`, which is `on`, `keep_indent` or `off`:
 
     [*.py]
     indent_style = space
@@ -67,9 +103,9 @@ otherwise, Makefiles, Markdown and YAML keep their indents, Markdown keeps its t
 `keep_indent` doesn't.
 
 Everything from `wsfix:off` to the next `wsfix:on`, or to the end of the file, is left as it is. Put
-the markers in any kind of comment. It doesn't know any language's strings, so mark one whose
-whitespace matters. If code in a region has spaces where the file should have tabs, or the other way
-around, no indent is converted, since that could split a block. That's reported as a tie is.
+the markers in any kind of comment, or in a string. If code in a region has spaces where the file
+should have tabs, or the other way around, no indent is converted, since that could split a block.
+That's reported as a tie is.
 
 ## How sure it is
 Proved, for a file of any size. These suppose that the file holds still while it's read, and that the
@@ -79,6 +115,8 @@ disk gives back what was written. A fix is written to a *draft*, which then take
   contents, and nothing is written without `--fix`. That the file hasn't changed since is checked
   before each rename, by its size and CRC-64.
 - **A file of at most 512 bytes that isn't UTF-8 gets no draft.**
+- **If a check finds a string that never closes, the fix has just that finding, and no draft.** Wording
+  it gives a failing status.
 - **Verbatim regions come through whole,** byte for byte and at the same place among the other text.
 - **A second run changes nothing,** if it has the same settings. A draft is only handed on once a
   check of it finds nothing to mend, and a file with just those bytes gets no draft. Any text that
@@ -96,10 +134,14 @@ Proved of a text in memory, which is a file of up to 128 KB or one piece of a la
   bytes. That it settles before then is only tested. It has no other panic but the check of a tie. A
   large file's rounds have the same limit, but the loops that read it have no claim that they end.
 - **No edit takes away a blank that directly follows a backslash.**
+- **No edit changes a blank in what was found to be a here-document or a string that spans lines,** or
+  adds one there. Finding them is only tested.
 - **The SIMD scan finds what a plain loop over bytes would:** the regions, the number of each ending,
   the odd line ends, every line with its tabs and spaces, where its comment begins, whether it's only
-  lined up, and the votes for tabs, spaces and each step. For a small file, a tie in those votes is
-  proved to be found. For a large one, adding up its pieces' votes is only tested.
+  lined up, and the votes for tabs, spaces and each step. For a small file whose strings all close, a
+  tie in those votes is proved to be found. For a large one, adding up its pieces' votes is only tested.
+  If a text has strings that span lines or here-documents, those lines are of a copy with them folded
+  away. Each indent there is proved to be the text's own, and the rest of the folding is only tested.
 - **A small file's indents aren't converted if verbatim code was found to have the other kind.** Finding
   that code is only tested, and so is this rule for a large file.
 - **Wrapping goes on through a verbatim region just if all of its code is lined up too.** What's lined
@@ -119,10 +161,13 @@ Only tested:
   small file with no space in any indent isn't outlined, and a large one's indents are passed over if
   its survey shows that none departs.
 - A larger file, which is handled in pieces, gets the same report and fix as it would in memory. That
-  includes comments, continued directives and backslashes that carry over from one piece to the next.
+  includes comments, continued directives, backslashes, strings and here-documents that carry over from
+  one piece to the next.
+- Strings are found as src/plain_strings.tests finds them. After a fix, it finds the same ones at the
+  same places, but for their line endings.
 - A reindented script keeps its blocks, whatever its comments end in, however its tabs and spaces are
   muddled, whatever its steps are and wherever its regions are. The known exceptions are a guessed tab
-  width and strings that span lines.
+  width, and strings that span lines and aren't found.
 - A kill, a power cut or a failing disk leaves a file old or fixed, and two runs at once are safe.
 - Ctrl-C, SIGTERM or SIGHUP stops a fix within a few seconds, and leaves no draft.
 - Settings, walking folders, notes, line numbers and the wording of reports.
@@ -131,6 +176,8 @@ Only tested:
 On four cores, with the files in the system's cache, it checks a tree of 200,000 files and 3 GB in
 1.4 s and 27 MB. With a tenth of them to rewrite, `--fix` takes about 3 s and 41 MB.
 
-Each file is handled by one core, and one of over 128 KB is read in pieces: 1 GB of Python takes about
-1 s to check and 5 s to fix, in 8 MB. Memory grows with the number of files, the number of findings and
-the longest line. Each round of a fix reads the whole file, and a muddled one can need a few.
+Each file is handled by one core, and one of over 128 KB is read in pieces: 1 GB of code takes about
+1 s to check and 5 s to fix, in about 10 MB. Following its strings about doubles those times, and the
+tree above was timed without that. Memory grows with the number of files, the number of findings and
+the longest line. Lines that strings join count as one, but the strings themselves may be of any size.
+Each round of a fix reads the whole file, and a muddled one can need a few.

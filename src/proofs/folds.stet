@@ -68,4 +68,4 @@ proof fn a_line_is_added(
   claim is_folded_so_far(folded, text, literals)
 }
 
-pub proof fn a_text_is_its_own_folding(text: [u8]) { claim is_folded(text, text, []) }
+proof fn a_text_is_its_own_folding(text: [u8]) { claim is_folded(text, text, []) }
