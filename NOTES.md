@@ -55,6 +55,9 @@
   indent, the file's indentation is reported and left alone, as in a tie. Lines that are only lined
   up, even with another verbatim line, are only a `#` comment, or begin inside a string or
   here-document don't count. Any other reason for leaving the indentation alone comes first.
+- Verbatim lines that are lined up count after all if some line may only look deeper than its level.
+  That's so of any line that continues one with a space before a tab. It's also so of a verbatim line
+  that only its spaces after tabs line up, if its level has at least as many spaces as it has blanks.
 - An indent of one space is no evidence for spaces.
 - A line is "only lined up" if it's deeper than the line that it continues, and follows code that ends
   in `,`, `\`, `&` or `+` or is inside a `/*` comment. So is a deeper line with spaces after tabs,

@@ -72,6 +72,25 @@ test "verbatim lines that are lined up with each other, or are comments, don't" 
   expect fixed("a:\n    b\n" + region, tabs_of_4) == "a:\n\tb\n" + region
 }
 
+test "a verbatim statement with spaces after a tab isn't lined up with one that has other spaces" {
+  above = each("    \ta()", "        a()", "    \ta()\n\t    a = 1,")
+  text = "if a:\n\tif a:\n{above}  # wsfix:off\n\t    b()  # wsfix:on\n\t    c()\n"
+  expect fix(text, tabs_of_4)
+    == Fixed { text: none, findings: Findings { doubt: :verbatim_line(:spaces) } }
+  expect_the_rules(text, tabs_of_4)
+}
+
+test "a block isn't given tabs in part if a wrapped verbatim line would stop the next round" {
+  text = "if a:\n\tif a:\n    \ta()\n\t    b()\n    f(a,  # wsfix:off\n      b)\n"
+  expect fix(text, tabs_of_4)
+    == Fixed { text: none, findings: Findings { doubt: :verbatim_line(:spaces) } }
+  expect_the_rules(text, tabs_of_4)
+}
+
+// It's deeper whatever a tab's width is.
+expect fixed("    f(a  # wsfix:off\n\t      or b)\n", tabs_of_4)
+  == "\tf(a  # wsfix:off\n\t      or b)\n"
+
 test "another reason for leaving indents alone comes before a region's" {
   region = "# wsfix:off\n \tc\n"
   expect check("a\n\tb\n    c\n" + region).doubt == :tied_kinds(1)

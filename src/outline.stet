@@ -32,20 +32,20 @@ data State {
   level: Blanks = :no_tabs,       // what the latest code's level is made of
   is_in_comment: Bool = false,    // whether the level line's /* is still open
   is_in_directive: Bool = false,  // whether a C directive goes on in the next line
-} where level != :jumbled
+}
 
-const state_count = 3 * 3 * 2 * 2
+const state_count = 3 * 4 * 2 * 2
 
 fn State.number(self) -> Int {
-  ((Int(@lead) * 3 + Int(@level)) * 2 + Int(@is_in_comment)) * 2 + Int(@is_in_directive)
+  ((Int(@lead) * 4 + Int(@level)) * 2 + Int(@is_in_comment)) * 2 + Int(@is_in_directive)
 }
 
 fn State.numbered(number: Size) -> State {
   require number < state_count
 
   State {
-    lead: Lead.all[number / 12],
-    level: Blanks.all[number / 4 % 3],
+    lead: Lead.all[number / 16],
+    level: Blanks.all[number / 4 % 4],
     is_in_comment: number / 2 % 2 == 1,
     is_in_directive: number % 2 == 1,
   }
@@ -79,13 +79,7 @@ fn State.pass(self, shape: Shape, is_deeper: Bool) -> u16 {
   hangs = @lead == :runs_on or @is_in_comment
   aligns = shape.blanks == :mixed and @lead != :opens_block and @level != :mixed
   is_continuation = is_deeper and shape.blanks != :jumbled and (hangs or aligns)
-  level: Blanks = if is_continuation {
-    @level
-  } else if shape.blanks == :jumbled {
-    :only_tabs
-  } else {
-    shape.blanks
-  }
+  level = if is_continuation { @level } else { shape.blanks }
 
   begins_in_c = @is_in_directive or (is_continuation and @is_in_comment)
   hash: shapes.Hash = if begins_in_c { :nothing } else { shape.hash }
@@ -411,20 +405,63 @@ pub fn Outline.follow(
 // What the verbatim lines are indented with, but for those that are only lined up or a # comment.
 pub data VerbatimCode { has_spaces: Bool = false, has_tabs: Bool = false }
 
+fn VerbatimCode.add(edit self, shape: Shape, indent: Indent) {
+  @has_spaces |= indent.spaces > 0 or shape.blanks == :jumbled
+  @has_tabs |= indent.tabs > 0
+}
+
 // The view from inside the regions. A verbatim line may be lined up with another, so this outline
 // follows them as it would any others.
-pub data Interior { outline: Outline = Outline(), code: VerbatimCode = VerbatimCode {} }
+pub data Interior {
+  outline: Outline = Outline(),
+  code: VerbatimCode = VerbatimCode {},
+  lined_up_or_code: VerbatimCode = VerbatimCode {},
+  has_unsure_line: Bool = false,  // one that's lined up, but may only look deeper than its level
+}
+
+// It takes a later round to tell whether an unsure line is a statement. By then, some of its block
+// would have been converted, and a verbatim line that was lined up could stop the rest.
+pub fn Interior.verbatim_code(self) -> VerbatimCode {
+  if @has_unsure_line { @lined_up_or_code } else { @code }
+}
+
+// A jumbled indent is taken to be only its tabs, though it may be deeper.
+inline fn continues_jumbled_level(role: u16) -> Bool {
+  level_bits = u16(2 * State { level: :jumbled }.number())
+  role & (continues | level_bits) == continues | level_bits
+}
+
+// Notes each row but the first.
+pub simd fn Interior.add_rows(edit self, roles: [u16]) {
+  claim never panics
+  claim terminates
+
+  if not blocks
+      .positions_where(1, roles.size, at => continues_jumbled_level(roles[at]))
+      .is_empty() {
+    @has_unsure_line = true
+  }
+}
 
 fn Interior.add(edit self, shape: Shape, indent: Indent) {
   proved require indent.tabs <= 1 << 48, indent.spaces <= 1 << 48
 
+  above = State.numbered(Int(@outline.state) / 2)
   role = @outline.role_of(shape, indent)
   @outline.state = role & state_bits
-  if role & keeps_level != 0 { return }
+  if role & has_comment != 0 and shape.hash is :lone_comment | :doubtful_lone_comment { return }
 
-  @outline.code_level = indent
-  @code.has_spaces |= indent.spaces > 0 or shape.blanks == :jumbled
-  @code.has_tabs |= indent.tabs > 0
+  @lined_up_or_code.add(shape, indent)
+  if role & continues == 0 {
+    @outline.code_level = indent
+    @code.add(shape, indent)
+    return
+  }
+
+  // Its tabs may stand for some of the level's spaces.
+  hangs = above.lead == :runs_on or above.is_in_comment
+  may_be_as_deep = not hangs and indent.tabs + indent.spaces <= @outline.code_level.spaces
+  @has_unsure_line |= may_be_as_deep or continues_jumbled_level(role)
 }
 
 inline fn Outline.role_of(self, shape: Shape, indent: Indent) -> u16 {

@@ -83,9 +83,11 @@ data Entry {
   spaces: Int,
   level_tabs: Int = 0,  // These two are of the line itself, or of the one that it continues.
   level_spaces: Int = 0,
+  level_is_jumbled: Bool = false,
   continues: Bool = false,
-  code: Text = "",            // the ink before any # comment
-  is_doubtful: Bool = false,  // whether that comment could be code
+  may_be_level: Bool = false,  // It continues, but may only look deeper.
+  code: Text = "",             // the ink before any # comment
+  is_doubtful: Bool = false,   // whether that comment could be code
 }
 
 fn Entry.code_ends_in(self, bytes: Str) -> Bool {
@@ -195,6 +197,14 @@ fn entries_of(rows: [Row]) -> List<Entry> {
       and (above.level_tabs == 0 or above.level_spaces == 0)
     entry.continues = is_deeper and (hangs or aligns) and not indent.contains(" \t")
 
+    entry.may_be_level = entry.continues
+      and (above.level_is_jumbled or (not hangs and entry.column(1) <= above.level_spaces))
+    entry.level_is_jumbled = if entry.continues {
+      above.level_is_jumbled
+    } else {
+      indent.contains(" \t")
+    }
+
     is_c = is_in_directive or (entry.continues and is_in_comment)
     begins_directive = not is_c and is_directive(ink)
     is_in_directive = (begins_directive or is_in_directive) and ink.ends_with("\\")
@@ -281,22 +291,23 @@ fn nested_levels(entries: [Entry]) -> List<Int> {
 }
 
 // The indents of the verbatim lines that would be code and not lined up, were their region not one.
+// If some line may only look deeper than its level, those that are lined up count too.
 fn verbatim_indents(all_rows: [Row]) -> List<Text> {
   rows = all_rows.filter(row => not row.starts_in_string)
-  var indents = List<Text>()
+  var verbatim = List<Entry>()
   for from, first in rows {
     if not first.starts_verbatim or rows[from - 1].starts_verbatim { continue }
 
     size = rows[from..].find_where(row => not row.starts_verbatim) else rows.size - from
     opened = rows[from..from + size].map(row => Row { ..row, starts_verbatim: false })
     for entry in entries_of(rows[..from] + opened) {
-      if entry.row >= from and entry.code != "" and not entry.continues {
-        indents.push(entry.indent)
-      }
+      if entry.row >= from and entry.code != "" { verbatim.push(entry) }
     }
   }
 
-  indents
+  is_unsure = verbatim.any(entry => entry.may_be_level)
+    or entries_of(rows).any(entry => entry.continues and entry.level_is_jumbled)
+  verbatim.filter(entry => is_unsure or not entry.continues).map(entry => entry.indent)
 }
 
 fn fix_indents(edit rows: List<Row>, settings: Settings) {

@@ -257,6 +257,8 @@ fn Scanner.read(
     )
   }
 
+  @interior.add_rows(rows.roles)
+
   proof marks.counts_agree(text, text.size)
   Scan {
     line_ends: census.ends.counts.sum(),
@@ -266,7 +268,7 @@ fn Scanner.read(
     rows,
     text_above: @text_above,
     starts_verbatim,
-    verbatim_code: @interior.code,
+    verbatim_code: @interior.verbatim_code(),
     unclosed_string: @lexer.unclosed(),
     has_verbatim,
     folded,
