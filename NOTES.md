@@ -1,10 +1,10 @@
 # Notes
 
 ## Open questions
-- Should a tie be reported in a file whose string never closes? It isn't. There's no telling which of
-  that file's lines are code, so it's taken to give no evidence, and the string is its only report.
-- In a shell, `cat <<EOF \` has its here-document begin below the line that continues it. Here it
-  begins at the next line ending, escaped or not, so that line keeps its blanks too.
+- Should a file that ends inside a verbatim region be told that it has no final newline? It isn't. To
+  add one would break rule 3, and no fix could clear the report.
+- Should a backslash that's a file's last byte get a final newline? It does, though a shell may then
+  read it as a continuation. It doesn't inside a plain quote, where that would break rule 10.
 
 ## Rules that must always hold
 1. Only whitespace ever changes.
@@ -34,7 +34,11 @@
 - A Makefile is a file named Makefile, makefile, GNUmakefile, BSDmakefile, Kbuild, `Makefile.*`, `*.mk`,
   `*.mak` or `*.make`, or `rules` directly in a folder named debian.
 - A verbatim region runs from `wsfix:off` to `wsfix:on`.
-- A missing final newline isn't added, and `insert_final_newline` is ignored.
+- With `insert_final_newline = true`, a last line with no ending is reported, after that line's other
+  reports, and gets the ending that the file should have. An empty file needs none, and nor does a last
+  line that trimming leaves empty.
+- A final newline is neither added nor reported where it would be part of a verbatim region, or of a
+  string, as after a backslash in a plain quote that never closes.
 - A file is binary if it has a byte below 9, so UTF-16 is too. So is one that has at most 512 bytes
   before the fix, and isn't valid UTF-8. Nothing is printed for either.
 - Blanks inside a string or here-document are kept, and get no report or note, under `keep_indent`
@@ -42,8 +46,11 @@
 - For indentation, a string is part of the line where it opens, and that line is verbatim just if it
   begins in a region. No `#` before such a string begins a comment. A here-document's lines are passed
   over like empty ones. Markers work inside both.
-- A file in which a string or here-document never closes isn't changed, and that's its only report. A
-  plain quote or a `/*` that never closes doesn't count, and a `<<` on the last line does.
+- A file in which a string or here-document never closes isn't changed, and that's its only report,
+  even if it has a tie or no final newline. A plain quote or a `/*` that never closes doesn't count, and
+  a `<<` on the last line does.
+- After `cat <<EOF \`, the here-document begins at the next line ending, escaped or not. So the line
+  that continues it keeps its blanks too, though a shell would begin the document below that.
 - In a shell script, a `#` after an escaped blank begins a comment. A `<<` with no word announces
   nothing, and `<<''` runs to an empty line.
 - With `wsfix_strings = none`, a string that spans lines is reindented and trimmed like code.
