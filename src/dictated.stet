@@ -19,6 +19,7 @@ pub data Settings {
   extent: Extent = :on,
   ending: Ending? = none,
   trims: Bool = true,
+  wants_final_newline: Bool = false,
   kind: Kind? = none,
   step: Width? = none,
   tab_width: Width? = none,

@@ -13,6 +13,7 @@ type Property =
   | tab_width(Width?)
   | end_of_line(Ending?)
   | trim_trailing_whitespace(Bool?)
+  | insert_final_newline(Bool?)
   | wsfix(Extent?)
   | wsfix_strings(Syntax?)
 
@@ -65,6 +66,7 @@ fn parse_property(key: Str, value: Str) -> Property? {
     "tab_width" => :tab_width(parse_width(value))
     "end_of_line" => :end_of_line(choose(value, Ending.all.map(ending => (ending.name, ending))))
     "trim_trailing_whitespace" => :trim_trailing_whitespace(parse_flag(value))
+    "insert_final_newline" => :insert_final_newline(parse_flag(value))
     "wsfix" => :wsfix(choose(value, Extent.all.map(extent => (extent.name, extent))))
     "wsfix_strings" =>
       :wsfix_strings(choose(value, Syntax.all.map(syntax => (syntax.setting, syntax))))
@@ -136,6 +138,7 @@ pub fn settings_for(real_path: Str, configs: [(read Config, Str)]) -> Settings {
     extent: if stays_off { :off } else { given.extent else built_in.extent else :on },
     ending: given.ending,
     trims: given.trims else built_in.trims else true,
+    wants_final_newline: given.wants_final_newline else false,
     kind: given.kind,
     step,
     tab_width: given.tab_width else step,
@@ -150,6 +153,7 @@ type Given {
   tab_width: Width? = none,
   ending: Ending? = none,
   trims: Bool? = none,
+  wants_final_newline: Bool? = none,
   extent: Extent? = none,
   strings: Syntax? = none,
 }
@@ -165,6 +169,7 @@ fn Given.apply(edit self, config: Config, path: Str) {
         :tab_width(width) => @tab_width = width
         :end_of_line(ending) => @ending = ending
         :trim_trailing_whitespace(trims) => @trims = trims
+        :insert_final_newline(is_wanted) => @wants_final_newline = is_wanted
         :wsfix(extent) => @extent = extent
         :wsfix_strings(syntax) => @strings = syntax
       }

@@ -13,6 +13,8 @@ expect under("[*]\nindent_style = tab\n[*.c]\nindent_style = space\n[*.h]\ninden
 
 expect under("[*]\nend_of_line = lf\n[a.c]\nend_of_line = unset") == Settings {}
 expect under("end_of_line = lf") == Settings {}
+expect under("[*]\ninsert_final_newline = True") == Settings { wants_final_newline: true }
+expect under("[*]\ninsert_final_newline = true\n[*.c]\ninsert_final_newline = false") == Settings {}
 expect parse("root = TRUE\n[*]").is_root and not parse("[*]\nroot = true").is_root
 
 // Each width falls back on the other.
@@ -45,6 +47,7 @@ test "a key that's unset is as if it had never been set" {
     ("end_of_line", "cr"),
     ("trim_trailing_whitespace", "true"),
     ("trim_trailing_whitespace", "false"),
+    ("insert_final_newline", "true"),
     ("wsfix", "on"),
     ("wsfix", "off"),
     ("wsfix_strings", "none"),

@@ -572,3 +572,14 @@ test "endings and markers count inside a string, and wrapping goes by its end" w
     }
   })
 }
+
+test "a bad value of insert_final_newline is an error" with scenarios {
+  with_tool(() => {
+    write_file(".editorconfig", "root = true\n[*]\ninsert_final_newline = yes\n")
+    write_file("m", "a")
+    result = run_command(each("m", "--fix m"))
+    expect result.exit_code == 2 and result.stdout == ""
+    expect result.stderr.ends_with("line 3: expected true, false or unset\n")
+    expect read_file("m") == "a"
+  })
+}

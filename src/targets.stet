@@ -46,13 +46,14 @@ pub fn Group.targets(self) -> List<Target> {
   targets
 }
 
-// A none is packed as 0, so settings that give no width or syntax take one byte.
+// A none is packed as 0, so settings that give no width, syntax or final newline take one byte.
 fn pack(settings: Settings) -> Size {
   ending = settings.ending.map(ending => Int(ending) + 1) else 0
   kind = settings.kind.map(kind => Int(kind) + 1) else 0
-  choices = Int(settings.extent) | (ending << 2) | (kind << 4) | (Int(settings.trims) << 6)
+  flags = Int(settings.trims) | (Int(settings.wants_final_newline) << 1)
+  choices = Int(settings.extent) | (ending << 2) | (kind << 4) | (flags << 6)
   strings = settings.strings.map(syntax => Int(syntax) + 1) else 0
-  choices | (strings << 7) | ((settings.step else 0) << 10) | ((settings.tab_width else 0) << 18)
+  choices | (strings << 8) | ((settings.step else 0) << 11) | ((settings.tab_width else 0) << 19)
 }
 
 fn unpack(bits: Size) -> Settings {
@@ -61,9 +62,10 @@ fn unpack(bits: Size) -> Settings {
     ending: Ending.all.get(((bits >> 2) & 3) - 1),
     kind: Kind.all.get(((bits >> 4) & 3) - 1),
     trims: (bits >> 6) & 1 == 1,
-    strings: Syntax.all.get(((bits >> 7) & 7) - 1),
-    step: Width.of((bits >> 10) & 255),
-    tab_width: Width.of(bits >> 18),
+    wants_final_newline: (bits >> 7) & 1 == 1,
+    strings: Syntax.all.get(((bits >> 8) & 7) - 1),
+    step: Width.of((bits >> 11) & 255),
+    tab_width: Width.of(bits >> 19),
   }
 }
 
