@@ -5,12 +5,13 @@ import ./indentation { Doubt, Style, Verdict }
 import ./outline { Indent, Row, Width, is_jumbled, level_has_tabs }
 import ./survey { Survey }
 
-pub data Convention { ending: Ending, trims: Bool, indentation: Verdict }
+pub data Convention { ending: Ending, trims: Bool, wants_final_newline: Bool, indentation: Verdict }
 
 pub fn Convention.of(survey: Survey, settings: Settings) -> Convention {
   Convention {
     ending: settings.ending else prevailing_ending(survey),
     trims: settings.trims,
+    wants_final_newline: settings.wants_final_newline,
     indentation: indentation.decide(survey, settings),
   }
 }

@@ -16,6 +16,7 @@ pub type Departure =
   | trailing_blanks
   | blanks_after_backslash
   | ending(found: Ending, expected: Ending)
+  | no_final_newline
 
 // These may be so on purpose, and no fix would clear them.
 pub fn Departure.is_note(self) -> Bool { self is :off_step(_, _) | :blanks_after_backslash }

@@ -5,7 +5,7 @@ import ./dictated { Settings }
 import ./endings { count_endings, ending_at, is_odd_end, trimmed_end }
 import ./indentation { Doubt }
 import ./indents { indents_of }
-import ./mending { any_needs_edit, has_edits, needs_edit, plain_mend }
+import ./mending { any_needs_edit, has_edits, lacks_final_newline, needs_edit, plain_mend }
 import ./outline
 import ./patch { is_faithful }
 import ./scan as scans { Scan, Scanner }
@@ -47,7 +47,7 @@ fn Ledger.add(edit self, finding: Finding) {
   slot = match finding.departure {
     :indent(_) | :step(_, _) | :off_step(_, _) => 0
     :trailing_blanks | :blanks_after_backslash => 1
-    :ending(_, _) => 2
+    :ending(_, _) | :no_final_newline => 2
   }
 
   if @latest[slot] is some(at) and @findings[at].is_continued_by(finding) {
@@ -180,6 +180,10 @@ fn Ledger.add_all(edit self, text: [u8], scan: Scan, judgment: Judgment, first_l
       }
     }
   }
+
+  if lacks_final_newline(text, scan, convention) {
+    @add(Finding { line: first_line + scan.line_ends, departure: :no_final_newline })
+  }
 }
 
 inline fn Ledger.add_end(
@@ -243,7 +247,13 @@ pub data Checked { findings: Findings, judgment: Judgment }
 
 // There's no telling which of such a text's lines are code, so none is judged.
 fn Checked.left_alone(unclosed_string: Size) -> Checked {
-  convention = Convention { ending: :lf, trims: false, indentation: :unjudged }
+  convention = Convention {
+    ending: :lf,
+    trims: false,
+    wants_final_newline: false,
+    indentation: :unjudged,
+  }
+
   Checked {
     findings: Findings { unclosed_string },
     judgment: Judgment { convention, may_depart: false },

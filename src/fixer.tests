@@ -135,6 +135,26 @@ test "a file that keeps another step throughout gets the dictated one" {
   expect fix("a\n  b wsfix:off\n  c wsfix:on\n", four).text is none
 }
 
+// A final newline
+const newline_wanted = Settings { wants_final_newline: true }
+
+expect fixed("a", newline_wanted) == "a\n"
+expect fixed("a\r\nb\r\nc\nd ", newline_wanted) == "a\r\nb\r\nc\r\nd\r\n"
+expect fixed("a\nb", Settings { ..newline_wanted, ending: :cr }) == "a\rb\r"
+expect fixed("a\n  ", newline_wanted) == "a\n" and fixed(" \t", newline_wanted) == ""
+expect fixed("a\r  ", Settings { ..newline_wanted, trims: false }) == "a\r  \r"
+expect fixed("a\\ ", newline_wanted) == "a\\ \n"
+expect fixed("wsfix:off\r\na\r\nwsfix:on", newline_wanted) == "wsfix:off\r\na\r\nwsfix:on\n"
+
+test "any ending is a final newline, and an empty file needs none" {
+  expect check(each("", "\n", "a\n\n\n", "a\r", "a\r\n"), newline_wanted) == Findings {}
+}
+
+test "a file that ends in a verbatim region gets no final newline, and no report" {
+  text = "a\nwsfix:off" + each("", " ", "\nb", "\nwsfix:only")
+  expect fix(text, newline_wanted) == Fixed { text: none, findings: Findings {} }
+}
+
 // A large file may be changed after it's judged, which is only noticed once it has been mended.
 test "a piece that doesn't fit its judgment is passed over" {
   settings = Settings { step: 2, tab_width: 2 }
@@ -233,6 +253,16 @@ test "every text of up to six symbols keeps the rules" {
   symbols = ["", "x", " ", "\t", "\r", "\n"]
   for number in 0..6.pow(6) {
     expect_the_rules(List.filled_by(6, place => symbols[number / 6.pow(place) % 6]).join(""))
+  }
+}
+
+test "every text of up to five symbols keeps the rules, and gets a final newline if it's wanted" {
+  symbols = ["", "x", "\\", " ", "\r", "\n"]
+  settings = Settings { ..newline_wanted, trims: each(true, false) }
+  for number in 0..6.pow(5) {
+    text = List.filled_by(5, place => symbols[number / 6.pow(place) % 6]).join("")
+    expect_the_rules(text, settings)
+    expect fixed(text, settings).bytes.last() is none | some('\r' | '\n')
   }
 }
 
@@ -497,6 +527,10 @@ const shell = Settings { strings: :shell }
 expect fixed("a = ''' \n\t\nb \r\n''' \nc \n", python) == "a = ''' \n\t\nb \n'''\nc\n"
 expect fixed("'a\\\n b \n", python) == "'a\\\n b\n"
 expect fixed("<<-'' \na \n\t\n\t\n", shell) == "<<-''\na \n\t\n\n"
+
+expect fixed("'''\n'''", Settings { ..python, wants_final_newline: true }) == "'''\n'''\n"
+expect fixed("<<-''\na\n\t", Settings { ..shell, wants_final_newline: true }) == "<<-''\na\n\t\n"
+expect fix("a '''", Settings { ..python, wants_final_newline: true }).text is none
 
 test "blanks after a backslash get no note inside a string" {
   expect check("'''a\\ \n'''\\ \n", python).lines

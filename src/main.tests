@@ -583,3 +583,73 @@ test "a bad value of insert_final_newline is an error" with scenarios {
     expect read_file("m") == "a"
   })
 }
+
+// Writes the files, below an .editorconfig that asks for final newlines and then has `sections`.
+fn write_wanting_newlines(files: [(Str, Str)], sections: Str = "") {
+  write_file(".editorconfig", "root = true\n[*]\ninsert_final_newline = true\n{sections}")
+  for (name, text) in files { write_file(name, text) }
+}
+
+test "a last line with no ending is reported" with scenarios {
+  with_tool(() => {
+    write_wanting_newlines([
+      ("a.c", "a;\nb;"),
+      ("b.c", "a;\n\n\n"),
+      ("c.c", ""),
+      ("d.c", "a;\rb;\r"),
+      ("e.c", "a;\nb;\r"),
+    ])
+    expect run_command("a.c b.c c.c d.c e.c") == CommandResult {
+      exit_code: 1,
+      stdout: "a.c:2: no final newline\ne.c:2: ends in CR, expected LF\n",
+    }
+  })
+}
+
+test "a final newline is of the kind that the file should have" with scenarios {
+  with_tool(() => {
+    write_wanting_newlines(
+      [("c.txt", "a\r\nb\r\nc"), ("d.bat", "a"), ("e.txt", "a")],
+      "[*.bat]\nend_of_line = crlf\n",
+    )
+    expect run_command("--fix c.txt d.bat e.txt")
+      == CommandResult { stdout: "c.txt: fixed\nd.bat: fixed\ne.txt: fixed\n" }
+    expect read_file("c.txt") == "a\r\nb\r\nc\r\n"
+    expect read_file("d.bat") == "a\r\n" and read_file("e.txt") == "a\n"
+    expect run_command("c.txt d.bat e.txt") == CommandResult {}
+  })
+}
+
+test "a missing final newline is reported last, and not if its line is trimmed away"
+    with scenarios {
+  with_tool(() => {
+    write_wanting_newlines([("f", "a\n\tb\n\tc\n    d "), ("g", "a\n  "), ("h.md", "a\n  ")])
+    expect run_command("f g h.md") == CommandResult {
+      exit_code: 1,
+      stdout: "f:4: spaces in the indent, expected tabs\nf:4: trailing blanks\n"
+        + "f:4: no final newline\ng:2: trailing blanks\nh.md:2: no final newline\n",
+    }
+  })
+}
+
+test "a final newline is added where the indents are left alone" with scenarios {
+  with_tool(() => {
+    write_wanting_newlines([("Makefile", "a:\n\tb"), ("t", "a\n\tb\n    c"), ("u", "a\n  ")])
+    tie = "t: indentation left alone: tabs and spaces are tied, at 1 line each\n"
+    expect run_command("--fix Makefile t u")
+      == CommandResult { exit_code: 1, stdout: "Makefile: fixed\nt: fixed\n{tie}u: fixed\n" }
+    expect read_file("Makefile") == "a:\n\tb\n"
+    expect read_file("t") == "a\n\tb\n    c\n" and read_file("u") == "a\n"
+  })
+}
+
+test "a final newline is neither added nor taken away if the key is false or unset" with scenarios {
+  with_tool(() => {
+    write_wanting_newlines(
+      [("i.json", "\{}"), ("j.json", "\{}\n"), ("k.svg", "<svg/>"), ("l.txt", "a")],
+      "[*.json]\ninsert_final_newline = false\n[*.svg]\ninsert_final_newline = unset\n",
+    )
+    expect run_command("--fix i.json j.json k.svg l.txt")
+      == CommandResult { stdout: "l.txt: fixed\n" }
+  })
+}

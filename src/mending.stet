@@ -6,7 +6,7 @@ import ./indents { indents_of }
 import ./line { indent_size, line_end }
 import ./line_ends { departs_at }
 import ./literals { is_inside }
-import ./marks { byte_at, is_blank, is_break, is_ink }
+import ./marks { byte_at, ends_line, is_blank, is_break, is_ink }
 import ./outline { Indent }
 import ./patch { Patch, is_faithful }
 import ./scan as scans { Scan }
@@ -34,7 +34,8 @@ pub spec fn plain_mend(
       + plain_mend(text, scan, convention, row + 1, ends, ink_start)
   }
 
-  end = ends.first() else return between(text, done, text.size)
+  end = ends.first()
+    else return between(text, done, text.size) + final_newline(text, scan, convention)
   if not needs_edit(text, scan, convention, end) {
     return plain_mend(text, scan, convention, row, ends[1..], done)
   }
@@ -87,10 +88,34 @@ spec fn next_start(text: [u8], end: Int) -> Int {
   end + (ending_begun(text, end)?.bytes else "").size
 }
 
+// The last line has no ending, and something is left of it once it's trimmed.
+pub spec fn needs_final_newline(text: [u8], scan: Scan, convention: Convention) -> Bool {
+  convention.wants_final_newline
+    and not verbatim.ends_in_region(text, scan.starts_verbatim)
+    and not ends_line(between(text, 0, kept_end(text, scan, convention, text.size)))
+}
+
+spec fn final_newline(text: [u8], scan: Scan, convention: Convention) -> [u8] {
+  if needs_final_newline(text, scan, convention) { convention.ending.bytes.bytes } else { [] }
+}
+
 // The plain version has an edit, unless the indents are passed over and it's to one of those.
 pub spec fn has_edits(text: [u8], scan: Scan, convention: Convention, may_depart: Bool) -> Bool {
   any_needs_edit(text, scan, convention, odd_ends_of(text, scan, convention))
+    or needs_final_newline(text, scan, convention)
     or (may_depart and not keeps_rows(text, scan, convention.indentation, 1, scan.rows.roles.size))
+}
+
+// Of a long text's pieces, only the last can lack one.
+pub fn lacks_final_newline(text: [u8], scan: Scan, convention: Convention) -> Bool {
+  proved require scan.is_of(text)
+  claim result == needs_final_newline(text, scan, convention)
+
+  if not convention.wants_final_newline or scan.ends_verbatim { return false }
+
+  is_trimmed = convention.trims and scan.has_loose_blank(text, text.size)
+  end = if is_trimmed { trimmed_end(text, text.size) } else { text.size }
+  end > 0 and text[end - 1] is not '\r' | '\n'
 }
 
 // Returns a scanned text with its departures mended, or none if there's nothing to change. The
@@ -163,6 +188,7 @@ pub fn mend(text: [u8], scan: Scan, convention: Convention, may_depart: Bool) ->
     }
   }
 
+  if lacks_final_newline(text, scan, convention) { return patch.finish_with(convention.ending) }
   if patch.done == 0 { none } else { patch.finish() }
 }
 

@@ -58,6 +58,7 @@ pub fn put_findings(edit packed: List<u8>, findings: Findings) {
       :trailing_blanks => (3, 0, 0)
       :ending(found, expected) => (4, Int(found), Int(expected))
       :blanks_after_backslash => (5, 0, 0)
+      :no_final_newline => (6, 0, 0)
     })
   }
 }
@@ -87,7 +88,8 @@ pub fn read_findings(packed: [u8], edit at: Int) -> Findings {
         (2, spaces, step) => :off_step(spaces, Width(step))
         (3, _, _) => :trailing_blanks
         (4, found, expected) => :ending(Ending.all[found], Ending.all[expected])
-        (_, _, _) => :blanks_after_backslash
+        (5, _, _) => :blanks_after_backslash
+        (_, _, _) => :no_final_newline
       },
     })
   }

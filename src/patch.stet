@@ -1,10 +1,11 @@
 // The only way that a text is rewritten. Whatever its caller asks for, a Patch can't add, drop or
 // reorder a byte that isn't whitespace, change a verbatim region or the blanks in a literal, or
 // take a blank from after a backslash.
+import ./endings { Ending }
 import ./indents { indents_of }
 import ./literals { Literal, is_inside }
 import ./marks { ends_line, is_blank, is_break, is_ink }
-import ./verbatim { has_same_regions, is_in_region }
+import ./verbatim { ends_in_region, has_same_regions, is_in_region }
 
 pub spec fn ink_of(text: [u8]) -> [u8] { text.filter(byte => byte is not ' ' | '\t' | '\r' | '\n') }
 
@@ -130,6 +131,18 @@ pub fn Patch.finish(take self) -> List<u8> {
   proof verbatim.parts_keep_regions(@source[..@done], @output, rest, rest, @starts_verbatim)
   var output = take @output
   output.extend(@source[@done..])
+  output
+}
+
+// The same, and then it adds a final newline.
+pub fn Patch.finish_with(take self, ending: Ending) -> List<u8> {
+  proved require not ends_in_region(@source, @starts_verbatim)
+  claim result == old @output + (old @source)[old @done..] + ending.bytes.bytes
+  claim is_faithful(old @source, result, old @starts_verbatim)
+  claim if old @keeps_indents { indents_of(result) == indents_of(old @source) }
+
+  var output = @finish()
+  output.extend(ending.bytes)
   output
 }
 

@@ -383,7 +383,8 @@ fn fix_once(text: Str, settings: Settings) -> Text {
       row.content = trimmed
     }
 
-    if row.ending != "" { row.ending = ending }
+    gets_newline = settings.wants_final_newline and row.content != ""
+    if row.ending != "" or gets_newline { row.ending = ending }
   }
 
   rows.map(row => row.content + row.ending).join("")

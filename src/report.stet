@@ -141,5 +141,6 @@ fn add_departure(edit report: Text, departure: Departure) {
     :trailing_blanks => report.add("trailing blanks")
     :blanks_after_backslash => report.add("note: blanks after a backslash")
     :ending(found, expected) => report.add("ends in {found.label}, expected {expected.label}")
+    :no_final_newline => report.add("no final newline")
   }
 }

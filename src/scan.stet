@@ -23,6 +23,7 @@ pub type Scan {
   pub readonly rows: Rows,               // the row above the text, and then those that start there
   pub readonly text_above: List<u8>,     // what the first row's offsets are in
   pub readonly starts_verbatim: ProofOnly<Bool>,
+  pub readonly ends_verbatim: Bool,
   pub readonly verbatim_code: VerbatimCode,  // in this piece and those before it
   pub readonly unclosed_string: Size?,       // the line of the first that's still open
   has_verbatim: Bool,
@@ -37,6 +38,7 @@ pub inline fn Scan.code(self, text: [u8]) -> [u8] {
 // It has what the plain version finds. It may have no rows, if they aren't wanted.
 pub spec fn Scan.is_of(self, text: [u8]) -> Bool {
   are_spans_of(@spans, text, @starts_verbatim)
+    and @ends_verbatim == ends_in_region(text, @starts_verbatim)
     and are_literals_of(@literals, text, text.size)
     and (not @literals.is_empty() or @code(text) == text)
     and are_ends_of(@ends, text, @starts_verbatim)
@@ -268,6 +270,7 @@ fn Scanner.read(
     rows,
     text_above: @text_above,
     starts_verbatim,
+    ends_verbatim: @is_verbatim,
     verbatim_code: @interior.verbatim_code(),
     unclosed_string: @lexer.unclosed(),
     has_verbatim,
