@@ -139,6 +139,22 @@ test "strings and here-documents carry over from one piece to the next" {
   for piece_size in [1, 7, 16] { expect_same_as_in_memory(text, settings, piece_size) }
 }
 
+test "whether a file gets a final newline may depend on an earlier piece" {
+  text = each(
+    "a\nb\r\nc\r\nd\r\ne",
+    "a\r\nb\r\n  ",
+    "wsfix:off\na\nb",
+    "wsfix:off\na\nwsfix:on",
+    "#!python\n'a\\\nb\\",
+    "#!python\n'a\\\nb",
+    "#!sh\n<<-''\na\n\t",
+    "#!sh\n<<A\nb",
+  )
+
+  settings = Settings { wants_final_newline: true, extent: each(:on, :keep_indent) }
+  for piece_size in [1, 7, text.size] { expect_same_as_in_memory(text, settings, piece_size) }
+}
+
 test "a file that needs two rounds is fixed in pieces" {
   settings = Settings { kind: Kind.tabs, step: 4, tab_width: 4 }
   expect_same_as_in_memory("a\n  b\n    c\n", settings, each(1, 5, 100))

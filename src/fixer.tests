@@ -532,6 +532,15 @@ expect fixed("'''\n'''", Settings { ..python, wants_final_newline: true }) == "'
 expect fixed("<<-''\na\n\t", Settings { ..shell, wants_final_newline: true }) == "<<-''\na\n\t\n"
 expect fix("a '''", Settings { ..python, wants_final_newline: true }).text is none
 
+test "a final newline isn't added where a string would take it in" {
+  settings = Settings { ..newline_wanted, strings: each(:triple_quotes, :backticks) }
+  text = each("\"'\\", "a = 'b\\\n  c\\\\\\")
+  expect fix(text, settings) == Fixed { text: none, findings: Findings {} }
+  for other in ["'a", "'a\\\\", "'a\\ ", "'a\\\nb", "'a' \\", "'a\\'b\n\\"] {
+    expect fixed(other, settings) == other + "\n"
+  }
+}
+
 test "blanks after a backslash get no note inside a string" {
   expect check("'''a\\ \n'''\\ \n", python).lines
     == [Finding { line: 2, departure: :blanks_after_backslash }]

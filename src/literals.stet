@@ -79,6 +79,7 @@ pub type Lexer {
   open: Enclosure? = none,
   opened_on: Size = 0,
   documents: Deque<Document> = Deque(),
+  pub readonly ends_in_escape: Bool = false,  // so that a final newline would be in a string
 }
 
 pub fn Lexer.new() -> Lexer { Lexer {} }
@@ -236,7 +237,11 @@ inline fn Lexer.pass(
       break
     }
 
-    if text[at] == '\\' and open.has_escapes { at += 1 }
+    if text[at] == '\\' and open.has_escapes {
+      at += 1
+      @ends_in_escape = at == text.size
+    }
+
     spans_lines |= text.get(at) is some('\r' | '\n')
     at = past(text, at)
   }

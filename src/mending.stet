@@ -92,6 +92,7 @@ spec fn next_start(text: [u8], end: Int) -> Int {
 pub spec fn needs_final_newline(text: [u8], scan: Scan, convention: Convention) -> Bool {
   convention.wants_final_newline
     and not verbatim.ends_in_region(text, scan.starts_verbatim)
+    and not scan.ends_in_escape
     and not ends_line(between(text, 0, kept_end(text, scan, convention, text.size)))
 }
 
@@ -111,7 +112,9 @@ pub fn lacks_final_newline(text: [u8], scan: Scan, convention: Convention) -> Bo
   proved require scan.is_of(text)
   claim result == needs_final_newline(text, scan, convention)
 
-  if not convention.wants_final_newline or scan.ends_verbatim { return false }
+  if not convention.wants_final_newline or scan.ends_verbatim or scan.ends_in_escape {
+    return false
+  }
 
   is_trimmed = convention.trims and scan.has_loose_blank(text, text.size)
   end = if is_trimmed { trimmed_end(text, text.size) } else { text.size }

@@ -366,6 +366,10 @@ fn fix_indents(edit rows: List<Row>, settings: Settings) {
   }
 }
 
+fn would_quote_a_newline(text: Str, settings: Settings) -> Bool {
+  strings_of(text + "\n", settings.strings).any(quoted => quoted.to == text.size + 1)
+}
+
 fn fix_once(text: Str, settings: Settings) -> Text {
   var rows = rows_of(text, strings_of(text, settings.strings))
   if settings.extent == :on { fix_indents(edit rows, settings) }
@@ -376,6 +380,7 @@ fn fix_once(text: Str, settings: Settings) -> Text {
     none => commonest_ending(rows.filter(row => not row.ends_verbatim))
   }
 
+  adds_newline = settings.wants_final_newline and not would_quote_a_newline(text, settings)
   for edit row in rows {
     if row.ends_verbatim { continue }
     trimmed: Text = row.content.trim_end_chars(blank)
@@ -383,8 +388,7 @@ fn fix_once(text: Str, settings: Settings) -> Text {
       row.content = trimmed
     }
 
-    gets_newline = settings.wants_final_newline and row.content != ""
-    if row.ending != "" or gets_newline { row.ending = ending }
+    if row.ending != "" or (adds_newline and row.content != "") { row.ending = ending }
   }
 
   rows.map(row => row.content + row.ending).join("")

@@ -39,7 +39,7 @@ pub fn random_program(line_count: Int, strings: [Text] = []) -> Text {
     text.add(if Sim.below(stray_odds) == 0 { sim.one_of(ends) } else { "\n" })
   }
 
-  text
+  if Sim.below(4) == 1 { text.trim_suffix("\n") } else { text }
 }
 
 // Returns a program that has strings, and settings that find them.
@@ -63,6 +63,7 @@ pub fn random_settings() -> Settings {
   Settings {
     ending: sim.one_of(endings),
     trims: Sim.below(4) > 0,
+    wants_final_newline: Sim.below(2) == 0,
     kind: sim.one_of(kinds),
     step,
     tab_width: if Sim.below(2) == 0 { step } else { sim.one_of(widths) else step },

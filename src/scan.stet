@@ -24,6 +24,7 @@ pub type Scan {
   pub readonly text_above: List<u8>,     // what the first row's offsets are in
   pub readonly starts_verbatim: ProofOnly<Bool>,
   pub readonly ends_verbatim: Bool,
+  pub readonly ends_in_escape: Bool,         // of a string that's still open
   pub readonly verbatim_code: VerbatimCode,  // in this piece and those before it
   pub readonly unclosed_string: Size?,       // the line of the first that's still open
   has_verbatim: Bool,
@@ -271,6 +272,7 @@ fn Scanner.read(
     text_above: @text_above,
     starts_verbatim,
     ends_verbatim: @is_verbatim,
+    ends_in_escape: @lexer.ends_in_escape,
     verbatim_code: @interior.verbatim_code(),
     unclosed_string: @lexer.unclosed(),
     has_verbatim,
