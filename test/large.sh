@@ -70,6 +70,19 @@ cmp split.py expected
 grep -qx 'split.py: indentation left alone: a verbatim line is indented with spaces' report
 [ "$(grep -c ': note: blanks after a backslash$' report)" = 500000 ]
 
+# 15 MB whose commonest ending only shows near its end, and a last line of 5 MB that has none.
+printf '[in]\ninsert_final_newline = true\n' > .editorconfig
+{ repeat a 3000000; repeat "$(printf 'a\r')" 3000001; run_of x; } > in
+{ repeat "$(printf 'a\r')" 6000001; run_of x; printf '\r\n'; } > expected
+expect_fix
+[ "$(tail -n 1 report)" = 'in:6000002: no final newline' ]
+
+# A last line of 5 MB that's trimmed away needs none.
+{ echo a; run_of ' '; } > in
+echo a > expected
+expect_fix
+[ "$(cat report)" = 'in:2: trailing blanks' ]
+
 # More files than fit in one batch, which are reported in order.
 mkdir tree
 for name in $(seq 1000 1999); do printf 'a \n' > "tree/$name"; done
