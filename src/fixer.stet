@@ -5,6 +5,7 @@ import ./dictated { Settings }
 import ./endings { count_endings, ending_at, is_odd_end, trimmed_end }
 import ./indentation { Doubt }
 import ./indents { indents_of }
+import ./marks { ends_line }
 import ./mending { any_needs_edit, has_edits, lacks_final_newline, needs_edit, plain_mend }
 import ./outline
 import ./patch { is_faithful }
@@ -83,6 +84,7 @@ fn judge(text: [u8], scan: Scan, settings: Settings) -> Judgment {
   spec rows = scan.rows
   proved require scan.is_of(text)
 
+  claim result.convention.wants_final_newline == settings.wants_final_newline
   claim result.may_depart
     or not scan.is_at_top()
     or keeps_rows(text, scan, result.convention.indentation, 1, rows.roles.size)
@@ -260,6 +262,11 @@ fn Checked.left_alone(unclosed_string: Size) -> Checked {
   }
 }
 
+// It's to have a final newline, and its end is one where that can do no harm.
+spec fn must_end_line(text: [u8], settings: Settings) -> Bool {
+  settings.wants_final_newline and not ends_in_region(text, false) and text.last() != '\\'
+}
+
 pub fn check_whole(text: [u8], settings: Settings) -> Checked {
   claim never panics
   claim terminates
@@ -267,10 +274,18 @@ pub fn check_whole(text: [u8], settings: Settings) -> Checked {
     result.findings.unclosed_string == scan.unclosed_string
   }
 
+  claim if must_end_line(text, settings) and not ends_line(text) {
+    result.findings.can_be_mended() or result.findings.unclosed_string is not none
+  }
+
   scan = Scan.of(text, settings)
   if scan.unclosed_string is some(line) { return Checked.left_alone(line) }
 
   judgment = judge(text, scan, settings)
+  proof if must_end_line(text, settings) and not ends_line(text) {
+    mending.an_unended_line_has_an_edit(text, scan, judgment.convention)
+  }
+
   Checked { findings: findings_of(text, scan, judgment), judgment }
 }
 
@@ -489,5 +504,13 @@ fn settle(take text: List<u8>, doubt: Doubt?, settings: Settings, rounds: Int) -
 pub proof fn a_second_run_changes_nothing(text: [u8], settings: Settings) {
   claim if fix(text, settings) returns first and first.text is some(fixed) {
     fix(fixed, settings).text is none
+  }
+}
+
+pub proof fn a_fixed_text_has_its_final_newline(text: [u8], settings: Settings) {
+  claim if fix(text, settings) returns fixed
+      and fixed.findings.unclosed_string is none
+      and must_end_line(fixed.text else text, settings) {
+    ends_line(fixed.text else text)
   }
 }

@@ -127,6 +127,7 @@ pub fn Lexer.read(edit self, text: [u8], dictated: Syntax?, first_line: Size) ->
   claim terminates
   claim are_literals_of(result, text, text.size)
   claim if (old @syntax else dictated) == :no_strings { result.is_empty() }
+  claim if @ends_in_escape { old @ends_in_escape or text.last() == '\\' }
 
   syntax = @syntax else dictated else syntax_by_first_line(text)
   @syntax = syntax

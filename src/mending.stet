@@ -330,3 +330,21 @@ pub proof fn rows_are_passed(
     }
   }
 }
+
+// A last line that needs no final newline because it's to be trimmed away has an edit for that.
+pub proof fn an_unended_line_has_an_edit(text: [u8], scan: Scan, convention: Convention) {
+  require convention.wants_final_newline, not ends_line(text), not scan.ends_in_escape
+  require not verbatim.ends_in_region(text, scan.starts_verbatim)
+  claim has_edits(text, scan, convention, false)
+
+  if not needs_final_newline(text, scan, convention) {
+    the_last_end_counts(text, scan, convention, odd_ends_of(text, scan, convention))
+  }
+}
+
+proof fn the_last_end_counts(text: [u8], scan: Scan, convention: Convention, ends: [Int]) {
+  require ends.last() is some(end) and needs_edit(text, scan, convention, end)
+  claim any_needs_edit(text, scan, convention, ends)
+
+  if ends.size > 1 { the_last_end_counts(text, scan, convention, ends[1..]) }
+}

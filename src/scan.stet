@@ -65,6 +65,7 @@ pub fn Scan.of(text: [u8], settings: Settings) -> Scan {
   claim terminates
   claim result.is_of(text) and not result.starts_verbatim and result.is_at_top()
   claim settings.strings != :no_strings or result.literals.is_empty()
+  claim if result.ends_in_escape { text.last() == '\\' }
   claim settings.extent != :on
     or result.has_all_rows(text)
     or (settings.kind != :spaces and every at in 0..text.size { not may_indent(text, at) })
@@ -230,6 +231,7 @@ fn Scanner.read(
   }
 
   claim @above == old @above and result.literals == old literals
+  claim result.ends_in_escape == old @lexer.ends_in_escape
 
   starts_verbatim: ProofOnly<Bool> = proof_only(@is_verbatim)
   whole = Span { from: 0, to: text.size }
