@@ -87,8 +87,9 @@ A comment that could be code, as `#name` could, is trusted less, as NOTES.md say
 
 ## Settings and verbatim regions
 [EditorConfig](https://editorconfig.org) files overrule what's inferred. It reads `root`,
-`end_of_line`, `indent_style`, `indent_size`, `tab_width` and `trim_trailing_whitespace`, and two keys
-of its own: `wsfix_strings`, and `wsfix`, which is `on`, `keep_indent` or `off`:
+`end_of_line`, `indent_style`, `indent_size`, `tab_width`, `trim_trailing_whitespace` and
+`insert_final_newline`, and two keys of its own: `wsfix_strings`, and `wsfix`, which is `on`,
+`keep_indent` or `off`:
 
     [*.py]
     indent_style = space
@@ -101,6 +102,12 @@ A file that keeps another step than `indent_size` throughout is reindented. Unle
 otherwise, Makefiles, Markdown and YAML keep their indents, Markdown keeps its trailing blanks, and
 .diff, .patch, .pdf, .tsv and .gitignore files are off. Only `wsfix = on` turns those on, and
 `keep_indent` doesn't.
+
+With `insert_final_newline = true`, a last line with no ending is reported as
+`NAME:LINE: no final newline`, and `--fix` gives it the ending that the file should have. An empty file
+needs none, and nor does a last line that trimming leaves empty. None is added or reported where it
+would be part of a verbatim region, or of a plain quote that ends in a backslash. If the key is `false`
+or isn't set, none is added or taken away.
 
 Everything from `wsfix:off` to the next `wsfix:on`, or to the end of the file, is left as it is. Put
 the markers in any kind of comment, or in a string. If code in a region has spaces where the file
@@ -136,6 +143,9 @@ Proved of a text in memory, which is a file of up to 128 KB or one piece of a la
 - **No edit takes away a blank that directly follows a backslash.**
 - **No edit changes a blank in what was found to be a here-document or a string that spans lines,** or
   adds one there. Finding them is only tested.
+- **With `insert_final_newline = true`, a fix leaves a small file empty or ending in a line ending,**
+  unless it ends in a verbatim region or a backslash, or a string was found never to close. That a large
+  file gets its newline, and that none is added inside a string, is only tested.
 - **The SIMD scan finds what a plain loop over bytes would:** the regions, the number of each ending,
   the odd line ends, every line with its tabs and spaces, where its comment begins, whether it's only
   lined up, and the votes for tabs, spaces and each step. For a small file whose strings all close, a
