@@ -115,69 +115,71 @@ should have tabs, or the other way around, no indent is converted, since that co
 That's reported as a tie is.
 
 ## How sure it is
-Proved, for a file of any size. These suppose that the file holds still while it's read, and that the
-disk gives back what was written. A fix is written to a *draft*, which then takes the file's name.
-- **Only whitespace changes.** A draft stands for all of its file, with no piece dropped, repeated or
-  cut short, and differs from it only in spaces, tabs, CRs and LFs. Nothing else writes a file's
-  contents, and nothing is written without `--fix`. That the file hasn't changed since is checked
-  before each rename, by its size and CRC-64.
-- **A file of at most 512 bytes that isn't UTF-8 gets no draft.**
-- **If a check finds a string that never closes, the fix has just that finding, and no draft.** Wording
-  it gives a failing status.
+**It isn't proved that a fixed program means the same.** Where whitespace has a meaning, a fix can
+change it without a warning, so look over the changes. REVIEWS.md lists the known cases.
+
+A fix is written to a *draft*, which then takes the file's name. It works in *rounds*, until nothing is
+left to mend. A *small* file has up to 128 KB, and a *large* one is read in pieces.
+
+**Proved for a file of any size,** if it holds still while it's read, and the disk gives back what was
+written:
+- **Only whitespace changes.** A draft differs from the whole of its file only in spaces, tabs, CRs and
+  LFs. Before each rename, the file's size and CRC-64 are checked to see that it hasn't changed.
+- **Nothing is written without `--fix`,** and then only by way of a draft.
 - **Verbatim regions come through whole,** byte for byte and at the same place among the other text.
-- **A second run changes nothing,** if it has the same settings. A draft is only handed on once a
-  check of it finds nothing to mend, and a file with just those bytes gets no draft. Any text that
-  has something to mend does get one, unless there's an error.
-- **A tie is reported, and every indent is kept.** If a check finds a tie, the fix's findings have it
-  and the draft has the file's indents. Wording such a finding gives its line and a failing status.
-  That a later round of the fix still finds the tie is checked on every call. If it didn't, that
-  would be a panic, or for a large file the error that it has changed.
-  That every file's findings get as far as being worded, and the status to the exit code, is only tested.
+- **A second run with the same settings changes nothing.** The first mends all that a check finds to
+  mend, unless there's an error.
+- **If a tie is found, it's reported, and every indent is kept.** That later rounds still find it is
+  checked on every call. If they didn't, the fix would stop with a panic or an error.
+- **If a string is found never to close, the file isn't changed,** and that's its only report.
+- **A file of at most 512 bytes that isn't UTF-8 isn't changed.**
 
-Proved of a text in memory, which is a file of up to 128 KB or one piece of a larger one:
-- **The scan can't panic or hang,** and nor can making the edits. So every index is in range. The
-  totals that are kept across a large file's pieces are left to checks at run time.
-- **A fix in memory ends,** because it gives up with a panic after about as many rounds as the text has
-  bytes. That it settles before then is only tested. It has no other panic but the check of a tie. A
-  large file's rounds have the same limit, but the loops that read it have no claim that they end.
+Reporting a tie or an unclosed string is proved to give a failing status. That every file's report gets
+printed, and its status reaches the exit code, is only tested.
+
+**Proved for a small file, and for each piece of a large one:**
+- **Scanning and editing can't panic or hang.** The totals across a large file's pieces are checked at
+  run time.
 - **No edit takes away a blank that directly follows a backslash.**
-- **No edit changes a blank in what was found to be a here-document or a string that spans lines,** or
-  adds one there. Finding them is only tested.
-- **With `insert_final_newline = true`, a fix leaves a small file empty or ending in a line ending,**
-  unless it ends in a verbatim region or a backslash, or a string was found never to close. That a large
-  file gets its newline, and that none is added inside a string, is only tested.
-- **The SIMD scan finds what a plain loop over bytes would:** the regions, the number of each ending,
-  the odd line ends, every line with its tabs and spaces, where its comment begins, whether it's only
-  lined up, and the votes for tabs, spaces and each step. For a small file whose strings all close, a
-  tie in those votes is proved to be found. For a large one, adding up its pieces' votes is only tested.
-  If a text has strings that span lines or here-documents, those lines are of a copy with them folded
-  away. Each indent there is proved to be the text's own, and the rest of the folding is only tested.
-- **A small file's indents aren't converted if verbatim code was found to have the other kind.** Finding
-  that code is only tested, and so is this rule for a large file.
-- **Wrapping goes on through a verbatim region just if all of its code is lined up too.** What's lined
-  up goes by the rule for one line, which is only tested.
-- **Given the convention, a round's edits are those of a plain pass** over those lines, which is
-  `plain_mend` in src/mending.stet. The two share the rules for one line, which are its role
-  (`State.pass`), its new indent, and what names a directive or leaves a bracket open.
-- **How a `#` comment ends doesn't matter to its line.** If two comments differ only after their first
-  character, and have no quotes from there on, their lines have the same code and role, and pass the
-  same on to the next. Whatever a comment says, it makes no later line look wrapped. That leaves out C
-  directives, and lines inside a C comment. The step from one line to a whole report is only tested.
+- **No edit adds or changes a space or tab in a here-document, or a string that spans lines, once that
+  has been found.** Finding them is only tested, and their line endings do change.
+- **The SIMD scan finds what a plain loop over bytes would:** the regions, the endings, the trailing
+  blanks, each line's indent and comment, whether it's only lined up, and the votes for tabs, spaces
+  and each step. Lines are read from a copy with here-documents and strings that span lines taken out.
+  That copy is proved to have the file's own indents, and the rest of it is only tested.
+- **Once the convention is chosen, a round's edits are those of a plain pass over those lines,** which
+  is `plain_mend` in src/mending.stet.
+- **Wrapping goes on through a verbatim region only if all of its code is lined up too.**
+- **How a `#` comment ends doesn't change how its line is read,** and no comment makes a later line look
+  wrapped. The first leaves out the comment's first character, and quotes. Both are just about what the
+  rule under "Comments" takes for a comment. That the whole report stays the same is only tested.
 
-Only tested:
+The plain versions use the program's own rules for whether a line is lined up, and for its new indent.
+So the proofs show that those rules are followed, and not that they're right.
+
+**Proved for a small file, and only tested for a large one:**
+- **A tie in the votes is found,** unless the settings decide it, or a string never closes.
+- **No indent is converted if verbatim code was found to have the other kind.** Finding that code is
+  only tested.
+- **With `insert_final_newline = true`, a fixed text is empty or ends in a line ending,** unless it ends
+  in a verbatim region or a backslash, or a string was found never to close. That none is added inside
+  a string is only tested.
+- **A fix ends,** because it gives up with a panic after about as many rounds as the file has bytes.
+  That it settles before then is only tested. Its only other panic is the check of a tie.
+
+**Only tested:**
 - The whole fix equals that of src/plain.tests, which shares no code with it, on generated texts and
-  settings. That's all that covers the rules for one line, the evidence for a tab's width, the
-  narrowest level, the levels' common step, which blocks tabs can't stand for, and two shortcuts: a
-  small file with no space in any indent isn't outlined, and a large one's indents are passed over if
-  its survey shows that none departs.
-- A larger file, which is handled in pieces, gets the same report and fix as it would in memory. That
-  includes comments, continued directives, backslashes, strings and here-documents that carry over from
-  one piece to the next.
+  settings. That's all that covers the rules for one line, the guess of a tab's width, when a file gets
+  a new step, which blocks tabs can't stand for, and two shortcuts: a small file with no space in any
+  indent, and a large one in which no indent seems to depart, aren't judged line by line.
+- A large file gets the same report and fix as it would if it were read whole, even where a comment, a
+  directive, a backslash, a string or a here-document carries over from one piece to the next.
 - Strings are found as src/plain_strings.tests finds them. After a fix, it finds the same ones at the
   same places, but for their line endings.
-- A reindented script keeps its blocks, whatever its comments end in, however its tabs and spaces are
-  muddled, whatever its steps are and wherever its regions are. The known exceptions are a guessed tab
-  width, and strings that span lines and aren't found.
+- Generated scripts keep their blocks when they're reindented, with comments, muddled tabs and spaces,
+  uneven steps and regions. **Real ones may not.** The known causes are a guessed tab width, a string or
+  comment that isn't recognized, and the three bugs in REVIEWS.md: a wrapped line that's less indented
+  than its statement, tabs that are wider than `indent_size`, and a wrapped header of an uneven block.
 - A kill, a power cut or a failing disk leaves a file old or fixed, and two runs at once are safe.
 - Ctrl-C, SIGTERM or SIGHUP stops a fix within a few seconds, and leaves no draft.
 - Settings, walking folders, notes, line numbers and the wording of reports.
