@@ -75,7 +75,7 @@ These follow the rules as written. Each was seen, and none gives a warning.
   submodule's, which get the outer project's settings if they have none.
 
 ### Tried, with no other bug
-- The 11,650 Python files under 12 other settings, some one after another, kept their syntax trees. Of
+- The 11,650 Python files under 11 other settings, some one after another, kept their syntax trees. Of
   the 817 shell scripts under 3 settings, bash printed all the same but for two indents, inside
   backticks and inside a pattern that spans lines.
 - 160,000 generated Python scripts with odd wrapping, comments, strings and regions. The smallest
