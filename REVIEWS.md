@@ -89,3 +89,95 @@ These follow the rules as written. Each was seen, and none gives a warning.
   that had "changed since it was read".
 - Hostile files of 20 MB each took under a second. A 20 MB line above a 200 MB here-document took 8 s to
   check and 17 s to fix.
+
+## 2027-01-07, at 71b4d07
+
+A second look at the same code, where the review above didn't look. Its three bugs are still open, so
+the numbers go on from there. Texts and settings are written in the same way.
+
+### Bugs
+**4. A save that comes near the end of a fix is lost.** Make `f.txt` of `first \n` and 11,000,000 lines
+of `some line of text\n`, and run `wsfix --fix f.txt`. Meanwhile, save it as an editor does, by writing
+`saved\n` to another file and renaming that to `f.txt`.
+
+NOTES.md says that "a file that changes while it's being fixed is an error, and keeps that change". But
+the program printed `f.txt: fixed` and exited with 0, and the file had the old text, trimmed. The save
+was gone. That happened in 10 of 10 runs if the save came just after the program opened `f.txt` for the
+second time. With a change at 40 even moments of a fix, so many of them were lost:
+
+| The change | 200 MB, fixed in 0.74 s | 5 MB, in 0.02 s |
+|-|-|-|
+| a save by a rename | 3 | 1 |
+| a write over the first bytes | 1 | 2 |
+| a removal, after which the file came back | 3 | 0 |
+
+**5. A Python block is broken if its indent has a tab after spaces, or a form feed is above it.** With
+`indent_style = tab` and `indent_size = 4`, each of these printed `1`. The fix prints only `a.py: fixed`
+and exits with 0, and each then ends in a TabError:
+
+    given  def g():\n    pass\ndef f(a):\n    if a:\n      if a:\n      \tprint(1)\nf(1)\n
+    got    def g():\n\tpass\ndef f(a):\n\tif a:\n\t  if a:\n\t\tprint(1)\nf(1)\n
+
+    given  def f(a):\n\tif a:\n\t    if a:\n\f\n\t        print(1)\nf(1)\n
+    got    def f(a):\n\tif a:\n\t\tif a:\n\f\n\t        print(1)\nf(1)\n
+
+The first has a block that isn't a whole number of tabs, so by README.md it should be reported and left
+alone, as it is with four spaces in place of its tab. In the second, the `print` should get three tabs,
+or else the file should be left alone. No line is wrapped and the tab's width isn't guessed, so neither
+is among the causes that README.md knows. Both came from generated scripts.
+
+**6. The inside of a `/* comment */` outvotes the code, which is then converted.** With no settings:
+
+    given  /*\nUsage:\n\n    demo -a\n    demo -b\n*/\npackage main\n\nfunc main() {\n\tprintln(1)\n}\n
+
+It reports `a.go:10: tabs in the indent, expected spaces`, and the fix gives the only indented line of
+code four spaces. There should be no report, since README.md says that the inside of a comment doesn't
+count. With one space before `Usage:`, there's none. It's the same if a comment opens after code, as in
+`int a; /* one\n          two\n          three */\nint main() {\n\treturn 0;\n}\n`.
+
+Go's comments are usually written at the margin. In Go 1.26's own source, a fix with no settings took
+the tabs from the code of crypto/internal/sysrand/internal/seccomp/seccomp_linux.go. That's one of 12
+files that gofmt accepted before the fix and not after.
+
+**7. A fix says "indentation left alone" of a file whose indents it has just rewritten.** With
+`indent_style = space`:
+
+    given  if (a) {\n\tif (b)\n\t  c();\n}\n
+    got    if (a) {\n    if (b)\n      c();\n}\n
+
+A check reports only tabs in the indent. The fix prints `a.c: fixed` and `a.c: indentation left alone:
+steps of 2 and 4 spaces are tied`, and exits with 1, as does every later check. By SPEC.md and rule 4,
+a file that's reported as tied keeps its indents. So it should either keep them, or not be told that it
+did. With no settings, this happened to 3 of 7,912 files of system headers, and Tk's ttkDecls.h had 62
+lines changed. Generated texts also got the other tie, and "isn't a whole number of tabs", in this way.
+
+**8. A folder that git ignores is fixed if its pattern isn't UTF-8.** With `caf\xe9/\n` in .gitignore and
+`a \n` in `caf\xe9/x`, git lists the folder as ignored. README.md says that it's passed over, but a fix of
+the folder above rewrites `x`.
+
+### For the owner to decide
+Each was seen, and none gives a warning.
+- **A program that has a file open loses all that it writes after the fix.** A log had `one \n`, was
+  fixed, and never got the `two\n` that its writer then appended.
+- **A `chmod` during a fix is undone.** A file that was set to 600 went back to 644 in 28 of the 40 runs.
+- **A heading with a comment that has an `=` is taken for some other tool's key.** Below `[*]`, the lines
+  `[vendor/**] # upstream uses ts=4` and `wsfix = off` turn off the whole project, and its check passes.
+  Without the `=`, that heading is an error.
+- **A binary file with no byte below 9 is corrupted.** A 32 by 32 PGM picture with no black in it went
+  from 1,037 bytes to 1,030. Marking a file as `binary` in .gitattributes doesn't protect it.
+- **A fix goes into a bare repository,** and rewrote `x.git/packed-refs`. Git could still read that.
+- **A fix drops a set-group-ID bit too.** NOTES.md names only set-user-ID.
+
+### Tried, with no other bug
+- 7,711 real Go files kept their tokens under 3 settings. Go's, Perl's and Vim's files and the system's
+  headers, 22,500 in all, were fixed under 4 settings, and a second run changed none.
+- 2,320,000 short random texts under random settings: no panic, and a fix reported just what a check
+  then found.
+- 908,000 generated Python scripts that avoid bugs 1 to 3. About 6,100 no longer parsed, and each of
+  those had a form feed or a space before a tab. None silently changed its syntax tree.
+- Owners, ACLs and extended attributes are kept. Chains of links, `link/..`, folders whose names aren't
+  UTF-8, paths that are too long, names that look like drafts, a closed or full output, a report that's
+  written into the tree being fixed, and `nohup`.
+- A .gitignore with a BOM, CRLFs, escapes or classes agrees with git. A check of 50,000 files took 0.1 s
+  under 10,000 ignore rules, and 1.7 s under 200 sections like `[**/gen1/**/*.ts]`. A fix of 11,100 named
+  files took 0.9 s.
