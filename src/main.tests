@@ -653,3 +653,54 @@ test "a final newline is neither added nor taken away if the key is false or uns
       == CommandResult { stdout: "l.txt: fixed\n" }
   })
 }
+
+// Expects the same of a script.
+fn expect_script_reindented(settings: Str, text: Str, report: Str, right: Str) {
+  expect_reindented(settings + "wsfix_strings = triple_quotes\n", text, report, right)
+}
+
+test "a statement gets a new step below a wrapped line that's at the margin" with scenarios {
+  steps = "indented in steps of 2, expected 4"
+  with_tool(
+    () => expect_script_reindented(
+      "indent_style = space\nindent_size = 4\n",
+      "def f(x):\n  if x:\n    t = max(1,\n2),\n    print(\"deleted\")\nf(False)\n",
+      "a:2: {steps} (2 lines)\na:5: {steps}\n",
+      "def f(x):\n    if x:\n        t = max(1,\n2),\n        print(\"deleted\")\nf(False)\n",
+    )
+  )
+}
+
+test "a statement gets tabs below any line that's less indented" with scenarios {
+  (text, first, second, right) = each<(Str, Int, Int, Str)>(
+    (
+      "def f():\n    print(\"a\" +\n\"b\"),\n    print(\"c\")\n",
+      2,
+      4,
+      "def f():\n\tprint(\"a\" +\n\"b\"),\n\tprint(\"c\")\n",
+    ),
+    (
+      "def f(a):\n\tif a:\n\t    x = [\n\t\t1,\n\t]\n\t    print(x)\n",
+      3,
+      6,
+      "def f(a):\n\tif a:\n\t\tx = [\n\t\t1,\n\t]\n\t\tprint(x)\n",
+    ),
+    (
+      "def f(a):\n\tif a:\n\t    if a:\n\u{c}\n\t        print(1)\n",
+      3,
+      5,
+      "def f(a):\n\tif a:\n\t\tif a:\n\u{c}\n\t\t\tprint(1)\n",
+    ),
+    ("if a:\n    b()\n#if x \\\n    c()\n", 2, 4, "if a:\n\tb()\n#if x \\\n\tc()\n"),
+  )
+
+  spaces = "spaces in the indent, expected tabs\n"
+  with_tool(
+    () => expect_script_reindented(
+      tabs_of_4,
+      text,
+      "a:{first}: {spaces}a:{second}: {spaces}",
+      right,
+    )
+  )
+}
