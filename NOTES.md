@@ -70,6 +70,8 @@
   in `,`, `\`, `&` or `+` or is inside a `/*` comment. So is a deeper line with spaces after tabs,
   unless those indent a block after a `{` or `:`. Such a line is given tabs only if the line that it
   continues is. A line with more tabs counts as deeper, and one with fewer doesn't.
+- A script's statement is never only lined up. If it looks so, it counts for tabs or spaces, but not for
+  a step.
 - A line that's only a `#` comment is passed over in deciding what's lined up. Its own indent is
   counted and fixed like any other.
 - A comment could be code if a name touches its `#`, as in `#ifdef` or `color: #fff`, or if it has a

@@ -70,6 +70,12 @@ If a string or here-document is still open at the end of the file, other than a 
 isn't changed at all. Its only report is `NAME:LINE: left alone: a string never closes`, and the exit
 code is 1.
 
+## Scripts
+A `triple_quotes` file is read as Python reads a script. A line of code begins a statement unless a
+bracket is open or a backslash ends the line above. **A statement is never taken for a wrapped line,**
+so it moves with its block. For the sake of other languages, a line isn't a statement if it's deeper
+than the last one and no `:` ends that. Nor is any from the first that would begin with `/*`.
+
 ## Comments
 Whether a line is wrapped or opens a block goes by its code, and not by its `#` comment. It can't know
 every language, so it follows one rule: **a `#` begins a comment if it starts the line, follows a `:`

@@ -388,3 +388,12 @@ pub fn end_of_line(text: [u8], at: Size) -> Size {
 
   at + text[at..].find_in_or_end(breaks)
 }
+
+// Returns the end of the character at `at`, where a CRLF counts as one.
+pub inline fn past(text: [u8], at: Size) -> Size {
+  match text[at..] {
+    [] => at
+    ['\r', '\n', ..] => at + 2
+    else => at + 1
+  }
+}

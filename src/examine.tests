@@ -139,6 +139,18 @@ test "strings and here-documents carry over from one piece to the next" {
   for piece_size in [1, 7, 16] { expect_same_as_in_memory(text, settings, piece_size) }
 }
 
+test "whether a line begins a statement may depend on an earlier piece" {
+  text = "#!python\nif a:\n" + each(
+    "    b = (1,\n2),\n    c\n",
+    "    b = [\n1,\n  2]\n    c\n",
+    "    b = 1 + \\\r\n2,\n\n    c\n",
+    "b = \"\"\"\n\"\"\" /* c\n     d */\n",
+  )
+
+  settings = Settings { kind: :tabs, step: 4, tab_width: 4 }
+  for piece_size in [1, 7, 16] { expect_same_as_in_memory(text, settings, piece_size) }
+}
+
 test "whether a file gets a final newline may depend on an earlier piece" {
   text = each(
     "a\nb\r\nc\r\nd\r\ne",

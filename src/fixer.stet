@@ -374,6 +374,7 @@ pub fn mend_piece(
   settings: Settings,
   judgment: Judgment,
 ) -> List<u8>? {
+  require scanner.has_room()
   claim never panics
   claim terminates
   claim if result is some(fixed) { is_faithful(piece, fixed, old scanner.is_verbatim) }

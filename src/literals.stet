@@ -1,8 +1,9 @@
 // Finds a text's here-documents, and its strings that span lines. README.md gives the rules. A long
 // text is read in pieces, each of which is some whole lines.
 import ./dictated { Syntax }
-import ./endings { blanks_before, count_endings, end_of_line }
+import ./endings { blanks_before, count_endings, end_of_line, past }
 import ./marks { byte_at, is_blank, is_break, is_ink }
+import ./statements { Script }
 
 // The rest of a string is what a piece has of one that opened in an earlier piece.
 pub type Kind = string | rest_of_string | document
@@ -79,6 +80,7 @@ pub type Lexer {
   open: Enclosure? = none,
   opened_on: Size = 0,
   documents: Deque<Document> = Deque(),
+  pub readonly script: Script = Script(),
   pub readonly ends_in_escape: Bool = false,  // so that a final newline would be in a string
 }
 
@@ -122,7 +124,7 @@ fn LineCounter.line_at(edit self, text: [u8], at: Size) -> Size {
 
 // Returns the literals of the next piece, whose first line has the number `first_line`.
 pub fn Lexer.read(edit self, text: [u8], dictated: Syntax?, first_line: Size) -> List<Literal> {
-  require first_line <= 1 << 55
+  require first_line <= 1 << 55, @script.has_room()
   claim never panics
   claim terminates
   claim are_literals_of(result, text, text.size)
@@ -132,6 +134,7 @@ pub fn Lexer.read(edit self, text: [u8], dictated: Syntax?, first_line: Size) ->
   syntax = @syntax else dictated else syntax_by_first_line(text)
   @syntax = syntax
   if syntax == :no_strings { return [] }
+  if syntax == :triple_quotes { @script.begin_piece(text) }
 
   var found = List<Literal>()
   var counter = LineCounter { line: first_line }
@@ -157,6 +160,8 @@ pub fn Lexer.read(edit self, text: [u8], dictated: Syntax?, first_line: Size) ->
       at = end_of_line(text, start)
     } else if syntax == :shell {
       at = @pass_shell_sign(text, start, edit counter, edit lone_parens_end)
+    } else if syntax == :triple_quotes {
+      at = @script.pass_sign(text, start)
     } else {
       at = start + 1
     }
@@ -169,7 +174,7 @@ const blanks = ascii_set(" \t")
 const breaks = ascii_set("\r\n")
 
 // No other byte of code matters.
-const triple_quotes_signs = ascii_set("\"'#")
+const triple_quotes_signs = ascii_set("\"'#()[]\{}:\\\r\n")
 const backticks_signs = ascii_set("\"'`/")
 const shell_signs = ascii_set("\"'#\\<(\r\n")
 
@@ -188,15 +193,6 @@ inline fn begins_comment(text: [u8], at: Size, syntax: Syntax) -> Bool {
     :backticks => text[at..].starts_with("//")
     :shell => text[at] == '#' and text.get(at - 1) is none | some(' ' | '\t' | '\r' | '\n')
     :no_strings => false
-  }
-}
-
-// Returns the end of the character at `at`, where a CRLF counts as one.
-inline fn past(text: [u8], at: Size) -> Size {
-  match text[at..] {
-    [] => at
-    ['\r', '\n', ..] => at + 2
-    else => at + 1
   }
 }
 

@@ -14,7 +14,8 @@ import ./line {
 import ./lines as line_columns { Line, Lines, unusual }
 import ./marks { byte_at, count_in, is_blank, is_break, is_ink }
 import ./shapes {
-  Blanks, Shape, Tail, close_count, close_number, plain_shape, shape_count, shape_of_ink, tail_of,
+  Blanks, Boundary, Shape, Tail, close_count, close_number, plain_shape, shape_count, shape_of_ink,
+  shapes_per_boundary, tail_of,
 }
 import ./verbatim { Span }
 
@@ -22,6 +23,18 @@ import ./verbatim { Span }
 pub type Width = Int where 1 <= it <= 255
 
 pub data Indent { tabs: Size = 0, spaces: Size = 0 }
+
+// What a line's own bytes don't show. `statements` is true at each offset where a line starts that
+// begins a script's statement.
+pub data Hints { statements: List<Bool> = [] }
+
+inline fn Hints.boundary(self, start: Int, found: Boundary) -> Boundary {
+  if @statements.get(start) == true { :begins_statement } else { found }
+}
+
+inline fn Hints.shape(self, start: Int, found: Shape) -> Shape {
+  Shape { ..found, boundary: @boundary(start, found.boundary) }
+}
 
 // How the latest code ended, as far as that matters here.
 type Lead = other | opens_block | runs_on
@@ -52,9 +65,10 @@ fn State.numbered(number: Size) -> State {
 }
 
 // A line's role is twice the number of the state after it, and these flags.
-const state_bits = u16(127)
-const keeps_level = u16(1) << 7  // The latest code's level stays as it was.
-const has_comment = u16(1) << 8  // a # comment
+const state_bits = u16(126)
+pub const regains_level = u16(1)  // It looks lined up, but begins a statement.
+const keeps_level = u16(1) << 7   // The latest code's level stays as it was.
+const has_comment = u16(1) << 8   // a # comment
 pub const continues = u16(1) << 9
 pub const is_tabbed = u16(1) << 10
 pub const is_jumbled = u16(1) << 11
@@ -68,17 +82,19 @@ pub const leads_into_block = u16(1) << 15  // The latest code opens a block.
 // Returns the role of the next line. `is_deeper` compares its indent with the latest code's level.
 fn State.pass(self, shape: Shape, is_deeper: Bool) -> u16 {
   claim never panics
-  claim result & state_bits < entries_per_shape and result & 1 == 0
+  claim result & state_bits < entries_per_shape and (result & state_bits) % 2 == 0
   claim (result & is_jumbled != 0) == (shape.blanks == :jumbled)
   claim (result & is_tabbed != 0) == (shape.blanks != :no_tabs)
   claim result & continues != 0 or (result & level_is_mixed != 0) == (shape.blanks == :mixed)
   claim result & continues == 0 or (is_deeper and result & keeps_level != 0)
   claim result & has_comment == 0 or shape.hash != :nothing
+  claim result & continues == 0 or shape.boundary != :begins_statement
 
   // Spaces after tabs are for alignment, unless they're what a block is indented with.
   hangs = @lead == :runs_on or @is_in_comment
   aligns = shape.blanks == :mixed and @lead != :opens_block and @level != :mixed
-  is_continuation = is_deeper and shape.blanks != :jumbled and (hangs or aligns)
+  looks_lined_up = is_deeper and shape.blanks != :jumbled and (hangs or aligns)
+  is_continuation = looks_lined_up and shape.boundary != :begins_statement
   level = if is_continuation { @level } else { shape.blanks }
 
   begins_in_c = @is_in_directive or (is_continuation and @is_in_comment)
@@ -103,14 +119,15 @@ fn State.pass(self, shape: Shape, is_deeper: Bool) -> u16 {
     },
     level: if is_lone_comment { @level } else { level },
     is_in_comment: if is_continuation {
-      @is_in_comment and shape.c_comment != :ends
+      @is_in_comment and shape.boundary != :ends_comment
     } else {
-      shape.c_comment == :opens
+      shape.boundary == :opens_comment
     },
     is_in_directive: (@is_in_directive or hash == :begins_directive) and shape.close == :backslash,
   }
 
   u16(2 * after.number())
+    | flag(regains_level, looks_lined_up and not is_continuation)
     | flag(keeps_level, is_continuation or is_lone_comment)
     | flag(has_comment, hash is not :nothing | :begins_directive)
     | flag(continues, is_continuation)
@@ -131,6 +148,7 @@ fn flag(bit: u16, is_set: Bool) -> u16 {
 
 // For each shape, there's an entry for each state with a line that's deeper, and one that isn't.
 const entries_per_shape = 2 * state_count
+const entries_per_boundary = shapes_per_boundary * entries_per_shape
 
 type RoleTable { roles: List<u16> }
   claim @roles.size == shape_count * entries_per_shape
@@ -191,29 +209,37 @@ spec fn Course.leads_to(
 
 // The plain version's step for a verbatim line, which sets no level. Wrapping goes on through it
 // only if it's lined up too, or has no code.
-spec fn Course.state_below(self, line: [u8]) -> Int {
+spec fn Course.state_below(self, line: [u8], shape: Shape) -> Int {
   if not @is_valid() { return @state }
 
   (tabs, spaces) = (tabs_of(line), spaces_of(line))
   above = State.numbered(@state / 2)
-  role = above.pass(plain_shape(line), tabs > @tabs or (tabs == @tabs and spaces > @spaces))
+  role = above.pass(shape, tabs > @tabs or (tabs == @tabs and spaces > @spaces))
   if role & keeps_level != 0 { return Int(role & state_bits) }
   2 * State { lead: :opens_block, level: above.level }.number()
 }
 
 // The state after each line whose last ink is in `from..to`, all of which are verbatim.
-spec fn Course.state_past(self, text: [u8], from: Int, to: Int) -> Int {
+spec fn Course.state_past(self, text: [u8], hints: Hints, from: Int, to: Int) -> Int {
   decreases max(to - from, 0)
 
   if to <= from { return @state }
-  above = Course { ..self, state: @state_past(text, from, to - 1) }
+  above = Course { ..self, state: @state_past(text, hints, from, to - 1) }
   start = line_start(text, to - 1)
-  if is_line(text, start, to) { above.state_below(text[start..to]) } else { above.state }
+  if not is_line(text, start, to) { return above.state }
+  above.state_below(text[start..to], hints.shape(start, plain_shape(text[start..to])))
 }
 
 // Between two rows, only verbatim lines change the outline, and they leave its level alone.
-pub spec fn Course.follows(self, earlier: Course, text: [u8], from: Int, to: Int) -> Bool {
-  self == Course { ..earlier, state: earlier.state_past(text, from, to) }
+pub spec fn Course.follows(
+  self,
+  earlier: Course,
+  text: [u8],
+  hints: Hints,
+  from: Int,
+  to: Int,
+) -> Bool {
+  self == Course { ..earlier, state: earlier.state_past(text, hints, from, to) }
 }
 
 // Lines with ink, each with its place in the outline.
@@ -222,6 +248,7 @@ pub data Rows {
   lines: Lines,
   roles: List<u16>,
   levels: List<Int>,
+  hints: Hints,
   approaches: ProofOnly<List<Course>>,  // the outline before each
   courses: ProofOnly<List<Course>>,     // and after it
 }
@@ -232,10 +259,19 @@ pub spec fn Rows.are_outlined(self, text: [u8]) -> Bool {
     and @roles.size > 0
     and @lines.starts.size == @roles.size == @levels.size == @courses.size == @approaches.size
     and every at in 1..@roles.size {
-      is_outlined(text, @lines.at(at), @approaches[at], @courses[at], @roles[at], @levels[at])
+      is_outlined(
+        text,
+        @hints,
+        @lines.at(at),
+        @approaches[at],
+        @courses[at],
+        @roles[at],
+        @levels[at],
+      )
         and @approaches[at].follows(
           @courses[at - 1],
           text,
+          @hints,
           @lines.end_before(at, 1, 0),
           @lines.at(at).start,
         )
@@ -245,11 +281,14 @@ pub spec fn Rows.are_outlined(self, text: [u8]) -> Bool {
 // The outline is the last row's, carried on as far as `to`.
 pub spec fn Rows.lead_to(self, outline: Outline, text: [u8], to: Int) -> Bool {
   end = @lines.end_before(@lines.starts.size, 1, 0)
-  end <= to and @courses.last() is some(last) and outline.course().follows(last, text, end, to)
+  end <= to
+    and @courses.last() is some(last)
+    and outline.course().follows(last, text, @hints, end, to)
 }
 
 spec fn is_outlined(
   text: [u8],
+  hints: Hints,
   line: Line,
   before: Course,
   after: Course,
@@ -259,7 +298,14 @@ spec fn is_outlined(
   opaque
 
   line.is_in(text)
-    and before.leads_to(after, shape_of(line, text), line.tabs, line.spaces, role, level)
+    and before.leads_to(
+      after,
+      hints.shape(line.start, shape_of(line, text)),
+      line.tabs,
+      line.spaces,
+      role,
+      level,
+    )
 }
 
 spec fn shape_of(line: Line, text: [u8]) -> Shape {
@@ -315,12 +361,13 @@ pub data Row {
   role: u16 = 0,
 }
 
-pub fn Rows.of(first: Row, outline: Outline) -> Rows {
+pub fn Rows.of(first: Row, outline: Outline, take hints: Hints) -> Rows {
   claim result.roles == [first.role] and result.levels == [first.level_spaces]
   claim result.lines.is_even()
     and result.lines.starts.size == 1
     and result.lines.at(0) == first.line()
   claim result.courses == [outline.course()] and result.approaches.size == 1
+  claim result.hints == old hints
 
   Rows {
     lines: Lines {
@@ -332,6 +379,7 @@ pub fn Rows.of(first: Row, outline: Outline) -> Rows {
     },
     roles: [first.role],
     levels: [first.level_spaces],
+    hints,
     approaches: proof_only([outline.course()]),
     courses: proof_only([outline.course()]),
   }
@@ -374,19 +422,23 @@ pub fn Outline.follow(
   claim rows.roles[0] == (old rows.roles)[0]
     and rows.levels[0] == (old rows.levels)[0]
     and rows.courses[0] == (old rows.courses)[0]
+    and rows.hints == old rows.hints
 
   from = rows.lines.count()
   rows.lines.add(text, span, most_breaks, has_tabs)
   rows.roles.grow_to(rows.lines.count(), 0)
   rows.levels.grow_to(rows.lines.count(), 0)
   find_shapes(text, rows.lines, from, has_tabs, edit rows.roles)
-  courses = @find_roles(text, rows.lines, from, has_tabs, edit rows.roles, edit rows.levels)
+  rows.hints.apply(text, rows.lines, from, edit rows.roles)
+  courses =
+    @find_roles(text, rows.hints, rows.lines, from, has_tabs, edit rows.roles, edit rows.levels)
   rows.approaches = proof_only(rows.approaches + courses[..courses.size - 1])
   rows.courses = proof_only(rows.courses + courses[1..])
   prove every at in from..=rows.roles.size {
     (courses[at - from]).follows(
       rows.courses[at - 1],
       text,
+      rows.hints,
       rows.lines.end_before(at, 1, 0),
       if at < rows.roles.size { rows.lines.at(at).start } else { span.to },
     )
@@ -395,6 +447,7 @@ pub fn Outline.follow(
     whitespace_is_passed(
       rows.courses[at - 1],
       text,
+      rows.hints,
       end,
       if at == from { span.from } else { end },
       if at < rows.roles.size { rows.lines.at(at).start } else { span.to },
@@ -471,16 +524,17 @@ inline fn Outline.role_of(self, shape: Shape, indent: Indent) -> u16 {
 
 // Goes through a span of verbatim lines. They get no rows and set no level, but they may end the
 // statement or the comment that was open above them.
-pub fn Outline.pass_over(edit self, text: [u8], span: Span, edit interior: Interior) {
+pub fn Outline.pass_over(edit self, text: [u8], hints: Hints, span: Span, edit interior: Interior) {
   proved require span.is_whole_lines(text) or span.from == span.to <= text.size
   claim never panics
   claim terminates
-  claim @course().follows((old self).course(), text, span.from, span.to)
+  claim @course().follows((old self).course(), text, hints, span.from, span.to)
 
   spec first = @course()
   var start = span.from
   while start < span.to {
-    invariant span.from <= start and @course().follows(first, text, span.from, min(start, span.to))
+    invariant span.from <= start
+      and @course().follows(first, text, hints, span.from, min(start, span.to))
     invariant start > span.to
       or start == 0
       or is_break(byte_at(text, start - 1))
@@ -489,21 +543,31 @@ pub fn Outline.pass_over(edit self, text: [u8], span: Span, edit interior: Inter
 
     end = end_of_line(text[..span.to], start)
     ink_end = blanks_before(text, end)
-    if ink_end > start { @pass_over_line(text[start..ink_end], edit interior) }
+    if ink_end > start {
+      @pass_over_line(text[start..ink_end], start, hints, edit interior)
+    }
 
-    proof a_line_is_passed(first, text, span.from, start, ink_end, min(end + 1, span.to))
+    proof a_line_is_passed(first, text, hints, span.from, start, ink_end, min(end + 1, span.to))
     start = end + 1
   }
 }
 
-fn Outline.pass_over_line(edit self, line: [u8], edit interior: Interior) {
+fn Outline.pass_over_line(
+  edit self,
+  line: [u8],
+  start: Size,
+  hints: Hints,
+  edit interior: Interior,
+) {
   proved require line.size > 0, not is_blank(line[line.size - 1])
-  claim @code_level == old @code_level and @state == (old self).course().state_below(line)
+  claim @code_level == old @code_level
+    and @state == (old self).course().state_below(line, hints.shape(start, plain_shape(line)))
 
   (tabs, spaces) = line_columns.measure(line)
   ink_start = line.skip(0, blank)
   blanks: Blanks = if ink_start > tabs + spaces { :jumbled } else { orderly_blanks(tabs, spaces) }
-  (shape, indent) = (Shape.of(line, ink_start, line.size, blanks), Indent { tabs, spaces })
+  shape = hints.shape(start, Shape.of(line, ink_start, line.size, blanks))
+  indent = Indent { tabs, spaces }
   interior.add(shape, indent)
   role = @role_of(shape, indent)
 
@@ -527,9 +591,29 @@ inline fn find_shapes(text: [u8], lines: Lines, from: Size, has_tabs: Bool, edit
   find_unusual_shapes(text, lines, from, edit entries)
 }
 
+inline fn Hints.apply(self, _text: [u8], lines: Lines, from: Size, edit entries: [u16]) {
+  proved require lines.is_even(), from <= entries.size == lines.starts.size
+  proved require every at in from..entries.size {
+    is_entry(entries[at], shape_of(lines.at(at), _text))
+  }
+
+  claim every at in 0..from { entries[at] == (old entries)[at] }
+  claim every at in from..entries.size {
+    is_entry(entries[at], @shape(lines.starts[at], shape_of(lines.at(at), _text)))
+  }
+
+  if @statements.is_empty() { return }
+
+  for at in from..entries.size {
+    boundary = @boundary(lines.starts[at], Boundary.all[entries[at] / entries_per_boundary])
+    entries[at] = u16(Int(boundary) * entries_per_boundary) + entries[at] % entries_per_boundary
+  }
+}
+
 inline fn Outline.find_roles(
   edit self,
   _text: [u8],
+  _hints: Hints,
   lines: Lines,
   from: Size,
   has_tabs: Bool,
@@ -538,7 +622,10 @@ inline fn Outline.find_roles(
 ) -> ProofOnly<List<Course>> {
   proved require are_measured(lines, from, _text, has_tabs),
     roles.size == levels.size == lines.starts.size
-  proved require every at in from..roles.size { is_entry(roles[at], shape_of(lines.at(at), _text)) }
+  proved require every at in from..roles.size {
+    is_entry(roles[at], _hints.shape(lines.starts[at], shape_of(lines.at(at), _text)))
+  }
+
   claim result.size == roles.size - from + 1
     and result[0] == (old self).course()
     and result.last() == @course()
@@ -549,6 +636,7 @@ inline fn Outline.find_roles(
   claim every at in from..roles.size {
     is_outlined(
       _text,
+      _hints,
       lines.at(at),
       result[at - from],
       result[at - from + 1],

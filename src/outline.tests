@@ -1,5 +1,5 @@
 fn rows_of(text: Str) -> Rows {
-  var outline = Outline(), rows = Rows.of(Row {}, Outline())
+  var outline = Outline(), rows = Rows.of(Row {}, Outline(), Hints {})
   outline.follow(text, Span { from: 0, to: text.size }, text.size, text.has('\t'), edit rows)
   rows
 }

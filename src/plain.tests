@@ -2,7 +2,7 @@
 // it, and has to stay that way.
 
 import ./dictated { Settings }
-import ./plain_strings { Quoted, strings_of, unclosed_line }
+import ./plain_strings { Quoted, strings_of, syntax_of, unclosed_line, without_strings }
 
 data Row {
   content: Text,
@@ -13,6 +13,7 @@ data Row {
   starts_in_string: Bool,
   whole_line: Text,      // the content, on past each string that spans lines, with an x for that
   ends_in_string: Bool,  // whether its last byte is in a string or a here-document
+  is_statement: Bool,
 }
 
 fn has_word_at(content: [u8], at: Int, word: Str) -> Bool {
@@ -29,7 +30,57 @@ fn whole_line_from(text: Str, start: Int, strings: [Quoted]) -> Text {
     + whole_line_from(text, string.to else text.size, strings)
 }
 
-fn rows_of(text: Str, strings: [Quoted]) -> List<Row> {
+// The columns at which Python takes a statement to begin, with tabs of 8 and of 1.
+fn depth_of(line: [u8]) -> (Int, Int) {
+  var wide = 0, narrow = 0
+  for byte in line {
+    if byte is not ' ' | '\t' | 12 { break }
+    (wide, narrow) = if byte == 12 { (0, 0) } else { (wide + 1, narrow + 1) }
+    while byte == '\t' and wide % 8 != 0 { wide += 1 }
+  }
+
+  (wide, narrow)
+}
+
+const spacing = ascii_set(" \t\u{c}")
+
+// Returns the offsets of the lines that begin a script's statements.
+fn statements_of(text: Str, settings: Settings) -> List<Int> {
+  if (settings.strings else syntax_of(text)) != :triple_quotes { return [] }
+
+  code = without_strings(text)
+  var found = List<Int>(), next = 0, brackets = 0, is_continued = false, is_header = false
+  while next < code.size {
+    start = next
+    line = code[start..].split_where(byte => byte is '\r' | '\n')[0]
+    next += line.size + if code[start + line.size..].starts_with("\r\n") { 2 } else { 1 }
+    ink = line.trim_start_chars(spacing)
+    is_new = brackets == 0 and not is_continued
+    if is_new and ink.starts_with("/*") { break }
+    if is_new and ink is "\\" and depth_of(line).0 == 0 and next <= code.size { continue }
+    if is_new and ink.first() is some(byte) and byte != '#' {
+      (above, depth) = (depth_of(code[(found.last() else code.size)..]), depth_of(line))
+      if is_header or depth.0 <= above.0 or depth.1 <= above.1 {
+        found.push(start)
+        is_header = false
+      }
+    }
+
+    for at, byte in line {
+      if byte is '(' | '[' | '{' { brackets += 1 }
+      if byte is ')' | ']' | '}' { brackets = max(brackets - 1, 0) }
+      if byte == ':' and brackets == 0 {
+        is_header = line[at + 1..].trim_start_chars(spacing).first() is none | some('#' | '\\')
+      }
+    }
+
+    is_continued = line.ends_with("\\")
+  }
+
+  found
+}
+
+fn rows_of(text: Str, strings: [Quoted], statements: [Int]) -> List<Row> {
   var rows = List<Row>(), rest = text, is_verbatim = false
   while not rest.is_empty() {
     size = rest.bytes.find_where(byte => byte is '\r' | '\n') else rest.size
@@ -53,6 +104,7 @@ fn rows_of(text: Str, strings: [Quoted]) -> List<Row> {
       ),
       whole_line: whole_line_from(text, start, strings),
       ends_in_string: strings.any(quoted => quoted.from < end <= (quoted.to else text.size)),
+      is_statement: statements.has(start),
     })
 
     rest = rest[size + ending.size..]
@@ -85,6 +137,7 @@ data Entry {
   level_spaces: Int = 0,
   level_is_jumbled: Bool = false,
   continues: Bool = false,
+  looks_lined_up: Bool = false,
   may_be_level: Bool = false,  // It continues, but may only look deeper.
   code: Text = "",             // the ink before any # comment
   is_doubtful: Bool = false,   // whether that comment could be code
@@ -195,7 +248,8 @@ fn entries_of(rows: [Row]) -> List<Entry> {
       and entry.spaces > 0
       and not above.code_ends_in("\{:")
       and (above.level_tabs == 0 or above.level_spaces == 0)
-    entry.continues = is_deeper and (hangs or aligns) and not indent.contains(" \t")
+    entry.looks_lined_up = is_deeper and (hangs or aligns) and not indent.contains(" \t")
+    entry.continues = entry.looks_lined_up and not row.is_statement
 
     entry.may_be_level = entry.continues
       and (above.level_is_jumbled or (not hangs and entry.column(1) <= above.level_spaces))
@@ -210,7 +264,7 @@ fn entries_of(rows: [Row]) -> List<Entry> {
     is_in_directive = (begins_directive or is_in_directive) and ink.ends_with("\\")
     start = if is_c or begins_directive { ink.size } else { comment_start(ink) }
     words = ink[start..].trim_prefix("#")
-    entry.code = ink[..start].trim()
+    entry.code = if start < ink.size { ink[..start].trim() } else { ink }
     entry.is_doubtful = first_name(words) != "" or words.contains(`"""`) or words.contains("'''")
 
     if entry.continues {
@@ -219,7 +273,7 @@ fn entries_of(rows: [Row]) -> List<Entry> {
     } else {
       entry.level_tabs = entry.tabs
       entry.level_spaces = if indent.contains(" \t") { 0 } else { entry.spaces }
-      is_in_comment = ink.starts_with("/*") and not ink.contains("*/")
+      is_in_comment = ink.starts_with("/*") and not ink.contains("*/") and not row.is_statement
     }
 
     if not row.starts_verbatim {
@@ -237,7 +291,7 @@ fn entries_of(rows: [Row]) -> List<Entry> {
 }
 
 pub fn indents_of(text: Str) -> List<Text> {
-  entries_of(rows_of(text, [])).map(entry => entry.indent)
+  entries_of(rows_of(text, [], [])).map(entry => entry.indent)
 }
 
 fn commonest_steps(entries: [Entry]) -> List<Int> {
@@ -245,7 +299,7 @@ fn commonest_steps(entries: [Entry]) -> List<Int> {
   for at in 1..entries.size {
     step = entries[at].spaces - entries[at - 1].level_spaces
     has_tabs = entries[at].tabs > 0 or entries[at - 1].level_tabs > 0
-    if not has_tabs and not entries[at].continues and 2 <= step <= 8 { steps.push(step) }
+    if not has_tabs and not entries[at].looks_lined_up and 2 <= step <= 8 { steps.push(step) }
   }
 
   most = steps.map(step => steps.count(other => other == step)).max()
@@ -371,7 +425,7 @@ fn would_quote_a_newline(text: Str, settings: Settings) -> Bool {
 }
 
 fn fix_once(text: Str, settings: Settings) -> Text {
-  var rows = rows_of(text, strings_of(text, settings.strings))
+  var rows = rows_of(text, strings_of(text, settings.strings), statements_of(text, settings))
   if settings.extent == :on { fix_indents(edit rows, settings) }
   ending: Text = match settings.ending {
     some(:lf) => "\n"

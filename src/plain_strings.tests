@@ -19,7 +19,7 @@ fn next(text: [u8], at: Int) -> Int {
   min(at + if text[at..].starts_with("\r\n") { 2 } else { 1 }, text.size)
 }
 
-fn syntax_of(text: Str) -> Syntax {
+pub fn syntax_of(text: Str) -> Syntax {
   line = text.bytes[..end_of_row(text, 0)]
   words = line.map(byte => if byte.is_letter() { byte } else { ' ' }).utf8_lossy()
   has = Set.of(words.words().map(word => copy word))
@@ -123,4 +123,18 @@ pub fn unclosed_line(text: Str, dictated: Syntax?) -> Int? {
   first = try strings_of(text, dictated).first_where(quoted => quoted.to is none)
   above = text[..first.opener].replace("\r\n", "\n")
   1 + above.count("\n") + above.count("\r")
+}
+
+// Returns a script with a quote for each byte of its strings, and a # for each of its comments.
+pub fn without_strings(whole: Str) -> List<u8> {
+  var text = copy whole.bytes
+  for quoted in strings_of(whole, :triple_quotes) {
+    for edit byte in text[quoted.from..(quoted.to else whole.size)] { byte = '"' }
+  }
+
+  for at in 1..text.size {
+    if text[at - 1] == '#' and not is_one_of(text, at, "\r\n") { text[at] = '#' }
+  }
+
+  text
 }

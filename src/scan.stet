@@ -8,7 +8,7 @@ import ./line_ends { are_ends_of }
 import ./lines as line_columns { Lines }
 import ./literals as strings { Lexer, Literal, are_literals_of, is_inside }
 import ./marks
-import ./outline { Course, Interior, Outline, Row, Rows, VerbatimCode }
+import ./outline { Course, Hints, Interior, Outline, Row, Rows, VerbatimCode }
 import ./survey { Survey }
 import ./verbatim {
   Span, are_editable_lines, are_spans_of, end_of, ends_in_region, is_in_region, is_ink_editable,
@@ -82,7 +82,7 @@ pub fn Scan.of(text: [u8], settings: Settings) -> Scan {
     none
   }
 
-  scanner.read(text, census, literals, folded, wants_rows)
+  scanner.read(text, census, literals, scanner.lexer.script.starts, folded, wants_rows)
 }
 
 pub fn Scan.add_to(self, edit survey: Survey, text: [u8]) {
@@ -121,6 +121,7 @@ pub type Scanner {
   text_above: List<u8> = [],
   cut_line: List<u8> = [],
   is_cut_line_verbatim: Bool = false,
+  is_cut_line_a_statement: Bool = false,
 }
   claim @above.is_in(@text_above)
 
@@ -140,9 +141,12 @@ pub fn Scanner.new() -> Scanner {
   Scanner {}
 }
 
+// No count is near to overflowing.
+pub fn Scanner.has_room(self) -> Bool { @lexer.script.has_room() }
+
 // `first_line` is only for saying where a string is left open.
 pub fn Scanner.scan(edit self, piece: [u8], settings: Settings, first_line: Int = 1) -> Scan {
-  require 1 <= first_line <= 1 << 55
+  require 1 <= first_line <= 1 << 55, @has_room()
   claim never panics
   claim terminates
   claim settings.extent != :on or result.has_all_rows(piece)
@@ -171,10 +175,12 @@ pub fn Scanner.scan(edit self, piece: [u8], settings: Settings, first_line: Int 
 
   if finished_line is some(line) { @read_again(line) }
 
-  scan = @read(piece, endings.take_census(piece), literals, folded, wants_rows)
+  scan =
+    @read(piece, endings.take_census(piece), literals, @lexer.script.starts, folded, wants_rows)
   @keep_last_row(scan, piece)
   if cut_at is some(start) {
     @is_cut_line_verbatim = not scan.spans.any(span => span.from <= start <= span.to)
+    @is_cut_line_a_statement = @lexer.script.starts.get(start) == true
   }
 
   scan
@@ -188,7 +194,9 @@ fn Scanner.read_again(edit self, line: [u8]) {
   claim @is_verbatim == old @is_verbatim
 
   is_verbatim = replace(edit @is_verbatim, @is_cut_line_verbatim)
-  @keep_last_row(@read(line, endings.take_census(line), [], none, wants_rows: true), line)
+  scan =
+    @read(line, endings.take_census(line), [], [@is_cut_line_a_statement], none, wants_rows: true)
+  @keep_last_row(scan, line)
   @is_verbatim = is_verbatim
 }
 
@@ -212,6 +220,7 @@ fn Scanner.read(
   text: [u8],
   census: Census,
   take literals: List<Literal>,
+  take statements: List<Bool>,
   take folded: List<u8>?,
   wants_rows: Bool,
 ) -> Scan {
@@ -244,7 +253,7 @@ fn Scanner.read(
 
   has_verbatim = spans.first() != whole
   ends = line_ends.count(text, census, spans, starts_verbatim)
-  var rows = Rows.of(@above, @outline)
+  var rows = Rows.of(@above, @outline, Hints { statements })
   if wants_rows {
     (code, code_census) = if folded is some(code) {
       (code[..], endings.take_census(code))
@@ -348,7 +357,7 @@ inline fn Scanner.add_rows(
     row_count = rows.roles.size
     spec before = rows.lines
     spec earlier = @outline
-    @outline.pass_over(code, Span { from: reached, to: span.from }, edit @interior)
+    @outline.pass_over(code, rows.hints, Span { from: reached, to: span.from }, edit @interior)
     proof outline.rows_lead_on(rows, earlier, @outline, code, reached, span.from)
     @outline.follow(code, span, min(breaks, span.to - span.from), census.has_tabs, edit rows)
     proof one_more_part(before, rows.lines, code, _text, _starts_verbatim, reached, span)
@@ -359,7 +368,7 @@ inline fn Scanner.add_rows(
   }
 
   spec earlier = @outline
-  @outline.pass_over(code, Span { from: reached, to: code.size }, edit @interior)
+  @outline.pass_over(code, rows.hints, Span { from: reached, to: code.size }, edit @interior)
   proof outline.rows_lead_on(rows, earlier, @outline, code, reached, code.size)
 }
 

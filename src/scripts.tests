@@ -3,6 +3,7 @@
 import sim
 import ./dictated { Kind, Settings }
 import ./fixer
+import ./plain
 
 // Only a line that begins a statement has a depth.
 data Line { text: Text, depth: Int? = none }
@@ -98,11 +99,12 @@ fn depths_of(script: [Line], lines: [Text]) -> List<Int>? {
 
 // The harm here would be a script that no longer loads, or whose statements change blocks. Returns
 // the fixed lines.
-fn expect_same_blocks(script: [Line], settings: Settings) -> List<Text> {
+fn expect_same_blocks(script: [Line], given: Settings) -> List<Text> {
+  settings = Settings { ..given, strings: :triple_quotes }
   text = script.map(line => line.text + "\n").join("")
   trace((text, settings))
-  fixed =
-    fixer.fix(text, Settings { ..settings, strings: :triple_quotes }).text else text.bytes.list()
+  fixed = fixer.fix(text, settings).text else text.bytes.list()
+  expect fixed == plain.fix(text, settings).bytes.list()
   lines = fixed.utf8_lossy().lines().map(line => copy line)
   expect depths_of(script, lines) == script.filter_map(line => line.depth)
   lines
@@ -121,4 +123,15 @@ test "however a script is wrapped, a new step keeps its blocks" (size: u8) {
   (from, to) = each((2, 4), (4, 2), (3, 8))
   script = random_script(size % 16, [" ".repeat(from)])
   _ = expect_same_blocks(script, Settings { step: to, tab_width: to })
+}
+
+test "a statement's step isn't measured from a line that it only looks lined up with" {
+  text = "if a:\n  if b:\n" + "    c = (1,\n2),\n".repeat(4)
+  expect fixer.fix(text, Settings { step: 4, tab_width: 4, strings: :triple_quotes }).text
+    == text.replace("  ", "    ").bytes.list()
+}
+
+test "a line that Python couldn't take for a statement is still lined up" {
+  text = each("a = b +\n    c\n", "/**\n    a:\n    b\n */\n")
+  expect fixer.check(text, Settings { kind: :tabs, strings: :triple_quotes }).has_only_notes()
 }

@@ -21,8 +21,9 @@ pub type Blanks = no_tabs | only_tabs | mixed | jumbled
 // How the ink ends, if it's all code.
 pub type Close = other | opens_block | runs_on | backslash
 
-// A line ends a C comment if it has a `*/`, and otherwise opens one if it begins with a `/*`.
-pub type CComment = neither | opens | ends
+// A line ends a C comment if it has a `*/`, and otherwise opens one if it begins with a `/*`. It
+// takes a hint to know that it begins a script's statement.
+pub type Boundary = neither | opens_comment | ends_comment | begins_statement
 
 // What a `#` does to a line that doesn't begin inside a C comment or directive. A comment is
 // doubtful if it could as well be code.
@@ -39,18 +40,19 @@ pub type Hash =
 pub data Shape {
   close: Close,
   blanks: Blanks = :no_tabs,
-  c_comment: CComment = :neither,
   hash: Hash = :nothing,
+  boundary: Boundary = :neither,
 }
 
-// Shapes are numbered, with `close` as the lowest digit and `blanks` as the next.
+// Shapes are numbered, with `close` as the lowest digit and `boundary` as the highest.
 pub const close_count = 4
-pub const shape_count = close_count * 4 * 3 * 8
+pub const shapes_per_boundary = close_count * 4 * 8
+pub const shape_count = shapes_per_boundary * 4
 
 pub inline fn Shape.number(self) -> Int {
   claim 0 <= result < shape_count and Shape.numbered(result) == self
 
-  ((Int(@hash) * 3 + Int(@c_comment)) * 4 + Int(@blanks)) * close_count + Int(@close)
+  ((Int(@boundary) * 8 + Int(@hash)) * 4 + Int(@blanks)) * close_count + Int(@close)
 }
 
 pub fn Shape.numbered(number: Size) -> Shape {
@@ -60,8 +62,8 @@ pub fn Shape.numbered(number: Size) -> Shape {
   Shape {
     close: Close.all[number % close_count],
     blanks: Blanks.all[rest % 4],
-    c_comment: CComment.all[rest / 4 % 3],
-    hash: Hash.all[rest / 12],
+    hash: Hash.all[rest / 4 % 8],
+    boundary: Boundary.all[number / shapes_per_boundary],
   }
 }
 
@@ -89,10 +91,10 @@ pub spec fn shape_of_ink(ink: [u8], blanks: Blanks) -> Shape {
   Shape {
     close: close_of_byte(ink.last() else 'x'),
     blanks,
-    c_comment: if any at in 0..ink.size - 1 { ink[at] == '*' and ink[at + 1] == '/' } {
-      :ends
+    boundary: if any at in 0..ink.size - 1 { ink[at] == '*' and ink[at + 1] == '/' } {
+      :ends_comment
     } else if ink.starts_with("/*") {
-      :opens
+      :opens_comment
     } else {
       :neither
     },
@@ -142,10 +144,10 @@ pub inline fn Shape.of(text: [u8], from: Size, to: Size, blanks: Blanks) -> Shap
   Shape {
     close: Close.all[Int(close_number(ink[ink.size - 1]))],
     blanks,
-    c_comment: if blocks.has_pair(text, from, to, '*', '/') {
-      :ends
+    boundary: if blocks.has_pair(text, from, to, '*', '/') {
+      :ends_comment
     } else if ink.starts_with("/*") {
-      :opens
+      :opens_comment
     } else {
       :neither
     },

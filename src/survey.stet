@@ -6,7 +6,7 @@ import ./blocks
 import ./endings { Ending, Ends }
 import ./outline {
   Row, Rows, VerbatimCode, continues, is_jumbled, is_passed_over, is_tabbed, leads_into_block,
-  level_has_tabs, level_is_mixed, may_run_on,
+  level_has_tabs, level_is_mixed, may_run_on, regains_level,
 }
 
 // The steps and tab widths that can be inferred. A single space is far more often alignment.
@@ -52,8 +52,9 @@ pub spec fn plain_count(roles: [u16], levels: [Int], evidence: Evidence, to: Int
   is_given = role & continues == 0 and match evidence {
     :tab_line => role & is_tabbed != 0
     :space_line => role & is_tabbed == 0 and level >= min_width
-    :step(width) =>
-      role & is_tabbed == 0 and above_role & level_has_tabs == 0 and level - above_level == width
+    :step(width) => role & (is_tabbed | regains_level) == 0
+      and above_role & level_has_tabs == 0
+      and level - above_level == width
   }
 
   plain_count(roles, levels, evidence, to - 1) + Int(is_given)
@@ -236,19 +237,23 @@ inline fn counts_of(above_role: u64, above_level: u64, role: u64, level: u64) ->
   claim result.steps <= 1 << 56
   claim if level <= 1 << 48 and above_level <= 1 << 48 {
     result.steps
-      == if sets_level and not has_tab and above_role & u64(level_has_tabs) == 0 {
-        weight(Int(level) - Int(above_level))
-      } else {
-        0
-      }
+      == if sets_level
+          and not has_tab
+          and role & u64(regains_level) == 0
+          and above_role & u64(level_has_tabs) == 0 {
+            weight(Int(level) - Int(above_level))
+          } else {
+            0
+          }
   }
 
   kind = role & u64(is_tabbed | continues)
 
   // All the other steps are counted in the top byte.
   step = min(level -% above_level -% min_width, 7)
+  is_step = kind | (role & u64(regains_level)) | (above_role & u64(level_has_tabs)) == 0
   Counts {
-    steps: if kind | (above_role & u64(level_has_tabs)) == 0 { u64(1) << Int(8 * step) } else { 0 },
+    steps: if is_step { u64(1) << Int(8 * step) } else { 0 },
     levels: if kind == 0 { u64(1) << Int(min(level, deep_level)) } else { 0 },
     lines: if kind == u64(is_tabbed) {
       one_tab_line

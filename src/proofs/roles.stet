@@ -97,6 +97,7 @@ pub proof fn levels_without_spaces(rows: Rows, text: [u8], to: Int) {
     levels_without_spaces(rows, text, at)
     unfold is_outlined(
       text,
+      rows.hints,
       rows.lines.at(at),
       rows.approaches[at],
       rows.courses[at],
@@ -107,27 +108,42 @@ pub proof fn levels_without_spaces(rows: Rows, text: [u8], to: Int) {
 }
 
 // The state changes only where a line's ink ends.
-proof fn no_line_is_passed(course: Course, text: [u8], first: Int, from: Int, to: Int) {
+proof fn no_line_is_passed(
+  course: Course,
+  text: [u8],
+  hints: Hints,
+  first: Int,
+  from: Int,
+  to: Int,
+) {
   require first <= from <= to
   require every at in from..to {
     not is_ink(byte_at(text, at)) or not is_line(text, line_start(text, at), at + 1)
   }
 
-  claim course.state_past(text, first, to) == course.state_past(text, first, from)
+  claim course.state_past(text, hints, first, to) == course.state_past(text, hints, first, from)
   decreases to - from
 
-  if from < to { no_line_is_passed(course, text, first, from, to - 1) }
+  if from < to { no_line_is_passed(course, text, hints, first, from, to - 1) }
 }
 
-proof fn whitespace_is_passed(course: Course, text: [u8], first: Int, from: Int, to: Int) {
+proof fn whitespace_is_passed(
+  course: Course,
+  text: [u8],
+  hints: Hints,
+  first: Int,
+  from: Int,
+  to: Int,
+) {
   require first <= from, has_no_ink(text, from, to)
-  claim course.state_past(text, first, to) == course.state_past(text, first, from)
+  claim course.state_past(text, hints, first, to) == course.state_past(text, hints, first, from)
 }
 
 // `text[start..to]` has one line, if it has ink before `ink_end`, and else only whitespace.
 proof fn a_line_is_passed(
   course: Course,
   text: [u8],
+  hints: Hints,
   first: Int,
   start: Int,
   ink_end: Int,
@@ -136,27 +152,31 @@ proof fn a_line_is_passed(
   require 0 <= first <= start, has_no_ink(text, max(start, ink_end), to)
   require ink_end <= start or is_line(text, start, ink_end)
 
-  spec above = Course { ..course, state: course.state_past(text, first, start) }
-  claim course.state_past(text, first, to)
-    == if ink_end > start { above.state_below(text[start..ink_end]) } else { above.state }
+  spec above = Course { ..course, state: course.state_past(text, hints, first, start) }
+  claim course.state_past(text, hints, first, to)
+    == if ink_end > start {
+      above.state_below(text[start..ink_end], hints.shape(start, plain_shape(text[start..ink_end])))
+    } else {
+      above.state
+    }
 
-  whitespace_is_passed(course, text, first, max(start, ink_end), to)
+  whitespace_is_passed(course, text, hints, first, max(start, ink_end), to)
   if ink_end > start {
-    no_line_is_passed(course, text, first, start, ink_end - 1)
+    no_line_is_passed(course, text, hints, first, start, ink_end - 1)
     prove line_start(text, ink_end - 1) == start
   }
 }
 
 // Verbatim lines may be gone through in two parts.
-proof fn states_add_up(course: Course, text: [u8], first: Int, from: Int, to: Int) {
+proof fn states_add_up(course: Course, text: [u8], hints: Hints, first: Int, from: Int, to: Int) {
   require first <= from <= to
 
-  spec halfway = Course { ..course, state: course.state_past(text, first, from) }
-  claim course.state_past(text, first, to) == halfway.state_past(text, from, to)
+  spec halfway = Course { ..course, state: course.state_past(text, hints, first, from) }
+  claim course.state_past(text, hints, first, to) == halfway.state_past(text, hints, from, to)
 
   decreases to - from
 
-  if from < to { states_add_up(course, text, first, from, to - 1) }
+  if from < to { states_add_up(course, text, hints, first, from, to - 1) }
 }
 
 pub proof fn rows_lead_on(
@@ -169,10 +189,17 @@ pub proof fn rows_lead_on(
 ) {
   require rows.lead_to(outline, text, from),
     from <= to,
-    later.course().follows(outline.course(), text, from, to)
+    later.course().follows(outline.course(), text, rows.hints, from, to)
   claim rows.lead_to(later, text, to)
 
   if rows.courses.last() is some(last) {
-    states_add_up(last, text, rows.lines.end_before(rows.lines.starts.size, 1, 0), from, to)
+    states_add_up(
+      last,
+      text,
+      rows.hints,
+      rows.lines.end_before(rows.lines.starts.size, 1, 0),
+      from,
+      to,
+    )
   }
 }
