@@ -704,3 +704,34 @@ test "a statement gets tabs below any line that's less indented" with scenarios 
     )
   )
 }
+
+const tabs_of_8_and_steps_of_4: Str = "indent_style = tab\nindent_size = 4\ntab_width = 8\n"
+
+test "a script isn't given a mix of tabs and spaces, though other files are" with scenarios {
+  with_tool(() => {
+    write_file(".editorconfig", "root = true\n[*]\n{tabs_of_8_and_steps_of_4}")
+    script = "def f(x):\n    if x:\n        return 1\n    return 2\n"
+    write_file("a.py", script)
+    write_file("b.c", "f() \{\n    if (x) \{\n        y();\n    }\n}\n")
+    write_file("c.py", "def f(x):\n\tif x:\n\t\treturn 1\n\treturn 2\n")
+    doubt = "a.py: indentation left alone: a block's indent isn't a whole number of tabs of 8\n"
+    expect run_command("a.py c.py") == CommandResult { exit_code: 1, stdout: doubt }
+    expect run_command("--fix a.py b.c c.py")
+      == CommandResult { exit_code: 1, stdout: doubt + "b.c: fixed\n" }
+    expect read_file("a.py") == script
+    expect read_file("b.c") == "f() \{\n    if (x) \{\n\ty();\n    }\n}\n"
+  })
+}
+
+test "a script's uneven block is left alone, however it's written" with scenarios {
+  text = "def g():\n    pass\ndef h():\n    pass\ndef f(a, b):\n    if a:\n"
+    + each("      if (a and\n          b):\n        print(1)\n", "      if a:\n      \tprint(1)\n")
+
+  with_tool(() => {
+    write_file(".editorconfig", "root = true\n[*]\n{tabs_of_4}")
+    write_file("a.py", text)
+    doubt = "a.py: indentation left alone: a block's indent isn't a whole number of tabs of 4\n"
+    expect run_command("--fix a.py") == CommandResult { exit_code: 1, stdout: doubt }
+    expect read_file("a.py") == text
+  })
+}
