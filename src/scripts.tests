@@ -4,6 +4,7 @@ import sim
 import ./dictated { Kind, Settings }
 import ./fixer
 import ./plain
+import ./samples { random_settings }
 
 // Only a line that begins a statement has a depth.
 data Line { text: Text, depth: Int? = none }
@@ -83,6 +84,7 @@ fn depths_of(script: [Line], lines: [Text]) -> List<Int>? {
       match byte {
         ' ' => (column, size) = (column + 1, size + 1)
         '\t' => (column, size) = (column / 8 * 8 + 8, size + 1)
+        12 => (column, size) = (0, 0)
         else => break
       }
     }
@@ -105,7 +107,8 @@ fn expect_same_blocks(script: [Line], given: Settings) -> List<Text> {
   trace((text, settings))
   fixed = fixer.fix(text, settings).text else text.bytes.list()
   expect fixed == plain.fix(text, settings).bytes.list()
-  lines = fixed.utf8_lossy().lines().map(line => copy line)
+  lines =
+    fixed.utf8_lossy().replace("\r\n", "\n").replace("\r", "\n").lines().map(line => copy line)
   expect depths_of(script, lines) == script.filter_map(line => line.depth)
   lines
 }
@@ -123,6 +126,32 @@ test "however a script is wrapped, a new step keeps its blocks" (size: u8) {
   (from, to) = each((2, 4), (4, 2), (3, 8))
   script = random_script(size % 16, [" ".repeat(from)])
   _ = expect_same_blocks(script, Settings { step: to, tab_width: to })
+}
+
+test "whatever its indents and its settings are, a working script keeps its blocks" (size: u8) {
+  all_units: List<Text> = ["    ", "    ", "\t", "\t", "  ", "        ", "   ", " ", "  \t"]
+  for _ in 0..20 {
+    var script = random_script(size % 12, List.filled_by(2, _ => sim.one_of(all_units)))
+    for edit line in script {
+      if line.depth is not none and Sim.below(30) == 1 { line.text = respelled(line.text) }
+    }
+
+    if depths_of(script, script.map(line => line.text)) == script.filter_map(line => line.depth) {
+      _ = expect_same_blocks(script, random_settings())
+    }
+  }
+}
+
+// Returns the line with another indent, which Python may well take for the same.
+fn respelled(line: Str) -> Text {
+  ink = line.trim_start()
+  indent = line[..line.size - ink.size]
+  match Sim.below(4) {
+    0 => "\u{c}{line}"
+    1 => "  \u{c}{line}"
+    2 => indent.replace("\t ", " \t") + ink
+    else => indent.replace(" ".repeat(8), "\t") + ink
+  }
 }
 
 test "a statement's step isn't measured from a line that it only looks lined up with" {
