@@ -20,6 +20,8 @@
 9. Trimming never leaves a backslash at the end of a line that had a blank after it.
 10. A fix never changes the blanks inside a string or here-document, or where one opens or closes,
     within the limit that README.md gives.
+11. Within README.md's limits for strings and a guessed tab width, a working `triple_quotes` script
+    still loads after a fix, with the same blocks.
 
 ## Other rules
 - A line that's off the indent step only gets a note, since a move could put it in another block. A
@@ -82,6 +84,9 @@
 - If a file should have tabs, but has a level of spaces that's narrower than a tab (and than any
   dictated step), its indentation is reported and left alone, as in a tie. So is one in which a line
   ends in `:` or `{`, has a deeper line below it, and isn't a whole number of tabs or dictated steps.
+- A script is working if Python 3 accepts its indents. One that isn't has the blocks that a tab's width
+  gives it, so a fix may repair it. It's still left alone if tabs would set two of its statements at odds.
+- A script in which no indent would change gets no report about its blocks.
 - Only the first of several lines in a row that are off the step gets a note.
 - Consecutive lines with the same departure are reported once, with a count.
 - A report lists the first round of fixes. `--fix` may go on to another, as when a file needs a new

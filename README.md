@@ -76,6 +76,12 @@ bracket is open or a backslash ends the line above. **A statement is never taken
 so it moves with its block. For the sake of other languages, a line isn't a statement if it's deeper
 than the last one and no `:` ends that. Nor is any from the first that would begin with `/*`.
 
+If new indents would move a statement to another block, or Python 3 would refuse them, the script's
+indentation is reported and left alone, as in a tie. That's so of most scripts if `tab_width` is more
+than `indent_size`, where other files get a mix of tabs and spaces. The reason is `a block's indent
+isn't a whole number of tabs of 8`, or if the script wasn't to have tabs, `a statement wouldn't stay in
+its block`. Blanks after a form feed are never changed.
+
 ## Comments
 Whether a line is wrapped or opens a block goes by its code, and not by its `#` comment. It can't know
 every language, so it follows one rule: **a `#` begins a comment if it starts the line, follows a `:`

@@ -88,3 +88,23 @@ pub fn restepped_indent(from: Width, to: Width, row: Row) -> Indent? {
   if level < from or row.indent.spaces < level { return none }
   Indent { spaces: level / from * to + (row.indent.spaces - level) }
 }
+
+// Returns what a fix would make of the start of a line that sets its own level.
+pub fn reindented(verdict: Verdict, margin: [u8]) -> List<u8> {
+  claim never panics
+  claim terminates
+
+  line = margin + "x".bytes
+  row = Row.of_level_line(line)
+  new_indent: Indent? = match verdict {
+    :unjudged | :undecided(_) => none
+    :restepped(from, to) => restepped_indent(from, to, row)
+    :decided(style) => wanted_indent(style, line, row)
+  }
+
+  indent = new_indent else return margin.list()
+  var changed = List.filled(indent.tabs, u8('\t'))
+  changed.grow_by(indent.spaces, ' ')
+  changed.extend(margin[row.ink_start(line)..])
+  changed
+}

@@ -151,6 +151,12 @@ test "whether a line begins a statement may depend on an earlier piece" {
   for piece_size in [1, 7, 16] { expect_same_as_in_memory(text, settings, piece_size) }
 }
 
+test "a script's blocks carry over from one piece to the next" {
+  text = "#!python\nif a:\n" + each("    if b:\n        c\nd\n", "  b \n\u{c}  c\n")
+  settings = Settings { kind: :tabs, step: 4, tab_width: 8 }
+  for piece_size in [1, 7, 16] { expect_same_as_in_memory(text, settings, piece_size) }
+}
+
 test "whether a file gets a final newline may depend on an earlier piece" {
   text = each(
     "a\nb\r\nc\r\nd\r\ne",

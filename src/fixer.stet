@@ -10,6 +10,7 @@ import ./mending { any_needs_edit, has_edits, lacks_final_newline, needs_edit, p
 import ./outline
 import ./patch { is_faithful }
 import ./scan as scans { Scan, Scanner }
+import ./structure { Structure }
 import ./survey as surveys { Survey, has_tied_steps, max_width, min_width, plain_count }
 import ./verbatim { ends_in_region }
 
@@ -110,6 +111,11 @@ fn judge(text: [u8], scan: Scan, settings: Settings) -> Judgment {
     keeps_rows(text, scan, :decided(style), 1, rows.roles.size)
   }
 
+  // Nor is any changed if that was found to change a script's blocks.
+  claim if scan.structure.clash_with(result.convention.indentation) is not none {
+    keeps_rows(text, scan, result.convention.indentation, 1, rows.roles.size)
+  }
+
   var survey = Survey {}
   scan.add_to(edit survey, text)
   prove every at in 0..rows.levels.size { rows.levels[at] >= 0 } by {
@@ -127,7 +133,8 @@ fn judge(text: [u8], scan: Scan, settings: Settings) -> Judgment {
   }
 
   verdict = judgment.convention.indentation
-  if verdict.clash_with(survey.verbatim_code) is some(doubt)
+  if (scan.structure.clash_with(verdict) else verdict.clash_with(survey.verbatim_code))
+        is some(doubt)
       and departures.moves_a_row(text, scan, verdict) {
     return judgment.with_doubt(doubt)
   }
@@ -310,6 +317,7 @@ pub type Checker {
   settings: Settings,
   judgment: Judgment,
   survey: Survey = Survey {},
+  structure: Structure = Structure {},
   scanner: Scanner = Scanner(),
   ledger: Ledger = Ledger {},
   line: Int = 1,
@@ -328,6 +336,7 @@ pub fn Checker.add(edit self, piece: [u8]) {
   if @later is none {
     @unclosed_string = scan.unclosed_string
     scan.add_to(edit @survey, piece)
+    @structure.add(scan.structure)
     guess = @judgment.convention
     @judgment = Judgment.of(@survey, @settings)
     if @judgment.convention != guess { (@ledger, @misjudged) = (Ledger {}, @offset) }
@@ -343,6 +352,7 @@ pub fn Checker.rewound(take self) -> Checker {
     settings: @settings,
     judgment: @judgment,
     survey: @survey,
+    structure: take @structure,
     unclosed_string: @unclosed_string,
     later: take @ledger.findings,
   }
@@ -356,12 +366,13 @@ pub fn Checker.finish(take self) -> Checked {
     for finding in later { ledger.add(finding) }
   }
 
-  // Only now is it known whether any indent would be converted.
+  // Only now is it known whether any indent would be changed.
   var judgment = @judgment, lines = take ledger.findings
-  if judgment.convention.indentation.clash_with(@survey.verbatim_code) is some(doubt)
-      and lines.any(finding => finding.departure is :indent(_)) {
+  verdict = judgment.convention.indentation
+  if (@structure.clash_with(verdict) else verdict.clash_with(@survey.verbatim_code)) is some(doubt)
+      and lines.any(finding => finding.departure is :indent(_) | :step(_, _)) {
     judgment = judgment.with_doubt(doubt)
-    lines.retain(finding => finding.departure is not :indent(_) | :off_step(_, _))
+    lines.retain(finding => finding.departure is not :indent(_) | :step(_, _) | :off_step(_, _))
   }
 
   Checked { findings: Findings { doubt: judgment.convention.doubt(), lines }, judgment }

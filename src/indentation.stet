@@ -12,6 +12,7 @@ pub type Doubt =
   | narrower_than_tab(spaces: Size, tab_width: Width)
   | uneven_blocks(tab_width: Width)
   | verbatim_line(indented_with: Kind)
+  | moved_statement
 
 pub type Verdict =
   | unjudged

@@ -821,6 +821,21 @@ inline fn look_up(entry: u16, state: Int, is_deeper: Bool) -> u16 {
   role_table.roles[at]
 }
 
+// Returns the row of a line at the top of a text, as far as its indent goes.
+pub fn Row.of_level_line(line: [u8]) -> Row {
+  proved require line.size > 0, is_ink(line[line.size - 1])
+  claim result.is_in(line) and result.start == 0 and result.ink_end == line.size
+
+  (tabs, spaces) = line_columns.measure(line)
+  Row {
+    ink_end: line.size,
+    indent: Indent { tabs, spaces },
+    level_spaces: spaces,
+    role: flag(is_tabbed | level_has_tabs, tabs > 0)
+      | flag(is_jumbled, line.skip(0, blank) > tabs + spaces),
+  }
+}
+
 pub inline fn Row.has(self, role_flag: u16) -> Bool { @role & role_flag != 0 }
 
 pub inline fn Row.ink_start(self, text: [u8]) -> Size {

@@ -41,6 +41,7 @@ pub fn put_findings(edit packed: List<u8>, findings: Findings) {
     some(:narrower_than_tab(spaces, tab_width)) => (3, spaces, tab_width)
     some(:uneven_blocks(tab_width)) => (4, tab_width, 0)
     some(:verbatim_line(kind)) => (5, Int(kind), 0)
+    some(:moved_statement) => (6, 0, 0)
   })
 
   put_case(
@@ -71,7 +72,8 @@ pub fn read_findings(packed: [u8], edit at: Int) -> Findings {
       (2, one, other) => :tied_steps(Width(one), Width(other))
       (3, spaces, tab_width) => :narrower_than_tab(spaces, Width(tab_width))
       (4, tab_width, _) => :uneven_blocks(Width(tab_width))
-      (_, kind, _) => :verbatim_line(Kind.all[kind])
+      (5, kind, _) => :verbatim_line(Kind.all[kind])
+      (_, _, _) => :moved_statement
     },
     unclosed_string: if read_case(packed, edit at) is (1, line, _) { line } else { none },
   }

@@ -39,17 +39,20 @@ fn depth_of(line: [u8]) -> (Int, Int) {
     while byte == '\t' and wide % 8 != 0 { wide += 1 }
   }
 
-  (wide, narrow)
+  is_lone_backslash = line.trim_start_chars(spacing) is ['\\', '\r' | '\n', ..]
+  (wide, if is_lone_backslash { wide } else { narrow })
 }
 
 const spacing = ascii_set(" \t\u{c}")
 
-// Returns the offsets of the lines that begin a script's statements.
-fn statements_of(text: Str, settings: Settings) -> List<Int> {
-  if (settings.strings else syntax_of(text)) != :triple_quotes { return [] }
+// Returns the offsets of the lines that begin a script's statements, and whether any other line
+// would if it weren't too deep.
+fn statements_of(text: Str, settings: Settings) -> (List<Int>, Bool) {
+  if (settings.strings else syntax_of(text)) != :triple_quotes { return ([], false) }
 
   code = without_strings(text)
   var found = List<Int>(), next = 0, brackets = 0, is_continued = false, is_header = false
+  var has_too_deep_line = false
   while next < code.size {
     start = next
     line = code[start..].split_where(byte => byte is '\r' | '\n')[0]
@@ -59,10 +62,14 @@ fn statements_of(text: Str, settings: Settings) -> List<Int> {
     if is_new and ink.starts_with("/*") { break }
     if is_new and ink is "\\" and depth_of(line).0 == 0 and next <= code.size { continue }
     if is_new and ink.first() is some(byte) and byte != '#' {
-      (above, depth) = (depth_of(code[(found.last() else code.size)..]), depth_of(line))
+      depths = found.map(at => depth_of(code[at..]))
+      above = depths.get(block_of(depths, Int.max_value())) else (0, 0)
+      depth = depth_of(code[start..])
       if is_header or depth.0 <= above.0 or depth.1 <= above.1 {
         found.push(start)
         is_header = false
+      } else {
+        has_too_deep_line = true
       }
     }
 
@@ -77,7 +84,43 @@ fn statements_of(text: Str, settings: Settings) -> List<Int> {
     is_continued = line.ends_with("\\")
   }
 
+  (found, has_too_deep_line)
+}
+
+// Returns the position of the first statement of the innermost open block that's no deeper than
+// `column`, with tabs of 8. It's -1 for the margin.
+fn block_of(above: [(Int, Int)], column: Int) -> Int {
+  var found = -1
+  for at, (wide, _) in above {
+    is_open = above[at..].all(later => later.0 >= wide)
+    if is_open and (above.get(found)?.0 else 0) < wide <= column { found = at }
+  }
+
   found
+}
+
+// Returns whether a change of indents moves a statement to another block, or gives it a TabError.
+fn breaks_script(text: Str, changed: [Row], settings: Settings) -> Bool {
+  (starts, has_too_deep_line) = statements_of(text, settings)
+  before = starts.map(start => depth_of(text.bytes[start..]))
+  after = changed.filter(row => row.is_statement).map(row => depth_of(row.content + row.ending))
+  var is_muddled = has_too_deep_line, moves = false
+  for at, depth in before {
+    other = block_of(before[..at], depth.0)
+    (old_signs, new_signs) = (signs(before, at, other), signs(after, at, other))
+    is_dedent = depth.0 < (before.get(at - 1)?.0 else 0)
+    is_muddled |= old_signs.0 != old_signs.1 or (is_dedent and old_signs.0 > 0)
+    if old_signs.0 != old_signs.1 { continue }
+    if new_signs.0 != new_signs.1 { return true }
+    moves |= new_signs != old_signs
+  }
+
+  moves and not is_muddled
+}
+
+fn signs(depths: [(Int, Int)], at: Int, other: Int) -> (Int, Int) {
+  (wide, narrow) = depths.get(other) else (0, 0)
+  ((depths[at].0 - wide).sign(), (depths[at].1 - narrow).sign())
 }
 
 fn rows_of(text: Str, strings: [Quoted], statements: [Int]) -> List<Row> {
@@ -425,8 +468,10 @@ fn would_quote_a_newline(text: Str, settings: Settings) -> Bool {
 }
 
 fn fix_once(text: Str, settings: Settings) -> Text {
-  var rows = rows_of(text, strings_of(text, settings.strings), statements_of(text, settings))
+  given = rows_of(text, strings_of(text, settings.strings), statements_of(text, settings).0)
+  var rows = copy given
   if settings.extent == :on { fix_indents(edit rows, settings) }
+  if breaks_script(text, rows, settings) { rows = given }
   ending: Text = match settings.ending {
     some(:lf) => "\n"
     some(:crlf) => "\r\n"

@@ -127,6 +127,7 @@ fn describe_doubt(doubt: Doubt) -> Text {
     :narrower_than_tab(spaces, width) => "a level of {spaces} spaces is less than a tab of {width}"
     :uneven_blocks(width) => "a block's indent isn't a whole number of tabs of {width}"
     :verbatim_line(kind) => "a verbatim line is indented with {kind.name}"
+    :moved_statement => "a statement wouldn't stay in its block"
   }
 }
 

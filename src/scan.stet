@@ -9,6 +9,7 @@ import ./lines as line_columns { Lines }
 import ./literals as strings { Lexer, Literal, are_literals_of, is_inside }
 import ./marks
 import ./outline { Course, Hints, Interior, Outline, Row, Rows, VerbatimCode }
+import ./structure { Structure }
 import ./survey { Survey }
 import ./verbatim {
   Span, are_editable_lines, are_spans_of, end_of, ends_in_region, is_in_region, is_ink_editable,
@@ -26,6 +27,7 @@ pub type Scan {
   pub readonly ends_verbatim: Bool,
   pub readonly ends_in_escape: Bool,         // of a string that's still open
   pub readonly verbatim_code: VerbatimCode,  // in this piece and those before it
+  pub readonly structure: Structure,         // what this piece adds to a script's
   pub readonly unclosed_string: Size?,       // the line of the first that's still open
   has_verbatim: Bool,
   folded: List<u8>?,  // none if it would be the same as the text
@@ -285,6 +287,7 @@ fn Scanner.read(
     ends_verbatim: @is_verbatim,
     ends_in_escape: @lexer.ends_in_escape,
     verbatim_code: @interior.verbatim_code(),
+    structure: @lexer.script.structure,
     unclosed_string: @lexer.unclosed(),
     has_verbatim,
     folded,

@@ -3,6 +3,7 @@
 import sim
 import ./dictated { Kind, Settings }
 import ./fixer
+import ./indentation { Doubt }
 import ./plain
 import ./samples { random_settings }
 
@@ -163,4 +164,33 @@ test "a statement's step isn't measured from a line that it only looks lined up 
 test "a line that Python couldn't take for a statement is still lined up" {
   text = each("a = b +\n    c\n", "/**\n    a:\n    b\n */\n")
   expect fixer.check(text, Settings { kind: :tabs, strings: :triple_quotes }).has_only_notes()
+}
+
+const tabs_of_8 = Settings { kind: :tabs, step: 4, tab_width: 8, strings: :triple_quotes }
+
+test "a script that tabs would do no harm is still given them" {
+  (text, right) = each(
+    ("if a:\n    b = \{\n        1: 2,\n    }\n", "if a:\n    b = \{\n\t1: 2,\n    }\n"),
+    ("if a:\n    b\nif c:\n        d\n", "if a:\n    b\nif c:\n\td\n"),
+    ("if a:\n    b\n    b\nif c:\n\\\n        d\n", "if a:\n    b\n    b\nif c:\n\\\n\td\n"),
+  )
+
+  expect fixer.fix(text, tabs_of_8).text == right.bytes.list()
+}
+
+test "a script with no indent to convert gets no report" {
+  text = each("if a:\n    b\n", "if a:\n    if b:\n\tc\n", "if a:\n    b\n\u{c}    c\n")
+  expect fixer.check(text, tabs_of_8) == fixer.Findings {}
+}
+
+test "a script is left alone if a statement wouldn't stay in its block" {
+  (text, settings, doubt) = each<(Str, Settings, Doubt)>(
+    ("if a:\n  b\n\u{c}  c\n", Settings { step: 4, tab_width: 4 }, :moved_statement),
+    ("if a:\n\tif b:\n         c\n", Settings { kind: :spaces, tab_width: 9 }, :moved_statement),
+    ("if a:\n    \\\nb\n    c\n", Settings { kind: :tabs }, :uneven_blocks(4)),
+    ("if a:\n    if b:\n\tc\n    if d:\n        e\n", tabs_of_8, :uneven_blocks(8)),
+  )
+
+  expect fixer.fix(text, Settings { ..settings, strings: :triple_quotes })
+    == fixer.Fixed { text: none, findings: fixer.Findings { doubt } }
 }

@@ -1,37 +1,24 @@
 // Finds the lines that begin a script's statements, as Python would. Punctuation alone can't tell
 // them from wrapped lines. The lexer passes on just the code, so strings and comments have no say.
 import ./endings { past }
+import ./structure as structures { Depth, Structure }
 
-// The width of an indent with tabs of 8, and with tabs of 1. Python wants both to agree.
-data Depth { wide: Int = 0, narrow: Int = 0 }
-
-fn Depth.of(margin: [u8]) -> Depth {
-  claim never panics
-  claim terminates
-
-  var depth = Depth {}
-  for at, byte in margin {
-    invariant 0 <= depth.wide <= 8 * at and 0 <= depth.narrow <= 8 * at
-
-    depth = match byte {
-      ' ' => Depth { wide: depth.wide + 1, narrow: depth.narrow + 1 }
-      '\t' => Depth { wide: depth.wide / 8 * 8 + 8, narrow: depth.narrow + 1 }
-      else => Depth {}
-    }
-  }
-
-  depth
-}
+// The margin of a block's first statement.
+data Block { margin: List<u8> = [], depth: Depth = Depth {} }
 
 // What a piece needs to know of those before it.
 pub type Script {
   pub readonly starts: List<Bool> = [],  // for each byte of the piece, whether such a line starts
+  pub readonly structure: Structure = Structure {},  // what the piece adds to it
   open_brackets: Size = 0,
   is_due: Bool = true,        // whether the next line of code begins a statement
   opens_block: Bool = false,  // whether the latest statement ended in a colon
   has_c_comment: Bool = false,
-  latest: Depth = Depth {},
+  // Those after the current one have closed. They're kept so that no pair is added over and over.
+  blocks: List<Block> = [Block {}],
+  current: Size = 0,
 }
+  claim @current < @blocks.size
 
 pub fn Script.new() -> Script { Script {} }
 
@@ -39,7 +26,7 @@ pub fn Script.new() -> Script { Script {} }
 pub fn Script.has_room(self) -> Bool { @open_brackets <= 1 << 55 }
 
 pub fn Script.begin_piece(edit self, text: [u8]) {
-  @starts = List.filled(text.size, false)
+  (@starts, @structure) = (List.filled(text.size, false), Structure {})
   @begin_line(text, 0)
 }
 
@@ -73,23 +60,53 @@ fn Script.begin_line(edit self, text: [u8], start: Size) -> ignorable Size {
 
   if not @is_due or @has_c_comment { return start }
 
-  ink_start = text.skip(start, spacing)
-  depth = Depth.of(text[start..ink_start])
-  match text[ink_start..] {
+  var end = text.skip(start, spacing)
+  match text[end..] {
     [] | ['\r' | '\n' | '#', ..] => return start
-    ['\\', '\r' | '\n', ..] if depth.wide == 0 => return start
+    ['\\', '\r' | '\n', ..] => {
+      if Depth.of(text[start..end]).wide == 0 { return start }
+      end += 1
+    }
     ['/', '*', ..] => {
       @has_c_comment = true
       return start
     }
-    else => @is_due = false
+    else => {}
   }
 
-  // In Python that would be an error, and in another language it may be a wrapped line.
-  if depth.wide > @latest.wide and depth.narrow > @latest.narrow and not @opens_block {
-    return start
+  @is_due = false
+  margin = text[start..end]
+  if margin == @blocks[@current].margin or @find_block(margin) {
+    (@starts[start], @opens_block) = (true, false)
   }
 
-  (@starts[start], @latest, @opens_block) = (true, depth, false)
   start
+}
+
+// Returns false if the line is deeper with no header. In Python that would be an error, and in
+// another language it may be a wrapped line.
+fn Script.find_block(edit self, margin: [u8]) -> Bool {
+  depth = Depth.of(margin)
+  if depth.against(@blocks[@current].depth) == :deeper and not @opens_block {
+    @structure.is_muddled = true
+    return false
+  }
+
+  var at = @current
+  while at > 0 and depth.wide < @blocks[at].depth.wide { at -= 1 }
+  is_deeper = depth.wide > @blocks[at].depth.wide
+  order = depth.against(@blocks[at].depth)
+  @structure.is_muddled |= order is none or (is_deeper and at < @current)
+
+  next = at + Int(is_deeper)
+  if next == @blocks.size or @blocks[next].margin != margin {
+    @structure.pairs.add((@blocks[at].margin, margin.list()))
+    if is_deeper {
+      @blocks.truncate(next)
+      @blocks.push(Block { margin: margin.list(), depth })
+    }
+  }
+
+  @current = next
+  true
 }
