@@ -3,6 +3,7 @@ import server/scenarios {
   CommandResult, check_all_or_nothing, check_concurrent, read_file, read_file_bytes, run_command,
   start_command, write_file,
 }
+import sim
 import tasks
 
 const messy: Str = "a \r\nb\nc\n"
@@ -733,5 +734,33 @@ test "a script's uneven block is left alone, however it's written" with scenario
     doubt = "a.py: indentation left alone: a block's indent isn't a whole number of tabs of 4\n"
     expect run_command("--fix a.py") == CommandResult { exit_code: 1, stdout: doubt }
     expect read_file("a.py") == text
+  })
+}
+
+fn text_of_lines(count: Int) -> Text { "first \n" + "some line of text\n".repeat(count) }
+
+fn save_by_rename(text: Str) {
+  write_file("new", text)
+  io.rename("new", "f")
+}
+
+test "a save during a fix is lost only just before the rename" with scenarios {
+  with_tool(() => {
+    var lost = 0, operation = 1
+    loop {
+      write_file("f", text_of_lines(9000))
+      (_, save) = sim.pause_at_file_operation(
+        operation,
+        1m,
+        () => run_command("--fix f"),
+        _ => save_by_rename("saved\n"),
+      )
+
+      if save is none { break }
+      lost += Int(read_file("f") != "saved\n")
+      operation += 1
+    }
+
+    expect lost == 1
   })
 }
