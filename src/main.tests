@@ -3,6 +3,7 @@ import server/scenarios {
   CommandResult, check_all_or_nothing, check_concurrent, read_file, read_file_bytes, run_command,
   start_command, write_file,
 }
+import file_details
 import sim
 import tasks
 
@@ -741,26 +742,107 @@ fn text_of_lines(count: Int) -> Text { "first \n" + "some line of text\n".repeat
 
 fn save_by_rename(text: Str) {
   write_file("new", text)
-  io.rename("new", "f")
+  io.rename("new", "r/f")
 }
 
 test "a save during a fix is lost only just before the rename" with scenarios {
   with_tool(() => {
     var lost = 0, operation = 1
     loop {
-      write_file("f", text_of_lines(9000))
+      write_file("r/f", text_of_lines(9000))
       (_, save) = sim.pause_at_file_operation(
         operation,
         1m,
-        () => run_command("--fix f"),
+        () => run_command("--fix r/f"),
         _ => save_by_rename("saved\n"),
       )
 
       if save is none { break }
-      lost += Int(read_file("f") != "saved\n")
+      lost += Int(read_file("r/f") != "saved\n")
       operation += 1
     }
 
     expect lost == 1
+  })
+}
+
+type Change = rename | overwrite | overwrite_keeping_time | append | truncate | remove
+
+// Changes the file r/f.
+fn Change.make(self) {
+  before = file_details.metadata("r/f", follow: false) else panic("it's there")
+  match self {
+    :rename => save_by_rename("saved" + io.read_text("r/f")[5..])
+    :overwrite | :overwrite_keeping_time => io.open_to_write("r/f").write_at(0, "saved")
+    :append => io.open_to_write("r/f").add("saved\n")
+    :truncate => io.open_to_write("r/f").resize(2)
+    :remove => io.remove("r/f")
+  }
+
+  if self is :rename | :overwrite_keeping_time {
+    file_details.set_times("r/f", before.modified, before.accessed)
+  }
+}
+
+fn Change.is_kept(self) -> Bool {
+  text = read_file("r/f") else return self == :remove
+  if self == :truncate { text == "fi" } else { text.contains("saved") }
+}
+
+// The harm here would be lost work. Nothing can cover the moment before the rename itself.
+test "whenever and however a file of any size changes during a fix, it keeps that change"
+    with scenarios {
+  set_time_limit(120s)
+  change = each(Change.all)
+  (line_count, path) = each((0, "r/f"), (4000, "r"), (9000, "r/f"))
+  with_tool(() => {
+    var lost = 0, errors = 0, operation = 1
+    loop {
+      write_file("r/f", text_of_lines(line_count))
+      (result, made) = sim.pause_at_file_operation(
+        operation,
+        1m,
+        () => run_command("--fix {path}"),
+        _ => change.make(),
+      )
+
+      if made is none { break }
+      lost += Int(not change.is_kept())
+      if result.stderr.contains("changed") {
+        expect result == CommandResult {
+          exit_code: 2,
+          stderr: "wsfix: \"r/f\": it has changed since it was read\n",
+        }
+
+        expect change.is_kept()
+        errors += 1
+      }
+
+      expect io.list_names("r").all(name => name == "f")
+      operation += 1
+    }
+
+    expect lost == 1 and errors > 0
+  })
+}
+
+test "a file hasn't changed if another of its hard links is replaced" with scenarios {
+  with_tool(() => {
+    var operation = 1
+    loop {
+      write_file("r/f", messy)
+      io.remove("r/g")
+      file_details.make_hard_link("r/f", "r/g")
+      (result, made) = sim.pause_at_file_operation(
+        operation,
+        1m,
+        () => run_command("--fix r/g"),
+        _ => save_by_rename("a\nb\nc\n"),
+      )
+
+      expect result == CommandResult { stdout: "r/g: fixed\n" }
+      if made is none { break }
+      operation += 1
+    }
   })
 }
