@@ -100,7 +100,8 @@
 - A fix replaces the file and keeps its owner and permissions, even if it's read-only, but not a
   set-user-ID bit. Other hard links keep the old contents.
 - A file that changes while it's being fixed is an error, and keeps that change. A change is told by
-  the file's size and CRC-64.
+  the file's size and CRC-64, and during its last reading, by its identity and times. So a `touch` or
+  a `chmod` just then is an error too.
 - A file of over 128 KB that changes while it's being checked is read again, unless it only grew.
   After three readings that's an error.
 - A fix is first written to a hidden draft beside its file. On SIGINT, SIGTERM or SIGHUP, a run stops,

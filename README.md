@@ -126,6 +126,16 @@ the markers in any kind of comment, or in a string. If code in a region has spac
 should have tabs, or the other way around, no indent is converted, since that could split a block.
 That's reported as a tie is.
 
+## Changes during a fix
+If a file is saved, written to or removed while it's being fixed, it keeps that change, and the fix ends
+with an error. **One instant can't be covered, whatever the file's size:** the one between a last look
+at the file and the rename that replaces it, which are two system calls in a row. Whatever is written
+after that through a handle that was already open is lost too.
+
+That last look goes by the file's identity, size and times, and covers its last reading. It misses a
+write that moves none of them: one in the same tick of the disk's clock as the write before it (a few
+milliseconds, or 2 s on FAT), or one through a memory mapping.
+
 ## How sure it is
 **It isn't proved that a fixed program means the same.** Where whitespace has a meaning, a fix can
 change it without a warning, so look over the changes. REVIEWS.md lists the known cases.

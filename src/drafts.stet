@@ -5,7 +5,7 @@ import crc
 import file_details
 import io
 import system { Disk, FileId, FsError, OpenFile }
-import unix { FileControl, FileInfo }
+import unix { FileControl, FileInfo, Metadata }
 import ./patch { is_faithful }
 import ./pieces { Reader, Source }
 
@@ -165,6 +165,23 @@ fn fingerprint_of(file: FileId, most_bytes: Size, edit reader: Reader) -> Finger
   fingerprint
 }
 
+fn Draft.metadata_of_old(self) -> Metadata {
+  match FileInfo.stat(:in_parent(@folder.id(), @place.path), follow: false) {
+    :ok(metadata) => metadata
+    :failed(:missing) => fail FsError.changed
+    :failed(reason) => fail reason
+  }
+}
+
+// A write can put `modified` back, but not `changed`. That also moves when the file loses another
+// of its names, as it does in a fix of that one.
+fn is_untouched(before: Metadata, after: Metadata) -> Bool {
+  after.is_same_file(before)
+    and after.size == before.size
+    and after.modified == before.modified
+    and (after.changed == before.changed or after.links != before.links)
+}
+
 // A large draft can take long to sync, so this is a wait that a signal cancels.
 fn Draft.sync(edit self) {
   proved require @stage == :written
@@ -185,6 +202,10 @@ fn Draft.publish(edit self, edit reader: Reader) {
     identical(file, old @file) and last fingerprint_of returned found and found == old @fingerprint
   }
 
+  claim before Disk.publish(_, _, _) { last is_untouched returned true }
+
+  before = @metadata_of_old()
+
   // A disk can take long to free the old file. While that's open, it doesn't do so in the rename,
   // which would hold up the other threads' renames.
   old_file = match take Disk.open(:in_parent(@folder.id(), @place.path), :read, :default) {
@@ -194,7 +215,12 @@ fn Draft.publish(edit self, edit reader: Reader) {
   }
 
   current = fingerprint_of(old_file.id(), @fingerprint.size + 1, edit reader)
-  if current != @fingerprint { fail FsError.changed }
+
+  // That reading misses what happens behind it, so nothing slow may come between this and the
+  // rename.
+  if current != @fingerprint or not is_untouched(before, @metadata_of_old()) {
+    fail FsError.changed
+  }
 
   match Disk.publish(@file, even_if_canceled: false, stays_open: true) {
     :done => @stage = :published
