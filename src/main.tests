@@ -846,3 +846,33 @@ test "a file hasn't changed if another of its hard links is replaced" with scena
     }
   })
 }
+
+test "a run that changed some indents doesn't say that it left them alone" with scenarios {
+  (settings, text, right, reason) = each<(Str, Str, Str, Str)>(
+    (
+      "indent_style = space\n",
+      "if (a) \{\n\tif (b)\n\t  c();\n}\n",
+      "if (a) \{\n    if (b)\n      c();\n}\n",
+      "steps of 2 and 4 spaces are tied",
+    ),
+    (
+      tabs_of_8_and_steps_of_4,
+      "#!python\nif a:\n  if b:\n    c\n",
+      "#!python\nif a:\n    if b:\n        c\n",
+      "a block's indent isn't a whole number of tabs of 8",
+    ),
+  )
+
+  with_tool(() => {
+    write_file(".editorconfig", "root = true\n[*]\n{settings}")
+    write_file("a.c", text)
+    expect run_command("--fix a.c") == CommandResult {
+      exit_code: 1,
+      stdout: "a.c: fixed\na.c: indentation partly fixed: {reason}\n",
+    }
+
+    expect read_file("a.c") == right
+    expect run_command(each("a.c", "--fix a.c"))
+      == CommandResult { exit_code: 1, stdout: "a.c: indentation left alone: {reason}\n" }
+  })
+}
