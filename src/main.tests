@@ -6,6 +6,8 @@ import server/scenarios {
 import file_details
 import sim
 import tasks
+import ./plain
+import ./samples { random_program }
 
 const messy: Str = "a \r\nb\nc\n"
 
@@ -874,5 +876,22 @@ test "a run that changed some indents doesn't say that it left them alone" with 
     expect read_file("a.c") == right
     expect run_command(each("a.c", "--fix a.c"))
       == CommandResult { exit_code: 1, stdout: "a.c: indentation left alone: {reason}\n" }
+  })
+}
+
+// The harm here would be changed indents that nobody looks over.
+test "a run says that it left indents alone only if it did, and else that it partly fixed them" (
+  size: u8,
+) with scenarios {
+  settings = each("", "indent_style = space\n", "indent_style = tab\n", tabs_of_8_and_steps_of_4)
+  texts = List.filled_by(10, _ => random_program(size % 16))
+  with_tool(() => {
+    write_file(".editorconfig", "root = true\n[*]\n{settings}")
+    for at, text in texts { write_file("r/{at}", text) }
+    report = run_command("--fix r").stdout
+    for at, text in texts {
+      is_kept = plain.indents_of(io.read_text("r/{at}")) == plain.indents_of(text)
+      expect not report.contains("r/{at}: indentation " + if is_kept { "partly" } else { "left" })
+    }
   })
 }
