@@ -22,6 +22,7 @@
     within the limit that README.md gives.
 11. Within README.md's limits for strings and a guessed tab width, a working `triple_quotes` script
     still loads after a fix, with the same blocks.
+12. If a run says that a file's indentation was left alone, it kept every indent.
 
 ## Other rules
 - A line that's off the indent step only gets a note, since a move could put it in another block. A

@@ -32,7 +32,8 @@ Trailing blanks after a backslash only get a note, since trimming them could joi
 
 If tabs and spaces are tied, or two steps are, it says so, exits with 1 and leaves that file's
 indentation alone. Endings and trailing blanks are still fixed. It does the same if a file should have
-tabs, and its blocks aren't a whole number of them.
+tabs, and its blocks aren't a whole number of them. If such a reason only shows once a fix has changed
+some indents, that run says `indentation partly fixed:` in place of `indentation left alone:`.
 
 ## Strings
 Blanks inside a string or a here-document are kept, and aren't reported. Its line endings are still
@@ -129,7 +130,7 @@ That's reported as a tie is.
 ## Changes during a fix
 If a file is saved, written to or removed while it's being fixed, it keeps that change, and the fix ends
 with an error. **One instant can't be covered, whatever the file's size:** the one between a last look
-at the file and the rename that replaces it, which are two system calls in a row. Whatever is written
+at the file and the rename that replaces it, which are a few system calls apart. Whatever is written
 after that through a handle that was already open is lost too.
 
 That last look goes by the file's identity, size and times, and covers its last reading. It misses a

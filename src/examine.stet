@@ -125,22 +125,23 @@ spec fn unclosed_in(text: [u8], settings: Settings, piece_size: PieceSize) -> Si
   (try checked(text, settings, piece_size)).findings.unclosed_string
 }
 
-// Writes a fixed version of the file to a draft at `place`, if there's anything to change. Returns
-// the findings that are left.
-pub fn fix(
-  path: Path,
-  target: Target,
-  edit reader: Reader,
-  place: fn() -> Place,
-) -> (Findings, Draft?) {
+// `findings` are those that are left. `kept_indents` is false if the draft was free to change some.
+pub data Outcome {
+  findings: Findings = Findings {},
+  draft: Draft? = none,
+  kept_indents: Bool = true,
+}
+
+// Writes a fixed version of the file to a draft at `place`, if there's anything to change.
+pub fn fix(path: Path, target: Target, edit reader: Reader, place: fn() -> Place) -> Outcome {
   // The draft stands for all of the file, so by its own claim, it has all its ink and regions.
   claim every text: List<u8> {
-    if succeeds and file_holds(text) and result.1 is some(draft) { stands_for(draft, text) }
+    if succeeds and file_holds(text) and result.draft is some(draft) { stands_for(draft, text) }
   }
 
   // A second run changes nothing, since a draft is settled, and a settled file gets no draft.
   claim every text: List<u8> {
-    if succeeds and file_holds(text) and result.1 is some(draft) {
+    if succeeds and file_holds(text) and result.draft is some(draft) {
       is_settled(draft.written, target.settings, old reader.piece_size)
         and not is_settled(text, target.settings, old reader.piece_size)
     }
@@ -148,12 +149,12 @@ pub fn fix(
 
   // A raw key isn't rewritten.
   claim every text: List<u8> {
-    if succeeds and file_holds(text) and is_raw(text) { result.1 is none }
+    if succeeds and file_holds(text) and is_raw(text) { result.draft is none }
   }
 
   // Only a settled file or a binary one goes without a draft.
   claim every text: List<u8> {
-    if succeeds and file_holds(text) and result.1 is none {
+    if succeeds and file_holds(text) and result.draft is none {
       not is_text(text) or is_settled(text, target.settings, old reader.piece_size)
     }
   }
@@ -163,7 +164,15 @@ pub fn fix(
     if succeeds
         and file_holds(text)
         and doubt_in(text, target.settings, old reader.piece_size) is some(doubt) {
-      result.0.doubt == doubt and indents_of(result.1?.written else text) == indents_of(text)
+      result.findings.doubt == doubt
+        and indents_of(result.draft?.written else text) == indents_of(text)
+    }
+  }
+
+  // It's only said to have kept its indents if it did.
+  claim every text: List<u8> {
+    if succeeds and file_holds(text) and result.kept_indents {
+      indents_of(result.draft?.written else text) == indents_of(text)
     }
   }
 
@@ -172,26 +181,26 @@ pub fn fix(
     if succeeds
         and file_holds(text)
         and unclosed_in(text, target.settings, old reader.piece_size) is some(line) {
-      result.0 == Findings { unclosed_string: line } and result.1 is none
+      result.findings == Findings { unclosed_string: line } and result.draft is none
     }
   }
 
   text = read_if_small(path, target, reader)
     else return fix_large(open(path), target.settings, edit reader, place)
-  if looks_binary(text) { return (Findings {}, none) }
+  if looks_binary(text) { return Outcome {} }
 
-  Fixed { text: possible_text, findings } = fixer.fix(text, target.settings)
-  fixed = possible_text else return (findings, none)
+  Fixed { text: possible_text, findings, kept_indents } = fixer.fix(text, target.settings)
+  fixed = possible_text else return Outcome { findings }
   var draft = Draft.begin(place())
   draft.add(text, fixed)
-  if fixed.size <= reader.piece_size { return (findings, draft) }
+  if fixed.size <= reader.piece_size { return Outcome { findings, draft, kept_indents } }
 
   // It has grown, so the next run will read it in pieces.
   left = withdrawing_on_failure(
     edit draft,
     (edit new) => settle(edit new, findings.doubt, target.settings, edit reader),
   )
-  (left, draft)
+  Outcome { findings: left, draft, kept_indents }
 }
 
 fn fix_large(
@@ -199,9 +208,9 @@ fn fix_large(
   settings: Settings,
   edit reader: Reader,
   place: fn() -> Place,
-) -> (Findings, Draft?) {
+) -> Outcome {
   claim every text: List<u8> {
-    if succeeds and file_holds(text) and result.1 is some(draft) {
+    if succeeds and file_holds(text) and result.draft is some(draft) {
       stands_for(draft, text)
         and not is_raw(text)
         and is_settled(draft.written, settings, old reader.piece_size)
@@ -210,7 +219,7 @@ fn fix_large(
   }
 
   claim every text: List<u8> {
-    if succeeds and file_holds(text) and result.1 is none {
+    if succeeds and file_holds(text) and result.draft is none {
       not is_text(text) or is_settled(text, settings, old reader.piece_size)
     }
   }
@@ -219,7 +228,8 @@ fn fix_large(
     if succeeds
         and file_holds(text)
         and doubt_in(text, settings, old reader.piece_size) is some(doubt) {
-      result.0.doubt == doubt and indents_of(result.1?.written else text) == indents_of(text)
+      result.findings.doubt == doubt
+        and indents_of(result.draft?.written else text) == indents_of(text)
     }
   }
 
@@ -227,7 +237,13 @@ fn fix_large(
     if succeeds
         and file_holds(text)
         and unclosed_in(text, settings, old reader.piece_size) is some(line) {
-      result.0 == Findings { unclosed_string: line } and result.1 is none
+      result.findings == Findings { unclosed_string: line } and result.draft is none
+    }
+  }
+
+  claim every text: List<u8> {
+    if succeeds and file_holds(text) and result.kept_indents {
+      indents_of(result.draft?.written else text) == indents_of(text)
     }
   }
 
@@ -236,10 +252,10 @@ fn fix_large(
     settings,
     edit reader,
   ) catch Binary(_) {
-    return (Findings {}, none)
+    return Outcome {}
   }
 
-  if not findings.can_be_mended() { return (findings, none) }
+  if not findings.can_be_mended() { return Outcome { findings } }
 
   var draft = Draft.begin(place())
   left = withdrawing_on_failure(edit draft, (edit new) => {
@@ -248,7 +264,7 @@ fn fix_large(
     settle(edit new, findings.doubt, settings, edit reader)
   })
 
-  (left, draft)
+  Outcome { findings: left, draft, kept_indents: findings.doubt is not none }
 }
 
 inline fn withdrawing_on_failure(

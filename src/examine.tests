@@ -9,7 +9,7 @@ import ./samples { random_program, random_program_with_strings, random_settings 
 with Fs, Disk, FileInfo, FileControl = FakeDisk.new()
 
 // Writes the file "a", and drafts its fix.
-fn drafted(text: Str, settings: Settings, edit reader: Reader) -> (Findings, Draft?) {
+fn drafted(text: Str, settings: Settings, edit reader: Reader) -> Outcome {
   Fs.files["a"] = text.bytes.list()
   target = Target { name: "a", size: text.size, settings }
   expect check("a", target, edit reader) == fixer.check(text, settings)
@@ -24,18 +24,18 @@ fn saved(take draft: Draft) -> drafts.Stage {
 
 fn expect_same_as_in_memory(text: Str, settings: Settings, piece_size: PieceSize) {
   var reader = Reader(piece_size)
-  (findings, possible_draft) = drafted(text, settings, edit reader)
+  Outcome { findings, draft: possible_draft, kept_indents } = drafted(text, settings, edit reader)
   is_drafted = possible_draft is not none
   if take possible_draft is some(draft) { expect saved(draft) == :saved }
 
   expected = fixer.fix(text, settings)
-  expect findings == expected.findings
+  expect findings == expected.findings and kept_indents == expected.kept_indents
   expect is_drafted == (expected.text is not none)
   expect io.read("a") == (expected.text else text.bytes.list())
   expect Fs.files.keys() == ["a"]
 
-  (left, second_draft) = drafted(io.read_text("a"), settings, edit reader)
-  expect left == findings and second_draft is none
+  second = drafted(io.read_text("a"), settings, edit reader)
+  expect second.findings == findings and second.draft is none and second.kept_indents
 }
 
 table Piece | text: Str {
@@ -193,7 +193,7 @@ test "a fix may take a file across the size at which it's read in pieces" {
 
 test "a file that changes before its draft is saved keeps that change" {
   var reader = Reader(each(2, 100))
-  (_, some(draft)) = drafted("a \nb\n", Settings {}, edit reader) else panic("it departs")
+  draft = drafted("a \nb\n", Settings {}, edit reader).draft else panic("it departs")
   change: Text = each("a \nc\n", "a \nb\nc", "a \n")
   Fs.files["a"] = change.bytes.list()
   expect saved(draft) == :failed(:changed)
@@ -245,7 +245,7 @@ test "a file is text if it's UTF-8 or has over 512 bytes, whatever its size beco
   is_text = is_utf8 or size > 512
   expect (check("a", target, edit reader) != Findings {}) == is_text
 
-  (findings, possible_draft) =
+  Outcome { findings, draft: possible_draft, .. } =
     fix("a", target, edit reader, () => Place { path: "a", folder: none })
   if take possible_draft is some(draft) { expect saved(draft) == :saved }
   expect findings == Findings {}

@@ -450,8 +450,9 @@ pub fn most_rounds(size: Size) -> Int { size + 2 }
 
 pub fn give_up() -> never { panic("a fix doesn't settle") }
 
-// `text` is none if there was nothing to change. `findings` are those that are left.
-pub data Fixed { text: List<u8>?, findings: Findings }
+// `text` is none if there was nothing to change. `findings` are those that are left. They may have
+// a doubt that only came of new indents, so it takes `kept_indents` to say that there are none.
+pub data Fixed { text: List<u8>?, findings: Findings, kept_indents: Bool = true }
 
 spec fn is_all_that_is_left(findings: Findings, text: [u8], settings: Settings) -> Bool {
   checked_whole(text, settings) is some(left)
@@ -474,6 +475,9 @@ pub fn fix(text: [u8], settings: Settings = Settings {}) -> Fixed {
     result.findings.doubt == doubt and indents_of(result.text else text) == indents_of(text)
   }
 
+  claim checked_whole(text, settings) is some(found)
+    and result.kept_indents == (result.text is none or found.findings.doubt is not none)
+
   match take fix_once(text, settings) {
     :mended(mended, doubt) => settle(mended, doubt, settings, most_rounds(text.size))
     :settled(findings) => Fixed { text: none, findings }
@@ -489,6 +493,7 @@ fn settle(take text: List<u8>, doubt: Doubt?, settings: Settings, rounds: Int) -
     and (doubt is none
       or (result.findings.doubt == doubt and indents_of(fixed) == indents_of(text)))
     and is_all_that_is_left(result.findings, fixed, settings)
+  claim result.kept_indents == (doubt is not none)
 
   spec first = text
   var fixed = text
@@ -504,7 +509,7 @@ fn settle(take text: List<u8>, doubt: Doubt?, settings: Settings, rounds: Int) -
       }
       :settled(findings) => {
         confirm_doubt(doubt, findings.doubt)
-        return Fixed { text: fixed, findings }
+        return Fixed { text: fixed, findings, kept_indents: doubt is not none }
       }
     }
   }

@@ -234,7 +234,9 @@ fn expect_the_rules(text: Str, settings: Settings = Settings {}) {
   once = fixed(text, settings)
   expect once == plain.fix(text, settings)
   expect fix(once, settings).text is none
-  expect fix(text, settings).findings == check(once, settings)
+  Fixed { findings: left, kept_indents, .. } = fix(text, settings)
+  expect left == check(once, settings)
+  expect left.doubt is none or kept_indents == (plain.indents_of(once) == plain.indents_of(text))
 
   findings = check(text, settings)
   expect findings.unclosed_string == plain_strings.unclosed_line(text, settings.strings)

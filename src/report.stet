@@ -18,7 +18,10 @@ pub fn Status.worst(self, other: Status) -> Status {
   if other.exit_code > @exit_code { other } else { self }
 }
 
-pub data Report { name: Text, was_fixed: Bool = false, findings: Findings = Findings {} }
+// What a fix was free to change, if it changed anything.
+pub type Change = unchanged | only_line_ends | any_whitespace
+
+pub data Report { name: Text, change: Change = :unchanged, findings: Findings = Findings {} }
 
 // The reports of one job. They may have to wait behind a large file, so they're kept packed.
 pub type Bundle {
@@ -30,7 +33,7 @@ pub fn Bundle.of(reports: List<Report>, take failures: List<(Size, FsError)>) ->
   var packed = List<u8>()
   for report in reports {
     packing.put_text(edit packed, report.name)
-    packing.put_number(edit packed, Int(report.was_fixed))
+    packing.put_number(edit packed, Int(report.change))
     packing.put_findings(edit packed, report.findings)
   }
 
@@ -41,8 +44,8 @@ fn Bundle.reports(self) -> List<Report> {
   var reports = List<Report>(), at = 0
   while at < @packed.size {
     name: Text = packing.read_text(@packed, edit at)
-    was_fixed = packing.read_number(@packed, edit at) == 1
-    reports.push(Report { name, was_fixed, findings: packing.read_findings(@packed, edit at) })
+    change = Change.all[packing.read_number(@packed, edit at)]
+    reports.push(Report { name, change, findings: packing.read_findings(@packed, edit at) })
   }
 
   reports
@@ -60,8 +63,9 @@ pub type Printer {
 // All that has been printed, or will be by the next flush.
 spec fn Printer.output(self) -> [u8] { @written + @unwritten.bytes }
 
-fn doubt_line(name: Str, doubt: Doubt) -> Text {
-  "{name}: indentation left alone: {describe_doubt(doubt)}\n"
+fn doubt_line(name: Str, change: Change, doubt: Doubt) -> Text {
+  outcome: Str = if change == :any_whitespace { "partly fixed" } else { "left alone" }
+  "{name}: indentation {outcome}: {describe_doubt(doubt)}\n"
 }
 
 pub fn Printer.new() -> Printer { Printer {} }
@@ -75,7 +79,7 @@ pub fn Printer.print(edit self, bundle: Bundle) {
       @status = :failed
       _ = io.report(@status.exit_code, "wsfix: {io.Error { path: report.name, reason }}")
     } else {
-      @describe(printf.replace_control_chars(report.name), report.was_fixed, report.findings)
+      @describe(printf.replace_control_chars(report.name), report.change, report.findings)
     }
   }
 }
@@ -91,22 +95,24 @@ pub fn Printer.flush(edit self) {
   @unwritten.clear()
 }
 
-fn Printer.describe(edit self, name: Str, was_fixed: Bool, findings: Findings) {
+fn Printer.describe(edit self, name: Str, change: Change, findings: Findings) {
   claim (old self).output().is_prefix_of(@output())
 
   // A tie gets its line, and fails the run.
   claim if succeeds and findings.doubt is some(doubt) {
-    fixed_line: [u8] = if was_fixed { "{name}: fixed\n".bytes } else { [] }
+    fixed_line: [u8] = if change != :unchanged { "{name}: fixed\n".bytes } else { [] }
     @status != :clean
-      and ((old self).output() + fixed_line + doubt_line(name, doubt).bytes).is_prefix_of(@output())
+      and ((old self).output() + fixed_line + doubt_line(name, change, doubt).bytes).is_prefix_of(
+        @output()
+      )
   }
 
   claim if findings.unclosed_string is not none { @status != :clean }
 
   if not findings.has_only_notes() { @status = @status.worst(:departs) }
   if @unwritten.size >= buffer_size { @flush() }
-  if was_fixed { @unwritten.add("{name}: fixed\n") }
-  if findings.doubt is some(doubt) { @unwritten.add(doubt_line(name, doubt)) }
+  if change != :unchanged { @unwritten.add("{name}: fixed\n") }
+  if findings.doubt is some(doubt) { @unwritten.add(doubt_line(name, change, doubt)) }
   if findings.unclosed_string is some(line) {
     @unwritten.add("{name}:{line}: left alone: a string never closes\n")
   }

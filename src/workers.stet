@@ -6,12 +6,12 @@ import tasks
 import unix { Process }
 import ./board { Board, Tracker }
 import ./drafts { Place, TurnTaken }
-import ./examine
+import ./examine { Outcome }
 import ./fixer { Findings }
 import ./jobs { Job }
 import ./pieces { Reader }
 import ./project { Project }
-import ./report { Bundle, Printer, Report, Status }
+import ./report { Bundle, Change, Printer, Report, Status }
 import ./saves { Batch, Line, Saves, Ticket }
 import ./targets { Target }
 
@@ -82,7 +82,7 @@ fn do_job(project: Project, job: Job, should_fix: Bool, edit reader: Reader) {
     for target in group.targets() {
       path = project.path_of(group.top, group.folder, target.name)
       ticket = Ticket { job: job.number, position: reports.size }
-      (findings, was_fixed) = {
+      (findings, change) = {
         if should_fix {
           fix(path, target, ticket, edit reader, () => Place {
             path,
@@ -93,7 +93,7 @@ fn do_job(project: Project, job: Job, should_fix: Bool, edit reader: Reader) {
             },
           })
         } else {
-          (examine.check(path, target, edit reader), false)
+          (examine.check(path, target, edit reader), Change.unchanged)
         }
       } catch reason {
         if reason == :canceled { return }
@@ -102,36 +102,41 @@ fn do_job(project: Project, job: Job, should_fix: Bool, edit reader: Reader) {
         continue
       }
 
-      if was_fixed or findings != Findings {} {
-        reports.push(Report { name: path.display(), was_fixed, findings })
+      if change != :unchanged or findings != Findings {} {
+        reports.push(Report { name: path.display(), change, findings })
       }
     }
   }
 
-  draft_count = reports.count(report => report.was_fixed)
+  draft_count = reports.count(report => report.change != :unchanged)
   Board.finish_job(job.number, Bundle.of(reports, failures), draft_count)
   print_what_is_ready()
 }
 
-// Returns the findings that are left, and whether there's a draft on its way to being saved.
+// Returns the findings that are left, and the change that's on its way to being saved.
 fn fix(
   path: Path,
   target: Target,
   ticket: Ticket,
   edit reader: Reader,
   place: fn() -> Place,
-) -> (Findings, Bool) {
+) -> (Findings, Change) {
   loop {
     if not tasks.yield_now() { fail FsError.canceled }
-    (findings, possible_draft) = examine.fix(path, target, edit reader, place) catch TurnTaken(_) {
+    Outcome { findings, draft: possible_draft, kept_indents } = examine.fix(
+      path,
+      target,
+      edit reader,
+      place,
+    ) catch TurnTaken(_) {
       if tasks.sleep(10ms) is not :woke { fail FsError.canceled }
       continue
     }
 
-    draft = take possible_draft else return (findings, false)
+    draft = take possible_draft else return (findings, :unchanged)
     if Saves.add(ticket, draft) and not Threads.start(:saver) { do_chores() }
     while Saves.is_full() and tasks.sleep(1ms) is :woke {}
-    return (findings, true)
+    return (findings, if kept_indents { :only_line_ends } else { :any_whitespace })
   }
 }
 
