@@ -895,3 +895,24 @@ test "a run says that it left indents alone only if it did, and else that it par
     }
   })
 }
+
+test "no final newline follows a backslash, or only a byte order mark" with scenarios {
+  with_tool(() => {
+    write_wanting_newlines([
+      ("a.sh", "echo a\\"),
+      ("b.txt", "\u{feff}"),
+      ("c.txt", "\u{feff}a"),
+      ("d.txt", "a\\ "),
+      ("e.txt", "\u{feff}  "),
+    ])
+    expect run_command("a.sh b.txt c.txt d.txt e.txt") == CommandResult {
+      exit_code: 1,
+      stdout: "c.txt:1: no final newline\nd.txt:1: note: blanks after a backslash\n"
+        + "d.txt:1: no final newline\ne.txt:1: trailing blanks\n",
+    }
+
+    expect run_command("--fix a.sh b.txt c.txt e.txt")
+      == CommandResult { stdout: "c.txt: fixed\ne.txt: fixed\n" }
+    expect read_file("c.txt") == "\u{feff}a\n" and read_file("e.txt") == "\u{feff}"
+  })
+}
