@@ -268,6 +268,18 @@ test "every text of up to five symbols keeps the rules, and gets a final newline
   }
 }
 
+test "a byte order mark has no say in how a text's lines end" {
+  symbols = ["", "x", "\u{feff}", " ", "\r", "\n"]
+  settings = Settings { ..newline_wanted, trims: each(true, false) }
+  for number in 0..6.pow(4) {
+    text = List.filled_by(4, place => symbols[number / 6.pow(place) % 6]).join("")
+    expect_the_rules(text, settings)
+    if not text.starts_with("\u{feff}") {
+      expect fixed("\u{feff}" + text, settings) == "\u{feff}" + fixed(text, settings)
+    }
+  }
+}
+
 table Piece | text: Str {
   word      | "x"
   backslash | "\\"
@@ -297,7 +309,7 @@ test "a verbatim region comes through whole" (
 }
 
 // The harm here would be a line that's joined to the next, or parted from it.
-test "each backslash ends its line just if it did before" (
+test "each backslash ends its line, or the file, just if it did before" (
   pieces: List<Piece>,
   settings: Settings,
 ) {
@@ -305,8 +317,8 @@ test "each backslash ends its line just if it did before" (
   (before, after) =
     (text.split('\\').list(), fixed(text, settings).split('\\').map(part => copy part))
   for at in 1..before.size {
-    expect (after[at].get(0) is none | some('\r' | '\n'))
-      == (before[at].get(0) is none | some('\r' | '\n'))
+    expect (after[at].get(0) is some('\r' | '\n')) == (before[at].get(0) is some('\r' | '\n'))
+    expect (after[at] == "") == (before[at] == "")
   }
 }
 
