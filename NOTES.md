@@ -1,11 +1,5 @@
 # Notes
 
-## Open questions
-- Should a file that ends inside a verbatim region be told that it has no final newline? It isn't. To
-  add one would break rule 3, and no fix could clear the report.
-- Should a backslash that's a file's last byte get a final newline? It does, though a shell may then
-  read it as a continuation. It doesn't inside a plain quote, where that would break rule 10.
-
 ## Rules that must always hold
 1. Only whitespace ever changes.
 2. A second run changes nothing.
@@ -39,9 +33,9 @@
 - A verbatim region runs from `wsfix:off` to `wsfix:on`.
 - With `insert_final_newline = true`, a last line with no ending is reported, after that line's other
   reports, and gets the ending that the file should have. An empty file needs none, and nor does a last
-  line that trimming leaves empty.
-- A final newline is neither added nor reported where it would be part of a verbatim region, or of a
-  string, as after a backslash in a plain quote that never closes.
+  line that trimming leaves empty. A UTF-8 byte order mark at the file's start doesn't count.
+- A final newline is neither added nor reported where it would be part of a verbatim region, or where
+  the file's last byte is a backslash.
 - A file is binary if it has a byte below 9, so UTF-16 is too. So is one that has at most 512 bytes
   before the fix, and isn't valid UTF-8. Nothing is printed for either.
 - Blanks inside a string or here-document are kept, and get no report or note, under `keep_indent`

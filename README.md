@@ -118,9 +118,9 @@ otherwise, Makefiles, Markdown and YAML keep their indents, Markdown keeps its t
 
 With `insert_final_newline = true`, a last line with no ending is reported as
 `NAME:LINE: no final newline`, and `--fix` gives it the ending that the file should have. An empty file
-needs none, and nor does a last line that trimming leaves empty. None is added or reported where it
-would be part of a verbatim region, or of a plain quote that ends in a backslash. If the key is `false`
-or isn't set, none is added or taken away.
+needs none, even if it has a UTF-8 byte order mark, and nor does a last line that trimming leaves empty.
+None is added or reported where it would be part of a verbatim region, or if the file's last byte is a
+backslash. If the key is `false` or isn't set, none is added or taken away.
 
 Everything from `wsfix:off` to the next `wsfix:on`, or to the end of the file, is left as it is. Put
 the markers in any kind of comment, or in a string. If code in a region has spaces where the file
@@ -184,9 +184,9 @@ So the proofs show that those rules are followed, and not that they're right.
 - **A tie in the votes is found,** unless the settings decide it, or a string never closes.
 - **No indent is converted if verbatim code was found to have the other kind.** Finding that code is
   only tested.
-- **With `insert_final_newline = true`, a fixed text is empty or ends in a line ending,** unless it ends
-  in a verbatim region or a backslash, or a string was found never to close. That none is added inside
-  a string is only tested.
+- **With `insert_final_newline = true`, a fixed text is empty or ends in a line ending,** unless it's only
+  a byte order mark, it ends in a verbatim region or a backslash, or a string was found never to close.
+  That none is added in those cases, or inside a string, is only tested.
 - **A fix ends,** because it gives up with a panic after about as many rounds as the file has bytes.
   That it settles before then is only tested. Its only other panic is the check of a tie.
 

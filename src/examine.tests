@@ -161,6 +161,8 @@ test "whether a file gets a final newline may depend on an earlier piece" {
   text = each(
     "a\nb\r\nc\r\nd\r\ne",
     "a\r\nb\r\n  ",
+    "a\n\u{feff}",
+    "\u{feff}       ",
     "wsfix:off\na\nb",
     "wsfix:off\na\nwsfix:on",
     "#!python\n'a\\\nb\\",

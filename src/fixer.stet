@@ -6,7 +6,9 @@ import ./endings { count_endings, ending_at, is_odd_end, trimmed_end }
 import ./indentation { Doubt }
 import ./indents { indents_of }
 import ./marks { ends_line }
-import ./mending { any_needs_edit, has_edits, lacks_final_newline, needs_edit, plain_mend }
+import ./mending {
+  any_needs_edit, byte_order_mark, has_edits, lacks_final_newline, needs_edit, plain_mend,
+}
 import ./outline
 import ./patch { is_faithful }
 import ./scan as scans { Scan, Scanner }
@@ -271,7 +273,10 @@ fn Checked.left_alone(unclosed_string: Size) -> Checked {
 
 // It's to have a final newline, and its end is one where that can do no harm.
 spec fn must_end_line(text: [u8], settings: Settings) -> Bool {
-  settings.wants_final_newline and not ends_in_region(text, false) and text.last() != '\\'
+  settings.wants_final_newline
+    and not ends_in_region(text, false)
+    and text.last() != '\\'
+    and text != byte_order_mark.bytes
 }
 
 pub fn check_whole(text: [u8], settings: Settings) -> Checked {

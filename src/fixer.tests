@@ -264,7 +264,7 @@ test "every text of up to five symbols keeps the rules, and gets a final newline
   for number in 0..6.pow(5) {
     text = List.filled_by(5, place => symbols[number / 6.pow(place) % 6]).join("")
     expect_the_rules(text, settings)
-    expect fixed(text, settings).bytes.last() is none | some('\r' | '\n')
+    expect (fixed(text, settings).bytes.last() is none | some('\r' | '\n')) != text.ends_with("\\")
   }
 }
 
@@ -546,13 +546,11 @@ expect fixed("'''\n'''", Settings { ..python, wants_final_newline: true }) == "'
 expect fixed("<<-''\na\n\t", Settings { ..shell, wants_final_newline: true }) == "<<-''\na\n\t\n"
 expect fix("a '''", Settings { ..python, wants_final_newline: true }).text is none
 
-test "a final newline isn't added where a string would take it in" {
+test "a final newline isn't added after a backslash, in a string or not" {
   settings = Settings { ..newline_wanted, strings: each(:triple_quotes, :backticks) }
-  text = each("\"'\\", "a = 'b\\\n  c\\\\\\")
+  text = each("\"'\\", "a = 'b\\\n  c\\\\\\", "'a\\\\", "'a' \\", "'a\\'b\n\\")
   expect fix(text, settings) == Fixed { text: none, findings: Findings {} }
-  for other in ["'a", "'a\\\\", "'a\\ ", "'a\\\nb", "'a' \\", "'a\\'b\n\\"] {
-    expect fixed(other, settings) == other + "\n"
-  }
+  for other in ["'a", "'a\\ ", "'a\\\nb"] { expect fixed(other, settings) == other + "\n" }
 }
 
 test "blanks after a backslash get no note inside a string" {

@@ -81,7 +81,6 @@ pub type Lexer {
   opened_on: Size = 0,
   documents: Deque<Document> = Deque(),
   pub readonly script: Script = Script(),
-  pub readonly ends_in_escape: Bool = false,  // so that a final newline would be in a string
 }
 
 pub fn Lexer.new() -> Lexer { Lexer {} }
@@ -129,7 +128,6 @@ pub fn Lexer.read(edit self, text: [u8], dictated: Syntax?, first_line: Size) ->
   claim terminates
   claim are_literals_of(result, text, text.size)
   claim if (old @syntax else dictated) == :no_strings { result.is_empty() }
-  claim if @ends_in_escape { old @ends_in_escape or text.last() == '\\' }
 
   syntax = @syntax else dictated else syntax_by_first_line(text)
   @syntax = syntax
@@ -234,10 +232,7 @@ inline fn Lexer.pass(
       break
     }
 
-    if text[at] == '\\' and open.has_escapes {
-      at += 1
-      @ends_in_escape = at == text.size
-    }
+    if text[at] == '\\' and open.has_escapes { at += 1 }
 
     spans_lines |= text.get(at) is some('\r' | '\n')
     at = past(text, at)

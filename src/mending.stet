@@ -88,12 +88,17 @@ spec fn next_start(text: [u8], end: Int) -> Int {
   end + (ending_begun(text, end)?.bytes else "").size
 }
 
-// The last line has no ending, and something is left of it once it's trimmed.
+pub const byte_order_mark: Str = "\u{feff}"
+
+// The last line has no ending, and something is left of it once it's trimmed. After a backslash, a
+// newline would be escaped.
 pub spec fn needs_final_newline(text: [u8], scan: Scan, convention: Convention) -> Bool {
+  kept = between(text, 0, kept_end(text, scan, convention, text.size))
   convention.wants_final_newline
     and not verbatim.ends_in_region(text, scan.starts_verbatim)
-    and not scan.ends_in_escape
-    and not ends_line(between(text, 0, kept_end(text, scan, convention, text.size)))
+    and text.last() != '\\'
+    and not ends_line(kept)
+    and not (scan.starts_file and kept == byte_order_mark.bytes)
 }
 
 spec fn final_newline(text: [u8], scan: Scan, convention: Convention) -> [u8] {
@@ -112,13 +117,15 @@ pub fn lacks_final_newline(text: [u8], scan: Scan, convention: Convention) -> Bo
   proved require scan.is_of(text)
   claim result == needs_final_newline(text, scan, convention)
 
-  if not convention.wants_final_newline or scan.ends_verbatim or scan.ends_in_escape {
+  if not convention.wants_final_newline or scan.ends_verbatim or text.last() == '\\' {
     return false
   }
 
   is_trimmed = convention.trims and scan.has_loose_blank(text, text.size)
   end = if is_trimmed { trimmed_end(text, text.size) } else { text.size }
-  end > 0 and text[end - 1] is not '\r' | '\n'
+  end > 0
+    and text[end - 1] is not '\r' | '\n'
+    and not (scan.starts_file and text[..end] == byte_order_mark.bytes)
 }
 
 // Returns a scanned text with its departures mended, or none if there's nothing to change. The
@@ -333,7 +340,8 @@ pub proof fn rows_are_passed(
 
 // A last line that needs no final newline because it's to be trimmed away has an edit for that.
 pub proof fn an_unended_line_has_an_edit(text: [u8], scan: Scan, convention: Convention) {
-  require convention.wants_final_newline, not ends_line(text), not scan.ends_in_escape
+  require convention.wants_final_newline, not ends_line(text), text.last() != '\\'
+  require text != byte_order_mark.bytes
   require not verbatim.ends_in_region(text, scan.starts_verbatim)
   claim has_edits(text, scan, convention, false)
 

@@ -463,10 +463,6 @@ fn fix_indents(edit rows: List<Row>, settings: Settings) {
   }
 }
 
-fn would_quote_a_newline(text: Str, settings: Settings) -> Bool {
-  strings_of(text + "\n", settings.strings).any(quoted => quoted.to == text.size + 1)
-}
-
 fn fix_once(text: Str, settings: Settings) -> Text {
   given = rows_of(text, strings_of(text, settings.strings), statements_of(text, settings).0)
   var rows = copy given
@@ -479,15 +475,16 @@ fn fix_once(text: Str, settings: Settings) -> Text {
     none => commonest_ending(rows.filter(row => not row.ends_verbatim))
   }
 
-  adds_newline = settings.wants_final_newline and not would_quote_a_newline(text, settings)
-  for edit row in rows {
+  adds_newline = settings.wants_final_newline and not text.ends_with("\\")
+  for number, edit row in rows {
     if row.ends_verbatim { continue }
     trimmed: Text = row.content.trim_end_chars(blank)
     if settings.trims and not row.ends_in_string and not trimmed.ends_with("\\") {
       row.content = trimmed
     }
 
-    if row.ending != "" or (adds_newline and row.content != "") { row.ending = ending }
+    is_empty = row.content == "" or (number == 0 and row.content == "\u{feff}")
+    if row.ending != "" or (adds_newline and not is_empty) { row.ending = ending }
   }
 
   rows.map(row => row.content + row.ending).join("")

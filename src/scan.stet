@@ -25,7 +25,7 @@ pub type Scan {
   pub readonly text_above: List<u8>,     // what the first row's offsets are in
   pub readonly starts_verbatim: ProofOnly<Bool>,
   pub readonly ends_verbatim: Bool,
-  pub readonly ends_in_escape: Bool,         // of a string that's still open
+  pub readonly starts_file: Bool,
   pub readonly verbatim_code: VerbatimCode,  // in this piece and those before it
   pub readonly structure: Structure,         // what this piece adds to a script's
   pub readonly unclosed_string: Size?,       // the line of the first that's still open
@@ -67,7 +67,7 @@ pub fn Scan.of(text: [u8], settings: Settings) -> Scan {
   claim terminates
   claim result.is_of(text) and not result.starts_verbatim and result.is_at_top()
   claim settings.strings != :no_strings or result.literals.is_empty()
-  claim if result.ends_in_escape { text.last() == '\\' }
+  claim result.starts_file
   claim settings.extent != :on
     or result.has_all_rows(text)
     or (settings.kind != :spaces and every at in 0..text.size { not may_indent(text, at) })
@@ -116,6 +116,7 @@ pub inline fn Scan.has_loose_blank(self, text: [u8], end: Size) -> Bool {
 // What a piece needs to know of those before it.
 pub type Scanner {
   pub readonly is_verbatim: Bool = false,
+  has_begun: Bool = false,
   lexer: Lexer = Lexer(),
   outline: Outline = Outline(),
   interior: Interior = Interior {},
@@ -242,7 +243,7 @@ fn Scanner.read(
   }
 
   claim @above == old @above and result.literals == old literals
-  claim result.ends_in_escape == old @lexer.ends_in_escape
+  claim result.starts_file == not old @has_begun
 
   starts_verbatim: ProofOnly<Bool> = proof_only(@is_verbatim)
   whole = Span { from: 0, to: text.size }
@@ -285,7 +286,7 @@ fn Scanner.read(
     text_above: @text_above,
     starts_verbatim,
     ends_verbatim: @is_verbatim,
-    ends_in_escape: @lexer.ends_in_escape,
+    starts_file: not replace(edit @has_begun, true),
     verbatim_code: @interior.verbatim_code(),
     structure: @lexer.script.structure,
     unclosed_string: @lexer.unclosed(),
