@@ -916,3 +916,19 @@ test "no final newline follows a backslash, or only a byte order mark" with scen
     expect read_file("c.txt") == "\u{feff}a\n" and read_file("e.txt") == "\u{feff}"
   })
 }
+
+test "a comment's inside doesn't outvote the code, and a path opens no comment" with scenarios {
+  with_tool(() => {
+    write_file(
+      "a.go",
+      "/*\nUsage:\n\n    demo -a\n    demo -b\n*/\npackage main\n\nfunc main() \{\n\tprintln(1)\n}\n",
+    )
+    write_file(
+      "b.c",
+      "int a; /* one\n          two\n          three */\nint main() \{\n\treturn 0;\n}\n",
+    )
+    write_file("c.sh", "for f in dir/*; do\n\ta\n\tb\n    c\ndone\n")
+    expect run_command("a.go b.c c.sh")
+      == CommandResult { exit_code: 1, stdout: "c.sh:4: spaces in the indent, expected tabs\n" }
+  })
+}
