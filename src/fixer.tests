@@ -512,6 +512,51 @@ test "a C comment has no say below the line that closes it" (inside: List<Bool>,
   expect fixed(text, tabs_of_4).ends_with(":\n\tb()\n\tc()\n")
 }
 
+// The harm here would be code that's converted to suit a comment, or isn't judged at all.
+test "a C comment's inside has no say in the code's indents, and nor has a stray /*" (size: u8) {
+  units: List<Text> = ["    ", "    ", "\t", "\t", "  "]
+  inks: List<Text> = ["a();", "if (a) \{", "}", "f(a,", "b = \"/*\";"]
+  words: List<Text> = ["Usage:", "a,", "it's", "# b", "/* c", "// d", "e \{", "", "\"", "f \\"]
+  openers: List<Text> = [" /* a", "/*", " /**", " /* a */ /* # b"]
+  paths: List<Text> = [" dir/*", " $\{a}/*", " \"a /*\"", " // a /*", " # a /*"]
+  var short = "", long = ""
+  for _ in 0..size % 12 {
+    indent = sim.one_of(units).repeat(Sim.below(3))
+    if Sim.below(3) == 1 {
+      opener = indent + sim.one_of(["a;", "a();", "\{ b;"][..]) + sim.one_of(openers)
+      inside = List.filled_by(
+        Sim.below(5),
+        _ => "\n" + sim.one_of(units).repeat(Sim.below(3)) + sim.one_of(words),
+      )
+      short.add("{opener}\n{indent} */\n")
+      long.add("{opener}{inside.join("")}\n{sim.one_of(units).repeat(Sim.below(3))}*/\n")
+    } else {
+      code = indent + sim.one_of(inks)
+      path: Text = if Sim.below(3) == 1 { sim.one_of(paths) } else { "" }
+      short.add("{code}{path.replace("/*", "/x")}\n")
+      long.add("{code}{path}\n")
+    }
+  }
+
+  tail = "a /*\n" + sim.one_of(units) + "b();\n"
+  (short, long) = (short + tail.replace("/*", "/x"), long + tail)
+  trace((short, long))
+
+  // A tab anywhere stops a file from getting a new step.
+  for settings in [Settings {}, Settings { ..random_settings(), step: none }] {
+    expect check(long, settings).doubt == check(short, settings).doubt
+    expect code_indents(fixed(long, settings)) == code_indents(fixed(short, settings))
+  }
+}
+
+// Of that test's lines, only those of code have any of these.
+fn code_indents(text: Str) -> List<Text> {
+  text.replace("\r", "\n")
+    .lines()
+    .filter(line => line.find_in(ascii_set(";(}")) is not none)
+    .map(line => copy line[..line.bytes.skip(0, blank)])
+}
+
 test "a comment's last character changes neither the report nor the fix" (size: u8) {
   units: List<Text> = ["    ", "    ", "    ", "\t", "\t", "  ", " "]
   for _ in 0..10 {
