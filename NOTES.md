@@ -64,9 +64,11 @@
   that only its spaces after tabs line up, if its level has at least as many spaces as it has blanks.
 - An indent of one space is no evidence for spaces.
 - A line is "only lined up" if it's deeper than the line that it continues, and follows code that ends
-  in `,`, `\`, `&` or `+` or is inside a `/*` comment. So is a deeper line with spaces after tabs,
-  unless those indent a block after a `{` or `:`. Such a line is given tabs only if the line that it
-  continues is. A line with more tabs counts as deeper, and one with fewer doesn't.
+  in `,`, `\`, `&` or `+`. So is a deeper line with spaces after tabs, unless those indent a block after
+  a `{` or `:`, and any line that begins inside a `/*` comment. Such a line is given tabs only if the
+  line that it continues is. A line with more tabs counts as deeper, and one with fewer doesn't.
+- A line inside a `/*` comment that's less indented than the comment's first isn't given a new step. One
+  with a space before a tab is converted like any other.
 - A script's statement is never only lined up. If it looks so, it counts for tabs or spaces, but not for
   a step.
 - A line that's only a `#` comment is passed over in deciding what's lined up. Its own indent is

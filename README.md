@@ -98,6 +98,16 @@ wrapped, and may not move with its block. Code that looks like a comment, such a
 `if f(a, #list) then` or `#[derive(A,`, is read as one. Where that matters, set `wsfix = keep_indent`.
 A comment that could be code, as `#name` could, is trusted less, as NOTES.md says.
 
+The inside of a `/* comment */` doesn't count, however it's indented. There's one rule for that too:
+**a `/*` opens a comment if it starts the line or follows a blank or one of `;,({`, and that runs to
+the next `*/`.** So `dir/*` opens none. Nor does a `/*` that nothing closes, one in a `shell` file, one
+inside quotes that open and close on its line, or one after a `//` or in a `#` comment. A script's
+statement opens none, and ends any that's open.
+
+That rule is the limit. The inside of a comment that it misses counts like code, as after `f()/*` or
+`#endif /*`. If it takes something else for a comment, such as the path in `rm /*` or part of a string
+that it doesn't know, the lines down to the next `*/` are only lined up, and may keep their spaces.
+
 ## Settings and verbatim regions
 [EditorConfig](https://editorconfig.org) files overrule what's inferred. It reads `root`,
 `end_of_line`, `indent_style`, `indent_size`, `tab_width`, `trim_trailing_whitespace` and

@@ -8,7 +8,14 @@ import ./pieces { Binary, PieceSize, Reader, Source, pieces_of, reads_agree }
 pub spec fn checked(text: [u8], settings: Settings, piece_size: PieceSize) -> Checked? {
   if text.size <= piece_size { return fixer.checked_whole(text, settings) }
 
-  first = try after_pieces(try new_checker(settings), pieces_of(text, piece_size))
+  all = pieces_of(text, piece_size)
+  hopeful = try after_pieces(try new_checker(settings, none), all)
+  first = if hopeful.stray_comment is none {
+    hopeful
+  } else {
+    try after_pieces(try new_checker(settings, hopeful.stray_comment), all)
+  }
+
   if first.misjudged == 0 { return finished(first) }
   again = pieces_of(text.first_items(first.misjudged), piece_size)
   finished(try after_pieces(try rewound(first), again))
@@ -21,7 +28,10 @@ spec fn after_pieces(checker: Checker, pieces: [List<u8>]) -> Checker? {
 }
 
 // These let a proof name the steps of a check.
-fn new_checker(settings: Settings) -> Checker? { Checker(settings) }
+fn new_checker(settings: Settings, comments_end: Size?) -> Checker? {
+  Checker(settings, comments_end)
+}
+
 fn rewound(checker: Checker) -> Checker? { checker.rewound() }
 fn finished(checker: Checker) -> Checked? { (copy checker).finish() }
 
@@ -55,6 +65,11 @@ pub fn check(source: Source, size: Size, settings: Settings, edit reader: Reader
 
   var checker = Checker(settings)
   add_pieces(edit checker, source, size, edit reader)
+  if checker.stray_comment is some(comments_end) {
+    checker = Checker(settings, comments_end)
+    add_pieces(edit checker, source, size, edit reader)
+  }
+
   misjudged = min(checker.misjudged, size)
   if misjudged > 0 {
     checker = checker.rewound()

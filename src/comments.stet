@@ -1,4 +1,4 @@
-// Tells a line's code from its `#` comment, without knowing the language. README.md gives the rule.
+// Tells a line's code from its comments, without knowing the language. README.md gives the rules.
 part proofs/comment_starts
 
 import masks
@@ -6,6 +6,9 @@ import ./blocks { block_at, has_any, has_pair }
 import ./marks { byte_at, is_blank }
 
 const blank = ascii_set(" \t")
+
+// After any other byte, a `/*` may be part of a path.
+const before_c_comment = ascii_set(" \t;,(\{")
 const name_bytes = ascii_set_where(byte => byte.is_letter() or byte.is_digit() or byte == '_')
 
 // The plain version of `find`, which goes a token at a time from `at` on.
@@ -33,11 +36,29 @@ spec fn token_end(ink: [u8], at: Int) -> Int {
   if byte == '\\' { return min(at + 2, ink.size) }
   if has_triple_quote(ink, at) { return string_end(ink, at + 3, byte, 3) else at + 3 }
   if is_quote(byte) { return string_end(ink, at + 1, byte, 1) else at + 1 }
-  if byte == '/' and byte_at(ink, at + 1) == '*' and (at == 0 or is_blank(ink[at - 1])) {
-    return c_comment_end(ink, at) else ink.size
+  if is_c_comment_start(ink, at) { return c_comment_end(ink, at) else ink.size }
+  at + 1
+}
+
+spec fn is_c_comment_start(ink: [u8], at: Int) -> Bool {
+  byte_at(ink, at) == '/'
+    and byte_at(ink, at + 1) == '*'
+    and (at == 0 or before_c_comment.has(byte_at(ink, at - 1)))
+}
+
+// The plain version of `leaves_c_comment_open`, which goes a token at a time from `at` on.
+pub spec fn opens_c_comment_from(ink: [u8], at: Int) -> Bool {
+  require 0 <= at
+  claim if result {
+    (any i in at..ink.size - 1 { ink[i] == '/' and ink[i + 1] == '*' })
+      and (ink[ink.size - 2] != '*' or ink[ink.size - 1] != '/')
   }
 
-  at + 1
+  decreases max(ink.size - at, 0)
+
+  if at >= ink.size or (ink[at] == '/' and byte_at(ink, at + 1) == '/') { return false }
+  (is_c_comment_start(ink, at) and c_comment_end(ink, at) is none)
+    or opens_c_comment_from(ink, token_end(ink, at))
 }
 
 pub spec fn is_quote(byte: u8) -> Bool { byte is '"' | '\'' | '`' }
@@ -165,18 +186,44 @@ inline fn skip_token(ink: [u8], from: Size) -> Size {
     ['\\', _, ..] => from + 2
     ['"', '"', '"', ..] | ['\'', '\'', '\'', ..] => skip_string(ink, from + 3, rest[..3])
     ['"' | '\'' | '`', ..] => skip_string(ink, from + 1, rest[..1])
-    // The blank tells it from a shell's `folder/*`.
-    ['/', '*', ..] if from == 0 or blank.has(ink[from - 1]) => skip_c_comment(ink, from)
+    ['/', ..] if begins_c_comment(ink, from) => skip_c_comment(ink, from) else ink.size
     else => from + 1
   }
 }
 
-fn skip_c_comment(ink: [u8], from: Size) -> Size {
+inline fn begins_c_comment(ink: [u8], at: Size) -> Bool {
+  proved require at < ink.size
+  claim result == is_c_comment_start(ink, at)
+
+  ink[at..] is ['/', '*', ..] and (at == 0 or before_c_comment.has(ink[at - 1]))
+}
+
+fn skip_c_comment(ink: [u8], from: Size) -> Size? {
   proved require from <= ink.size
-  claim result == (c_comment_end(ink, from) else ink.size)
+  claim result == c_comment_end(ink, from)
 
   prove if c_comment_end(ink, from) is some(end) { appears_at(ink[from..], "*/", end - 2 - from) }
-  ink[from..].find_bytes("*/").map(at => from + at + 2) else ink.size
+  ink[from..].find_bytes("*/").map(at => from + at + 2)
+}
+
+// Returns whether the ink `text[from..to]` has a `/*` that it doesn't close, before any `//`.
+pub inline fn leaves_c_comment_open(text: [u8], from: Size, to: Size) -> Bool {
+  proved require from < to <= text.size
+  claim result == opens_c_comment_from(text[from..to], 0)
+
+  ink = text[from..to]
+  if not has_pair(text, from, to, '/', '*') or ink.ends_with("*/") { return false }
+
+  var at = 0
+  while at < ink.size and ink[at..] is not ['/', '/', ..] {
+    invariant 0 <= at and opens_c_comment_from(ink, at) == opens_c_comment_from(ink, 0)
+    decreases ink.size - at
+
+    if begins_c_comment(ink, at) and skip_c_comment(ink, at) is none { return true }
+    at = skip_token(ink, at)
+  }
+
+  false
 }
 
 // A quote that the line doesn't close begins no string, since it may be an apostrophe or an end.

@@ -301,7 +301,7 @@ fn rewrite(
     if succeeds and reads_agree(original) and text.size == size { stands_for(draft, text) }
   }
 
-  var scanner = Scanner()
+  var scanner = Scanner(judgment.comments_end)
   reader.rewind()
   while reader.advance(source, size) {
     invariant draft.is_disk_sound and (reader.is_done or ends_line(draft.original))

@@ -77,6 +77,7 @@ test "a program is fixed in pieces as it would be in memory" (line_count: u8, si
 const carried_over: List<Text> = [
   "/* a\n     b\n     c */\n    d\n",
   "/* a\n     # b\n     c */ e\n     f\n",
+  "a /*\nb\n    c\n*/ /*\n    d\n/*\n    e\n",
   "#define A \\\n    #a \\\n    b ## c \\\n    d\n    e\n",
   "#define A \\\n#a \\\n    b\n",
   "a \\\n    b\n    c\n",

@@ -221,6 +221,11 @@ fn each_piece(text: [u8], lines: Int, visit: fn([u8])) {
 fn check_pieces(text: [u8], settings: Settings, lines: Int) -> Findings {
   var checker = Checker(settings)
   each_piece(text, lines, piece => checker.add(piece))
+  if checker.stray_comment is some(comments_end) {
+    checker = Checker(settings, comments_end)
+    each_piece(text, lines, piece => checker.add(piece))
+  }
+
   misjudged = checker.misjudged
   if misjudged > 0 {
     checker = checker.rewound()
@@ -503,6 +508,15 @@ test "wherever its regions are, a script keeps its blocks" (size: u8) {
   trace(text)
   expect_same_blocks(script, fixed(text, settings))
 }
+
+test "a /* opens no comment if nothing closes it, or in a shell script" {
+  (end, strings) = each(("", Syntax.no_strings), ("*/)\n", Syntax.shell))
+  start = each("/*)", "rm /*")
+  expect fixed("{start}\n    a\n{end}", Settings { ..tabs_of_4, strings }) == "{start}\n\ta\n{end}"
+}
+
+expect fix("/*\n    a\n*/ /*\n\tb\n").findings == Findings {}
+expect check("wsfix:off\n/* wsfix:on\n    a\n*/\n\tb\n") == Findings {}
 
 test "a C comment has no say below the line that closes it" (inside: List<Bool>, after: List<u8>) {
   words = inside.map(is_wrapped => if is_wrapped { "\n   " } else { " a" }).join("")

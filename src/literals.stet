@@ -85,6 +85,8 @@ pub type Lexer {
 
 pub fn Lexer.new() -> Lexer { Lexer {} }
 
+pub fn Lexer.is_shell(self) -> Bool { @syntax == :shell }
+
 // Returns the line of the first quote or `<<` that has yet to be closed.
 pub fn Lexer.unclosed(self) -> Size? {
   if @documents.first() is some(document) { return document.line }

@@ -25,15 +25,17 @@ pub type Width = Int where 1 <= it <= 255
 pub data Indent { tabs: Size = 0, spaces: Size = 0 }
 
 // What a line's own bytes don't show. `statements` is true at each offset where a line starts that
-// begins a script's statement.
-pub data Hints { statements: List<Bool> = [] }
+// begins a script's statement. No line that goes past `comments_end` opens a C comment.
+pub data Hints { statements: List<Bool> = [], comments_end: Int? = none }
 
-inline fn Hints.boundary(self, start: Int, found: Boundary) -> Boundary {
-  if @statements.get(start) == true { :begins_statement } else { found }
+inline fn Hints.boundary(self, start: Int, ink_end: Int, found: Boundary) -> Boundary {
+  if @statements.get(start) == true { return :begins_statement }
+  is_stray = found == :opens_comment and @comments_end is some(end) and ink_end > end
+  if is_stray { :ends_comment } else { found }
 }
 
-inline fn Hints.shape(self, start: Int, found: Shape) -> Shape {
-  Shape { ..found, boundary: @boundary(start, found.boundary) }
+inline fn Hints.shape(self, start: Int, ink_end: Int, found: Shape) -> Shape {
+  Shape { ..found, boundary: @boundary(start, ink_end, found.boundary) }
 }
 
 // How the latest code ended, as far as that matters here.
@@ -43,7 +45,7 @@ type Lead = other | opens_block | runs_on
 data State {
   lead: Lead = :other,
   level: Blanks = :no_tabs,       // what the latest code's level is made of
-  is_in_comment: Bool = false,    // whether the level line's /* is still open
+  is_in_comment: Bool = false,    // whether a /* is still open
   is_in_directive: Bool = false,  // whether a C directive goes on in the next line
 }
 
@@ -86,15 +88,16 @@ fn State.pass(self, shape: Shape, is_deeper: Bool) -> u16 {
   claim (result & is_jumbled != 0) == (shape.blanks == :jumbled)
   claim (result & is_tabbed != 0) == (shape.blanks != :no_tabs)
   claim result & continues != 0 or (result & level_is_mixed != 0) == (shape.blanks == :mixed)
-  claim result & continues == 0 or (is_deeper and result & keeps_level != 0)
+  claim result & continues == 0 or ((is_deeper or @is_in_comment) and result & keeps_level != 0)
   claim result & has_comment == 0 or shape.hash != :nothing
   claim result & continues == 0 or shape.boundary != :begins_statement
+  claim result & continues != 0 or shape.boundary == :begins_statement or not @is_in_comment
 
   // Spaces after tabs are for alignment, unless they're what a block is indented with.
-  hangs = @lead == :runs_on or @is_in_comment
+  hangs = @lead == :runs_on
   aligns = shape.blanks == :mixed and @lead != :opens_block and @level != :mixed
   looks_lined_up = is_deeper and shape.blanks != :jumbled and (hangs or aligns)
-  is_continuation = looks_lined_up and shape.boundary != :begins_statement
+  is_continuation = (looks_lined_up or @is_in_comment) and shape.boundary != :begins_statement
   level = if is_continuation { @level } else { shape.blanks }
 
   begins_in_c = @is_in_directive or (is_continuation and @is_in_comment)
@@ -118,10 +121,10 @@ fn State.pass(self, shape: Shape, is_deeper: Bool) -> u16 {
       :after_runs_on_or_ended => doubted
     },
     level: if is_lone_comment { @level } else { level },
-    is_in_comment: if is_continuation {
-      @is_in_comment and shape.boundary != :ends_comment
-    } else {
-      shape.boundary == :opens_comment
+    is_in_comment: match shape.boundary {
+      :neither => @is_in_comment
+      :opens_comment => hash is :nothing | :begins_directive
+      :ends_comment | :begins_statement => false
     },
     is_in_directive: (@is_in_directive or hash == :begins_directive) and shape.close == :backslash,
   }
@@ -173,6 +176,8 @@ pub type Outline { state: u16 = 0, code_level: Indent = Indent {} }
 
 pub fn Outline.new() -> Outline { Outline {} }
 
+pub fn Outline.is_in_comment(self) -> Bool { State.numbered(Int(@state) / 2).is_in_comment }
+
 // The same, for the plain version.
 pub spec data Course { state: Int, tabs: Int, spaces: Int }
 
@@ -216,7 +221,8 @@ spec fn Course.state_below(self, line: [u8], shape: Shape) -> Int {
   above = State.numbered(@state / 2)
   role = above.pass(shape, tabs > @tabs or (tabs == @tabs and spaces > @spaces))
   if role & keeps_level != 0 { return Int(role & state_bits) }
-  2 * State { lead: :opens_block, level: above.level }.number()
+  is_in_comment = State.numbered(Int(role & state_bits) / 2).is_in_comment
+  2 * State { lead: :opens_block, level: above.level, is_in_comment }.number()
 }
 
 // The state after each line whose last ink is in `from..to`, all of which are verbatim.
@@ -227,7 +233,7 @@ spec fn Course.state_past(self, text: [u8], hints: Hints, from: Int, to: Int) ->
   above = Course { ..self, state: @state_past(text, hints, from, to - 1) }
   start = line_start(text, to - 1)
   if not is_line(text, start, to) { return above.state }
-  above.state_below(text[start..to], hints.shape(start, plain_shape(text[start..to])))
+  above.state_below(text[start..to], hints.shape(start, to, plain_shape(text[start..to])))
 }
 
 // Between two rows, only verbatim lines change the outline, and they leave its level alone.
@@ -300,7 +306,7 @@ spec fn is_outlined(
   line.is_in(text)
     and before.leads_to(
       after,
-      hints.shape(line.start, shape_of(line, text)),
+      hints.shape(line.start, line.ink_end, shape_of(line, text)),
       line.tabs,
       line.spaces,
       role,
@@ -561,18 +567,24 @@ fn Outline.pass_over_line(
 ) {
   proved require line.size > 0, not is_blank(line[line.size - 1])
   claim @code_level == old @code_level
-    and @state == (old self).course().state_below(line, hints.shape(start, plain_shape(line)))
+    and @state == (old self).course()
+      .state_below(line, hints.shape(start, start + line.size, plain_shape(line)))
 
   (tabs, spaces) = line_columns.measure(line)
   ink_start = line.skip(0, blank)
   blanks: Blanks = if ink_start > tabs + spaces { :jumbled } else { orderly_blanks(tabs, spaces) }
-  shape = hints.shape(start, Shape.of(line, ink_start, line.size, blanks))
+  shape = hints.shape(start, start + line.size, Shape.of(line, ink_start, line.size, blanks))
   indent = Indent { tabs, spaces }
   interior.add(shape, indent)
   role = @role_of(shape, indent)
 
   // If it begins a statement, there's no level that the next line could be lined up with.
-  afresh = State { lead: :opens_block, level: State.numbered(Int(@state) / 2).level }
+  afresh = State {
+    lead: :opens_block,
+    level: State.numbered(Int(@state) / 2).level,
+    is_in_comment: State.numbered(Int(role & state_bits) / 2).is_in_comment,
+  }
+
   @state = if role & keeps_level != 0 { role & state_bits } else { u16(2 * afresh.number()) }
 }
 
@@ -599,13 +611,20 @@ inline fn Hints.apply(self, _text: [u8], lines: Lines, from: Size, edit entries:
 
   claim every at in 0..from { entries[at] == (old entries)[at] }
   claim every at in from..entries.size {
-    is_entry(entries[at], @shape(lines.starts[at], shape_of(lines.at(at), _text)))
+    is_entry(
+      entries[at],
+      @shape(lines.starts[at], lines.ink_ends[at], shape_of(lines.at(at), _text)),
+    )
   }
 
-  if @statements.is_empty() { return }
+  if @statements.is_empty() and @comments_end is none { return }
 
   for at in from..entries.size {
-    boundary = @boundary(lines.starts[at], Boundary.all[entries[at] / entries_per_boundary])
+    boundary = @boundary(
+      lines.starts[at],
+      lines.ink_ends[at],
+      Boundary.all[entries[at] / entries_per_boundary],
+    )
     entries[at] = u16(Int(boundary) * entries_per_boundary) + entries[at] % entries_per_boundary
   }
 }
@@ -623,7 +642,10 @@ inline fn Outline.find_roles(
   proved require are_measured(lines, from, _text, has_tabs),
     roles.size == levels.size == lines.starts.size
   proved require every at in from..roles.size {
-    is_entry(roles[at], _hints.shape(lines.starts[at], shape_of(lines.at(at), _text)))
+    is_entry(
+      roles[at],
+      _hints.shape(lines.starts[at], lines.ink_ends[at], shape_of(lines.at(at), _text)),
+    )
   }
 
   claim result.size == roles.size - from + 1

@@ -13,6 +13,14 @@ expect roles("f(a,\n    b,\n  c) \{\n    body\n}") == "LccLL"
 expect roles("[\n  1,\n  2,\n]") == "LLLL"
 expect roles("/* Terms:\n     one\n   two */\n   code") == "LccL"
 expect roles("/* a */ b\n  code") == "LL" and roles("/* a\n */ b\n  code") == "LcL"
+expect roles("\ta; /* b\nc\n \td\n*/ e /* f\n*/\ng") == "LccccL"
+expect roles("a;/* # b\nc */\nd(/* e\nf */)\n#define G /* h\ni */") == "LcLcLc"
+
+test "a path, a string or another comment opens no C comment" {
+  line = each("a/*", "$(a)/*", "\"a /*\"", "a // b /*", "a # b /*", "/* a */", "/*/")
+  expect roles("{line}\n  b\n*/") == "LLL"
+}
+
 expect roles("\tif (a\n\t    && b)\n\t\tc") == "LcL"
 expect roles("\tif a:\n\t    b\n\t    c\n\td") == "LLLL"
 expect roles("\t\ta\n\t    b") == "LL"

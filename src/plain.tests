@@ -14,6 +14,7 @@ data Row {
   whole_line: Text,      // the content, on past each string that spans lines, with an x for that
   ends_in_string: Bool,  // whether its last byte is in a string or a here-document
   is_statement: Bool,
+  may_open_comment: Bool = false,
 }
 
 fn has_word_at(content: [u8], at: Int, word: Str) -> Bool {
@@ -203,6 +204,7 @@ fn Entry.column(self, tab_width: Int) -> Int {
 }
 
 // Returns the ink with an x for each byte of its escapes, and then of its strings and C comments.
+// One of those that isn't closed has 0xff instead.
 fn masked(ink: Str) -> List<u8> {
   var bytes = copy ink.bytes
   for at in 1..bytes.size {
@@ -210,9 +212,11 @@ fn masked(ink: Str) -> List<u8> {
   }
 
   for at in 0..bytes.size {
-    if bytes[at..].starts_with("/*") and (at == 0 or blank.has(ink[at - 1])) {
-      end = ink[at..].find_bytes("*/").map(length => at + length + 2) else ink.size
-      for edit byte in bytes[at..end] { byte = 'x' }
+    if bytes[at..].starts_with("/*") and (at == 0 or " \t;,(\{".bytes.has(ink[at - 1])) {
+      end = ink[at..].find_bytes("*/").map(length => at + length + 2)
+      for edit byte in bytes[at..(end else ink.size)] {
+        byte = if end is none { 0xff } else { 'x' }
+      }
     }
 
     quote = [`"""`, "'''", `"`, "'", "`"].first_where(quote => bytes[at..].starts_with(quote))
@@ -223,6 +227,11 @@ fn masked(ink: Str) -> List<u8> {
   }
 
   bytes
+}
+
+fn opens_c_comment(ink: Str) -> Bool {
+  (code, comment) = masked(ink).cut(0xff)
+  comment is not none and not code.contains("//")
 }
 
 fn comment_start(ink: Str) -> Int {
@@ -286,16 +295,17 @@ fn entries_of(rows: [Row]) -> List<Entry> {
       since => since.is_doubtful and not since.continues and not has_open_bracket(since.code)
     )
     is_deeper = (entry.tabs, entry.spaces) > (above.level_tabs, above.level_spaces)
-    hangs = (above.code_ends_in(",\\&+") and not may_have_ended) or is_in_comment
+    hangs = above.code_ends_in(",\\&+") and not may_have_ended
     aligns = entry.tabs > 0
       and entry.spaces > 0
       and not above.code_ends_in("\{:")
       and (above.level_tabs == 0 or above.level_spaces == 0)
     entry.looks_lined_up = is_deeper and (hangs or aligns) and not indent.contains(" \t")
-    entry.continues = entry.looks_lined_up and not row.is_statement
+    entry.continues = (entry.looks_lined_up or is_in_comment) and not row.is_statement
 
     entry.may_be_level = entry.continues
-      and (above.level_is_jumbled or (not hangs and entry.column(1) <= above.level_spaces))
+      and (above.level_is_jumbled
+        or (not hangs and not is_in_comment and entry.column(1) <= above.level_spaces))
     entry.level_is_jumbled = if entry.continues {
       above.level_is_jumbled
     } else {
@@ -312,19 +322,20 @@ fn entries_of(rows: [Row]) -> List<Entry> {
 
     if entry.continues {
       (entry.level_tabs, entry.level_spaces) = (above.level_tabs, above.level_spaces)
-      if ink.contains("*/") { is_in_comment = false }
     } else {
       entry.level_tabs = entry.tabs
       entry.level_spaces = if indent.contains(" \t") { 0 } else { entry.spaces }
-      is_in_comment = ink.starts_with("/*") and not ink.contains("*/") and not row.is_statement
     }
+
+    if ink.contains("*/") or row.is_statement { is_in_comment = false }
+    if row.may_open_comment and start == ink.size and opens_c_comment(ink) { is_in_comment = true }
 
     if not row.starts_verbatim {
       entries.push(entry)
     } else if not entry.continues and entry.code != "" {
       // As after a colon, the next line isn't lined up.
       entry = Entry { ..above, code: ":" }
-      (is_in_comment, is_in_directive) = (false, false)
+      is_in_directive = false
     }
 
     lines.push(entry)
@@ -342,7 +353,8 @@ fn commonest_steps(entries: [Entry]) -> List<Int> {
   for at in 1..entries.size {
     step = entries[at].spaces - entries[at - 1].level_spaces
     has_tabs = entries[at].tabs > 0 or entries[at - 1].level_tabs > 0
-    if not has_tabs and not entries[at].looks_lined_up and 2 <= step <= 8 { steps.push(step) }
+    is_lined_up = entries[at].continues or entries[at].looks_lined_up
+    if not has_tabs and not is_lined_up and 2 <= step <= 8 { steps.push(step) }
   }
 
   most = steps.map(step => steps.count(other => other == step)).max()
@@ -424,6 +436,7 @@ fn fix_indents(edit rows: List<Row>, settings: Settings) {
       and entries.all(entry => entry.tabs == 0)
       and not rows.any(row => row.has_marker) {
     for entry in entries[1..] {
+      if entry.spaces < entry.level_spaces { continue }
       indent = " ".repeat(entry.spaces + entry.level_spaces / from * (to - from))
       rows[entry.row].content = indent + rows[entry.row].content[entry.indent.size..]
     }
@@ -464,7 +477,14 @@ fn fix_indents(edit rows: List<Row>, settings: Settings) {
 }
 
 fn fix_once(text: Str, settings: Settings) -> Text {
-  given = rows_of(text, strings_of(text, settings.strings), statements_of(text, settings).0)
+  var given = rows_of(text, strings_of(text, settings.strings), statements_of(text, settings).0)
+  last_close = given.find_last_where(
+    row => row.is_statement or (not row.starts_in_string and row.whole_line.contains("*/"))
+  )
+  if (settings.strings else syntax_of(text)) != :shell {
+    for edit row in given[..(last_close else 0)] { row.may_open_comment = not row.is_statement }
+  }
+
   var rows = copy given
   if settings.extent == :on { fix_indents(edit rows, settings) }
   if breaks_script(text, rows, settings) { rows = given }

@@ -26,6 +26,7 @@ pub type Scan {
   pub readonly starts_verbatim: ProofOnly<Bool>,
   pub readonly ends_verbatim: Bool,
   pub readonly starts_file: Bool,
+  pub readonly comments_end: Size?,          // that of its Scanner
   pub readonly verbatim_code: VerbatimCode,  // in this piece and those before it
   pub readonly structure: Structure,         // what this piece adds to a script's
   pub readonly unclosed_string: Size?,       // the line of the first that's still open
@@ -72,19 +73,22 @@ pub fn Scan.of(text: [u8], settings: Settings) -> Scan {
     or result.has_all_rows(text)
     or (settings.kind != :spaces and every at in 0..text.size { not may_indent(text, at) })
 
+  var scanner = Scanner()
+  scan = scanner.scan_whole(text, settings)
+  comments_end = scanner.stray_comment() else return scan
+  scanner = Scanner(comments_end)
+  scanner.scan_whole(text, settings)
+}
+
+fn Scanner.scan_whole(edit self, text: [u8], settings: Settings) -> Scan {
   // If tabs are all that a text is indented with, only a setting can make an indent depart.
   census = endings.take_census(text)
   may_depart = census.may_indent_with_spaces or settings.kind == :spaces
-  var scanner = Scanner {}
-  literals = scanner.lexer.read(text, settings.strings, first_line: 1)
+  literals = @lexer.read(text, settings.strings, first_line: 1)
   wants_rows = settings.extent == :on and may_depart
-  folded: List<u8>? = if wants_rows {
-    fold(text, literals, edit scanner.cut_line).text
-  } else {
-    none
-  }
+  folded: List<u8>? = if wants_rows { fold(text, literals, edit @cut_line).text } else { none }
 
-  scanner.read(text, census, literals, scanner.lexer.script.starts, folded, wants_rows)
+  @read(text, census, literals, @lexer.script.starts, folded, wants_rows)
 }
 
 pub fn Scan.add_to(self, edit survey: Survey, text: [u8]) {
@@ -116,7 +120,9 @@ pub inline fn Scan.has_loose_blank(self, text: [u8], end: Size) -> Bool {
 // What a piece needs to know of those before it.
 pub type Scanner {
   pub readonly is_verbatim: Bool = false,
-  has_begun: Bool = false,
+  offset: Size = 0,     // how much has been read, with each line that was cut off counted again
+  comments_end: Size?,  // as in Hints, by that offset
+  closed_to: Size = 0,  // each C comment that opens on a line before this has closed
   lexer: Lexer = Lexer(),
   outline: Outline = Outline(),
   interior: Interior = Interior {},
@@ -138,14 +144,20 @@ spec fn begins_after(rows: Rows, earlier: Outline, above: Row) -> Bool {
     and rows.levels.first() == above.level_spaces
 }
 
-pub fn Scanner.new() -> Scanner {
+pub fn Scanner.new(comments_end: Size? = none) -> Scanner {
   claim not result.is_verbatim
 
-  Scanner {}
+  Scanner { comments_end }
+}
+
+// A `/*` that never closes is no comment. If the text ends inside one, it has to be read again by a
+// new Scanner, with what this returns.
+pub fn Scanner.stray_comment(self) -> Size? {
+  if @outline.is_in_comment() { @closed_to } else { none }
 }
 
 // No count is near to overflowing.
-pub fn Scanner.has_room(self) -> Bool { @lexer.script.has_room() }
+pub fn Scanner.has_room(self) -> Bool { @offset <= 1 << 55 and @lexer.script.has_room() }
 
 // `first_line` is only for saying where a string is left open.
 pub fn Scanner.scan(edit self, piece: [u8], settings: Settings, first_line: Int = 1) -> Scan {
@@ -243,7 +255,7 @@ fn Scanner.read(
   }
 
   claim @above == old @above and result.literals == old literals
-  claim result.starts_file == not old @has_begun
+  claim result.starts_file == (old @offset == 0) and @offset == old @offset + text.size
 
   starts_verbatim: ProofOnly<Bool> = proof_only(@is_verbatim)
   whole = Span { from: 0, to: text.size }
@@ -256,7 +268,12 @@ fn Scanner.read(
 
   has_verbatim = spans.first() != whole
   ends = line_ends.count(text, census, spans, starts_verbatim)
-  var rows = Rows.of(@above, @outline, Hints { statements })
+  offset = @offset
+  @offset += text.size
+
+  // In a shell script, a `/*` is a path.
+  comments_end: Int? = if @lexer.is_shell() { 0 } else { @comments_end.map(end => end - offset) }
+  var rows = Rows.of(@above, @outline, Hints { statements, comments_end })
   if wants_rows {
     (code, code_census) = if folded is some(code) {
       (code[..], endings.take_census(code))
@@ -272,6 +289,12 @@ fn Scanner.read(
       text,
       starts_verbatim,
     )
+
+    if not @outline.is_in_comment() {
+      @closed_to = @offset
+    } else if last_comment_end(code, rows.hints) is some(end) {
+      @closed_to = offset + end
+    }
   }
 
   @interior.add_rows(rows.roles)
@@ -286,13 +309,21 @@ fn Scanner.read(
     text_above: @text_above,
     starts_verbatim,
     ends_verbatim: @is_verbatim,
-    starts_file: not replace(edit @has_begun, true),
+    starts_file: offset == 0,
+    comments_end: @comments_end,
     verbatim_code: @interior.verbatim_code(),
     structure: @lexer.script.structure,
     unclosed_string: @lexer.unclosed(),
     has_verbatim,
     folded,
   }
+}
+
+// A script's statement ends a C comment too.
+fn last_comment_end(code: [u8], hints: Hints) -> Size? {
+  from = code.find_last_bytes("*/")
+  statement = hints.statements.find_last_where(is_start => is_start) else return from
+  max(statement, from else 0)
 }
 
 // After the first, these are all the lines with ink before `to` that don't start in a region.

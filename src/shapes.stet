@@ -1,6 +1,6 @@
 // Boils a line down to what the outline needs to know of it.
 import ./blocks
-import ./comments { comment_from, has_doubtful_words, is_directive_line }
+import ./comments { comment_from, has_doubtful_words, is_directive_line, opens_c_comment_from }
 import ./line { indent_size, is_jumbled_line, spaces_of, tabs_of }
 
 // What the last byte of a line's code says about the next line, in most languages.
@@ -21,7 +21,7 @@ pub type Blanks = no_tabs | only_tabs | mixed | jumbled
 // How the ink ends, if it's all code.
 pub type Close = other | opens_block | runs_on | backslash
 
-// A line ends a C comment if it has a `*/`, and otherwise opens one if it begins with a `/*`. It
+// A line opens a C comment if it leaves a `/*` open, and otherwise ends one if it has a `*/`. It
 // takes a hint to know that it begins a script's statement.
 pub type Boundary = neither | opens_comment | ends_comment | begins_statement
 
@@ -91,10 +91,10 @@ pub spec fn shape_of_ink(ink: [u8], blanks: Blanks) -> Shape {
   Shape {
     close: close_of_byte(ink.last() else 'x'),
     blanks,
-    boundary: if any at in 0..ink.size - 1 { ink[at] == '*' and ink[at + 1] == '/' } {
-      :ends_comment
-    } else if ink.starts_with("/*") {
+    boundary: if opens_c_comment_from(ink, 0) {
       :opens_comment
+    } else if any at in 0..ink.size - 1 { ink[at] == '*' and ink[at + 1] == '/' } {
+      :ends_comment
     } else {
       :neither
     },
@@ -144,10 +144,10 @@ pub inline fn Shape.of(text: [u8], from: Size, to: Size, blanks: Blanks) -> Shap
   Shape {
     close: Close.all[Int(close_number(ink[ink.size - 1]))],
     blanks,
-    boundary: if blocks.has_pair(text, from, to, '*', '/') {
-      :ends_comment
-    } else if ink.starts_with("/*") {
+    boundary: if comments.leaves_c_comment_open(text, from, to) {
       :opens_comment
+    } else if blocks.has_pair(text, from, to, '*', '/') {
+      :ends_comment
     } else {
       :neither
     },

@@ -155,7 +155,10 @@ proof fn a_line_is_passed(
   spec above = Course { ..course, state: course.state_past(text, hints, first, start) }
   claim course.state_past(text, hints, first, to)
     == if ink_end > start {
-      above.state_below(text[start..ink_end], hints.shape(start, plain_shape(text[start..ink_end])))
+      above.state_below(
+        text[start..ink_end],
+        hints.shape(start, ink_end, plain_shape(text[start..ink_end])),
+      )
     } else {
       above.state
     }
