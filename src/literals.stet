@@ -150,7 +150,7 @@ pub fn Lexer.read(edit self, text: [u8], dictated: Syntax?, first_line: Size) ->
       continue
     }
 
-    start = at + next_sign(text[at..], syntax)
+    start = @next_sign(text, at, syntax)
     if start == text.size { break }
 
     if opened_by(text[start..], syntax) is some(open) {
@@ -160,8 +160,6 @@ pub fn Lexer.read(edit self, text: [u8], dictated: Syntax?, first_line: Size) ->
       at = end_of_line(text, start)
     } else if syntax == :shell {
       at = @pass_shell_sign(text, start, edit counter, edit lone_parens_end)
-    } else if syntax == :triple_quotes {
-      at = @script.pass_sign(text, start)
     } else {
       at = start + 1
     }
@@ -174,16 +172,15 @@ const blanks = ascii_set(" \t")
 const breaks = ascii_set("\r\n")
 
 // No other byte of code matters.
-const triple_quotes_signs = ascii_set("\"'#()[]\{}:\\\r\n")
 const backticks_signs = ascii_set("\"'`/")
 const shell_signs = ascii_set("\"'#\\<(\r\n")
 
-inline fn next_sign(code: [u8], syntax: Syntax) -> Size {
+inline fn Lexer.next_sign(edit self, text: [u8], from: Size, syntax: Syntax) -> Size {
   match syntax {
-    :triple_quotes => code.find_in_or_end(triple_quotes_signs)
-    :backticks => code.find_in_or_end(backticks_signs)
-    :shell => code.find_in_or_end(shell_signs)
-    :no_strings => code.size
+    :triple_quotes => @script.pass_code(text, from)
+    :backticks => from + text[from..].find_in_or_end(backticks_signs)
+    :shell => from + text[from..].find_in_or_end(shell_signs)
+    :no_strings => text.size
   }
 }
 

@@ -76,13 +76,14 @@ fn statements_of(text: Str, settings: Settings) -> (List<Int>, Bool) {
 
     for at, byte in line {
       if byte is '(' | '[' | '{' { brackets += 1 }
-      if byte is ')' | ']' | '}' { brackets = max(brackets - 1, 0) }
-      if byte == ':' and brackets == 0 {
-        is_header = line[at + 1..].trim_start_chars(spacing).first() is none | some('#' | '\\')
+      if byte is ')' | ']' | '}' { brackets -= 1 }
+      if byte == ':' and brackets <= 0 {
+        is_header |= line[at + 1..].trim_start_chars(spacing).first() is none | some('#' | '\\')
       }
     }
 
     is_continued = line.ends_with("\\")
+    if not is_continued { brackets = max(brackets, 0) }
   }
 
   (found, has_too_deep_line)
