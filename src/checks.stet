@@ -88,7 +88,7 @@ fn add_pieces(edit checker: Checker, source: Source, size: Size, edit reader: Re
   claim every original: List<u8> {
     text = source.contents(original).first_items(size)
     if succeeds and reads_agree(original) and text.size == size {
-      after_pieces(old checker, pieces_of(text, reader.piece_size)) == checker
+      identical(after_pieces(old checker, pieces_of(text, reader.piece_size)), some(checker))
     }
   }
 
@@ -100,8 +100,10 @@ fn add_pieces(edit checker: Checker, source: Source, size: Size, edit reader: Re
       text = source.contents(original).first_items(size)
       if reads_agree(original) and text.size == size {
         reader.is_reading(text)
-          and after_pieces(checker, reader.pieces_left(text))
-            == after_pieces(first, pieces_of(text, piece_size))
+          and identical(
+            after_pieces(checker, reader.pieces_left(text)),
+            after_pieces(first, pieces_of(text, piece_size)),
+          )
       }
     }
 

@@ -40,7 +40,6 @@ pub proof fn a_comments_end_changes_nothing(
 
 proof fn a_comment_hides_the_close(state: State, one: Shape, other: Shape, is_deeper: Bool) {
   require one.blanks == other.blanks, one.hash == other.hash
-  require (one.boundary == :opens_comment) == (other.boundary == :opens_comment)
   require (one.boundary == :begins_statement) == (other.boundary == :begins_statement)
   claim if state.pass(one, is_deeper) & has_comment != 0 {
     state.pass(other, is_deeper) == state.pass(one, is_deeper)
@@ -74,7 +73,7 @@ proof fn what_a_comment_passes_on(before: State, shape: Shape, is_deeper: Bool) 
   spec after = State.numbered(Int(role & state_bits) / 2)
   claim if role & has_comment != 0 {
     not after.is_in_directive
-      and (shape.boundary == :opens_comment or not after.is_in_comment)
+      and not after.is_in_comment
       and (after.lead != :runs_on
         or shape.hash is :after_runs_on | :after_runs_on_or_ended
         or (shape.hash is :lone_comment | :doubtful_lone_comment and before.lead == :runs_on))

@@ -81,6 +81,16 @@ pub fn Scan.of(text: [u8], settings: Settings) -> Scan {
 }
 
 fn Scanner.scan_whole(edit self, text: [u8], settings: Settings) -> Scan {
+  proved require identical(self, Scanner(@comments_end))
+  claim never panics
+  claim terminates
+  claim result.is_of(text) and not result.starts_verbatim and result.is_at_top()
+  claim settings.strings != :no_strings or result.literals.is_empty()
+  claim result.starts_file
+  claim settings.extent != :on
+    or result.has_all_rows(text)
+    or (settings.kind != :spaces and every at in 0..text.size { not may_indent(text, at) })
+
   // If tabs are all that a text is indented with, only a setting can make an indent depart.
   census = endings.take_census(text)
   may_depart = census.may_indent_with_spaces or settings.kind == :spaces
@@ -204,9 +214,10 @@ pub fn Scanner.scan(edit self, piece: [u8], settings: Settings, first_line: Int 
 // Reads the whole of a line that was cut off. Its row has been passed on already, and its markers
 // are followed in the pieces themselves.
 fn Scanner.read_again(edit self, line: [u8]) {
+  proved require @offset <= 1 << 55
   claim never panics
   claim terminates
-  claim @is_verbatim == old @is_verbatim
+  claim @is_verbatim == old @is_verbatim and @offset == old @offset + line.size
 
   is_verbatim = replace(edit @is_verbatim, @is_cut_line_verbatim)
   scan =
@@ -242,6 +253,7 @@ fn Scanner.read(
   proved require census.is_of(text), are_literals_of(literals, text, text.size)
   proved require not wants_rows or is_folded(folded else text, text, literals)
   proved require folded is none or not literals.is_empty()
+  proved require @offset <= (1 << 55) + (1 << 48)
   claim never panics
   claim terminates
   claim not wants_rows or result.has_all_rows(text)

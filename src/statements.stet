@@ -27,7 +27,14 @@ pub fn Script.new() -> Script { Script {} }
 // Its count isn't near to overflowing.
 pub fn Script.has_room(self) -> Bool { -(1 << 55) <= @open_brackets <= 1 << 55 }
 
+pub spec fn Script.has_reached(self, piece: [u8], at: Int) -> Bool {
+  @starts.size == piece.size and -(1 << 55) - 64 * at <= @open_brackets <= (1 << 55) + 64 * at
+}
+
 pub fn Script.begin_piece(edit self, text: [u8]) {
+  proved require @has_room()
+  claim @has_reached(text, 0)
+
   (@starts, @structure) = (List.filled(text.size, false), Structure {})
   @begin_line(text, 0)
 }
@@ -36,15 +43,14 @@ const spacing = ascii_set(" \t\u{c}")
 
 // Goes through the code from `from` on, and returns where the next string or comment begins.
 pub simd fn Script.pass_code(edit self, text: [u8], from: Size) -> Size {
-  proved require from <= text.size, @open_brackets.abs() <= (1 << 55) + from
+  proved require from <= text.size, @has_reached(text, from)
   claim never panics
   claim terminates
-  claim from <= result <= text.size and @open_brackets.abs() <= (1 << 55) + result
-  claim @starts.size == old @starts.size
+  claim from <= result <= text.size and @has_reached(text, result + 1)
 
   var at = from, code_start = from
   while at < text.size {
-    invariant from <= code_start <= at and @open_brackets.abs() <= (1 << 55) + min(at, text.size)
+    invariant from <= code_start <= at and @has_reached(text, min(at, text.size))
     decreases text.size - at
 
     // `[` and `]` differ from braces in one bit, as `"` does from `#`.
@@ -61,6 +67,7 @@ pub simd fn Script.pass_code(edit self, text: [u8], from: Size) -> Size {
 
     before_sign = (signs -% 1) & ~signs
     @open_brackets += (opens & before_sign).count_ones() - (closes & before_sign).count_ones()
+    prove signs == 0 or has_bit(signs, masks.first_set_bit(signs))
     at += masks.first_set_bit(signs)
     if signs == 0 { continue }
 
@@ -91,8 +98,8 @@ inline fn ends_in_colon(code: [u8]) -> Bool {
 
 // Returns `start`.
 inline fn Script.begin_line(edit self, text: [u8], start: Size) -> ignorable Size {
-  proved require start <= text.size
-  claim result == start
+  proved require start <= text.size == @starts.size
+  claim result == start and @starts.size == text.size and @open_brackets == old @open_brackets
 
   if not @is_due or @has_c_comment { return start }
 
