@@ -1,5 +1,9 @@
 # Notes
 
+## Open questions
+- Should a script get a new step if it then can't be given tabs? It does. So with steps of 4 and tabs
+  of 8, a script in steps of 2 gets steps of 4, still loads, and is reported as partly fixed.
+
 ## Rules that must always hold
 1. Only whitespace ever changes.
 2. A second run changes nothing.

@@ -164,6 +164,8 @@ written:
   mend, unless there's an error.
 - **If a tie is found, it's reported, and every indent is kept.** That later rounds still find it is
   checked on every call. If they didn't, the fix would stop with a panic or an error.
+- **A fix that says it kept the indents did keep them all.** That the report then says `left alone`, and
+  otherwise `partly fixed`, is only tested.
 - **If a string is found never to close, the file isn't changed,** and that's its only report.
 - **A file of at most 512 bytes that isn't UTF-8 isn't changed.**
 
@@ -179,12 +181,15 @@ printed, and its status reaches the exit code, is only tested.
 - **The SIMD scan finds what a plain loop over bytes would:** the regions, the endings, the trailing
   blanks, each line's indent and comment, whether it's only lined up, and the votes for tabs, spaces
   and each step. Lines are read from a copy with here-documents and strings that span lines taken out.
-  That copy is proved to have the file's own indents, and the rest of it is only tested.
+  That copy is proved to have the file's own indents, and the rest of it is only tested. So is finding
+  which `/*` never closes.
+- **A line that's found to begin a script's statement is never taken for a wrapped one,** if it's outside
+  the verbatim regions. Finding those lines is only tested.
 - **Once the convention is chosen, a round's edits are those of a plain pass over those lines,** which
   is `plain_mend` in src/mending.stet.
 - **Wrapping goes on through a verbatim region only if all of its code is lined up too.**
-- **How a `#` comment ends doesn't change how its line is read,** and no comment makes a later line look
-  wrapped. The first leaves out the comment's first character, and quotes. Both are just about what the
+- **How a `#` comment ends doesn't change how its line is read,** and no such comment makes a later line
+  look wrapped. The first leaves out the comment's first character, and quotes. Both are just about what the
   rule under "Comments" takes for a comment. That the whole report stays the same is only tested.
 
 The plain versions use the program's own rules for whether a line is lined up, and for its new indent.
@@ -194,9 +199,10 @@ So the proofs show that those rules are followed, and not that they're right.
 - **A tie in the votes is found,** unless the settings decide it, or a string never closes.
 - **No indent is converted if verbatim code was found to have the other kind.** Finding that code is
   only tested.
-- **With `insert_final_newline = true`, a fixed text is empty or ends in a line ending,** unless it's only
-  a byte order mark, it ends in a verbatim region or a backslash, or a string was found never to close.
-  That none is added in those cases, or inside a string, is only tested.
+- **No indent is changed if that was found to change a script's blocks.** Finding that is only tested.
+- **With `insert_final_newline = true`, a fixed text is empty or ends in a line ending,** unless it's
+  only a byte order mark, it ends in a verbatim region or a backslash, or a string was found never to
+  close. That none is added to such a mark, after a backslash or inside a string is only tested.
 - **A fix ends,** because it gives up with a panic after about as many rounds as the file has bytes.
   That it settles before then is only tested. Its only other panic is the check of a tie.
 
@@ -206,13 +212,15 @@ So the proofs show that those rules are followed, and not that they're right.
   a new step, which blocks tabs can't stand for, and two shortcuts: a small file with no space in any
   indent, and a large one in which no indent seems to depart, aren't judged line by line.
 - A large file gets the same report and fix as it would if it were read whole, even where a comment, a
-  directive, a backslash, a string or a here-document carries over from one piece to the next.
+  directive, a backslash, a bracket, a string or a here-document carries over from one piece to the next.
 - Strings are found as src/plain_strings.tests finds them. After a fix, it finds the same ones at the
   same places, but for their line endings.
-- Generated scripts keep their blocks when they're reindented, with comments, muddled tabs and spaces,
-  uneven steps and regions. **Real ones may not.** The known causes are a guessed tab width, a string or
-  comment that isn't recognized, and the three bugs in REVIEWS.md: a wrapped line that's less indented
-  than its statement, tabs that are wider than `indent_size`, and a wrapped header of an uneven block.
+- A `triple_quotes` script that Python 3 loads still loads after a fix, with the same blocks. Generated
+  ones do, with any wrapping, comments, indents and settings. The limits are those for strings and for a
+  guessed tab width. **Other scripts whose indents have a meaning may not,** since their statements are
+  only told by punctuation.
+- The inside of a `/* comment */` has no say in tabs or spaces, or in the step.
+- A change at any moment of a fix is kept, within the limit under "Changes during a fix".
 - A kill, a power cut or a failing disk leaves a file old or fixed, and two runs at once are safe.
 - Ctrl-C, SIGTERM or SIGHUP stops a fix within a few seconds, and leaves no draft.
 - Settings, walking folders, notes, line numbers and the wording of reports.
@@ -222,7 +230,8 @@ On four cores, with the files in the system's cache, it checks a tree of 200,000
 1.4 s and 27 MB. With a tenth of them to rewrite, `--fix` takes about 3 s and 41 MB.
 
 Each file is handled by one core, and one of over 128 KB is read in pieces: 1 GB of code takes about
-1 s to check and 5 s to fix, in about 10 MB. Following its strings about doubles those times, and the
-tree above was timed without that. Memory grows with the number of files, the number of findings and
-the longest line. Lines that strings join count as one, but the strings themselves may be of any size.
-Each round of a fix reads the whole file, and a muddled one can need a few.
+1 s to check and 5 s to fix, in about 10 MB. Following its strings about doubles those times, and a
+script takes about 3 s to check. The tree above was timed without either. Memory grows with the number
+of files, the number of findings, the longest line and the number of different indents in a script.
+Lines that strings join count as one, but the strings themselves may be of any size. Each round of a fix
+reads the whole file, and a muddled one can need a few. A `/*` that never closes takes one more reading.

@@ -1,5 +1,8 @@
 # Reviews
 
+Bugs 1 to 7 have since been fixed. So have the split block below `#if x \` and the final newline after a
+backslash. The rest is still so.
+
 ## 2027-01-07, at 264d14a
 
 ### Bugs
