@@ -143,7 +143,6 @@ pub fn Lexer.read(edit self, text: [u8], dictated: Syntax?, first_line: Size) ->
   if @open is some(open) { at = @pass(text, open, :rest_of_string, 0, edit found) }
   while at < text.size {
     invariant 0 <= at <= text.size and are_literals_of(found, text, at) and counter.is_before(at)
-    invariant syntax != :triple_quotes or @script.has_reached(text, at)
     decreases text.size - at
 
     if not @documents.is_empty() and (at == 0 or breaks.has(text[at - 1])) {

@@ -289,16 +289,6 @@ pub proof fn a_statement_sets_its_own_level(rows: Rows, text: [u8], at: Int) {
   require rows.are_outlined(text), 1 <= at < rows.roles.size
   require rows.hints.statements.get(rows.lines.starts[at]) == true
   claim rows.roles[at] & continues == 0 and rows.levels[at] == rows.lines.spaces[at]
-
-  unfold is_outlined(
-    text,
-    rows.hints,
-    rows.lines.at(at),
-    rows.approaches[at],
-    rows.courses[at],
-    rows.roles[at],
-    rows.levels[at],
-  )
 }
 
 // The outline is the last row's, carried on as far as `to`.

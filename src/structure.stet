@@ -11,9 +11,7 @@ pub fn Depth.of(margin: [u8]) -> Depth {
   claim terminates
 
   var depth = Depth {}
-  for at, byte in margin {
-    invariant 0 <= depth.wide <= 8 * at and 0 <= depth.narrow <= 8 * at
-
+  for byte in margin {
     depth = match byte {
       ' ' => Depth { wide: depth.wide + 1, narrow: depth.narrow + 1 }
       '\t' => Depth { wide: depth.wide / 8 * 8 + 8, narrow: depth.narrow + 1 }

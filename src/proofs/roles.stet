@@ -95,15 +95,6 @@ pub proof fn levels_without_spaces(rows: Rows, text: [u8], to: Int) {
   if to > 1 {
     at = to - 1
     levels_without_spaces(rows, text, at)
-    unfold is_outlined(
-      text,
-      rows.hints,
-      rows.lines.at(at),
-      rows.approaches[at],
-      rows.courses[at],
-      rows.roles[at],
-      rows.levels[at],
-    )
   }
 }
 
