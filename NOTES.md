@@ -86,7 +86,7 @@
   dictated step), its indentation is reported and left alone, as in a tie. So is one in which a line
   ends in `:` or `{`, has a deeper line below it, and isn't a whole number of tabs or dictated steps.
 - A script is working if Python 3 accepts its indents. One that isn't has the blocks that a tab's width
-  gives it, so a fix may repair it. It's still left alone if tabs would set two of its statements at odds.
+  gives it, so a fix may repair it. It's still left alone if tabs would add a TabError of their own.
 - A script in which no indent would change gets no report about its blocks.
 - Only the first of several lines in a row that are off the step gets a note.
 - Consecutive lines with the same departure are reported once, with a count.

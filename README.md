@@ -189,8 +189,9 @@ printed, and its status reaches the exit code, is only tested.
   is `plain_mend` in src/mending.stet.
 - **Wrapping goes on through a verbatim region only if all of its code is lined up too.**
 - **How a `#` comment ends doesn't change how its line is read,** and no such comment makes a later line
-  look wrapped. The first leaves out the comment's first character, and quotes. Both are just about what the
-  rule under "Comments" takes for a comment. That the whole report stays the same is only tested.
+  look wrapped. The first leaves out the comment's first character, and quotes. Both are just about
+  what the rule under "Comments" takes for a comment. That the whole report stays the same is only
+  tested.
 
 The plain versions use the program's own rules for whether a line is lined up, and for its new indent.
 So the proofs show that those rules are followed, and not that they're right.

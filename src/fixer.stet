@@ -467,8 +467,8 @@ pub fn most_rounds(size: Size) -> Int { size + 2 }
 
 pub fn give_up() -> never { panic("a fix doesn't settle") }
 
-// `text` is none if there was nothing to change. `findings` are those that are left. They may have
-// a doubt that only came of new indents, so it takes `kept_indents` to say that there are none.
+// `text` is none if there was nothing to change. `findings` are those that are left. `kept_indents`
+// is false if the fix was free to change some, as it is when a doubt only shows in a later round.
 pub data Fixed { text: List<u8>?, findings: Findings, kept_indents: Bool = true }
 
 spec fn is_all_that_is_left(findings: Findings, text: [u8], settings: Settings) -> Bool {

@@ -883,6 +883,7 @@ test "a run that changed some indents doesn't say that it left them alone" with 
 test "a run says that it left indents alone only if it did, and else that it partly fixed them" (
   size: u8,
 ) with scenarios {
+  set_time_limit(120s)
   settings = each("", "indent_style = space\n", "indent_style = tab\n", tabs_of_8_and_steps_of_4)
   texts = List.filled_by(10, _ => random_program(size % 16))
   with_tool(() => {

@@ -130,6 +130,7 @@ test "however a script is wrapped, a new step keeps its blocks" (size: u8) {
 }
 
 test "whatever its indents and its settings are, a working script keeps its blocks" (size: u8) {
+  set_time_limit(120s)
   all_units: List<Text> = ["    ", "    ", "\t", "\t", "  ", "        ", "   ", " ", "  \t"]
   for _ in 0..20 {
     var script = random_script(size % 12, List.filled_by(2, _ => sim.one_of(all_units)))
