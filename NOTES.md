@@ -1,9 +1,5 @@
 # Notes
 
-## Open questions
-- Should a script get a new step if it then can't be given tabs? It does. So with steps of 4 and tabs
-  of 8, a script in steps of 2 gets steps of 4, still loads, and is reported as partly fixed.
-
 ## Rules that must always hold
 1. Only whitespace ever changes.
 2. A second run changes nothing.
@@ -87,6 +83,8 @@
   ends in `:` or `{`, has a deeper line below it, and isn't a whole number of tabs or dictated steps.
 - A script is working if Python 3 accepts its indents. One that isn't has the blocks that a tab's width
   gives it, so a fix may repair it. It's still left alone if tabs would add a TabError of their own.
+- A script gets a new step even if it then can't be given tabs. So with steps of 4 and tabs of 8, a
+  script in steps of 2 gets steps of 4, still loads, and is reported as partly fixed.
 - A script in which no indent would change gets no report about its blocks.
 - Only the first of several lines in a row that are off the step gets a note.
 - Consecutive lines with the same departure are reported once, with a count.
