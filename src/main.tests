@@ -933,3 +933,117 @@ test "a comment's inside doesn't outvote the code, and a path opens no comment" 
       == CommandResult { exit_code: 1, stdout: "c.sh:4: spaces in the indent, expected tabs\n" }
   })
 }
+
+fn write_files(files: [(Str, Str)]) {
+  for (path, text) in files { write_file(path, text) }
+}
+
+// Writes the files below an .editorconfig that's a root, and has `settings` for all of them. Those
+// may go on with other sections.
+fn write_project(settings: Str, files: [(Str, Str)] = []) {
+  write_file(".editorconfig", "root = true\n[*]\n{settings}")
+  write_files(files)
+}
+
+test "a walk passes over version control, and a nearer .gitignore decides" with scenarios {
+  with_tool(() => {
+    write_project("", [("r/.gitignore", "*.log\nbuilt/\n"), ("r/src/.gitignore", "!kept.log\n")])
+    for path in ".git/x .hg/x a.log built/x src-old src/kept.log src/b".words() {
+      write_file("r/{path}", "a \n")
+    }
+
+    expected = ["src-old", "src/b", "src/kept.log"].map(path => "r/{path}:1: trailing blanks\n")
+    expect run_command("r") == CommandResult { exit_code: 1, stdout: expected.join("") }
+  })
+}
+
+test "a file's settings are the nearest ones, over those that are built in" with scenarios {
+  with_tool(() => {
+    write_project("indent_style = space\nindent_size = 4\n[win/*.\{c,h}]\nend_of_line = crlf\n", [
+      ("win/.editorconfig", "[*.h]\nend_of_line = unset\n"),
+      ("own/.editorconfig", "root = true\n"),
+      ("a.c", "a\n\tb\n"),
+      ("a.md", "a  \n\tb\n"),
+      ("a.yml", "a: \n  b: 1\n"),
+      ("own/c.c", "a\n\tb\n"),
+      ("win/b.c", "a\nb\n"),
+      ("win/b.h", "a\nb\n"),
+    ])
+    expect run_command("a.c a.md a.yml own/c.c win/b.c win/b.h") == CommandResult {
+      exit_code: 1,
+      stdout: "a.c:2: tabs in the indent, expected spaces\na.yml:1: trailing blanks\n"
+        + "win/b.c:1: ends in LF, expected CRLF (2 lines)\n",
+    }
+  })
+}
+
+test "a fix notes the first line of a block that's off the step, and moves none" with scenarios {
+  text = "a:\n    b\nc:\n    d\ne:\n  f\n  g\n"
+  with_tool(() => {
+    write_project("", [("odd", text)])
+    expect run_command("--fix odd")
+      == CommandResult { stdout: "odd:6: note: an indent of 2 is off the step of 4\n" }
+    expect read_file("odd") == text
+  })
+}
+
+test "a statement that would move, or a level that's less than a tab, is reported" with scenarios {
+  files = [("m.py", "if a:\n  b\n\u{c}  c\n"), ("n.c", "a\n  b\n\tc\n")]
+  with_tool(() => {
+    write_project("[m.py]\nindent_size = 4\n[n.c]\n{tabs_of_4}", files)
+    expect run_command("--fix m.py n.c") == CommandResult {
+      exit_code: 1,
+      stdout: "m.py: indentation left alone: a statement wouldn't stay in its block\n"
+        + "n.c: indentation left alone: a level of 2 spaces is less than a tab of 4\n",
+    }
+
+    for (path, text) in files { expect read_file(path) == text }
+  })
+}
+
+test "a fix goes on past a missing file and a binary one" with scenarios {
+  with_tool(() => {
+    write_project("", [("picture", "a \n\u{1} \n"), ("t", "a \n")])
+    result = run_command("--fix gone picture t")
+    expect result.exit_code == 2 and result.stdout == "t: fixed\n"
+    expect result.stderr.contains("no such file")
+    expect read_file("picture") == "a \n\u{1} \n" and read_file("t") == "a\n"
+  })
+}
+
+test "the lines below a stray /* are reported, and those in a comment aren't" with scenarios {
+  with_tool(() => {
+    write_project(tabs_of_4, [
+      ("closed.c", "a; /*\n    b;\n*/\n"),
+      ("open.c", "a; /*\n    b;\n"),
+      ("p.sh", "rm /*\n    b\nls */\n"),
+    ])
+    spaces = "spaces in the indent, expected tabs\n"
+    expect run_command("closed.c open.c p.sh")
+      == CommandResult { exit_code: 1, stdout: "open.c:2: {spaces}p.sh:2: {spaces}" }
+  })
+}
+
+test "in a tie between endings, LF wins, and then CRLF" with scenarios {
+  with_tool(() => {
+    write_project("", [("u", "a\r\nb\nc\r"), ("v", "a\rb\r\n")])
+    expect run_command("u v") == CommandResult {
+      exit_code: 1,
+      stdout: "u:1: ends in CRLF, expected LF\nu:3: ends in CR, expected LF\n"
+        + "v:1: ends in CR, expected CRLF\n",
+    }
+  })
+}
+
+test "a script gets its new step even if it then can't be given tabs" with scenarios {
+  with_tool(() => {
+    write_project(tabs_of_8_and_steps_of_4, [("s.py", "if a:\n  if b:\n    c\n")])
+    expect run_command("--fix s.py") == CommandResult {
+      exit_code: 1,
+      stdout: "s.py: fixed\n"
+        + "s.py: indentation partly fixed: a block's indent isn't a whole number of tabs of 8\n",
+    }
+
+    expect read_file("s.py") == "if a:\n    if b:\n        c\n"
+  })
+}
