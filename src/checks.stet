@@ -3,17 +3,18 @@ import ./dictated { Settings }
 import ./fixer { Checked, Checker }
 import ./marks { is_binary }
 import ./pieces { Binary, PieceSize, Reader, Source, pieces_of, reads_agree }
+import ./strays { Strays }
 
 // What any run finds in a file that holds `text`. To a proof, it's none if that would panic.
 pub spec fn checked(text: [u8], settings: Settings, piece_size: PieceSize) -> Checked? {
   if text.size <= piece_size { return fixer.checked_whole(text, settings) }
 
   all = pieces_of(text, piece_size)
-  hopeful = try after_pieces(try new_checker(settings, none), all)
-  first = if hopeful.stray_comment is none {
-    hopeful
+  hopeful = try after_pieces(try new_checker(settings, :unknown), all)
+  first = if hopeful.found_strays() is some(strays) {
+    try after_pieces(try new_checker(settings, strays), all)
   } else {
-    try after_pieces(try new_checker(settings, hopeful.stray_comment), all)
+    hopeful
   }
 
   if first.misjudged == 0 { return finished(first) }
@@ -28,9 +29,7 @@ spec fn after_pieces(checker: Checker, pieces: [List<u8>]) -> Checker? {
 }
 
 // These let a proof name the steps of a check.
-fn new_checker(settings: Settings, comments_end: Size?) -> Checker? {
-  Checker(settings, comments_end)
-}
+fn new_checker(settings: Settings, strays: Strays) -> Checker? { Checker(settings, strays) }
 
 fn rewound(checker: Checker) -> Checker? { checker.rewound() }
 fn finished(checker: Checker) -> Checked? { (copy checker).finish() }
@@ -65,8 +64,8 @@ pub fn check(source: Source, size: Size, settings: Settings, edit reader: Reader
 
   var checker = Checker(settings)
   add_pieces(edit checker, source, size, edit reader)
-  if checker.stray_comment is some(comments_end) {
-    checker = Checker(settings, comments_end)
+  if checker.found_strays() is some(strays) {
+    checker = Checker(settings, strays)
     add_pieces(edit checker, source, size, edit reader)
   }
 

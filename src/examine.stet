@@ -11,7 +11,6 @@ import ./indents { indents_of }
 import ./marks { ends_line, is_binary, is_raw }
 import ./patch
 import ./pieces { Binary, PieceSize, Reader, Source, reads_agree }
-import ./scan { Scanner }
 import ./targets { Target }
 import ./verbatim { ends_in_region }
 
@@ -301,7 +300,7 @@ fn rewrite(
     if succeeds and reads_agree(original) and text.size == size { stands_for(draft, text) }
   }
 
-  var scanner = Scanner(judgment.comments_end)
+  var scanner = judgment.scanner()
   reader.rewind()
   while reader.advance(source, size) {
     invariant draft.is_disk_sound and (reader.is_done or ends_line(draft.original))

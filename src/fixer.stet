@@ -12,6 +12,7 @@ import ./mending {
 import ./outline
 import ./patch { is_faithful }
 import ./scan as scans { Scan, Scanner }
+import ./strays { Strays }
 import ./structure { Structure }
 import ./survey as surveys { Survey, has_tied_steps, max_width, min_width, plain_count }
 import ./verbatim { ends_in_region }
@@ -67,24 +68,27 @@ fn Finding.is_continued_by(self, next: Finding) -> Bool {
 }
 
 // A scanned text's convention, and whether any of its indents could depart from that.
-pub type Judgment {
-  convention: Convention,
-  may_depart: Bool,
-  pub readonly comments_end: Size? = none,  // for a Scanner that reads the text again
+pub type Judgment { convention: Convention, may_depart: Bool, strays: Strays = :unknown }
+
+// Returns a Scanner that reads the text as it was read for this judgment.
+pub fn Judgment.scanner(self) -> Scanner {
+  claim not result.is_verbatim
+
+  Scanner(@strays)
 }
 
 pub spec fn Judgment.is_in_doubt(self) -> Bool { @convention.indentation is :undecided(_) }
 
-fn Judgment.of(survey: Survey, settings: Settings, comments_end: Size?) -> Judgment {
+fn Judgment.of(survey: Survey, settings: Settings, strays: Strays) -> Judgment {
   convention = Convention.of(survey, settings)
-  Judgment { convention, may_depart: not convention.keeps_indents(survey), comments_end }
+  Judgment { convention, may_depart: not convention.keeps_indents(survey), strays }
 }
 
 fn Judgment.with_doubt(self, doubt: Doubt) -> Judgment {
   Judgment {
     convention: Convention { ..@convention, indentation: :undecided(doubt) },
     may_depart: false,
-    comments_end: @comments_end,
+    strays: @strays,
   }
 }
 
@@ -134,7 +138,7 @@ fn judge(text: [u8], scan: Scan, settings: Settings) -> Judgment {
   }
 
   prove if has_tied_steps(rows) { indentation.has_tie(survey.steps) and survey.space_lines > 0 }
-  judgment = Judgment.of(survey, settings, scan.comments_end)
+  judgment = Judgment.of(survey, settings, scan.rows.hints.strays)
   proof if scan.is_at_top() and not judgment.may_depart {
     departures.kept_indents_need_no_edit(text, scan, survey, judgment.convention)
   }
@@ -333,28 +337,25 @@ pub type Checker {
   line: Int = 1,
   offset: Size = 0,
   unclosed_string: Size? = none,
-  pub readonly misjudged: Size = 0,          // how many bytes have to be added again
-  pub readonly stray_comment: Size? = none,  // as a Scanner's, for a new Checker
-  later: List<Finding>? = none,              // once it's rewound, the findings beyond those
+  pub readonly misjudged: Size = 0,  // how many bytes have to be added again
+  later: List<Finding>? = none,      // once it's rewound, the findings beyond those
 }
 
-pub fn Checker.new(settings: Settings, comments_end: Size? = none) -> Checker {
-  Checker {
-    settings,
-    judgment: Judgment.of(Survey {}, settings, comments_end),
-    scanner: Scanner(comments_end),
-  }
+pub fn Checker.new(settings: Settings, strays: Strays = :unknown) -> Checker {
+  judgment = Judgment.of(Survey {}, settings, strays)
+  Checker { settings, judgment, scanner: judgment.scanner() }
 }
+
+pub fn Checker.found_strays(self) -> Strays? { @scanner.stray_search.found() }
 
 pub fn Checker.add(edit self, piece: [u8]) {
   scan = @scanner.scan(piece, @settings, @line)
   if @later is none {
     @unclosed_string = scan.unclosed_string
-    @stray_comment = @scanner.stray_comment()
     scan.add_to(edit @survey, piece)
     @structure.add(scan.structure)
     guess = @judgment.convention
-    @judgment = Judgment.of(@survey, @settings, scan.comments_end)
+    @judgment = Judgment.of(@survey, @settings, @judgment.strays)
     if @judgment.convention != guess { (@ledger, @misjudged) = (Ledger {}, @offset) }
   }
 
@@ -367,7 +368,7 @@ pub fn Checker.rewound(take self) -> Checker {
   Checker {
     settings: @settings,
     judgment: @judgment,
-    scanner: Scanner(@judgment.comments_end),
+    scanner: @judgment.scanner(),
     survey: @survey,
     structure: take @structure,
     unclosed_string: @unclosed_string,

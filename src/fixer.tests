@@ -221,8 +221,8 @@ fn each_piece(text: [u8], lines: Int, visit: fn([u8])) {
 fn check_pieces(text: [u8], settings: Settings, lines: Int) -> Findings {
   var checker = Checker(settings)
   each_piece(text, lines, piece => checker.add(piece))
-  if checker.stray_comment is some(comments_end) {
-    checker = Checker(settings, comments_end)
+  if checker.found_strays() is some(strays) {
+    checker = Checker(settings, strays)
     each_piece(text, lines, piece => checker.add(piece))
   }
 

@@ -17,6 +17,7 @@ import ./shapes {
   Blanks, Boundary, Shape, Tail, close_count, close_number, plain_shape, shape_count, shape_of_ink,
   shapes_per_boundary, tail_of,
 }
+import ./strays { Strays }
 import ./verbatim { Span }
 
 // The width of an indent step or of a tab, in columns.
@@ -25,13 +26,14 @@ pub type Width = Int where 1 <= it <= 255
 pub data Indent { tabs: Size = 0, spaces: Size = 0 }
 
 // What a line's own bytes don't show. `statements` is true at each offset where a line starts that
-// begins a script's statement. No line that goes past `comments_end` opens a C comment.
-pub data Hints { statements: List<Bool> = [], comments_end: Int? = none }
+// begins a script's statement.
+pub data Hints { statements: List<Bool> = [], strays: Strays = :unknown }
 
 inline fn Hints.boundary(self, start: Int, ink_end: Int, found: Boundary) -> Boundary {
   if @statements.get(start) == true { return :begins_statement }
-  is_stray = found == :opens_comment and @comments_end is some(end) and ink_end > end
-  if is_stray { :ends_comment } else { found }
+
+  // No comment is open below a stray. `:neither` would lose the close in a line like `*/ rm /*`.
+  if found == :opens_comment and @strays.cover(ink_end) { :ends_comment } else { found }
 }
 
 inline fn Hints.shape(self, start: Int, ink_end: Int, found: Shape) -> Shape {
@@ -624,7 +626,7 @@ inline fn Hints.apply(self, _text: [u8], lines: Lines, from: Size, edit entries:
     )
   }
 
-  if @statements.is_empty() and @comments_end is none { return }
+  if @statements.is_empty() and @strays == :unknown { return }
 
   for at in from..entries.size {
     boundary = @boundary(

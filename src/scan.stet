@@ -9,6 +9,7 @@ import ./lines as line_columns { Lines }
 import ./literals as strings { Lexer, Literal, are_literals_of, is_inside }
 import ./marks
 import ./outline { Course, Hints, Interior, Outline, Row, Rows, VerbatimCode }
+import ./strays { StraySearch, Strays }
 import ./structure { Structure }
 import ./survey { Survey }
 import ./verbatim {
@@ -26,7 +27,6 @@ pub type Scan {
   pub readonly starts_verbatim: ProofOnly<Bool>,
   pub readonly ends_verbatim: Bool,
   pub readonly starts_file: Bool,
-  pub readonly comments_end: Size?,          // that of its Scanner
   pub readonly verbatim_code: VerbatimCode,  // in this piece and those before it
   pub readonly structure: Structure,         // what this piece adds to a script's
   pub readonly unclosed_string: Size?,       // the line of the first that's still open
@@ -75,13 +75,12 @@ pub fn Scan.of(text: [u8], settings: Settings) -> Scan {
 
   var scanner = Scanner()
   scan = scanner.scan_whole(text, settings)
-  comments_end = scanner.stray_comment() else return scan
-  scanner = Scanner(comments_end)
+  scanner = Scanner(scanner.stray_search.found() else return scan)
   scanner.scan_whole(text, settings)
 }
 
 fn Scanner.scan_whole(edit self, text: [u8], settings: Settings) -> Scan {
-  proved require identical(self, Scanner(@comments_end))
+  proved require identical(self, Scanner(@stray_search.known))
   claim never panics
   claim terminates
   claim result.is_of(text) and not result.starts_verbatim and result.is_at_top()
@@ -130,9 +129,8 @@ pub inline fn Scan.has_loose_blank(self, text: [u8], end: Size) -> Bool {
 // What a piece needs to know of those before it.
 pub type Scanner {
   pub readonly is_verbatim: Bool = false,
-  offset: Size = 0,     // how much has been read, with each line that was cut off counted again
-  comments_end: Size?,  // as in Hints, by that offset
-  closed_to: Size = 0,  // each C comment that opens on a line before this has closed
+  pub readonly stray_search: StraySearch,
+  offset: Size = 0,  // how much has been read, with each line that was cut off counted again
   lexer: Lexer = Lexer(),
   outline: Outline = Outline(),
   interior: Interior = Interior {},
@@ -154,16 +152,10 @@ spec fn begins_after(rows: Rows, earlier: Outline, above: Row) -> Bool {
     and rows.levels.first() == above.level_spaces
 }
 
-pub fn Scanner.new(comments_end: Size? = none) -> Scanner {
+pub fn Scanner.new(strays: Strays = :unknown) -> Scanner {
   claim not result.is_verbatim
 
-  Scanner { comments_end }
-}
-
-// A `/*` that never closes is no comment. If the text ends inside one, it has to be read again by a
-// new Scanner, with what this returns.
-pub fn Scanner.stray_comment(self) -> Size? {
-  if @outline.is_in_comment() { @closed_to } else { none }
+  Scanner { stray_search: StraySearch(strays) }
 }
 
 // No count is near to overflowing.
@@ -283,9 +275,13 @@ fn Scanner.read(
   offset = @offset
   @offset += text.size
 
-  // In a shell script, a `/*` is a path.
-  comments_end: Int? = if @lexer.is_shell() { 0 } else { @comments_end.map(end => end - offset) }
-  var rows = Rows.of(@above, @outline, Hints { statements, comments_end })
+  strays: Strays = if @lexer.is_shell() {
+    :everywhere
+  } else {
+    @stray_search.known.seen_from(offset)
+  }
+
+  var rows = Rows.of(@above, @outline, Hints { statements, strays })
   if wants_rows {
     (code, code_census) = if folded is some(code) {
       (code[..], endings.take_census(code))
@@ -302,11 +298,7 @@ fn Scanner.read(
       starts_verbatim,
     )
 
-    if not @outline.is_in_comment() {
-      @closed_to = @offset
-    } else if last_comment_end(code, rows.hints) is some(end) {
-      @closed_to = offset + end
-    }
+    @stray_search.add(code, rows.hints.statements, offset, @outline.is_in_comment())
   }
 
   @interior.add_rows(rows.roles)
@@ -322,20 +314,12 @@ fn Scanner.read(
     starts_verbatim,
     ends_verbatim: @is_verbatim,
     starts_file: offset == 0,
-    comments_end: @comments_end,
     verbatim_code: @interior.verbatim_code(),
     structure: @lexer.script.structure,
     unclosed_string: @lexer.unclosed(),
     has_verbatim,
     folded,
   }
-}
-
-// A script's statement ends a C comment too.
-fn last_comment_end(code: [u8], hints: Hints) -> Size? {
-  from = code.find_last_bytes("*/")
-  statement = hints.statements.find_last_where(is_start => is_start) else return from
-  max(statement, from else 0)
 }
 
 // After the first, these are all the lines with ink before `to` that don't start in a region.
