@@ -3,23 +3,27 @@ import ./dictated { Settings }
 import ./fixer { Checked, Checker }
 import ./marks { is_binary }
 import ./pieces { Binary, PieceSize, Reader, Source, pieces_of, reads_agree }
-import ./strays { Strays }
 
 // What any run finds in a file that holds `text`. To a proof, it's none if that would panic.
 pub spec fn checked(text: [u8], settings: Settings, piece_size: PieceSize) -> Checked? {
   if text.size <= piece_size { return fixer.checked_whole(text, settings) }
 
-  all = pieces_of(text, piece_size)
-  hopeful = try after_pieces(try new_checker(settings, :unknown), all)
-  first = if hopeful.found_strays() is some(strays) {
-    try after_pieces(try new_checker(settings, strays), all)
-  } else {
-    hopeful
-  }
+  first = try new_checker(settings)
+  finished(try after_readings(first, text, text.size, piece_size, fixer.most_readings))
+}
 
-  if first.misjudged == 0 { return finished(first) }
-  again = pieces_of(text.first_items(first.misjudged), piece_size)
-  finished(try after_pieces(try rewound(first), again))
+// The next reading is of the text's first `wanted` bytes.
+spec fn after_readings(
+  checker: Checker,
+  text: [u8],
+  wanted: Size,
+  piece_size: PieceSize,
+  readings_left: Int,
+) -> Checker? {
+  if wanted == 0 or readings_left <= 0 { return checker }
+  all = pieces_of(text.first_items(wanted), piece_size)
+  (next, again) = try rewound(try after_pieces(checker, all))
+  after_readings(next, text, min(again, text.size), piece_size, readings_left - 1)
 }
 
 spec fn after_pieces(checker: Checker, pieces: [List<u8>]) -> Checker? {
@@ -29,10 +33,14 @@ spec fn after_pieces(checker: Checker, pieces: [List<u8>]) -> Checker? {
 }
 
 // These let a proof name the steps of a check.
-fn new_checker(settings: Settings, strays: Strays) -> Checker? { Checker(settings, strays) }
-
-fn rewound(checker: Checker) -> Checker? { checker.rewound() }
+fn new_checker(settings: Settings) -> Checker? { Checker(settings) }
 fn finished(checker: Checker) -> Checked? { (copy checker).finish() }
+
+fn rewound(checker: Checker) -> (Checker, Size)? {
+  var next = copy checker
+  wanted = next.rewind()
+  (next, wanted)
+}
 
 fn after_piece(checker: Checker, piece: [u8]) -> Checker? {
   var next = copy checker
@@ -62,17 +70,24 @@ pub fn check(source: Source, size: Size, settings: Settings, edit reader: Reader
     return fixer.check_whole(reader.piece(), settings)
   }
 
-  var checker = Checker(settings)
-  add_pieces(edit checker, source, size, edit reader)
-  if checker.found_strays() is some(strays) {
-    checker = Checker(settings, strays)
-    add_pieces(edit checker, source, size, edit reader)
-  }
+  var checker = Checker(settings), wanted = size
+  spec first = checker
+  spec piece_size = reader.piece_size
+  for reading in 0..fixer.most_readings {
+    invariant wanted <= size and reader.piece_size == piece_size
+    invariant every original: List<u8> {
+      text = source.contents(original)
+      if reads_agree(original) and text.size == size {
+        identical(
+          after_readings(checker, text, wanted, piece_size, fixer.most_readings - reading),
+          after_readings(first, text, size, piece_size, fixer.most_readings),
+        )
+      }
+    }
 
-  misjudged = min(checker.misjudged, size)
-  if misjudged > 0 {
-    checker = checker.rewound()
-    add_pieces(edit checker, source, misjudged, edit reader)
+    if wanted == 0 { break }
+    add_pieces(edit checker, source, wanted, edit reader)
+    wanted = min(checker.rewind(), size)
   }
 
   checker.finish()

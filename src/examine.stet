@@ -52,8 +52,8 @@ fn stat_of(file: io.File) -> Stat {
   file.stat() catch e { fail e.reason }
 }
 
-// How often a large file is read before its changing is an error.
-const most_readings = 3
+// How often a large file is checked before its changing is an error.
+const most_tries = 3
 
 // Checks a large file, once it holds still or only grows. The Stat is from before it was read.
 fn check_large(file: io.File, settings: Settings, edit reader: Reader) -> (Checked, Stat) {
@@ -71,7 +71,7 @@ fn check_large(file: io.File, settings: Settings, edit reader: Reader) -> (Check
   }
 
   var before = stat_of(file)
-  for _ in 0..most_readings {
+  for _ in 0..most_tries {
     // It may have shrunk since it was listed.
     if before.size <= most_raw_bytes
         and looks_binary(pieces.read_start(source_of(file), before.size)) {

@@ -323,10 +323,11 @@ pub fn check(text: [u8], settings: Settings = Settings {}) -> Findings {
   check_whole(text, settings).findings
 }
 
-// Checks a text that's too long to hold, in pieces that are whole lines.
+// Checks a text that's too long to hold, in pieces that are whole lines. Add all the pieces, then
+// those that `rewind` asks for until it asks for none, and then `finish`.
 //
 // Each piece is judged by the evidence so far, which soon stops changing the convention. So only
-// the pieces before its last change have to be added again, once it's `rewound`.
+// the pieces before its last change are misjudged.
 pub type Checker {
   settings: Settings,
   judgment: Judgment,
@@ -337,16 +338,14 @@ pub type Checker {
   line: Int = 1,
   offset: Size = 0,
   unclosed_string: Size? = none,
-  pub readonly misjudged: Size = 0,  // how many bytes have to be added again
-  later: List<Finding>? = none,      // once it's rewound, the findings beyond those
+  misjudged: Size = 0,           // how many bytes those pieces have
+  later: List<Finding>? = none,  // while they're added again, the findings beyond them
 }
 
 pub fn Checker.new(settings: Settings, strays: Strays = :unknown) -> Checker {
   judgment = Judgment.of(Survey {}, settings, strays)
   Checker { settings, judgment, scanner: judgment.scanner() }
 }
-
-pub fn Checker.found_strays(self) -> Strays? { @scanner.stray_search.found() }
 
 pub fn Checker.add(edit self, piece: [u8]) {
   scan = @scanner.scan(piece, @settings, @line)
@@ -364,17 +363,27 @@ pub fn Checker.add(edit self, piece: [u8]) {
   @offset += piece.size
 }
 
-pub fn Checker.rewound(take self) -> Checker {
-  Checker {
-    settings: @settings,
-    judgment: @judgment,
-    scanner: @judgment.scanner(),
-    survey: @survey,
-    structure: take @structure,
-    unclosed_string: @unclosed_string,
-    later: take @ledger.findings,
+// Goes back to the top if another reading is needed. Returns how many of the text's first bytes
+// have to be added again, which is 0 if none is.
+pub fn Checker.rewind(edit self) -> Size {
+  if @later is not none { return 0 }
+
+  if @scanner.stray_search.found() is some(strays) {
+    size = @offset
+    self = Checker(@settings, strays)
+    return size
   }
+
+  if @misjudged > 0 {
+    @later = replace(edit @ledger, Ledger {}).findings
+    (@scanner, @line, @offset) = (@judgment.scanner(), 1, 0)
+  }
+
+  @misjudged
 }
+
+// The first reading may be misled by a stray, and the second may misjudge some pieces.
+pub const most_readings = 3
 
 pub fn Checker.finish(take self) -> Checked {
   if @unclosed_string is some(line) { return Checked.left_alone(line) }

@@ -219,19 +219,14 @@ fn each_piece(text: [u8], lines: Int, visit: fn([u8])) {
 }
 
 fn check_pieces(text: [u8], settings: Settings, lines: Int) -> Findings {
-  var checker = Checker(settings)
-  each_piece(text, lines, piece => checker.add(piece))
-  if checker.found_strays() is some(strays) {
-    checker = Checker(settings, strays)
-    each_piece(text, lines, piece => checker.add(piece))
+  var checker = Checker(settings), wanted = text.size
+  for _ in 0..most_readings {
+    each_piece(text[..wanted], lines, piece => checker.add(piece))
+    wanted = checker.rewind()
+    if wanted == 0 { break }
   }
 
-  misjudged = checker.misjudged
-  if misjudged > 0 {
-    checker = checker.rewound()
-    each_piece(text[..misjudged], lines, piece => checker.add(piece))
-  }
-
+  expect wanted == 0
   checker.finish().findings
 }
 
