@@ -51,15 +51,23 @@ data State {
   is_in_directive: Bool = false,  // whether a C directive goes on in the next line
 }
 
-const state_count = 3 * 4 * 2 * 2
+// A state is packed as a number whose digits are its fields, from `lead` down. That's doubled, so
+// that the table can use the lowest bit for whether the next line is deeper.
+const packed_state_limit = 3 * 4 * 2 * 2 * 2
 
-fn State.number(self) -> Int {
-  ((Int(@lead) * 4 + Int(@level)) * 2 + Int(@is_in_comment)) * 2 + Int(@is_in_directive)
+spec fn is_packed_state(packed: Int) -> Bool {
+  0 <= packed < packed_state_limit and packed % 2 == 0
 }
 
-fn State.numbered(number: Size) -> State {
-  require number < state_count
+fn State.packed(self) -> u16 {
+  number = ((Int(@lead) * 4 + Int(@level)) * 2 + Int(@is_in_comment)) * 2 + Int(@is_in_directive)
+  u16(2 * number)
+}
 
+fn State.unpacked(packed: Size) -> State {
+  require packed < packed_state_limit
+
+  number = packed / 2
   State {
     lead: Lead.all[number / 16],
     level: Blanks.all[number / 4 % 4],
@@ -68,7 +76,14 @@ fn State.numbered(number: Size) -> State {
   }
 }
 
-// A line's role is twice the number of the state after it, and these flags.
+// The state below a line that has this role.
+inline fn State.after(role: u16) -> State {
+  require role & state_bits < packed_state_limit
+
+  State.unpacked(role & state_bits)
+}
+
+// A line's role is the packed state below it, and these flags.
 const state_bits = u16(126)
 pub const regains_level = u16(1)  // It looks lined up, but begins a statement.
 const keeps_level = u16(1) << 7   // The latest code's level stays as it was.
@@ -86,7 +101,7 @@ pub const leads_into_block = u16(1) << 15  // The latest code opens a block.
 // Returns the role of the next line. `is_deeper` compares its indent with the latest code's level.
 fn State.pass(self, shape: Shape, is_deeper: Bool) -> u16 {
   claim never panics
-  claim result & state_bits < entries_per_shape and (result & state_bits) % 2 == 0
+  claim is_packed_state(result & state_bits)
   claim (result & is_jumbled != 0) == (shape.blanks == :jumbled)
   claim (result & is_tabbed != 0) == (shape.blanks != :no_tabs)
   claim result & continues != 0 or (result & level_is_mixed != 0) == (shape.blanks == :mixed)
@@ -131,7 +146,7 @@ fn State.pass(self, shape: Shape, is_deeper: Bool) -> u16 {
     is_in_directive: (@is_in_directive or hash == :begins_directive) and shape.close == :backslash,
   }
 
-  u16(2 * after.number())
+  after.packed()
     | flag(regains_level, looks_lined_up and not is_continuation)
     | flag(keeps_level, is_continuation or is_lone_comment)
     | flag(has_comment, hash is not :nothing | :begins_directive)
@@ -147,12 +162,25 @@ fn State.pass(self, shape: Shape, is_deeper: Bool) -> u16 {
 // Returns whether the line is only a # comment, and isn't lined up.
 pub inline fn is_passed_over(role: u16) -> Bool { role & (keeps_level | continues) == keeps_level }
 
+// Returns whether the line continues one with a jumbled indent. Such an indent is taken to be only
+// its tabs, though it may be deeper.
+inline fn continues_jumbled_level(role: u16) -> Bool {
+  claim if is_packed_state(role & state_bits) {
+    result == (role & continues != 0 and State.after(role).level == :jumbled)
+  }
+
+  // A packed level has two bits to itself, and `:jumbled` sets both. So one mask can test many
+  // roles at once, with nothing unpacked.
+  wanted = continues | State { level: :jumbled }.packed()
+  role & wanted == wanted
+}
+
 fn flag(bit: u16, is_set: Bool) -> u16 {
   if is_set { bit } else { 0 }
 }
 
 // For each shape, there's an entry for each state with a line that's deeper, and one that isn't.
-const entries_per_shape = 2 * state_count
+const entries_per_shape = packed_state_limit
 const entries_per_boundary = shapes_per_boundary * entries_per_shape
 
 type RoleTable { roles: List<u16> }
@@ -162,8 +190,7 @@ type RoleTable { roles: List<u16> }
 fn role_at(at: Size) -> u16 {
   require at < shape_count * entries_per_shape
 
-  State.numbered(at % entries_per_shape / 2)
-    .pass(Shape.numbered(at / entries_per_shape), at % 2 == 1)
+  State.unpacked(at % entries_per_shape).pass(Shape.numbered(at / entries_per_shape), at % 2 == 1)
 }
 
 fn RoleTable.new() -> RoleTable {
@@ -173,25 +200,24 @@ fn RoleTable.new() -> RoleTable {
 const role_table = RoleTable()
 
 // What one part of a text passes on to the next.
-pub type Outline { state: u16 = 0, code_level: Indent = Indent {} }
+pub type Outline { packed_state: u16 = 0, code_level: Indent = Indent {} }
   claim @course().is_valid()
 
 pub fn Outline.new() -> Outline { Outline {} }
 
-pub fn Outline.is_in_comment(self) -> Bool { State.numbered(Int(@state) / 2).is_in_comment }
+fn Outline.state(self) -> State { State.unpacked(@packed_state) }
 
-// The same, for the plain version.
+pub fn Outline.is_in_comment(self) -> Bool { @state().is_in_comment }
+
+// The same, for the plain version. Its state is packed too.
 pub spec data Course { state: Int, tabs: Int, spaces: Int }
 
 pub spec fn Outline.course(self) -> Course {
-  Course { state: @state, tabs: @code_level.tabs, spaces: @code_level.spaces }
+  Course { state: @packed_state, tabs: @code_level.tabs, spaces: @code_level.spaces }
 }
 
 spec fn Course.is_valid(self) -> Bool {
-  0 <= @state < entries_per_shape
-    and @state % 2 == 0
-    and 0 <= @tabs <= 1 << 48
-    and 0 <= @spaces <= 1 << 48
+  is_packed_state(@state) and 0 <= @tabs <= 1 << 48 and 0 <= @spaces <= 1 << 48
 }
 
 // The plain version's step: a line with this shape and indent gets `role` and `level`.
@@ -207,7 +233,7 @@ spec fn Course.leads_to(
   is_deeper = tabs > @tabs or (tabs == @tabs and spaces > @spaces)
   @is_valid()
     and next.is_valid()
-    and role == State.numbered(@state / 2).pass(shape, is_deeper)
+    and role == State.unpacked(@state).pass(shape, is_deeper)
     and level == (if role & continues != 0 { @spaces } else { spaces })
     and next.state == role & state_bits
     and next.tabs == (if role & keeps_level != 0 { @tabs } else { tabs })
@@ -220,11 +246,11 @@ spec fn Course.state_below(self, line: [u8], shape: Shape) -> Int {
   if not @is_valid() { return @state }
 
   (tabs, spaces) = (tabs_of(line), spaces_of(line))
-  above = State.numbered(@state / 2)
+  above = State.unpacked(@state)
   role = above.pass(shape, tabs > @tabs or (tabs == @tabs and spaces > @spaces))
   if role & keeps_level != 0 { return Int(role & state_bits) }
-  is_in_comment = State.numbered(Int(role & state_bits) / 2).is_in_comment
-  2 * State { lead: :opens_block, level: above.level, is_in_comment }.number()
+  is_in_comment = State.after(role).is_in_comment
+  State { lead: :opens_block, level: above.level, is_in_comment }.packed()
 }
 
 // The state after each line whose last ink is in `from..to`, all of which are verbatim.
@@ -493,12 +519,6 @@ pub fn Interior.verbatim_code(self) -> VerbatimCode {
   if @has_unsure_line { @lined_up_or_code } else { @code }
 }
 
-// A jumbled indent is taken to be only its tabs, though it may be deeper.
-inline fn continues_jumbled_level(role: u16) -> Bool {
-  level_bits = u16(2 * State { level: :jumbled }.number())
-  role & (continues | level_bits) == continues | level_bits
-}
-
 // Notes each row but the first.
 pub simd fn Interior.add_rows(edit self, roles: [u16]) {
   claim never panics
@@ -514,9 +534,9 @@ pub simd fn Interior.add_rows(edit self, roles: [u16]) {
 fn Interior.add(edit self, shape: Shape, indent: Indent) {
   proved require indent.tabs <= 1 << 48, indent.spaces <= 1 << 48
 
-  above = State.numbered(Int(@outline.state) / 2)
+  above = @outline.state()
   role = @outline.role_of(shape, indent)
-  @outline.state = role & state_bits
+  @outline.packed_state = role & state_bits
   if role & has_comment != 0 and shape.hash is :lone_comment | :doubtful_lone_comment { return }
 
   @lined_up_or_code.add(shape, indent)
@@ -534,7 +554,7 @@ fn Interior.add(edit self, shape: Shape, indent: Indent) {
 
 inline fn Outline.role_of(self, shape: Shape, indent: Indent) -> u16 {
   is_deeper = (indent.tabs, indent.spaces) > (@code_level.tabs, @code_level.spaces)
-  look_up(u16(shape.number() * entries_per_shape), @state, is_deeper)
+  look_up(u16(shape.number() * entries_per_shape), @packed_state, is_deeper)
 }
 
 // Goes through a span of verbatim lines. They get no rows and set no level, but they may end the
@@ -576,7 +596,7 @@ fn Outline.pass_over_line(
 ) {
   proved require line.size > 0, not is_blank(line[line.size - 1])
   claim @code_level == old @code_level
-    and @state == (old self).course()
+    and @packed_state == (old self).course()
       .state_below(line, hints.shape(start, start + line.size, plain_shape(line)))
 
   (tabs, spaces) = line_columns.measure(line)
@@ -590,11 +610,11 @@ fn Outline.pass_over_line(
   // If it begins a statement, there's no level that the next line could be lined up with.
   afresh = State {
     lead: :opens_block,
-    level: State.numbered(Int(@state) / 2).level,
-    is_in_comment: State.numbered(Int(role & state_bits) / 2).is_in_comment,
+    level: @state().level,
+    is_in_comment: State.after(role).is_in_comment,
   }
 
-  @state = if role & keeps_level != 0 { role & state_bits } else { u16(2 * afresh.number()) }
+  @packed_state = if role & keeps_level != 0 { role & state_bits } else { afresh.packed() }
 }
 
 inline fn orderly_blanks(tabs: Int, spaces: Int) -> Blanks {
@@ -808,7 +828,9 @@ inline fn Outline.assign_roles_with(
   spec first = @course()
   spec entries = roles
   spec var courses: List<Course> = [first]
-  var state = Int(@state), code_tabs: Int = @code_level.tabs, code_spaces: Int = @code_level.spaces
+  var state = Int(@packed_state)
+  var code_tabs: Int = @code_level.tabs
+  var code_spaces: Int = @code_level.spaces
   for at in 0..roles.size {
     invariant courses[at] == Course { state, tabs: code_tabs, spaces: code_spaces }
       and courses[at].is_valid()
@@ -836,16 +858,15 @@ inline fn Outline.assign_roles_with(
     spec courses = courses + [next]
   }
 
-  @state = u16(state)
+  @packed_state = u16(state)
   @code_level = Indent { tabs: code_tabs, spaces: code_spaces }
   proof_only(courses)
 }
 
 inline fn look_up(entry: u16, state: Int, is_deeper: Bool) -> u16 {
   proved require entry % entries_per_shape == 0, entry / entries_per_shape < shape_count
-  proved require 0 <= state < entries_per_shape, state % 2 == 0
-  claim result
-    == State.numbered(state / 2).pass(Shape.numbered(entry / entries_per_shape), is_deeper)
+  proved require is_packed_state(state)
+  claim result == State.unpacked(state).pass(Shape.numbered(entry / entries_per_shape), is_deeper)
 
   at = Int(entry) + state + Int(is_deeper)
   prove (at % 2 == 1) == is_deeper
