@@ -1,8 +1,8 @@
 // What a file's lines should look like.
-import ./dictated { Settings }
+import ./dictated { Settings, Width }
 import ./endings { Ending }
 import ./indentation { Doubt, Style, Verdict }
-import ./outline { Indent, Row, Width, is_jumbled, level_has_tabs }
+import ./outline { Indent, Row, is_jumbled, level_has_tabs }
 import ./survey { Survey }
 
 pub data Convention { ending: Ending, trims: Bool, wants_final_newline: Bool, indentation: Verdict }

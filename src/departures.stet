@@ -1,11 +1,11 @@
 // Finds the places where a text departs from its convention, and what would mend them.
 import ./blocks
 import ./convention { Convention, restepped_indent, wanted_indent }
-import ./dictated { Kind }
+import ./dictated { Kind, Width }
 import ./endings { Ending }
 import ./indentation { Style, Verdict }
 import ./line_ends { plain_odd_ends }
-import ./outline { Indent, Row, Width, is_jumbled, is_tabbed }
+import ./outline { Indent, Row, is_jumbled, is_tabbed }
 import ./scan { Scan }
 import ./survey { Survey }
 

@@ -1,6 +1,8 @@
 // What a project dictates for one file. Whatever is none is inferred.
 import ./endings { Ending }
-import ./outline { Width }
+
+// The width of an indent step or of a tab, in columns.
+pub type Width = Int where 1 <= it <= 255
 
 pub type Kind = tabs | spaces
 

@@ -1,7 +1,6 @@
 // Reads .editorconfig files, and works out what they dictate for a path.
-import ./dictated { Extent, Kind, Settings, Syntax }
+import ./dictated { Extent, Kind, Settings, Syntax, Width }
 import ./endings { Ending }
-import ./outline { Width }
 import ./section_pattern { Pattern }
 
 type IndentSize = columns(Width) | one_tab

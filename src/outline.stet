@@ -7,6 +7,7 @@ part comment_ends, proofs/roles
 import masks
 import ./blocks { block_size }
 import ./comments { comment_from, differ_in_end, has_doubtful_words, is_directive_line }
+import ./dictated { Width }
 import ./endings { blanks_before, end_of_line }
 import ./line {
   has_no_ink, indent_size, is_jumbled_line, is_line, is_usual, line_start, spaces_of, tabs_of,
@@ -19,9 +20,6 @@ import ./shapes {
 }
 import ./strays { Strays }
 import ./verbatim { Span }
-
-// The width of an indent step or of a tab, in columns.
-pub type Width = Int where 1 <= it <= 255
 
 pub data Indent { tabs: Size = 0, spaces: Size = 0 }
 

@@ -1,9 +1,8 @@
 // Packs findings into a few bytes each, for as long as they wait to be printed.
 import leb128
-import ./dictated { Kind }
+import ./dictated { Kind, Width }
 import ./endings { Ending }
 import ./fixer { Finding, Findings }
-import ./outline { Width }
 
 pub fn put_number(edit packed: List<u8>, number: Size) { leb128.put(edit packed, u64(number)) }
 

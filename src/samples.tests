@@ -1,8 +1,7 @@
 // Generates texts and settings for the other tests.
 import sim
-import ./dictated { Kind, Settings, Syntax }
+import ./dictated { Kind, Settings, Syntax, Width }
 import ./endings { Ending }
-import ./outline { Width }
 
 // Random bytes seldom give enough evidence for a style, so these lines look more like a program's.
 // Some of them end in one of the `strings`, or in one and then more code.

@@ -1,7 +1,6 @@
 // The files to examine. There may be very many, so each is packed into a few bytes and its name.
-import ./dictated { Extent, Kind, Settings, Syntax }
+import ./dictated { Extent, Kind, Settings, Syntax, Width }
 import ./endings { Ending }
-import ./outline { Width }
 import ./packing
 
 pub data Target { name: Str, size: Size, settings: Settings }
