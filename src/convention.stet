@@ -2,7 +2,8 @@
 import ./dictated { Settings, Width }
 import ./endings { Ending }
 import ./indentation { Doubt, Style, Verdict }
-import ./outline { Indent, Row, is_jumbled, level_has_tabs }
+import ./outline { Indent, Row }
+import ./roles { is_jumbled, level_has_tabs }
 import ./survey { Survey }
 
 pub data Convention { ending: Ending, trims: Bool, wants_final_newline: Bool, indentation: Verdict }

@@ -5,7 +5,8 @@ import ./dictated { Kind, Width }
 import ./endings { Ending }
 import ./indentation { Style, Verdict }
 import ./line_ends { plain_odd_ends }
-import ./outline { Indent, Row, is_jumbled, is_tabbed }
+import ./outline { Indent, Row }
+import ./roles { is_jumbled, is_tabbed }
 import ./scan { Scan }
 import ./survey { Survey }
 

@@ -3,12 +3,13 @@
 import ./dictated { Settings }
 import ./endings { Census, Ending, Ends, may_indent }
 import ./folding { Folding, fold, is_folded, is_real_indent }
+import ./hints { Hints }
 import ./line { indent_size, is_line }
 import ./line_ends { are_ends_of }
 import ./lines as line_columns { Lines }
 import ./literals as strings { Lexer, Literal, are_literals_of, is_inside }
 import ./marks
-import ./outline { Course, Hints, Interior, Outline, Row, Rows, VerbatimCode }
+import ./outline { Course, Interior, Outline, Row, Rows, VerbatimCode }
 import ./strays { StraySearch, Strays }
 import ./structure { Structure }
 import ./survey { Survey }

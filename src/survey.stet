@@ -4,9 +4,10 @@ part proofs/packed_counts
 import masks
 import ./blocks
 import ./endings { Ending, Ends }
-import ./outline {
-  Row, Rows, VerbatimCode, continues, is_jumbled, is_passed_over, is_tabbed, leads_into_block,
-  level_has_tabs, level_is_mixed, may_run_on, regains_level,
+import ./outline { Row, Rows, VerbatimCode }
+import ./roles {
+  continues, is_jumbled, is_passed_over, is_tabbed, leads_into_block, level_has_tabs,
+  level_is_mixed, may_run_on, regains_level,
 }
 
 // The steps and tab widths that can be inferred. A single space is far more often alignment.

@@ -2,7 +2,7 @@
 //
 // These are about the plain reading of one line, which the scan is proved to agree with. They leave
 // out a line that begins inside a C comment or directive, where a `#` begins no comment.
-part of outline
+part of roles
 
 // Two lines whose comments differ only after their first character, and not in a quote, have the
 // same role, and pass on the same outline. Their code is the same, and as sure, so they're the same
