@@ -2,8 +2,8 @@
 import ./dictated { Settings, Width }
 import ./endings { Ending }
 import ./indentation { Doubt, Style, Verdict }
-import ./outline { Indent, Row }
 import ./roles { is_jumbled, level_has_tabs }
+import ./rows { Indent, Row }
 import ./survey { Survey }
 
 pub data Convention { ending: Ending, trims: Bool, wants_final_newline: Bool, indentation: Verdict }

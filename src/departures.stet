@@ -5,8 +5,9 @@ import ./dictated { Kind, Width }
 import ./endings { Ending }
 import ./indentation { Style, Verdict }
 import ./line_ends { plain_odd_ends }
-import ./outline { Indent, Row }
+import ./outline
 import ./roles { is_jumbled, is_tabbed }
+import ./rows { Indent, Row }
 import ./scan { Scan }
 import ./survey { Survey }
 

@@ -7,8 +7,9 @@ import ./line { indent_size, line_end }
 import ./line_ends { departs_at }
 import ./literals { is_inside }
 import ./marks { byte_at, ends_line, is_blank, is_break, is_ink }
-import ./outline { Indent }
+import ./outline
 import ./patch { Patch, is_faithful }
+import ./rows { Indent }
 import ./scan as scans { Scan }
 import ./verbatim
 

@@ -1,3 +1,6 @@
+import ./dictated { Width }
+import ./rows { Row }
+
 fn rows_of(text: Str) -> Rows {
   var outline = Outline(), rows = Rows.of(Row {}, Outline(), Hints {})
   outline.follow(text, Span { from: 0, to: text.size }, text.size, text.has('\t'), edit rows)

@@ -9,7 +9,8 @@ import ./line_ends { are_ends_of }
 import ./lines as line_columns { Lines }
 import ./literals as strings { Lexer, Literal, are_literals_of, is_inside }
 import ./marks
-import ./outline { Course, Interior, Outline, Row, Rows, VerbatimCode }
+import ./outline { Course, Interior, Outline, VerbatimCode }
+import ./rows { Row, Rows }
 import ./strays { StraySearch, Strays }
 import ./structure { Structure }
 import ./survey { Survey }

@@ -4,11 +4,12 @@ part proofs/packed_counts
 import masks
 import ./blocks
 import ./endings { Ending, Ends }
-import ./outline { Row, Rows, VerbatimCode }
+import ./outline { VerbatimCode }
 import ./roles {
   continues, is_jumbled, is_passed_over, is_tabbed, leads_into_block, level_has_tabs,
   level_is_mixed, may_run_on, regains_level,
 }
+import ./rows { Row, Rows }
 
 // The steps and tab widths that can be inferred. A single space is far more often alignment.
 pub const min_width = 2
