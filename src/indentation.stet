@@ -1,6 +1,6 @@
 // Decides from the evidence how a file should be indented, or that it can't be decided.
 import ./dictated { Kind, Settings, Width }
-import ./outline { VerbatimCode }
+import ./interior { VerbatimCode }
 import ./survey { Survey, Tally, max_width, min_width }
 
 pub data Style { kind: Kind, tab_width: Width, step: Width? }

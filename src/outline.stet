@@ -8,6 +8,7 @@ import ./comments { comment_from, differ_in_end, has_doubtful_words, is_directiv
 import ./dictated { Width }
 import ./endings { blanks_before, end_of_line }
 import ./hints { Hints }
+import ./interior { Interior }
 import ./line {
   has_no_ink, indent_size, is_jumbled_line, is_line, is_usual, line_start, spaces_of, tabs_of,
 }
@@ -26,14 +27,12 @@ import ./shapes {
 import ./verbatim { Span }
 
 // What one part of a text passes on to the next.
-pub type Outline { packed_state: u16 = 0, code_level: Indent = Indent {} }
+pub type Outline { packed_state: u16 = 0, pub readonly code_level: Indent = Indent {} }
   claim @course().is_valid()
 
 pub fn Outline.new() -> Outline { Outline {} }
 
-fn Outline.state(self) -> State { State.unpacked(@packed_state) }
-
-pub fn Outline.is_in_comment(self) -> Bool { @state().is_in_comment }
+pub fn Outline.state(self) -> State { State.unpacked(@packed_state) }
 
 // The same, for the plain version. Its state is packed too.
 pub spec data Course { state: Int, tabs: Int, spaces: Int }
@@ -189,60 +188,14 @@ pub fn Outline.follow(
   }
 }
 
-// What the verbatim lines are indented with, but for those that are only lined up or a # comment.
-pub data VerbatimCode { has_spaces: Bool = false, has_tabs: Bool = false }
-
-fn VerbatimCode.add(edit self, shape: Shape, indent: Indent) {
-  @has_spaces |= indent.spaces > 0 or shape.blanks == :jumbled
-  @has_tabs |= indent.tabs > 0
-}
-
-// The view from inside the regions. A verbatim line may be lined up with another, so this outline
-// follows them as it would any others.
-pub data Interior {
-  outline: Outline = Outline(),
-  code: VerbatimCode = VerbatimCode {},
-  lined_up_or_code: VerbatimCode = VerbatimCode {},
-  has_unsure_line: Bool = false,  // one that's lined up, but may only look deeper than its level
-}
-
-// It takes a later round to tell whether an unsure line is a statement. By then, some of its block
-// would have been converted, and a verbatim line that was lined up could stop the rest.
-pub fn Interior.verbatim_code(self) -> VerbatimCode {
-  if @has_unsure_line { @lined_up_or_code } else { @code }
-}
-
-// Notes each row but the first.
-pub simd fn Interior.add_rows(edit self, roles: [u16]) {
-  claim never panics
-  claim terminates
-
-  if not blocks
-      .positions_where(1, roles.size, at => continues_jumbled_level(roles[at]))
-      .is_empty() {
-    @has_unsure_line = true
-  }
-}
-
-fn Interior.add(edit self, shape: Shape, indent: Indent) {
+// Goes through one line, and returns its role.
+pub inline fn Outline.follow_line(edit self, shape: Shape, indent: Indent) -> u16 {
   proved require indent.tabs <= 1 << 48, indent.spaces <= 1 << 48
 
-  above = @outline.state()
-  role = @outline.role_of(shape, indent)
-  @outline.packed_state = role & state_bits
-  if role & has_comment != 0 and shape.hash is :lone_comment | :doubtful_lone_comment { return }
-
-  @lined_up_or_code.add(shape, indent)
-  if role & continues == 0 {
-    @outline.code_level = indent
-    @code.add(shape, indent)
-    return
-  }
-
-  // Its tabs may stand for some of the level's spaces.
-  hangs = above.lead == :runs_on or above.is_in_comment
-  may_be_as_deep = not hangs and indent.tabs + indent.spaces <= @outline.code_level.spaces
-  @has_unsure_line |= may_be_as_deep or continues_jumbled_level(role)
+  role = @role_of(shape, indent)
+  @packed_state = role & state_bits
+  if role & keeps_level == 0 { @code_level = indent }
+  role
 }
 
 inline fn Outline.role_of(self, shape: Shape, indent: Indent) -> u16 {

@@ -4,12 +4,13 @@ import ./dictated { Settings }
 import ./endings { Census, Ending, Ends, may_indent }
 import ./folding { Folding, fold, is_folded, is_real_indent }
 import ./hints { Hints }
+import ./interior { Interior, VerbatimCode }
 import ./line { indent_size, is_line }
 import ./line_ends { are_ends_of }
 import ./lines as line_columns { Lines }
 import ./literals as strings { Lexer, Literal, are_literals_of, is_inside }
 import ./marks
-import ./outline { Course, Interior, Outline, VerbatimCode }
+import ./outline { Course, Outline }
 import ./rows { Row, Rows }
 import ./strays { StraySearch, Strays }
 import ./structure { Structure }
@@ -300,7 +301,7 @@ fn Scanner.read(
       starts_verbatim,
     )
 
-    @stray_search.add(code, rows.hints.statements, offset, @outline.is_in_comment())
+    @stray_search.add(code, rows.hints.statements, offset, @outline.state().is_in_comment)
   }
 
   @interior.add_rows(rows.roles)

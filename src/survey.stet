@@ -4,7 +4,8 @@ part proofs/packed_counts
 import masks
 import ./blocks
 import ./endings { Ending, Ends }
-import ./outline { VerbatimCode }
+import ./interior { VerbatimCode }
+import ./outline
 import ./roles {
   continues, is_jumbled, is_passed_over, is_tabbed, leads_into_block, level_has_tabs,
   level_is_mixed, may_run_on, regains_level,
