@@ -4,26 +4,19 @@ part proofs/outlining
 
 import masks
 import ./blocks { block_size }
-import ./comments { comment_from, differ_in_end, has_doubtful_words, is_directive_line }
-import ./dictated { Width }
 import ./endings { blanks_before, end_of_line }
 import ./hints { Hints }
 import ./interior { Interior }
-import ./line {
-  has_no_ink, indent_size, is_jumbled_line, is_line, is_usual, line_start, spaces_of, tabs_of,
-}
-import ./lines as line_columns { Line, Lines, unusual }
+import ./line { has_no_ink, indent_size, is_jumbled_line, is_line, line_start, spaces_of, tabs_of }
+import ./lines as line_columns { Lines, unusual }
 import ./marks { byte_at, count_in, is_blank, is_break, is_ink }
 import ./roles {
-  State, continues, continues_jumbled_level, entries_per_boundary, entries_per_shape, flag,
-  has_comment, is_jumbled, is_packed_state, is_tabbed, keeps_level, level_has_tabs, level_is_mixed,
+  State, continues, entries_per_boundary, entries_per_shape, is_tabbed, keeps_level, level_is_mixed,
   look_up, state_bits,
 }
 import ./rows { Indent, Rows }
-import ./shapes {
-  Blanks, Boundary, Shape, Tail, close_count, close_number, plain_shape, shape_count, shape_of_ink,
-  shapes_per_boundary, tail_of,
-}
+import ./shapes { Blanks, Boundary, Shape, close_count, close_number, plain_shape, shape_count }
+import ./specs/plain_outline { Course, is_outlined, shape_of }
 import ./verbatim { Span }
 
 // What one part of a text passes on to the next.
@@ -34,101 +27,8 @@ pub fn Outline.new() -> Outline { Outline {} }
 
 pub fn Outline.state(self) -> State { State.unpacked(@packed_state) }
 
-// The same, for the plain version. Its state is packed too.
-pub spec data Course { state: Int, tabs: Int, spaces: Int }
-
 pub spec fn Outline.course(self) -> Course {
   Course { state: @packed_state, tabs: @code_level.tabs, spaces: @code_level.spaces }
-}
-
-spec fn Course.is_valid(self) -> Bool {
-  is_packed_state(@state) and 0 <= @tabs <= 1 << 48 and 0 <= @spaces <= 1 << 48
-}
-
-// The plain version's step: a line with this shape and indent gets `role` and `level`.
-spec fn Course.leads_to(
-  self,
-  next: Course,
-  shape: Shape,
-  tabs: Int,
-  spaces: Int,
-  role: u16,
-  level: Int,
-) -> Bool {
-  is_deeper = tabs > @tabs or (tabs == @tabs and spaces > @spaces)
-  @is_valid()
-    and next.is_valid()
-    and role == State.unpacked(@state).pass(shape, is_deeper)
-    and level == (if role & continues != 0 { @spaces } else { spaces })
-    and next.state == role & state_bits
-    and next.tabs == (if role & keeps_level != 0 { @tabs } else { tabs })
-    and next.spaces == if role & keeps_level != 0 { @spaces } else { spaces }
-}
-
-// The plain version's step for a verbatim line, which sets no level. Wrapping goes on through it
-// only if it's lined up too, or has no code.
-spec fn Course.state_below(self, line: [u8], shape: Shape) -> Int {
-  if not @is_valid() { return @state }
-
-  (tabs, spaces) = (tabs_of(line), spaces_of(line))
-  above = State.unpacked(@state)
-  role = above.pass(shape, tabs > @tabs or (tabs == @tabs and spaces > @spaces))
-  if role & keeps_level != 0 { return Int(role & state_bits) }
-  is_in_comment = State.after(role).is_in_comment
-  State { lead: :opens_block, level: above.level, is_in_comment }.packed()
-}
-
-// The state after each line whose last ink is in `from..to`, all of which are verbatim.
-spec fn Course.state_past(self, text: [u8], hints: Hints, from: Int, to: Int) -> Int {
-  decreases max(to - from, 0)
-
-  if to <= from { return @state }
-  above = Course { ..self, state: @state_past(text, hints, from, to - 1) }
-  start = line_start(text, to - 1)
-  if not is_line(text, start, to) { return above.state }
-  above.state_below(text[start..to], hints.shape(start, to, plain_shape(text[start..to])))
-}
-
-// Between two rows, only verbatim lines change the outline, and they leave its level alone.
-pub spec fn Course.follows(
-  self,
-  earlier: Course,
-  text: [u8],
-  hints: Hints,
-  from: Int,
-  to: Int,
-) -> Bool {
-  self == Course { ..earlier, state: earlier.state_past(text, hints, from, to) }
-}
-
-pub spec fn is_outlined(
-  text: [u8],
-  hints: Hints,
-  line: Line,
-  before: Course,
-  after: Course,
-  role: u16,
-  level: Int,
-) -> Bool {
-  opaque
-
-  line.is_in(text)
-    and before.leads_to(
-      after,
-      hints.shape(line.start, line.ink_end, shape_of(line, text)),
-      line.tabs,
-      line.spaces,
-      role,
-      level,
-    )
-}
-
-spec fn shape_of(line: Line, text: [u8]) -> Shape {
-  if 0 <= line.start <= line.ink_end <= text.size {
-    plain_shape(text[line.start..line.ink_end])
-  } else {
-    Shape { close: :other }
-  }
 }
 
 // Adds a row for each line with ink in a span that's cut at breaks, where there are at most

@@ -5,9 +5,10 @@ import ./hints { Hints }
 import ./line { indent_size, is_jumbled_line, spaces_of, tabs_of }
 import ./lines { Line, Lines, measure }
 import ./marks { is_ink }
-import ./outline { Course, Outline, is_outlined }
+import ./outline { Outline }
 import ./roles { continues, flag, has_comment, is_jumbled, is_tabbed, level_has_tabs }
 import ./shapes { Tail, tail_of }
+import ./specs/plain_outline { Course, is_outlined }
 
 pub data Indent { tabs: Size = 0, spaces: Size = 0 }
 

@@ -10,8 +10,9 @@ import ./line_ends { are_ends_of }
 import ./lines as line_columns { Lines }
 import ./literals as strings { Lexer, Literal, are_literals_of, is_inside }
 import ./marks
-import ./outline { Course, Outline }
+import ./outline { Outline }
 import ./rows { Row, Rows }
+import ./specs/plain_outline { Course }
 import ./strays { StraySearch, Strays }
 import ./structure { Structure }
 import ./survey { Survey }
