@@ -5,7 +5,7 @@ import ./blocks
 import ./checks { checked }
 import ./dictated { Settings }
 import ./drafts { Draft, Place, TurnTaken }
-import ./fixer { Checked, Findings, Fixed, Judgment }
+import ./fixer { Change, Checked, Findings, Fixed, Judgment }
 import ./indentation { Doubt }
 import ./indents { indents_of }
 import ./marks { ends_line, is_binary, is_raw }
@@ -124,11 +124,11 @@ spec fn unclosed_in(text: [u8], settings: Settings, piece_size: PieceSize) -> Si
   (try checked(text, settings, piece_size)).findings.unclosed_string
 }
 
-// `findings` are those that are left. `kept_indents` is false if the draft was free to change some.
+// `findings` are those that are left.
 pub data Outcome {
   findings: Findings = Findings {},
   draft: Draft? = none,
-  kept_indents: Bool = true,
+  change: Change = :unchanged,
 }
 
 // Writes a fixed version of the file to a draft at `place`, if there's anything to change.
@@ -168,9 +168,12 @@ pub fn fix(path: Path, target: Target, edit reader: Reader, place: fn() -> Place
     }
   }
 
+  // It's said to be changed just if it has a draft.
+  claim if succeeds { (result.change == :unchanged) == (result.draft is none) }
+
   // It's only said to have kept its indents if it did.
   claim every text: List<u8> {
-    if succeeds and file_holds(text) and result.kept_indents {
+    if succeeds and file_holds(text) and result.change != :any_whitespace {
       indents_of(result.draft?.written else text) == indents_of(text)
     }
   }
@@ -188,18 +191,18 @@ pub fn fix(path: Path, target: Target, edit reader: Reader, place: fn() -> Place
     else return fix_large(open(path), target.settings, edit reader, place)
   if looks_binary(text) { return Outcome {} }
 
-  Fixed { text: possible_text, findings, kept_indents } = fixer.fix(text, target.settings)
+  Fixed { text: possible_text, findings, change } = fixer.fix(text, target.settings)
   fixed = possible_text else return Outcome { findings }
   var draft = Draft.begin(place())
   draft.add(text, fixed)
-  if fixed.size <= reader.piece_size { return Outcome { findings, draft, kept_indents } }
+  if fixed.size <= reader.piece_size { return Outcome { findings, draft, change } }
 
   // It has grown, so the next run will read it in pieces.
   left = withdrawing_on_failure(
     edit draft,
     (edit new) => settle(edit new, findings.doubt, target.settings, edit reader),
   )
-  Outcome { findings: left, draft, kept_indents }
+  Outcome { findings: left, draft, change }
 }
 
 fn fix_large(
@@ -241,10 +244,12 @@ fn fix_large(
   }
 
   claim every text: List<u8> {
-    if succeeds and file_holds(text) and result.kept_indents {
+    if succeeds and file_holds(text) and result.change != :any_whitespace {
       indents_of(result.draft?.written else text) == indents_of(text)
     }
   }
+
+  claim if succeeds { (result.change == :unchanged) == (result.draft is none) }
 
   (Checked { findings, judgment }, stat) = check_large(
     file,
@@ -263,7 +268,7 @@ fn fix_large(
     settle(edit new, findings.doubt, settings, edit reader)
   })
 
-  Outcome { findings: left, draft, kept_indents: findings.doubt is not none }
+  Outcome { findings: left, draft, change: Change.under(findings.doubt) }
 }
 
 inline fn withdrawing_on_failure(

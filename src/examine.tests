@@ -24,18 +24,18 @@ fn saved(take draft: Draft) -> drafts.Stage {
 
 fn expect_same_as_in_memory(text: Str, settings: Settings, piece_size: PieceSize) {
   var reader = Reader(piece_size)
-  Outcome { findings, draft: possible_draft, kept_indents } = drafted(text, settings, edit reader)
+  Outcome { findings, draft: possible_draft, change } = drafted(text, settings, edit reader)
   is_drafted = possible_draft is not none
   if take possible_draft is some(draft) { expect saved(draft) == :saved }
 
   expected = fixer.fix(text, settings)
-  expect findings == expected.findings and kept_indents == expected.kept_indents
+  expect findings == expected.findings and change == expected.change
   expect is_drafted == (expected.text is not none)
   expect io.read("a") == (expected.text else text.bytes.list())
   expect Fs.files.keys() == ["a"]
 
   second = drafted(io.read_text("a"), settings, edit reader)
-  expect second.findings == findings and second.draft is none and second.kept_indents
+  expect second.findings == findings and second.draft is none and second.change == :unchanged
 }
 
 table Piece | text: Str {

@@ -477,9 +477,17 @@ pub fn most_rounds(size: Size) -> Int { size + 2 }
 
 pub fn give_up() -> never { panic("a fix doesn't settle") }
 
-// `text` is none if there was nothing to change. `findings` are those that are left. `kept_indents`
-// is false if the fix was free to change some, as it is when a doubt only shows in a later round.
-pub data Fixed { text: List<u8>?, findings: Findings, kept_indents: Bool = true }
+// What a fix was free to change, if it changed anything. So it's `:any_whitespace` even if it only
+// had a blank to trim.
+pub type Change = unchanged | only_line_ends | any_whitespace
+
+// That of a fix whose first round had this doubt. One that only shows later has spared no indent.
+pub fn Change.under(first_doubt: Doubt?) -> Change {
+  if first_doubt is none { :any_whitespace } else { :only_line_ends }
+}
+
+// `text` is none if there was nothing to change. `findings` are those that are left.
+pub data Fixed { text: List<u8>?, findings: Findings, change: Change = :unchanged }
 
 spec fn is_all_that_is_left(findings: Findings, text: [u8], settings: Settings) -> Bool {
   checked_whole(text, settings) is some(left)
@@ -502,8 +510,11 @@ pub fn fix(text: [u8], settings: Settings = Settings {}) -> Fixed {
     result.findings.doubt == doubt and indents_of(result.text else text) == indents_of(text)
   }
 
-  claim checked_whole(text, settings) is some(found)
-    and result.kept_indents == (result.text is none or found.findings.doubt is not none)
+  claim checked_whole(text, settings) is some(found) and match result.change {
+    :unchanged => result.text is none
+    :only_line_ends => result.text is not none and found.findings.doubt is not none
+    :any_whitespace => result.text is not none and found.findings.doubt is none
+  }
 
   match take fix_once(text, settings) {
     :mended(mended, doubt) => settle(mended, doubt, settings, most_rounds(text.size))
@@ -520,7 +531,7 @@ fn settle(take text: List<u8>, doubt: Doubt?, settings: Settings, rounds: Int) -
     and (doubt is none
       or (result.findings.doubt == doubt and indents_of(fixed) == indents_of(text)))
     and is_all_that_is_left(result.findings, fixed, settings)
-  claim result.kept_indents == (doubt is not none)
+  claim result.change == Change.under(doubt)
 
   spec first = text
   var fixed = text
@@ -536,7 +547,7 @@ fn settle(take text: List<u8>, doubt: Doubt?, settings: Settings, rounds: Int) -
       }
       :settled(findings) => {
         confirm_doubt(doubt, findings.doubt)
-        return Fixed { text: fixed, findings, kept_indents: doubt is not none }
+        return Fixed { text: fixed, findings, change: Change.under(doubt) }
       }
     }
   }

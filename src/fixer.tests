@@ -234,9 +234,10 @@ fn expect_the_rules(text: Str, settings: Settings = Settings {}) {
   once = fixed(text, settings)
   expect once == plain.fix(text, settings)
   expect fix(once, settings).text is none
-  Fixed { findings: left, kept_indents, .. } = fix(text, settings)
+  Fixed { findings: left, change, .. } = fix(text, settings)
   expect left == check(once, settings)
-  expect left.doubt is none or kept_indents == (plain.indents_of(once) == plain.indents_of(text))
+  expect left.doubt is none
+    or (change != :any_whitespace) == (plain.indents_of(once) == plain.indents_of(text))
 
   findings = check(text, settings)
   expect findings.unclosed_string == plain_strings.unclosed_line(text, settings.strings)

@@ -3,7 +3,7 @@ import io
 import printf
 import system { FsError }
 import ./departures { Departure }
-import ./fixer { Findings }
+import ./fixer { Change, Findings }
 import ./indentation { Doubt }
 import ./packing
 
@@ -17,9 +17,6 @@ pub table Status | exit_code: u8 {
 pub fn Status.worst(self, other: Status) -> Status {
   if other.exit_code > @exit_code { other } else { self }
 }
-
-// What a fix was free to change, if it changed anything.
-pub type Change = unchanged | only_line_ends | any_whitespace
 
 pub data Report { name: Text, change: Change = :unchanged, findings: Findings = Findings {} }
 

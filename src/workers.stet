@@ -7,11 +7,11 @@ import unix { Process }
 import ./board { Board, Tracker }
 import ./drafts { Place, TurnTaken }
 import ./examine { Outcome }
-import ./fixer { Findings }
+import ./fixer { Change, Findings }
 import ./jobs { Job }
 import ./pieces { Reader }
 import ./project { Project }
-import ./report { Bundle, Change, Printer, Report, Status }
+import ./report { Bundle, Printer, Report, Status }
 import ./saves { Batch, Line, Saves, Ticket }
 import ./targets { Target }
 
@@ -123,7 +123,7 @@ fn fix(
 ) -> (Findings, Change) {
   loop {
     if not tasks.yield_now() { fail FsError.canceled }
-    Outcome { findings, draft: possible_draft, kept_indents } = examine.fix(
+    Outcome { findings, draft: possible_draft, change } = examine.fix(
       path,
       target,
       edit reader,
@@ -133,10 +133,10 @@ fn fix(
       continue
     }
 
-    draft = take possible_draft else return (findings, :unchanged)
+    draft = take possible_draft else return (findings, change)
     if Saves.add(ticket, draft) and not Threads.start(:saver) { do_chores() }
     while Saves.is_full() and tasks.sleep(1ms) is :woke {}
-    return (findings, if kept_indents { :only_line_ends } else { :any_whitespace })
+    return (findings, change)
   }
 }
 
