@@ -84,6 +84,13 @@ fn Judgment.of(survey: Survey, settings: Settings, strays: Strays) -> Judgment {
   Judgment { convention, may_depart: not convention.keeps_indents(survey), strays }
 }
 
+// Returns the reason to leave the indents alone after all, should any be about to change. A
+// script's reason comes before a region's.
+inline fn Judgment.clash(self, structure: Structure, survey: Survey) -> Doubt? {
+  verdict = @convention.indentation
+  structure.clash_with(verdict) else verdict.clash_with(survey.verbatim_code)
+}
+
 fn Judgment.with_doubt(self, doubt: Doubt) -> Judgment {
   Judgment {
     convention: Convention { ..@convention, indentation: :undecided(doubt) },
@@ -143,10 +150,8 @@ fn judge(text: [u8], scan: Scan, settings: Settings) -> Judgment {
     departures.kept_indents_need_no_edit(text, scan, survey, judgment.convention)
   }
 
-  verdict = judgment.convention.indentation
-  if (scan.structure.clash_with(verdict) else verdict.clash_with(survey.verbatim_code))
-        is some(doubt)
-      and departures.moves_a_row(text, scan, verdict) {
+  if judgment.clash(scan.structure, survey) is some(doubt)
+      and departures.moves_a_row(text, scan, judgment.convention.indentation) {
     return judgment.with_doubt(doubt)
   }
 
@@ -395,8 +400,7 @@ pub fn Checker.finish(take self) -> Checked {
 
   // Only now is it known whether any indent would be changed.
   var judgment = @judgment, lines = take ledger.findings
-  verdict = judgment.convention.indentation
-  if (@structure.clash_with(verdict) else verdict.clash_with(@survey.verbatim_code)) is some(doubt)
+  if judgment.clash(@structure, @survey) is some(doubt)
       and lines.any(finding => finding.departure is :indent(_) | :step(_, _)) {
     judgment = judgment.with_doubt(doubt)
     lines.retain(finding => finding.departure is not :indent(_) | :step(_, _) | :off_step(_, _))
