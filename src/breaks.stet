@@ -3,7 +3,7 @@ part proofs/masked_breaks
 
 import masks
 import ./blocks { block_size, each_block, reach }
-import ./marks as plain { byte_at, count_before, count_in, is_at, is_break, is_window }
+import ./specs/plain_bytes { byte_at, count_before, count_in, is_at, is_break, is_window }
 
 // Where each CR and LF of a text is, and then its end. So a line ends at each, though it may be
 // empty. `marks` has a bit for each byte. That of a line's end is set if it has a `#`, `/*` or
@@ -74,14 +74,14 @@ pub simd fn find(text: [u8], most: Size) -> Breaks {
     proof one_more_block_is_marked(earlier, marks, text, at, sum)
     carry = next_carry
 
-    proof plain.mask_counts(mask, text, :cr_or_lf, at, block_size)
+    proof plain_bytes.mask_counts(mask, text, :cr_or_lf, at, block_size)
     proof counts_are_bounded(text, at + block_size)
     store(mask, at, count, edit offsets, text)
     count += mask.count_ones()
     spec done += block_size
   })
 
-  proof plain.counts_grow(text, :cr_or_lf, text.size, done)
+  proof plain_bytes.counts_grow(text, :cr_or_lf, text.size, done)
   all_offsets[count] = text.size
   all_offsets.truncate(count + 1)
   found = Breaks { offsets: all_offsets, marks: all_marks }

@@ -1,7 +1,7 @@
 // Checks an open file of any size. What that finds depends only on the file's bytes and settings.
 import ./dictated { Settings }
 import ./fixer { Checked, Checker }
-import ./marks { is_binary }
+import ./specs/plain_bytes { is_binary }
 import ./pieces { Binary, PieceSize, Reader, Source, pieces_of, reads_agree }
 
 // What any run finds in a file that holds `text`. To a proof, it's none if that would panic.

@@ -3,7 +3,7 @@ part proofs/comment_starts
 
 import masks
 import ./blocks { block_at, has_any, has_pair }
-import ./marks { byte_at, is_blank }
+import ./specs/plain_bytes { byte_at, is_blank }
 
 const blank = ascii_set(" \t")
 

@@ -3,7 +3,7 @@
 // A "blank" is a space or a tab, and "ink" is any byte that's neither a blank nor a line end.
 import masks
 import ./blocks { Block, advanced, block_at, each_block, block_size, delayed, mask_of, reach }
-import ./marks { byte_at, count_before, count_in, is_at, is_blank, is_break, is_window }
+import ./specs/plain_bytes { byte_at, count_before, count_in, is_at, is_blank, is_break, is_window }
 
 pub table Ending | bytes: Str | label: Str {
   lf             | "\n"       | "LF"
@@ -134,16 +134,16 @@ pub simd fn take_census(text: [u8]) -> Census {
     invariant done == at and at % block_size == 0
 
     lf = masks.bitmask_x64(k => bytes[k] == '\n')
-    proof marks.mask_counts(lf, text, :lf, at, block_size)
+    proof plain_bytes.mask_counts(lf, text, :lf, at, block_size)
     lfs +%= u64(lf.count_ones())
     seen.add(bytes, text, at)
     spec done += block_size
   })
 
   prove done >= text.size and lfs == count_before(text, :lf, done) and seen.has_all(text, done)
-  proof marks.counts_grow(text, :lf, text.size, done)
-  proof marks.counts_agree(text, text.size)
-  proof marks.counts_none(text, :cr, text.size)
+  proof plain_bytes.counts_grow(text, :lf, text.size, done)
+  proof plain_bytes.counts_agree(text, text.size)
+  proof plain_bytes.counts_none(text, :cr, text.size)
   has_cr = seen.may_have(found_cr, text)
   (crs, crlfs) = if has_cr { count_crs(text) } else { (0, 0) }
   Census {
@@ -190,15 +190,15 @@ inline fn count_crs(text: [u8]) -> (Int, Int) {
     prove is_window(bytes, text, at)
     cr = masks.bitmask_x64(k => bytes[k] == '\r')
     crlf = cr & masks.bitmask_x64(k => bytes[k + 1] == '\n')
-    proof marks.mask_counts(cr, text, :cr, at, block_size)
-    proof marks.mask_counts(crlf, text, :crlf, at, block_size)
+    proof plain_bytes.mask_counts(cr, text, :cr, at, block_size)
+    proof plain_bytes.mask_counts(crlf, text, :crlf, at, block_size)
     crs += cr.count_ones()
     crlfs += crlf.count_ones()
     spec done += block_size
   })
 
-  proof marks.counts_grow(text, :cr, text.size, done)
-  proof marks.counts_grow(text, :crlf, text.size, done)
+  proof plain_bytes.counts_grow(text, :cr, text.size, done)
+  proof plain_bytes.counts_grow(text, :crlf, text.size, done)
   (crs, crlfs)
 }
 
@@ -222,7 +222,7 @@ pub simd fn count_endings(text: [u8], from: Size, to: Size) -> Int {
     begun = cr | (mask_of(block, '\n') & ~delayed(cr, last_cr))
     beyond = max(at + block_size - to, 0)
     proof if not is_at(text, :crlf, from - 1) {
-      marks.mask_counts(begun, text, :ending, at, block_size - beyond)
+      plain_bytes.mask_counts(begun, text, :ending, at, block_size - beyond)
     }
 
     count += (begun <<% beyond).count_ones()

@@ -7,8 +7,8 @@ import ./dictated { Settings }
 import ./drafts { Draft, Place, TurnTaken }
 import ./fixer { Change, Checked, Findings, Fixed, Judgment }
 import ./indentation { Doubt }
-import ./indents { indents_of }
-import ./marks { ends_line, is_binary, is_raw }
+import ./specs/plain_indents { indents_of }
+import ./specs/plain_bytes { ends_line, is_binary, is_raw }
 import ./patch
 import ./pieces { Binary, PieceSize, Reader, Source, reads_agree }
 import ./targets { Target }

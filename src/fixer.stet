@@ -4,8 +4,8 @@ import ./departures { Departure, Walk, judge_row, keeps_rows, odd_ends_of }
 import ./dictated { Settings }
 import ./endings { count_endings, ending_at, is_odd_end, trimmed_end }
 import ./indentation { Doubt }
-import ./indents { indents_of }
-import ./marks { ends_line }
+import ./specs/plain_indents { indents_of }
+import ./specs/plain_bytes { ends_line }
 import ./mending {
   any_needs_edit, byte_order_mark, has_edits, lacks_final_newline, needs_edit, plain_mend,
 }

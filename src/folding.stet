@@ -5,7 +5,7 @@ part proofs/folds
 
 import ./endings { end_of_line }
 import ./literals as strings { Literal, are_literals_of, is_inside }
-import ./marks { byte_at, has_breaks_of, is_blank, is_break, is_ink }
+import ./specs/plain_bytes { byte_at, has_breaks_of, is_blank, is_break, is_ink }
 
 // A line starts at `start`, and has its first ink at `ink`.
 pub spec fn is_indent(text: [u8], start: Int, ink: Int) -> Bool {

@@ -5,11 +5,11 @@ import masks
 import ./blocks { block_size }
 import ./breaks as line_breaks { Breaks, follows_sign, is_line_from, is_sign }
 import ./endings { blanks_before }
-import ./line as plain {
+import ./specs/plain_lines {
   has_no_ink, indent_size, is_jumbled_line, is_line, is_usual, line_end, spaces_of, tabs_before,
   tabs_of,
 }
-import ./marks { byte_at, count_in, is_blank, is_break, is_ink }
+import ./specs/plain_bytes { byte_at, count_in, is_blank, is_break, is_ink }
 import ./verbatim { Span }
 
 // Each list has an item for each line, so that a loop over the lines can use vectors. A jumbled

@@ -2,7 +2,7 @@
 // text is read in pieces, each of which is some whole lines.
 import ./dictated { Syntax }
 import ./endings { blanks_before, count_endings, end_of_line, past }
-import ./marks { byte_at, is_blank, is_break, is_ink }
+import ./specs/plain_bytes { byte_at, is_blank, is_break, is_ink }
 import ./statements { Script }
 
 // The rest of a string is what a piece has of one that opened in an earlier piece.

@@ -2,11 +2,11 @@
 import ./convention { Convention, is_change }
 import ./departures { Walk, judge_row, keeps_rows, new_indent, odd_ends_of }
 import ./endings { ending_at, ending_begun, trimmed_end }
-import ./indents { indents_of }
-import ./line { indent_size, line_end }
+import ./specs/plain_indents { indents_of }
+import ./specs/plain_lines { indent_size, line_end }
 import ./line_ends { departs_at }
 import ./literals { is_inside }
-import ./marks { byte_at, ends_line, is_blank, is_break, is_ink }
+import ./specs/plain_bytes { byte_at, ends_line, is_blank, is_break, is_ink }
 import ./outline
 import ./patch { Patch, is_faithful }
 import ./rows { Indent }

@@ -7,9 +7,11 @@ import ./blocks { block_size }
 import ./endings { blanks_before, end_of_line }
 import ./hints { Hints }
 import ./interior { Interior }
-import ./line { has_no_ink, indent_size, is_jumbled_line, is_line, line_start, spaces_of, tabs_of }
+import ./specs/plain_lines {
+  has_no_ink, indent_size, is_jumbled_line, is_line, line_start, spaces_of, tabs_of,
+}
 import ./lines as line_columns { Lines, unusual }
-import ./marks { byte_at, count_in, is_blank, is_break, is_ink }
+import ./specs/plain_bytes { byte_at, count_in, is_blank, is_break, is_ink }
 import ./roles {
   State, continues, entries_per_boundary, entries_per_shape, is_tabbed, keeps_level, level_is_mixed,
   look_up, state_bits,

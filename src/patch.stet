@@ -2,9 +2,9 @@
 // reorder a byte that isn't whitespace, change a verbatim region or the blanks in a literal, or
 // take a blank from after a backslash.
 import ./endings { Ending }
-import ./indents { indents_of }
+import ./specs/plain_indents { indents_of }
 import ./literals { Literal, is_inside }
-import ./marks { ends_line, is_blank, is_break, is_ink }
+import ./specs/plain_bytes { ends_line, is_blank, is_break, is_ink }
 import ./verbatim { ends_in_region, has_same_regions, is_in_region }
 
 pub spec fn ink_of(text: [u8]) -> [u8] { text.filter(byte => byte is not ' ' | '\t' | '\r' | '\n') }
@@ -98,7 +98,7 @@ pub fn Patch.replace(edit self, from: Size, to: Size, replacement: [u8]) {
     @source, @starts_verbatim, @done, @output, from, to, replacement,
   )
   proof if @keeps_indents {
-    indents.an_edit_of_an_end_keeps_indents(@source, @done, @output, from, to, replacement)
+    plain_indents.an_edit_of_an_end_keeps_indents(@source, @done, @output, from, to, replacement)
   }
 
   proof ink_is_kept(@source, @done, @output, from, to, replacement)
@@ -124,8 +124,8 @@ pub fn Patch.finish(take self) -> List<u8> {
 
   spec rest = @source[@done..]
   proof if @keeps_indents and @done < @source.size {
-    indents.indents_of_join(@source[..@done], rest)
-    indents.indents_of_join(@output, rest)
+    plain_indents.indents_of_join(@source[..@done], rest)
+    plain_indents.indents_of_join(@output, rest)
   }
 
   proof verbatim.parts_keep_regions(@source[..@done], @output, rest, rest, @starts_verbatim)
@@ -160,6 +160,6 @@ pub proof fn pieces_are_faithful(text: [u8], mended: [u8], piece: [u8], mended_p
     == verbatim.ends_in_region(piece, verbatim.ends_in_region(text, false))
 
   verbatim.parts_keep_regions(text, mended, piece, mended_piece, false)
-  indents.indents_of_join(text, piece)
-  indents.indents_of_join(mended, mended_piece)
+  plain_indents.indents_of_join(text, piece)
+  plain_indents.indents_of_join(mended, mended_piece)
 }

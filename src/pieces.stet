@@ -2,7 +2,7 @@
 import system { FileId, FsError }
 import tasks
 import ./blocks
-import ./marks { is_binary }
+import ./specs/plain_bytes { byte_at, is_binary }
 
 pub type PieceSize = Int where 1 <= it <= 1 << 30
 
@@ -29,7 +29,7 @@ pub spec fn reads_agree(original: [u8]) -> Bool {
 
 spec fn is_read(contents: [u8], at: Int, into: [u8], count: Int) -> Bool {
   count == (contents.size - at).clamp(0, into.size)
-    and every k in 0..count { into[k] == marks.byte_at(contents, at + k) }
+    and every k in 0..count { into[k] == byte_at(contents, at + k) }
 }
 
 // Returns how many bytes it read, which is fewer than fit only at the end of the file.

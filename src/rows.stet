@@ -2,9 +2,9 @@
 import ./comments { comment_from }
 import ./dictated { Width }
 import ./hints { Hints }
-import ./line { indent_size, is_jumbled_line, spaces_of, tabs_of }
+import ./specs/plain_lines { indent_size, is_jumbled_line, spaces_of, tabs_of }
 import ./lines { Line, Lines, measure }
-import ./marks { is_ink }
+import ./specs/plain_bytes { is_ink }
 import ./outline { Outline }
 import ./roles { continues, flag, has_comment, is_jumbled, is_tabbed, level_has_tabs }
 import ./shapes { Tail, tail_of }

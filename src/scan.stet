@@ -5,11 +5,11 @@ import ./endings { Census, Ending, Ends, may_indent }
 import ./folding { Folding, fold, is_folded, is_real_indent }
 import ./hints { Hints }
 import ./interior { Interior, VerbatimCode }
-import ./line { indent_size, is_line }
+import ./specs/plain_lines { indent_size, is_line }
 import ./line_ends { are_ends_of }
 import ./lines as line_columns { Lines }
 import ./literals as strings { Lexer, Literal, are_literals_of, is_inside }
-import ./marks
+import ./specs/plain_bytes { byte_at, is_blank }
 import ./outline { Outline }
 import ./rows { Row, Rows }
 import ./specs/plain_outline { Course }
@@ -124,8 +124,7 @@ pub fn Scan.add_to(self, edit survey: Survey, text: [u8]) {
 // Returns whether the line that ends here has a trailing blank that's in no string or document.
 pub inline fn Scan.has_loose_blank(self, text: [u8], end: Size) -> Bool {
   proved require @is_of(text)
-  claim result
-    == (marks.is_blank(marks.byte_at(text, end - 1)) and not is_inside(@literals, end - 1))
+  claim result == (is_blank(byte_at(text, end - 1)) and not is_inside(@literals, end - 1))
 
   text.get(end - 1) is some(' ' | '\t') and not strings.have(@literals, text, end - 1)
 }
@@ -307,7 +306,7 @@ fn Scanner.read(
 
   @interior.add_rows(rows.roles)
 
-  proof marks.counts_agree(text, text.size)
+  proof plain_bytes.counts_agree(text, text.size)
   Scan {
     line_ends: census.ends.counts.sum(),
     spans,
@@ -376,7 +375,7 @@ inline fn Scanner.add_rows(
   claim are_lines_of(rows.lines, code, _text, _starts_verbatim, code.size)
   claim @is_verbatim == old @is_verbatim
 
-  proof marks.counts_agree(code, code.size)
+  proof plain_bytes.counts_agree(code, code.size)
   breaks = census.ends.counts.sum() + census.ends.counts[Int(Ending.crlf)]
   var reached = 0
   for at, span in parts {
@@ -387,8 +386,8 @@ inline fn Scanner.add_rows(
     invariant rows.are_outlined(code) and rows.lead_to(@outline, code, reached)
 
     prove span.is_whole_lines(code)
-    proof marks.a_part_has_no_more_breaks(code, span.from, span.to, span.to - span.from)
-    proof marks.counts_grow(code, :cr_or_lf, span.to, code.size)
+    proof plain_bytes.a_part_has_no_more_breaks(code, span.from, span.to, span.to - span.from)
+    proof plain_bytes.counts_grow(code, :cr_or_lf, span.to, code.size)
     row_count = rows.roles.size
     spec before = rows.lines
     spec earlier = @outline

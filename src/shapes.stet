@@ -1,7 +1,7 @@
 // Boils a line down to what the outline needs to know of it.
 import ./blocks
 import ./comments { comment_from, has_doubtful_words, is_directive_line, opens_c_comment_from }
-import ./line { indent_size, is_jumbled_line, spaces_of, tabs_of }
+import ./specs/plain_lines { indent_size, is_jumbled_line, spaces_of, tabs_of }
 
 // What the last byte of a line's code says about the next line, in most languages.
 pub type Tail = opens_block | opens_list | runs_on | ends_statement | silent

@@ -3,7 +3,7 @@
 part proofs/regions
 
 import ./endings { end_of_line }
-import ./marks { byte_at, has_breaks_of, is_break, is_ink }
+import ./specs/plain_bytes { byte_at, has_breaks_of, is_break, is_ink }
 
 const marker_prefix: Str = "wsfix:"
 

@@ -66,7 +66,7 @@ proof fn breaks_are_neighbors(text: [u8], start: Int, end: Int) {
   require count_before(text, :cr_or_lf, start) == count_before(text, :cr_or_lf, end)
   claim start <= end and every at in start..end { not is_break(text[at]) }
 
-  if end < start { plain.counts_grow(text, :cr_or_lf, end, start - 1) }
+  if end < start { plain_bytes.counts_grow(text, :cr_or_lf, end, start - 1) }
 }
 
 proof fn adding_carries(inside: u64, signs: u64, carry: u64) {

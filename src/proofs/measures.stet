@@ -38,7 +38,7 @@ proof fn a_usual_line(text: [u8], line: Line, window: [u8]) {
     prove bytes.size > 128 or window[bytes.size - 1] == text[line.ink_end - 1]
   }
 
-  plain.an_orderly_indent(bytes, line.tabs, line.spaces)
+  plain_lines.an_orderly_indent(bytes, line.tabs, line.spaces)
   a_line_without_signs(text, line.start, line.ink_end)
   prove line.last_byte >= unusual or is_usual(bytes)
 }

@@ -1,6 +1,6 @@
 // Says a line at a time what the outline's loops are meant to find.
 import ../hints { Hints }
-import ../line { is_line, line_start, spaces_of, tabs_of }
+import ./plain_lines { is_line, line_start, spaces_of, tabs_of }
 import ../lines { Line }
 import ../roles { State, continues, is_packed_state, keeps_level, state_bits }
 import ../shapes { Shape, plain_shape }

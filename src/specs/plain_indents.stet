@@ -1,5 +1,5 @@
 // Says what a text's indents are, for the claims that a fix leaves them alone.
-import ./marks { ends_line, is_blank, is_break, is_ink }
+import ./plain_bytes { ends_line, is_blank, is_break, is_ink }
 
 // The indent of each line that has ink, in order.
 pub spec fn indents_of(text: [u8]) -> List<List<u8>> {

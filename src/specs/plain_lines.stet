@@ -1,5 +1,5 @@
 // Says what a line is, and how the plain version measures it. Only claims use this.
-import ./marks { byte_at, is_blank, is_break, is_ink }
+import ./plain_bytes { byte_at, is_blank, is_break, is_ink }
 
 // Where the line that `at` is in ends.
 pub spec fn line_end(text: [u8], at: Int) -> Int {
