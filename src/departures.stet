@@ -2,9 +2,9 @@
 import ./blocks
 import ./convention { Convention, restepped_indent, wanted_indent }
 import ./dictated { Kind, Width }
+import ./editable_ends { plain_odd_ends }
 import ./endings { Ending }
 import ./indentation { Style, Verdict }
-import ./line_ends { plain_odd_ends }
 import ./outline
 import ./roles { is_jumbled, is_tabbed }
 import ./rows { Indent, Row }
@@ -192,7 +192,7 @@ pub inline fn Walk.new(text: [u8], scan: Scan, convention: Convention, may_depar
     result.row_ahead(scan) == scan.rows.roles.size
   }
 
-  ends = line_ends.find_odd(
+  ends = editable_ends.find_odd(
     text, scan.spans, scan.ends, convention.ending, convention.trims, scan.starts_verbatim,
   )
   rows: List<Int> = if may_depart {
@@ -223,13 +223,13 @@ pub inline fn Walk.next(edit self, _text: [u8], scan: Scan, _convention: Convent
     some(:end(end)) => ends == [end] + @ends_ahead()
       and @row_ahead(scan) == row
       and (row == starts.size or (1 <= row < starts.size and end <= starts[row]))
-      and line_ends.departs_at(
+      and editable_ends.departs_at(
         _text, scan.starts_verbatim, _convention.ending, _convention.trims, end,
       )
       and end <= _text.size
       and (ends.size == 1
         or (end < ends[1]
-          and line_ends.departs_at(
+          and editable_ends.departs_at(
             _text,
             scan.starts_verbatim,
             _convention.ending,

@@ -1,16 +1,17 @@
-// Examines one file. A small one is read whole, and a large one in pieces.
+// Checks the file at a path, or writes its fix to a draft. A small one is read whole, and a large
+// one in pieces.
 import io
 import system { FsError, Stat }
 import ./blocks
-import ./checks { checked }
 import ./dictated { Settings }
 import ./drafts { Draft, Place, TurnTaken }
 import ./fixer { Change, Checked, Findings, Fixed, Judgment }
 import ./indentation { Doubt }
-import ./specs/plain_indents { indents_of }
-import ./specs/plain_bytes { ends_line, is_binary, is_raw }
 import ./patch
 import ./pieces { Binary, PieceSize, Reader, Source, reads_agree }
+import ./piecewise { checked }
+import ./specs/plain_bytes { ends_line, is_binary, is_raw }
+import ./specs/plain_indents { indents_of }
 import ./targets { Target }
 import ./verbatim { ends_in_region }
 
@@ -78,7 +79,7 @@ fn check_large(file: io.File, settings: Settings, edit reader: Reader) -> (Check
       fail Binary {}
     }
 
-    found = checks.check(source_of(file), before.size, settings, edit reader)
+    found = piecewise.check(source_of(file), before.size, settings, edit reader)
     after = stat_of(file)
     if after == before or after.size > before.size { return (found, before) }
     before = after
@@ -268,7 +269,7 @@ fn fix_large(
     settle(edit new, findings.doubt, settings, edit reader)
   })
 
-  Outcome { findings: left, draft, change: Change.under(findings.doubt) }
+  Outcome { findings: left, draft, change: Change.allowed_by(findings.doubt) }
 }
 
 inline fn withdrawing_on_failure(
@@ -353,7 +354,8 @@ fn settle(edit draft: Draft, doubt: Doubt?, settings: Settings, edit reader: Rea
       }
     }
 
-    Checked { findings, judgment } = checks.check(draft.source(), draft.size, settings, edit reader)
+    Checked { findings, judgment } =
+      piecewise.check(draft.source(), draft.size, settings, edit reader)
 
     // A fix of line ends settles no doubt, so the draft isn't of the text that was checked.
     if doubt is not none and findings.doubt != doubt { fail FsError.changed }

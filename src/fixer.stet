@@ -1,20 +1,23 @@
-// Reports or rewrites the lines that depart from a text's convention.
+// Reports or rewrites the lines that depart from a text's convention. It only takes bytes, and
+// knows nothing of files.
 import ./convention { Convention }
 import ./departures { Departure, Walk, judge_row, keeps_rows, odd_ends_of }
 import ./dictated { Settings }
 import ./endings { count_endings, ending_at, is_odd_end, trimmed_end }
 import ./indentation { Doubt }
-import ./specs/plain_indents { indents_of }
-import ./specs/plain_bytes { ends_line }
 import ./mending {
   any_needs_edit, byte_order_mark, has_edits, lacks_final_newline, needs_edit, plain_mend,
 }
 import ./outline
 import ./patch { is_faithful }
-import ./scan as scans { Scan, Scanner }
+import ./scan { Scan, Scanner, a_row_is_editable, rows_are_in_order }
+import ./specs/plain_bytes { ends_line }
+import ./specs/plain_indents { indents_of }
 import ./strays { Strays }
 import ./structure { Structure }
-import ./survey as surveys { Survey, has_tied_steps, max_width, min_width, plain_count }
+import ./survey {
+  Survey, a_step_is_a_line_of_spaces, has_tied_steps, max_width, min_width, plain_count,
+}
 import ./verbatim { ends_in_region }
 
 // Consecutive lines that depart in the same way. Lines are numbered from 1.
@@ -141,7 +144,7 @@ fn judge(text: [u8], scan: Scan, settings: Settings) -> Judgment {
   }
 
   prove every width in min_width..=max_width { survey.steps[width] <= survey.space_lines } by {
-    surveys.a_step_is_a_line_of_spaces(rows.roles, rows.levels, width, rows.roles.size)
+    a_step_is_a_line_of_spaces(rows.roles, rows.levels, width, rows.roles.size)
   }
 
   prove if has_tied_steps(rows) { indentation.has_tie(survey.steps) and survey.space_lines > 0 }
@@ -187,9 +190,9 @@ fn Ledger.add_all(edit self, text: [u8], scan: Scan, judgment: Judgment, first_l
 
     match stop {
       :row(at) => {
-        proof scans.a_row_is_editable(scan, text, at)
+        proof a_row_is_editable(scan, text, at)
         proof if walk.row_ahead(scan) < row_count {
-          scans.rows_are_in_order(scan, text, at, walk.row_ahead(scan))
+          rows_are_in_order(scan, text, at, walk.row_ahead(scan))
         }
 
         (departure, _) = judge_row(text, scan, convention.indentation, at) else continue
@@ -486,7 +489,7 @@ pub fn give_up() -> never { panic("a fix doesn't settle") }
 pub type Change = unchanged | only_line_ends | any_whitespace
 
 // That of a fix whose first round had this doubt. One that only shows later has spared no indent.
-pub fn Change.under(first_doubt: Doubt?) -> Change {
+pub fn Change.allowed_by(first_doubt: Doubt?) -> Change {
   if first_doubt is none { :any_whitespace } else { :only_line_ends }
 }
 
@@ -535,7 +538,7 @@ fn settle(take text: List<u8>, doubt: Doubt?, settings: Settings, rounds: Int) -
     and (doubt is none
       or (result.findings.doubt == doubt and indents_of(fixed) == indents_of(text)))
     and is_all_that_is_left(result.findings, fixed, settings)
-  claim result.change == Change.under(doubt)
+  claim result.change == Change.allowed_by(doubt)
 
   spec first = text
   var fixed = text
@@ -551,7 +554,7 @@ fn settle(take text: List<u8>, doubt: Doubt?, settings: Settings, rounds: Int) -
       }
       :settled(findings) => {
         confirm_doubt(doubt, findings.doubt)
-        return Fixed { text: fixed, findings, change: Change.under(doubt) }
+        return Fixed { text: fixed, findings, change: Change.allowed_by(doubt) }
       }
     }
   }

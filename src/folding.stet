@@ -4,7 +4,7 @@
 part proofs/folds
 
 import ./endings { end_of_line }
-import ./literals as strings { Literal, are_literals_of, is_inside }
+import ./literals { Lexer, Literal, are_literals_of, is_inside }
 import ./specs/plain_bytes { byte_at, has_breaks_of, is_blank, is_break, is_ink }
 
 // A line starts at `start`, and has its first ink at `ink`.
@@ -189,7 +189,7 @@ fn add_code(edit folded: List<u8>, text: [u8], literals: [Literal], edit next: I
 
 test "what's left of each line stays where it was" {
   text = "\ta#='\n'b\"\n\" <<C # d\n c\nC\n e"
-  var lexer = strings.Lexer(), cut_line = List<u8>()
+  var lexer = Lexer(), cut_line = List<u8>()
   expect fold(text, lexer.read(text, :shell, 1), edit cut_line).text
     == "\tax=xbx <<C # d    \n    \n e".bytes.list()
 }

@@ -37,7 +37,7 @@ pub spec fn is_inside(literals: [Literal], at: Int) -> Bool {
 }
 
 // Returns whether the byte at `at` is in one of a piece's literals.
-pub fn have(literals: [Literal], _text: [u8], at: Int) -> Bool {
+pub fn is_in_literal(literals: [Literal], _text: [u8], at: Int) -> Bool {
   proved require are_literals_of(literals, _text, _text.size)
   claim result == is_inside(literals, at)
 

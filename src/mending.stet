@@ -1,16 +1,16 @@
 // Makes the edits that mend a scanned text's departures.
 import ./convention { Convention, is_change }
 import ./departures { Walk, judge_row, keeps_rows, new_indent, odd_ends_of }
+import ./editable_ends { departs_at }
 import ./endings { ending_at, ending_begun, trimmed_end }
-import ./specs/plain_indents { indents_of }
-import ./specs/plain_lines { indent_size, line_end }
-import ./line_ends { departs_at }
 import ./literals { is_inside }
-import ./specs/plain_bytes { byte_at, ends_line, is_blank, is_break, is_ink }
 import ./outline
 import ./patch { Patch, is_faithful }
 import ./rows { Indent }
-import ./scan as scans { Scan }
+import ./scan { Scan, a_row_is_editable, rows_are_in_order }
+import ./specs/plain_bytes { byte_at, ends_line, is_blank, is_break, is_ink }
+import ./specs/plain_indents { indents_of }
+import ./specs/plain_lines { indent_size, line_end }
 import ./verbatim
 
 // The plain version's output from `done` on. It looks at each row from `row` on, and at each of the
@@ -184,7 +184,7 @@ pub fn mend(text: [u8], scan: Scan, convention: Convention, may_depart: Bool) ->
           patch.done,
         )
         proof if walk.row_ahead(scan) < row_count {
-          scans.rows_are_in_order(scan, text, at, walk.row_ahead(scan))
+          rows_are_in_order(scan, text, at, walk.row_ahead(scan))
         }
       }
       :end(end) => mend_end(
@@ -247,7 +247,7 @@ inline fn mend_row(
   }
 
   proof outline.an_outlined_row(scan.rows, at, scan.code(text))
-  proof scans.a_row_is_editable(scan, text, at)
+  proof a_row_is_editable(scan, text, at)
   some((_, some(indent))) = judge_row(text, scan, convention.indentation, at) else return
   blanks.clear()
   blanks.grow_by(indent.tabs, '\t')
@@ -304,7 +304,7 @@ inline fn mend_end(
 
   prove every at in from..end { not is_inside(scan.literals, at) }
   proof verbatim.whitespace_is_in_one_region(text, scan.starts_verbatim, from, end)
-  proof if _row < scan.rows.roles.size { scans.a_row_is_editable(scan, text, _row) }
+  proof if _row < scan.rows.roles.size { a_row_is_editable(scan, text, _row) }
   patch.replace(from, to, if end == text.size { "" } else { convention.ending.bytes })
 }
 
@@ -327,7 +327,7 @@ pub proof fn rows_are_passed(
     if ends.is_empty() or scan.rows.lines.at(from).start < ends[0] {
       rows_are_passed(text, scan, convention, from + 1, to, ends, done)
     } else {
-      if to < scan.rows.roles.size { scans.rows_are_in_order(scan, text, from, to) }
+      if to < scan.rows.roles.size { rows_are_in_order(scan, text, from, to) }
       next = if needs_edit(text, scan, convention, ends[0]) {
         next_start(text, ends[0])
       } else {

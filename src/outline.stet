@@ -7,17 +7,17 @@ import ./blocks { block_size }
 import ./endings { blanks_before, end_of_line }
 import ./hints { Hints }
 import ./interior { Interior }
-import ./specs/plain_lines {
-  has_no_ink, indent_size, is_jumbled_line, is_line, line_start, spaces_of, tabs_of,
-}
-import ./lines as line_columns { Lines, unusual }
-import ./specs/plain_bytes { byte_at, count_in, is_blank, is_break, is_ink }
+import ./line_columns { Lines, unusual }
 import ./roles {
   State, continues, entries_per_boundary, entries_per_shape, is_tabbed, keeps_level, level_is_mixed,
   look_up, state_bits,
 }
 import ./rows { Indent, Rows }
 import ./shapes { Blanks, Boundary, Shape, close_count, close_number, plain_shape, shape_count }
+import ./specs/plain_bytes { byte_at, count_in, is_blank, is_break, is_ink }
+import ./specs/plain_lines {
+  has_no_ink, indent_size, is_jumbled_line, is_line, line_start, spaces_of, tabs_of,
+}
 import ./specs/plain_outline { Course, is_outlined, shape_of }
 import ./verbatim { Span }
 

@@ -2,9 +2,9 @@
 // reorder a byte that isn't whitespace, change a verbatim region or the blanks in a literal, or
 // take a blank from after a backslash.
 import ./endings { Ending }
-import ./specs/plain_indents { indents_of }
 import ./literals { Literal, is_inside }
 import ./specs/plain_bytes { ends_line, is_blank, is_break, is_ink }
+import ./specs/plain_indents { indents_of }
 import ./verbatim { ends_in_region, has_same_regions, is_in_region }
 
 pub spec fn ink_of(text: [u8]) -> [u8] { text.filter(byte => byte is not ' ' | '\t' | '\r' | '\n') }

@@ -2,12 +2,12 @@
 import ./comments { comment_from }
 import ./dictated { Width }
 import ./hints { Hints }
-import ./specs/plain_lines { indent_size, is_jumbled_line, spaces_of, tabs_of }
-import ./lines { Line, Lines, measure }
-import ./specs/plain_bytes { is_ink }
+import ./line_columns { Line, Lines, measure }
 import ./outline { Outline }
 import ./roles { continues, flag, has_comment, is_jumbled, is_tabbed, level_has_tabs }
 import ./shapes { Tail, tail_of }
+import ./specs/plain_bytes { is_ink }
+import ./specs/plain_lines { indent_size, is_jumbled_line, spaces_of, tabs_of }
 import ./specs/plain_outline { Course, is_outlined }
 
 pub data Indent { tabs: Size = 0, spaces: Size = 0 }

@@ -1,4 +1,4 @@
-// Lines up the drafts, so that many share each sync of a disk, and many threads publish them.
+// Queues the drafts, so that many share each sync of a disk, and many threads publish them.
 import ./drafts { Draft, most_single_syncs }
 
 // Which report a draft belongs to.
@@ -20,7 +20,7 @@ const fewest_per_sync = 384
 // One thread advances this many drafts at a time.
 const drafts_per_chore = most_single_syncs
 
-pub type Line {
+pub type DraftQueue {
   most_drafts: Size,
   draft_count: Size = 0,  // those that are anywhere between `add` and their end
   unsynced: Batch = Batch {},
@@ -29,14 +29,14 @@ pub type Line {
   is_closed: Bool = false,  // whether few more drafts are coming
 }
 
-pub locked port Saves = Line { is_full, add, close, next_chore, end_sync, end_advance }
+pub locked port Saves = DraftQueue { is_full, add, close, next_chore, end_sync, end_advance }
 
-pub fn Line.new(most_drafts: Size) -> Line { Line { most_drafts } }
+pub fn DraftQueue.new(most_drafts: Size) -> DraftQueue { DraftQueue { most_drafts } }
 
-pub fn Line.is_full(self) -> Bool { @draft_count >= @most_drafts }
+pub fn DraftQueue.is_full(self) -> Bool { @draft_count >= @most_drafts }
 
 // Returns true if this makes a chore, which the caller then has to have done.
-pub fn Line.add(edit self, ticket: Ticket, take draft: Draft) -> Bool {
+pub fn DraftQueue.add(edit self, ticket: Ticket, take draft: Draft) -> Bool {
   was_due = @is_sync_due()
   @unsynced.push(ticket, draft)
   @draft_count += 1
@@ -44,11 +44,11 @@ pub fn Line.add(edit self, ticket: Ticket, take draft: Draft) -> Bool {
 }
 
 // Says that few more drafts are coming. The caller has to have any chore done that this makes.
-pub fn Line.close(edit self) { @is_closed = true }
+pub fn DraftQueue.close(edit self) { @is_closed = true }
 
 // A draft waits for others only while some are being worked on, so no run keeps a file's turn for
 // long.
-fn Line.is_sync_due(self) -> Bool {
+fn DraftQueue.is_sync_due(self) -> Bool {
   waiting = @unsynced.drafts.size
   not @is_syncing
     and waiting > 0
@@ -56,14 +56,14 @@ fn Line.is_sync_due(self) -> Bool {
 }
 
 // The caller has to pass the batch back, and then ask for another chore.
-pub fn Line.next_chore(edit self) -> Chore? {
+pub fn DraftQueue.next_chore(edit self) -> Chore? {
   if not @is_sync_due() { return :advance(try @chores.pop_front()) }
   @is_syncing = true
   :sync(replace(edit @unsynced, Batch {}))
 }
 
 // Returns how many chores there are now.
-pub fn Line.end_sync(edit self, take batch: Batch) -> Size {
+pub fn DraftQueue.end_sync(edit self, take batch: Batch) -> Size {
   @is_syncing = false
   var all = batch
   while not all.drafts.is_empty() {
@@ -78,7 +78,7 @@ pub fn Line.end_sync(edit self, take batch: Batch) -> Size {
 }
 
 // `published` are the drafts of a batch that need another sync, and the rest have ended.
-pub fn Line.end_advance(edit self, take published: Batch, ended: Size) {
+pub fn DraftQueue.end_advance(edit self, take published: Batch, ended: Size) {
   Batch { tickets, drafts } = take published
   @unsynced.tickets.append(tickets)
   @unsynced.drafts.append(drafts)

@@ -1,17 +1,17 @@
 // Reads a text once, and keeps what's needed to survey it and then to judge it. A long text is read
 // in pieces, each of which is some whole lines.
 import ./dictated { Settings }
+import ./editable_ends { are_ends_of }
 import ./endings { Census, Ending, Ends, may_indent }
 import ./folding { Folding, fold, is_folded, is_real_indent }
 import ./hints { Hints }
 import ./interior { Interior, VerbatimCode }
-import ./specs/plain_lines { indent_size, is_line }
-import ./line_ends { are_ends_of }
-import ./lines as line_columns { Lines }
-import ./literals as strings { Lexer, Literal, are_literals_of, is_inside }
-import ./specs/plain_bytes { byte_at, is_blank }
+import ./line_columns { Lines }
+import ./literals { Lexer, Literal, are_literals_of, is_in_literal, is_inside }
 import ./outline { Outline }
 import ./rows { Row, Rows }
+import ./specs/plain_bytes { byte_at, is_blank }
+import ./specs/plain_lines { indent_size, is_line }
 import ./specs/plain_outline { Course }
 import ./strays { StraySearch, Strays }
 import ./structure { Structure }
@@ -126,7 +126,7 @@ pub inline fn Scan.has_loose_blank(self, text: [u8], end: Size) -> Bool {
   proved require @is_of(text)
   claim result == (is_blank(byte_at(text, end - 1)) and not is_inside(@literals, end - 1))
 
-  text.get(end - 1) is some(' ' | '\t') and not strings.have(@literals, text, end - 1)
+  text.get(end - 1) is some(' ' | '\t') and not is_in_literal(@literals, text, end - 1)
 }
 
 // What a piece needs to know of those before it.
@@ -274,7 +274,7 @@ fn Scanner.read(
   }
 
   has_verbatim = spans.first() != whole
-  ends = line_ends.count(text, census, spans, starts_verbatim)
+  ends = editable_ends.count(text, census, spans, starts_verbatim)
   offset = @offset
   @offset += text.size
 

@@ -3,7 +3,7 @@
 import masks
 import ./blocks { block_at }
 import ./endings { past }
-import ./structure as structures { Depth, Structure }
+import ./structure { Depth, Structure }
 
 // The margin of a block's first statement.
 data Level { margin: List<u8> = [], depth: Depth = Depth {} }

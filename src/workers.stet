@@ -12,7 +12,7 @@ import ./jobs { Job }
 import ./pieces { Reader }
 import ./project { Project }
 import ./report { Bundle, Printer, Report, Status }
-import ./saves { Batch, Line, Saves, Ticket }
+import ./saves { Batch, DraftQueue, Saves, Ticket }
 import ./targets { Target }
 
 type Role = examiner | saver
@@ -46,7 +46,7 @@ pub fn run(project: Project, should_fix: Bool) -> Status {
   most_open_files = if Process.resource_limit(:files) is :ok(limit, _) { limit } else { 256 }
   budget = Budget.of(cores.count(), plan.size, most_open_files)
   with Board = Tracker(plan.size),
-      Saves = Line(budget.drafts),
+      Saves = DraftQueue(budget.drafts),
       Threads = cores.Crew<Role>.new(budget.threads) {
     cores.with_threads(
       Threads,

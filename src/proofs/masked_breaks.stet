@@ -1,5 +1,5 @@
 // Why a block's masks give its breaks in order, and its lines' signs.
-part of breaks
+part of break_offsets
 
 spec fn is_nth_break(text: [u8], n: Int, at: Int) -> Bool {
   is_at(text, :cr_or_lf, at) and count_before(text, :cr_or_lf, at) == n

@@ -1,5 +1,5 @@
 // Why the lines that are found add up to all of a text's.
-part of lines
+part of line_columns
 
 spec fn begins_with_indent(window: [u8], tabs: Int, spaces: Int) -> Bool {
   0 <= tabs

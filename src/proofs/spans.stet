@@ -1,5 +1,5 @@
 // Why line ends can be counted and searched a span at a time.
-part of line_ends
+part of editable_ends
 
 proof fn counts_in_a_span(text: [u8], starts_in: Bool, span: Span, size: Int) {
   require span.is_editable(text, starts_in), span.is_bounded(text), 0 <= size <= span.to - span.from

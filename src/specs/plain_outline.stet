@@ -1,9 +1,9 @@
 // Says a line at a time what the outline's loops are meant to find.
 import ../hints { Hints }
-import ./plain_lines { is_line, line_start, spaces_of, tabs_of }
-import ../lines { Line }
+import ../line_columns { Line }
 import ../roles { State, continues, is_packed_state, keeps_level, state_bits }
 import ../shapes { Shape, plain_shape }
+import ./plain_lines { is_line, line_start, spaces_of, tabs_of }
 
 // What the lines so far pass on to the next: a packed state, and the latest code's level.
 pub spec data Course { state: Int, tabs: Int, spaces: Int }

@@ -1,8 +1,9 @@
-// Checks an open file of any size. What that finds depends only on the file's bytes and settings.
+// Checks an open file of any size, by passing its pieces to a Checker as often as that asks. What
+// it finds depends only on the file's bytes and settings.
 import ./dictated { Settings }
 import ./fixer { Checked, Checker }
-import ./specs/plain_bytes { is_binary }
 import ./pieces { Binary, PieceSize, Reader, Source, pieces_of, reads_agree }
+import ./specs/plain_bytes { is_binary }
 
 // What any run finds in a file that holds `text`. To a proof, it's none if that would panic.
 pub spec fn checked(text: [u8], settings: Settings, piece_size: PieceSize) -> Checked? {

@@ -3,13 +3,13 @@ part proofs/measures
 
 import masks
 import ./blocks { block_size }
-import ./breaks as line_breaks { Breaks, follows_sign, is_line_from, is_sign }
+import ./break_offsets { Breaks, follows_sign, is_line_from, is_sign }
 import ./endings { blanks_before }
+import ./specs/plain_bytes { byte_at, count_in, is_blank, is_break, is_ink }
 import ./specs/plain_lines {
   has_no_ink, indent_size, is_jumbled_line, is_line, is_usual, line_end, spaces_of, tabs_before,
   tabs_of,
 }
-import ./specs/plain_bytes { byte_at, count_in, is_blank, is_break, is_ink }
 import ./verbatim { Span }
 
 // Each list has an item for each line, so that a loop over the lines can use vectors. A jumbled
@@ -134,7 +134,7 @@ inline fn Lines.add_all(edit self, text: [u8], most_breaks: Size, has_tabs: Bool
   claim @cover(old @starts.size, @starts.size, text, 0, text.size)
 
   first = @count()
-  breaks = line_breaks.find(text, most_breaks)
+  breaks = break_offsets.find(text, most_breaks)
   var cursor = Cursor { next_break: 0, start: 0, count: first }
   @resize(first + breaks.offsets.size)
   loop {
