@@ -4,8 +4,7 @@ part proofs/comment_starts
 import masks
 import ./blocks { block_at, has_any, has_pair }
 import ./specs/plain_bytes { byte_at, is_blank }
-
-const blank = ascii_set(" \t")
+import ./whitespace { blank_bytes }
 
 // After any other byte, a `/*` may be part of a path.
 const before_c_comment = ascii_set(" \t;,(\{")
@@ -272,7 +271,7 @@ fn names_directive(ink: [u8]) -> Bool {
   claim never panics
   claim terminates
 
-  name_start = ink.skip(1, blank)
+  name_start = ink.skip(1, blank_bytes)
   match ink[name_start..ink.skip(name_start, name_bytes)] {
     "define" => true
     // After a blank, these are as likely to begin a sentence or a script's disabled code.

@@ -1,9 +1,8 @@
 // Counts a text's line endings and finds the odd ones, by masks alone.
-//
-// A "blank" is a space or a tab, and "ink" is any byte that's neither a blank nor a line end.
 import masks
 import ./blocks { Block, advanced, block_at, each_block, block_size, delayed, mask_of, reach }
 import ./specs/plain_bytes { byte_at, count_before, count_in, is_at, is_blank, is_break, is_window }
+import ./whitespace { break_bytes }
 
 pub table Ending | bytes: Str | label: Str {
   lf             | "\n"       | "LF"
@@ -378,15 +377,13 @@ pub inline fn trimmed_end(text: [u8], end: Size) -> Size {
   if text.get(from - 1) == '\\' { end } else { from }
 }
 
-const breaks = ascii_set("\r\n")
-
 // Returns the end of the line that `at` is in.
 pub fn end_of_line(text: [u8], at: Size) -> Size {
   require at <= text.size
   claim at <= result <= text.size and (result == text.size or is_break(text[result]))
   claim every i in at..result { not is_break(text[i]) }
 
-  at + text[at..].find_in_or_end(breaks)
+  at + text[at..].find_in_or_end(break_bytes)
 }
 
 // Returns the end of the character at `at`, where a CRLF counts as one.

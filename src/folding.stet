@@ -6,6 +6,7 @@ part proofs/folds
 import ./endings { end_of_line }
 import ./literals { Lexer, Literal, are_literals_of, is_inside }
 import ./specs/plain_bytes { byte_at, has_breaks_of, is_blank, is_break, is_ink }
+import ./whitespace { blank_bytes }
 
 // A line starts at `start`, and has its first ink at `ink`.
 pub spec fn is_indent(text: [u8], start: Int, ink: Int) -> Bool {
@@ -47,8 +48,6 @@ pub spec fn has_real_indents(folded: [u8], text: [u8], literals: [Literal]) -> B
 
 // It's ink that means nothing to the outline.
 const stand_in: u8 = 'x'
-
-const blanks = ascii_set(" \t")
 
 // A line whose string goes on in the next piece is cut off, and is read twice. At first it's only
 // its indent, its first byte of ink and backslashes, which is enough for its own role and leaves
@@ -93,7 +92,7 @@ pub fn fold(text: [u8], literals: [Literal], edit cut_line: List<u8>) -> Folding
       continue
     }
 
-    spec first_ink = text.skip(start, blanks)
+    spec first_ink = text.skip(start, blank_bytes)
     prove first.kind != :string or (first_ink <= first.from and is_indent(text, start, first_ink))
     prove every at in start..first.from { not is_inside(literals, at) }
     end = add_code(edit folded, text, literals, edit next)
@@ -105,8 +104,8 @@ pub fn fold(text: [u8], literals: [Literal], edit cut_line: List<u8>) -> Folding
       folded.truncate(start)
     } else if is_cut_off {
       (cut_line, cut_at) = (folded[start..].list(), start)
-      prove folded.skip(start, blanks) == first_ink
-      folded.truncate(folded.skip(start, blanks) + 1)
+      prove folded.skip(start, blank_bytes) == first_ink
+      folded.truncate(folded.skip(start, blank_bytes) + 1)
       folded.grow_to(end, '\\')
     }
 

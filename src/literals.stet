@@ -4,6 +4,7 @@ import ./dictated { Syntax }
 import ./endings { blanks_before, count_endings, end_of_line, past }
 import ./specs/plain_bytes { byte_at, is_blank, is_break, is_ink }
 import ./statements { Script }
+import ./whitespace { blank_bytes, break_bytes }
 
 // The rest of a string is what a piece has of one that opened in an earlier piece.
 pub type Kind = string | rest_of_string | document
@@ -145,7 +146,7 @@ pub fn Lexer.read(edit self, text: [u8], dictated: Syntax?, first_line: Size) ->
     invariant 0 <= at <= text.size and are_literals_of(found, text, at) and counter.is_before(at)
     decreases text.size - at
 
-    if not @documents.is_empty() and (at == 0 or breaks.has(text[at - 1])) {
+    if not @documents.is_empty() and (at == 0 or break_bytes.has(text[at - 1])) {
       at = @pass_document(text, at, edit found)
       continue
     }
@@ -167,9 +168,6 @@ pub fn Lexer.read(edit self, text: [u8], dictated: Syntax?, first_line: Size) ->
 
   found
 }
-
-const blanks = ascii_set(" \t")
-const breaks = ascii_set("\r\n")
 
 // No other byte of code matters.
 const backticks_signs = ascii_set("\"'`/")
@@ -226,7 +224,7 @@ inline fn Lexer.pass(
       break
     }
 
-    if open.is_plain() and breaks.has(text[at]) {
+    if open.is_plain() and break_bytes.has(text[at]) {
       (to, @open) = (at, none)
       break
     }
@@ -291,7 +289,7 @@ fn Lexer.pass_shell_sign(
     ['<', '<', '<', ..] => at + 3
     ['<', '<', ..] => {
       skips_tabs = text.get(at + 2) == '-'
-      start = text.skip(at + 2 + Int(skips_tabs), blanks)
+      start = text.skip(at + 2 + Int(skips_tabs), blank_bytes)
       end = start + text[start..].find_in_or_end(word_ends)
       if start < end {
         word = text[start..end].filter(byte => byte is not '"' | '\'' | '\\')
@@ -317,6 +315,9 @@ fn parens_end(text: [u8], from: Size) -> Size {
   claim from <= result <= text.size
 
   var at = from
-  while at < text.size and not breaks.has(text[at]) and not text[at..].starts_with("))") { at += 1 }
+  while at < text.size and not break_bytes.has(text[at]) and not text[at..].starts_with("))") {
+    at += 1
+  }
+
   at
 }

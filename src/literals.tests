@@ -91,7 +91,7 @@ test "the literals are the plain version's" (syntax: Syntax?, size: u8) {
     expected = plain_strings.strings_of(text, syntax)
       .map(quoted => (quoted.from, quoted.to else text.size, quoted.is_document))
       .filter(
-        ((from, to, is_document)) => is_document or text[from..to].find_in(breaks) is not none
+        ((from, to, is_document)) => is_document or text[from..to].find_in(break_bytes) is not none
       )
     expect found.map(literal => (Int(literal.from), Int(literal.to), literal.kind == :document))
       == expected.sorted()

@@ -20,6 +20,7 @@ import ./specs/plain_lines {
 }
 import ./specs/plain_outline { Course, is_outlined, shape_of }
 import ./verbatim { Span }
+import ./whitespace { blank_bytes }
 
 // What one part of a text passes on to the next.
 pub type Outline { packed_state: u16 = 0, pub readonly code_level: Indent = Indent {} }
@@ -148,7 +149,7 @@ fn Outline.pass_over_line(
       .state_below(line, hints.shape(start, start + line.size, plain_shape(line)))
 
   (tabs, spaces) = line_columns.measure(line)
-  ink_start = line.skip(0, blank)
+  ink_start = line.skip(0, blank_bytes)
   blanks: Blanks = if ink_start > tabs + spaces { :jumbled } else { orderly_blanks(tabs, spaces) }
   shape = hints.shape(start, start + line.size, Shape.of(line, ink_start, line.size, blanks))
   indent = Indent { tabs, spaces }
@@ -410,5 +411,3 @@ inline fn Outline.assign_roles_with(
   @code_level = Indent { tabs: code_tabs, spaces: code_spaces }
   proof_only(courses)
 }
-
-const blank = ascii_set(" \t")

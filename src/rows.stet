@@ -9,6 +9,7 @@ import ./shapes { Tail, tail_of }
 import ./specs/plain_bytes { is_ink }
 import ./specs/plain_lines { indent_size, is_jumbled_line, spaces_of, tabs_of }
 import ./specs/plain_outline { Course, is_outlined }
+import ./whitespace { blank_bytes }
 
 pub data Indent { tabs: Size = 0, spaces: Size = 0 }
 
@@ -32,7 +33,7 @@ pub fn Row.of_level_line(line: [u8]) -> Row {
     indent: Indent { tabs, spaces },
     level_spaces: spaces,
     role: flag(is_tabbed | level_has_tabs, tabs > 0)
-      | flag(is_jumbled, line.skip(0, blank) > tabs + spaces),
+      | flag(is_jumbled, line.skip(0, blank_bytes) > tabs + spaces),
   }
 }
 
@@ -42,10 +43,12 @@ pub inline fn Row.ink_start(self, text: [u8]) -> Size {
   proved require @is_in(text)
   claim result == @start + indent_size(text[@start..@ink_end])
 
-  if @has(is_jumbled) { text.skip(@start, blank) } else { @start + @indent.tabs + @indent.spaces }
+  if @has(is_jumbled) {
+    text.skip(@start, blank_bytes)
+  } else {
+    @start + @indent.tabs + @indent.spaces
+  }
 }
-
-const blank = ascii_set(" \t")
 
 // Returns the row's ink up to any # comment, and how that ended if that's sure.
 pub fn Row.code(self, text: [u8]) -> ([u8], Tail) {
