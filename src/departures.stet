@@ -20,6 +20,17 @@ pub type Departure =
   | ending(found: Ending, expected: Ending)
   | no_final_newline
 
+// A line has at most one departure in each of these.
+pub type LinePart = indent | trailing_blanks | ending
+
+pub fn Departure.line_part(self) -> LinePart {
+  match self {
+    :indent(_) | :step(_, _) | :off_step(_, _) => :indent
+    :trailing_blanks | :blanks_after_backslash => :trailing_blanks
+    :ending(_, _) | :no_final_newline => :ending
+  }
+}
+
 // These may be so on purpose, and no fix would clear them.
 pub fn Departure.is_note(self) -> Bool { self is :off_step(_, _) | :blanks_after_backslash }
 

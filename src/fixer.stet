@@ -40,8 +40,7 @@ pub fn Findings.has_only_notes(self) -> Bool {
 // Joins each finding to the one that it continues.
 type Ledger {
   findings: List<Finding> = [],
-  // where the latest is about an indent, trailing blanks and an ending
-  latest: [Int?; 3] = [none; 3],
+  latest: [Int?; 3] = [none; 3],  // for each LinePart, where the latest finding about it is
 }
   claim every slot in @latest {
     if slot is some(at) { 0 <= at < @findings.size }
@@ -52,12 +51,7 @@ fn Ledger.add(edit self, finding: Finding) {
   claim never panics
   claim can_mend(@findings) == (can_mend(old @findings) or not finding.departure.is_note())
 
-  slot = match finding.departure {
-    :indent(_) | :step(_, _) | :off_step(_, _) => 0
-    :trailing_blanks | :blanks_after_backslash => 1
-    :ending(_, _) | :no_final_newline => 2
-  }
-
+  slot = Int(finding.departure.line_part())
   if @latest[slot] is some(at) and @findings[at].is_continued_by(finding) {
     @findings[at].count += finding.count
   } else {
@@ -406,7 +400,7 @@ pub fn Checker.finish(take self) -> Checked {
   if judgment.clash(@structure, @survey) is some(doubt)
       and lines.any(finding => finding.departure is :indent(_) | :step(_, _)) {
     judgment = judgment.with_doubt(doubt)
-    lines.retain(finding => finding.departure is not :indent(_) | :step(_, _) | :off_step(_, _))
+    lines.retain(finding => finding.departure.line_part() != :indent)
   }
 
   Checked { findings: Findings { doubt: judgment.convention.doubt(), lines }, judgment }
