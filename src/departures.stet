@@ -4,10 +4,10 @@ import ./convention { Convention, restepped_indent, wanted_indent }
 import ./dictated { Kind, Width }
 import ./editable_ends { plain_odd_ends }
 import ./endings { Ending }
-import ./indentation { Style, Verdict }
+import ./indentation { Verdict }
 import ./outline
 import ./roles { is_jumbled, is_tabbed }
-import ./rows { Indent, Row }
+import ./rows { Indent }
 import ./scan { Scan }
 import ./survey { Survey }
 

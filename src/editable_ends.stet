@@ -2,7 +2,7 @@
 part proofs/spans
 
 import ./endings { Census, Ending, Ends, ending_begun, has_blank_end, is_odd_end, odd_ends }
-import ./specs/plain_bytes { byte_at, count_before, is_ink }
+import ./specs/plain_bytes { count_before }
 import ./verbatim { Span, are_spans_of, end_of, is_gap, is_in_region }
 
 // The plain count: how many endings of a kind begin before `to`, outside the regions.

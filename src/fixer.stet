@@ -353,6 +353,9 @@ pub fn Checker.add(edit self, piece: [u8]) {
   scan = @scanner.scan(piece, @settings, @line)
   if @later is none {
     @unclosed_string = scan.unclosed_string
+
+    // No proof bounds the totals across a file's pieces, so they're checked here.
+    // allow(slow-guard): It loops over the survey's 21 counts, once for each piece.
     scan.add_to(edit @survey, piece)
     @structure.add(scan.structure)
     guess = @judgment.convention

@@ -5,10 +5,9 @@ import masks
 import ./blocks { block_size }
 import ./break_offsets { Breaks, follows_sign, is_line_from, is_sign }
 import ./endings { blanks_before }
-import ./specs/plain_bytes { byte_at, count_in, is_blank, is_break, is_ink }
+import ./specs/plain_bytes { byte_at, count_in, is_blank, is_break }
 import ./specs/plain_lines {
-  has_no_ink, indent_size, is_jumbled_line, is_line, is_usual, line_end, spaces_of, tabs_before,
-  tabs_of,
+  has_no_ink, indent_size, is_line, is_usual, spaces_of, tabs_before, tabs_of,
 }
 import ./verbatim { Span }
 

@@ -95,11 +95,3 @@ pub proof fn a_space_is_no_tab(line: [u8], to: Int) {
 
   if to > 0 { a_space_is_no_tab(line, to - 1) }
 }
-
-// A line of a part of a text that's cut at breaks is a line of the whole.
-pub proof fn a_line_in_a_part(text: [u8], from: Int, to: Int, start: Int, ink_end: Int) {
-  require 0 <= from <= to <= text.size, is_line(text[from..to], start, ink_end)
-  require from == 0 or is_break(byte_at(text, from)), to == text.size or is_break(text[to])
-  claim is_line(text, from + start, from + ink_end)
-  claim text[from..to][start..ink_end] == text[from + start..from + ink_end]
-}
