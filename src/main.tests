@@ -8,10 +8,12 @@ import sim
 import tasks
 import ./plain
 import ./samples { random_program }
+import ./tests/helpers/command {
+  expect_reindented, messy, spaces_of_4_config, tabs_of_4_config, tabs_of_8_config, write_files,
+  write_project,
+}
 
-const messy: Str = "a \r\nb\nc\n"
-
-fn with_tool(scene: fn()) {
+pub fn with_tool(scene: fn()) {
   scenarios.run(main, autostart: false, files: [("messy", messy), ("clean", "a\r\nb\r\n")], scene)
 }
 
@@ -175,7 +177,7 @@ test "unsetting a key leaves Markdown's line breaks and a patch's blanks alone" 
 
 test "keep_indent doesn't turn on a file that's off by default" with scenarios {
   with_tool(() => {
-    write_file(".editorconfig", "root = true\n[*]\nwsfix = keep_indent\n[c.diff]\nwsfix = on\n")
+    write_project("wsfix = keep_indent\n[c.diff]\nwsfix = on\n")
     for path in ["a.patch", "c.diff"] { write_file(path, "-a \n+b\n") }
     write_file("b.tsv", "a\t\n")
     write_file("d.txt", "café \n")
@@ -188,7 +190,7 @@ test "keep_indent doesn't turn on a file that's off by default" with scenarios {
 
 test "Makefiles by other names keep their recipes' tabs" with scenarios {
   with_tool(() => {
-    write_file(".editorconfig", "root = true\n[*]\nindent_style = space\nindent_size = 4\n")
+    write_project(spaces_of_4_config)
     paths = "BSDmakefile Kbuild a.mak b.make debian/rules other/rules"
     for path in paths.words() { write_file(path, "a:\n\tb\n") }
     write_file("b.make", "a:\n\tb \n")
@@ -289,22 +291,12 @@ test "a .gitignore isn't rewritten" with scenarios {
   })
 }
 
-const tabs_of_4: Str = "indent_style = tab\nindent_size = 4\n"
-
-// Expects the file to get this report, to be fixed to `right`, and then to be clean.
-fn expect_reindented(settings: Str, text: Str, report: Str, right: Str) {
-  write_file(".editorconfig", "root = true\n[*]\n{settings}")
-  write_file("a", text)
-  expect run_command("a") == CommandResult { exit_code: 1, stdout: report }
-  expect run_command("--fix a") == CommandResult { stdout: "a: fixed\n" }
-  expect read_file("a") == right
-  expect run_command(each("a", "--fix a")) == CommandResult {}
-}
+const newline_config: Str = "insert_final_newline = true\n"
 
 test "a block is given tabs after a comment that ends in a plus" with scenarios {
   with_tool(
     () => expect_reindented(
-      tabs_of_4,
+      tabs_of_4_config,
       "if new:  # 3.11+\n    a()\n    b()\n",
       "a:2: spaces in the indent, expected tabs (2 lines)\n",
       "if new:  # 3.11+\n\ta()\n\tb()\n",
@@ -315,7 +307,7 @@ test "a block is given tabs after a comment that ends in a plus" with scenarios 
 test "a block is given tabs around a comment that ends in a comma" with scenarios {
   with_tool(
     () => expect_reindented(
-      tabs_of_4,
+      tabs_of_4_config,
       "def f():\n    a()\n## print b,\n    c()\n",
       "a:2: spaces in the indent, expected tabs\na:4: spaces in the indent, expected tabs\n",
       "def f():\n\ta()\n## print b,\n\tc()\n",
@@ -349,7 +341,7 @@ test "with no settings, a block is judged after a comment that ends in an ampers
 test "a block with spaces after a tab is given tabs below a deeper one too" with scenarios {
   with_tool(
     () => expect_reindented(
-      tabs_of_4,
+      tabs_of_4_config,
       "if a:\n\tif b:\n\t    if c:\n\t\t\td()\n\t    e()\n",
       "a:3: spaces in the indent, expected tabs\na:5: spaces in the indent, expected tabs\n",
       "if a:\n\tif b:\n\t\tif c:\n\t\t\td()\n\t\te()\n",
@@ -360,7 +352,7 @@ test "a block with spaces after a tab is given tabs below a deeper one too" with
 test "a block is given tabs after a C comment that ends inside its line" with scenarios {
   with_tool(
     () => expect_reindented(
-      tabs_of_4,
+      tabs_of_4_config,
       "def f():\n    write('''\n/* Generated.\n * Don't edit. */''')\n    a()\n",
       "a:2: spaces in the indent, expected tabs\na:5: spaces in the indent, expected tabs\n",
       "def f():\n\twrite('''\n/* Generated.\n * Don't edit. */''')\n\ta()\n",
@@ -372,7 +364,7 @@ test "a block is given tabs after a header that ends in a verbatim region" with 
   header = "def f(a,  # wsfix:off\n      b):  # wsfix:on\n"
   with_tool(
     () => expect_reindented(
-      tabs_of_4,
+      tabs_of_4_config,
       header + "    x()\n    y()\n",
       "a:3: spaces in the indent, expected tabs (2 lines)\n",
       header + "\tx()\n\ty()\n",
@@ -384,7 +376,7 @@ test "wrapping goes on through a region whose code is all lined up" with scenari
   call = "x = f(a,  # wsfix:off\n      b,  # wsfix:on\n      c)\n"
   with_tool(
     () => expect_reindented(
-      tabs_of_4,
+      tabs_of_4_config,
       call + "if x:\n    g()\n",
       "a:5: spaces in the indent, expected tabs\n",
       call + "if x:\n\tg()\n",
@@ -394,7 +386,7 @@ test "wrapping goes on through a region whose code is all lined up" with scenari
 
 test "a block that a region splits keeps its indents, and the rest is fixed" with scenarios {
   with_tool(() => {
-    write_file(".editorconfig", "root = true\n[*]\n{tabs_of_4}")
+    write_project(tabs_of_4_config)
     rest = "\n    # wsfix:off\n    b()\n    # wsfix:on\n    c()\n"
     write_file("a.py", "def f():\n    a() " + rest)
     doubt = "a.py: indentation left alone: a verbatim line is indented with spaces\n"
@@ -407,8 +399,9 @@ test "a block that a region splits keeps its indents, and the rest is fixed" wit
 
 test "a verbatim line's tabs are reported only if there's an indent to convert" with scenarios {
   with_tool(() => {
-    write_file(".editorconfig", "root = true\n[*]\nindent_style = space\nindent_size = 4\n")
-    write_file("b.py", "def f():\n\ta()\n\t# wsfix:off\n\tb()\n\t# wsfix:on\n\tc()\n")
+    write_project(spaces_of_4_config, [
+      ("b.py", "def f():\n\ta()\n\t# wsfix:off\n\tb()\n\t# wsfix:on\n\tc()\n"),
+    ])
     write_file(
       "c.sh",
       "if x; then\n    # wsfix:off\n    cat <<-EOF\n\thi\n\tEOF\n    # wsfix:on\n    y\nfi\n",
@@ -424,7 +417,7 @@ test "a region that has only comments doesn't stop a block from getting tabs" wi
   region = "# wsfix:off\n    # a  |  b\n    # wsfix:on\n"
   with_tool(
     () => expect_reindented(
-      tabs_of_4,
+      tabs_of_4_config,
       "def f():\n    {region}    c()\n",
       "a:2: spaces in the indent, expected tabs\na:5: spaces in the indent, expected tabs\n",
       "def f():\n\t{region}\tc()\n",
@@ -434,7 +427,11 @@ test "a region that has only comments doesn't stop a block from getting tabs" wi
 
 test "blocks that tabs can't stand for are reported and left alone" with scenarios {
   (settings, text, tab_width) = each(
-    (tabs_of_4, "if a:\n    if b:\n      if c:\n        d()\n" + "if a:\n    b()\n".repeat(2), 4),
+    (
+      tabs_of_4_config,
+      "if a:\n    if b:\n      if c:\n        d()\n" + "if a:\n    b()\n".repeat(2),
+      4,
+    ),
     // Prose outvotes the code's own step.
     (
       "indent_style = tab\n",
@@ -444,8 +441,7 @@ test "blocks that tabs can't stand for are reported and left alone" with scenari
   )
 
   with_tool(() => {
-    write_file(".editorconfig", "root = true\n[*]\n{settings}")
-    write_file("a", text)
+    write_project(settings, [("a", text)])
     reason = "a block's indent isn't a whole number of tabs of {tab_width}"
     expect run_command("--fix a")
       == CommandResult { exit_code: 1, stdout: "a: indentation left alone: {reason}\n" }
@@ -456,7 +452,7 @@ test "blocks that tabs can't stand for are reported and left alone" with scenari
 test "wrapped arguments stay lined up" with scenarios {
   with_tool(
     () => expect_reindented(
-      tabs_of_4,
+      tabs_of_4_config,
       "x = f(a,\n      b)\nif x:\n    c()\n",
       "a:4: spaces in the indent, expected tabs\n",
       "x = f(a,\n      b)\nif x:\n\tc()\n",
@@ -466,7 +462,7 @@ test "wrapped arguments stay lined up" with scenarios {
 
 test "the lines that continue a macro stay lined up" with scenarios {
   with_tool(() => {
-    write_file(".editorconfig", "root = true\n")
+    write_project("")
     macros = "#define L(a) \\\n    g(a)\n# define M(a) \\\n    h(a)\n"
     write_file("m.h", macros + "int f() \{\n\treturn 1;\n}\n")
     expect run_command("m.h") == CommandResult {}
@@ -476,7 +472,7 @@ test "the lines that continue a macro stay lined up" with scenarios {
 test "a file whose string never closes is left alone, unless that's a plain quote" with scenarios {
   with_tool(() => {
     files = [("e.sh", "a \ncat <<EOF\nb\nEOF \n"), ("f.py", "a \r\n\nb = '''\n")]
-    for (name, text) in files { write_file(name, text) }
+    write_files(files)
     write_file("g.py", "a = 'b \nc = 'd")
     report =
       "e.sh:2: left alone: a string never closes\nf.py:3: left alone: a string never closes\n"
@@ -490,8 +486,7 @@ test "a file whose string never closes is left alone, unless that's a plain quot
 
 test "a bad value of wsfix_strings is an error" with scenarios {
   with_tool(() => {
-    write_file(".editorconfig", "root = true\n[*]\nwsfix_strings = all\n")
-    write_file("k.py", "a \n")
+    write_project("wsfix_strings = all\n", [("k.py", "a \n")])
     result = run_command("k.py")
     expect result.exit_code == 2 and result.stdout == "" and result.stderr.contains("line 3")
   })
@@ -499,10 +494,9 @@ test "a bad value of wsfix_strings is an error" with scenarios {
 
 test "strings go by the settings, or else by a file's name or first line" with scenarios {
   with_tool(() => {
-    write_file(
-      ".editorconfig",
-      "root = true\n[h.py]\nwsfix_strings = none\n[*.toml]\nwsfix_strings = triple_quotes\n"
-        + "wsfix = keep_indent\n",
+    write_project(
+      "[h.py]\nwsfix_strings = none\n[*.toml]\nwsfix_strings = triple_quotes\n"
+        + "wsfix = keep_indent\n"
     )
     write_file("h.py", "s = \"\"\"a \n\"\"\"\n")
     write_file("i.toml", "s = \"\"\"a \n\"\"\" \n")
@@ -518,8 +512,9 @@ test "strings go by the settings, or else by a file's name or first line" with s
 test "a docstring keeps its blanks, and the lines around it are fixed" with scenarios {
   inside = "\"\"\"Doc. \n  \n      if x:\\ \n          y \\\"\"\"\n    \"\"\""
   with_tool(() => {
-    write_file(".editorconfig", "root = true\n[*]\n{tabs_of_4}")
-    write_file("a.py", "def f():\n    {inside} \n    # it's \"\"\"\n    return '\"\"\"'\n")
+    write_project(tabs_of_4_config, [
+      ("a.py", "def f():\n    {inside} \n    # it's \"\"\"\n    return '\"\"\"'\n"),
+    ])
     expect run_command("a.py") == CommandResult {
       exit_code: 1,
       stdout: "a.py:2: spaces in the indent, expected tabs\na.py:6: trailing blanks\n"
@@ -546,7 +541,7 @@ test "a raw string in Go gives no evidence" with scenarios {
 
 test "a script's here-documents and quotes aren't reported" with scenarios {
   with_tool(() => {
-    write_file(".editorconfig", "root = true\n[*]\nindent_style = space\nindent_size = 4\n")
+    write_project(spaces_of_4_config)
     write_file(
       "run",
       "#!/bin/sh\nif x; then\n\tcat <<-EOF 3<<'B' \n\tit's \n\tEOF\n\tB\nB\n"
@@ -562,9 +557,10 @@ test "a script's here-documents and quotes aren't reported" with scenarios {
 
 test "endings and markers count inside a string, and wrapping goes by its end" with scenarios {
   with_tool(() => {
-    write_file(".editorconfig", "root = true\n[*]\n{tabs_of_4}")
-    write_file("c.py", "s = \"\"\"a \r\nb\"\"\"\nt = 1\n")
-    write_file("d.py", "f(\"\"\"\na\n\"\"\",\n  b)\nif \"\"\"\n\"\"\":\n    c()\n")
+    write_project(tabs_of_4_config, [
+      ("c.py", "s = \"\"\"a \r\nb\"\"\"\nt = 1\n"),
+      ("d.py", "f(\"\"\"\na\n\"\"\",\n  b)\nif \"\"\"\n\"\"\":\n    c()\n"),
+    ])
     write_file(
       "r.py",
       "def f():\n    s = \"\"\"wsfix:off\n    a\n    \"\"\"  # wsfix:on\n    g()\n",
@@ -579,8 +575,7 @@ test "endings and markers count inside a string, and wrapping goes by its end" w
 
 test "a bad value of insert_final_newline is an error" with scenarios {
   with_tool(() => {
-    write_file(".editorconfig", "root = true\n[*]\ninsert_final_newline = yes\n")
-    write_file("m", "a")
+    write_project("insert_final_newline = yes\n", [("m", "a")])
     result = run_command(each("m", "--fix m"))
     expect result.exit_code == 2 and result.stdout == ""
     expect result.stderr.ends_with("line 3: expected true, false or unset\n")
@@ -588,15 +583,9 @@ test "a bad value of insert_final_newline is an error" with scenarios {
   })
 }
 
-// Writes the files, below an .editorconfig that asks for final newlines and then has `sections`.
-fn write_wanting_newlines(files: [(Str, Str)], sections: Str = "") {
-  write_file(".editorconfig", "root = true\n[*]\ninsert_final_newline = true\n{sections}")
-  for (name, text) in files { write_file(name, text) }
-}
-
 test "a last line with no ending is reported" with scenarios {
   with_tool(() => {
-    write_wanting_newlines([
+    write_project(newline_config, [
       ("a.c", "a;\nb;"),
       ("b.c", "a;\n\n\n"),
       ("c.c", ""),
@@ -612,10 +601,11 @@ test "a last line with no ending is reported" with scenarios {
 
 test "a final newline is of the kind that the file should have" with scenarios {
   with_tool(() => {
-    write_wanting_newlines(
-      [("c.txt", "a\r\nb\r\nc"), ("d.bat", "a"), ("e.txt", "a")],
-      "[*.bat]\nend_of_line = crlf\n",
-    )
+    write_project("{newline_config}[*.bat]\nend_of_line = crlf\n", [
+      ("c.txt", "a\r\nb\r\nc"),
+      ("d.bat", "a"),
+      ("e.txt", "a"),
+    ])
     expect run_command("--fix c.txt d.bat e.txt")
       == CommandResult { stdout: "c.txt: fixed\nd.bat: fixed\ne.txt: fixed\n" }
     expect read_file("c.txt") == "a\r\nb\r\nc\r\n"
@@ -627,7 +617,7 @@ test "a final newline is of the kind that the file should have" with scenarios {
 test "a missing final newline is reported last, and not if its line is trimmed away"
     with scenarios {
   with_tool(() => {
-    write_wanting_newlines([("f", "a\n\tb\n\tc\n    d "), ("g", "a\n  "), ("h.md", "a\n  ")])
+    write_project(newline_config, [("f", "a\n\tb\n\tc\n    d "), ("g", "a\n  "), ("h.md", "a\n  ")])
     expect run_command("f g h.md") == CommandResult {
       exit_code: 1,
       stdout: "f:4: spaces in the indent, expected tabs\nf:4: trailing blanks\n"
@@ -638,7 +628,7 @@ test "a missing final newline is reported last, and not if its line is trimmed a
 
 test "a final newline is added where the indents are left alone" with scenarios {
   with_tool(() => {
-    write_wanting_newlines([("Makefile", "a:\n\tb"), ("t", "a\n\tb\n    c"), ("u", "a\n  ")])
+    write_project(newline_config, [("Makefile", "a:\n\tb"), ("t", "a\n\tb\n    c"), ("u", "a\n  ")])
     tie = "t: indentation left alone: tabs and spaces are tied, at 1 line each\n"
     expect run_command("--fix Makefile t u")
       == CommandResult { exit_code: 1, stdout: "Makefile: fixed\nt: fixed\n{tie}u: fixed\n" }
@@ -649,9 +639,9 @@ test "a final newline is added where the indents are left alone" with scenarios 
 
 test "a final newline is neither added nor taken away if the key is false or unset" with scenarios {
   with_tool(() => {
-    write_wanting_newlines(
+    write_project(
+      "{newline_config}[*.json]\ninsert_final_newline = false\n[*.svg]\ninsert_final_newline = unset\n",
       [("i.json", "\{}"), ("j.json", "\{}\n"), ("k.svg", "<svg/>"), ("l.txt", "a")],
-      "[*.json]\ninsert_final_newline = false\n[*.svg]\ninsert_final_newline = unset\n",
     )
     expect run_command("--fix i.json j.json k.svg l.txt")
       == CommandResult { stdout: "l.txt: fixed\n" }
@@ -667,7 +657,7 @@ test "a statement gets a new step below a wrapped line that's at the margin" wit
   steps = "indented in steps of 2, expected 4"
   with_tool(
     () => expect_script_reindented(
-      "indent_style = space\nindent_size = 4\n",
+      spaces_of_4_config,
       "def f(x):\n  if x:\n    t = max(1,\n2),\n    print(\"deleted\")\nf(False)\n",
       "a:2: {steps} (2 lines)\na:5: {steps}\n",
       "def f(x):\n    if x:\n        t = max(1,\n2),\n        print(\"deleted\")\nf(False)\n",
@@ -701,7 +691,7 @@ test "a statement gets tabs below any line that's less indented" with scenarios 
   spaces = "spaces in the indent, expected tabs\n"
   with_tool(
     () => expect_script_reindented(
-      tabs_of_4,
+      tabs_of_4_config,
       text,
       "a:{first}: {spaces}a:{second}: {spaces}",
       right,
@@ -709,11 +699,9 @@ test "a statement gets tabs below any line that's less indented" with scenarios 
   )
 }
 
-const tabs_of_8_and_steps_of_4: Str = "indent_style = tab\nindent_size = 4\ntab_width = 8\n"
-
 test "a script isn't given a mix of tabs and spaces, though other files are" with scenarios {
   with_tool(() => {
-    write_file(".editorconfig", "root = true\n[*]\n{tabs_of_8_and_steps_of_4}")
+    write_project(tabs_of_8_config)
     script = "def f(x):\n    if x:\n        return 1\n    return 2\n"
     write_file("a.py", script)
     write_file("b.c", "f() \{\n    if (x) \{\n        y();\n    }\n}\n")
@@ -732,8 +720,7 @@ test "a script's uneven block is left alone, however it's written" with scenario
     + each("      if (a and\n          b):\n        print(1)\n", "      if a:\n      \tprint(1)\n")
 
   with_tool(() => {
-    write_file(".editorconfig", "root = true\n[*]\n{tabs_of_4}")
-    write_file("a.py", text)
+    write_project(tabs_of_4_config, [("a.py", text)])
     doubt = "a.py: indentation left alone: a block's indent isn't a whole number of tabs of 4\n"
     expect run_command("--fix a.py") == CommandResult { exit_code: 1, stdout: doubt }
     expect read_file("a.py") == text
@@ -858,7 +845,7 @@ test "a run that changed some indents doesn't say that it left them alone" with 
       "steps of 2 and 4 spaces are tied",
     ),
     (
-      tabs_of_8_and_steps_of_4,
+      tabs_of_8_config,
       "#!python\nif a:\n  if b:\n    c\n",
       "#!python\nif a:\n    if b:\n        c\n",
       "a block's indent isn't a whole number of tabs of 8",
@@ -866,8 +853,7 @@ test "a run that changed some indents doesn't say that it left them alone" with 
   )
 
   with_tool(() => {
-    write_file(".editorconfig", "root = true\n[*]\n{settings}")
-    write_file("a.c", text)
+    write_project(settings, [("a.c", text)])
     expect run_command("--fix a.c") == CommandResult {
       exit_code: 1,
       stdout: "a.c: fixed\na.c: indentation partly fixed: {reason}\n",
@@ -884,10 +870,10 @@ test "a run says that it left indents alone only if it did, and else that it par
   size: u8,
 ) with scenarios {
   set_time_limit(120s)
-  settings = each("", "indent_style = space\n", "indent_style = tab\n", tabs_of_8_and_steps_of_4)
+  settings = each("", "indent_style = space\n", "indent_style = tab\n", tabs_of_8_config)
   texts = List.filled_by(10, _ => random_program(size % 16))
   with_tool(() => {
-    write_file(".editorconfig", "root = true\n[*]\n{settings}")
+    write_project(settings)
     for at, text in texts { write_file("r/{at}", text) }
     report = run_command("--fix r").stdout
     for at, text in texts {
@@ -899,7 +885,7 @@ test "a run says that it left indents alone only if it did, and else that it par
 
 test "no final newline follows a backslash, or only a byte order mark" with scenarios {
   with_tool(() => {
-    write_wanting_newlines([
+    write_project(newline_config, [
       ("a.sh", "echo a\\"),
       ("b.txt", "\u{feff}"),
       ("c.txt", "\u{feff}a"),
@@ -934,17 +920,6 @@ test "a comment's inside doesn't outvote the code, and a path opens no comment" 
   })
 }
 
-fn write_files(files: [(Str, Str)]) {
-  for (path, text) in files { write_file(path, text) }
-}
-
-// Writes the files below an .editorconfig that's a root, and has `settings` for all of them. Those
-// may go on with other sections.
-fn write_project(settings: Str, files: [(Str, Str)] = []) {
-  write_file(".editorconfig", "root = true\n[*]\n{settings}")
-  write_files(files)
-}
-
 test "a walk passes over version control, and a nearer .gitignore decides" with scenarios {
   with_tool(() => {
     write_project("", [("r/.gitignore", "*.log\nbuilt/\n"), ("r/src/.gitignore", "!kept.log\n")])
@@ -959,7 +934,7 @@ test "a walk passes over version control, and a nearer .gitignore decides" with 
 
 test "a file's settings are the nearest ones, over those that are built in" with scenarios {
   with_tool(() => {
-    write_project("indent_style = space\nindent_size = 4\n[win/*.\{c,h}]\nend_of_line = crlf\n", [
+    write_project("{spaces_of_4_config}[win/*.\{c,h}]\nend_of_line = crlf\n", [
       ("win/.editorconfig", "[*.h]\nend_of_line = unset\n"),
       ("own/.editorconfig", "root = true\n"),
       ("a.c", "a\n\tb\n"),
@@ -990,7 +965,7 @@ test "a fix notes the first line of a block that's off the step, and moves none"
 test "a statement that would move, or a level that's less than a tab, is reported" with scenarios {
   files = [("m.py", "if a:\n  b\n\u{c}  c\n"), ("n.c", "a\n  b\n\tc\n")]
   with_tool(() => {
-    write_project("[m.py]\nindent_size = 4\n[n.c]\n{tabs_of_4}", files)
+    write_project("[m.py]\nindent_size = 4\n[n.c]\n{tabs_of_4_config}", files)
     expect run_command("--fix m.py n.c") == CommandResult {
       exit_code: 1,
       stdout: "m.py: indentation left alone: a statement wouldn't stay in its block\n"
@@ -1013,7 +988,7 @@ test "a fix goes on past a missing file and a binary one" with scenarios {
 
 test "the lines below a stray /* are reported, and those in a comment aren't" with scenarios {
   with_tool(() => {
-    write_project(tabs_of_4, [
+    write_project(tabs_of_4_config, [
       ("closed.c", "a; /*\n    b;\n*/\n"),
       ("open.c", "a; /*\n    b;\n"),
       ("p.sh", "rm /*\n    b\nls */\n"),
@@ -1037,7 +1012,7 @@ test "in a tie between endings, LF wins, and then CRLF" with scenarios {
 
 test "a script gets its new step even if it then can't be given tabs" with scenarios {
   with_tool(() => {
-    write_project(tabs_of_8_and_steps_of_4, [("s.py", "if a:\n  if b:\n    c\n")])
+    write_project(tabs_of_8_config, [("s.py", "if a:\n  if b:\n    c\n")])
     expect run_command("--fix s.py") == CommandResult {
       exit_code: 1,
       stdout: "s.py: fixed\n"
