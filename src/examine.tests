@@ -4,7 +4,9 @@ import unix { FileControl, FileInfo }
 import ./dictated { Kind }
 import ./endings { Ending }
 import ./pieces { PieceSize }
-import ./samples { random_program, random_program_with_strings, random_settings }
+import ./tests/helpers/samples {
+  Fragment, random_program, random_program_with_strings, random_settings, text_of,
+}
 
 with Fs, Disk, FileInfo, FileControl = FakeDisk.new()
 
@@ -38,32 +40,12 @@ fn expect_same_as_in_memory(text: Str, settings: Settings, piece_size: PieceSize
   expect second.findings == findings and second.draft is none and second.change == :unchanged
 }
 
-table Piece | text: Str {
-  statement | "x;\n"
-  opener    | "if \{\n"
-  wrapped   | "f(a,\n"
-  spaces    | "  "
-  tab       | "\t"
-  crlf      | "\r\n"
-  cr        | "\r"
-  off       | "wsfix:off"
-  on        | "wsfix:on"
-  comment   | "# a,"
-  doubtful  | "#a"
-  c_start   | "/* a\n"
-  c_end     | "*/\n"
-  directive | "#define A \\\n"
-  backslash | "x \\\n"
-  escape    | "\\ "
-  lf        | "\n"
-}
-
 test "a file is fixed in pieces as it would be in memory" (
-  pieces: List<Piece>,
+  fragments: List<Fragment>,
   settings: Settings,
   size: u8,
 ) {
-  expect_same_as_in_memory(pieces.map(piece => piece.text).join(""), settings, size % 16 + 1)
+  expect_same_as_in_memory(text_of(fragments), settings, size % 16 + 1)
 }
 
 test "a program is fixed in pieces as it would be in memory" (line_count: u8, size: u8) {

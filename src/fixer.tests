@@ -2,7 +2,9 @@ import sim
 import ./dictated { Extent, Kind, Syntax }
 import ./plain
 import ./plain_strings
-import ./samples { random_program, random_program_with_strings, random_quoting, random_settings }
+import ./tests/helpers/samples {
+  Symbol, random_program, random_program_with_strings, random_quoting, random_settings, text_of,
+}
 
 fn fixed(text: Str, settings: Settings = Settings {}) -> Text {
   (fix(text, settings).text else return text).into_text() else panic("not UTF-8")
@@ -281,40 +283,26 @@ test "a byte order mark has no say in how a text's lines end" {
   }
 }
 
-table Piece | text: Str {
-  word      | "x"
-  backslash | "\\"
-  space     | " "
-  tab       | "\t"
-  lf        | "\n"
-  cr        | "\r"
-  crlf      | "\r\n"
-  off       | "wsfix:off"
-  on        | "wsfix:on"
-}
-
-fn text_of(pieces: [Piece]) -> Text { pieces.map(piece => piece.text).join("") }
-
-test "texts with markers keep the rules" (pieces: List<Piece>, settings: Settings) {
-  expect_the_rules(text_of(pieces), settings)
+test "texts with markers keep the rules" (symbols: List<Symbol>, settings: Settings) {
+  expect_the_rules(text_of(symbols), settings)
 }
 
 test "a verbatim region comes through whole" (
-  before: List<Piece>,
-  inside: List<Piece>,
-  after: List<Piece>,
+  before: List<Symbol>,
+  inside: List<Symbol>,
+  after: List<Symbol>,
   settings: Settings,
 ) {
-  region = "wsfix:off<{text_of(inside.filter(piece => piece != :on))}>wsfix:on;"
+  region = "wsfix:off<{text_of(inside.filter(symbol => symbol != :on))}>wsfix:on;"
   expect fixed(text_of(before) + region + text_of(after), settings).contains(region)
 }
 
 // The harm here would be a line that's joined to the next, or parted from it.
 test "each backslash ends its line, or the file, just if it did before" (
-  pieces: List<Piece>,
+  symbols: List<Symbol>,
   settings: Settings,
 ) {
-  text = text_of(pieces)
+  text = text_of(symbols)
   (before, after) =
     (text.split('\\').list(), fixed(text, settings).split('\\').map(part => copy part))
   for at in 1..before.size {

@@ -1,5 +1,5 @@
 import ./plain_strings
-import ./samples { random_quoting }
+import ./tests/helpers/samples { random_quoting }
 
 // Returns the text with each of its literals between « and ».
 fn marked(text: Str, syntax: Syntax?) -> Text {

@@ -7,11 +7,11 @@ import file_details
 import sim
 import tasks
 import ./plain
-import ./samples { random_program }
 import ./tests/helpers/command {
   expect_reindented, messy, spaces_of_4_config, tabs_of_4_config, tabs_of_8_config, write_files,
   write_project,
 }
+import ./tests/helpers/samples { random_program }
 
 pub fn with_tool(scene: fn()) {
   scenarios.run(main, autostart: false, files: [("messy", messy), ("clean", "a\r\nb\r\n")], scene)

@@ -5,7 +5,7 @@ import ./dictated { Kind, Settings }
 import ./fixer
 import ./indentation { Doubt }
 import ./plain
-import ./samples { random_settings }
+import ./tests/helpers/samples { random_settings }
 
 // Only a line that begins a statement has a depth.
 data Line { text: Text, depth: Int? = none }

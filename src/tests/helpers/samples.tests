@@ -1,7 +1,7 @@
 // Generates texts and settings for the other tests.
 import sim
-import ./dictated { Kind, Settings, Syntax, Width }
-import ./endings { Ending }
+import ../../dictated { Kind, Settings, Syntax, Width }
+import ../../endings { Ending }
 
 // Random bytes seldom give enough evidence for a style, so these lines look more like a program's.
 // Some of them end in one of the `strings`, or in one and then more code.
@@ -82,3 +82,32 @@ pub fn random_quoting(token_count: Int) -> Text {
     .filled_by(token_count, _ => sim.one_of(if Sim.below(2) == 0 { signs } else { gaps }))
     .join("")
 }
+
+// Generated texts are joined from these.
+pub table Fragment | text: Str        | is_symbol: Bool {
+  word             | "x"              | true
+  backslash        | "\\"             | true
+  space            | " "              | true
+  tab              | "\t"             | true
+  lf               | "\n"             | true
+  cr               | "\r"             | true
+  crlf             | "\r\n"           | true
+  off              | "wsfix:off"      | true
+  on               | "wsfix:on"       | true
+  spaces           | "  "             | false
+  statement        | "x;\n"           | false
+  opener           | "if \{\n"        | false
+  wrapped          | "f(a,\n"         | false
+  comment          | "# a,"           | false
+  doubtful         | "#a"             | false
+  c_start          | "/* a\n"         | false
+  c_end            | "*/\n"           | false
+  directive        | "#define A \\\n" | false
+  continued        | "x \\\n"         | false
+  escape           | "\\ "            | false
+}
+
+// With only these few, markers, backslashes and line ends often meet.
+pub type Symbol = Fragment where it.is_symbol
+
+pub fn text_of(fragments: [Fragment]) -> Text { fragments.map(fragment => fragment.text).join("") }
