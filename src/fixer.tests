@@ -5,10 +5,7 @@ import ./plain_strings
 import ./tests/helpers/samples {
   Symbol, random_program, random_program_with_strings, random_quoting, random_settings, text_of,
 }
-
-fn fixed(text: Str, settings: Settings = Settings {}) -> Text {
-  (fix(text, settings).text else return text).into_text() else panic("not UTF-8")
-}
+import ./tests/helpers/texts { expect_the_rules, fixed, indent_of, newline_wanted, tabs_of_4 }
 
 // Endings and trailing blanks
 expect fix("").text is none and fix("a\r\nb\r\n").text is none and fix("a\nb").text is none
@@ -138,8 +135,6 @@ test "a file that keeps another step throughout gets the dictated one" {
 }
 
 // A final newline
-const newline_wanted = Settings { wants_final_newline: true }
-
 expect fixed("a", newline_wanted) == "a\n"
 expect fixed("a\r\nb\r\nc\nd ", newline_wanted) == "a\r\nb\r\nc\r\nd\r\n"
 expect fixed("a\nb", Settings { ..newline_wanted, ending: :cr }) == "a\rb\r"
@@ -204,51 +199,6 @@ test "with no settings, a line with a tab for each step is put back where it was
   var muddled = copy right
   muddled[at] = "\t".repeat(lines[at].0) + lines[at].1
   expect fixed(muddled.join("\n")) == right.join("\n")
-}
-
-// Cuts a text after every `lines`th line.
-fn each_piece(text: [u8], lines: Int, visit: fn([u8])) {
-  var from = 0, count = 0
-  for at, byte in text {
-    if byte == '\n' or (byte == '\r' and text.get(at + 1) != '\n') { count += 1 }
-    if count == lines {
-      visit(text[from..at + 1])
-      (from, count) = (at + 1, 0)
-    }
-  }
-
-  visit(text[from..])
-}
-
-fn check_pieces(text: [u8], settings: Settings, lines: Int) -> Findings {
-  var checker = Checker(settings), wanted = text.size
-  for _ in 0..most_readings {
-    each_piece(text[..wanted], lines, piece => checker.add(piece))
-    wanted = checker.rewind()
-    if wanted == 0 { break }
-  }
-
-  expect wanted == 0
-  checker.finish().findings
-}
-
-fn expect_the_rules(text: Str, settings: Settings = Settings {}) {
-  once = fixed(text, settings)
-  expect once == plain.fix(text, settings)
-  expect fix(once, settings).text is none
-  Fixed { findings: left, change, .. } = fix(text, settings)
-  expect left == check(once, settings)
-  expect left.doubt is none
-    or (change != :any_whitespace) == (plain.indents_of(once) == plain.indents_of(text))
-
-  findings = check(text, settings)
-  expect findings.unclosed_string == plain_strings.unclosed_line(text, settings.strings)
-  for lines in [1, 3] { expect findings == check_pieces(text, settings, lines) }
-
-  if findings.doubt is not none { expect plain.indents_of(once) == plain.indents_of(text) }
-  expect findings.lines.all(
-    finding => finding.departure is :off_step(_, _) | :blanks_after_backslash
-  ) == (once == text)
 }
 
 test "any text keeps the rules" (text: Text) { expect_the_rules(text) }
@@ -376,11 +326,9 @@ fn source_of(script: [ScriptLine], first: Str, unit: Str) -> Text {
     .join("")
 }
 
-const blank = ascii_set(" \t")
-
 // The harm here would be a script that no longer loads, or whose statements change blocks.
 fn expect_same_blocks(script: [ScriptLine], text: Str) {
-  indents = text.lines().map(line => line[..line.bytes.skip(0, blank)])
+  indents = text.lines().map(line => indent_of(line))
   for a, one in script {
     for b, other in script {
       if one.is_statement and other.is_statement {
@@ -416,8 +364,6 @@ test "however tabs and spaces are muddled, each statement gets the indent of its
     if line.is_statement { expect indents[at] == unit.repeat(line.depth) }
   }
 }
-
-const tabs_of_4 = Settings { kind: :tabs, step: 4, tab_width: 4 }
 
 // With no width in the settings, the fix has to guess one.
 test "whatever each level's step is, a script keeps its blocks" (size: u8) {
@@ -552,7 +498,7 @@ fn code_indents(text: Str) -> List<Text> {
   text.replace("\r", "\n")
     .lines()
     .filter(line => line.find_in(ascii_set(";(}")) is not none)
-    .map(line => copy line[..line.bytes.skip(0, blank)])
+    .map(line => indent_of(line))
 }
 
 test "a comment's last character changes neither the report nor the fix" (size: u8) {
