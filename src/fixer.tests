@@ -2,6 +2,10 @@ import sim
 import ./dictated { Extent, Kind, Syntax }
 import ./plain
 import ./plain_strings
+import ./tests/helpers/loose_scripts {
+  LooseLine, expect_nested_indents, muddled_source_of, random_last_character, random_loose_script,
+  source_of,
+}
 import ./tests/helpers/samples {
   Symbol, random_program, random_program_with_strings, random_quoting, random_settings, text_of,
 }
@@ -277,86 +281,18 @@ test "long programs keep the rules" (_seed: u8) {
   expect_the_rules(text, random_settings())
 }
 
-// Comments. In these texts, an @ stands for a comment's last character.
-const comments: List<Text> = [
-  "# a@", "# @", "#a@", "## b,@", "# if a @", "# it's \"a\" (b@", "# a:@",
-]
-
-fn random_last_character() -> Text {
-  any_ascii = "{Char(u8(33 + Sim.below(94)))}"
-  sim.one_of([",", "\\", "&", "+", ":", any_ascii, any_ascii, "é"][..])
-}
-
-// A line of a script whose indentation sets its blocks. Only a statement has to keep its depth.
-data ScriptLine { depth: Int, ink: Text, is_statement: Bool }
-
-fn random_script(statement_count: Int) -> List<ScriptLine> {
-  headers: List<Text> = ["if a:", "else:", `if a == "#":`, `if a == '\' #' + """ " """:`, "f(a,"]
-  simple: List<Text> = ["a()", "a = 1,", "a = \{}", `a = "b # c"`]
-  gaps: List<Text> = [" ", "  ", "\t"]
-  var script = List<ScriptLine>(), depth = 0
-  for _ in 0..statement_count {
-    while Sim.below(3) == 0 {
-      ink = sim.one_of(comments)
-      script.push(ScriptLine { depth: Sim.below(depth + 2), ink, is_statement: false })
-    }
-
-    opens_block = Sim.below(2) == 0
-    code = sim.one_of(if opens_block { headers } else { simple })
-    gap: Text = if code.ends_with(":") and Sim.below(4) == 0 { "" } else { sim.one_of(gaps) }
-    comment: Text = if Sim.below(2) == 0 { gap + sim.one_of(comments) } else { "" }
-    script.push(ScriptLine { depth, ink: code + comment, is_statement: true })
-    if code == "f(a," {
-      script.push(ScriptLine { depth: depth + 1, ink: "b):" + comment, is_statement: false })
-    }
-
-    depth = if opens_block { depth + 1 } else { Sim.below(depth + 1) }
-  }
-
-  script
-}
-
-// The first level is indented with `first`, and each of the others with `unit`.
-fn source_of(script: [ScriptLine], first: Str, unit: Str) -> Text {
-  script
-    .map(line => {
-      indent: Text = if line.depth == 0 { "" } else { first + unit.repeat(line.depth - 1) }
-      "{indent}{line.ink.replace("@", random_last_character())}\n"
-    })
-    .join("")
-}
-
-// The harm here would be a script that no longer loads, or whose statements change blocks.
-fn expect_same_blocks(script: [ScriptLine], text: Str) {
-  indents = text.lines().map(line => indent_of(line))
-  for a, one in script {
-    for b, other in script {
-      if one.is_statement and other.is_statement {
-        expect (one.depth <= other.depth) == indents[b].starts_with(indents[a])
-      }
-    }
-  }
-}
-
 test "whatever its comments end in, a script keeps its blocks" (size: u8) {
   (first, unit) = each(("    ", "    "), ("\t", "\t"), ("\t", "    "))
   (kind, step) = each((Kind.tabs, 4), (Kind.spaces, 4), (Kind.spaces, 2))
-  script = random_script(size % 12)
+  script = random_loose_script(size % 12)
   text = source_of(script, first, unit)
   trace(text)
-  expect_same_blocks(script, fixed(text, Settings { kind, step, tab_width: 4 }))
-}
-
-// Each level of each line is indented with any of the units.
-fn muddled_source_of(script: [ScriptLine], units: [Text]) -> Text {
-  script
-    .map(line => List.filled_by(line.depth, _ => sim.one_of(units)).join("") + line.ink + "\n")
-    .join("")
+  expect_nested_indents(script, fixed(text, Settings { kind, step, tab_width: 4 }))
 }
 
 test "however tabs and spaces are muddled, each statement gets the indent of its depth" (size: u8) {
   (kind, unit) = each((Kind.tabs, "\t"), (Kind.spaces, "    "))
-  script = random_script(size % 16)
+  script = random_loose_script(size % 16)
   text = muddled_source_of(script, ["\t", "    "])
   trace(text)
   indents = plain.indents_of(fixed(text, Settings { kind, step: 4, tab_width: 4 }))[1..]
@@ -369,7 +305,7 @@ test "however tabs and spaces are muddled, each statement gets the indent of its
 test "whatever each level's step is, a script keeps its blocks" (size: u8) {
   first: Str = each("    ", "        ", "\t")
   settings = each(tabs_of_4, Settings { kind: :tabs }, Settings {})
-  script = random_script(size % 16)
+  script = random_loose_script(size % 16)
   var levels: List<Text> = ["", first], text = ""
   for line in script {
     while levels.size <= line.depth {
@@ -380,11 +316,11 @@ test "whatever each level's step is, a script keeps its blocks" (size: u8) {
   }
 
   trace(text)
-  expect_same_blocks(script, fixed(text, settings))
+  expect_nested_indents(script, fixed(text, settings))
 }
 
 // Adds markers to some of the lines, and returns whether each line starts in a region.
-fn add_regions(edit script: [ScriptLine]) -> List<Bool> {
+fn add_regions(edit script: [LooseLine]) -> List<Bool> {
   var starts = List<Bool>(), is_verbatim = false
   for edit line in script {
     starts.push(is_verbatim)
@@ -399,7 +335,7 @@ fn add_regions(edit script: [ScriptLine]) -> List<Bool> {
 
 test "wherever its regions are, each statement outside them gets its tabs" (size: u8) {
   units: List<Text> = each(["    "], ["\t", "    "])
-  var script = random_script(size % 16)
+  var script = random_loose_script(size % 16)
   is_verbatim = add_regions(edit script)
   var lines = muddled_source_of(script, units).lines().map(line => copy line)
 
@@ -432,11 +368,11 @@ test "wherever its regions are, a script keeps its blocks" (size: u8) {
     Settings {},
   )
 
-  var script = random_script(size % 16)
+  var script = random_loose_script(size % 16)
   _ = add_regions(edit script)
   text = source_of(script, first, unit)
   trace(text)
-  expect_same_blocks(script, fixed(text, settings))
+  expect_nested_indents(script, fixed(text, settings))
 }
 
 test "a /* opens no comment if nothing closes it, or in a shell script" {
@@ -504,7 +440,7 @@ fn code_indents(text: Str) -> List<Text> {
 test "a comment's last character changes neither the report nor the fix" (size: u8) {
   units: List<Text> = ["    ", "    ", "    ", "\t", "\t", "  ", " "]
   for _ in 0..10 {
-    text = muddled_source_of(random_script(size % 12), units)
+    text = muddled_source_of(random_loose_script(size % 12), units)
     last = random_last_character()
     trace((text, last))
     for settings in [Settings {}, random_settings()] {
@@ -617,7 +553,7 @@ test "whatever its strings hold, each statement gets the indent of its depth" (s
   (settings, unit) =
     each((tabs_of_4, "\t"), (Settings { kind: :spaces, step: 4, tab_width: 4 }, "    "))
   insides = "\n|a,\n|\n   b:\n     c|\n\t d \\\n  |\n/* e\n| # f\n#define G \\\n".split('|').list()
-  var script = random_script(size % 16)
+  var script = random_loose_script(size % 16)
   for edit line in script {
     if line.ink.starts_with("if a") or line.ink.starts_with("a =") {
       line.ink = line.ink.replace_first("a", "'''{sim.one_of(insides)}'''")
