@@ -1,11 +1,11 @@
-// These tests run the real main on a simulated machine.
+// These tests run the real main on a simulated machine. Those about one subject are in tests/.
+import file_details
+import sim
+import tasks
 import server/scenarios {
   CommandResult, check_all_or_nothing, check_concurrent, read_file, read_file_bytes, run_command,
   start_command, write_file,
 }
-import file_details
-import sim
-import tasks
 import ./plain
 import ./tests/helpers/command {
   expect_reindented, messy, spaces_of_4_config, tabs_of_4_config, tabs_of_8_config, write_files,
@@ -135,159 +135,6 @@ test "a blank after a backslash is kept, with a note" with scenarios {
     expect run_command("--fix a.sh") == CommandResult { stdout: "a.sh: fixed\n" + note }
     expect read_file("a.sh") == "echo a\\ \necho b\necho c\n"
     expect run_command(each("a.sh", "--fix a.sh")) == CommandResult { stdout: note }
-  })
-}
-
-test "a file that's named twice is fixed once" with scenarios {
-  with_tool(() => {
-    expect run_command("--fix messy ./messy") == CommandResult { stdout: "messy: fixed\n" }
-  })
-}
-
-test "settings come from the folders above a file, as far as a root" with scenarios {
-  with_tool(() => {
-    write_file(".editorconfig", "[*]\nend_of_line = crlf\n[a/b/skipped]\nwsfix = off\n")
-    write_file("a/.editorconfig", "[b/*]\nindent_style = tab\n")
-    write_file("own/.editorconfig", "root = true\n")
-    for path in ["a/b/file", "a/b/skipped", "own/file"] { write_file(path, "x\n  y\n") }
-    expect run_command("--fix a/b/file a/b/skipped own/file")
-      == CommandResult { stdout: "a/b/file: fixed\n" }
-    expect read_file("a/b/file") == "x\r\n\ty\r\n"
-  })
-}
-
-test "unsetting a key leaves Markdown's line breaks and a patch's blanks alone" with scenarios {
-  with_tool(() => {
-    write_file(
-      "r/.editorconfig",
-      """
-        [*]
-        trim_trailing_whitespace = true
-        wsfix = on
-        [*.md]
-        trim_trailing_whitespace = unset
-        [*.patch]
-        wsfix = unset
-        """,
-    )
-    for path in ["r/a.c", "r/a.md", "r/a.patch"] { write_file(path, "a  \nb\n") }
-    expect run_command("--fix r") == CommandResult { stdout: "r/a.c: fixed\n" }
-  })
-}
-
-test "keep_indent doesn't turn on a file that's off by default" with scenarios {
-  with_tool(() => {
-    write_project("wsfix = keep_indent\n[c.diff]\nwsfix = on\n")
-    for path in ["a.patch", "c.diff"] { write_file(path, "-a \n+b\n") }
-    write_file("b.tsv", "a\t\n")
-    write_file("d.txt", "café \n")
-    expect run_command("a.patch b.tsv c.diff d.txt") == CommandResult {
-      exit_code: 1,
-      stdout: "c.diff:1: trailing blanks\nd.txt:1: trailing blanks\n",
-    }
-  })
-}
-
-test "Makefiles by other names keep their recipes' tabs" with scenarios {
-  with_tool(() => {
-    write_project(spaces_of_4_config)
-    paths = "BSDmakefile Kbuild a.mak b.make debian/rules other/rules"
-    for path in paths.words() { write_file(path, "a:\n\tb\n") }
-    write_file("b.make", "a:\n\tb \n")
-    expect run_command(paths) == CommandResult {
-      exit_code: 1,
-      stdout: "b.make:2: trailing blanks\nother/rules:2: tabs in the indent, expected spaces\n",
-    }
-  })
-}
-
-test "however a Makefile is reached, it keeps its tabs, and files of like names don't"
-    with scenarios {
-  makefiles =
-    "Makefile makefile GNUmakefile BSDmakefile Makefile.am Kbuild a.mk a.mak a.make debian/rules"
-  others = "rules debian/a/rules debian/rules2 xdebian/rules a.maker Kbuilder a.mak.d/b"
-  (folder, settings_folder) = each(("r", "."), ("r", "r"), ("r/debian/b", "r/debian"))
-  paths = "{makefiles} {others}".words().map(name => "{folder}/{name}")
-  with_tool(() => {
-    write_file("{settings_folder}/.editorconfig", "root = true\n[*]\nindent_style = space\n")
-    for path in paths { write_file(path, "a:\n\tb \n") }
-    expect run_command("--fix " + each<Text>("r", "{folder}/debian r", paths.join(" "))).exit_code
-      == 0
-    for name in makefiles.words() { expect read_file("{folder}/{name}") == "a:\n\tb\n" }
-    for name in others.words() { expect read_file("{folder}/{name}") == "a:\n    b\n" }
-  })
-}
-
-test "nothing under a broken .editorconfig is touched" with scenarios {
-  with_tool(() => {
-    write_file("a/.editorconfig", "[*]\ntrim_trailing_whitespace = flase\n")
-    for path in ["a/one", "a/two"] { write_file(path, messy) }
-    result = run_command("--fix a/one a/two messy")
-    expect result.exit_code == 2 and result.stdout == "messy: fixed\n"
-    expect result.stderr.lines().size == 1
-    expect result.stderr.ends_with(".editorconfig, line 2: expected true, false or unset\n")
-    expect read_file("a/one") == messy
-  })
-}
-
-test "a folder is walked in order, without what git ignores" with scenarios {
-  with_tool(() => {
-    write_file(".gitignore", "*\n")  // This is outside the repository.
-    write_file("r/.gitignore", "*.log\n/src/built/\n")
-    write_file("r/src/.gitignore", "!kept.log\n")
-    for path in ".git/x .hg/x src/b src/a/x src/x.log src/kept.log src/built/x".words() {
-      write_file("r/{path}", "a \n")
-    }
-
-    names = ["a/x", "b", "kept.log"]
-    expected = names.map(name => "r/src/{name}:1: trailing blanks\n").join("")
-    expect run_command(each("r", "r/src", "r/src/", "r r/src"))
-      == CommandResult { exit_code: 1, stdout: expected }
-
-    // A file that's named is examined anyway.
-    expect run_command("r/src/x.log").exit_code == 1
-  })
-}
-
-test "files are reported in the order of their whole paths, and once each" with scenarios {
-  with_tool(() => {
-    paths = ["r/a-c", "r/a.b/y", "r/a/b/c/d", "r/a/x", "r/a0/z", "r/b"]
-    for path in paths { write_file(path, "a \n") }
-    expected = paths.map(path => "{path}:1: trailing blanks\n").join("")
-    expect run_command(each("r", "r r", "r/a-c r/a.b r/a/b r", "r/a-c r/a.b r/a r/a0 r/b"))
-      == CommandResult { exit_code: 1, stdout: expected }
-  })
-}
-
-test "a broken .editorconfig is reported once, and only if it governs a file" with scenarios {
-  with_tool(() => {
-    write_file("r/.editorconfig", "broken\n")
-    write_file("r/own/.editorconfig", "root = true\n")
-    for path in ["r/own/file", "r/a/file", "r/b/file"] { write_file(path, "a\n") }
-    expect run_command("r/own") == CommandResult {}
-    result = run_command("r")
-    expect result.exit_code == 2 and result.stderr.lines().size == 1
-  })
-}
-
-test "the files of many jobs are reported in order" with scenarios {
-  with_tool(() => {
-    paths = List.filled_by(300, number => "r/{number / 100}/{number.zero_pad(3)}")
-    for path in paths { write_file(path, "a \n") }
-    expected = paths.map(path => "{path}:1: trailing blanks\n").join("")
-    expect run_command("r") == CommandResult { exit_code: 1, stdout: expected }
-    expect run_command("--fix r")
-      == CommandResult { stdout: paths.map(path => "{path}: fixed\n").join("") }
-    expect paths.all(path => read_file(path) == "a\n")
-  })
-}
-
-// To trim this rule would change what it matches, and so which files a second run rewrites.
-test "a .gitignore isn't rewritten" with scenarios {
-  with_tool(() => {
-    write_file("r/.gitignore", "odd\\ \n")
-    write_file("r/odd ", messy)
-    expect run_command("--fix r") == CommandResult {}
   })
 }
 
@@ -484,14 +331,6 @@ test "a file whose string never closes is left alone, unless that's a plain quot
   })
 }
 
-test "a bad value of wsfix_strings is an error" with scenarios {
-  with_tool(() => {
-    write_project("wsfix_strings = all\n", [("k.py", "a \n")])
-    result = run_command("k.py")
-    expect result.exit_code == 2 and result.stdout == "" and result.stderr.contains("line 3")
-  })
-}
-
 test "strings go by the settings, or else by a file's name or first line" with scenarios {
   with_tool(() => {
     write_project(
@@ -570,16 +409,6 @@ test "endings and markers count inside a string, and wrapping goes by its end" w
       exit_code: 1,
       stdout: "c.py:1: ends in CRLF, expected LF\nd.py:7: {spaces}r.py:2: {spaces}r.py:5: {spaces}",
     }
-  })
-}
-
-test "a bad value of insert_final_newline is an error" with scenarios {
-  with_tool(() => {
-    write_project("insert_final_newline = yes\n", [("m", "a")])
-    result = run_command(each("m", "--fix m"))
-    expect result.exit_code == 2 and result.stdout == ""
-    expect result.stderr.ends_with("line 3: expected true, false or unset\n")
-    expect read_file("m") == "a"
   })
 }
 
@@ -917,38 +746,6 @@ test "a comment's inside doesn't outvote the code, and a path opens no comment" 
     write_file("c.sh", "for f in dir/*; do\n\ta\n\tb\n    c\ndone\n")
     expect run_command("a.go b.c c.sh")
       == CommandResult { exit_code: 1, stdout: "c.sh:4: spaces in the indent, expected tabs\n" }
-  })
-}
-
-test "a walk passes over version control, and a nearer .gitignore decides" with scenarios {
-  with_tool(() => {
-    write_project("", [("r/.gitignore", "*.log\nbuilt/\n"), ("r/src/.gitignore", "!kept.log\n")])
-    for path in ".git/x .hg/x a.log built/x src-old src/kept.log src/b".words() {
-      write_file("r/{path}", "a \n")
-    }
-
-    expected = ["src-old", "src/b", "src/kept.log"].map(path => "r/{path}:1: trailing blanks\n")
-    expect run_command("r") == CommandResult { exit_code: 1, stdout: expected.join("") }
-  })
-}
-
-test "a file's settings are the nearest ones, over those that are built in" with scenarios {
-  with_tool(() => {
-    write_project("{spaces_of_4_config}[win/*.\{c,h}]\nend_of_line = crlf\n", [
-      ("win/.editorconfig", "[*.h]\nend_of_line = unset\n"),
-      ("own/.editorconfig", "root = true\n"),
-      ("a.c", "a\n\tb\n"),
-      ("a.md", "a  \n\tb\n"),
-      ("a.yml", "a: \n  b: 1\n"),
-      ("own/c.c", "a\n\tb\n"),
-      ("win/b.c", "a\nb\n"),
-      ("win/b.h", "a\nb\n"),
-    ])
-    expect run_command("a.c a.md a.yml own/c.c win/b.c win/b.h") == CommandResult {
-      exit_code: 1,
-      stdout: "a.c:2: tabs in the indent, expected spaces\na.yml:1: trailing blanks\n"
-        + "win/b.c:1: ends in LF, expected CRLF (2 lines)\n",
-    }
   })
 }
 
