@@ -1,3 +1,4 @@
+// The rules that every text keeps. The tests about one subject are in tests/.
 import sim
 import ./dictated { Extent, Kind, Syntax }
 import ./plain
@@ -11,27 +12,6 @@ import ./tests/helpers/samples {
 }
 import ./tests/helpers/texts { expect_the_rules, fixed, indent_of, newline_wanted, tabs_of_4 }
 
-// Endings and trailing blanks
-expect fix("").text is none and fix("a\r\nb\r\n").text is none and fix("a\nb").text is none
-expect fixed("a\r\nb\nc\r\n") == "a\r\nb\r\nc\r\n"
-expect fixed("a\rb\rc\n") == "a\rb\rc\r"
-expect fixed("a\r\nb\n") == "a\nb\n"
-expect fixed("a\rb\r\n") == "a\r\nb\r\n"
-expect fixed("a \t\n  \nb  ") == "a\n\nb"
-expect fixed("a\r \nb\n") == "a\n\nb\n"  // Trimming mustn't join a CR and an LF.
-
-expect fixed("a\\ \t\r\nb\\ c \nd\\\\\t\n\\ ") == "a\\ \t\nb\\ c\nd\\\\\t\n\\ "
-
-test "blanks after a backslash get a note just where they would have been trimmed" {
-  text = "a\\ \nb\\\t\nc \nwsfix:off\nd\\ \n"
-  expect check(text, Settings { trims: false }) == Findings {}
-  expect check(text).lines == [
-    Finding { line: 1, count: 2, departure: :blanks_after_backslash },
-    Finding { line: 3, departure: :trailing_blanks },
-  ]
-}
-
-// Indentation
 expect fixed("a\n    b\n\t\tc\n    d\n") == "a\n    b\n        c\n    d\n"
 expect fixed("a\n  b\n  \t c\n  d\n") == "a\n  b\n     c\n  d\n"
 expect fixed("a\n\tb\n    c\n  \td\n") == "a\n\tb\n\tc\n\td\n"
@@ -56,7 +36,6 @@ test "a wrapped expression isn't off the step, but a block is" {
     == [Finding { line: 6, departure: :off_step(2, 4) }]
 }
 
-// Verbatim regions
 expect fixed("\ta\n\tb\n    wsfix:off\n    # c\n    # d\n    # wsfix:on\n")
   == "\ta\n\tb\n\twsfix:off\n    # c\n    # d\n    # wsfix:on\n"
 
@@ -117,12 +96,6 @@ test "consecutive lines that depart in the same way are one finding" {
   ]
 }
 
-// Settings
-expect fixed("a\nb\n", Settings { ending: :crlf }) == "a\r\nb\r\n"
-expect fixed("a \r\n  \nb\n", Settings { trims: false }) == "a \n  \nb\n"
-expect fixed("a\n\tb\n", Settings { kind: :spaces, step: 2, tab_width: 2 }) == "a\n  b\n"
-expect fixed("a\n  b\n    c\n", Settings { kind: :tabs }) == "a\n\tb\n\t\tc\n"
-
 expect fixed("a\n    b\n        c\n", Settings { kind: :tabs, step: 4, tab_width: 8 })
   == "a\n    b\n\tc\n"
 
@@ -136,24 +109,6 @@ test "a file that keeps another step throughout gets the dictated one" {
   // These can't all move in proportion.
   expect fix("a\n  b\n    c\n     d\n", four).text is none
   expect fix("a\n  b wsfix:off\n  c wsfix:on\n", four).text is none
-}
-
-// A final newline
-expect fixed("a", newline_wanted) == "a\n"
-expect fixed("a\r\nb\r\nc\nd ", newline_wanted) == "a\r\nb\r\nc\r\nd\r\n"
-expect fixed("a\nb", Settings { ..newline_wanted, ending: :cr }) == "a\rb\r"
-expect fixed("a\n  ", newline_wanted) == "a\n" and fixed(" \t", newline_wanted) == ""
-expect fixed("a\r  ", Settings { ..newline_wanted, trims: false }) == "a\r  \r"
-expect fixed("a\\ ", newline_wanted) == "a\\ \n"
-expect fixed("wsfix:off\r\na\r\nwsfix:on", newline_wanted) == "wsfix:off\r\na\r\nwsfix:on\n"
-
-test "any ending is a final newline, and an empty file needs none" {
-  expect check(each("", "\n", "a\n\n\n", "a\r", "a\r\n"), newline_wanted) == Findings {}
-}
-
-test "a file that ends in a verbatim region gets no final newline, and no report" {
-  text = "a\nwsfix:off" + each("", " ", "\nb", "\nwsfix:only")
-  expect fix(text, newline_wanted) == Fixed { text: none, findings: Findings {} }
 }
 
 // A large file may be changed after it's judged, which is only noticed once it has been mended.
@@ -215,28 +170,6 @@ test "every text of up to six symbols keeps the rules" {
   }
 }
 
-test "every text of up to five symbols keeps the rules, and gets a final newline if it's wanted" {
-  symbols = ["", "x", "\\", " ", "\r", "\n"]
-  settings = Settings { ..newline_wanted, trims: each(true, false) }
-  for number in 0..6.pow(5) {
-    text = List.filled_by(5, place => symbols[number / 6.pow(place) % 6]).join("")
-    expect_the_rules(text, settings)
-    expect (fixed(text, settings).bytes.last() is none | some('\r' | '\n')) != text.ends_with("\\")
-  }
-}
-
-test "a byte order mark has no say in how a text's lines end" {
-  symbols = ["", "x", "\u{feff}", " ", "\r", "\n"]
-  settings = Settings { ..newline_wanted, trims: each(true, false) }
-  for number in 0..6.pow(4) {
-    text = List.filled_by(4, place => symbols[number / 6.pow(place) % 6]).join("")
-    expect_the_rules(text, settings)
-    if not text.starts_with("\u{feff}") {
-      expect fixed("\u{feff}" + text, settings) == "\u{feff}" + fixed(text, settings)
-    }
-  }
-}
-
 test "texts with markers keep the rules" (symbols: List<Symbol>, settings: Settings) {
   expect_the_rules(text_of(symbols), settings)
 }
@@ -249,20 +182,6 @@ test "a verbatim region comes through whole" (
 ) {
   region = "wsfix:off<{text_of(inside.filter(symbol => symbol != :on))}>wsfix:on;"
   expect fixed(text_of(before) + region + text_of(after), settings).contains(region)
-}
-
-// The harm here would be a line that's joined to the next, or parted from it.
-test "each backslash ends its line, or the file, just if it did before" (
-  symbols: List<Symbol>,
-  settings: Settings,
-) {
-  text = text_of(symbols)
-  (before, after) =
-    (text.split('\\').list(), fixed(text, settings).split('\\').map(part => copy part))
-  for at in 1..before.size {
-    expect (after[at].get(0) is some('\r' | '\n')) == (before[at].get(0) is some('\r' | '\n'))
-    expect (after[at] == "") == (before[at] == "")
-  }
 }
 
 test "programs keep the rules" (size: u8) {
@@ -450,7 +369,6 @@ test "a comment's last character changes neither the report nor the fix" (size: 
   }
 }
 
-// Strings
 test "a string that never closes is the only finding, even beside a tie" {
   (strings, opener) =
     each<(Syntax, Str)>((:triple_quotes, "'''"), (:backticks, "`"), (:shell, "<<A"))

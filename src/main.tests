@@ -78,23 +78,6 @@ test "a note doesn't fail the run" with scenarios {
   })
 }
 
-test "a blank after a backslash is kept, with a note" with scenarios {
-  with_tool(() => {
-    write_file("a.sh", "echo a\\ \r\necho b \necho c\n")
-    note = "a.sh:1: note: blanks after a backslash\n"
-    expect run_command("a.sh") == CommandResult {
-      exit_code: 1,
-      stdout: note + "a.sh:1: ends in CRLF, expected LF\na.sh:2: trailing blanks\n",
-    }
-
-    expect run_command("--fix a.sh") == CommandResult { stdout: "a.sh: fixed\n" + note }
-    expect read_file("a.sh") == "echo a\\ \necho b\necho c\n"
-    expect run_command(each("a.sh", "--fix a.sh")) == CommandResult { stdout: note }
-  })
-}
-
-const newline_config: Str = "insert_final_newline = true\n"
-
 test "a block is given tabs after a comment that ends in a plus" with scenarios {
   with_tool(
     () => expect_reindented(
@@ -367,71 +350,6 @@ test "endings and markers count inside a string, and wrapping goes by its end" w
   })
 }
 
-test "a last line with no ending is reported" with scenarios {
-  with_tool(() => {
-    write_project(newline_config, [
-      ("a.c", "a;\nb;"),
-      ("b.c", "a;\n\n\n"),
-      ("c.c", ""),
-      ("d.c", "a;\rb;\r"),
-      ("e.c", "a;\nb;\r"),
-    ])
-    expect run_command("a.c b.c c.c d.c e.c") == CommandResult {
-      exit_code: 1,
-      stdout: "a.c:2: no final newline\ne.c:2: ends in CR, expected LF\n",
-    }
-  })
-}
-
-test "a final newline is of the kind that the file should have" with scenarios {
-  with_tool(() => {
-    write_project("{newline_config}[*.bat]\nend_of_line = crlf\n", [
-      ("c.txt", "a\r\nb\r\nc"),
-      ("d.bat", "a"),
-      ("e.txt", "a"),
-    ])
-    expect run_command("--fix c.txt d.bat e.txt")
-      == CommandResult { stdout: "c.txt: fixed\nd.bat: fixed\ne.txt: fixed\n" }
-    expect read_file("c.txt") == "a\r\nb\r\nc\r\n"
-    expect read_file("d.bat") == "a\r\n" and read_file("e.txt") == "a\n"
-    expect run_command("c.txt d.bat e.txt") == CommandResult {}
-  })
-}
-
-test "a missing final newline is reported last, and not if its line is trimmed away"
-    with scenarios {
-  with_tool(() => {
-    write_project(newline_config, [("f", "a\n\tb\n\tc\n    d "), ("g", "a\n  "), ("h.md", "a\n  ")])
-    expect run_command("f g h.md") == CommandResult {
-      exit_code: 1,
-      stdout: "f:4: spaces in the indent, expected tabs\nf:4: trailing blanks\n"
-        + "f:4: no final newline\ng:2: trailing blanks\nh.md:2: no final newline\n",
-    }
-  })
-}
-
-test "a final newline is added where the indents are left alone" with scenarios {
-  with_tool(() => {
-    write_project(newline_config, [("Makefile", "a:\n\tb"), ("t", "a\n\tb\n    c"), ("u", "a\n  ")])
-    tie = "t: indentation left alone: tabs and spaces are tied, at 1 line each\n"
-    expect run_command("--fix Makefile t u")
-      == CommandResult { exit_code: 1, stdout: "Makefile: fixed\nt: fixed\n{tie}u: fixed\n" }
-    expect read_file("Makefile") == "a:\n\tb\n"
-    expect read_file("t") == "a\n\tb\n    c\n" and read_file("u") == "a\n"
-  })
-}
-
-test "a final newline is neither added nor taken away if the key is false or unset" with scenarios {
-  with_tool(() => {
-    write_project(
-      "{newline_config}[*.json]\ninsert_final_newline = false\n[*.svg]\ninsert_final_newline = unset\n",
-      [("i.json", "\{}"), ("j.json", "\{}\n"), ("k.svg", "<svg/>"), ("l.txt", "a")],
-    )
-    expect run_command("--fix i.json j.json k.svg l.txt")
-      == CommandResult { stdout: "l.txt: fixed\n" }
-  })
-}
-
 // Expects the same of a script.
 fn expect_script_reindented(settings: Str, text: Str, report: Str, right: Str) {
   expect_reindented(settings + "wsfix_strings = triple_quotes\n", text, report, right)
@@ -558,27 +476,6 @@ test "a run says that it left indents alone only if it did, and else that it par
   })
 }
 
-test "no final newline follows a backslash, or only a byte order mark" with scenarios {
-  with_tool(() => {
-    write_project(newline_config, [
-      ("a.sh", "echo a\\"),
-      ("b.txt", "\u{feff}"),
-      ("c.txt", "\u{feff}a"),
-      ("d.txt", "a\\ "),
-      ("e.txt", "\u{feff}  "),
-    ])
-    expect run_command("a.sh b.txt c.txt d.txt e.txt") == CommandResult {
-      exit_code: 1,
-      stdout: "c.txt:1: no final newline\nd.txt:1: note: blanks after a backslash\n"
-        + "d.txt:1: no final newline\ne.txt:1: trailing blanks\n",
-    }
-
-    expect run_command("--fix a.sh b.txt c.txt e.txt")
-      == CommandResult { stdout: "c.txt: fixed\ne.txt: fixed\n" }
-    expect read_file("c.txt") == "\u{feff}a\n" and read_file("e.txt") == "\u{feff}"
-  })
-}
-
 test "a comment's inside doesn't outvote the code, and a path opens no comment" with scenarios {
   with_tool(() => {
     write_file(
@@ -639,17 +536,6 @@ test "the lines below a stray /* are reported, and those in a comment aren't" wi
     spaces = "spaces in the indent, expected tabs\n"
     expect run_command("closed.c open.c p.sh")
       == CommandResult { exit_code: 1, stdout: "open.c:2: {spaces}p.sh:2: {spaces}" }
-  })
-}
-
-test "in a tie between endings, LF wins, and then CRLF" with scenarios {
-  with_tool(() => {
-    write_project("", [("u", "a\r\nb\nc\r"), ("v", "a\rb\r\n")])
-    expect run_command("u v") == CommandResult {
-      exit_code: 1,
-      stdout: "u:1: ends in CRLF, expected LF\nu:3: ends in CR, expected LF\n"
-        + "v:1: ends in CR, expected CRLF\n",
-    }
   })
 }
 
