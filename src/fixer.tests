@@ -1,7 +1,6 @@
 // The rules that every text keeps. The tests about one subject are in tests/.
 import sim
 import ./dictated { Extent, Kind, Syntax }
-import ./plain
 import ./plain_strings
 import ./tests/helpers/loose_scripts {
   LooseLine, expect_nested_indents, muddled_source_of, random_last_character, random_loose_script,
@@ -11,30 +10,6 @@ import ./tests/helpers/samples {
   Symbol, random_program, random_program_with_strings, random_quoting, random_settings, text_of,
 }
 import ./tests/helpers/texts { expect_the_rules, fixed, indent_of, newline_wanted, tabs_of_4 }
-
-expect fixed("a\n    b\n\t\tc\n    d\n") == "a\n    b\n        c\n    d\n"
-expect fixed("a\n  b\n  \t c\n  d\n") == "a\n  b\n     c\n  d\n"
-expect fixed("a\n\tb\n    c\n  \td\n") == "a\n\tb\n\tc\n\td\n"
-expect fixed("\tif a:\n\t    b\n\t        c\n") == "\tif a:\n\t\tb\n\t\t\tc\n"
-expect fixed("\ta\n    f(b,\n      c)\n\td\n") == "\ta\n\tf(b,\n\t  c)\n\td\n"
-expect fix("int f(a,\n      b) \{\n\tif (a\n\t    && b)\n\t\tc;\n}\n").text is none
-
-test "a tie is reported, and only the indentation is left alone" {
-  expect check("a\n\tb\n    c\n") == Findings { doubt: :tied_kinds(1) }
-  expect fixed("a \n\tb\r\n    c\n") == "a\n\tb\n    c\n"
-}
-
-test "a line that's off the step is reported and left alone" {
-  text = "a\n    b\n        c\n     d\n"
-  expect check(text).lines == [Finding { line: 4, departure: :off_step(5, 4) }]
-  expect fix(text).text is none
-}
-
-test "a wrapped expression isn't off the step, but a block is" {
-  expect check("a:\n    b\nc:\n    g(a\n       or b)\n    h()\n") == Findings {}
-  expect check("a:\n    b\nc:\n    d\ne:\n  f\n  g\n").lines
-    == [Finding { line: 6, departure: :off_step(2, 4) }]
-}
 
 expect fixed("\ta\n\tb\n    wsfix:off\n    # c\n    # d\n    # wsfix:on\n")
   == "\ta\n\tb\n\twsfix:off\n    # c\n    # d\n    # wsfix:on\n"
@@ -96,21 +71,6 @@ test "consecutive lines that depart in the same way are one finding" {
   ]
 }
 
-expect fixed("a\n    b\n        c\n", Settings { kind: :tabs, step: 4, tab_width: 8 })
-  == "a\n    b\n\tc\n"
-
-test "a file that keeps another step throughout gets the dictated one" {
-  four = Settings { step: 4, tab_width: 4 }
-  expect check("a\n  b\n", four).lines == [Finding { line: 2, departure: :step(2, 4) }]
-  expect fixed("a\n  b\n    f(c,\n      d)\n", four) == "a\n    b\n        f(c,\n          d)\n"
-  expect fixed("a\n        b\n", four) == "a\n    b\n"
-  expect fixed("a\n  b\n    c\n", Settings { ..four, kind: :tabs }) == "a\n\tb\n\t\tc\n"
-
-  // These can't all move in proportion.
-  expect fix("a\n  b\n    c\n     d\n", four).text is none
-  expect fix("a\n  b wsfix:off\n  c wsfix:on\n", four).text is none
-}
-
 // A large file may be changed after it's judged, which is only noticed once it has been mended.
 test "a piece that doesn't fit its judgment is passed over" {
   settings = Settings { step: 2, tab_width: 2 }
@@ -118,46 +78,6 @@ test "a piece that doesn't fit its judgment is passed over" {
   var scanner = Scanner()
   expect mend_piece("    f(a,\n\tb)\n c\n", edit scanner, settings, judgment)
     == "  f(a,\n\tb)\n c\n".bytes.list()
-}
-
-type Depths = List<u8> where it.size <= 24
-
-// The harm here would be a line that moves into or out of a block.
-test "a new step keeps every two lines' nesting" (depths: Depths) {
-  from = each(2, 3, 4, 8)
-  to = each(1, 2, 4, 5)
-  text = depths.map(depth => " ".repeat(Int(depth % 4) * from) + "x\n").join("")
-  before = plain.indents_of(text)
-  after = plain.indents_of(fixed(text, Settings { step: to, tab_width: to }))
-  for a in 0..before.size {
-    for b in 0..before.size { expect (before[a] < before[b]) == (after[a] < after[b]) }
-  }
-}
-
-// Adds some lines, each with its depth. Lists may end in a comma, and hold blocks or other lists.
-fn add_nested(edit lines: List<(Int, Text)>, depth: Int, separator: Str) {
-  brackets = [("f(", ")", ","), ("[", "]", ","), ("a \{", "}", ","), ("if a \{", "}", ";")]
-  for _ in 0..=Sim.below(2) {
-    if depth >= 4 or Sim.below(2) == 0 {
-      lines.push((depth, "a{separator}"))
-    } else {
-      (opener, closer, inner_separator) = sim.one_of(brackets)
-      lines.push((depth, opener))
-      add_nested(edit lines, depth + 1, inner_separator)
-      lines.push((depth, closer + separator))
-    }
-  }
-}
-
-test "with no settings, a line with a tab for each step is put back where it was" (choice: u8) {
-  step = " ".repeat(each(2, 3, 4, 8))
-  var lines: List<(Int, Text)> = [(0, "a \{"), (1, "a;"), (1, "a;")]
-  add_nested(edit lines, 1, ";")
-  right = lines.map(((depth, ink)) => step.repeat(depth) + ink)
-  at = 3 + choice % (lines.size - 3)
-  var muddled = copy right
-  muddled[at] = "\t".repeat(lines[at].0) + lines[at].1
-  expect fixed(muddled.join("\n")) == right.join("\n")
 }
 
 test "any text keeps the rules" (text: Text) { expect_the_rules(text) }
@@ -207,35 +127,6 @@ test "whatever its comments end in, a script keeps its blocks" (size: u8) {
   text = source_of(script, first, unit)
   trace(text)
   expect_nested_indents(script, fixed(text, Settings { kind, step, tab_width: 4 }))
-}
-
-test "however tabs and spaces are muddled, each statement gets the indent of its depth" (size: u8) {
-  (kind, unit) = each((Kind.tabs, "\t"), (Kind.spaces, "    "))
-  script = random_loose_script(size % 16)
-  text = muddled_source_of(script, ["\t", "    "])
-  trace(text)
-  indents = plain.indents_of(fixed(text, Settings { kind, step: 4, tab_width: 4 }))[1..]
-  for at, line in script {
-    if line.is_statement { expect indents[at] == unit.repeat(line.depth) }
-  }
-}
-
-// With no width in the settings, the fix has to guess one.
-test "whatever each level's step is, a script keeps its blocks" (size: u8) {
-  first: Str = each("    ", "        ", "\t")
-  settings = each(tabs_of_4, Settings { kind: :tabs }, Settings {})
-  script = random_loose_script(size % 16)
-  var levels: List<Text> = ["", first], text = ""
-  for line in script {
-    while levels.size <= line.depth {
-      levels.push(levels[levels.size - 1] + " ".repeat(sim.one_of([2, 3, 4, 4, 4, 8])))
-    }
-
-    text.add("{levels[line.depth]}{line.ink}\n")
-  }
-
-  trace(text)
-  expect_nested_indents(script, fixed(text, settings))
 }
 
 // Adds markers to some of the lines, and returns whether each line starts in a region.

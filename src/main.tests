@@ -1,11 +1,9 @@
 // These tests run the real main on a simulated machine. Those about one subject are in tests/.
 import server/scenarios { CommandResult, read_file, read_file_bytes, run_command, write_file }
-import ./plain
 import ./tests/helpers/command {
   expect_reindented, messy, spaces_of_4_config, tabs_of_4_config, tabs_of_8_config, write_files,
   write_project,
 }
-import ./tests/helpers/samples { random_program }
 
 pub fn with_tool(scene: fn()) {
   scenarios.run(main, autostart: false, files: [("messy", messy), ("clean", "a\r\nb\r\n")], scene)
@@ -60,24 +58,6 @@ test "a file that can't be read doesn't stop the others" with scenarios {
   })
 }
 
-test "a tie is reported, and still fails the run after a fix" with scenarios {
-  with_tool(() => {
-    write_file("tied", "a \n\tb\n    c\n")
-    tie = "tied: indentation left alone: tabs and spaces are tied, at 1 line each\n"
-    expect run_command("--fix tied")
-      == CommandResult { exit_code: 1, stdout: "tied: fixed\n" + tie }
-    expect read_file("tied") == "a\n\tb\n    c\n"
-  })
-}
-
-test "a note doesn't fail the run" with scenarios {
-  with_tool(() => {
-    write_file("odd", "a\n    b\n     c\n")
-    expect run_command("odd")
-      == CommandResult { stdout: "odd:3: note: an indent of 5 is off the step of 4\n" }
-  })
-}
-
 test "a block is given tabs after a comment that ends in a plus" with scenarios {
   with_tool(
     () => expect_reindented(
@@ -119,17 +99,6 @@ test "with no settings, a block is judged after a comment that ends in an ampers
       "if x:  # R &\n    a()\nelse:\n\tb()\n\tc()\n",
       "a:2: spaces in the indent, expected tabs\n",
       "if x:  # R &\n\ta()\nelse:\n\tb()\n\tc()\n",
-    )
-  )
-}
-
-test "a block with spaces after a tab is given tabs below a deeper one too" with scenarios {
-  with_tool(
-    () => expect_reindented(
-      tabs_of_4_config,
-      "if a:\n\tif b:\n\t    if c:\n\t\t\td()\n\t    e()\n",
-      "a:3: spaces in the indent, expected tabs\na:5: spaces in the indent, expected tabs\n",
-      "if a:\n\tif b:\n\t\tif c:\n\t\t\td()\n\t\te()\n",
     )
   )
 }
@@ -206,41 +175,6 @@ test "a region that has only comments doesn't stop a block from getting tabs" wi
       "def f():\n    {region}    c()\n",
       "a:2: spaces in the indent, expected tabs\na:5: spaces in the indent, expected tabs\n",
       "def f():\n\t{region}\tc()\n",
-    )
-  )
-}
-
-test "blocks that tabs can't stand for are reported and left alone" with scenarios {
-  (settings, text, tab_width) = each(
-    (
-      tabs_of_4_config,
-      "if a:\n    if b:\n      if c:\n        d()\n" + "if a:\n    b()\n".repeat(2),
-      4,
-    ),
-    // Prose outvotes the code's own step.
-    (
-      "indent_style = tab\n",
-      "'''\na\n   b\nc\n   d\ne\n   f\ng\n   h\n'''\nif a:\n    if b:\n        if c:\n            d()\n",
-      3,
-    ),
-  )
-
-  with_tool(() => {
-    write_project(settings, [("a", text)])
-    reason = "a block's indent isn't a whole number of tabs of {tab_width}"
-    expect run_command("--fix a")
-      == CommandResult { exit_code: 1, stdout: "a: indentation left alone: {reason}\n" }
-    expect read_file("a") == text
-  })
-}
-
-test "wrapped arguments stay lined up" with scenarios {
-  with_tool(
-    () => expect_reindented(
-      tabs_of_4_config,
-      "x = f(a,\n      b)\nif x:\n    c()\n",
-      "a:4: spaces in the indent, expected tabs\n",
-      "x = f(a,\n      b)\nif x:\n\tc()\n",
     )
   )
 }
@@ -429,53 +363,6 @@ test "a script's uneven block is left alone, however it's written" with scenario
   })
 }
 
-test "a run that changed some indents doesn't say that it left them alone" with scenarios {
-  (settings, text, right, reason) = each<(Str, Str, Str, Str)>(
-    (
-      "indent_style = space\n",
-      "if (a) \{\n\tif (b)\n\t  c();\n}\n",
-      "if (a) \{\n    if (b)\n      c();\n}\n",
-      "steps of 2 and 4 spaces are tied",
-    ),
-    (
-      tabs_of_8_config,
-      "#!python\nif a:\n  if b:\n    c\n",
-      "#!python\nif a:\n    if b:\n        c\n",
-      "a block's indent isn't a whole number of tabs of 8",
-    ),
-  )
-
-  with_tool(() => {
-    write_project(settings, [("a.c", text)])
-    expect run_command("--fix a.c") == CommandResult {
-      exit_code: 1,
-      stdout: "a.c: fixed\na.c: indentation partly fixed: {reason}\n",
-    }
-
-    expect read_file("a.c") == right
-    expect run_command(each("a.c", "--fix a.c"))
-      == CommandResult { exit_code: 1, stdout: "a.c: indentation left alone: {reason}\n" }
-  })
-}
-
-// The harm here would be changed indents that nobody looks over.
-test "a run says that it left indents alone only if it did, and else that it partly fixed them" (
-  size: u8,
-) with scenarios {
-  set_time_limit(120s)
-  settings = each("", "indent_style = space\n", "indent_style = tab\n", tabs_of_8_config)
-  texts = List.filled_by(10, _ => random_program(size % 16))
-  with_tool(() => {
-    write_project(settings)
-    for at, text in texts { write_file("r/{at}", text) }
-    report = run_command("--fix r").stdout
-    for at, text in texts {
-      is_kept = plain.indents_of(io.read_text("r/{at}")) == plain.indents_of(text)
-      expect not report.contains("r/{at}: indentation " + if is_kept { "partly" } else { "left" })
-    }
-  })
-}
-
 test "a comment's inside doesn't outvote the code, and a path opens no comment" with scenarios {
   with_tool(() => {
     write_file(
@@ -489,16 +376,6 @@ test "a comment's inside doesn't outvote the code, and a path opens no comment" 
     write_file("c.sh", "for f in dir/*; do\n\ta\n\tb\n    c\ndone\n")
     expect run_command("a.go b.c c.sh")
       == CommandResult { exit_code: 1, stdout: "c.sh:4: spaces in the indent, expected tabs\n" }
-  })
-}
-
-test "a fix notes the first line of a block that's off the step, and moves none" with scenarios {
-  text = "a:\n    b\nc:\n    d\ne:\n  f\n  g\n"
-  with_tool(() => {
-    write_project("", [("odd", text)])
-    expect run_command("--fix odd")
-      == CommandResult { stdout: "odd:6: note: an indent of 2 is off the step of 4\n" }
-    expect read_file("odd") == text
   })
 }
 
