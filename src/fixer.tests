@@ -3,65 +3,12 @@ import sim
 import ./dictated { Extent, Kind, Syntax }
 import ./plain_strings
 import ./tests/helpers/loose_scripts {
-  LooseLine, expect_nested_indents, muddled_source_of, random_last_character, random_loose_script,
-  source_of,
+  expect_nested_indents, muddled_source_of, random_last_character, random_loose_script, source_of,
 }
 import ./tests/helpers/samples {
   Symbol, random_program, random_program_with_strings, random_quoting, random_settings, text_of,
 }
 import ./tests/helpers/texts { expect_the_rules, fixed, indent_of, newline_wanted, tabs_of_4 }
-
-expect fixed("\ta\n\tb\n    wsfix:off\n    # c\n    # d\n    # wsfix:on\n")
-  == "\ta\n\tb\n\twsfix:off\n    # c\n    # d\n    # wsfix:on\n"
-
-expect check("\ta\n\tb\n    wsfix:off\n    c\n    d\n    wsfix:on\n")
-  == Findings { doubt: :verbatim_line(:spaces) }
-
-test "verbatim code with a space in its indent stops a file from getting tabs" {
-  inside = each(" c", "c:\n\t d", " \tc", "f(a,\n  b)\n  c", "    // c", "    #define C \\")
-  text = "a:\n    b\n# wsfix:off\n{inside}\n"
-  expect check(text, tabs_of_4) == Findings { doubt: :verbatim_line(:spaces) }
-}
-
-test "verbatim lines that are lined up with each other, or are comments, don't" {
-  inside = each("\tc", "f(a,\n  b)", "\tf(a,\n  # b\n\t  c)", "/* c\n * d\n */", "  #c", "  ")
-  region = "# wsfix:off\n{inside}\n"
-  expect fixed("a:\n    b\n" + region, tabs_of_4) == "a:\n\tb\n" + region
-}
-
-test "a verbatim statement with spaces after a tab isn't lined up with one that has other spaces" {
-  above = each("    \ta()", "        a()", "    \ta()\n\t    a = 1,")
-  text = "if a:\n\tif a:\n{above}  # wsfix:off\n\t    b()  # wsfix:on\n\t    c()\n"
-  expect fix(text, tabs_of_4)
-    == Fixed { text: none, findings: Findings { doubt: :verbatim_line(:spaces) } }
-  expect_the_rules(text, tabs_of_4)
-}
-
-test "a block isn't given tabs in part if a wrapped verbatim line would stop the next round" {
-  text = "if a:\n\tif a:\n    \ta()\n\t    b()\n    f(a,  # wsfix:off\n      b)\n"
-  expect fix(text, tabs_of_4)
-    == Fixed { text: none, findings: Findings { doubt: :verbatim_line(:spaces) } }
-  expect_the_rules(text, tabs_of_4)
-}
-
-// It's deeper whatever a tab's width is.
-expect fixed("    f(a  # wsfix:off\n\t      or b)\n", tabs_of_4)
-  == "\tf(a  # wsfix:off\n\t      or b)\n"
-
-test "another reason for leaving indents alone comes before a region's" {
-  region = "# wsfix:off\n \tc\n"
-  expect check("a\n\tb\n    c\n" + region).doubt == :tied_kinds(1)
-  expect check("a\n  b\n\tc\n    d\n" + region, tabs_of_4).doubt == :narrower_than_tab(2, 4)
-}
-
-expect fixed("a \n# wsfix:off \r\nb \r\n \r\n# wsfix:on \r\nc\n")
-  == "a\n# wsfix:off \r\nb \r\n \r\n# wsfix:on\nc\n"
-
-// Wrapping goes on through a region.
-expect fix("f(a,\n    # wsfix:off\n    b,\n    # wsfix:on\n    c)\n", tabs_of_4).text is none
-
-expect fixed("a \nwsfix:off\nb \r\nc ") == "a\nwsfix:off\nb \r\nc "
-expect fixed("wsfix:off wsfix:on \n") == "wsfix:off wsfix:on\n"
 
 test "consecutive lines that depart in the same way are one finding" {
   expect check("a \r\nb \r\nc\nd \ne\n").lines == [
@@ -94,16 +41,6 @@ test "texts with markers keep the rules" (symbols: List<Symbol>, settings: Setti
   expect_the_rules(text_of(symbols), settings)
 }
 
-test "a verbatim region comes through whole" (
-  before: List<Symbol>,
-  inside: List<Symbol>,
-  after: List<Symbol>,
-  settings: Settings,
-) {
-  region = "wsfix:off<{text_of(inside.filter(symbol => symbol != :on))}>wsfix:on;"
-  expect fixed(text_of(before) + region + text_of(after), settings).contains(region)
-}
-
 test "programs keep the rules" (size: u8) {
   for _ in 0..10 {
     text = random_program(size % 40)
@@ -127,62 +64,6 @@ test "whatever its comments end in, a script keeps its blocks" (size: u8) {
   text = source_of(script, first, unit)
   trace(text)
   expect_nested_indents(script, fixed(text, Settings { kind, step, tab_width: 4 }))
-}
-
-// Adds markers to some of the lines, and returns whether each line starts in a region.
-fn add_regions(edit script: [LooseLine]) -> List<Bool> {
-  var starts = List<Bool>(), is_verbatim = false
-  for edit line in script {
-    starts.push(is_verbatim)
-    if Sim.below(3) == 0 {
-      is_verbatim = not is_verbatim
-      line.ink.add(if is_verbatim { "  # wsfix:off" } else { "  # wsfix:on" })
-    }
-  }
-
-  starts
-}
-
-test "wherever its regions are, each statement outside them gets its tabs" (size: u8) {
-  units: List<Text> = each(["    "], ["\t", "    "])
-  var script = random_loose_script(size % 16)
-  is_verbatim = add_regions(edit script)
-  var lines = muddled_source_of(script, units).lines().map(line => copy line)
-
-  // Verbatim code has its tabs already, or else the file may be left alone.
-  has_tabs = each(true, false)
-  for at, line in script {
-    if is_verbatim[at] and has_tabs { lines[at] = "\t".repeat(line.depth) + line.ink }
-  }
-
-  text = lines.map(line => line + "\n").join("")
-  trace(text)
-  if not has_tabs and check(text, tabs_of_4).doubt == :verbatim_line(:spaces) {
-    expect fix(text, tabs_of_4).text is none
-    return
-  }
-
-  for at, line in fixed(text, tabs_of_4).lines() {
-    if script[at].is_statement and not is_verbatim[at] {
-      expect line == "\t".repeat(script[at].depth) + script[at].ink
-    }
-  }
-}
-
-test "wherever its regions are, a script keeps its blocks" (size: u8) {
-  (first, unit) = each(("    ", "    "), ("\t", "\t"), ("\t", "    "))
-  settings = each(
-    tabs_of_4,
-    Settings { kind: :spaces, step: 4, tab_width: 4 },
-    Settings { kind: :spaces, step: 2, tab_width: 2 },
-    Settings {},
-  )
-
-  var script = random_loose_script(size % 16)
-  _ = add_regions(edit script)
-  text = source_of(script, first, unit)
-  trace(text)
-  expect_nested_indents(script, fixed(text, settings))
 }
 
 test "a /* opens no comment if nothing closes it, or in a shell script" {

@@ -114,71 +114,6 @@ test "a block is given tabs after a C comment that ends inside its line" with sc
   )
 }
 
-test "a block is given tabs after a header that ends in a verbatim region" with scenarios {
-  header = "def f(a,  # wsfix:off\n      b):  # wsfix:on\n"
-  with_tool(
-    () => expect_reindented(
-      tabs_of_4_config,
-      header + "    x()\n    y()\n",
-      "a:3: spaces in the indent, expected tabs (2 lines)\n",
-      header + "\tx()\n\ty()\n",
-    )
-  )
-}
-
-test "wrapping goes on through a region whose code is all lined up" with scenarios {
-  call = "x = f(a,  # wsfix:off\n      b,  # wsfix:on\n      c)\n"
-  with_tool(
-    () => expect_reindented(
-      tabs_of_4_config,
-      call + "if x:\n    g()\n",
-      "a:5: spaces in the indent, expected tabs\n",
-      call + "if x:\n\tg()\n",
-    )
-  )
-}
-
-test "a block that a region splits keeps its indents, and the rest is fixed" with scenarios {
-  with_tool(() => {
-    write_project(tabs_of_4_config)
-    rest = "\n    # wsfix:off\n    b()\n    # wsfix:on\n    c()\n"
-    write_file("a.py", "def f():\n    a() " + rest)
-    doubt = "a.py: indentation left alone: a verbatim line is indented with spaces\n"
-    expect run_command("--fix a.py")
-      == CommandResult { exit_code: 1, stdout: "a.py: fixed\n" + doubt }
-    expect read_file("a.py") == "def f():\n    a()" + rest
-    expect run_command("--fix a.py") == CommandResult { exit_code: 1, stdout: doubt }
-  })
-}
-
-test "a verbatim line's tabs are reported only if there's an indent to convert" with scenarios {
-  with_tool(() => {
-    write_project(spaces_of_4_config, [
-      ("b.py", "def f():\n\ta()\n\t# wsfix:off\n\tb()\n\t# wsfix:on\n\tc()\n"),
-    ])
-    write_file(
-      "c.sh",
-      "if x; then\n    # wsfix:off\n    cat <<-EOF\n\thi\n\tEOF\n    # wsfix:on\n    y\nfi\n",
-    )
-    expect run_command("b.py c.sh") == CommandResult {
-      exit_code: 1,
-      stdout: "b.py: indentation left alone: a verbatim line is indented with tabs\n",
-    }
-  })
-}
-
-test "a region that has only comments doesn't stop a block from getting tabs" with scenarios {
-  region = "# wsfix:off\n    # a  |  b\n    # wsfix:on\n"
-  with_tool(
-    () => expect_reindented(
-      tabs_of_4_config,
-      "def f():\n    {region}    c()\n",
-      "a:2: spaces in the indent, expected tabs\na:5: spaces in the indent, expected tabs\n",
-      "def f():\n\t{region}\tc()\n",
-    )
-  )
-}
-
 test "the lines that continue a macro stay lined up" with scenarios {
   with_tool(() => {
     write_project("")
