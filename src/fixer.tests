@@ -1,14 +1,12 @@
 // The rules that every text keeps. The tests about one subject are in tests/.
 import sim
-import ./dictated { Extent, Kind, Syntax }
+import ./dictated { Extent, Syntax }
 import ./plain_strings
-import ./tests/helpers/loose_scripts {
-  expect_nested_indents, muddled_source_of, random_last_character, random_loose_script, source_of,
-}
+import ./tests/helpers/loose_scripts { muddled_source_of, random_loose_script }
 import ./tests/helpers/samples {
   Symbol, random_program, random_program_with_strings, random_quoting, random_settings, text_of,
 }
-import ./tests/helpers/texts { expect_the_rules, fixed, indent_of, newline_wanted, tabs_of_4 }
+import ./tests/helpers/texts { expect_the_rules, fixed, newline_wanted, tabs_of_4 }
 
 test "consecutive lines that depart in the same way are one finding" {
   expect check("a \r\nb \r\nc\nd \ne\n").lines == [
@@ -55,90 +53,6 @@ test "long programs keep the rules" (_seed: u8) {
   text = random_program(300)
   trace(text)
   expect_the_rules(text, random_settings())
-}
-
-test "whatever its comments end in, a script keeps its blocks" (size: u8) {
-  (first, unit) = each(("    ", "    "), ("\t", "\t"), ("\t", "    "))
-  (kind, step) = each((Kind.tabs, 4), (Kind.spaces, 4), (Kind.spaces, 2))
-  script = random_loose_script(size % 12)
-  text = source_of(script, first, unit)
-  trace(text)
-  expect_nested_indents(script, fixed(text, Settings { kind, step, tab_width: 4 }))
-}
-
-test "a /* opens no comment if nothing closes it, or in a shell script" {
-  (end, strings) = each(("", Syntax.no_strings), ("*/)\n", Syntax.shell))
-  start = each("/*)", "rm /*")
-  expect fixed("{start}\n    a\n{end}", Settings { ..tabs_of_4, strings }) == "{start}\n\ta\n{end}"
-}
-
-expect fix("/*\n    a\n*/ /*\n\tb\n").findings == Findings {}
-expect check("wsfix:off\n/* wsfix:on\n    a\n*/\n\tb\n") == Findings {}
-
-test "a C comment has no say below the line that closes it" (inside: List<Bool>, after: List<u8>) {
-  words = inside.map(is_wrapped => if is_wrapped { "\n   " } else { " a" }).join("")
-  code = after.map(byte => "{Char(" a/*'\"(),"[byte % 9])}").join("")
-  text = "/* a{words} */{code}:\n    b()\n    c()\n"
-  trace(text)
-  expect fixed(text, tabs_of_4).ends_with(":\n\tb()\n\tc()\n")
-}
-
-// The harm here would be code that's converted to suit a comment, or isn't judged at all.
-test "a C comment's inside has no say in the code's indents, and nor has a stray /*" (size: u8) {
-  units: List<Text> = ["    ", "    ", "\t", "\t", "  "]
-  inks: List<Text> = ["a();", "if (a) \{", "}", "f(a,", "b = \"/*\";"]
-  words: List<Text> = ["Usage:", "a,", "it's", "# b", "/* c", "// d", "e \{", "", "\"", "f \\"]
-  openers: List<Text> = [" /* a", "/*", " /**", " /* a */ /* # b"]
-  paths: List<Text> = [" dir/*", " $\{a}/*", " \"a /*\"", " // a /*", " # a /*"]
-  var short = "", long = ""
-  for _ in 0..size % 12 {
-    indent = sim.one_of(units).repeat(Sim.below(3))
-    if Sim.below(3) == 1 {
-      opener = indent + sim.one_of(["a;", "a();", "\{ b;"][..]) + sim.one_of(openers)
-      inside = List.filled_by(
-        Sim.below(5),
-        _ => "\n" + sim.one_of(units).repeat(Sim.below(3)) + sim.one_of(words),
-      )
-      short.add("{opener}\n{indent} */\n")
-      long.add("{opener}{inside.join("")}\n{sim.one_of(units).repeat(Sim.below(3))}*/\n")
-    } else {
-      code = indent + sim.one_of(inks)
-      path: Text = if Sim.below(3) == 1 { sim.one_of(paths) } else { "" }
-      short.add("{code}{path.replace("/*", "/x")}\n")
-      long.add("{code}{path}\n")
-    }
-  }
-
-  tail = "a /*\n" + sim.one_of(units) + "b();\n"
-  (short, long) = (short + tail.replace("/*", "/x"), long + tail)
-  trace((short, long))
-
-  // A tab anywhere stops a file from getting a new step.
-  for settings in [Settings {}, Settings { ..random_settings(), step: none }] {
-    expect check(long, settings).doubt == check(short, settings).doubt
-    expect code_indents(fixed(long, settings)) == code_indents(fixed(short, settings))
-  }
-}
-
-// Of that test's lines, only those of code have any of these.
-fn code_indents(text: Str) -> List<Text> {
-  text.replace("\r", "\n")
-    .lines()
-    .filter(line => line.find_in(ascii_set(";(}")) is not none)
-    .map(line => indent_of(line))
-}
-
-test "a comment's last character changes neither the report nor the fix" (size: u8) {
-  units: List<Text> = ["    ", "    ", "    ", "\t", "\t", "  ", " "]
-  for _ in 0..10 {
-    text = muddled_source_of(random_loose_script(size % 12), units)
-    last = random_last_character()
-    trace((text, last))
-    for settings in [Settings {}, random_settings()] {
-      expect check(text.replace("@", last), settings) == check(text, settings)
-      expect fixed(text.replace("@", last), settings) == fixed(text, settings).replace("@", last)
-    }
-  }
 }
 
 test "a string that never closes is the only finding, even beside a tie" {

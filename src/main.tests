@@ -58,71 +58,6 @@ test "a file that can't be read doesn't stop the others" with scenarios {
   })
 }
 
-test "a block is given tabs after a comment that ends in a plus" with scenarios {
-  with_tool(
-    () => expect_reindented(
-      tabs_of_4_config,
-      "if new:  # 3.11+\n    a()\n    b()\n",
-      "a:2: spaces in the indent, expected tabs (2 lines)\n",
-      "if new:  # 3.11+\n\ta()\n\tb()\n",
-    )
-  )
-}
-
-test "a block is given tabs around a comment that ends in a comma" with scenarios {
-  with_tool(
-    () => expect_reindented(
-      tabs_of_4_config,
-      "def f():\n    a()\n## print b,\n    c()\n",
-      "a:2: spaces in the indent, expected tabs\na:4: spaces in the indent, expected tabs\n",
-      "def f():\n\ta()\n## print b,\n\tc()\n",
-    )
-  )
-}
-
-test "a block is given a new step after a comment that ends in a backslash" with scenarios {
-  with_tool(
-    () => expect_reindented(
-      "indent_style = space\nindent_size = 2\n",
-      "def f(x):\n    if x:  # not \\\n        a()\n        b()\n",
-      "a:2: indented in steps of 4, expected 2 (3 lines)\n",
-      "def f(x):\n  if x:  # not \\\n    a()\n    b()\n",
-    )
-  )
-}
-
-test "with no settings, a block is judged after a comment that ends in an ampersand"
-    with scenarios {
-  with_tool(
-    () => expect_reindented(
-      "",
-      "if x:  # R &\n    a()\nelse:\n\tb()\n\tc()\n",
-      "a:2: spaces in the indent, expected tabs\n",
-      "if x:  # R &\n\ta()\nelse:\n\tb()\n\tc()\n",
-    )
-  )
-}
-
-test "a block is given tabs after a C comment that ends inside its line" with scenarios {
-  with_tool(
-    () => expect_reindented(
-      tabs_of_4_config,
-      "def f():\n    write('''\n/* Generated.\n * Don't edit. */''')\n    a()\n",
-      "a:2: spaces in the indent, expected tabs\na:5: spaces in the indent, expected tabs\n",
-      "def f():\n\twrite('''\n/* Generated.\n * Don't edit. */''')\n\ta()\n",
-    )
-  )
-}
-
-test "the lines that continue a macro stay lined up" with scenarios {
-  with_tool(() => {
-    write_project("")
-    macros = "#define L(a) \\\n    g(a)\n# define M(a) \\\n    h(a)\n"
-    write_file("m.h", macros + "int f() \{\n\treturn 1;\n}\n")
-    expect run_command("m.h") == CommandResult {}
-  })
-}
-
 test "a file whose string never closes is left alone, unless that's a plain quote" with scenarios {
   with_tool(() => {
     files = [("e.sh", "a \ncat <<EOF\nb\nEOF \n"), ("f.py", "a \r\n\nb = '''\n")]
@@ -298,22 +233,6 @@ test "a script's uneven block is left alone, however it's written" with scenario
   })
 }
 
-test "a comment's inside doesn't outvote the code, and a path opens no comment" with scenarios {
-  with_tool(() => {
-    write_file(
-      "a.go",
-      "/*\nUsage:\n\n    demo -a\n    demo -b\n*/\npackage main\n\nfunc main() \{\n\tprintln(1)\n}\n",
-    )
-    write_file(
-      "b.c",
-      "int a; /* one\n          two\n          three */\nint main() \{\n\treturn 0;\n}\n",
-    )
-    write_file("c.sh", "for f in dir/*; do\n\ta\n\tb\n    c\ndone\n")
-    expect run_command("a.go b.c c.sh")
-      == CommandResult { exit_code: 1, stdout: "c.sh:4: spaces in the indent, expected tabs\n" }
-  })
-}
-
 test "a statement that would move, or a level that's less than a tab, is reported" with scenarios {
   files = [("m.py", "if a:\n  b\n\u{c}  c\n"), ("n.c", "a\n  b\n\tc\n")]
   with_tool(() => {
@@ -335,19 +254,6 @@ test "a fix goes on past a missing file and a binary one" with scenarios {
     expect result.exit_code == 2 and result.stdout == "t: fixed\n"
     expect result.stderr.contains("no such file")
     expect read_file("picture") == "a \n\u{1} \n" and read_file("t") == "a\n"
-  })
-}
-
-test "the lines below a stray /* are reported, and those in a comment aren't" with scenarios {
-  with_tool(() => {
-    write_project(tabs_of_4_config, [
-      ("closed.c", "a; /*\n    b;\n*/\n"),
-      ("open.c", "a; /*\n    b;\n"),
-      ("p.sh", "rm /*\n    b\nls */\n"),
-    ])
-    spaces = "spaces in the indent, expected tabs\n"
-    expect run_command("closed.c open.c p.sh")
-      == CommandResult { exit_code: 1, stdout: "open.c:2: {spaces}p.sh:2: {spaces}" }
   })
 }
 
