@@ -1,8 +1,7 @@
 // These tests run the real main on a simulated machine. Those about one subject are in tests/.
 import server/scenarios { CommandResult, read_file, read_file_bytes, run_command, write_file }
 import ./tests/helpers/command {
-  expect_reindented, messy, spaces_of_4_config, tabs_of_4_config, tabs_of_8_config, write_files,
-  write_project,
+  expect_reindented, messy, spaces_of_4_config, tabs_of_4_config, tabs_of_8_config, write_project,
 }
 
 pub fn with_tool(scene: fn()) {
@@ -55,102 +54,6 @@ test "a file that can't be read doesn't stop the others" with scenarios {
     }
 
     expect run_command("").exit_code == 2
-  })
-}
-
-test "a file whose string never closes is left alone, unless that's a plain quote" with scenarios {
-  with_tool(() => {
-    files = [("e.sh", "a \ncat <<EOF\nb\nEOF \n"), ("f.py", "a \r\n\nb = '''\n")]
-    write_files(files)
-    write_file("g.py", "a = 'b \nc = 'd")
-    report =
-      "e.sh:2: left alone: a string never closes\nf.py:3: left alone: a string never closes\n"
-    expect run_command("e.sh f.py") == CommandResult { exit_code: 1, stdout: report }
-    expect run_command("--fix e.sh f.py g.py")
-      == CommandResult { exit_code: 1, stdout: report + "g.py: fixed\n" }
-    for (name, text) in files { expect read_file(name) == text }
-    expect read_file("g.py") == "a = 'b\nc = 'd"
-  })
-}
-
-test "strings go by the settings, or else by a file's name or first line" with scenarios {
-  with_tool(() => {
-    write_project(
-      "[h.py]\nwsfix_strings = none\n[*.toml]\nwsfix_strings = triple_quotes\n"
-        + "wsfix = keep_indent\n"
-    )
-    write_file("h.py", "s = \"\"\"a \n\"\"\"\n")
-    write_file("i.toml", "s = \"\"\"a \n\"\"\" \n")
-    write_file("j.txt", "s = \"\"\"a \n")
-    write_file("tool", "#!/usr/bin/env python3\ns = \"\"\"a \n\"\"\"\n")
-    expect run_command("h.py i.toml j.txt tool") == CommandResult {
-      exit_code: 1,
-      stdout: "h.py:1: trailing blanks\ni.toml:2: trailing blanks\nj.txt:1: trailing blanks\n",
-    }
-  })
-}
-
-test "a docstring keeps its blanks, and the lines around it are fixed" with scenarios {
-  inside = "\"\"\"Doc. \n  \n      if x:\\ \n          y \\\"\"\"\n    \"\"\""
-  with_tool(() => {
-    write_project(tabs_of_4_config, [
-      ("a.py", "def f():\n    {inside} \n    # it's \"\"\"\n    return '\"\"\"'\n"),
-    ])
-    expect run_command("a.py") == CommandResult {
-      exit_code: 1,
-      stdout: "a.py:2: spaces in the indent, expected tabs\na.py:6: trailing blanks\n"
-        + "a.py:7: spaces in the indent, expected tabs (2 lines)\n",
-    }
-
-    expect run_command("--fix a.py") == CommandResult { stdout: "a.py: fixed\n" }
-    expect read_file("a.py") == "def f():\n\t{inside}\n\t# it's \"\"\"\n\treturn '\"\"\"'\n"
-  })
-}
-
-test "a raw string in Go gives no evidence" with scenarios {
-  with_tool(() => {
-    write_file(
-      "b.go",
-      "func f() \{\n\t// a ` here\n\ts := `\n    a \n    b\n    c\\` \n\tc := '`'\n    g()\n}\n",
-    )
-    expect run_command("b.go") == CommandResult {
-      exit_code: 1,
-      stdout: "b.go:6: trailing blanks\nb.go:8: spaces in the indent, expected tabs\n",
-    }
-  })
-}
-
-test "a script's here-documents and quotes aren't reported" with scenarios {
-  with_tool(() => {
-    write_project(spaces_of_4_config)
-    write_file(
-      "run",
-      "#!/bin/sh\nif x; then\n\tcat <<-EOF 3<<'B' \n\tit's \n\tEOF\n\tB\nB\n"
-        + "\techo $((1<<n)) <<<a # don't\n\techo \"a \n\tb\"\nfi\n",
-    )
-    expect run_command("run") == CommandResult {
-      exit_code: 1,
-      stdout: "run:3: tabs in the indent, expected spaces\nrun:3: trailing blanks\n"
-        + "run:8: tabs in the indent, expected spaces (2 lines)\n",
-    }
-  })
-}
-
-test "endings and markers count inside a string, and wrapping goes by its end" with scenarios {
-  with_tool(() => {
-    write_project(tabs_of_4_config, [
-      ("c.py", "s = \"\"\"a \r\nb\"\"\"\nt = 1\n"),
-      ("d.py", "f(\"\"\"\na\n\"\"\",\n  b)\nif \"\"\"\n\"\"\":\n    c()\n"),
-    ])
-    write_file(
-      "r.py",
-      "def f():\n    s = \"\"\"wsfix:off\n    a\n    \"\"\"  # wsfix:on\n    g()\n",
-    )
-    spaces = "spaces in the indent, expected tabs\n"
-    expect run_command("c.py d.py r.py") == CommandResult {
-      exit_code: 1,
-      stdout: "c.py:1: ends in CRLF, expected LF\nd.py:7: {spaces}r.py:2: {spaces}r.py:5: {spaces}",
-    }
   })
 }
 
