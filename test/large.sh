@@ -1,37 +1,24 @@
 #!/bin/sh
 # Runs the built program on large files of awkward shapes, and on a tree of many files.
 set -eu
-
-# Prints the line $1 until there are $2 of them.
-repeat() { yes "$1" | head -n "$2"; }
-
-# Fixes the file `in`, which has to become the same as `expected`, and then to be clean.
-expect_fix() {
-  code=0
-  "$PROGRAM" in > report || code=$?
-  [ "$code" = 1 ]
-  [ "$("$PROGRAM" --fix in)" = 'in: fixed' ]
-  cmp in expected
-  report=$("$PROGRAM" --fix in)
-  [ -z "$report" ]
-}
+. "$(dirname "$0")/helpers.sh"
 
 # 20 MB of code, with a departure of each kind in every block.
 repeat "$(printf 'if (a) {\n    b(); \n\tc();\r\n    d();\n}')" 3000000 > in
 repeat "$(printf 'if (a) {\n    b();\n    c();\n    d();\n}')" 3000000 > expected
-expect_fix
+expect_full_fix
 
 # Nothing but line ends.
 { repeat '' 3000000; repeat "$(printf '\r')" 1000000; } > in
 repeat '' 4000000 > expected
-expect_fix
+expect_full_fix
 [ "$(cat report)" = 'in:3000001: ends in CRLF, expected LF (1000000 lines)' ]
 
 # One line, with 5 MB each of indent, ink and trailing blanks.
 run_of() { head -c 5000000 /dev/zero | tr '\0' "$1"; }
 { run_of '\t'; run_of x; run_of ' '; } > in
 { run_of '\t'; run_of x; } > expected
-expect_fix
+expect_full_fix
 
 # 500,000 blocks with comments, after a line of 5 MB whose quotes and brackets never close.
 scripts_indented_by() {
@@ -41,7 +28,7 @@ scripts_indented_by() {
 }
 scripts_indented_by '\t' '    ' > in
 scripts_indented_by '\t' '\t' > expected
-expect_fix
+expect_full_fix
 
 # 100,000 muddled lines below a comment that never closes. A round for each would take minutes.
 muddled_with() { printf '\ta:\n\t     /* b\n'; repeat "$(printf '\t\tc\n\t%bd' "$1")" 200000; }
@@ -53,7 +40,7 @@ cmp in expected
 # 200,000 verbatim regions.
 repeat "$(printf 'wsfix:off \nwsfix:on ')" 400000 > in
 repeat "$(printf 'wsfix:off \nwsfix:on')" 400000 > expected
-expect_fix
+expect_full_fix
 
 # 500,000 blocks with blanks after a backslash, above one verbatim statement that has spaces.
 blocks_ending_in() {
@@ -63,24 +50,22 @@ blocks_ending_in() {
 blocks_ending_in ' ' > split.py
 blocks_ending_in '' > expected
 printf '[split.py]\nindent_style = tab\n' > .editorconfig
-code=0
-"$PROGRAM" --fix split.py > report || code=$?
-[ "$code" = 1 ]
+expect_exit 1 "$PROGRAM" --fix split.py
 cmp split.py expected
-grep -qx 'split.py: indentation left alone: a verbatim line is indented with spaces' report
-[ "$(grep -c ': note: blanks after a backslash$' report)" = 500000 ]
+grep -qx 'split.py: indentation left alone: a verbatim line is indented with spaces' out
+[ "$(grep -c ': note: blanks after a backslash$' out)" = 500000 ]
 
 # 15 MB whose commonest ending only shows near its end, and a last line of 5 MB that has none.
 printf '[in]\ninsert_final_newline = true\n' > .editorconfig
 { repeat a 3000000; repeat "$(printf 'a\r')" 3000001; run_of x; } > in
 { repeat "$(printf 'a\r')" 6000001; run_of x; printf '\r\n'; } > expected
-expect_fix
+expect_full_fix
 [ "$(tail -n 1 report)" = 'in:6000002: no final newline' ]
 
 # A last line of 5 MB that's trimmed away needs none.
 { echo a; run_of ' '; } > in
 echo a > expected
-expect_fix
+expect_full_fix
 [ "$(cat report)" = 'in:2: trailing blanks' ]
 
 # More files than fit in one batch, which are reported in order.

@@ -1,18 +1,7 @@
 #!/bin/sh
 # Runs the built program on large scripts, and on large comments.
 set -eu
-
-# Prints the line $1 until there are $2 of them.
-repeat() { yes "$1" | head -n "$2"; }
-
-# Fixes the file `in`, which has to become the same as `expected`, with the report $1 and the code $2.
-expect_fix() {
-  code=0
-  timeout 60 "$PROGRAM" --fix in > report || code=$?
-  [ "$code" = "$2" ]
-  [ "$(cat report)" = "$1" ]
-  cmp in expected
-}
+. "$(dirname "$0")/helpers.sh"
 
 # 1,000,000 statements below a wrapped line at the margin, and then one that has 5,000,000 brackets.
 printf 'root = true\n[in]\nindent_style = tab\nindent_size = 4\n' > .editorconfig
@@ -24,7 +13,7 @@ statements_indented_by() {
 }
 statements_indented_by '    ' > in
 statements_indented_by '\t' > expected
-expect_fix 'in: fixed' 0
+expect_fix 0 'in: fixed'
 
 # A comment of 20 MB, and then a `/*` that nothing closes, above 1,000,000 lines of code.
 code_indented_by() {
@@ -33,7 +22,7 @@ code_indented_by() {
 }
 code_indented_by '    ' > in
 code_indented_by '\t' > expected
-expect_fix 'in: fixed' 0
+expect_fix 0 'in: fixed'
 
 # 200,000 blocks that each have another indent, and only then one that tabs of 8 can't stand for.
 printf 'tab_width = 8\n' >> .editorconfig
@@ -49,7 +38,7 @@ printf 'tab_width = 8\n' >> .editorconfig
   printf 'if a:\n    if b:\n        c()\n'
 } > in
 cp in expected
-expect_fix "in: indentation left alone: a block's indent isn't a whole number of tabs of 8" 1
+expect_fix 1 "in: indentation left alone: a block's indent isn't a whole number of tabs of 8"
 
 # 1,000,000 blocks that get a new step, and only then turn out to be no use for tabs.
 blocks_indented_by() {
@@ -58,5 +47,5 @@ blocks_indented_by() {
 }
 blocks_indented_by '  ' > in
 blocks_indented_by '    ' > expected
-expect_fix "in: fixed
-in: indentation partly fixed: a block's indent isn't a whole number of tabs of 8" 1
+expect_fix 1 "in: fixed
+in: indentation partly fixed: a block's indent isn't a whole number of tabs of 8"

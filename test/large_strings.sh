@@ -1,20 +1,7 @@
 #!/bin/sh
 # Runs the built program on large files with many strings, and with very long ones.
 set -eu
-
-# Prints the line $1 until there are $2 of them.
-repeat() { yes "$1" | head -n "$2"; }
-
-# Fixes the file `in`, which has to become the same as `expected`, and then to be clean.
-expect_fix() {
-  code=0
-  "$PROGRAM" in > report || code=$?
-  [ "$code" = 1 ]
-  [ "$("$PROGRAM" --fix in)" = 'in: fixed' ]
-  cmp in expected
-  report=$("$PROGRAM" --fix in)
-  [ -z "$report" ]
-}
+. "$(dirname "$0")/helpers.sh"
 
 # 500,000 blocks with a docstring each, and then a string of 20 MB that a wrapped line follows.
 # It's only the blocks below those that give tabs the most votes.
@@ -25,7 +12,7 @@ docstrings_indented_by() {
 }
 { docstrings_indented_by '    ' ' '; repeat "$(printf 'if a:\n\tb')" 2000002; } > in
 { docstrings_indented_by '\t' ''; repeat "$(printf 'if a:\n\tb')" 2000002; } > expected
-expect_fix
+expect_full_fix
 
 # A line of 5 MB whose arithmetic never closes, 500,000 here-documents, and one of 20 MB.
 documents_ending_in() {
@@ -36,13 +23,9 @@ documents_ending_in() {
 }
 documents_ending_in ' ' > in
 documents_ending_in '' > expected
-expect_fix
+expect_full_fix
 
 # The same with no end to the last, whose `<<` is far from the end of the file.
 documents_ending_in ' ' | grep -vx B > in
 cp in expected
-code=0
-"$PROGRAM" --fix in > report || code=$?
-[ "$code" = 1 ]
-[ "$(cat report)" = 'in:2: left alone: a string never closes' ]
-cmp in expected
+expect_fix 1 'in:2: left alone: a string never closes'
