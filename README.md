@@ -149,7 +149,7 @@ milliseconds, or 2 s on FAT), or one through a memory mapping.
 
 ## How sure it is
 **It isn't proved that a fixed program means the same.** Where whitespace has a meaning, a fix can
-change it without a warning, so look over the changes. REVIEWS.md lists the known cases.
+change it without a warning, so look over the changes. The known cases are under "Known limits".
 
 A fix is written to a *draft*, which then takes the file's name. It works in *rounds*, until nothing is
 left to mend. A *small* file has up to 128 KB, and a *large* one is read in pieces.
@@ -225,6 +225,26 @@ So the proofs show that those rules are followed, and not that they're right.
 - A kill, a power cut or a failing disk leaves a file old or fixed, and two runs at once are safe.
 - Ctrl-C, SIGTERM or SIGHUP stops a fix within a few seconds, and leaves no draft.
 - Settings, walking folders, notes, line numbers and the wording of reports.
+
+## Known limits
+A run gives no warning of these. To protect a file from them, set `wsfix = off` for it.
+- Trailing blanks are trimmed even where they're a value, as in a Makefile, a YAML block or a CSV's last
+  field.
+- Only the strings of Python, Go and shell scripts are known, so JavaScript's template strings are
+  treated as code. Quotes inside a shell's `"$(…)"` can be misread.
+- A lone CR is a line ending, so a raw one in a string is rewritten. A file whose lines end in CR CR LF
+  comes out double spaced.
+- If `tab_width` isn't set, it's guessed, and a wrong guess can move a statement to another block.
+- The built-in protections go by exact names, so `R.MD` and `local.am` lack them.
+- A .gitignore pattern that isn't UTF-8 ignores nothing, and .git/info/exclude isn't read. Submodules
+  and bare repositories are walked like any other folder.
+- A check can pass without having looked. A `*` in a .gitignore above a project that has no .git hides
+  all of it, and a mere mention of `wsfix:off` hides the rest of its file.
+- An .editorconfig can't have a comment after a value or a heading. That's usually an error, but a
+  comment with an `=` hides its heading, so the keys below it go to the section above.
+- A binary file of over 512 bytes with no byte below 9 is taken for text.
+- A fix drops a set-user-ID or set-group-ID bit, and may undo a `chmod` made while it runs. A program
+  that has the file open loses whatever it writes after the fix.
 
 ## Speed
 On four cores, with the files in the system's cache, it checks a tree of 200,000 files and 3 GB in
