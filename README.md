@@ -1,22 +1,146 @@
 # wsfix
 
-Infers each file's line ending and indentation, and reports or rewrites the lines that depart from
-them: other endings, trailing blanks, and tabs among spaces or spaces among tabs.
+A project that's edited on many machines collects mixed line endings, trailing blanks and a muddle of
+tabs and spaces. wsfix is a command that cleans those up. It works out which line ending and which
+indentation each file mostly uses, and then reports or rewrites the lines that depart from them. It
+needs no settings, but it follows your .editorconfig files if you have any.
 
-Build it with `stet release -o out/wsfix`. Give it files or folders:
+## Check and fix a project
+Build the program with `stet release -o out/wsfix`. Then give it files or folders. By itself, it only
+reports what it finds:
 
-    $ printf 'if (a) {\n    b(); \n\tc();\r\n    d();\n}\n' > demo.c
-    $ out/wsfix demo.c
-    demo.c:2: trailing blanks
-    demo.c:3: tabs in the indent, expected spaces
-    demo.c:3: ends in CRLF, expected LF
-    $ out/wsfix --fix demo.c
-    demo.c: fixed
+    $ mkdir demo
+    $ printf 'if (a) {\n    b(); \n\tc();\r\n    d();\n}\n' > demo/a.c
+    $ out/wsfix demo
+    demo/a.c:2: trailing blanks
+    demo/a.c:3: tabs in the indent, expected spaces
+    demo/a.c:3: ends in CRLF, expected LF
 
-It exits with 0 if nothing departs (or is left after `--fix`), 1 if something does, and 2 on an
-error. In a folder it passes over links, .git, .hg, .svn and whatever a .gitignore ignores. A file
-is binary, and isn't touched, if it has a byte below 9, such as NUL, or if it has at most 512 bytes and
-isn't valid UTF-8. So a Latin-1 file is text only if it's larger than that.
+With `--fix`, it rewrites those lines, and a second check then prints nothing:
+
+    $ out/wsfix --fix demo
+    demo/a.c: fixed
+    $ out/wsfix demo
+
+To choose a style instead of having it inferred, put that in an .editorconfig:
+
+    $ printf 'root = true\n[*.c]\nindent_style = tab\nindent_size = 4\n' > demo/.editorconfig
+    $ out/wsfix demo
+    demo/a.c:2: spaces in the indent, expected tabs (3 lines)
+
+To keep a part of a file just as it is, put `wsfix:off` before it and `wsfix:on` after it. Such a part is
+called a *verbatim region*.
+
+The exit code is 0 if nothing departs, or nothing is left to report after `--fix`. It's 1 if something
+does, and 2 after an error. A line that says `note:` doesn't affect it.
+
+In a folder, wsfix passes over links, .git, .hg, .svn and whatever a .gitignore ignores. It doesn't touch
+a binary file. That's one with a byte below 9, such as NUL, or one of at most 512 bytes that isn't valid
+UTF-8. So a Latin-1 file is text only if it's larger than that.
+
+## What is proved, and what is only tested
+**It isn't proved that a fixed program means the same.** Where whitespace has a meaning, a fix can
+change it without a warning, so look over the changes. The known cases are under "Known limits".
+
+The compiler proves the rules below for every input, when you run `stet prove --thorough`. The tests try
+examples and generated inputs, when you run `stet test --thorough --scripts`.
+
+A fix is written to a *draft*, which then takes the file's name. It works in *rounds*, until nothing is
+left to mend. A *small* file has up to 128 KB, and a *large* one is read in pieces. A *tie* is an equal
+vote for two styles of indent. A line is *lined up* if its indent only aligns it with the line that it
+continues, as with wrapped arguments.
+
+### Proved for a file of any size
+These assume that the file holds still while it's read, and that the disk gives back what was written.
+- **Only whitespace changes.** A draft differs from the whole of its file only in spaces, tabs, CRs and
+  LFs. Before each rename, the file's size and CRC-64 are checked to see that it hasn't changed.
+- **Nothing is written without `--fix`,** and then only by way of a draft.
+- **Verbatim regions come through whole,** byte for byte and at the same place among the other text.
+- **A second run with the same settings changes nothing.** The first mends all that a check finds to
+  mend, unless there's an error.
+- **If a tie is found, it's reported, and every indent is kept.** That later rounds still find it is
+  checked on every call. If they didn't, the fix would stop with a panic or an error.
+- **A fix that's recorded as changing only line ends kept every indent.** It's only tested that the
+  report then says `left alone`, and otherwise `partly fixed`.
+- **If a string is found never to close, the file isn't changed,** and that's its only report.
+- **A file of at most 512 bytes that isn't UTF-8 isn't changed.**
+
+Reporting a tie or an unclosed string is proved to give a failing status. It's only tested that every
+file's report gets printed, and that its status reaches the exit code.
+
+### Proved for a small file, and for each piece of a large one
+- **Scanning and editing can't panic or hang.** The totals across a large file's pieces are checked at
+  run time.
+- **No edit takes away a blank that directly follows a backslash.**
+- **No edit adds or changes a space or tab in a here-document, or a string that spans lines, once that
+  has been found.** Finding them is only tested, and their line endings do change.
+- **The fast SIMD scan finds what a plain loop over bytes would.** That covers the regions, the endings,
+  the trailing blanks, each line's indent and comment, whether it's lined up, and the votes for tabs,
+  spaces and each step. Lines are read from a copy with here-documents and strings that span lines taken
+  out. That copy is proved to have the file's own indents, and the rest of it is only tested. So is
+  finding which `/*` never closes.
+- **A line that's found to begin a script's statement is never taken for a wrapped one,** if it's outside
+  the verbatim regions. Finding those lines is only tested.
+- **Once a file's style is chosen, a round's edits are those of a plain pass over those lines.** That
+  pass is `plain_mend` in src/mending.stet.
+- **Wrapping goes on through a verbatim region only if all of its code is lined up too.**
+- **How a `#` comment ends doesn't change how its line is read,** and no such comment makes a later line
+  look wrapped. The first leaves out the comment's first character, and quotes. Both only cover what the
+  rule under "Comments" takes for a comment. It's only tested that the whole report stays the same.
+
+The plain loop and the plain pass use the program's own rules for whether a line is lined up, and for its
+new indent. So the proofs show that those rules are followed, and not that they're right.
+
+### Proved for a small file, and only tested for a large one
+- **A tie in the votes is found,** unless the settings decide it, or a string never closes.
+- **No indent is converted if verbatim code was found to have the other kind.** Finding that code is
+  only tested.
+- **No indent is changed if that was found to change a script's blocks.** Finding that is only tested.
+- **With `insert_final_newline = true`, a fixed text is empty or ends in a line ending,** unless it's
+  only a byte order mark, it ends in a verbatim region or a backslash, or a string was found never to
+  close. It's only tested that none is added to such a mark, after a backslash or inside a string.
+- **A fix ends,** because it gives up with a panic after about as many rounds as the file has bytes.
+  It's only tested that it settles before then. Its only other panic is the check of a tie.
+
+### Only tested
+- The whole fix equals that of a plain line-by-line version, on generated texts and settings. That
+  version is src/plain.tests, and shares no code with the program. Nothing else covers the rules for one
+  line, the guess of a tab's width, when a file gets a new step, or which blocks tabs can't stand for.
+  The same goes for two shortcuts: a small file with no space in any indent, and a large one in which no
+  indent seems to depart, aren't judged line by line.
+- A large file gets the same report and fix as it would if it were read whole, even where a comment, a
+  directive, a backslash, a bracket, a string or a here-document carries over from one piece to the next.
+- Strings are found as src/plain_strings.tests finds them. After a fix, it finds the same ones at the
+  same places, but for their line endings.
+- A `triple_quotes` script that Python 3 loads still loads after a fix, with the same blocks. Generated
+  ones do, with any wrapping, comments, indents and settings. The limits are those for strings and for a
+  guessed tab width. **Other scripts whose indents have a meaning may not,** since their statements are
+  only told by punctuation.
+- The inside of a `/* comment */` has no say in tabs or spaces, or in the step.
+- A change at any moment of a fix is kept, within the limit under "Changes during a fix".
+- A kill, a power cut or a failing disk leaves a file old or fixed, and two runs at once are safe.
+- Ctrl-C, SIGTERM or SIGHUP stops a fix within a few seconds, and leaves no draft.
+- Settings are read, folders are walked, and reports are numbered and worded as this page says.
+
+## Known limits
+A run gives no warning of these. To protect a file from them, set `wsfix = off` for it.
+- Trailing blanks are trimmed even where they're a value, as in a Makefile, a YAML block or a CSV's last
+  field.
+- Only the strings of Python, Go and shell scripts are known, so JavaScript's template strings are
+  treated as code. Quotes inside a shell's `"$(…)"` can be misread.
+- A lone CR is a line ending, so a raw one in a string is rewritten. A file whose lines end in CR CR LF
+  comes out double spaced.
+- If `tab_width` isn't set, it's guessed, and a wrong guess can move a statement to another block.
+- The built-in protections go by exact names, so `R.MD` and `local.am` lack them.
+- A .gitignore pattern that isn't UTF-8 ignores nothing, and .git/info/exclude isn't read. Submodules
+  and bare repositories are walked like any other folder.
+- A check can pass without having looked. A `*` in a .gitignore above a project that has no .git hides
+  all of it, and a mere mention of `wsfix:off` hides the rest of its file.
+- An .editorconfig can't have a comment after a value or a heading. That's usually an error, but a
+  comment with an `=` hides its heading, so the keys below it go to the section above.
+- A binary file of over 512 bytes with no byte below 9 is taken for text.
+- A fix drops a set-user-ID or set-group-ID bit, and may undo a `chmod` made while it runs. A program
+  that has the file open loses whatever it writes after the fix.
 
 ## What it infers
 - **The ending** is the commonest of LF, CRLF and CR.
@@ -146,105 +270,6 @@ after that through a handle that was already open is lost too.
 That last look goes by the file's identity, size and times, and covers its last reading. It misses a
 write that moves none of them: one in the same tick of the disk's clock as the write before it (a few
 milliseconds, or 2 s on FAT), or one through a memory mapping.
-
-## How sure it is
-**It isn't proved that a fixed program means the same.** Where whitespace has a meaning, a fix can
-change it without a warning, so look over the changes. The known cases are under "Known limits".
-
-A fix is written to a *draft*, which then takes the file's name. It works in *rounds*, until nothing is
-left to mend. A *small* file has up to 128 KB, and a *large* one is read in pieces.
-
-**Proved for a file of any size,** if it holds still while it's read, and the disk gives back what was
-written:
-- **Only whitespace changes.** A draft differs from the whole of its file only in spaces, tabs, CRs and
-  LFs. Before each rename, the file's size and CRC-64 are checked to see that it hasn't changed.
-- **Nothing is written without `--fix`,** and then only by way of a draft.
-- **Verbatim regions come through whole,** byte for byte and at the same place among the other text.
-- **A second run with the same settings changes nothing.** The first mends all that a check finds to
-  mend, unless there's an error.
-- **If a tie is found, it's reported, and every indent is kept.** That later rounds still find it is
-  checked on every call. If they didn't, the fix would stop with a panic or an error.
-- **A fix that says it kept the indents did keep them all.** That the report then says `left alone`, and
-  otherwise `partly fixed`, is only tested.
-- **If a string is found never to close, the file isn't changed,** and that's its only report.
-- **A file of at most 512 bytes that isn't UTF-8 isn't changed.**
-
-Reporting a tie or an unclosed string is proved to give a failing status. That every file's report gets
-printed, and its status reaches the exit code, is only tested.
-
-**Proved for a small file, and for each piece of a large one:**
-- **Scanning and editing can't panic or hang.** The totals across a large file's pieces are checked at
-  run time.
-- **No edit takes away a blank that directly follows a backslash.**
-- **No edit adds or changes a space or tab in a here-document, or a string that spans lines, once that
-  has been found.** Finding them is only tested, and their line endings do change.
-- **The SIMD scan finds what a plain loop over bytes would:** the regions, the endings, the trailing
-  blanks, each line's indent and comment, whether it's only lined up, and the votes for tabs, spaces
-  and each step. Lines are read from a copy with here-documents and strings that span lines taken out.
-  That copy is proved to have the file's own indents, and the rest of it is only tested. So is finding
-  which `/*` never closes.
-- **A line that's found to begin a script's statement is never taken for a wrapped one,** if it's outside
-  the verbatim regions. Finding those lines is only tested.
-- **Once the convention is chosen, a round's edits are those of a plain pass over those lines,** which
-  is `plain_mend` in src/mending.stet.
-- **Wrapping goes on through a verbatim region only if all of its code is lined up too.**
-- **How a `#` comment ends doesn't change how its line is read,** and no such comment makes a later line
-  look wrapped. The first leaves out the comment's first character, and quotes. Both are just about
-  what the rule under "Comments" takes for a comment. That the whole report stays the same is only
-  tested.
-
-The plain versions use the program's own rules for whether a line is lined up, and for its new indent.
-So the proofs show that those rules are followed, and not that they're right.
-
-**Proved for a small file, and only tested for a large one:**
-- **A tie in the votes is found,** unless the settings decide it, or a string never closes.
-- **No indent is converted if verbatim code was found to have the other kind.** Finding that code is
-  only tested.
-- **No indent is changed if that was found to change a script's blocks.** Finding that is only tested.
-- **With `insert_final_newline = true`, a fixed text is empty or ends in a line ending,** unless it's
-  only a byte order mark, it ends in a verbatim region or a backslash, or a string was found never to
-  close. That none is added to such a mark, after a backslash or inside a string is only tested.
-- **A fix ends,** because it gives up with a panic after about as many rounds as the file has bytes.
-  That it settles before then is only tested. Its only other panic is the check of a tie.
-
-**Only tested:**
-- The whole fix equals that of src/plain.tests, which shares no code with it, on generated texts and
-  settings. That's all that covers the rules for one line, the guess of a tab's width, when a file gets
-  a new step, which blocks tabs can't stand for, and two shortcuts: a small file with no space in any
-  indent, and a large one in which no indent seems to depart, aren't judged line by line.
-- A large file gets the same report and fix as it would if it were read whole, even where a comment, a
-  directive, a backslash, a bracket, a string or a here-document carries over from one piece to the next.
-- Strings are found as src/plain_strings.tests finds them. After a fix, it finds the same ones at the
-  same places, but for their line endings.
-- A `triple_quotes` script that Python 3 loads still loads after a fix, with the same blocks. Generated
-  ones do, with any wrapping, comments, indents and settings. The limits are those for strings and for a
-  guessed tab width. **Other scripts whose indents have a meaning may not,** since their statements are
-  only told by punctuation.
-- The inside of a `/* comment */` has no say in tabs or spaces, or in the step.
-- A change at any moment of a fix is kept, within the limit under "Changes during a fix".
-- A kill, a power cut or a failing disk leaves a file old or fixed, and two runs at once are safe.
-- Ctrl-C, SIGTERM or SIGHUP stops a fix within a few seconds, and leaves no draft.
-- Settings, walking folders, notes, line numbers and the wording of reports.
-
-## Known limits
-A run gives no warning of these. To protect a file from them, set `wsfix = off` for it.
-- Trailing blanks are trimmed even where they're a value, as in a Makefile, a YAML block or a CSV's last
-  field.
-- Only the strings of Python, Go and shell scripts are known, so JavaScript's template strings are
-  treated as code. Quotes inside a shell's `"$(…)"` can be misread.
-- A lone CR is a line ending, so a raw one in a string is rewritten. A file whose lines end in CR CR LF
-  comes out double spaced.
-- If `tab_width` isn't set, it's guessed, and a wrong guess can move a statement to another block.
-- The built-in protections go by exact names, so `R.MD` and `local.am` lack them.
-- A .gitignore pattern that isn't UTF-8 ignores nothing, and .git/info/exclude isn't read. Submodules
-  and bare repositories are walked like any other folder.
-- A check can pass without having looked. A `*` in a .gitignore above a project that has no .git hides
-  all of it, and a mere mention of `wsfix:off` hides the rest of its file.
-- An .editorconfig can't have a comment after a value or a heading. That's usually an error, but a
-  comment with an `=` hides its heading, so the keys below it go to the section above.
-- A binary file of over 512 bytes with no byte below 9 is taken for text.
-- A fix drops a set-user-ID or set-group-ID bit, and may undo a `chmod` made while it runs. A program
-  that has the file open loses whatever it writes after the fix.
 
 ## Speed
 On four cores, with the files in the system's cache, it checks a tree of 200,000 files and 3 GB in
