@@ -281,3 +281,27 @@ script takes about 3 s to check. The tree above was timed without either. Memory
 of files, the number of findings, the longest line and the number of different indents in a script.
 Lines that strings join count as one, but the strings themselves may be of any size. Each round of a fix
 reads the whole file, and a muddled one can need a few. A `/*` that never closes takes one more reading.
+
+## A map of the code
+This is the way from a path to its report or its draft. Each name is a .stet file in src/.
+1. **Find the files.** `main` reads the command line. `project` walks the folders, and asks `rules` and
+   `editorconfig` what's ignored and what's `dictated`. `workers` shares the files among the cores.
+2. **Read one.** `examine` passes a small file whole to `fixer`, which takes a text through the next
+   four steps. `piecewise` passes on a large one in `pieces`.
+3. **Scan it.** `scan` finds the `endings`, the `verbatim` regions, the strings (`literals`) and a
+   script's `statements`, and `line_columns` measures the lines.
+4. **Outline it.** `outline` makes the lines into `rows`, by the rule in `roles` for which are only lined
+   up. That rule goes by a line's shape (`shapes`), and by `hints` such as which `/*` are `strays`.
+5. **Choose its style.** `survey` counts the votes, and `convention` and `indentation` decide. A script's
+   `structure` or a region's `interior` can still have the indents left alone.
+6. **Judge its lines.** `departures` finds those that depart. In a fix, `mending` edits them, and only
+   through a `patch`.
+7. **Report or save.** `report` words the findings, and `board` keeps them in order. `drafts` writes a
+   fix and gives it the file's name, in batches that `saves` queues.
+
+The files in src/specs/ and src/proofs/ only serve claims. The first say plainly what the code should
+do, and the second help to prove that it does.
+
+A module's own tests are beside it, in a .tests file of the same name. Those of a whole subject, such as
+strings or saving, are in src/tests/, and what they share is in src/tests/helpers/. The scripts in test/
+try the built program.
