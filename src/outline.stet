@@ -403,6 +403,8 @@ inline fn Outline.assign_roles_with(
     }
 
     spec next = Course { state, tabs: code_tabs, spaces: code_spaces }
+
+    // Each turn of the loop is one step of the plain version.
     prove courses[at].leads_to(next, shape_at(entries[at]), own_tabs, own_spaces, role, levels[at])
     spec courses = courses + [next]
   }
