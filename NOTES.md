@@ -101,8 +101,8 @@ These are the ones that neither SPEC.md nor README.md gives.
   and then tabs, and reports what's left. A fix that gives up leaves that file as it was.
 
 ### Saving
-- A fix replaces the file, even if it's read-only, and keeps its owner and permissions. Other hard links
-  keep the old contents.
+- A fix replaces the file, even if it's read-only, and keeps its owner and permissions, within
+  README.md's limits. Other hard links keep the old contents.
 - A `touch` or a `chmod` during a fix's last reading of a file counts as a change, and is an error.
 - A file of over 128 KB that changes while it's being checked is read again, unless it only grew.
   After three tries that's an error.

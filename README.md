@@ -123,7 +123,7 @@ new indent. So the proofs show that those rules are followed, and not that they'
 - Settings are read, folders are walked, and reports are numbered and worded as this page says.
 
 ## Known limits
-A run gives no warning of these. To protect a file from them, set `wsfix = off` for it.
+Most of these give no warning. To keep a fix away from a file, set `wsfix = off` for it.
 - Trailing blanks are trimmed even where they're a value, as in a Makefile, a YAML block or a CSV's last
   field.
 - Only the strings of Python, Go and shell scripts are known, so JavaScript's template strings are
